@@ -1,0 +1,12 @@
+// Who may do what. The server belongs to one firm, whose staff all see everything, since coverage
+// is combined across cases.
+import server/http
+import server/verbs
+
+// A higher rank includes the lower ones. These are saved with each account.
+pub const librarian_rank = 1
+pub const admin_rank = 2
+
+// The callers that a route can ask for.
+pub type Researcher = http.SignedIn<Text>
+pub type Librarian = verbs.HasRole<Text, librarian_rank>
