@@ -7,6 +7,17 @@ import server/verbs
 pub const librarian_rank = 1
 pub const admin_rank = 2
 
+pub table Role | rank: Int {
+  researcher   | 0
+  librarian    | librarian_rank
+  admin        | admin_rank
+}
+
+pub fn Role.with_rank(rank: Int) -> Role {
+  Role.all.first_where(role => role.rank == rank) else panic("only a role's rank is ever saved")
+}
+
 // The callers that a route can ask for.
 pub type Researcher = http.SignedIn<Text>
 pub type Librarian = verbs.HasRole<Text, librarian_rank>
+pub type Admin = http.Staff<Text>  // main sets `staff_role` to `admin_rank`.
