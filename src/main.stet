@@ -12,12 +12,14 @@ import server/members
 import server/saved_state
 import ./access
 import ./accounts
+import ./book_routes
 import ./state { database }
 import ./village_routes
 
 fn add_routes(edit router: http.Router<Text>) {
   accounts.add_routes(edit router)
   village_routes.add_routes(edit router)
+  book_routes.add_routes(edit router)
   router.health("/healthz", () => true)
 }
 

@@ -1,6 +1,9 @@
 // These tests run the real server on a simulated network, disk and clock.
 import json
+import tasks
 import server/scenarios { Reply, TestClient, anonymous, as_user, kill, start }
+import ./catalogue { Book, BookKind, Span }
+import ./years { Year, Years }
 
 fn with_server(scene: fn()) {
   scenarios.run(main, settings: ["ADMIN_NAME=admin", "ADMIN_PASSWORD=admin password"], scene)
@@ -22,6 +25,20 @@ fn hire(name: Str, role: Str) -> TestClient {
 
 fn add_village(librarian: TestClient, name: Str) -> Text {
   librarian.post("/villages", json.object().put("name", name).finish()).text_at("id")
+}
+
+fn span(village: Str, from: Year, to: Year) -> Span { Span { village, years: Years { from, to } } }
+
+fn births(kind: BookKind, covers: List<Span>) -> Book {
+  Book { title: "Births", records: :births, kind, covers }
+}
+
+fn add_book(librarian: TestClient, book: Book) -> Text {
+  librarian.post("/books", json.encode(book)).text_at("id")
+}
+
+fn revise_book(librarian: TestClient, id: Str, revision: Int, book: Book) -> Reply {
+  librarian.put("/books/{id}", "\{\"revision\":{revision},{json.encode(book)[1..]}")
 }
 
 // ## Staff
@@ -85,5 +102,72 @@ test "a village's name stays taken after a crash" with scenarios {
     start([])
     expect admin.post("/villages", `{"name":" WOLA "}`).text_at("error") == "name_taken"
     expect admin.post("/villages", `{"name":" "}`).status() == 400
+  })
+}
+
+test "a renamed village keeps its id, and the list is in order of name" with scenarios {
+  with_server(() => {
+    admin = log_in("admin")
+    (wola, _) = (add_village(admin, "Wola"), add_village(admin, "Lipa"))
+    expect admin.put("/villages/{wola}", `{"name":"lipa"}`).status() == 409
+    expect admin.put("/villages/nowhere", `{"name":"Gaj"}`).status() == 404
+    expect admin.put("/villages/{wola}", `{"name":"Gaj"}`).status() == 200
+
+    first = admin.get("/villages?limit=1")
+    expect first.text_at("items.0.id") == wola
+    expect admin.get("/villages?cursor={first.text_at("next")}").text_at("items.0.name") == "Lipa"
+  })
+}
+
+// ## Books
+
+test "a librarian records a boundary change and a lost volume" with scenarios {
+  with_server(() => {
+    (lee, ann) = (hire("lee", "librarian"), hire("ann", "researcher"))
+    (wola, lipa) = (add_village(lee, "Wola"), add_village(lee, "Lipa"))
+    var book = births(:register, [span(wola, 1800, 1899)])
+    id = add_book(lee, book)
+    expect ann.post("/books", json.encode(book)).status() == 403
+    expect ann.get("/books?village={lipa}").int_at("items.size") == 0
+
+    book.covers += [span(lipa, 1800, 1820), span(lipa, 1851, 1899)]
+    book.lost = [Years { from: 1860, to: 1869 }]
+    expect revise_book(ann, id, 1, book).status() == 403
+    expect revise_book(lee, id, 1, book).int_at("revision") == 2
+    expect ann.get("/books?village={lipa}").int_at("items.size") == 1
+    expect ann.get("/books/{id}").int_at("lost.0.to") == 1869
+  })
+}
+
+test "a book that makes no sense is refused" with scenarios {
+  with_server(() => {
+    admin = log_in("admin")
+    wola = add_village(admin, "Wola")
+    book = json.encode(births(:register, [span(wola, 1800, 1850), span(wola, 1851, 1899)]))
+    for (good, bad) in [
+      ("1851", "1850"),
+      ("1899", "1849"),
+      ("1800", "180"),
+      ("register", "index"),
+    ] {
+      expect admin.post("/books", book.replace(good, bad)).status() == 400
+    }
+
+    expect admin.post("/books", book.replace(`"kind":"register",`, "")).status() == 400
+    expect admin.post("/books", book.replace(wola, "nowhere")).text_at("error") == "unknown_village"
+    expect admin.post("/books", book).status() == 201
+  })
+}
+
+test "when two librarians revise a book at once, one is told to look again" with scenarios {
+  with_server(() => {
+    librarians = [log_in("admin"), hire("lee", "librarian")]
+    book = births(:register, [span(add_village(librarians[0], "Wola"), 1800, 1899)])
+    id = add_book(librarians[0], book)
+    statuses = simulate(
+      only: [],
+      () => tasks.map_index(2, i => revise_book(librarians[i], id, 1, book).status()),
+    )
+    expect statuses.sorted() == [200, 409]
   })
 }

@@ -1,9 +1,10 @@
 // The stored data, and the rules that every change to it has to follow.
+import error
 import unicode
 import server/saved_state { Tx }
 import server/store
 import ./access
-import ./catalogue { Village, VillageId }
+import ./catalogue { Book, BookId, Village, VillageId }
 
 pub data VillageIndexes { name: store.Index<Text> }
 
@@ -14,25 +15,45 @@ pub VillageIndexes is store.Indexes<VillageId, Village> {
   }
 }
 
+// `revision` goes up with each edit.
+pub data CatalogueEntry { book: Book, revision: Int }
+pub data BookIndexes { village: store.Index<VillageId> }
+
+pub BookIndexes is store.Indexes<BookId, CatalogueEntry> {
+  fn add_keys(edit self, _id: BookId, entry: CatalogueEntry) {
+    for span in entry.book.covers { @village.add(span.village) }
+  }
+}
+
 pub type State {
   pub villages: store.Table<VillageId, Village, store.InMemory, VillageIndexes> = store.Table(),
+  pub books: store.Table<BookId, CatalogueEntry, store.InMemory, BookIndexes> = store.Table(),
 }
 
 pub State is store.Tables
 
 pub const database = saved_state.Database<State>.new()
 
+// Refuses a request that names a village which isn't in the catalogue.
+pub fn State.check_villages(self, ids: [VillageId]) {
+  if not ids.all(id => @villages.has(id)) {
+    fail error.new(422, "a village isn't in the catalogue", code: "unknown_village")
+  }
+}
+
 pub State is saved_state.Stored {
   keeps_members = true
 
   fn rules(before: State, after: State, edit tx: Tx) {
-    State { villages } = after  // A new table won't compile until it's listed here.
+    State { villages, books } = after  // A new table won't compile until it's listed here.
 
     is_librarian = tx.role >= access.librarian_rank
     only_librarians = villages.all_changes(before.villages, (_, _, _) => is_librarian)
+      and books.all_changes(before.books, (_, _, _) => is_librarian)
     tx.guard_rule("only a librarian changes the catalogue", only_librarians)
 
     none_removed = villages.all_changes(before.villages, (_, _, village) => village is not none)
+      and books.all_changes(before.books, (_, _, entry) => entry is not none)
     tx.guard_rule("nothing is removed from the catalogue", none_removed)
   }
 }
