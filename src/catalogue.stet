@@ -1,6 +1,6 @@
 // What the librarian knows: the villages, and the books that cover them.
 import json { Json }
-import ./years { Years }
+import ./years { Year, Years }
 
 pub type Name = Text
   where not it.is_blank() and it.char_count() <= 200, "must have 1 to 200 characters"
@@ -47,3 +47,34 @@ pub data Book {
 }
 
 pub Book is Json
+
+pub fn spans_include(spans: [Span], village: Str, year: Int) -> Bool {
+  spans.any(span => span.village == village and span.years.has(year))
+}
+
+// Whether someone who opens the book today can read this village's entries for this year.
+pub fn Book.holds(self, village: Str, year: Int) -> Bool {
+  spans_include(@covers, village, year) and not years.include(@lost, year)
+}
+
+// What the book holds for these years.
+pub fn Book.ground_in(self, wanted: Years) -> List<Span> {
+  claim every village: VillageId {
+    every year: Year {
+      spans_include(result, village, year) == (wanted.has(year) and @holds(village, year))
+    }
+  }
+
+  @covers.flat_map(span => span.part_in(wanted, except: @lost))
+}
+
+fn Span.part_in(self, wanted: Years, except: [Years]) -> List<Span> {
+  claim every part in result { part.village == @village }
+  claim every year: Year {
+    spans_include(result, @village, year)
+      == (@years.has(year) and wanted.has(year) and not years.include(except, year))
+  }
+
+  kept = @years.list().filter(year => wanted.has(year) and not years.include(except, year))
+  years.stretches_of(kept).map(stretch => Span { village: @village, years: stretch })
+}

@@ -3,6 +3,7 @@ import json
 import tasks
 import server/scenarios { Reply, TestClient, anonymous, as_user, kill, start }
 import ./catalogue { Book, BookKind, Span }
+import ./samples { births, span }
 import ./years { Year, Years }
 
 fn with_server(scene: fn()) {
@@ -25,12 +26,6 @@ fn hire(name: Str, role: Str) -> TestClient {
 
 fn add_village(librarian: TestClient, name: Str) -> Text {
   librarian.post("/villages", json.object().put("name", name).finish()).text_at("id")
-}
-
-fn span(village: Str, from: Year, to: Year) -> Span { Span { village, years: Years { from, to } } }
-
-fn births(kind: BookKind, covers: List<Span>) -> Book {
-  Book { title: "Births", records: :births, kind, covers }
 }
 
 fn add_book(librarian: TestClient, book: Book) -> Text {

@@ -1,0 +1,103 @@
+// A researcher's search of one book.
+import json { Json }
+import ./catalogue { Book, BookId, BookKind, Name, Notes, Span, VillageId, spans_include }
+import ./spellings { Spelling }
+import ./years { Year, Years }
+
+pub type SearchId = Text
+
+pub type Hours = Decimal(2)
+pub type HoursSpent = Hours where 0 < it <= 10_000
+
+// The first two say that every year was read for every spelling. A search is inconclusive if it was
+// broken off, or the pages couldn't be read.
+pub type Outcome = nothing_found | found | inconclusive
+
+// An entry that the researcher found.
+pub data Find is Json { village: VillageId, year: Year, spelling: Spelling, entry: Notes = "" }
+pub type Finds = List<Find> where it.size <= 500, "must have at most 500 entries"
+
+// What a researcher sends.
+pub data Posting {
+  case: Name,
+  book: BookId,
+  years: Years,
+  spellings: spellings.TypedList,
+  hours: HoursSpent,
+  result: Outcome,
+  finds: Finds = [],
+  notes: Notes = "",
+}
+
+pub Posting is Json
+
+// `book_kind` and `ground` record the book as it was when the search was posted. So if a lost
+// volume turns up, or an index is completed, an older search gets no credit for it.
+pub data Search {
+  case: Name,
+  book: BookId,
+  book_kind: BookKind,
+  years: Years,
+  ground: List<Span>,
+  spellings: List<Spelling>,
+  hours: HoursSpent,
+  result: Outcome,
+  finds: List<Find>,
+  notes: Notes,
+}
+
+pub Search is Json
+
+pub type Refusal = nothing_to_read | finds_contradict_result | find_outside_search
+
+pub fn from_posting(posting: Posting, book: Book) -> Search {
+  // **Only what was there to read.** A search is credited with just the years that the researcher
+  // named, in the villages that the book then held.
+  claim if succeeds {
+    every village: VillageId {
+      every year: Year {
+        spans_include(result.ground, village, year)
+          == (posting.years.has(year) and book.holds(village, year))
+      }
+    }
+  }
+
+  claim if succeeds {
+    result.book_kind == book.kind and result.result == posting.result
+  }
+
+  search = Search {
+    case: posting.case,
+    book: posting.book,
+    book_kind: book.kind,
+    years: posting.years,
+    ground: book.ground_in(posting.years),
+    spellings: spellings.normalize_all(posting.spellings),
+    hours: posting.hours,
+    result: posting.result,
+    finds: posting.finds.map(find => Find { ..find, spelling: spellings.normalize(find.spelling) }),
+    notes: posting.notes,
+  }
+
+  if search.refusal() is some(reason) { fail reason }
+  search
+}
+
+fn Search.refusal(self) -> Refusal? {
+  if @ground.is_empty() { return :nothing_to_read }
+  if not is_consistent(@result, has_finds: not @finds.is_empty()) {
+    return :finds_contradict_result
+  }
+
+  are_finds_inside = @finds.all(find => {
+    @spellings.has(find.spelling) and spans_include(@ground, find.village, find.year)
+  })
+
+  if are_finds_inside { none } else { :find_outside_search }
+}
+
+table is_consistent(outcome: Outcome, has_finds: Bool) -> Bool {
+  :nothing_found | true  => false
+  :found         | false => false
+  _              | _     => true
+}

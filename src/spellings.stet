@@ -1,0 +1,28 @@
+// When two spellings of a surname are the same one.
+import unicode
+
+// A spelling as someone typed it.
+pub type Typed = Text
+  where not unicode.trim(it).is_empty() and it.char_count() <= 100, "must have 1 to 100 characters"
+
+pub type TypedList = List<Typed> where 1 <= it.size <= 20, "must have 1 to 20 entries"
+
+// A spelling as `normalize` returns it.
+pub type Spelling = Text
+
+// Case, spacing and the way that an accent was typed make no difference. Any other does. This
+// doesn't use `unicode.name_key`, under which a search for Gross would rule out Groß.
+pub fn normalize(typed: Str) -> Spelling {
+  unicode.nfc(unicode.lower(unicode.words(typed).join(" ")))
+}
+
+pub fn normalize_all(typed: [Typed]) -> List<Spelling> {
+  var spellings = List<Spelling>()
+  for spelling in typed { spellings.push_unique(normalize(spelling)) }
+
+  spellings
+}
+
+expect normalize_all(["Müller", " MÜLLER ", "Mu\u{308}ller", "Muller"]) == ["müller", "muller"]
+expect normalize_all(["Groß", "Gross", "GROSS"]) == ["groß", "gross"]
+expect normalize_all(["van Dyk", "Van \u{a0}Dyk", "Vandyk"]) == ["van dyk", "vandyk"]
