@@ -1,6 +1,7 @@
 // Who may do what. The server belongs to one firm, whose staff all see everything, since coverage
 // is combined across cases.
 import server/http
+import server/saved_state { Tx }
 import server/verbs
 
 // A higher rank includes the lower ones. These are saved with each account.
@@ -21,3 +22,7 @@ pub fn Role.with_rank(rank: Int) -> Role {
 pub type Researcher = http.SignedIn<Text>
 pub type Librarian = verbs.HasRole<Text, librarian_rank>
 pub type Admin = http.Staff<Text>  // main sets `staff_role` to `admin_rank`.
+
+pub fn may_withdraw(tx: Tx, researcher: Str) -> Bool {
+  tx.user_id == researcher or tx.role >= librarian_rank
+}

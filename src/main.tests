@@ -3,7 +3,8 @@ import json
 import tasks
 import server/scenarios { Reply, TestClient, anonymous, as_user, kill, start }
 import ./catalogue { Book, BookKind, Span }
-import ./samples { births, span }
+import ./samples { births, posting, span }
+import ./searches { Posting }
 import ./years { Year, Years }
 
 fn with_server(scene: fn()) {
@@ -34,6 +35,20 @@ fn add_book(librarian: TestClient, book: Book) -> Text {
 
 fn revise_book(librarian: TestClient, id: Str, revision: Int, book: Book) -> Reply {
   librarian.put("/books/{id}", "\{\"revision\":{revision},{json.encode(book)[1..]}")
+}
+
+fn add_search(researcher: TestClient, search: Posting) -> Text {
+  researcher.post("/searches", json.encode(search)).text_at("id")
+}
+
+fn withdraw(client: TestClient, id: Str) -> Reply {
+  client.post("/searches/{id}/withdrawal", `{"reason":"I read the wrong book"}`)
+}
+
+// Returns the ids of Wola and of its register of births for 1800 to 1899.
+fn add_wola(librarian: TestClient) -> (Text, Text) {
+  wola = add_village(librarian, "Wola")
+  (wola, add_book(librarian, births(:register, [span(wola, 1800, 1899)])))
 }
 
 // ## Staff
@@ -164,5 +179,83 @@ test "when two librarians revise a book at once, one is told to look again" with
       () => tasks.map_index(2, i => revise_book(librarians[i], id, 1, book).status()),
     )
     expect statuses.sorted() == [200, 409]
+  })
+}
+
+// ## Searches
+
+test "a search is filed under its case, with the ground that it covered" with scenarios {
+  with_server(() => {
+    (_, book) = add_wola(log_in("admin"))
+    ann = hire("ann", "researcher")
+    id = add_search(ann, posting(book, 1890, 1910, ["Nowak", "NOWAK"]))
+    _ = add_search(ann, Posting { ..posting(book, 1800, 1810, ["Kowal"]), case: "Kowal" })
+
+    filed = ann.get("/searches/{id}")
+    expect filed.json_at("ground.0.years") == `{"from":1890,"to":1899}`
+    expect filed.json_at("spellings") == `["nowak"]`
+    expect filed.text_at("researcher") == try_log_in("ann").text_at("id")
+    expect ann.get("/searches").int_at("items.size") == 2
+    expect ann.get("/searches?case=nowak+ESTATE").json_at("items") == "[{filed.body}]"
+  })
+}
+
+test "a search that can't have happened is refused" with scenarios {
+  with_server(() => {
+    admin = log_in("admin")
+    (_, book) = add_wola(admin)
+    search = json.encode(posting(book, 1890, 1910, ["Nowak"]))
+    refusals: List<(Text, Text, Text)> = [
+      (book, "no such book", "unknown_book"),
+      (":1890", ":1900", "nothing_to_read"),
+      ("nothing_found", "found", "finds_contradict_result"),
+      (`"hours":2.00`, `"hours":0`, "bad_request"),
+      (`["Nowak"]`, `[]`, "bad_request"),
+      (`["Nowak"]`, `["\u00a0"]`, "bad_request"),
+    ]
+    for (good, bad, code) in refusals {
+      expect admin.post("/searches", search.replace(good, bad)).text_at("error") == code
+    }
+
+    expect admin.get("/searches").int_at("items.size") == 0
+  })
+}
+
+test "a search is withdrawn once, by its researcher or a librarian, and stays on file"
+    with scenarios {
+  with_server(() => {
+    people = [hire("ann", "researcher"), hire("lee", "librarian")]
+    (_, book) = add_wola(people[1])
+    id = add_search(people[0], posting(book, 1800, 1850, ["Nowak"]))
+    expect withdraw(hire("bo", "researcher"), id).status() == 403
+
+    statuses = simulate(only: [], () => tasks.map_index(2, i => withdraw(people[i], id).status()))
+    expect statuses.sorted() == [200, 409]
+    expect people[0].get("/searches/{id}").text_at("withdrawal.reason") == "I read the wrong book"
+  })
+}
+
+fn post_with_key(researcher: TestClient, book: Str, i: Int) -> Reply {
+  search = json.encode(posting(book, 1800, 1850, ["Nowak"]))
+  researcher.with_header("idempotency-key", "key-{i}").post("/searches", search)
+}
+
+// This runs many times, each with a different fault: a crash, a power loss, a full disk or a failed
+// sync.
+test "whatever fails, an acknowledged search is kept and a retry doesn't file it twice"
+    with scenarios {
+  with_server(() => {
+    admin = log_in("admin")
+    (_, book) = add_wola(admin)
+    replies = simulate(() => tasks.map_index(3, i => post_with_key(admin, book, i)))
+
+    saved = admin.get("/searches")
+    for reply in replies {
+      if reply.end is :status(201) { expect saved.contains(reply.text_at("id")) }
+    }
+
+    retries = tasks.map_index(3, i => post_with_key(admin, book, i))
+    expect retries.all(reply => reply.status() == 201)
+    expect admin.get("/searches").int_at("items.size") == 3
   })
 }

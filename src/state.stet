@@ -1,10 +1,12 @@
 // The stored data, and the rules that every change to it has to follow.
 import error
+import json { Json }
 import unicode
 import server/saved_state { Tx }
 import server/store
 import ./access
-import ./catalogue { Book, BookId, Village, VillageId }
+import ./catalogue { Book, BookId, Name, Village, VillageId }
+import ./searches { Search, SearchId }
 
 pub data VillageIndexes { name: store.Index<Text> }
 
@@ -25,9 +27,28 @@ pub BookIndexes is store.Indexes<BookId, CatalogueEntry> {
   }
 }
 
+// A search on file. A mistaken one is withdrawn, and then no longer counts.
+pub data Filing {
+  search: Search,
+  researcher: Text,
+  posted_at: Moment,
+  withdrawal: Withdrawal? = none,
+}
+
+pub data Withdrawal is Json { by: Text, at: Moment, reason: Name }
+
+pub data SearchIndexes { case: store.Index<Text> }
+
+pub SearchIndexes is store.Indexes<SearchId, Filing> {
+  fn add_keys(edit self, _id: SearchId, filing: Filing) {
+    @case.add(unicode.name_key(filing.search.case))
+  }
+}
+
 pub type State {
   pub villages: store.Table<VillageId, Village, store.InMemory, VillageIndexes> = store.Table(),
   pub books: store.Table<BookId, CatalogueEntry, store.InMemory, BookIndexes> = store.Table(),
+  pub searches: store.Table<SearchId, Filing, store.InMemory, SearchIndexes> = store.Table(),
 }
 
 pub State is store.Tables
@@ -45,7 +66,8 @@ pub State is saved_state.Stored {
   keeps_members = true
 
   fn rules(before: State, after: State, edit tx: Tx) {
-    State { villages, books } = after  // A new table won't compile until it's listed here.
+    // A new table won't compile until it's listed here.
+    State { villages, books, searches: filings } = after
 
     is_librarian = tx.role >= access.librarian_rank
     only_librarians = villages.all_changes(before.villages, (_, _, _) => is_librarian)
@@ -54,6 +76,30 @@ pub State is saved_state.Stored {
 
     none_removed = villages.all_changes(before.villages, (_, _, village) => village is not none)
       and books.all_changes(before.books, (_, _, entry) => entry is not none)
-    tx.guard_rule("nothing is removed from the catalogue", none_removed)
+    kept_none_removed = tx.keeps_rule("nothing is removed from the catalogue", none_removed)
+    proved require kept_none_removed
+
+    is_signed = filings.all_changes(before.searches, (_, earlier, filing) => {
+      earlier is not none or filing?.researcher == tx.user_id
+    })
+
+    kept_is_signed =
+      tx.keeps_rule("a search is filed under the name of whoever posts it", is_signed)
+    proved require kept_is_signed
+
+    only_withdrawn = filings.all_changes(before.searches, (_, earlier, later) => {
+      was = earlier else return true
+      now = later else return false
+      was.withdrawal is none
+        and now == Filing { ..was, withdrawal: now.withdrawal }
+        and now.withdrawal?.by == tx.user_id
+        and (tx.user_id == was.researcher or is_librarian)
+    })
+
+    kept_only_withdrawn = tx.keeps_rule(
+      "a search can only be withdrawn, once, by its researcher or a librarian",
+      only_withdrawn,
+    )
+    proved require kept_only_withdrawn
   }
 }

@@ -1,6 +1,6 @@
 // These tests break each rule in `State.rules` on purpose. The routes never do, so nothing else
 // would notice if a rule were weakened or removed.
-import ./catalogue { Name }
+import ./samples { births, posting, span }
 
 fn entry(title: Name) -> CatalogueEntry {
   CatalogueEntry {
@@ -9,10 +9,25 @@ fn entry(title: Name) -> CatalogueEntry {
   }
 }
 
+fn filing(researcher: Str) -> Filing {
+  book = births(:register, [span("wola", 1800, 1899)])
+  search = searches.from_posting(posting("baptisms", 1800, 1850, ["Nowak"]), book)
+  Filing { search, researcher, posted_at: Moment.epoch() }
+}
+
+fn withdrawn(researcher: Str, by: Str) -> Filing {
+  Filing {
+    ..filing(researcher),
+    withdrawal: Withdrawal { by, at: Moment.epoch(), reason: "wrong book" },
+  }
+}
+
 fn stocked() -> State {
   var state = State {}
   state.villages.put("wola", Village { name: "Wola" })
   state.books.put("baptisms", entry("Baptisms"))
+  state.searches.put("standing", filing("ann"))
+  state.searches.put("withdrawn", withdrawn("ann", by: "ann"))
   state
 }
 
@@ -35,4 +50,27 @@ test "only a librarian changes the catalogue" {
 test "nothing is removed from the catalogue" {
   expect not is_allowed("ann", 2, state => state.villages.remove("wola"))
   expect not is_allowed("ann", 2, state => state.books.remove("baptisms"))
+}
+
+fn may_file(user_id: Str, rank: Int, id: Str, row: Filing) -> Bool {
+  is_allowed(user_id, rank, state => state.searches.put(id, row))
+}
+
+test "a search is filed under the name of whoever posts it" {
+  expect may_file("ann", 0, "new", filing("ann"))
+  expect not may_file("bo", 2, "new", filing("ann"))
+}
+
+test "a search can only be withdrawn, once, by its researcher or a librarian" {
+  expect may_file("ann", 0, "standing", withdrawn("ann", by: "ann"))
+  expect may_file("lee", 1, "standing", withdrawn("ann", by: "lee"))
+  expect not may_file("bo", 0, "standing", withdrawn("ann", by: "bo"))
+  expect not may_file("lee", 1, "standing", withdrawn("ann", by: "ann"))
+  expect not may_file("lee", 1, "withdrawn", withdrawn("ann", by: "lee"))
+  expect not may_file("ann", 2, "withdrawn", filing("ann"))
+  expect not is_allowed("ann", 2, state => state.searches.remove("standing"))
+
+  var padded = withdrawn("ann", by: "ann")
+  padded.search.hours = 9
+  expect not may_file("ann", 2, "standing", padded)
 }
