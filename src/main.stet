@@ -13,6 +13,7 @@ import server/saved_state
 import ./access
 import ./accounts
 import ./book_routes
+import ./question_routes
 import ./search_routes
 import ./state { database }
 import ./village_routes
@@ -22,6 +23,7 @@ fn add_routes(edit router: http.Router<Text>) {
   village_routes.add_routes(edit router)
   book_routes.add_routes(edit router)
   search_routes.add_routes(edit router)
+  question_routes.add_routes(edit router)
   router.health("/healthz", () => true)
 }
 

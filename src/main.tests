@@ -3,7 +3,8 @@ import json
 import tasks
 import server/scenarios { Reply, TestClient, anonymous, as_user, kill, start }
 import ./catalogue { Book, BookKind, Span }
-import ./samples { births, posting, span }
+import ./samples { births, draft, posting, span }
+import ./questions { Draft }
 import ./searches { Posting }
 import ./years { Year, Years }
 
@@ -43,6 +44,11 @@ fn add_search(researcher: TestClient, search: Posting) -> Text {
 
 fn withdraw(client: TestClient, id: Str) -> Reply {
   client.post("/searches/{id}/withdrawal", `{"reason":"I read the wrong book"}`)
+}
+
+// Returns the question's path.
+fn ask(researcher: TestClient, question: Draft) -> Text {
+  "/questions/{researcher.post("/questions", json.encode(question)).text_at("id")}"
 }
 
 // Returns the ids of Wola and of its register of births for 1800 to 1899.
@@ -257,5 +263,30 @@ test "whatever fails, an acknowledged search is kept and a retry doesn't file it
     retries = tasks.map_index(3, i => post_with_key(admin, book, i))
     expect retries.all(reply => reply.status() == 201)
     expect admin.get("/searches").int_at("items.size") == 3
+  })
+}
+
+// ## Questions
+
+test "a question keeps each village and spelling once" with scenarios {
+  with_server(() => {
+    wola = add_village(log_in("admin"), "Wola")
+    ann = hire("ann", "researcher")
+    asked = ann.get(ask(ann, draft([wola, wola], 1800, 1809, ["Nowak", "Novak", " nowak"])))
+    expect asked.int_at("villages.size") == 1
+    expect asked.json_at("spellings") == `["nowak","novak"]`
+    expect ann.get("/questions?case=NOWAK+estate").json_at("items") == "[{asked.body}]"
+    expect ann.get("/questions?case=Kowal").int_at("items.size") == 0
+  })
+}
+
+test "a question needs known villages, and at most 300 years" with scenarios {
+  with_server(() => {
+    admin = log_in("admin")
+    wola = add_village(admin, "Wola")
+    question = json.encode(draft([wola], 1600, 1899, ["Nowak"]))
+    expect admin.post("/questions", question.replace(wola, "nowhere")).status() == 422
+    expect admin.post("/questions", question.replace(":1899", ":1900")).status() == 400
+    expect admin.post("/questions", question).status() == 201
   })
 }

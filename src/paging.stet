@@ -7,6 +7,7 @@ pub type PageSize = Int where 1 <= it <= 200
 
 // `cursor` is the previous page's `next`.
 pub data Wanted is http.Query { cursor: Text = "", limit: PageSize = 50 }
+pub data WantedInCase is http.Query { case: Text?, cursor: Text = "", limit: PageSize = 50 }
 
 pub data Page<Item: Owned> { items: List<Item>, next: Text? }
 pub Page<Item: Json + Owned> is Json { writes_null = true }

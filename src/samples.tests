@@ -1,5 +1,6 @@
 // Short ways for tests to write the domain's values.
 import ./catalogue { Book, BookKind, Span }
+import ./questions { AskedVillages, Draft }
 import ./searches { Posting }
 import ./spellings { TypedList }
 import ./years { Year, Years }
@@ -21,5 +22,17 @@ pub fn posting(book: Str, from: Year, to: Year, spellings: TypedList) -> Posting
     spellings,
     hours: 2,
     result: :nothing_found,
+  }
+}
+
+// A question about a birth.
+pub fn draft(villages: AskedVillages, from: Year, to: Year, spellings: TypedList) -> Draft {
+  Draft {
+    case: "Nowak estate",
+    subject: "Jan's siblings",
+    records: :births,
+    villages,
+    years: Years { from, to },
+    spellings,
   }
 }

@@ -33,9 +33,7 @@ fn view(id: Str, filing: Filing) -> SearchView {
   SearchView { id, search: Flat(search), researcher, posted_at, withdrawal }
 }
 
-data Wanted is http.Query { case: Text?, cursor: Text = "", limit: paging.PageSize = 50 }
-
-fn list(_: Researcher, request: Request, wanted: Wanted) -> paging.Page<SearchView> {
+fn list(_: Researcher, request: Request, wanted: paging.WantedInCase) -> paging.Page<SearchView> {
   database.read(request, state => {
     paging.reply(
       if wanted.case is some(case) {

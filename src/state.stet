@@ -6,6 +6,7 @@ import server/saved_state { Tx }
 import server/store
 import ./access
 import ./catalogue { Book, BookId, Name, Village, VillageId }
+import ./questions { Question }
 import ./searches { Search, SearchId }
 
 pub data VillageIndexes { name: store.Index<Text> }
@@ -45,10 +46,19 @@ pub SearchIndexes is store.Indexes<SearchId, Filing> {
   }
 }
 
+pub data QuestionIndexes { case: store.Index<Text> }
+
+pub QuestionIndexes is store.Indexes<Text, Question> {
+  fn add_keys(edit self, _id: Text, question: Question) {
+    @case.add(unicode.name_key(question.case))
+  }
+}
+
 pub type State {
   pub villages: store.Table<VillageId, Village, store.InMemory, VillageIndexes> = store.Table(),
   pub books: store.Table<BookId, CatalogueEntry, store.InMemory, BookIndexes> = store.Table(),
   pub searches: store.Table<SearchId, Filing, store.InMemory, SearchIndexes> = store.Table(),
+  pub questions: store.Table<Text, Question, store.InMemory, QuestionIndexes> = store.Table(),
 }
 
 pub State is store.Tables
@@ -67,7 +77,7 @@ pub State is saved_state.Stored {
 
   fn rules(before: State, after: State, edit tx: Tx) {
     // A new table won't compile until it's listed here.
-    State { villages, books, searches: filings } = after
+    State { villages, books, searches: filings, questions: _ } = after
 
     is_librarian = tx.role >= access.librarian_rank
     only_librarians = villages.all_changes(before.villages, (_, _, _) => is_librarian)

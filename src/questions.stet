@@ -1,0 +1,46 @@
+// A question asks whether there's a record of a surname in some villages and years.
+import json { Json }
+import ./catalogue { Name, RecordType, VillageId }
+import ./spellings { Spelling }
+import ./years { Years }
+
+// With 20 spellings, these allow 300,000 combinations.
+pub type AskedVillages = List<VillageId> where 1 <= it.size <= 50, "must have 1 to 50 entries"
+pub type AskedYears = Years where it.size() <= 300, "must be at most 300 years"
+
+// What a researcher sends.
+pub data Draft {
+  case: Name,
+  subject: Name,
+  records: RecordType,
+  villages: AskedVillages,
+  years: AskedYears,
+  spellings: spellings.TypedList,
+}
+
+pub Draft is Json
+
+// A village or a spelling that came twice would be counted twice.
+pub type Distinct = List<Text> where every at, item in it { not it[..at].has(item) }
+
+pub data Question {
+  case: Name,
+  subject: Name,
+  records: RecordType,
+  villages: Distinct,
+  years: Years,
+  spellings: Distinct,
+}
+
+pub Question is Json
+
+pub fn from_draft(draft: Draft) -> Question {
+  Question {
+    case: draft.case,
+    subject: draft.subject,
+    records: draft.records,
+    villages: Set.of(draft.villages).keys(),
+    years: draft.years,
+    spellings: spellings.normalize_all(draft.spellings),
+  }
+}
