@@ -1,5 +1,6 @@
 // What the librarian knows: the villages, and the books that cover them.
 import json { Json }
+import ./meaning
 import ./years { Year, Years }
 
 pub type Name = Text
@@ -14,6 +15,11 @@ pub data Village { name: Name }
 
 pub type RecordType = births | marriages | deaths | wills | censuses
 pub type BookKind = register | complete_index | incomplete_index
+
+pub table BookKind.is_complete(self) -> Bool {
+  :register or :complete_index => true
+  :incomplete_index            => false
+}
 
 // One village, in a stretch of years.
 pub data Span is Json { village: VillageId, years: Years }
@@ -49,7 +55,7 @@ pub data Book {
 pub Book is Json
 
 pub fn spans_include(spans: [Span], village: Str, year: Int) -> Bool {
-  spans.any(span => span.village == village and span.years.has(year))
+  spans.any(span => span.years.has(year) and span.village == village)
 }
 
 // Whether someone who opens the book today can read this village's entries for this year.
@@ -57,24 +63,40 @@ pub fn Book.holds(self, village: Str, year: Int) -> Bool {
   spans_include(@covers, village, year) and not years.include(@lost, year)
 }
 
-// What the book holds for these years.
+// Which of the wanted years the book holds for a village.
+pub fn Book.years_held(self, village: Str, wanted: Years) -> List<Years> {
+  claim every year: Year {
+    years.include(result, year) == (wanted.has(year) and meaning.holds(self, village, year))
+  }
+
+  @covers.flat_map(span => if span.village == village {
+    @surviving(span.years, wanted)
+  } else {
+    []
+  })
+}
+
+// The same, for all of its villages.
 pub fn Book.ground_in(self, wanted: Years) -> List<Span> {
   claim every village: VillageId {
     every year: Year {
-      spans_include(result, village, year) == (wanted.has(year) and @holds(village, year))
+      meaning.lists(result, village, year)
+        == (wanted.has(year) and meaning.holds(self, village, year))
     }
   }
 
-  @covers.flat_map(span => span.part_in(wanted, except: @lost))
+  @covers.flat_map(span => {
+    @surviving(span.years, wanted).map(stretch => Span { village: span.village, years: stretch })
+  })
 }
 
-fn Span.part_in(self, wanted: Years, except: [Years]) -> List<Span> {
-  claim every part in result { part.village == @village }
+fn Book.surviving(self, covered: Years, wanted: Years) -> List<Years> {
   claim every year: Year {
-    spans_include(result, @village, year)
-      == (@years.has(year) and wanted.has(year) and not years.include(except, year))
+    years.include(result, year)
+      == (covered.has(year) and wanted.has(year) and not years.include(@lost, year))
   }
 
-  kept = @years.list().filter(year => wanted.has(year) and not years.include(except, year))
-  years.stretches_of(kept).map(stretch => Span { village: @village, years: stretch })
+  if not covered.overlaps(wanted) { return [] }
+  both = Years { from: max(covered.from, wanted.from), to: min(covered.to, wanted.to) }
+  years.stretches_of(both.list().filter(year => not years.include(@lost, year)))
 }

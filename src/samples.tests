@@ -1,6 +1,7 @@
 // Short ways for tests to write the domain's values.
+import ./archive { Archive, Evidence, ListedBook }
 import ./catalogue { Book, BookKind, Span }
-import ./questions { AskedVillages, Draft }
+import ./questions { AskedVillages, Draft, Question }
 import ./searches { Posting }
 import ./spellings { TypedList }
 import ./years { Year, Years }
@@ -34,5 +35,38 @@ pub fn draft(villages: AskedVillages, from: Year, to: Year, spellings: TypedList
     villages,
     years: Years { from, to },
     spellings,
+  }
+}
+
+pub fn question(villages: AskedVillages, from: Year, to: Year, spellings: TypedList) -> Question {
+  questions.from_draft(draft(villages, from, to, spellings))
+}
+
+// Catalogues the books under their ids, and then posts the searches, whose ids count from "0".
+pub fn archive_of(books: [(Text, Book)], postings: [Posting]) -> Archive {
+  var archive = Archive { books: [], searches: [] }
+  for (id, book) in books { archive.books.push(ListedBook { id, book: Frozen.of(book) }) }
+  for search in postings { post(edit archive, search) }
+
+  archive
+}
+
+pub fn post(edit archive: Archive, search: Posting) {
+  book =
+    archive.books.first_where(listed => listed.id == search.book)?.book else panic("no such book")
+  archive.searches.push(Evidence {
+    id: "{archive.searches.size}",
+    search: searches.from_posting(search, book),
+    book,
+  })
+}
+
+pub fn revise(edit archive: Archive, id: Str, book: Book) {
+  for edit listed in archive.books {
+    if listed.id == id { listed.book = Frozen.of(book) }
+  }
+
+  for edit evidence in archive.searches {
+    if evidence.search.book == id { evidence.book = Frozen.of(book) }
   }
 }

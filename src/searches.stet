@@ -1,6 +1,7 @@
 // A researcher's search of one book.
 import json { Json }
 import ./catalogue { Book, BookId, BookKind, Name, Notes, Span, VillageId, spans_include }
+import ./meaning
 import ./spellings { Spelling }
 import ./years { Year, Years }
 
@@ -56,8 +57,8 @@ pub fn from_posting(posting: Posting, book: Book) -> Search {
   claim if succeeds {
     every village: VillageId {
       every year: Year {
-        spans_include(result.ground, village, year)
-          == (posting.years.has(year) and book.holds(village, year))
+        meaning.lists(result.ground, village, year)
+          == (posting.years.from <= year <= posting.years.to and meaning.holds(book, village, year))
       }
     }
   }

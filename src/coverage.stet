@@ -1,0 +1,139 @@
+// Gives each combination of village, year and spelling in a question its one status.
+import ./archive { Archive, ListedBook }
+import ./catalogue { VillageId, spans_include }
+import ./meaning
+import ./questions { Question }
+import ./spellings { Spelling }
+import ./years { Year }
+
+pub type Status = searched | unsearched | no_records
+
+// Why a combination has its status.
+pub table Reason        | status: Status {
+  ruled_out             | :searched
+  found                 | :searched
+  open                  | :unsearched
+  incomplete_index_only | :unsearched
+  lost                  | :no_records
+  not_catalogued        | :no_records
+}
+
+pub data Cell { year: Year, reason: Reason }
+
+// One village and one spelling, with a cell for each of the question's years.
+pub data Line { village: VillageId, spelling: Spelling, cells: List<Cell> }
+
+pub spec fn is_right(cell: Cell, archive: Archive, village: Str, spelling: Str) -> Bool {
+  is_searched = meaning.is_searched(archive, village, cell.year, spelling)
+  survives = meaning.survives(archive, village, cell.year)
+  was_found = meaning.was_found(archive, village, cell.year, spelling)
+  (cell.reason.status is :searched) == is_searched
+    and (cell.reason.status is :unsearched) == (not is_searched and survives)
+    and (cell.reason.status is :no_records) == (not is_searched and not survives)
+    and (cell.reason is :ruled_out) == (is_searched and not was_found)
+}
+
+spec fn has_line(lines: [Line], village: Str, spelling: Str) -> Bool {
+  any line in lines { line.village == village and line.spelling == spelling }
+}
+
+spec fn are_distinct(lines: [Line]) -> Bool {
+  every at, line in lines { not has_line(lines[..at], line.village, line.spelling) }
+}
+
+pub fn survey(question: Question, archive: Archive) -> List<Line> {
+  // **Exactly once.** There's one line for each village and spelling, and each has every year once.
+  claim result.size == question.villages.size * question.spellings.size
+  claim every village in question.villages {
+    every spelling in question.spellings { has_line(result, village, spelling) }
+  }
+
+  claim are_distinct(result)
+
+  claim every line in result {
+    line.cells.size == question.years.to - question.years.from + 1
+      and every at, cell in line.cells { cell.year == question.years.from + at }
+  }
+
+  // **The right status.**
+  claim every line in result {
+    every cell in line.cells { is_right(cell, archive, line.village, line.spelling) }
+  }
+
+  var lines = List<Line>()
+  for done, village in question.villages {
+    invariant lines.size == done * question.spellings.size
+    invariant every line in lines { question.villages[..done].has(line.village) }
+    invariant every earlier in question.villages[..done] {
+      every spelling in question.spellings { has_line(lines, earlier, spelling) }
+    }
+
+    invariant are_distinct(lines)
+
+    lines.append(survey_village(question, archive, village))
+  }
+
+  lines
+}
+
+fn survey_village(question: Question, archive: Archive, village: Str) -> List<Line> {
+  claim result.size == question.spellings.size
+  claim every at, line in result {
+    line.village == village and line.spelling == question.spellings[at]
+  }
+
+  claim every line in result {
+    line.cells.size == question.years.to - question.years.from + 1
+      and every at, cell in line.cells { cell.year == question.years.from + at }
+  }
+
+  claim every line in result {
+    every cell in line.cells { is_right(cell, archive, village, line.spelling) }
+  }
+
+  books = archive.books.filter(listed => listed.book.covers.any(span => span.village == village))
+  before_searching =
+    question.years.list().map(year => Cell { year, reason: what_survives(books, village, year) })
+  question.spellings.map(spelling => {
+    Line { village, spelling, cells: apply_searches(before_searching, archive, village, spelling) }
+  })
+}
+
+// The reason to give if no search settles this village and year.
+fn what_survives(books: [ListedBook], village: Str, year: Year) -> Reason {
+  claim result.status is not :searched
+  claim (result.status is :unsearched)
+    == any listed in books { meaning.holds(listed.book, village, year) }
+
+  if books.any(listed => listed.book.kind.is_complete() and listed.book.holds(village, year)) {
+    :open
+  } else if books.any(listed => listed.book.holds(village, year)) {
+    :incomplete_index_only
+  } else if books.any(listed => spans_include(listed.book.covers, village, year)) {
+    :lost
+  } else {
+    :not_catalogued
+  }
+}
+
+fn apply_searches(cells: [Cell], archive: Archive, village: Str, spelling: Str) -> List<Cell> {
+  claim result.size == cells.size
+  claim every at, cell in result {
+    cell.year == cells[at].year
+      and cell.reason
+        == if not meaning.is_searched(archive, village, cell.year, spelling) {
+          cells[at].reason
+        } else if meaning.was_found(archive, village, cell.year, spelling) {
+          :found
+        } else {
+          :ruled_out
+        }
+  }
+
+  settled = archive.years_settled(village, spelling)
+  found = archive.years_found(village, spelling)
+  cells.map(cell => {
+    if not years.include(settled, cell.year) { return cell }
+    Cell { year: cell.year, reason: if found.has(cell.year) { :found } else { :ruled_out } }
+  })
+}

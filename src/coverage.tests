@@ -1,0 +1,102 @@
+import ./catalogue { Book, BookKind }
+import ./samples { archive_of, births, post, posting, question, revise, span }
+import ./searches { Find, Posting }
+import ./spellings { TypedList }
+import ./years { Years }
+
+table letter(reason: Reason) -> Str {
+  :ruled_out             => "x"
+  :found                 => "F"
+  :open                  => "."
+  :incomplete_index_only => "i"
+  :lost                  => "L"
+  :not_catalogued        => "-"
+}
+
+// Draws the years 1800 to 1809, with a word for each village and spelling.
+fn draw(
+  archive: Archive,
+  villages: List<Text> = ["wola"],
+  spellings: TypedList = ["Nowak"],
+) -> Text {
+  lines = survey(question(villages, 1800, 1809, spellings), archive)
+  lines.map(line => line.cells.map(cell => letter(cell.reason)).join("")).join(" ")
+}
+
+fn wola_book(kind: BookKind, lost: List<Years> = []) -> Book {
+  Book { ..births(kind, [span("wola", 1800, 1809)]), lost }
+}
+
+fn read_whole(book: Book) -> Archive {
+  archive_of([("b", book)], [posting("b", 1800, 1809, ["Nowak"])])
+}
+
+const middle_years: List<Years> = [Years { from: 1803, to: 1805 }]
+
+test "overlapping searches add up, each for its own spellings" {
+  archive = archive_of(
+    [("b", wola_book(:register))],
+    [posting("b", 1790, 1803, ["Nowak"]), posting("b", 1802, 1806, ["nowak", "Novak"])],
+  )
+  expect draw(archive, spellings: ["Nowak", "Novak", "Nowack"])
+    == "xxxxxxx... ..xxxxx... .........."
+}
+
+test "a search follows a boundary change" {
+  archive = archive_of(
+    [
+      ("old parish", births(:register, [span("wola", 1800, 1809), span("lipa", 1800, 1804)])),
+      ("new parish", births(:register, [span("lipa", 1805, 1808)])),
+    ],
+    [posting("old parish", 1800, 1809, ["Nowak"])],
+  )
+  expect draw(archive, ["wola", "lipa"]) == "xxxxxxxxxx xxxxx....-"
+}
+
+test "an incomplete index rules nothing out, even where its register is lost" {
+  archive = archive_of(
+    [("register", wola_book(:register, middle_years)), ("index", wola_book(:incomplete_index))],
+    [posting("index", 1800, 1809, ["Nowak"])],
+  )
+  expect draw(archive) == "...iii...."
+}
+
+test "an index has to be complete both when it's searched and now" {
+  (was, now) = (
+    each(BookKind.complete_index, :incomplete_index),
+    each(BookKind.complete_index, :incomplete_index),
+  )
+  var archive = read_whole(wola_book(was))
+  revise(edit archive, "b", wola_book(now))
+  expect draw(archive).contains("x") == (was is :complete_index and now is :complete_index)
+}
+
+test "a volume that turns up still has to be searched" {
+  var archive = read_whole(wola_book(:register, middle_years))
+  expect draw(archive) == "xxxLLLxxxx"
+  revise(edit archive, "b", wola_book(:register))
+  expect draw(archive) == "xxx...xxxx"
+}
+
+test "a search loses the years that its book turns out not to hold" {
+  var archive = read_whole(wola_book(:register))
+  revise(edit archive, "b", Book {
+    ..births(:register, [span("wola", 1800, 1807)]),
+    lost: middle_years,
+  })
+
+  expect draw(archive) == "xxxLLLxx--"
+}
+
+test "an inconclusive search settles nothing, but its find keeps a year from being ruled out" {
+  broken_off = Posting {
+    ..posting("b", 1800, 1809, ["Nowak"]),
+    result: :inconclusive,
+    finds: [Find { village: "wola", year: 1802, spelling: "Nowak" }],
+  }
+
+  var archive = archive_of([("b", wola_book(:register))], [broken_off])
+  expect draw(archive) == ".........."
+  post(edit archive, posting("b", 1800, 1804, ["Nowak"]))
+  expect draw(archive) == "xxFxx....."
+}

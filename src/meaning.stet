@@ -1,0 +1,48 @@
+// What the words in the reports mean. The claims are written in these terms, which call none of the
+// code that they judge.
+import ./archive { Archive, Evidence }
+import ./catalogue { Book, Span }
+import ./searches { Search }
+
+pub spec fn lists(spans: [Span], village: Str, year: Int) -> Bool {
+  any span in spans {
+    span.village == village and span.years.from <= year <= span.years.to
+  }
+}
+
+pub spec fn holds(book: Book, village: Str, year: Int) -> Bool {
+  lists(book.covers, village, year)
+    and every lost in book.lost { year < lost.from or year > lost.to }
+}
+
+// Whether a finished search of this book would settle the village and year.
+pub spec fn can_close(book: Book, village: Str, year: Int) -> Bool {
+  book.kind is not :incomplete_index and holds(book, village, year)
+}
+
+pub spec fn read_for(search: Search, village: Str, year: Int, spelling: Str) -> Bool {
+  search.spellings.has(spelling) and lists(search.ground, village, year)
+}
+
+pub spec fn settles(evidence: Evidence, village: Str, year: Int, spelling: Str) -> Bool {
+  read_for(evidence.search, village, year, spelling)
+    and evidence.search.result is not :inconclusive
+    and evidence.search.book_kind is not :incomplete_index
+    and can_close(evidence.book, village, year)
+}
+
+pub spec fn is_searched(archive: Archive, village: Str, year: Int, spelling: Str) -> Bool {
+  any evidence in archive.searches { settles(evidence, village, year, spelling) }
+}
+
+pub spec fn was_found(archive: Archive, village: Str, year: Int, spelling: Str) -> Bool {
+  any evidence in archive.searches {
+    any find in evidence.search.finds {
+      find.village == village and find.year == year and find.spelling == spelling
+    }
+  }
+}
+
+pub spec fn survives(archive: Archive, village: Str, year: Int) -> Bool {
+  any listed in archive.books { holds(listed.book, village, year) }
+}
