@@ -14,6 +14,7 @@ import ./access
 import ./accounts
 import ./book_routes
 import ./question_routes
+import ./report_routes
 import ./search_routes
 import ./state { database }
 import ./village_routes
@@ -24,6 +25,7 @@ fn add_routes(edit router: http.Router<Text>) {
   book_routes.add_routes(edit router)
   search_routes.add_routes(edit router)
   question_routes.add_routes(edit router)
+  report_routes.add_routes(edit router)
   router.health("/healthz", () => true)
 }
 

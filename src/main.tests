@@ -5,7 +5,7 @@ import server/scenarios { Reply, TestClient, anonymous, as_user, kill, start }
 import ./catalogue { Book, BookKind, Span }
 import ./samples { births, draft, posting, span }
 import ./questions { Draft }
-import ./searches { Posting }
+import ./searches { Find, Posting }
 import ./years { Year, Years }
 
 fn with_server(scene: fn()) {
@@ -288,5 +288,60 @@ test "a question needs known villages, and at most 300 years" with scenarios {
     expect admin.post("/questions", question.replace(wola, "nowhere")).status() == 422
     expect admin.post("/questions", question.replace(":1899", ":1900")).status() == 400
     expect admin.post("/questions", question).status() == 201
+  })
+}
+
+// ## Reports
+
+test "coverage combines searches from every case, and lists the gaps" with scenarios {
+  with_server(() => {
+    (admin, ann) = (log_in("admin"), hire("ann", "researcher"))
+    (wola, book) = add_wola(admin)
+    path = ask(ann, draft([wola], 1890, 1909, ["Nowak", "Novak"]))
+    _ = add_search(admin, Posting {
+      ..posting(book, 1850, 1893, ["NOWAK", "Kowal"]),
+      case: "Kowal",
+    })
+
+    finds: List<Find> = [
+      Find { village: wola, year: 1895, spelling: "Nowak", entry: "Anna, no. 12" },
+    ]
+    found =
+      add_search(ann, Posting { ..posting(book, 1892, 1899, ["Nowak"]), result: :found, finds })
+
+    report = ann.get("{path}/coverage")
+    expect report.json_at("totals")
+      == `{"combinations":40,"searched":10,"unsearched":10,"no_records":20,"ruled_out":9}`
+    expect report.text_at("by_village.0.name") == "Wola"
+    expect report.int_at("by_year.5.searched") == 1 and report.int_at("by_year.5.ruled_out") == 0
+    expect report.int_at("by_spelling.1.unsearched") == 10
+    expect report.json_at("lines.0.stretches.1")
+      == `{"years":{"from":1895,"to":1895},"status":"searched","reason":"found"}`
+    expect report.text_at("finds.0.search") == found
+
+    gaps = ann.get("{path}/gaps")
+    expect gaps.int_at("unsearched") == 10 and gaps.int_at("lines.size") == 1
+    expect gaps.text_at("lines.0.spelling") == "novak"
+    expect gaps.json_at("lines.0.stretches")
+      == `[{"years":{"from":1890,"to":1899},"status":"unsearched","reason":"open"}]`
+
+    expect withdraw(ann, found).status() == 200
+    expect ann.get("{path}/coverage").int_at("totals.searched") == 4
+    expect ann.get("/questions/nothing/coverage").status() == 404
+  })
+}
+
+test "a register of deaths says nothing about a birth" with scenarios {
+  with_server(() => {
+    admin = log_in("admin")
+    wola = add_village(admin, "Wola")
+    deaths =
+      add_book(admin, Book { ..births(:register, [span(wola, 1800, 1899)]), records: :deaths })
+    _ = add_search(admin, posting(deaths, 1800, 1899, ["Nowak"]))
+
+    about_birth = draft([wola], 1800, 1809, ["Nowak"])
+    about_death = Draft { ..about_birth, records: :deaths }
+    expect admin.get("{ask(admin, about_birth)}/coverage").int_at("totals.no_records") == 10
+    expect admin.get("{ask(admin, about_death)}/coverage").int_at("totals.ruled_out") == 10
   })
 }

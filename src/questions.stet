@@ -1,6 +1,6 @@
 // A question asks whether there's a record of a surname in some villages and years.
 import json { Json }
-import ./catalogue { Name, RecordType, VillageId }
+import ./catalogue { Name, RecordType, Span, VillageId }
 import ./spellings { Spelling }
 import ./years { Years }
 
@@ -43,4 +43,12 @@ pub fn from_draft(draft: Draft) -> Question {
     years: draft.years,
     spellings: spellings.normalize_all(draft.spellings),
   }
+}
+
+pub fn Question.asks_about(self, village: Str, year: Int, spelling: Str) -> Bool {
+  @villages.has(village) and @years.has(year) and @spellings.has(spelling)
+}
+
+pub fn Question.touches(self, span: Span) -> Bool {
+  @years.overlaps(span.years) and @villages.has(span.village)
 }

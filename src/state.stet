@@ -5,9 +5,11 @@ import unicode
 import server/saved_state { Tx }
 import server/store
 import ./access
+import ./archive { Archive, Evidence, ListedBook }
 import ./catalogue { Book, BookId, Name, Village, VillageId }
 import ./questions { Question }
 import ./searches { Search, SearchId }
+import ./spellings { Spelling }
 
 pub data VillageIndexes { name: store.Index<Text> }
 
@@ -38,11 +40,15 @@ pub data Filing {
 
 pub data Withdrawal is Json { by: Text, at: Moment, reason: Name }
 
-pub data SearchIndexes { case: store.Index<Text> }
+// `spelling` has only the searches that still stand.
+pub data SearchIndexes { case: store.Index<Text>, spelling: store.Index<Spelling> }
 
 pub SearchIndexes is store.Indexes<SearchId, Filing> {
   fn add_keys(edit self, _id: SearchId, filing: Filing) {
     @case.add(unicode.name_key(filing.search.case))
+    if filing.withdrawal is none {
+      for spelling in filing.search.spellings { @spelling.add(spelling) }
+    }
   }
 }
 
@@ -71,6 +77,41 @@ pub fn State.check_villages(self, ids: [VillageId]) {
     fail error.new(422, "a village isn't in the catalogue", code: "unknown_village")
   }
 }
+
+pub fn State.village_name(self, id: Str) -> Text {
+  @villages.get(id)?.name else panic("a village is never removed")
+}
+
+// Gathers the books and searches that may bear on a question, from every case. Searches are found
+// by spelling and not by book, so that a find still counts after its book's villages are corrected.
+pub fn State.archive_for(self, question: Question) -> Archive {
+  book_ids = question.villages.flat_map(id => @books.all_with_key(it => it.village, id).keys())
+  search_ids = question.spellings.flat_map(
+    spelling => @searches.all_with_key(it => it.spelling, spelling).keys()
+  )
+
+  var archive = Archive { books: [], searches: [] }, loaded = Map<BookId, Frozen<Book>>()
+  for id in oldest_first(book_ids) {
+    book = loaded.get_or_insert_by(id, () => @shared_book(id))
+    if book.records == question.records { archive.books.push(ListedBook { id, book }) }
+  }
+
+  for id in oldest_first(search_ids) {
+    search = @searches.get(id)?.search else panic("the index has just listed it")
+    if not search.ground.any(span => question.touches(span)) { continue }
+    book = loaded.get_or_insert_by(search.book, () => @shared_book(search.book))
+    if book.records == question.records { archive.searches.push(Evidence { id, search, book }) }
+  }
+
+  archive
+}
+
+fn State.shared_book(self, id: Str) -> Frozen<Book> {
+  Frozen.of(@books.get(id)?.book else panic("a book is never removed"))
+}
+
+// Ids sort in the order that they were made. This drops any that come twice.
+fn oldest_first(ids: [Text]) -> List<Text> { Set.of(ids).keys().sorted() }
 
 pub State is saved_state.Stored {
   keeps_members = true

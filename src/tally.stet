@@ -1,0 +1,50 @@
+// Counts combinations by their status.
+import json { Json }
+import ./archive { Archive }
+import ./coverage { Cell, Line, survey }
+import ./questions { Question }
+
+// `ruled_out` is the part of `searched` in which nobody found an entry.
+pub data Tally {
+  combinations: Int,
+  searched: Int,
+  unsearched: Int,
+  no_records: Int,
+  ruled_out: Int,
+}
+
+pub Tally is Json
+
+pub fn of_cells(cells: [Cell]) -> Tally {
+  claim result.searched + result.unsearched + result.no_records == cells.size
+  claim result.ruled_out <= result.searched
+
+  Tally {
+    combinations: cells.size,
+    searched: cells.count(cell => cell.reason.status is :searched),
+    unsearched: cells.count(cell => cell.reason.status is :unsearched),
+    no_records: cells.count(cell => cell.reason.status is :no_records),
+    ruled_out: cells.count(cell => cell.reason is :ruled_out),
+  }
+}
+
+pub fn of_lines(lines: [Line]) -> Tally {
+  claim result.combinations == lines.sum(line => line.cells.size)
+  claim result.searched
+    == lines.sum(line => line.cells.count(cell => cell.reason.status is :searched))
+  claim result.unsearched
+    == lines.sum(line => line.cells.count(cell => cell.reason.status is :unsearched))
+  claim result.no_records
+    == lines.sum(line => line.cells.count(cell => cell.reason.status is :no_records))
+  claim result.ruled_out == lines.sum(line => line.cells.count(cell => cell.reason is :ruled_out))
+
+  of_cells(lines.flat_map(line => line.cells))
+}
+
+// **Nothing is left out or counted twice.**
+pub proof fn totals_add_up(question: Question, archive: Archive) {
+  spec totals = of_lines(survey(question, archive))
+  spec year_count = question.years.to - question.years.from + 1
+  claim totals.combinations == question.villages.size * question.spellings.size * year_count
+  claim totals.searched + totals.unsearched + totals.no_records == totals.combinations
+}
