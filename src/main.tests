@@ -345,3 +345,20 @@ test "a register of deaths says nothing about a birth" with scenarios {
     expect admin.get("{ask(admin, about_death)}/coverage").int_at("totals.ruled_out") == 10
   })
 }
+
+test "a book is recommended until its ground is covered" with scenarios {
+  with_server(() => {
+    admin = log_in("admin")
+    (wola, book) = add_wola(admin)
+    path = "{ask(admin, draft([wola], 1890, 1909, ["Nowak"]))}/recommendations"
+    _ = add_search(admin, posting(book, 1892, 1897, ["Nowak"]))
+
+    advice = admin.get(path)
+    expect advice.text_at("books.0.book") == book and advice.int_at("books.0.closes") == 4
+    expect advice.json_at("books.0.ground.0.years")
+      == `[{"from":1890,"to":1891},{"from":1898,"to":1899}]`
+
+    _ = add_search(admin, posting(book, 1890, 1899, ["Nowak"]))
+    expect admin.get(path).json_at("books") == "[]"
+  })
+}

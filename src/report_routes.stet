@@ -4,12 +4,14 @@ import error
 import server/http { Request }
 import server/verbs { Verbs }
 import ./access { Researcher }
+import ./advice_report { Recommendations }
 import ./coverage_report { Coverage, Gaps }
 import ./state { database }
 
 pub fn add_routes(edit router: http.Router<Text>) {
   router.read("GET /questions/:id/coverage", show_coverage)
   router.read("GET /questions/:id/gaps", show_gaps)
+  router.read("GET /questions/:id/recommendations", recommend)
 }
 
 fn show_coverage(_: Researcher, request: Request, id: Str) -> Coverage {
@@ -27,5 +29,15 @@ fn show_gaps(_: Researcher, request: Request, id: Str) -> Gaps {
   database.read(request, state => {
     question = error.found(state.questions.get(id))
     coverage_report.gaps(question, state.archive_for(question))
+  })
+}
+
+type BookCount = Int where 1 <= it <= 100
+data Wanted is http.Query { limit: BookCount = 10 }
+
+fn recommend(_: Researcher, request: Request, id: Str, wanted: Wanted) -> Recommendations {
+  database.read(request, state => {
+    question = error.found(state.questions.get(id))
+    advice_report.recommend(question, state.archive_for(question), wanted.limit)
   })
 }

@@ -1,0 +1,37 @@
+import ./samples { archive_of, births, post, posting, question, span }
+
+fn shelf() -> Archive {
+  archive_of(
+    [
+      ("early", births(:register, [span("wola", 1800, 1829)])),
+      ("long", births(:register, [span("wola", 1810, 1849)])),
+      ("index of long", births(:complete_index, [span("wola", 1810, 1849)])),
+      ("late", births(:register, [span("wola", 1850, 1864)])),
+      ("card file", births(:incomplete_index, [span("wola", 1800, 1899)])),
+    ],
+    [],
+  )
+}
+
+fn plan(archive: Archive, limit: Int = 10) -> Text {
+  choices = choose(question(["wola"], 1800, 1899, ["Nowak", "Novak"]), archive, limit)
+  choices.map(choice => "{choice.listed.id} {choice.size()}").join(", ")
+}
+
+test "each book is ranked by what the ones before it leave" {
+  expect plan(shelf()) == "long 80, late 30, early 20"
+  expect plan(shelf(), limit: 1) == "long 80"
+}
+
+test "a book is recommended only for the spellings and years that are still open" {
+  var archive = shelf()
+  post(edit archive, posting("index of long", 1810, 1849, ["Nowak"]))
+  post(edit archive, posting("card file", 1800, 1899, ["Nowak", "Novak"]))
+  expect plan(archive) == "early 40, late 30, long 20"
+
+  for book in ["early", "long", "late"] {
+    post(edit archive, posting(book, 1800, 1899, ["Nowak", "Novak"]))
+  }
+
+  expect plan(archive) == ""
+}
