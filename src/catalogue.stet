@@ -96,7 +96,5 @@ fn Book.surviving(self, covered: Years, wanted: Years) -> List<Years> {
       == (covered.has(year) and wanted.has(year) and not years.include(@lost, year))
   }
 
-  if not covered.overlaps(wanted) { return [] }
-  both = Years { from: max(covered.from, wanted.from), to: min(covered.to, wanted.to) }
-  years.stretches_of(both.list().filter(year => not years.include(@lost, year)))
+  years.stretches_of(covered.list_within(wanted).filter(year => not years.include(@lost, year)))
 }

@@ -362,3 +362,22 @@ test "a book is recommended until its ground is covered" with scenarios {
     expect admin.get(path).json_at("books") == "[]"
   })
 }
+
+test "when two researchers post the same search at once, just one of them is the duplicate"
+    with scenarios {
+  with_server(() => {
+    people = [log_in("admin"), hire("ann", "researcher")]
+    (wola, book) = add_wola(people[0])
+    path = "{ask(people[0], draft([wola], 1800, 1809, ["Nowak"]))}/effort"
+    search = posting(book, 1800, 1809, ["Nowak"])
+    ids = simulate(only: [], () => tasks.map_index(2, i => add_search(people[i], search))).sorted()
+
+    report = people[1].get(path)
+    expect report.json_at("hours") == "4.00" and report.json_at("repeated_hours") == "2.00"
+    expect report.text_at("searches.1.search") == ids[1]
+    expect report.json_at("searches.1.repeats") == json.encode(ids[..1])
+
+    expect withdraw(people[0], ids[0]).status() == 200
+    expect people[1].get(path).json_at("repeated_hours") == "0.00"
+  })
+}

@@ -6,11 +6,13 @@ import server/verbs { Verbs }
 import ./access { Researcher }
 import ./advice_report { Recommendations }
 import ./coverage_report { Coverage, Gaps }
+import ./effort { Effort }
 import ./state { database }
 
 pub fn add_routes(edit router: http.Router<Text>) {
   router.read("GET /questions/:id/coverage", show_coverage)
   router.read("GET /questions/:id/gaps", show_gaps)
+  router.read("GET /questions/:id/effort", show_effort)
   router.read("GET /questions/:id/recommendations", recommend)
 }
 
@@ -29,6 +31,13 @@ fn show_gaps(_: Researcher, request: Request, id: Str) -> Gaps {
   database.read(request, state => {
     question = error.found(state.questions.get(id))
     coverage_report.gaps(question, state.archive_for(question))
+  })
+}
+
+fn show_effort(_: Researcher, request: Request, id: Str) -> Effort {
+  database.read(request, state => {
+    question = error.found(state.questions.get(id))
+    effort.measure(question, state.archive_for(question))
   })
 }
 

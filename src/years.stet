@@ -21,6 +21,14 @@ pub fn Years.list(self) -> List<Year> {
   List.filled_by(@size(), at => Year(@from + at))
 }
 
+// The years that are also in `other`.
+pub fn Years.list_within(self, other: Years) -> List<Year> {
+  claim every year: Year { result.has(year) == (@has(year) and other.has(year)) }
+
+  if not @overlaps(other) { return [] }
+  Years { from: max(@from, other.from), to: min(@to, other.to) }.list()
+}
+
 pub fn include(stretches: [Years], year: Int) -> Bool { stretches.any(years => years.has(year)) }
 
 // Joins each run of consecutive years into one stretch.
