@@ -6,6 +6,7 @@ import ./catalogue { Book, BookKind, Span }
 import ./samples { births, draft, posting, span }
 import ./questions { Draft }
 import ./searches { Find, Posting }
+import ./trial
 import ./years { Year, Years }
 
 fn with_server(scene: fn()) {
@@ -35,7 +36,7 @@ fn add_book(librarian: TestClient, book: Book) -> Text {
 }
 
 fn revise_book(librarian: TestClient, id: Str, revision: Int, book: Book) -> Reply {
-  librarian.put("/books/{id}", "\{\"revision\":{revision},{json.encode(book)[1..]}")
+  librarian.put("/books/{id}", samples.revised(revision, book))
 }
 
 fn add_search(researcher: TestClient, search: Posting) -> Text {
@@ -379,5 +380,13 @@ test "when two researchers post the same search at once, just one of them is the
 
     expect withdraw(people[0], ids[0]).status() == 200
     expect people[1].get(path).json_at("repeated_hours") == "0.00"
+  })
+}
+
+test "every report agrees with a plain model" (seed: u64) with scenarios {
+  set_time_limit(5m)
+  with_server(() => {
+    admin = log_in("admin")
+    trial.run(admin, ["Wola", "Lipa", "Gaj"].map(name => add_village(admin, name)), seed)
   })
 }

@@ -1,4 +1,5 @@
 // Short ways for tests to write the domain's values.
+import json
 import ./archive { Archive, Evidence, ListedBook }
 import ./catalogue { Book, BookKind, Span }
 import ./questions { AskedVillages, Draft, Question }
@@ -12,6 +13,11 @@ pub fn span(village: Str, from: Year, to: Year) -> Span {
 
 pub fn births(kind: BookKind, covers: List<Span>) -> Book {
   Book { title: "Births", records: :births, kind, covers }
+}
+
+// The body of a request that revises a book.
+pub fn revised(revision: Int, book: Book) -> Text {
+  "\{\"revision\":{revision},{json.encode(book)[1..]}"
 }
 
 // A search of two hours that found nothing.

@@ -1,0 +1,98 @@
+// A slow, plain version of the reports, written from SPEC.md and NOTES.md. It works on one
+// combination at a time, and calls none of the server's code.
+
+pub data Combination { village: Text, year: Int, spelling: Text }
+
+pub data Book { is_births: Bool, is_complete: Bool, covered: List<(Text, Int)>, lost: List<Int> }
+
+pub fn Book.holds(self, village: Str, year: Int) -> Bool {
+  @covered.any(each => each.0 == village and each.1 == year) and not @lost.has(year)
+}
+
+pub data Search {
+  id: Text,
+  book: Text,
+  read: List<Combination>,
+  finds: List<Combination>,
+  is_finished: Bool,
+  was_complete: Bool,
+}
+
+// A withdrawn search is just removed.
+pub data Model { books: Map<Text, Book> = Map(), searches: List<Search> = [] }
+
+pub fn Model.book(self, id: Str) -> Book { @books.get(id) else panic("no such book") }
+
+fn Book.can_close(self, at: Combination) -> Bool {
+  @is_births and @is_complete and @holds(at.village, at.year)
+}
+
+fn Model.settles(self, search: Search, at: Combination) -> Bool {
+  search.read.has(at)
+    and search.is_finished
+    and search.was_complete
+    and @book(search.book).can_close(at)
+}
+
+fn Model.birth_searches(self) -> List<Search> {
+  @searches.filter(search => @book(search.book).is_births)
+}
+
+// Returns the status and the reason.
+pub fn Model.verdict(self, at: Combination) -> Str {
+  if @searches.any(search => @settles(search, at)) {
+    is_found = @birth_searches().any(search => search.finds.has(at))
+    return if is_found { "searched found" } else { "searched ruled_out" }
+  }
+
+  books = @books.values().filter(book => book.is_births)
+  if books.any(book => book.can_close(at)) { return "unsearched open" }
+  if books.any(book => book.holds(at.village, at.year)) {
+    return "unsearched incomplete_index_only"
+  }
+
+  if books.any(book => book.covered.has((at.village, at.year))) { return "no_records lost" }
+  "no_records not_catalogued"
+}
+
+// Returns each book to search, with what it closes.
+pub fn Model.advice(self, asked: [Combination]) -> List<(Text, List<Combination>)> {
+  var open = asked.filter(at => @verdict(at) == "unsearched open")
+  var advice = List<(Text, List<Combination>)>()
+  while not open.is_empty() {
+    var best = "", most = List<Combination>()
+    for id, book in @books {
+      closed = open.filter(at => book.can_close(at))
+      if closed.size > most.size { (best, most) = (id, closed) }
+    }
+
+    open.retain(at => not most.has(at))
+    advice.push((best, most))
+  }
+
+  advice
+}
+
+pub data Effort { search: Text, read: Int, closed: Int, repeated: Int }
+
+pub fn Model.effort(self, asked: [Combination]) -> List<Effort> {
+  searches = @birth_searches()
+  var efforts = List<Effort>()
+  for position, search in searches {
+    read = asked.filter(at => search.read.has(at))
+    earlier = searches[..position]
+    closed =
+      read.count(at => @settles(search, at) and not earlier.any(other => @settles(other, at)))
+    repeated = read.count(at => earlier.any(other => {
+      is_same_index =
+        other.book == search.book and not other.was_complete and not search.was_complete
+      @settles(other, at) or (is_same_index and other.is_finished and other.read.has(at))
+    }))
+
+    if not read.is_empty() {
+      efforts.push(Effort { search: search.id, read: read.size, closed, repeated })
+    }
+  }
+
+  efforts
+}

@@ -1,0 +1,225 @@
+// Takes random steps on both the server and the model, and compares their reports after each. The
+// world is small, so that books and searches often overlap.
+import json { Json }
+import random
+import server/scenarios { TestClient }
+import ./advice_report { Recommendations }
+import ./catalogue { Book, BookKind, Span }
+import ./coverage_report { Coverage, Gaps, LineReport }
+import ./effort
+import ./model { Combination, Model }
+import ./samples { births, draft, posting, span }
+import ./searches { Find, Posting }
+import ./tally
+import ./years { Years }
+
+const spellings: List<Text> = ["nowak", "novak", "kowal"]
+const first_year = 1800
+const last_year = 1807
+
+type Trial {
+  client: TestClient,
+  rng: random.Rng,
+  villages: List<Text>,
+  question: Text,
+  asked: List<Combination>,
+  model: Model = Model {},
+}
+
+// The question leaves out a village, a spelling and a year at each end.
+pub fn run(librarian: TestClient, villages: List<Text>, seed: u64) {
+  asked_about = draft([villages[0], villages[1]], first_year + 1, last_year - 1, ["Nowak", "Novak"])
+  id = librarian.post("/questions", json.encode(asked_about)).text_at("id")
+  asked = combinations(villages[..2], spellings[..2], asked_about.years)
+  var trial = Trial {
+    client: librarian,
+    rng: random.new(seed),
+    villages,
+    question: "/questions/{id}",
+    asked,
+  }
+
+  for _ in 0..3 { trial.add_book() }
+  for _ in 0..20 {
+    match trial.rng.below(10) {
+      0 => trial.add_book()
+      1 | 2 => trial.revise_book()
+      3 => trial.withdraw()
+      else => trial.search()
+    }
+
+    trial.compare_coverage()
+    trial.compare_advice()
+    trial.compare_effort()
+  }
+}
+
+fn combinations(villages: [Text], names: [Text], range: Years) -> List<Combination> {
+  var all = List<Combination>()
+  for village in villages {
+    for spelling in names {
+      for year in range.from..=range.to { all.push(Combination { village, year, spelling }) }
+    }
+  }
+
+  all
+}
+
+// ## Steps
+
+fn Trial.some_years(edit self) -> Years {
+  (a, b) = (@rng.below(last_year - first_year + 1), @rng.below(last_year - first_year + 1))
+  Years { from: first_year + min(a, b), to: first_year + max(a, b) }
+}
+
+fn Trial.some_book(edit self) -> (Book, model.Book) {
+  var book = births(BookKind.all[@rng.below(3)], [])
+  var plain = model.Book {
+    is_births: @rng.below(6) > 0,
+    is_complete: book.kind is not :incomplete_index,
+    covered: [],
+    lost: [],
+  }
+
+  if not plain.is_births { book.records = :deaths }
+  for _ in 0..5 {
+    (at, Years { from, to }) = (@rng.below(@villages.size), @some_years())
+    village = copy @villages[at]
+    if plain.covered.any(each => each.0 == village and from <= each.1 <= to) { continue }
+    book.covers += [span(village, from, to)]
+    for year in from..=to { plain.covered.push((village, year)) }
+  }
+
+  while @rng.below(3) == 0 {
+    lost = @some_years()
+    book.lost += [lost]
+    for year in lost.from..=lost.to { plain.lost.push(year) }
+  }
+
+  (book, plain)
+}
+
+fn Trial.some_book_id(edit self) -> Text { @model.books.keys()[@rng.below(@model.books.size)] }
+
+fn Trial.add_book(edit self) {
+  (book, plain) = @some_book()
+  @model.books[@client.post("/books", json.encode(book)).text_at("id")] = plain
+}
+
+fn Trial.revise_book(edit self) {
+  (id, (book, plain)) = (@some_book_id(), @some_book())
+  revision = @client.get("/books/{id}").int_at("revision")
+  expect @client.put("/books/{id}", samples.revised(revision, book)).status() == 200
+  @model.books[id] = plain
+}
+
+fn Trial.withdraw(edit self) {
+  if @model.searches.is_empty() { return }
+  search = @model.searches.remove(@rng.below(@model.searches.size))
+  expect @client.post("/searches/{search.id}/withdrawal", `{"reason":"oops"}`).status() == 200
+}
+
+fn Trial.search(edit self) {
+  (book_id, range) = (@some_book_id(), @some_years())
+  book = @model.book(book_id)
+  (one, another) = (spellings[@rng.below(3)], spellings[@rng.below(3)])
+  read =
+    combinations(@villages, [one, another], range).filter(at => book.holds(at.village, at.year))
+  finds = read.filter(_ => @rng.below(12) == 0)
+  is_finished = @rng.below(5) > 0
+  sent = Posting {
+    ..posting(book_id, range.from, range.to, [one.upper_ascii(), another]),
+    result: if not is_finished {
+      :inconclusive
+    } else if finds.is_empty() {
+      :nothing_found
+    } else {
+      :found
+    },
+    finds: finds.map(at => Find { village: at.village, year: at.year, spelling: at.spelling }),
+  }
+
+  reply = @client.post("/searches", json.encode(sent))
+  expect reply.status() == if read.is_empty() { 422 } else { 201 }
+  if read.is_empty() { return }
+  @model.searches.push(model.Search {
+    id: reply.text_at("id"),
+    book: book_id,
+    read,
+    finds,
+    is_finished,
+    was_complete: book.is_complete,
+  })
+}
+
+// ## Comparisons
+
+fn Trial.report<T: Json + Owned>(self, name: Str) -> T {
+  json.decode<T>(@client.get("{@question}/{name}").body)
+}
+
+fn verdicts(lines: [LineReport]) -> List<(Combination, Text)> {
+  lines.flat_map(line => line.stretches.flat_map(stretch => {
+    combinations([line.village], [line.spelling], stretch.years)
+      .map(at => (at, "{stretch.status} {stretch.reason}"))
+  }))
+}
+
+fn Trial.tally(self, keep: fn(Combination) -> Bool) -> tally.Tally {
+  kept = @asked.filter(keep).map(at => @model.verdict(at))
+  tally.Tally {
+    combinations: kept.size,
+    searched: kept.count(verdict => verdict.starts_with("searched")),
+    unsearched: kept.count(verdict => verdict.starts_with("unsearched")),
+    no_records: kept.count(verdict => verdict.starts_with("no_records")),
+    ruled_out: kept.count(verdict => verdict.ends_with("ruled_out")),
+  }
+}
+
+fn Trial.compare_coverage(self) {
+  (coverage, gaps) = (@report<Coverage>("coverage"), @report<Gaps>("gaps"))
+  expected = @asked.map(at => (at, "{@model.verdict(at)}"))
+  expect verdicts(coverage.lines) == expected
+  expect verdicts(gaps.lines) == expected.filter(each => each.1.starts_with("unsearched"))
+
+  expect coverage.totals == @tally(_ => true) and gaps.unsearched == coverage.totals.unsearched
+  expect (coverage.by_village.size, coverage.by_year.size, coverage.by_spelling.size) == (2, 6, 2)
+  for part in coverage.by_village {
+    expect part.tally.value == @tally(at => at.village == part.village)
+  }
+
+  for part in coverage.by_year {
+    expect part.tally.value == @tally(at => at.year == part.year)
+  }
+
+  for part in coverage.by_spelling {
+    expect part.tally.value == @tally(at => at.spelling == part.spelling)
+  }
+}
+
+fn Trial.compare_advice(self) {
+  advice = @report<Recommendations>("recommendations?limit=100").books.map(book => {
+    closed = book.ground.flat_map(ground => {
+      ground.years.flat_map(range => combinations([ground.village], [ground.spelling], range))
+    })
+
+    expect book.closes == closed.size
+    (book.book, closed)
+  })
+
+  expect advice == @model.advice(@asked)
+}
+
+fn Trial.compare_effort(self) {
+  efforts = @report<effort.Effort>("effort").searches.map(each => {
+    expect each.repeated_hours <= each.hours <= 2
+    model.Effort {
+      search: each.search,
+      read: each.read,
+      closed: each.closed,
+      repeated: each.repeated,
+    }
+  })
+
+  expect efforts == @model.effort(@asked)
+}
