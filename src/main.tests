@@ -1,6 +1,8 @@
 // These tests run the real server on a simulated network, disk and clock.
 import json
 import tasks
+import server/access_test { Customer }
+import server/request_search
 import server/scenarios { Reply, TestClient, anonymous, as_user, kill, start }
 import ./catalogue { Book, BookKind, Span }
 import ./samples { births, draft, posting, span }
@@ -389,4 +391,48 @@ test "every report agrees with a plain model" (seed: u64) with scenarios {
     admin = log_in("admin")
     trial.run(admin, ["Wola", "Lipa", "Gaj"].map(name => add_village(admin, name)), seed)
   })
+}
+
+// ## Every route
+
+// The next two tests find each route by themselves. This gives them something to work on.
+fn set_up_staff(name: Str) -> Customer {
+  (admin, librarian, researcher) =
+    (log_in("admin"), hire("{name}-lee", "librarian"), hire("{name}-ann", "researcher"))
+  spare = hire("{name}-bo", "librarian")
+  spare_path = "/staff/{try_log_in("{name}-bo").text_at("id")}"
+
+  village = add_village(librarian, "Wola of {name}")
+  book = Book { ..births(:register, [span(village, 1800, 1809)]), title: "Births of {name}" }
+  book_id = add_book(librarian, book)
+  expect revise_book(librarian, book_id, 1, book).status() == 200
+  search = Posting { ..posting(book_id, 1800, 1804, [name]), case: name }
+  expect withdraw(researcher, add_search(researcher, search)).status() == 200
+  _ = add_search(researcher, search)
+  _ = ask(researcher, Draft { ..draft([village], 1800, 1809, [name]), case: name })
+
+  Customer {
+    people: [admin, librarian, researcher],
+    refused: [
+      (researcher, "POST PUT /villages/*"),
+      (researcher, "POST PUT /books/*"),
+      (researcher, "POST PUT /staff/*"),
+      (librarian, "POST PUT /staff/*"),
+      (spare, "POST PUT /staff/*"),
+    ],
+    leavers: [
+      (spare, admin.new_request("PUT", spare_path, `{"role":"librarian","disabled":true}`)),
+    ],
+  }
+}
+
+test "outsiders see nothing, and each role keeps to its own routes" with scenarios {
+  set_time_limit(5m)
+  access_test.run(with_server, set_up_staff, [:shared("/*")])
+}
+
+test "no sequence of requests breaks a rule or causes a panic" (seed: request_search.Seed)
+    with scenarios {
+  set_time_limit(5m)
+  request_search.run(with_server, seed, set_up_staff)
 }
