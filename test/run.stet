@@ -1,4 +1,5 @@
-// Runs the built server, for what a simulation can't show: real sockets and files.
+// Runs the built server, for what a simulation can't show: real sockets and files, and the
+// largest question over a busy archive.
 //
 // This starts in an empty folder, with the program's path in PROGRAM, a free port in PORT, and its
 // address in URL.
@@ -6,6 +7,10 @@ import exec
 import json { Json }
 import settings
 import web
+import /src/catalogue { Book, BookKind, Span }
+import /src/questions { Draft }
+import /src/searches { Posting }
+import /src/years { Year, Years }
 
 data Login is Json { name: Text, password: Text }
 data Session is Json { token: Text }
@@ -31,16 +36,102 @@ fn start() -> exec.Child {
   server
 }
 
+const all_years = Years { from: 1600, to: 1899 }
+
+fn add_book(api: web.Client, kind: BookKind, covers: List<Span>) -> Text {
+  book = Book { title: "Births", records: :births, kind, covers }
+  api.post_json<Saved>("/books", json.encode(book)).id
+}
+
+fn search(api: web.Client, book: Str, spellings: [Text]) {
+  posting = Posting {
+    case: "Nowak",
+    book,
+    years: all_years,
+    spellings: spellings.map(each => each),
+    hours: 1,
+    result: :nothing_found,
+  }
+
+  _ = api.post_json<Saved>("/searches", json.encode(posting))
+}
+
+// Ten parishes of five villages have a volume for each two years. Every other volume is searched,
+// twice, for half of the spellings.
+fn add_parishes(api: web.Client, villages: [Text], spellings: [Text]) {
+  for parish in villages.chunks(5) {
+    for from in 1600..1900 by 2 {
+      covers = parish.map(village => Span { village, years: Years { from, to: from + 1 } })
+      book = add_book(api, :register, covers)
+      if from % 4 == 0 {
+        for _ in 0..2 { search(api, book, spellings[..10]) }
+      }
+    }
+  }
+}
+
+// The largest book has 500 spans, and is searched for everything. It settles nothing.
+fn add_largest_index(api: web.Client, villages: [Text], spellings: [Text]) {
+  covers = villages.flat_map(village => {
+    List.filled_by(10, i => Span {
+      village,
+      years: Years { from: 1600 + 30 * i, to: 1629 + 30 * i },
+    })
+  })
+
+  search(api, add_book(api, :incomplete_index, covers), spellings)
+}
+
+fn report(api: web.Client, question: Str, name: Str) -> json.Doc {
+  began = Clock.monotonic()
+  body = api.get_json<json.RawJson>("/questions/{question}/{name}?limit=100")
+  Console.print("{name} took {Clock.monotonic() - began}")
+  json.parse(body.text())
+}
+
+fn confirm(what: Literal, actual: Int, expected: Int) {
+  if actual != expected { panic("{what} is {actual}, and should be {expected}") }
+}
+
 fn main() {
   url = settings.url("URL") else panic("URL isn't set")
   var api = web.Client { site: web.site(url) }, server = start()
   token = api.post_json<Session>("/login", json.encode(admin)).token
   api.auth = web.bearer_from_secret(copy token, url)
 
-  // The session is really on the disk.
+  var villages = List<Text>()
+  for i in 0..50 {
+    villages.push(
+      api.post_json<Saved>("/villages", json.object().put("name", "Village {i}").finish()).id
+    )
+  }
+
+  spellings = List.filled_by(20, i => "Nowak {i}")
+  add_parishes(api, villages, spellings)
+  add_largest_index(api, villages, spellings)
+  draft = Draft {
+    case: "Nowak",
+    subject: "Anyone",
+    records: :births,
+    villages,
+    years: all_years,
+    spellings: spellings.map(each => each),
+  }
+
+  question = api.post_json<Saved>("/questions", json.encode(draft)).id
+
+  // All of that is really on the disk.
   _ = exec.stop(server, :kill, 0s)
   server = start()
-  _ = api.post_json<Saved>("/villages", `{"name":"Wola"}`)
+
+  coverage = report(api, question, "coverage")
+  confirm("combinations", coverage.at("totals").at("combinations").int(), 300_000)
+  confirm("ruled_out", coverage.at("totals").at("ruled_out").int(), 75_000)
+  confirm("unsearched", report(api, question, "gaps").at("unsearched").int(), 225_000)
+  effort = report(api, question, "effort")
+  confirm("the second search's repeats", effort.at("searches").item(1).at("repeated").int(), 100)
+  advice = report(api, question, "recommendations")
+  confirm("what the last book closes", advice.at("books").item(99).at("closes").int(), 200)
 
   if exec.stop(server, :term, 10s) is not :exited(0) { panic("the server didn't stop cleanly") }
 }
