@@ -60,6 +60,19 @@ pub fn survey(question: Question, archive: Archive) -> List<Line> {
     every cell in line.cells { is_right(cell, archive, line.village, line.spelling) }
   }
 
+  // **An incomplete index rules nothing out,** however often it's searched.
+  claim every line in result {
+    every cell in line.cells {
+      if cell.reason.status is :searched {
+        any evidence in archive.searches {
+          evidence.search.book_kind is not :incomplete_index
+            and evidence.book.kind is not :incomplete_index
+            and meaning.read_for(evidence.search, line.village, cell.year, line.spelling)
+        }
+      }
+    }
+  }
+
   var lines = List<Line>()
   for done, village in question.villages {
     invariant lines.size == done * question.spellings.size
