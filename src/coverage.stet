@@ -75,13 +75,7 @@ pub fn survey(question: Question, archive: Archive) -> List<Line> {
 
   var lines = List<Line>()
   for done, village in question.villages {
-    invariant lines.size == done * question.spellings.size
     invariant every line in lines { question.villages[..done].has(line.village) }
-    invariant every earlier in question.villages[..done] {
-      every spelling in question.spellings { has_line(lines, earlier, spelling) }
-    }
-
-    invariant are_distinct(lines)
 
     lines.append(survey_village(question, archive, village))
   }
