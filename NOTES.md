@@ -12,8 +12,9 @@ The spec is silent on these. Each has an answer for now, which leans toward ruli
   its own reason. Something survives, and it can't rule anything out.
 - **What if no book is catalogued at all?** For now, that counts as having no surviving records, with
   a reason that tells it apart from a lost volume.
-- **May an old search of a volume that has since been lost be entered late?** For now, no. The
-  service only knows when a search was posted.
+- **Does a search still count if its volume is lost afterward?** For now, no, and it can't be entered
+  late either. The catalogue doesn't say when a volume was lost, so the pages may have been missing
+  already. The search stays on file, and in the effort report.
 
 ## Rules that must always hold
 1. Every combination of village, year and spelling in a question is counted exactly once, as
@@ -26,3 +27,26 @@ The spec is silent on these. Each has an answer for now, which leans toward ruli
 6. A posted search is never lost, altered or put in somebody else's name. It can only be withdrawn,
    and then stays on file.
 7. Only the firm's staff see anything, and only a librarian changes the catalogue.
+
+## Other rules
+- A search counts only as far as its book allowed both when it was posted and now. A volume that
+  turns up, an index that's completed or a village that's added to a book needs a new search.
+- A search covers all of its book's villages. Years that the book doesn't hold are left out of its
+  `ground`, and a search with nothing left is refused.
+- A find has to be inside its search. It keeps its combination from being ruled out even if it came
+  from an incomplete index or an inconclusive search, until that search is withdrawn.
+- Spellings are the same if they differ only in case, spacing or how an accent was typed, and are
+  shown in lower case. Müller isn't Muller, and Groß isn't Gross.
+- A search is a duplicate where one that was posted earlier settled the ground, or finished looking
+  for it in the same incomplete index.
+- A search's hours are spread evenly over all that it read, and a question is charged its share, to
+  the nearest hundredth.
+- Of two books that close as much, the one that was catalogued first is recommended.
+- A volume with several types of record is catalogued once for each. A book lists a village only once
+  for each year.
+- No two villages have the same name, whatever its case. A case is just a label, matched the same way.
+- Villages, books and questions are never removed, and a question is never edited. Staff who leave are
+  disabled. An admin chooses each person's first password, and can't reset it.
+- Years are from 1000 to 2999. A question has at most 50 villages, 300 years and 20 spellings. A
+  search has at most 20 spellings, 500 finds and 10,000 hours. A book has at most 500 entries in
+  `covers` and 50 in `lost`. A request's body is at most 256 KiB.
