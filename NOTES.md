@@ -15,6 +15,10 @@ The spec is silent on these. Each has an answer for now, which leans toward ruli
 - **Does a search still count if its volume is lost afterward?** For now, no, and it can't be entered
   late either. The catalogue doesn't say when a volume was lost, so the pages may have been missing
   already. The search stays on file, and in the effort report.
+- **Was any book's type of record changed before searches saved it?** For now, a search with no
+  `book_records` is taken to be of the type that its book had when the server was upgraded. Nothing
+  on file says otherwise, and doubting them all would reopen every book that was ever revised. If a
+  type was changed before then, a librarian should withdraw that book's earlier searches.
 
 ## Rules that must always hold
 1. Every combination of village, year and spelling in a question is counted exactly once, as
@@ -30,7 +34,10 @@ The spec is silent on these. Each has an answer for now, which leans toward ruli
 
 ## Other rules
 - A search counts only as far as its book allowed both when it was posted and now. A volume that
-  turns up, an index that's completed or a village that's added to a book needs a new search.
+  turns up, an index that's completed, a village that's added to a book or a change to its type of
+  record needs a new search.
+- If a book's type of record has changed since a search, that search settles nothing. Its finds count
+  for both types, and it's in the effort report for both.
 - A search covers all of its book's villages. Years that the book doesn't hold are left out of its
   `ground`, and a search with nothing left is refused.
 - A find has to be inside its search. It keeps its combination from being ruled out even if it came
@@ -38,7 +45,7 @@ The spec is silent on these. Each has an answer for now, which leans toward ruli
 - Spellings are the same if they differ only in case, spacing or how an accent was typed, and are
   shown in lower case. Müller isn't Muller, and Groß isn't Gross.
 - A search is a duplicate where one that was posted earlier settled the ground, or finished looking
-  for it in the same incomplete index.
+  for it in the same incomplete index, under the same type of record.
 - A search's hours are spread evenly over all that it read, and a question is charged its share, to
   the nearest hundredth.
 - Of two books that close as much, the one that was catalogued first is recommended.

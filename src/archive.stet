@@ -1,21 +1,24 @@
 // The books and searches that a question's reports are worked out from.
-import ./catalogue { Book, BookId }
+import ./catalogue { Book, BookId, RecordType }
 import ./meaning
 import ./searches { Search, SearchId }
 import ./years { Year, Years }
 
 pub data ListedBook { id: BookId, book: Frozen<Book> }
 
-// A search that still stands, with its book as it's catalogued today.
-pub data Evidence { id: SearchId, search: Search, book: Frozen<Book> }
+// A search that still stands, with its book as it's catalogued today. `searched_as` is the type
+// of record that the book had when the search was posted.
+pub data Evidence { id: SearchId, search: Search, searched_as: RecordType, book: Frozen<Book> }
 
-// Everything here is about the question's type of record. `searches` is in the order of posting.
+// The books have the question's type of record. So has each search's book, either today or when it
+// was searched. `searches` is in the order of posting.
 pub data Archive { books: List<ListedBook>, searches: List<Evidence> }
 
 pub fn Evidence.is_conclusive(self) -> Bool {
   @search.result is not :inconclusive
     and @search.book_kind.is_complete()
     and @book.kind.is_complete()
+    and @searched_as == @book.records
 }
 
 // The years that this search read for a village and a spelling, whatever came of it.

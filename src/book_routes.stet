@@ -55,14 +55,14 @@ data Revised is Json { revision: Int, book: Flat<Book> }
 
 fn revise(librarian: Librarian, request: Request, id: Str, revised: Revised) -> Response {
   database.write(request, librarian.caller, (state, _) => {
-    current = error.found(state.books.get(id)).revision
-    if revised.revision != current {
-      fail error.conflict("the book is now at revision {current}", code: "stale_revision")
+    current = error.found(state.books.get(id))
+    if revised.revision != current.revision {
+      fail error.conflict("the book is now at revision {current.revision}", code: "stale_revision")
     }
 
     book = revised.book.value
     state.check_villages(book.covers.map(span => span.village))
-    entry = CatalogueEntry { book, revision: current + 1 }
+    entry = current.revised(book)
     state.books.put(id, entry)
     http.json_of(200, view(id, entry))
   })

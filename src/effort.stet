@@ -1,7 +1,7 @@
 // What each search added to a question, and how much of it had been done before.
 import json { Json }
 import ./archive { Archive, Evidence }
-import ./catalogue { BookId }
+import ./catalogue { BookId, RecordType }
 import ./questions { Question }
 import ./searches { Hours, Outcome, Search, SearchId }
 import ./years { Year }
@@ -54,7 +54,7 @@ fn count_line(
   village: Str,
   spelling: Str,
 ) {
-  var settled_by = Map<Year, Int>(), looked_up_by = Map<(BookId, Year), Int>()
+  var settled_by = Map<Year, Int>(), looked_up_by = Map<(BookId, RecordType, Year), Int>()
   for at, evidence in archive.searches {
     read = evidence.years_read(village, spelling)
     if read.is_empty() { continue }
@@ -65,9 +65,9 @@ fn count_line(
     for year in read.flat_map(stretch => stretch.list_within(question.years)) {
       var earlier = settled_by.get(year)
       if earlier is none and not search.book_kind.is_complete() {
-        earlier = looked_up_by.get((search.book, year))
+        earlier = looked_up_by.get((search.book, evidence.searched_as, year))
         if earlier is none and search.result is not :inconclusive {
-          looked_up_by[(search.book, year)] = at
+          looked_up_by[(search.book, evidence.searched_as, year)] = at
         }
       }
 

@@ -4,7 +4,7 @@ import tasks
 import server/access_test { Customer }
 import server/request_search
 import server/scenarios { Reply, TestClient, anonymous, as_user, kill, start }
-import ./catalogue { Book, BookKind, Span }
+import ./catalogue { Book, BookKind, RecordType, Span }
 import ./samples { births, draft, posting, span }
 import ./questions { Draft }
 import ./searches { Find, Posting }
@@ -346,6 +346,47 @@ test "a register of deaths says nothing about a birth" with scenarios {
     about_death = Draft { ..about_birth, records: :deaths }
     expect admin.get("{ask(admin, about_birth)}/coverage").int_at("totals.no_records") == 10
     expect admin.get("{ask(admin, about_death)}/coverage").int_at("totals.ruled_out") == 10
+  })
+}
+
+test "a search doesn't follow its book to another type of record" with scenarios {
+  with_server(() => {
+    admin = log_in("admin")
+    wola = add_village(admin, "Wola")
+    register = births(:register, [span(wola, 1800, 1899)])
+    book = add_book(admin, Book { ..register, records: :deaths })
+    search = posting(book, 1850, 1859, ["Nowak"])
+    _ = add_search(admin, search)
+    expect revise_book(admin, book, 1, register).status() == 200
+
+    path = ask(admin, draft([wola], 1850, 1859, ["Nowak"]))
+    expect admin.get("{path}/coverage").int_at("totals.unsearched") == 10
+    expect admin.get("{path}/recommendations").int_at("books.0.closes") == 10
+
+    _ = add_search(admin, search)
+    expect admin.get("{path}/coverage").int_at("totals.ruled_out") == 10
+    expect admin.get("{path}/effort").json_at("repeated_hours") == "0.00"
+  })
+}
+
+test "a find still counts after its book's type of record is changed" with scenarios {
+  with_server(() => {
+    admin = log_in("admin")
+    (wola, other_register) = add_wola(admin)
+    (was, now) = each((RecordType.births, RecordType.deaths), (:deaths, :births))
+    register = births(:register, [span(wola, 1800, 1899)])
+    book = add_book(admin, Book { ..register, records: was })
+    _ = add_search(admin, Posting {
+      ..posting(book, 1850, 1859, ["Nowak"]),
+      result: :found,
+      finds: [Find { village: wola, year: 1855, spelling: "Nowak" }],
+    })
+
+    expect revise_book(admin, book, 1, Book { ..register, records: now }).status() == 200
+    _ = add_search(admin, posting(other_register, 1850, 1859, ["Nowak"]))
+
+    report = admin.get("{ask(admin, draft([wola], 1850, 1859, ["Nowak"]))}/coverage")
+    expect report.int_at("totals.ruled_out") == 9 and report.int_at("finds.0.year") == 1855
   })
 }
 

@@ -28,6 +28,7 @@ pub spec fn settles(evidence: Evidence, village: Str, year: Int, spelling: Str) 
   read_for(evidence.search, village, year, spelling)
     and evidence.search.result is not :inconclusive
     and evidence.search.book_kind is not :incomplete_index
+    and evidence.searched_as == evidence.book.records
     and can_close(evidence.book, village, year)
 }
 

@@ -16,6 +16,7 @@ pub data Search {
   finds: List<Combination>,
   is_finished: Bool,
   was_complete: Bool,
+  was_births: Bool,
 }
 
 // A withdrawn search is just removed.
@@ -31,11 +32,12 @@ fn Model.settles(self, search: Search, at: Combination) -> Bool {
   search.read.has(at)
     and search.is_finished
     and search.was_complete
+    and search.was_births
     and @book(search.book).can_close(at)
 }
 
 fn Model.birth_searches(self) -> List<Search> {
-  @searches.filter(search => @book(search.book).is_births)
+  @searches.filter(search => search.was_births or @book(search.book).is_births)
 }
 
 // Returns the status and the reason.
@@ -84,8 +86,10 @@ pub fn Model.effort(self, asked: [Combination]) -> List<Effort> {
     closed =
       read.count(at => @settles(search, at) and not earlier.any(other => @settles(other, at)))
     repeated = read.count(at => earlier.any(other => {
-      is_same_index =
-        other.book == search.book and not other.was_complete and not search.was_complete
+      is_same_index = other.book == search.book
+        and other.was_births == search.was_births
+        and not other.was_complete
+        and not search.was_complete
       @settles(other, at) or (is_same_index and other.is_finished and other.read.has(at))
     }))
 

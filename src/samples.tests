@@ -63,6 +63,7 @@ pub fn post(edit archive: Archive, search: Posting) {
   archive.searches.push(Evidence {
     id: "{archive.searches.size}",
     search: searches.from_posting(search, book),
+    searched_as: book.records,
     book,
   })
 }

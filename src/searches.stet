@@ -1,6 +1,8 @@
 // A researcher's search of one book.
 import json { Json }
-import ./catalogue { Book, BookId, BookKind, Name, Notes, Span, VillageId, spans_include }
+import ./catalogue {
+  Book, BookId, BookKind, Name, Notes, RecordType, Span, VillageId, spans_include,
+}
 import ./meaning
 import ./spellings { Spelling }
 import ./years { Year, Years }
@@ -32,12 +34,13 @@ pub data Posting {
 
 pub Posting is Json
 
-// `book_kind` and `ground` record the book as it was when the search was posted. So if a lost
-// volume turns up, or an index is completed, an older search gets no credit for it.
+// `book_kind`, `book_records` and `ground` record the book as it was when the search was posted. So
+// if a lost volume turns up, or an index is completed, an older search gets no credit for it.
 pub data Search {
   case: Name,
   book: BookId,
   book_kind: BookKind,
+  book_records: RecordType? = none,  // none if it was posted before this field was added
   years: Years,
   ground: List<Span>,
   spellings: List<Spelling>,
@@ -64,13 +67,16 @@ pub fn from_posting(posting: Posting, book: Book) -> Search {
   }
 
   claim if succeeds {
-    result.book_kind == book.kind and result.result == posting.result
+    result.book_kind == book.kind
+      and result.book_records == book.records
+      and result.result == posting.result
   }
 
   search = Search {
     case: posting.case,
     book: posting.book,
     book_kind: book.kind,
+    book_records: book.records,
     years: posting.years,
     ground: book.ground_in(posting.years),
     spellings: spellings.normalize_all(posting.spellings),

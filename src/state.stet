@@ -6,7 +6,7 @@ import server/saved_state { Tx }
 import server/store
 import ./access
 import ./archive { Archive, Evidence, ListedBook }
-import ./catalogue { Book, BookId, Name, Village, VillageId }
+import ./catalogue { Book, BookId, Name, RecordType, Village, VillageId }
 import ./questions { Question }
 import ./searches { Search, SearchId }
 import ./spellings { Spelling }
@@ -20,8 +20,20 @@ pub VillageIndexes is store.Indexes<VillageId, Village> {
   }
 }
 
-// `revision` goes up with each edit.
-pub data CatalogueEntry { book: Book, revision: Int }
+pub data CatalogueEntry {
+  book: Book,
+  revision: Int,                         // This goes up with each edit.
+  earliest_records: RecordType? = none,  // An edit sets this, before it replaces `book`.
+}
+
+// The first type of record that the book is known to have had. The oldest searches didn't save
+// their book's type, so they're taken to have had this one.
+fn CatalogueEntry.first_records(self) -> RecordType { @earliest_records else @book.records }
+
+pub fn CatalogueEntry.revised(self, book: Book) -> CatalogueEntry {
+  CatalogueEntry { book, revision: @revision + 1, earliest_records: @first_records() }
+}
+
 pub data BookIndexes { village: store.Index<VillageId> }
 
 pub BookIndexes is store.Indexes<BookId, CatalogueEntry> {
@@ -100,15 +112,20 @@ pub fn State.archive_for(self, question: Question) -> Archive {
     search = @searches.get(id)?.search else panic("the index has just listed it")
     if not search.ground.any(span => question.touches(span)) { continue }
     book = loaded.get_or_insert_by(search.book, () => @shared_book(search.book))
-    if book.records == question.records { archive.searches.push(Evidence { id, search, book }) }
+    searched_as = search.book_records else @entry(search.book).first_records()
+    if searched_as == question.records or book.records == question.records {
+      archive.searches.push(Evidence { id, search, searched_as, book })
+    }
   }
 
   archive
 }
 
-fn State.shared_book(self, id: Str) -> Frozen<Book> {
-  Frozen.of(@books.get(id)?.book else panic("a book is never removed"))
+fn State.entry(self, id: Str) -> CatalogueEntry {
+  @books.get(id) else panic("a book is never removed")
 }
+
+fn State.shared_book(self, id: Str) -> Frozen<Book> { Frozen.of(@entry(id).book) }
 
 // Ids sort in the order that they were made. This drops any that come twice.
 fn oldest_first(ids: [Text]) -> List<Text> { Set.of(ids).keys().sorted() }

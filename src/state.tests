@@ -1,6 +1,6 @@
 // These tests break each rule in `State.rules` on purpose. The routes never do, so nothing else
 // would notice if a rule were weakened or removed.
-import ./samples { births, posting, span }
+import ./samples { births, posting, question, span }
 
 fn entry(title: Name) -> CatalogueEntry {
   CatalogueEntry {
@@ -73,4 +73,19 @@ test "a search can only be withdrawn, once, by its researcher or a librarian" {
   var padded = withdrawn("ann", by: "ann")
   padded.search.hours = 9
   expect not may_file("ann", 2, "standing", padded)
+}
+
+test "a search that didn't save its book's type of record keeps the type that the book had" {
+  var state = State {}, old_filing = filing("ann")
+  old_filing.search.book_records = none
+  state.searches.put("old", old_filing)
+
+  register = births(:register, [span("wola", 1800, 1899)])
+  var listed = CatalogueEntry { book: register, revision: 3 }
+  for records in [RecordType.births, :deaths, :deaths, :births] {
+    listed = listed.revised(Book { ..register, records })
+    state.books.put("baptisms", listed)
+    archive = state.archive_for(Question { ..question(["wola"], 1800, 1809, ["Nowak"]), records })
+    expect archive.years_settled("wola", "nowak").is_empty() == (records is :deaths)
+  }
 }

@@ -149,6 +149,7 @@ fn Trial.search(edit self) {
     finds,
     is_finished,
     was_complete: book.is_complete,
+    was_births: book.is_births,
   })
 }
 
