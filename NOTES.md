@@ -47,7 +47,7 @@ The spec is silent on these. Each has an answer for now, which leans toward ruli
 - A search is a duplicate where one that was posted earlier settled the ground, or finished looking
   for it in the same incomplete index, under the same type of record.
 - A search's hours are spread evenly over all that it read, and a question is charged its share, to
-  the nearest hundredth.
+  the nearest hundredth. A half goes to the even one.
 - Of two books that close as much, the one that was catalogued first is recommended.
 - A volume with several types of record is catalogued once for each. A book lists a village only once
   for each year.

@@ -17,6 +17,7 @@ pub data Search {
   is_finished: Bool,
   was_complete: Bool,
   was_births: Bool,
+  hundredths: Int,  // of an hour
 }
 
 // A withdrawn search is just removed.
@@ -75,28 +76,69 @@ pub fn Model.advice(self, asked: [Combination]) -> List<(Text, List<Combination>
   advice
 }
 
-pub data Effort { search: Text, read: Int, closed: Int, repeated: Int }
+// Returns each find, with the id of its search.
+pub fn Model.finds(self, asked: [Combination]) -> List<(Text, Combination)> {
+  @birth_searches().flat_map(search => {
+    search.finds.filter(at => asked.has(at)).map(at => (copy search.id, at))
+  })
+}
+
+pub data Effort {
+  search: Text,
+  book: Text,
+  read: Int,
+  closed: Int,
+  repeated: Int,
+  repeats: List<Text>,
+  hundredths: Int,
+  repeated_hundredths: Int,
+}
 
 pub fn Model.effort(self, asked: [Combination]) -> List<Effort> {
   searches = @birth_searches()
   var efforts = List<Effort>()
   for position, search in searches {
     read = asked.filter(at => search.read.has(at))
+    if read.is_empty() { continue }
+
     earlier = searches[..position]
     closed =
       read.count(at => @settles(search, at) and not earlier.any(other => @settles(other, at)))
-    repeated = read.count(at => earlier.any(other => {
-      is_same_index = other.book == search.book
-        and other.was_births == search.was_births
-        and not other.was_complete
-        and not search.was_complete
-      @settles(other, at) or (is_same_index and other.is_finished and other.read.has(at))
-    }))
-
-    if not read.is_empty() {
-      efforts.push(Effort { search: search.id, read: read.size, closed, repeated })
-    }
+    originals = read.filter_map(at => @original(search, at, earlier))
+    efforts.push(Effort {
+      search: search.id,
+      book: search.book,
+      read: read.size,
+      closed,
+      repeated: originals.size,
+      repeats: earlier.map(other => other.id).filter(id => originals.has(id)),
+      hundredths: search.share(read.size),
+      repeated_hundredths: search.share(originals.size),
+    })
   }
 
   efforts
+}
+
+// The id of the earlier search that this one duplicates, if there is one.
+fn Model.original(self, search: Search, at: Combination, earlier: [Search]) -> Text? {
+  if earlier.first_where(other => @settles(other, at)) is some(other) { return other.id }
+  earlier.first_where(other => {
+    is_same_index = other.book == search.book
+      and other.was_births == search.was_births
+      and not other.was_complete
+      and not search.was_complete
+    is_same_index and other.is_finished and other.read.has(at)
+  })?.id
+}
+
+// Rounds to the nearest hundredth of an hour, and a half to the even one.
+fn Search.share(self, combinations: Int) -> Int {
+  spent = @hundredths * combinations
+  (whole, twice_rest) = (spent / @read.size, spent % @read.size * 2)
+  if twice_rest > @read.size or (twice_rest == @read.size and whole % 2 == 1) {
+    whole + 1
+  } else {
+    whole
+  }
 }

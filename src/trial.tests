@@ -9,7 +9,7 @@ import ./coverage_report { Coverage, Gaps, LineReport }
 import ./effort
 import ./model { Combination, Model }
 import ./samples { births, draft, posting, span }
-import ./searches { Find, Posting }
+import ./searches { Find, Hours, Posting }
 import ./tally
 import ./years { Years }
 
@@ -24,6 +24,7 @@ type Trial {
   question: Text,
   asked: List<Combination>,
   model: Model = Model {},
+  sent_books: Map<Text, Book> = Map(),
 }
 
 // The question leaves out a village, a spelling and a year at each end.
@@ -41,10 +42,11 @@ pub fn run(librarian: TestClient, villages: List<Text>, seed: u64) {
 
   for _ in 0..3 { trial.add_book() }
   for _ in 0..20 {
-    match trial.rng.below(10) {
+    match trial.rng.below(11) {
       0 => trial.add_book()
       1 | 2 => trial.revise_book()
-      3 => trial.withdraw()
+      3 => trial.change_record_type()
+      4 => trial.withdraw()
       else => trial.search()
     }
 
@@ -103,13 +105,31 @@ fn Trial.some_book_id(edit self) -> Text { @model.books.keys()[@rng.below(@model
 
 fn Trial.add_book(edit self) {
   (book, plain) = @some_book()
-  @model.books[@client.post("/books", json.encode(book)).text_at("id")] = plain
+  id = @client.post("/books", json.encode(book)).text_at("id")
+  @sent_books[id] = book
+  @model.books[id] = plain
 }
 
 fn Trial.revise_book(edit self) {
   (id, (book, plain)) = (@some_book_id(), @some_book())
+  @replace_book(id, book, plain)
+}
+
+// This leaves the ground as it is, so the type alone decides what the book's searches count for.
+fn Trial.change_record_type(edit self) {
+  id = @some_book_id()
+  (book, plain) = (copy @sent_books[id], @model.book(id))
+  @replace_book(
+    id,
+    Book { ..book, records: if plain.is_births { :deaths } else { :births } },
+    model.Book { ..plain, is_births: not plain.is_births },
+  )
+}
+
+fn Trial.replace_book(edit self, id: Str, book: Book, plain: model.Book) {
   revision = @client.get("/books/{id}").int_at("revision")
   expect @client.put("/books/{id}", samples.revised(revision, book)).status() == 200
+  @sent_books[id] = book
   @model.books[id] = plain
 }
 
@@ -123,12 +143,14 @@ fn Trial.search(edit self) {
   (book_id, range) = (@some_book_id(), @some_years())
   book = @model.book(book_id)
   (one, another) = (spellings[@rng.below(3)], spellings[@rng.below(3)])
-  read =
-    combinations(@villages, [one, another], range).filter(at => book.holds(at.village, at.year))
+  names: List<Text> = if one == another { [one] } else { [one, another] }
+  read = combinations(@villages, names, range).filter(at => book.holds(at.village, at.year))
+  hundredths = 1 + @rng.below(800)
   finds = read.filter(_ => @rng.below(12) == 0)
   is_finished = @rng.below(5) > 0
   sent = Posting {
     ..posting(book_id, range.from, range.to, [one.upper_ascii(), another]),
+    hours: hours_of(hundredths),
     result: if not is_finished {
       :inconclusive
     } else if finds.is_empty() {
@@ -150,7 +172,12 @@ fn Trial.search(edit self) {
     is_finished,
     was_complete: book.is_complete,
     was_births: book.is_births,
+    hundredths,
   })
+}
+
+fn hours_of(hundredths: Int) -> Hours {
+  json.decode<Hours>("{hundredths / 100}.{(hundredths % 100).zero_pad(2)}")
 }
 
 // ## Comparisons
@@ -183,6 +210,13 @@ fn Trial.compare_coverage(self) {
   expect verdicts(coverage.lines) == expected
   expect verdicts(gaps.lines) == expected.filter(each => each.1.starts_with("unsearched"))
 
+  finds = coverage.finds.map(each => {
+    Find { village, year, spelling, .. } = each.find.value
+    (copy each.search, Combination { village, year, spelling })
+  })
+
+  expect finds == @model.finds(@asked)
+
   expect coverage.totals == @tally(_ => true) and gaps.unsearched == coverage.totals.unsearched
   expect (coverage.by_village.size, coverage.by_year.size, coverage.by_spelling.size) == (2, 6, 2)
   for part in coverage.by_village {
@@ -209,18 +243,22 @@ fn Trial.compare_advice(self) {
   })
 
   expect advice == @model.advice(@asked)
+
+  first = @report<Recommendations>("recommendations?limit=1").books.map(book => book.book)
+  expect first == advice.first_items(1).map(each => each.0)
 }
 
 fn Trial.compare_effort(self) {
-  efforts = @report<effort.Effort>("effort").searches.map(each => {
-    expect each.repeated_hours <= each.hours <= 2
-    model.Effort {
-      search: each.search,
-      read: each.read,
-      closed: each.closed,
-      repeated: each.repeated,
-    }
-  })
+  (report, expected) = (@report<effort.Effort>("effort"), @model.effort(@asked))
+  expect report.searches.map(each => each.search) == expected.map(each => each.search)
+  for at, plain in expected {
+    own = report.searches[at]
+    expect (own.read, own.closed, own.repeated) == (plain.read, plain.closed, plain.repeated)
+    expect own.book == plain.book and own.repeats == plain.repeats
+    expect own.hours == hours_of(plain.hundredths)
+    expect own.repeated_hours == hours_of(plain.repeated_hundredths)
+  }
 
-  expect efforts == @model.effort(@asked)
+  expect report.hours == hours_of(expected.sum(each => each.hundredths))
+  expect report.repeated_hours == hours_of(expected.sum(each => each.repeated_hundredths))
 }
