@@ -1,7 +1,7 @@
 // A question asks whether there's a record of a surname in some villages and years.
 import json { Json }
 import ./catalogue { Name, RecordType, Span, VillageId }
-import ./spellings { Spelling }
+import ./spellings { Spelling, normalize }
 import ./years { Years }
 
 // With 20 spellings, these allow 300,000 combinations.
@@ -35,6 +35,14 @@ pub data Question {
 pub Question is Json
 
 pub fn from_draft(draft: Draft) -> Question {
+  // **Just what was asked.** No village, year or spelling is added or dropped.
+  claim result.records == draft.records and result.years == draft.years
+  claim every village: VillageId { result.villages.has(village) == draft.villages.has(village) }
+  claim every typed in draft.spellings { result.spellings.has(normalize(typed)) }
+  claim every spelling in result.spellings {
+    any typed in draft.spellings { normalize(typed) == spelling }
+  }
+
   Question {
     case: draft.case,
     subject: draft.subject,

@@ -4,7 +4,7 @@ import ./catalogue {
   Book, BookId, BookKind, Name, Notes, RecordType, Span, VillageId, spans_include,
 }
 import ./meaning
-import ./spellings { Spelling }
+import ./spellings { Spelling, normalize }
 import ./years { Year, Years }
 
 pub type SearchId = Text
@@ -54,6 +54,14 @@ pub Search is Json
 
 pub type Refusal = nothing_to_read | finds_contradict_result | find_outside_search
 
+spec fn has_pages_to_read(posting: Posting, book: Book) -> Bool {
+  any village: VillageId {
+    any year: Year {
+      posting.years.from <= year <= posting.years.to and meaning.holds(book, village, year)
+    }
+  }
+}
+
 pub fn from_posting(posting: Posting, book: Book) -> Search {
   // **Only what was there to read.** A search is credited with just the years that the researcher
   // named, in the villages that the book then held.
@@ -67,10 +75,47 @@ pub fn from_posting(posting: Posting, book: Book) -> Search {
   }
 
   claim if succeeds {
-    result.book_kind == book.kind
+    result.book == posting.book
+      and result.book_kind == book.kind
       and result.book_records == book.records
-      and result.result == posting.result
   }
+
+  // **Just what was posted.** No spelling or find is added, dropped or changed.
+  claim if succeeds {
+    result.case == posting.case
+      and result.years == posting.years
+      and result.hours == posting.hours
+      and result.result == posting.result
+      and result.notes == posting.notes
+  }
+
+  claim if succeeds {
+    every typed in posting.spellings { result.spellings.has(normalize(typed)) }
+      and every spelling in result.spellings {
+        any typed in posting.spellings { normalize(typed) == spelling }
+      }
+  }
+
+  claim if succeeds {
+    result.finds.size == posting.finds.size and every at, posted in posting.finds {
+      kept = result.finds[at]
+      kept.village == posted.village
+        and kept.year == posted.year
+        and kept.spelling == normalize(posted.spelling)
+        and kept.entry == posted.entry
+    }
+  }
+
+  // **A search is accepted exactly when it could have happened.**
+  claim succeeds
+    == (has_pages_to_read(posting, book)
+      and (posting.result is not :nothing_found or posting.finds.size == 0)
+      and (posting.result is not :found or posting.finds.size > 0)
+      and every find in posting.finds {
+        posting.years.from <= find.year <= posting.years.to
+          and meaning.holds(book, find.village, find.year)
+          and any typed in posting.spellings { normalize(typed) == normalize(find.spelling) }
+      })
 
   search = Search {
     case: posting.case,
@@ -82,15 +127,29 @@ pub fn from_posting(posting: Posting, book: Book) -> Search {
     spellings: spellings.normalize_all(posting.spellings),
     hours: posting.hours,
     result: posting.result,
-    finds: posting.finds.map(find => Find { ..find, spelling: spellings.normalize(find.spelling) }),
+    finds: posting.finds.map(find => Find { ..find, spelling: normalize(find.spelling) }),
     notes: posting.notes,
   }
 
+  spec ground = search.ground
+  prove if ground.size > 0 {
+    meaning.lists(ground, ground[0].village, ground[0].years.from)
+  }
+
+  prove (ground.size > 0) == has_pages_to_read(posting, book)
   if search.refusal() is some(reason) { fail reason }
   search
 }
 
 fn Search.refusal(self) -> Refusal? {
+  claim (result is none)
+    == (@ground.size > 0
+      and (@result is not :nothing_found or @finds.size == 0)
+      and (@result is not :found or @finds.size > 0)
+      and every find in @finds {
+        meaning.read_for(self, find.village, find.year, find.spelling)
+      })
+
   if @ground.is_empty() { return :nothing_to_read }
   if not is_consistent(@result, has_finds: not @finds.is_empty()) {
     return :finds_contradict_result

@@ -17,6 +17,11 @@ pub fn normalize(typed: Str) -> Spelling {
 }
 
 pub fn normalize_all(typed: [Typed]) -> List<Spelling> {
+  claim every spelling in typed { result.has(normalize(spelling)) }
+  claim every spelling in result {
+    any original in typed { normalize(original) == spelling }
+  }
+
   var spellings = List<Spelling>()
   for spelling in typed { spellings.push_unique(normalize(spelling)) }
 
