@@ -31,6 +31,7 @@ pub spec fn is_right(cell: Cell, archive: Archive, village: Str, spelling: Str) 
     and (cell.reason.status is :unsearched) == (not is_searched and survives)
     and (cell.reason.status is :no_records) == (not is_searched and not survives)
     and (cell.reason is :ruled_out) == (is_searched and not was_found)
+    and cell.reason == meaning.reason(archive, village, cell.year, spelling)
 }
 
 spec fn has_line(lines: [Line], village: Str, spelling: Str) -> Bool {
@@ -49,13 +50,16 @@ pub fn survey(question: Question, archive: Archive) -> List<Line> {
   }
 
   claim are_distinct(result)
+  claim every line in result {
+    question.villages.has(line.village) and question.spellings.has(line.spelling)
+  }
 
   claim every line in result {
     line.cells.size == question.years.to - question.years.from + 1
       and every at, cell in line.cells { cell.year == question.years.from + at }
   }
 
-  // **The right status.**
+  // **The right status,** and the right reason for it.
   claim every line in result {
     every cell in line.cells { is_right(cell, archive, line.village, line.spelling) }
   }
@@ -111,6 +115,9 @@ fn what_survives(books: [ListedBook], village: Str, year: Year) -> Reason {
   claim result.status is not :searched
   claim (result.status is :unsearched)
     == any listed in books { meaning.holds(listed.book, village, year) }
+  claim (result is :open) == any listed in books { meaning.can_close(listed.book, village, year) }
+  claim (result is :not_catalogued)
+    == every listed in books { not meaning.lists(listed.book.covers, village, year) }
 
   if books.any(listed => listed.book.kind.is_complete() and listed.book.holds(village, year)) {
     :open

@@ -2,6 +2,7 @@
 // code that they judge.
 import ./archive { Archive, Evidence }
 import ./catalogue { Book, Span }
+import ./coverage { Reason }
 import ./searches { Search }
 
 pub spec fn lists(spans: [Span], village: Str, year: Int) -> Bool {
@@ -46,4 +47,23 @@ pub spec fn was_found(archive: Archive, village: Str, year: Int, spelling: Str) 
 
 pub spec fn survives(archive: Archive, village: Str, year: Int) -> Bool {
   any listed in archive.books { holds(listed.book, village, year) }
+}
+
+pub spec fn can_be_closed(archive: Archive, village: Str, year: Int) -> Bool {
+  any listed in archive.books { can_close(listed.book, village, year) }
+}
+
+pub spec fn is_catalogued(archive: Archive, village: Str, year: Int) -> Bool {
+  any listed in archive.books { lists(listed.book.covers, village, year) }
+}
+
+// The table of reasons in README.md.
+pub spec fn reason(archive: Archive, village: Str, year: Int, spelling: Str) -> Reason {
+  if is_searched(archive, village, year, spelling) {
+    if was_found(archive, village, year, spelling) { :found } else { :ruled_out }
+  } else if survives(archive, village, year) {
+    if can_be_closed(archive, village, year) { :open } else { :incomplete_index_only }
+  } else {
+    if is_catalogued(archive, village, year) { :lost } else { :not_catalogued }
+  }
 }
