@@ -3,7 +3,14 @@
 import ./archive { Archive, Evidence }
 import ./catalogue { Book, Span }
 import ./coverage { Reason }
+import ./questions { Question }
 import ./searches { Search }
+
+pub spec fn is_asked(question: Question, village: Str, year: Int, spelling: Str) -> Bool {
+  question.villages.has(village)
+    and question.years.from <= year <= question.years.to
+    and question.spellings.has(spelling)
+}
 
 pub spec fn lists(spans: [Span], village: Str, year: Int) -> Bool {
   any span in spans {
@@ -25,6 +32,12 @@ pub spec fn read_for(search: Search, village: Str, year: Int, spelling: Str) -> 
   search.spellings.has(spelling) and lists(search.ground, village, year)
 }
 
+pub spec fn has_find(search: Search, village: Str, year: Int, spelling: Str) -> Bool {
+  any find in search.finds {
+    find.village == village and find.year == year and find.spelling == spelling
+  }
+}
+
 pub spec fn settles(evidence: Evidence, village: Str, year: Int, spelling: Str) -> Bool {
   read_for(evidence.search, village, year, spelling)
     and evidence.search.result is not :inconclusive
@@ -38,11 +51,7 @@ pub spec fn is_searched(archive: Archive, village: Str, year: Int, spelling: Str
 }
 
 pub spec fn was_found(archive: Archive, village: Str, year: Int, spelling: Str) -> Bool {
-  any evidence in archive.searches {
-    any find in evidence.search.finds {
-      find.village == village and find.year == year and find.spelling == spelling
-    }
-  }
+  any evidence in archive.searches { has_find(evidence.search, village, year, spelling) }
 }
 
 pub spec fn survives(archive: Archive, village: Str, year: Int) -> Bool {

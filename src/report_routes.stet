@@ -7,6 +7,7 @@ import ./access { Researcher }
 import ./advice_report { Recommendations }
 import ./coverage_report { Coverage, Gaps }
 import ./effort { Effort }
+import ./gathering
 import ./state { database }
 
 pub fn add_routes(edit router: http.Router<Text>) {
@@ -21,7 +22,7 @@ fn show_coverage(_: Researcher, request: Request, id: Str) -> Coverage {
     question = error.found(state.questions.get(id))
     coverage_report.full(
       question,
-      state.archive_for(question),
+      gathering.archive_for(state, question),
       village => state.village_name(village),
     )
   })
@@ -30,14 +31,14 @@ fn show_coverage(_: Researcher, request: Request, id: Str) -> Coverage {
 fn show_gaps(_: Researcher, request: Request, id: Str) -> Gaps {
   database.read(request, state => {
     question = error.found(state.questions.get(id))
-    coverage_report.gaps(question, state.archive_for(question))
+    coverage_report.gaps(question, gathering.archive_for(state, question))
   })
 }
 
 fn show_effort(_: Researcher, request: Request, id: Str) -> Effort {
   database.read(request, state => {
     question = error.found(state.questions.get(id))
-    effort.measure(question, state.archive_for(question))
+    effort.measure(question, gathering.archive_for(state, question))
   })
 }
 
@@ -47,6 +48,6 @@ data Wanted is http.Query { limit: BookCount = 10 }
 fn recommend(_: Researcher, request: Request, id: Str, wanted: Wanted) -> Recommendations {
   database.read(request, state => {
     question = error.found(state.questions.get(id))
-    advice_report.recommend(question, state.archive_for(question), wanted.limit)
+    advice_report.recommend(question, gathering.archive_for(state, question), wanted.limit)
   })
 }

@@ -5,7 +5,6 @@ import unicode
 import server/saved_state { Tx }
 import server/store
 import ./access
-import ./archive { Archive, Evidence, ListedBook }
 import ./catalogue { Book, BookId, Name, RecordType, Village, VillageId }
 import ./questions { Question }
 import ./searches { Search, SearchId }
@@ -28,7 +27,7 @@ pub data CatalogueEntry {
 
 // The first type of record that the book is known to have had. The oldest searches didn't save
 // their book's type, so they're taken to have had this one.
-fn CatalogueEntry.first_records(self) -> RecordType { @earliest_records else @book.records }
+pub fn CatalogueEntry.first_records(self) -> RecordType { @earliest_records else @book.records }
 
 pub fn CatalogueEntry.revised(self, book: Book) -> CatalogueEntry {
   CatalogueEntry { book, revision: @revision + 1, earliest_records: @first_records() }
@@ -38,6 +37,12 @@ pub data BookIndexes { village: store.Index<VillageId> }
 
 pub BookIndexes is store.Indexes<BookId, CatalogueEntry> {
   fn add_keys(edit self, _id: BookId, entry: CatalogueEntry) {
+    claim every village: VillageId {
+      @village.has(village)
+        == ((old @village).has(village)
+          or any span in entry.book.covers { span.village == village })
+    }
+
     for span in entry.book.covers { @village.add(span.village) }
   }
 }
@@ -57,9 +62,18 @@ pub data SearchIndexes { case: store.Index<Text>, spelling: store.Index<Spelling
 
 pub SearchIndexes is store.Indexes<SearchId, Filing> {
   fn add_keys(edit self, _id: SearchId, filing: Filing) {
+    claim every spelling: Spelling {
+      @spelling.has(spelling)
+        == ((old @spelling).has(spelling)
+          or (filing.withdrawal is none
+            and (filing.search.spellings.has(spelling)
+              or any find in filing.search.finds { find.spelling == spelling })))
+    }
+
     @case.add(unicode.name_key(filing.search.case))
     if filing.withdrawal is none {
       for spelling in filing.search.spellings { @spelling.add(spelling) }
+      for find in filing.search.finds { @spelling.add(find.spelling) }
     }
   }
 }
@@ -93,42 +107,6 @@ pub fn State.check_villages(self, ids: [VillageId]) {
 pub fn State.village_name(self, id: Str) -> Text {
   @villages.get(id)?.name else panic("a village is never removed")
 }
-
-// Gathers the books and searches that may bear on a question, from every case. Searches are found
-// by spelling and not by book, so that a find still counts after its book's villages are corrected.
-pub fn State.archive_for(self, question: Question) -> Archive {
-  book_ids = question.villages.flat_map(id => @books.all_with_key(it => it.village, id).keys())
-  search_ids = question.spellings.flat_map(
-    spelling => @searches.all_with_key(it => it.spelling, spelling).keys()
-  )
-
-  var archive = Archive { books: [], searches: [] }, loaded = Map<BookId, Frozen<Book>>()
-  for id in oldest_first(book_ids) {
-    book = loaded.get_or_insert_by(id, () => @shared_book(id))
-    if book.records == question.records { archive.books.push(ListedBook { id, book }) }
-  }
-
-  for id in oldest_first(search_ids) {
-    search = @searches.get(id)?.search else panic("the index has just listed it")
-    if not search.ground.any(span => question.touches(span)) { continue }
-    book = loaded.get_or_insert_by(search.book, () => @shared_book(search.book))
-    searched_as = search.book_records else @entry(search.book).first_records()
-    if searched_as == question.records or book.records == question.records {
-      archive.searches.push(Evidence { id, search, searched_as, book })
-    }
-  }
-
-  archive
-}
-
-fn State.entry(self, id: Str) -> CatalogueEntry {
-  @books.get(id) else panic("a book is never removed")
-}
-
-fn State.shared_book(self, id: Str) -> Frozen<Book> { Frozen.of(@entry(id).book) }
-
-// Ids sort in the order that they were made. This drops any that come twice.
-fn oldest_first(ids: [Text]) -> List<Text> { Set.of(ids).keys().sorted() }
 
 pub State is saved_state.Stored {
   keeps_members = true

@@ -1,5 +1,6 @@
 // These tests break each rule in `State.rules` on purpose. The routes never do, so nothing else
 // would notice if a rule were weakened or removed.
+import ./gathering
 import ./samples { births, posting, question, span }
 
 fn entry(title: Name) -> CatalogueEntry {
@@ -85,7 +86,11 @@ test "a search that didn't save its book's type of record keeps the type that th
   for records in [RecordType.births, :deaths, :deaths, :births] {
     listed = listed.revised(Book { ..register, records })
     state.books.put("baptisms", listed)
-    archive = state.archive_for(Question { ..question(["wola"], 1800, 1809, ["Nowak"]), records })
+    archive = gathering.archive_for(state, Question {
+      ..question(["wola"], 1800, 1809, ["Nowak"]),
+      records,
+    })
+
     expect archive.years_settled("wola", "nowak").is_empty() == (records is :deaths)
   }
 }

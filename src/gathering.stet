@@ -1,0 +1,227 @@
+// Gathers the books and searches that may bear on a question, from every case.
+import ./archive { Archive, Evidence, ListedBook }
+import ./catalogue { Book, BookId, VillageId }
+import ./meaning
+import ./on_file
+import ./questions { Question }
+import ./searches { Search, SearchId }
+import ./spellings { Spelling }
+import ./state { CatalogueEntry, State }
+import ./years { Year }
+
+pub fn archive_for(state: State, question: Question) -> Archive {
+  claim has_the_books(result.books, state, question)
+  claim has_the_searches(result.searches, state, question)
+
+  Archive { books: books_for(state, question), searches: searches_for(state, question) }
+}
+
+// Only books of the question's type, oldest first, and every one that lists one of its villages.
+pub spec fn has_the_books(books: [ListedBook], state: State, question: Question) -> Bool {
+  every listed in books {
+    state.books.row(listed.id) is some(entry)
+      and entry.book == listed.book
+      and entry.book.records == question.records
+  }
+    and every id: BookId {
+      if state.books.row(id) is some(entry)
+          and entry.book.records == question.records
+          and any span in entry.book.covers { question.villages.has(span.village) } {
+        any listed in books { listed.id == id }
+      }
+    }
+    and every later in 0..books.size {
+      every earlier in 0..later { books[earlier].id < books[later].id }
+    }
+}
+
+// Only searches that count, oldest first, and every one that read or found something that's asked.
+pub spec fn has_the_searches(found: [Evidence], state: State, question: Question) -> Bool {
+  every evidence in found {
+    on_file.has(state, evidence) and on_file.counts_for(state, evidence.id, question.records)
+  }
+    and every id: SearchId {
+      if is_needed(state, id, question) {
+        any evidence in found { evidence.id == id }
+      }
+    }
+    and every later in 0..found.size {
+      every earlier in 0..later { found[earlier].id < found[later].id }
+    }
+}
+
+spec fn is_needed(state: State, id: SearchId, question: Question) -> Bool {
+  on_file.counts_for(state, id, question.records)
+    and state.searches.row(id) is some(filing)
+    and bears_on(filing.search, question)
+}
+
+spec fn bears_on(search: Search, question: Question) -> Bool {
+  (any spelling in search.spellings { question.spellings.has(spelling) }
+      and any span in search.ground {
+        question.villages.has(span.village)
+          and span.years.from <= question.years.to
+          and question.years.from <= span.years.to
+      })
+    or any find in search.finds {
+      meaning.is_asked(question, find.village, find.year, find.spelling)
+    }
+}
+
+fn books_for(state: State, question: Question) -> List<ListedBook> {
+  claim has_the_books(result, state, question)
+
+  ids = book_ids(state, question.villages)
+  var books = List<ListedBook>()
+  for done, id in ids {
+    invariant every listed in books { ids[..done].has(listed.id) }
+    invariant every at in 0..done {
+      if state.books.row(ids[at])?.book.records == question.records {
+        any listed in books { listed.id == ids[at] }
+      }
+    }
+
+    book = entry(state, id).book
+    if book.records == question.records { books.push(ListedBook { id, book: Frozen.of(book) }) }
+  }
+
+  books
+}
+
+fn book_ids(state: State, villages: [VillageId]) -> List<BookId> {
+  claim are_ascending(result)
+  claim every id: BookId {
+    if state.books.row(id) is some(entry)
+        and any span in entry.book.covers { villages.has(span.village) } {
+      result.has(id)
+    }
+  }
+
+  oldest_first(villages.flat_map(id => state.books.all_with_key(it => it.village, id).keys()))
+}
+
+fn searches_for(state: State, question: Question) -> List<Evidence> {
+  claim has_the_searches(result, state, question)
+
+  ids = standing_search_ids(state, question.spellings)
+  var found = List<Evidence>(), loaded = Map<BookId, Frozen<Book>>()
+  for done, id in ids {
+    invariant every book_id, book in loaded {
+      state.books.row(book_id) is some(listed) and listed.book == book
+    }
+
+    invariant every evidence in found {
+      on_file.has(state, evidence) and on_file.counts_for(state, evidence.id, question.records)
+    }
+
+    invariant every evidence in found { ids[..done].has(evidence.id) }
+    invariant every later in 0..found.size {
+      every earlier in 0..later { found[earlier].id < found[later].id }
+    }
+
+    invariant every at in 0..done {
+      if is_needed(state, ids[at], question) {
+        any evidence in found { evidence.id == ids[at] }
+      }
+    }
+
+    search = state.searches.get(id)?.search else panic("the index has just listed it")
+    if not may_bear_on(search, question) { continue }
+
+    book = loaded.get_or_insert_by(search.book, () => Frozen.of(entry(state, search.book).book))
+    searched_as = search.book_records else entry(state, search.book).first_records()
+    if searched_as == question.records or book.records == question.records {
+      found.push(Evidence { id, search, searched_as, book })
+    }
+  }
+
+  found
+}
+
+// Searches are found by spelling and not by book, so that a find still counts after its book's
+// villages are corrected.
+fn standing_search_ids(state: State, spellings: [Spelling]) -> List<SearchId> {
+  claim are_ascending(result)
+  claim every id in result {
+    state.searches.row(id) is some(filing) and filing.withdrawal is none
+  }
+
+  claim every id: SearchId {
+    if state.searches.row(id) is some(filing)
+        and filing.withdrawal is none
+        and (any spelling in filing.search.spellings { spellings.has(spelling) }
+          or any find in filing.search.finds { spellings.has(find.spelling) }) {
+      result.has(id)
+    }
+  }
+
+  oldest_first(
+    spellings.flat_map(spelling => state.searches.all_with_key(it => it.spelling, spelling).keys())
+  )
+}
+
+// A search is refused unless its finds are inside it. The finds are looked at anyway, here and in
+// the index, so that keeping them doesn't depend on how a stored search was made.
+fn may_bear_on(search: Search, question: Question) -> Bool {
+  claim if bears_on(search, question) { result }
+
+  search.ground.any(span => question.touches(span))
+    or search.finds.any(find => question.asks_about(find.village, find.year, find.spelling))
+}
+
+fn entry(state: State, id: Str) -> CatalogueEntry {
+  state.books.get(id) else panic("a book is never removed")
+}
+
+// Ids sort in the order that they were made. This drops any that come twice.
+fn oldest_first(ids: [Text]) -> List<Text> {
+  claim every id: Text { result.has(id) == ids.has(id) }
+  claim are_ascending(result)
+
+  Set.of(ids).keys().sorted()
+}
+
+spec fn are_ascending(ids: [Text]) -> Bool {
+  every later in 0..ids.size {
+    every earlier in 0..later { ids[earlier] < ids[later] }
+  }
+}
+
+// **Gathering changes nothing.** Each combination has the reason that all of the stored books and
+// searches give it.
+pub proof fn keeps_reason(
+  state: State,
+  question: Question,
+  archive: Archive,
+  village: VillageId,
+  year: Year,
+  spelling: Spelling,
+) {
+  require has_the_books(archive.books, state, question)
+  require has_the_searches(archive.searches, state, question)
+  require meaning.is_asked(question, village, year, spelling)
+  claim meaning.reason(archive, village, year, spelling)
+    == on_file.reason(state, question.records, village, year, spelling)
+
+  spec records = question.records
+  prove meaning.survives(archive, village, year) == on_file.survives(state, records, village, year)
+  prove meaning.can_be_closed(archive, village, year)
+    == on_file.can_be_closed(state, records, village, year)
+  prove meaning.is_catalogued(archive, village, year)
+    == on_file.is_catalogued(state, records, village, year)
+  prove every id: SearchId {
+    if on_file.settles(state, id, records, village, year, spelling) {
+      is_needed(state, id, question)
+    }
+  }
+
+  prove every evidence in archive.searches {
+    meaning.settles(evidence, village, year, spelling)
+      == on_file.settles(state, evidence.id, records, village, year, spelling)
+  }
+
+  prove meaning.is_searched(archive, village, year, spelling)
+    == on_file.is_searched(state, records, village, year, spelling)
+  prove meaning.was_found(archive, village, year, spelling)
+    == on_file.was_found(state, records, village, year, spelling)
+}

@@ -1,0 +1,114 @@
+// The terms of meaning.stet again, but about all that's stored, and not what was gathered for a
+// question. So they also say which books and searches count.
+import ./archive { Evidence }
+import ./catalogue { BookId, RecordType }
+import ./coverage { Reason }
+import ./meaning
+import ./searches { Search, SearchId }
+import ./state { CatalogueEntry, State }
+
+pub spec fn searched_as(search: Search, entry: CatalogueEntry) -> RecordType {
+  search.book_records else entry.earliest_records else entry.book.records
+}
+
+// Whether this search stands, and its book has this type of record or had it when it was searched.
+pub spec fn counts_for(state: State, id: SearchId, records: RecordType) -> Bool {
+  state.searches.row(id) is some(filing)
+    and filing.withdrawal is none
+    and state.books.row(filing.search.book) is some(entry)
+    and (entry.book.records == records or searched_as(filing.search, entry) == records)
+}
+
+// Whether the evidence is a true copy of a search and its book.
+pub spec fn has(state: State, evidence: Evidence) -> Bool {
+  state.searches.row(evidence.id) is some(filing)
+    and filing.search == evidence.search
+    and state.books.row(filing.search.book) is some(entry)
+    and entry.book == evidence.book
+    and searched_as(filing.search, entry) == evidence.searched_as
+}
+
+// Whether somebody finished this search in a complete book that had the type of record and held the
+// ground, both then and now, and nobody has withdrawn it.
+pub spec fn settles(
+  state: State,
+  id: SearchId,
+  records: RecordType,
+  village: Str,
+  year: Int,
+  spelling: Str,
+) -> Bool {
+  state.searches.row(id) is some(filing)
+    and filing.withdrawal is none
+    and filing.search.result is not :inconclusive
+    and filing.search.book_kind is not :incomplete_index
+    and meaning.read_for(filing.search, village, year, spelling)
+    and state.books.row(filing.search.book) is some(entry)
+    and searched_as(filing.search, entry) == records
+    and entry.book.records == records
+    and meaning.can_close(entry.book, village, year)
+}
+
+pub spec fn is_searched(
+  state: State,
+  records: RecordType,
+  village: Str,
+  year: Int,
+  spelling: Str,
+) -> Bool {
+  any id: SearchId { settles(state, id, records, village, year, spelling) }
+}
+
+pub spec fn was_found(
+  state: State,
+  records: RecordType,
+  village: Str,
+  year: Int,
+  spelling: Str,
+) -> Bool {
+  any id: SearchId {
+    counts_for(state, id, records)
+      and state.searches.row(id) is some(filing)
+      and meaning.has_find(filing.search, village, year, spelling)
+  }
+}
+
+pub spec fn survives(state: State, records: RecordType, village: Str, year: Int) -> Bool {
+  any id: BookId {
+    state.books.row(id) is some(entry)
+      and entry.book.records == records
+      and meaning.holds(entry.book, village, year)
+  }
+}
+
+pub spec fn can_be_closed(state: State, records: RecordType, village: Str, year: Int) -> Bool {
+  any id: BookId {
+    state.books.row(id) is some(entry)
+      and entry.book.records == records
+      and meaning.can_close(entry.book, village, year)
+  }
+}
+
+pub spec fn is_catalogued(state: State, records: RecordType, village: Str, year: Int) -> Bool {
+  any id: BookId {
+    state.books.row(id) is some(entry)
+      and entry.book.records == records
+      and meaning.lists(entry.book.covers, village, year)
+  }
+}
+
+pub spec fn reason(
+  state: State,
+  records: RecordType,
+  village: Str,
+  year: Int,
+  spelling: Str,
+) -> Reason {
+  if is_searched(state, records, village, year, spelling) {
+    if was_found(state, records, village, year, spelling) { :found } else { :ruled_out }
+  } else if survives(state, records, village, year) {
+    if can_be_closed(state, records, village, year) { :open } else { :incomplete_index_only }
+  } else {
+    if is_catalogued(state, records, village, year) { :lost } else { :not_catalogued }
+  }
+}
