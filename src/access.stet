@@ -1,5 +1,6 @@
 // Who may do what. The server belongs to one firm, whose staff all see everything, since coverage
 // is combined across cases.
+import error
 import server/http
 import server/saved_state { Tx }
 import server/verbs
@@ -22,6 +23,13 @@ pub fn Role.with_rank(rank: Int) -> Role {
 pub type Researcher = http.SignedIn<Text>
 pub type Librarian = verbs.HasRole<Text, librarian_rank>
 pub type Admin = http.Staff<Text>  // main sets `staff_role` to `admin_rank`.
+
+// A route's `Librarian` has already been checked, but a proof only knows the role of the change.
+pub fn check_librarian(tx: Tx) {
+  if tx.role < librarian_rank {
+    fail error.forbidden("only a librarian can change the catalogue")
+  }
+}
 
 pub fn may_withdraw(tx: Tx, researcher: Str) -> Bool {
   tx.user_id == researcher or tx.role >= librarian_rank

@@ -42,6 +42,7 @@ fn show(_: Researcher, id: Str) -> BookView {
 
 fn add(librarian: Librarian, request: Request, book: Book) -> Response {
   database.write(request, librarian.caller, (state, tx) => {
+    access.check_librarian(tx)
     state.check_villages(book.covers.map(span => span.village))
     id = tx.new_id()
     entry = CatalogueEntry { book, revision: 1 }
@@ -54,7 +55,8 @@ fn add(librarian: Librarian, request: Request, book: Book) -> Response {
 data Revised is Json { revision: Int, book: Flat<Book> }
 
 fn revise(librarian: Librarian, request: Request, id: Str, revised: Revised) -> Response {
-  database.write(request, librarian.caller, (state, _) => {
+  database.write(request, librarian.caller, (state, tx) => {
+    access.check_librarian(tx)
     current = error.found(state.books.get(id))
     if revised.revision != current.revision {
       fail error.conflict("the book is now at revision {current.revision}", code: "stale_revision")

@@ -20,6 +20,13 @@ import ./state { database }
 import ./village_routes
 
 fn add_routes(edit router: http.Router<Text>) {
+  // **Only for staff.** Every route needs a token, but for logging in and the health check.
+  claim before http.Router.adds(_, route, _) {
+    route.entry is :credential | :staff
+      or route.text == "POST /login"
+      or route.text == "GET /healthz"
+  }
+
   accounts.add_routes(edit router)
   village_routes.add_routes(edit router)
   book_routes.add_routes(edit router)

@@ -98,6 +98,21 @@ test "a change of role, or leaving, takes effect at once" with scenarios {
   })
 }
 
+test "a librarian who's demoted while adding a village is either served or refused" with scenarios {
+  with_server(() => {
+    (admin, lee) = (log_in("admin"), hire("lee", "librarian"))
+    path = "/staff/{try_log_in("lee").text_at("id")}"
+    statuses = simulate(only: [], () => tasks.map_index(2, i => if i == 0 {
+      admin.put(path, `{"role":"researcher","disabled":false}`).status()
+    } else {
+      lee.post("/villages", `{"name":"Wola"}`).status()
+    }))
+
+    is_added = admin.get("/villages").contains("Wola")
+    expect statuses == [200, if is_added { 201 } else { 403 }]
+  })
+}
+
 test "a new password shuts out whoever knew the old one" with scenarios {
   with_server(() => {
     ann = hire("ann", "researcher")

@@ -113,17 +113,36 @@ pub State is saved_state.Stored {
 
   fn rules(before: State, after: State, edit tx: Tx) {
     // A new table won't compile until it's listed here.
-    State { villages, books, searches: filings, questions: _ } = after
+    State { villages, books, searches: filings, questions: asked } = after
 
     is_librarian = tx.role >= access.librarian_rank
     only_librarians = villages.all_changes(before.villages, (_, _, _) => is_librarian)
       and books.all_changes(before.books, (_, _, _) => is_librarian)
-    tx.guard_rule("only a librarian changes the catalogue", only_librarians)
+    kept_only_librarians = tx.keeps_rule("only a librarian changes the catalogue", only_librarians)
+    proved require kept_only_librarians
 
     none_removed = villages.all_changes(before.villages, (_, _, village) => village is not none)
       and books.all_changes(before.books, (_, _, entry) => entry is not none)
     kept_none_removed = tx.keeps_rule("nothing is removed from the catalogue", none_removed)
     proved require kept_none_removed
+
+    keeps_first_type = books.all_changes(before.books, (_, earlier, later) => {
+      earlier is none or later?.first_records() == earlier?.first_records()
+    })
+
+    kept_first_type = tx.keeps_rule("a book's first type of record is remembered", keeps_first_type)
+    proved require kept_first_type
+
+    matches_book = filings.all_changes(before.searches, (_, earlier, later) => {
+      if earlier is not none { return true }
+      search = later?.search else return true
+      book = before.books.get(search.book)?.book else return false
+      search.book_kind == book.kind and search.book_records == book.records
+    })
+
+    kept_matches_book =
+      tx.keeps_rule("a search saves its book's kind and type as they were", matches_book)
+    proved require kept_matches_book
 
     is_signed = filings.all_changes(before.searches, (_, earlier, filing) => {
       earlier is not none or filing?.researcher == tx.user_id
@@ -147,5 +166,9 @@ pub State is saved_state.Stored {
       only_withdrawn,
     )
     proved require kept_only_withdrawn
+
+    stays_as_asked = asked.all_old_rows(before.questions, _ => false)
+    kept_as_asked = tx.keeps_rule("a question is never edited or removed", stays_as_asked)
+    proved require kept_as_asked
   }
 }

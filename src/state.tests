@@ -27,6 +27,7 @@ fn stocked() -> State {
   var state = State {}
   state.villages.put("wola", Village { name: "Wola" })
   state.books.put("baptisms", entry("Baptisms"))
+  state.questions.put("asked", question(["wola"], 1800, 1809, ["Nowak"]))
   state.searches.put("standing", filing("ann"))
   state.searches.put("withdrawn", withdrawn("ann", by: "ann"))
   state
@@ -53,6 +54,22 @@ test "nothing is removed from the catalogue" {
   expect not is_allowed("ann", 2, state => state.books.remove("baptisms"))
 }
 
+test "a book's first type of record is remembered" {
+  deaths = Book { ..entry("Baptisms").book, records: :deaths }
+  revised = entry("Baptisms").revised(deaths)
+  expect is_allowed("lee", 1, state => state.books.put("baptisms", revised))
+
+  forgetful = CatalogueEntry { book: deaths, revision: 2 }
+  expect not is_allowed("lee", 1, state => state.books.put("baptisms", forgetful))
+}
+
+test "a question is never edited or removed" {
+  another = question(["wola"], 1800, 1804, ["Nowak"])
+  expect is_allowed("ann", 0, state => state.questions.put("new", another))
+  expect not is_allowed("ann", 2, state => state.questions.put("asked", another))
+  expect not is_allowed("ann", 2, state => state.questions.remove("asked"))
+}
+
 fn may_file(user_id: Str, rank: Int, id: Str, row: Filing) -> Bool {
   is_allowed(user_id, rank, state => state.searches.put(id, row))
 }
@@ -60,6 +77,17 @@ fn may_file(user_id: Str, rank: Int, id: Str, row: Filing) -> Bool {
 test "a search is filed under the name of whoever posts it" {
   expect may_file("ann", 0, "new", filing("ann"))
   expect not may_file("bo", 2, "new", filing("ann"))
+}
+
+test "a search saves its book's kind and type as they were" {
+  search = filing("ann").search
+  untrue = each(
+    Search { ..search, book: "no such book" },
+    Search { ..search, book_kind: :complete_index },
+    Search { ..search, book_records: :deaths },
+    Search { ..search, book_records: none },
+  )
+  expect not may_file("ann", 2, "new", Filing { ..filing("ann"), search: untrue })
 }
 
 test "a search can only be withdrawn, once, by its researcher or a librarian" {

@@ -28,12 +28,14 @@ fn list(_: Researcher, request: Request, wanted: paging.Wanted) -> paging.Page<V
 
 fn add(librarian: Librarian, request: Request, form: VillageForm) -> Response {
   database.write(request, librarian.caller, (state, tx) => {
+    access.check_librarian(tx)
     Created(save(edit state, tx.new_id(), form)).respond()
   })
 }
 
 fn rename(librarian: Librarian, request: Request, id: Str, form: VillageForm) -> Response {
-  database.write(request, librarian.caller, (state, _) => {
+  database.write(request, librarian.caller, (state, tx) => {
+    access.check_librarian(tx)
     if not state.villages.has(id) { fail error.not_found() }
     http.json_of(200, save(edit state, id, form))
   })
