@@ -1,10 +1,13 @@
 // What each search added to a question, and how much of it had been done before.
+part effort_terms
+
 import json { Json }
 import ./archive { Archive, Evidence }
 import ./catalogue { BookId, RecordType }
+import ./meaning
 import ./questions { Question }
 import ./searches { Hours, Outcome, Search, SearchId }
-import ./years { Year }
+import ./years { Year, Years }
 
 // The counts are of the question's combinations.
 pub data SearchEffort {
@@ -26,11 +29,30 @@ pub data Effort is Json { hours: Hours, repeated_hours: Hours, searches: List<Se
 data Counts { read: Int = 0, closed: Int = 0, repeated: Int = 0, repeats: Set<Int> = Set() }
 
 pub fn measure(question: Question, archive: Archive) -> Effort {
-  var counts = List.filled(archive.searches.size, Counts {})
-  for village in question.villages {
-    for spelling in question.spellings {
-      count_line(edit counts, question, archive, village, spelling)
+  // **The right counts.**
+  claim every effort in result.searches {
+    any at, evidence in archive.searches {
+      effort.search == evidence.id
+        and effort.read == total(:read, question, archive.searches, at)
+        and effort.closed == total(:closed, question, archive.searches, at)
+        and effort.repeated == total(:repeated, question, archive.searches, at)
     }
+  }
+
+  // **No search is left out,** if it read anything that's asked about.
+  claim every at, evidence in archive.searches {
+    if total(:read, question, archive.searches, at) > 0 {
+      any effort in result.searches { effort.search == evidence.id }
+    }
+  }
+
+  // **New ground is never called duplicated effort.**
+  claim every effort in result.searches { effort.repeated <= effort.read - effort.closed }
+
+  counts = count_all(question, archive)
+  prove every at, own in counts { own.repeated <= own.read - own.closed } by {
+    new_ground_is_not_counted(question, archive.searches, at)
+    prove own.of(:repeated) + own.of(:closed) <= own.of(:read)
   }
 
   var efforts = List<SearchEffort>()
@@ -45,41 +67,185 @@ pub fn measure(question: Question, archive: Archive) -> Effort {
   }
 }
 
-// A search repeats a combination if an earlier one settled it, or finished looking for it in the
-// same incomplete index. Going on from such an index to the register repeats nothing.
+fn count_all(question: Question, archive: Archive) -> List<Counts> {
+  claim result.size == archive.searches.size
+  claim every at, own in result {
+    every measure: Measure {
+      own.of(measure) == total(measure, question, archive.searches, at)
+    }
+  }
+
+  var counts = List.filled(archive.searches.size, Counts {})
+  for done, village in question.villages {
+    invariant counts.size == archive.searches.size and every at, own in counts {
+      every measure: Measure {
+        own.of(measure) == question.villages[..done].sum(
+          each => in_village(measure, question, archive.searches, at, each)
+        )
+      }
+    }
+
+    count_village(edit counts, question, archive, village)
+  }
+
+  counts
+}
+
+fn count_village(edit counts: List<Counts>, question: Question, archive: Archive, village: Str) {
+  require counts.size == archive.searches.size
+  claim counts.size == old counts.size and every at, own in counts {
+    every measure: Measure {
+      own.of(measure)
+        == (old counts)[at].of(measure)
+          + in_village(measure, question, archive.searches, at, village)
+    }
+  }
+
+  has_village =
+    archive.searches.map(each => each.search.ground.any(span => span.village == village))
+  for done, spelling in question.spellings {
+    invariant counts.size == old counts.size and every at, own in counts {
+      every measure: Measure {
+        own.of(measure)
+          == (old counts)[at].of(measure) + question.spellings[..done].sum(
+            each => in_line(measure, question.years, archive.searches, at, village, each)
+          )
+      }
+    }
+
+    count_line(edit counts, question.years, archive.searches, has_village, village, spelling)
+  }
+}
+
+// `has_village` says which searches read the village at all, so that the rest are quick to skip.
 fn count_line(
   edit counts: List<Counts>,
-  question: Question,
-  archive: Archive,
+  asked: Years,
+  searches: [Evidence],
+  has_village: [Bool],
   village: Str,
   spelling: Str,
 ) {
-  var settled_by = Map<Year, Int>(), looked_up_by = Map<(BookId, RecordType, Year), Int>()
-  for at, evidence in archive.searches {
-    read = evidence.years_read(village, spelling)
-    if read.is_empty() { continue }
+  require counts.size == searches.size and has_village.size == searches.size
+  proved require every at, evidence in searches {
+    has_village[at] or every span in evidence.search.ground { span.village != village }
+  }
 
-    edit own = counts[at]
-    search = evidence.search
-    settled = evidence.years_settled(village, spelling)
-    for year in read.flat_map(stretch => stretch.list_within(question.years)) {
-      var earlier = settled_by.get(year)
-      if earlier is none and not search.book_kind.is_complete() {
-        earlier = looked_up_by.get((search.book, evidence.searched_as, year))
-        if earlier is none and search.result is not :inconclusive {
-          looked_up_by[(search.book, evidence.searched_as, year)] = at
-        }
-      }
+  claim counts.size == old counts.size and every at, own in counts {
+    every measure: Measure {
+      own.of(measure)
+        == (old counts)[at].of(measure) + in_line(measure, asked, searches, at, village, spelling)
+    }
+  }
 
-      own.read += 1
-      if earlier is some(position) {
-        own.repeated += 1
-        own.repeats.add(position)
-      } else if years.include(settled, year) {
-        own.closed += 1
-        settled_by[year] = at
+  var done = Done {}
+  for at, evidence in searches {
+    invariant tells_of(done, searches[..at], asked, village, spelling)
+    invariant counts.size == old counts.size and every position, own in counts {
+      every measure: Measure {
+        own.of(measure)
+          == (old counts)[position].of(measure)
+            + if position < at {
+              in_line(measure, asked, searches, position, village, spelling)
+            } else {
+              0
+            }
       }
     }
+
+    if has_village[at] and evidence.search.spellings.has(spelling) {
+      count_search(edit counts[at], edit done, searches, at, asked, village, spelling)
+    } else {
+      proof unread_line_adds_nothing(done, searches, at, asked, village, spelling)
+    }
+  }
+}
+
+fn count_search(
+  edit own: Counts,
+  edit done: Done,
+  searches: [Evidence],
+  at: Size,
+  asked: Years,
+  village: Str,
+  spelling: Str,
+) {
+  require at < searches.size
+  proved require tells_of(done, searches[..at], asked, village, spelling)
+  claim tells_of(done, searches[..at + 1], asked, village, spelling)
+  claim every measure: Measure {
+    own.of(measure)
+      == (old own).of(measure) + in_line(measure, asked, searches, at, village, spelling)
+  }
+
+  evidence = searches[at]
+  (read, settled) = read_and_settled(evidence, asked, village, spelling)
+  originals = read.filter_map(year => done.original(evidence, year))
+  proof counts_follow_from(done, searches, at, asked, village, spelling, read, settled)
+  prove originals.size == read.count(year => done.original(evidence, year) is not none)
+
+  own.read += read.size
+  own.closed += settled.count(year => not done.settled_by.has(year))
+  own.repeated += originals.size
+  own.repeats.extend(originals)
+  done.add(at, evidence, read, settled)
+}
+
+fn read_and_settled(
+  evidence: Evidence,
+  asked: Years,
+  village: Str,
+  spelling: Str,
+) -> (List<Year>, List<Year>) {
+  claim are_those(
+    result.0,
+    asked,
+    year => meaning.read_for(evidence.search, village, year, spelling),
+  )
+  claim are_those(result.1, asked, year => meaning.settles(evidence, village, year, spelling))
+
+  (
+    years.list_among(evidence.years_read(village, spelling), asked),
+    years.list_among(evidence.years_settled(village, spelling), asked),
+  )
+}
+
+// The first search to settle each year of one village and spelling, and the first to finish looking
+// for it in each incomplete index.
+data Done {
+  settled_by: Map<Year, Int> = Map(),
+  looked_up_by: Map<(BookId, RecordType, Year), Int> = Map(),
+}
+
+// A search repeats a combination if an earlier one settled it, or finished looking for it in the
+// same incomplete index. Going on from such an index to the register repeats nothing.
+fn Done.original(self, evidence: Evidence, year: Year) -> Int? {
+  if @settled_by.get(year) is some(at) { return at }
+  if evidence.search.book_kind.is_complete() { return none }
+  @looked_up_by.get((evidence.search.book, evidence.searched_as, year))
+}
+
+fn Done.add(edit self, at: Int, evidence: Evidence, read: [Year], settled: [Year]) {
+  claim every year: Year {
+    @settled_by.has(year) == ((old @settled_by).has(year) or settled.has(year))
+  }
+
+  claim every key: (BookId, RecordType, Year) {
+    @looked_up_by.has(key)
+      == ((old @looked_up_by).has(key)
+        or (evidence.search.book_kind is :incomplete_index
+          and evidence.search.result is not :inconclusive
+          and key.0 == evidence.search.book
+          and key.1 == evidence.searched_as
+          and read.has(key.2)))
+  }
+
+  for year in settled { _ = @settled_by.get_or_insert(year, at) }
+
+  search = evidence.search
+  if search.book_kind.is_complete() or search.result is :inconclusive { return }
+  for year in read {
+    _ = @looked_up_by.get_or_insert((search.book, evidence.searched_as, year), at)
   }
 }
 

@@ -31,6 +31,30 @@ pub fn Years.list_within(self, other: Years) -> List<Year> {
 
 pub fn include(stretches: [Years], year: Int) -> Bool { stretches.any(years => years.has(year)) }
 
+// The wanted years that any of the stretches has, each once.
+pub fn list_among(stretches: [Years], wanted: Years) -> List<Year> {
+  claim result == range_list(wanted.from, wanted.to + 1).filter(year => include(stretches, year))
+  claim every year: Year {
+    result.has(year) == (wanted.has(year) and include(stretches, year))
+  }
+
+  from = max(wanted.from, stretches.min_by(years => years.from)?.from else return [])
+  to = min(wanted.to, stretches.max_by(years => years.to)?.to else return [])
+  if from > to { return [] }
+
+  var found = List<Year>()
+  for year in from..to + 1 {
+    invariant found == range_list(wanted.from, year).filter(each => include(stretches, each))
+
+    if include(stretches, year) { found.push(year) }
+  }
+
+  prove range_list(wanted.from, wanted.to + 1)
+    == range_list(wanted.from, to + 1) + range_list(to + 1, wanted.to + 1)
+  prove range_list(to + 1, wanted.to + 1).filter(year => include(stretches, year)).size == 0
+  found
+}
+
 // Joins each run of consecutive years into one stretch.
 pub fn stretches_of(years: [Year]) -> List<Years> {
   claim every year: Year { include(result, year) == years.has(year) }

@@ -1,0 +1,250 @@
+// The terms that the claims about effort are written in. `at` is a search's position in the
+// archive.
+part of effort
+
+// Whether the search settles this combination, and no search before it does.
+pub spec fn is_first_to_settle(
+  searches: [Evidence],
+  at: Int,
+  village: Str,
+  year: Int,
+  spelling: Str,
+) -> Bool {
+  0 <= at < searches.size
+    and meaning.settles(searches[at], village, year, spelling)
+    and every earlier in searches[..at] { not meaning.settles(earlier, village, year, spelling) }
+}
+
+// Whether the search read this combination after another had made that needless.
+pub spec fn is_repeat(
+  searches: [Evidence],
+  at: Int,
+  village: Str,
+  year: Int,
+  spelling: Str,
+) -> Bool {
+  is_read(searches, at, village, year, spelling) and any earlier in searches[..at] {
+    makes_needless(earlier, searches[at], village, year, spelling)
+  }
+}
+
+pub spec fn is_read(searches: [Evidence], at: Int, village: Str, year: Int, spelling: Str) -> Bool {
+  0 <= at < searches.size and meaning.read_for(searches[at].search, village, year, spelling)
+}
+
+spec fn makes_needless(
+  earlier: Evidence,
+  later: Evidence,
+  village: Str,
+  year: Int,
+  spelling: Str,
+) -> Bool {
+  meaning.settles(earlier, village, year, spelling)
+    or (later.search.book_kind is :incomplete_index
+      and looked_up(earlier, later.search.book, later.searched_as, village, year, spelling))
+}
+
+// Whether the search finished looking for this combination in that incomplete index.
+spec fn looked_up(
+  evidence: Evidence,
+  index: Str,
+  records: RecordType,
+  village: Str,
+  year: Int,
+  spelling: Str,
+) -> Bool {
+  evidence.search.book == index
+    and evidence.searched_as == records
+    and evidence.search.book_kind is :incomplete_index
+    and evidence.search.result is not :inconclusive
+    and meaning.read_for(evidence.search, village, year, spelling)
+}
+
+type Measure = read | closed | repeated
+
+spec fn is_counted(
+  measure: Measure,
+  searches: [Evidence],
+  at: Int,
+  village: Str,
+  year: Int,
+  spelling: Str,
+) -> Bool {
+  match measure {
+    :read => is_read(searches, at, village, year, spelling)
+    :closed => is_first_to_settle(searches, at, village, year, spelling)
+    :repeated => is_repeat(searches, at, village, year, spelling)
+  }
+}
+
+// How many of the question's combinations the search read, closed or repeated.
+spec fn total(measure: Measure, question: Question, searches: [Evidence], at: Int) -> Int {
+  question.villages.sum(village => in_village(measure, question, searches, at, village))
+}
+
+spec fn in_village(
+  measure: Measure,
+  question: Question,
+  searches: [Evidence],
+  at: Int,
+  village: Str,
+) -> Int {
+  question.spellings.sum(
+    spelling => in_line(measure, question.years, searches, at, village, spelling)
+  )
+}
+
+spec fn in_line(
+  measure: Measure,
+  asked: Years,
+  searches: [Evidence],
+  at: Int,
+  village: Str,
+  spelling: Str,
+) -> Int {
+  range_list(asked.from, asked.to + 1)
+    .count(year => is_counted(measure, searches, at, village, year, spelling))
+}
+
+// **Rule 5.** A combination that a search is the first to settle isn't one that it repeats.
+pub proof fn new_ground_is_no_repeat(
+  searches: [Evidence],
+  at: Int,
+  village: Str,
+  year: Int,
+  spelling: Str,
+) {
+  claim if is_first_to_settle(searches, at, village, year, spelling) {
+    is_read(searches, at, village, year, spelling)
+      and not is_repeat(searches, at, village, year, spelling)
+  }
+}
+
+// ## For the proof of `measure`
+
+proof fn new_ground_is_not_counted(question: Question, searches: [Evidence], at: Int) {
+  claim total(:closed, question, searches, at) + total(:repeated, question, searches, at)
+    <= total(:read, question, searches, at)
+
+  prove every village in question.villages {
+    in_village(:closed, question, searches, at, village)
+        + in_village(:repeated, question, searches, at, village)
+      <= in_village(:read, question, searches, at, village)
+  } by {
+    prove every spelling in question.spellings {
+      in_line(:closed, question.years, searches, at, village, spelling)
+          + in_line(:repeated, question.years, searches, at, village, spelling)
+        <= in_line(:read, question.years, searches, at, village, spelling)
+    }
+  }
+}
+
+spec fn Counts.of(self, measure: Measure) -> Int {
+  match measure {
+    :read => @read
+    :closed => @closed
+    :repeated => @repeated
+  }
+}
+
+// Whether `done` tells of just these searches, in the years that are asked about.
+spec fn tells_of(
+  done: Done,
+  searches: [Evidence],
+  asked: Years,
+  village: Str,
+  spelling: Str,
+) -> Bool {
+  every year: Year {
+    if asked.from <= year <= asked.to {
+      done.settled_by.has(year)
+        == any evidence in searches { meaning.settles(evidence, village, year, spelling) }
+    }
+  }
+    and every key: (BookId, RecordType, Year) {
+      if asked.from <= key.2 <= asked.to {
+        done.looked_up_by.has(key) == any evidence in searches {
+          looked_up(evidence, key.0, key.1, village, key.2, spelling)
+        }
+      }
+    }
+}
+
+proof fn count_of_filter(all: [Int], keep: fn(Int) -> Bool, is_wanted: fn(Int) -> Bool) {
+  require every year in all { keep(year) or not is_wanted(year) }
+  claim all.filter(keep).count(is_wanted) == all.count(is_wanted)
+}
+
+// Whether the list has each of the asked years that passes the test, once and in order.
+spec fn are_those(list: [Year], asked: Years, passes: fn(Int) -> Bool) -> Bool {
+  list == range_list(asked.from, asked.to + 1).filter(passes) and every year: Year {
+    list.has(year) == (asked.from <= year <= asked.to and passes(year))
+  }
+}
+
+proof fn unread_line_adds_nothing(
+  done: Done,
+  searches: [Evidence],
+  at: Size,
+  asked: Years,
+  village: Str,
+  spelling: Str,
+) {
+  require at < searches.size and tells_of(done, searches[..at], asked, village, spelling)
+  require not searches[at].search.spellings.has(spelling)
+    or every span in searches[at].search.ground { span.village != village }
+  claim tells_of(done, searches[..at + 1], asked, village, spelling)
+  claim every measure: Measure {
+    in_line(measure, asked, searches, at, village, spelling) == 0
+  }
+}
+
+proof fn counts_follow_from(
+  done: Done,
+  searches: [Evidence],
+  at: Size,
+  asked: Years,
+  village: Str,
+  spelling: Str,
+  read: [Year],
+  settled: [Year],
+) {
+  require at < searches.size and tells_of(done, searches[..at], asked, village, spelling)
+  require are_those(
+    read,
+    asked,
+    year => meaning.read_for(searches[at].search, village, year, spelling),
+  )
+  require are_those(settled, asked, year => meaning.settles(searches[at], village, year, spelling))
+  claim in_line(:read, asked, searches, at, village, spelling) == read.size
+  claim in_line(:closed, asked, searches, at, village, spelling)
+    == settled.count(year => not done.settled_by.has(year))
+  claim in_line(:repeated, asked, searches, at, village, spelling)
+    == read.count(year => done.original(searches[at], year) is not none)
+
+  spec evidence = searches[at]
+  spec all = range_list(asked.from, asked.to + 1)
+  prove every year in settled {
+    done.settled_by.has(year) != is_first_to_settle(searches, at, village, year, spelling)
+  }
+
+  prove settled.count(year => not done.settled_by.has(year))
+    == settled.count(year => is_first_to_settle(searches, at, village, year, spelling))
+  count_of_filter(
+    all,
+    year => meaning.settles(evidence, village, year, spelling),
+    year => is_first_to_settle(searches, at, village, year, spelling),
+  )
+
+  prove every year in read {
+    (done.original(evidence, year) is not none) == is_repeat(searches, at, village, year, spelling)
+  }
+
+  prove read.count(year => done.original(evidence, year) is not none)
+    == read.count(year => is_repeat(searches, at, village, year, spelling))
+  count_of_filter(
+    all,
+    year => meaning.read_for(evidence.search, village, year, spelling),
+    year => is_repeat(searches, at, village, year, spelling),
+  )
+}
