@@ -3,7 +3,8 @@ import format { Flat }
 import json { Json }
 import ./archive { Archive }
 import ./catalogue { VillageId }
-import ./coverage { Line, Reason, Status }
+import ./coverage { Cell, Line, Reason, Status }
+import ./meaning
 import ./questions { Question }
 import ./searches { Find, SearchId }
 import ./spellings { Spelling }
@@ -13,15 +14,77 @@ import ./years { Year, Years }
 pub data Stretch { years: Years, status: Status, reason: Reason }
 pub data LineReport { village: VillageId, spelling: Spelling, stretches: List<Stretch> }
 
+// Whether the stretches follow one another from `from` to `to`, so that each year is in just one.
+pub spec fn are_end_to_end(stretches: [Stretch], from: Int, to: Int) -> Bool {
+  stretches.size > 0
+    and stretches[0].years.from == from
+    and stretches[stretches.size - 1].years.to == to
+    and every at in 1..stretches.size { stretches[at].years.from == stretches[at - 1].years.to + 1 }
+}
+
+// Whether each year of each stretch is given its own status and reason.
+pub spec fn is_true(report: LineReport, archive: Archive) -> Bool {
+  every stretch in report.stretches {
+    stretch.status == stretch.reason.status
+      and every year in stretch.years.from..=stretch.years.to {
+        stretch.reason == meaning.reason(archive, report.village, year, report.spelling)
+      }
+  }
+}
+
+pub spec fn has_year(report: LineReport, year: Int) -> Bool {
+  any stretch in report.stretches { stretch.years.from <= year <= stretch.years.to }
+}
+
+// Whether there's a cell for each of these years, in order.
+spec fn spans(line: Line, asked: Years) -> Bool {
+  line.cells.size == asked.to - asked.from + 1
+    and every at, cell in line.cells { cell.year == asked.from + at }
+}
+
+// Whether the stretch says just what the line's cells do.
+spec fn is_from(stretch: Stretch, line: Line) -> Bool {
+  stretch.status == stretch.reason.status and every year in stretch.years.from..=stretch.years.to {
+    any cell in line.cells { cell.year == year and cell.reason == stretch.reason }
+  }
+}
+
+// Joins each run of years that have the same reason into one stretch.
 fn describe(line: Line) -> LineReport {
-  stretches = line.cells.chunks_by(cell => cell.reason).map(run => {
-    (first, last) = (run[0], run[run.size - 1])
-    Stretch {
-      years: Years { from: first.year, to: last.year },
-      status: first.reason.status,
-      reason: first.reason,
+  claim result.village == line.village and result.spelling == line.spelling
+  claim every asked: Years {
+    if spans(line, asked) { are_end_to_end(result.stretches, asked.from, asked.to) }
+  }
+
+  claim every stretch in result.stretches { is_from(stretch, line) }
+  claim every cell in line.cells {
+    any stretch in result.stretches {
+      stretch.years.from <= cell.year <= stretch.years.to and stretch.reason == cell.reason
     }
-  })
+  }
+
+  var stretches = List<Stretch>()
+  for done, Cell { year, reason } in line.cells {
+    invariant (done == 0) == (stretches.size == 0)
+    invariant every asked: Years {
+      if done > 0 and spans(line, asked) {
+        are_end_to_end(stretches, asked.from, asked.from + done - 1)
+      }
+    }
+
+    if stretches.last() is some(last) and last.reason == reason and last.years.to + 1 == year {
+      stretches[stretches.size - 1] = Stretch {
+        ..last,
+        years: Years { from: last.years.from, to: year },
+      }
+    } else {
+      stretches.push(Stretch {
+        years: Years { from: year, to: year },
+        status: reason.status,
+        reason,
+      })
+    }
+  }
 
   LineReport { village: line.village, spelling: line.spelling, stretches }
 }
@@ -43,6 +106,22 @@ pub data Coverage {
 pub Coverage is Json
 
 pub fn full(question: Question, archive: Archive, village_name: fn(Str) -> Text) -> Coverage {
+  // **Exactly once, and right.** There's one line for each village and spelling, and each of the
+  // question's years is in one of its stretches.
+  claim result.lines.size == question.villages.size * question.spellings.size
+  claim every village in question.villages {
+    every spelling in question.spellings {
+      any line in result.lines { line.village == village and line.spelling == spelling }
+    }
+  }
+
+  claim every line in result.lines {
+    question.villages.has(line.village)
+      and question.spellings.has(line.spelling)
+      and are_end_to_end(line.stretches, question.years.from, question.years.to)
+      and is_true(line, archive)
+  }
+
   lines = coverage.survey(question, archive)
   by_village = question.villages.map(village => {
     own_lines = lines.filter(line => line.village == village)
@@ -70,6 +149,14 @@ pub fn full(question: Question, archive: Archive, village_name: fn(Str) -> Text)
 }
 
 fn finds(question: Question, archive: Archive) -> List<FindReport> {
+  claim every evidence in archive.searches {
+    every find in evidence.search.finds {
+      if meaning.is_asked(question, find.village, find.year, find.spelling) {
+        any report in result { report.search == evidence.id and report.find.value == find }
+      }
+    }
+  }
+
   archive.searches.flat_map(evidence => {
     evidence.search.finds
       .filter(find => question.asks_about(find.village, find.year, find.spelling))
@@ -80,12 +167,45 @@ fn finds(question: Question, archive: Archive) -> List<FindReport> {
 pub data Gaps is Json { unsearched: Int, lines: List<LineReport> }
 
 pub fn gaps(question: Question, archive: Archive) -> Gaps {
-  lines = coverage.survey(question, archive)
-  with_gaps = lines.filter_map(line => {
-    var report = describe(line)
-    report.stretches.retain(stretch => stretch.status is :unsearched)
-    if report.stretches.is_empty() { none } else { report }
-  })
+  // **The gaps are just the unsearched combinations.**
+  claim every line in result.lines {
+    is_true(line, archive) and every stretch in line.stretches { stretch.status is :unsearched }
+  }
 
+  claim every line in coverage.survey(question, archive) {
+    every cell in line.cells {
+      if cell.reason.status is :unsearched {
+        any report in result.lines {
+          report.village == line.village
+            and report.spelling == line.spelling
+            and has_year(report, cell.year)
+        }
+      }
+    }
+  }
+
+  claim result.unsearched == coverage.survey(question, archive)
+    .sum(line => line.cells.count(cell => cell.reason.status is :unsearched))
+
+  lines = coverage.survey(question, archive)
+  with_gaps = lines.filter_map(gaps_in)
   Gaps { unsearched: tally.of_lines(lines).unsearched, lines: with_gaps }
+}
+
+fn gaps_in(line: Line) -> LineReport? {
+  claim if result is some(report) {
+    report.village == line.village
+      and report.spelling == line.spelling
+      and every stretch in report.stretches {
+        stretch.status is :unsearched and is_from(stretch, line)
+      }
+  }
+
+  claim every cell in line.cells {
+    if cell.reason.status is :unsearched { result is some(report) and has_year(report, cell.year) }
+  }
+
+  var report = describe(line)
+  report.stretches.retain(stretch => stretch.status is :unsearched)
+  if report.stretches.is_empty() { none } else { report }
 }
