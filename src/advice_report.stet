@@ -5,7 +5,7 @@ import ./archive { Archive }
 import ./catalogue { BookId, VillageId }
 import ./questions { Question }
 import ./spellings { Spelling }
-import ./years { Years }
+import ./years { Year, Years }
 
 pub data Ground { village: VillageId, spelling: Spelling, years: List<Years> }
 
@@ -15,10 +15,37 @@ pub data Recommendation { book: BookId, title: Text, closes: Int, ground: List<G
 pub data Recommendations is Json { books: List<Recommendation> }
 
 pub fn recommend(question: Question, archive: Archive, limit: Int) -> Recommendations {
+  // **The reply is the plan,** book for book.
+  spec plan = advice.choose(question, archive, limit)
+  claim result.books.size == plan.size
+    and every at, sent in result.books { tells_of(sent, plan[at]) }
+
   Recommendations { books: advice.choose(question, archive, limit).map(describe) }
 }
 
+pub spec fn sends_to(sent: Recommendation, village: Str, year: Int, spelling: Str) -> Bool {
+  any ground in sent.ground {
+    ground.village == village
+      and ground.spelling == spelling
+      and any stretch in ground.years { stretch.from <= year <= stretch.to }
+  }
+}
+
+spec fn tells_of(sent: Recommendation, choice: Choice) -> Bool {
+  sent.book == choice.listed.id
+    and sent.closes == advice.size_of(choice)
+    and every village: VillageId {
+      every spelling: Spelling {
+        every year: Year {
+          sends_to(sent, village, year, spelling) == advice.offers(choice, village, year, spelling)
+        }
+      }
+    }
+}
+
 fn describe(choice: Choice) -> Recommendation {
+  claim tells_of(result, choice)
+
   ground = choice.gaps.map(gap => {
     Ground { village: gap.village, spelling: gap.spelling, years: years.stretches_of(gap.years) }
   })

@@ -122,6 +122,28 @@ pub fn full(question: Question, archive: Archive, village_name: fn(Str) -> Text)
       and is_true(line, archive)
   }
 
+  // **The totals and the breakdowns count those same combinations.**
+  spec surveyed = coverage.survey(question, archive)
+  claim tally.counts(result.totals, surveyed)
+  claim result.by_village.size == question.villages.size and every at, part in result.by_village {
+    part.village == question.villages[at]
+      and tally.counts(part.tally.value, surveyed.filter(line => line.village == part.village))
+  }
+
+  claim result.by_spelling.size == question.spellings.size
+    and every at, part in result.by_spelling {
+      part.spelling == question.spellings[at]
+        and tally.counts(part.tally.value, surveyed.filter(line => line.spelling == part.spelling))
+    }
+
+  claim result.by_year.size == question.years.to - question.years.from + 1
+    and every at, part in result.by_year {
+      part.year == question.years.from + at and tally.counts_column(part.tally.value, surveyed, at)
+    }
+
+  // **Every find is shown,** and none is made up.
+  claim are_the_finds(result.finds, question, archive)
+
   lines = coverage.survey(question, archive)
   by_village = question.villages.map(village => {
     own_lines = lines.filter(line => line.village == village)
@@ -129,8 +151,7 @@ pub fn full(question: Question, archive: Archive, village_name: fn(Str) -> Text)
   })
 
   by_year = question.years.list().map(year => {
-    cells = lines.map(line => line.cells[year - question.years.from])
-    YearTally { year, tally: Flat(tally.of_cells(cells)) }
+    YearTally { year, tally: Flat(tally.of_column(lines, year - question.years.from)) }
   })
 
   by_spelling = question.spellings.map(spelling => {
@@ -148,14 +169,25 @@ pub fn full(question: Question, archive: Archive, village_name: fn(Str) -> Text)
   }
 }
 
-fn finds(question: Question, archive: Archive) -> List<FindReport> {
-  claim every evidence in archive.searches {
+spec fn are_the_finds(reports: [FindReport], question: Question, archive: Archive) -> Bool {
+  every evidence in archive.searches {
     every find in evidence.search.finds {
       if meaning.is_asked(question, find.village, find.year, find.spelling) {
-        any report in result { report.search == evidence.id and report.find.value == find }
+        any report in reports { report.search == evidence.id and report.find.value == find }
       }
     }
   }
+    and every report in reports {
+      find = report.find.value
+      meaning.is_asked(question, find.village, find.year, find.spelling)
+        and any evidence in archive.searches {
+          evidence.id == report.search and evidence.search.finds.has(find)
+        }
+    }
+}
+
+fn finds(question: Question, archive: Archive) -> List<FindReport> {
+  claim are_the_finds(result, question, archive)
 
   archive.searches.flat_map(evidence => {
     evidence.search.finds

@@ -28,6 +28,18 @@ pub fn of_cells(cells: [Cell]) -> Tally {
   }
 }
 
+// Whether the tally is that of all the cells in these lines.
+pub spec fn counts(tally: Tally, lines: [Line]) -> Bool {
+  tally.combinations == lines.sum(line => line.cells.size)
+    and tally.searched
+      == lines.sum(line => line.cells.count(cell => cell.reason.status is :searched))
+    and tally.unsearched
+      == lines.sum(line => line.cells.count(cell => cell.reason.status is :unsearched))
+    and tally.no_records
+      == lines.sum(line => line.cells.count(cell => cell.reason.status is :no_records))
+    and tally.ruled_out == lines.sum(line => line.cells.count(cell => cell.reason is :ruled_out))
+}
+
 pub fn of_lines(lines: [Line]) -> Tally {
   claim result.combinations == lines.sum(line => line.cells.size)
   claim result.searched
@@ -39,6 +51,25 @@ pub fn of_lines(lines: [Line]) -> Tally {
   claim result.ruled_out == lines.sum(line => line.cells.count(cell => cell.reason is :ruled_out))
 
   of_cells(lines.flat_map(line => line.cells))
+}
+
+// Whether the tally is that of the cell at this position in each line.
+pub spec fn counts_column(tally: Tally, lines: [Line], at: Int) -> Bool {
+  tally.combinations == lines.size
+    and tally.searched
+      == lines.count(line => line.cells.get(at) is some(cell) and cell.reason.status is :searched)
+    and tally.unsearched
+      == lines.count(line => line.cells.get(at) is some(cell) and cell.reason.status is :unsearched)
+    and tally.no_records
+      == lines.count(line => line.cells.get(at) is some(cell) and cell.reason.status is :no_records)
+    and tally.ruled_out
+      == lines.count(line => line.cells.get(at) is some(cell) and cell.reason is :ruled_out)
+}
+
+pub fn of_column(lines: [Line], at: Int) -> Tally {
+  claim counts_column(result, lines, at)
+
+  of_cells(lines.map(line => line.cells[at]))
 }
 
 // **Nothing is left out or counted twice.**
