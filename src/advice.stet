@@ -33,10 +33,12 @@ pub fn choose(question: Question, archive: Archive, limit: Int) -> List<Choice> 
 
   // **No open ground is missed,** unless the plan has reached its limit.
   claim result.size <= max(limit, 0)
-  claim result.size >= limit or every line in coverage.survey(question, archive) {
-    every cell in line.cells {
-      if cell.reason is :open {
-        any choice in result { offers(choice, line.village, cell.year, line.spelling) }
+  claim result.size >= limit or every village in question.villages {
+    every spelling in question.spellings {
+      every year in question.years.from..=question.years.to {
+        if meaning.reason(archive, village, year, spelling) is :open {
+          any choice in result { offers(choice, village, year, spelling) }
+        }
       }
     }
   }

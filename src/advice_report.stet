@@ -3,6 +3,7 @@ import json { Json }
 import ./advice { Choice }
 import ./archive { Archive }
 import ./catalogue { BookId, VillageId }
+import ./meaning
 import ./questions { Question }
 import ./spellings { Spelling }
 import ./years { Year, Years }
@@ -19,6 +20,16 @@ pub fn recommend(question: Question, archive: Archive, limit: Int) -> Recommenda
   spec plan = advice.choose(question, archive, limit)
   claim result.books.size == plan.size
     and every at, sent in result.books { tells_of(sent, plan[at]) }
+
+  claim result.books.size >= limit or every village in question.villages {
+    every spelling in question.spellings {
+      every year in question.years.from..=question.years.to {
+        if meaning.reason(archive, village, year, spelling) is :open {
+          any sent in result.books { sends_to(sent, village, year, spelling) }
+        }
+      }
+    }
+  }
 
   Recommendations { books: advice.choose(question, archive, limit).map(describe) }
 }

@@ -64,6 +64,8 @@ pub fn survey(question: Question, archive: Archive) -> List<Line> {
     every cell in line.cells { is_right(cell, archive, line.village, line.spelling) }
   }
 
+  claim has_all(result, question, archive)
+
   // **An incomplete index rules nothing out,** however often it's searched.
   claim every line in result {
     every cell in line.cells {
@@ -84,7 +86,28 @@ pub fn survey(question: Question, archive: Archive) -> List<Line> {
     lines.append(survey_village(question, archive, village))
   }
 
+  prove every line in lines {
+    every year in question.years.from..=question.years.to {
+      line.cells[year - question.years.from].year == year
+    }
+  }
+
   lines
+}
+
+// Whether each combination in the question is there, with its reason.
+pub spec fn has_all(lines: [Line], question: Question, archive: Archive) -> Bool {
+  every village in question.villages {
+    every spelling in question.spellings {
+      every year in question.years.from..=question.years.to {
+        any line in lines {
+          line.village == village and line.spelling == spelling and any cell in line.cells {
+            cell.year == year and cell.reason == meaning.reason(archive, village, year, spelling)
+          }
+        }
+      }
+    }
+  }
 }
 
 fn survey_village(question: Question, archive: Archive, village: Str) -> List<Line> {

@@ -22,12 +22,13 @@ pub spec fn are_end_to_end(stretches: [Stretch], from: Int, to: Int) -> Bool {
     and every at in 1..stretches.size { stretches[at].years.from == stretches[at - 1].years.to + 1 }
 }
 
-// Whether each year of each stretch is given its own status and reason.
-pub spec fn is_true(report: LineReport, archive: Archive) -> Bool {
+// Whether each year of each stretch is asked about, and is given its own status and reason.
+pub spec fn is_true(report: LineReport, question: Question, archive: Archive) -> Bool {
   every stretch in report.stretches {
     stretch.status == stretch.reason.status
       and every year in stretch.years.from..=stretch.years.to {
-        stretch.reason == meaning.reason(archive, report.village, year, report.spelling)
+        meaning.is_asked(question, report.village, year, report.spelling)
+          and stretch.reason == meaning.reason(archive, report.village, year, report.spelling)
       }
   }
 }
@@ -119,7 +120,7 @@ pub fn full(question: Question, archive: Archive, village_name: fn(Str) -> Text)
     question.villages.has(line.village)
       and question.spellings.has(line.spelling)
       and are_end_to_end(line.stretches, question.years.from, question.years.to)
-      and is_true(line, archive)
+      and is_true(line, question, archive)
   }
 
   // **The totals and the breakdowns count those same combinations.**
@@ -201,7 +202,8 @@ pub data Gaps is Json { unsearched: Int, lines: List<LineReport> }
 pub fn gaps(question: Question, archive: Archive) -> Gaps {
   // **The gaps are just the unsearched combinations.**
   claim every line in result.lines {
-    is_true(line, archive) and every stretch in line.stretches { stretch.status is :unsearched }
+    is_true(line, question, archive)
+      and every stretch in line.stretches { stretch.status is :unsearched }
   }
 
   claim every line in coverage.survey(question, archive) {

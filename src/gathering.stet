@@ -189,7 +189,22 @@ spec fn are_ascending(ids: [Text]) -> Bool {
 
 // **Gathering changes nothing.** Each combination has the reason that all of the stored books and
 // searches give it.
-pub proof fn keeps_reason(
+pub proof fn keeps_reasons(state: State, question: Question, archive: Archive) {
+  require has_the_books(archive.books, state, question)
+  require has_the_searches(archive.searches, state, question)
+  claim every village in question.villages {
+    every spelling in question.spellings {
+      every year in question.years.from..=question.years.to {
+        meaning.reason(archive, village, year, spelling)
+          == on_file.reason(state, question.records, village, year, spelling)
+      }
+    }
+  } by {
+    keeps_reason(state, question, archive, village, year, spelling)
+  }
+}
+
+proof fn keeps_reason(
   state: State,
   question: Question,
   archive: Archive,

@@ -7,7 +7,7 @@ import ./access { Researcher }
 import ./advice_report { Recommendations }
 import ./coverage_report { Coverage, Gaps }
 import ./effort { Effort }
-import ./gathering
+import ./reports
 import ./state { database }
 
 pub fn add_routes(edit router: http.Router<Text>) {
@@ -20,25 +20,21 @@ pub fn add_routes(edit router: http.Router<Text>) {
 fn show_coverage(_: Researcher, request: Request, id: Str) -> Coverage {
   database.read(request, state => {
     question = error.found(state.questions.get(id))
-    coverage_report.full(
-      question,
-      gathering.archive_for(state, question),
-      village => state.village_name(village),
-    )
+    reports.coverage_of(state, question)
   })
 }
 
 fn show_gaps(_: Researcher, request: Request, id: Str) -> Gaps {
   database.read(request, state => {
     question = error.found(state.questions.get(id))
-    coverage_report.gaps(question, gathering.archive_for(state, question))
+    reports.gaps_of(state, question)
   })
 }
 
 fn show_effort(_: Researcher, request: Request, id: Str) -> Effort {
   database.read(request, state => {
     question = error.found(state.questions.get(id))
-    effort.measure(question, gathering.archive_for(state, question))
+    reports.effort_of(state, question)
   })
 }
 
@@ -48,6 +44,6 @@ data Wanted is http.Query { limit: BookCount = 10 }
 fn recommend(_: Researcher, request: Request, id: Str, wanted: Wanted) -> Recommendations {
   database.read(request, state => {
     question = error.found(state.questions.get(id))
-    advice_report.recommend(question, gathering.archive_for(state, question), wanted.limit)
+    reports.recommendations_for(state, question, wanted.limit)
   })
 }

@@ -1,0 +1,158 @@
+// A question's reports, from the stored rows to the replies. These claims join up those of the
+// steps between, so they say what a reader of a reply can rely on.
+import ./advice_report { Recommendations, sends_to }
+import ./archive { Archive }
+import ./catalogue { VillageId }
+import ./coverage_report { Coverage, Gaps, LineReport }
+import ./effort { Effort }
+import ./gathering
+import ./meaning
+import ./on_file
+import ./questions { Question }
+import ./searches { SearchId }
+import ./spellings { Spelling }
+import ./state { State }
+import ./years { Year }
+
+pub fn coverage_of(state: State, question: Question) -> Coverage {
+  // **Each stretch has the reason that the stored books and searches give it.**
+  claim every line in result.lines { is_true(line, state, question) }
+
+  // **No heir is missed by a wrong "ruled out".**
+  claim every line in result.lines {
+    every stretch in line.stretches {
+      every year in stretch.years.from..=stretch.years.to {
+        if stretch.reason is :ruled_out {
+          is_safe_to_rule_out(state, question, line.village, year, line.spelling)
+        }
+      }
+    }
+  }
+
+  archive = gathering.archive_for(state, question)
+  report = coverage_report.full(question, archive, village => state.village_name(village))
+  prove every line in report.lines { is_true(line, state, question) } by {
+    stays_true(line, state, question, archive)
+  }
+
+  report
+}
+
+pub fn gaps_of(state: State, question: Question) -> Gaps {
+  // **No gap is made up, and none is missed.**
+  claim every line in result.lines {
+    is_true(line, state, question)
+      and every stretch in line.stretches { stretch.status is :unsearched }
+  }
+
+  claim every village in question.villages {
+    every spelling in question.spellings {
+      every year in question.years.from..=question.years.to {
+        if on_file.reason(state, question.records, village, year, spelling).status is :unsearched {
+          any line in result.lines {
+            line.village == village
+              and line.spelling == spelling
+              and coverage_report.has_year(line, year)
+          }
+        }
+      }
+    }
+  }
+
+  archive = gathering.archive_for(state, question)
+  proof gathering.keeps_reasons(state, question, archive)
+  report = coverage_report.gaps(question, archive)
+  prove every line in report.lines { is_true(line, state, question) } by {
+    stays_true(line, state, question, archive)
+  }
+
+  report
+}
+
+pub fn effort_of(state: State, question: Question) -> Effort {
+  // **A withdrawn search is never charged.**
+  claim every effort in result.searches {
+    on_file.counts_for(state, effort.search, question.records)
+  }
+
+  effort.measure(question, gathering.archive_for(state, question))
+}
+
+pub fn recommendations_for(state: State, question: Question, limit: Int) -> Recommendations {
+  // **Never for ground that a stored search has covered,** or that the stored book can't close.
+  claim every sent in result.books {
+    every village: VillageId {
+      every spelling: Spelling {
+        every year: Year {
+          if sends_to(sent, village, year, spelling) {
+            not on_file.is_searched(state, question.records, village, year, spelling)
+              and state.books.row(sent.book) is some(entry)
+              and entry.book.records == question.records
+              and meaning.can_close(entry.book, village, year)
+          }
+        }
+      }
+    }
+  }
+
+  // **No open ground is missed,** unless the plan has reached its limit.
+  claim result.books.size >= limit or every village in question.villages {
+    every spelling in question.spellings {
+      every year in question.years.from..=question.years.to {
+        if on_file.reason(state, question.records, village, year, spelling) is :open {
+          any sent in result.books { sends_to(sent, village, year, spelling) }
+        }
+      }
+    }
+  }
+
+  archive = gathering.archive_for(state, question)
+  proof gathering.keeps_reasons(state, question, archive)
+  advice_report.recommend(question, archive, limit)
+}
+
+spec fn is_true(line: LineReport, state: State, question: Question) -> Bool {
+  every stretch in line.stretches {
+    stretch.status == stretch.reason.status
+      and every year in stretch.years.from..=stretch.years.to {
+        stretch.reason == on_file.reason(state, question.records, line.village, year, line.spelling)
+      }
+  }
+}
+
+// Somebody who stands by their search finished reading it, in a book that was complete and of the
+// right type. And nobody who stands by theirs found an entry in a book that was or is of that type.
+spec fn is_safe_to_rule_out(
+  state: State,
+  question: Question,
+  village: Str,
+  year: Int,
+  spelling: Str,
+) -> Bool {
+  any id: SearchId {
+    state.searches.row(id) is some(filing)
+      and filing.withdrawal is none
+      and filing.search.result is :nothing_found | :found
+      and filing.search.book_kind is :register | :complete_index
+      and (filing.search.book_records is none or filing.search.book_records == question.records)
+      and meaning.read_for(filing.search, village, year, spelling)
+  }
+    and every id: SearchId {
+      if state.searches.row(id) is some(filing)
+          and filing.withdrawal is none
+          and state.books.row(filing.search.book) is some(entry)
+          and (filing.search.book_records == question.records
+            or entry.book.records == question.records) {
+        not meaning.has_find(filing.search, village, year, spelling)
+      }
+    }
+}
+
+proof fn stays_true(line: LineReport, state: State, question: Question, archive: Archive) {
+  require gathering.has_the_books(archive.books, state, question)
+  require gathering.has_the_searches(archive.searches, state, question)
+  require coverage_report.is_true(line, question, archive)
+  claim is_true(line, state, question)
+
+  gathering.keeps_reasons(state, question, archive)
+}
