@@ -66,7 +66,6 @@ fn describe(line: Line) -> LineReport {
 
   var stretches = List<Stretch>()
   for done, Cell { year, reason } in line.cells {
-    invariant (done == 0) == (stretches.size == 0)
     invariant every asked: Years {
       if done > 0 and spans(line, asked) {
         are_end_to_end(stretches, asked.from, asked.from + done - 1)

@@ -52,7 +52,6 @@ pub fn measure(question: Question, archive: Archive) -> Effort {
   counts = count_all(question, archive)
   prove every at, own in counts { own.repeated <= own.read - own.closed } by {
     new_ground_is_not_counted(question, archive.searches, at)
-    prove own.of(:repeated) + own.of(:closed) <= own.of(:read)
   }
 
   var efforts = List<SearchEffort>()
@@ -140,18 +139,8 @@ fn count_line(
 
   var done = Done {}
   for at, evidence in searches {
+    // A search is only judged against those that were posted before it.
     invariant tells_of(done, searches[..at], asked, village, spelling)
-    invariant counts.size == old counts.size and every position, own in counts {
-      every measure: Measure {
-        own.of(measure)
-          == (old counts)[position].of(measure)
-            + if position < at {
-              in_line(measure, asked, searches, position, village, spelling)
-            } else {
-              0
-            }
-      }
-    }
 
     if has_village[at] and evidence.search.spellings.has(spelling) {
       count_search(edit counts[at], edit done, searches, at, asked, village, spelling)

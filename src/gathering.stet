@@ -110,14 +110,7 @@ fn searches_for(state: State, question: Question) -> List<Evidence> {
       state.books.row(book_id) is some(listed) and listed.book == book
     }
 
-    invariant every evidence in found {
-      on_file.has(state, evidence) and on_file.counts_for(state, evidence.id, question.records)
-    }
-
     invariant every evidence in found { ids[..done].has(evidence.id) }
-    invariant every later in 0..found.size {
-      every earlier in 0..later { found[earlier].id < found[later].id }
-    }
 
     invariant every at in 0..done {
       if is_needed(state, ids[at], question) {
@@ -219,24 +212,12 @@ proof fn keeps_reason(
     == on_file.reason(state, question.records, village, year, spelling)
 
   spec records = question.records
-  prove meaning.survives(archive, village, year) == on_file.survives(state, records, village, year)
-  prove meaning.can_be_closed(archive, village, year)
-    == on_file.can_be_closed(state, records, village, year)
-  prove meaning.is_catalogued(archive, village, year)
-    == on_file.is_catalogued(state, records, village, year)
   prove every id: SearchId {
     if on_file.settles(state, id, records, village, year, spelling) {
       is_needed(state, id, question)
     }
   }
 
-  prove every evidence in archive.searches {
-    meaning.settles(evidence, village, year, spelling)
-      == on_file.settles(state, evidence.id, records, village, year, spelling)
-  }
-
-  prove meaning.is_searched(archive, village, year, spelling)
-    == on_file.is_searched(state, records, village, year, spelling)
   prove meaning.was_found(archive, village, year, spelling)
     == on_file.was_found(state, records, village, year, spelling)
 }

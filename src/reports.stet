@@ -154,5 +154,6 @@ proof fn stays_true(line: LineReport, state: State, question: Question, archive:
   require coverage_report.is_true(line, question, archive)
   claim is_true(line, state, question)
 
+  // The archive gives each of the line's years the reason that the whole store does.
   gathering.keeps_reasons(state, question, archive)
 }

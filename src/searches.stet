@@ -136,7 +136,6 @@ pub fn from_posting(posting: Posting, book: Book) -> Search {
     meaning.lists(ground, ground[0].village, ground[0].years.from)
   }
 
-  prove (ground.size > 0) == has_pages_to_read(posting, book)
   if search.refusal() is some(reason) { fail reason }
   search
 }
