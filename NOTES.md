@@ -7,7 +7,7 @@ The spec is silent on these. Each has an answer for now, which leans toward ruli
   search of a register or a complete index is enough. If a village kept separate registers for each
   faith, that says too much.
 - **Does a burial register rule out a birth?** For now, no. Each book and each question names one
-  type of record, and a question only uses books of its type.
+  type of record, and only a book of the question's type can settle it.
 - **What if only an incomplete index survives?** For now, that ground stays unsearched for good, with
   its own reason. Something survives, and it can't rule anything out.
 - **What if no book is catalogued at all?** For now, that counts as having no surviving records, with
@@ -25,7 +25,7 @@ The spec is silent on these. Each has an answer for now, which leans toward ruli
    searched, unsearched or without surviving records.
 2. Searching an incomplete index never rules a record out.
 3. Nothing is ruled out unless somebody finished reading that year for that spelling, in a book that
-   held that village then. Nothing is ruled out where somebody found an entry.
+   held that village and that type of record then. Nothing is ruled out where somebody found an entry.
 4. A book is never recommended for ground that has already been fully covered, or that it can't close.
 5. A search that closed new ground is never reported as duplicated effort for that ground.
 6. A posted search is never lost, altered or put in somebody else's name. It can only be withdrawn,

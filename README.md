@@ -61,6 +61,8 @@ researcher may, and an admin all that a librarian may.
 - `result` is `nothing_found`, `found` or `inconclusive`. The first two say that every year was read
   for every spelling. `found` needs `finds`, each with a `village`, a `year`, a `spelling` and
   optionally the `entry`.
+- A search is shown with its book's `book_kind`, `book_records` and `ground` as they were when it was
+  posted. The oldest searches have no `book_records`.
 - A list is `{"items":[…],"next":CURSOR}`, and an error is `{"error":CODE,"message":…}`. To retry a
   write safely, send an `Idempotency-Key` header.
 
@@ -84,29 +86,57 @@ the first to settle (`closed`) and `repeated`, which searches it `repeats`, and 
 what's left, and so on, each with the villages, spellings and years to read.
 
 ## What's proved, and what's tested
-These are proved, for any books and searches that a report is given. src/meaning.stet defines the terms.
-- Each combination in a question gets exactly one status, and the three totals add up to villages ×
-  years × spellings.
-- A combination is searched exactly when a finished search read it in a register or a complete
-  index that still holds it. So an incomplete index never rules a record out. Otherwise it's
-  unsearched if any book holds it, and without records if none does. It's ruled out exactly when
-  it's searched and nobody found an entry there.
+These are proved for any stored books and searches, from the rows to the record that a route replies
+with. src/reports.stet has the main claims, and src/meaning.stet and src/on_file.stet define the terms.
+
+**Coverage and gaps**
+- Each combination in a question is in exactly one stretch, with the status and the reason in the
+  table above. The totals add up to villages × years × spellings, and they and the breakdowns count
+  those same combinations.
+- A combination is searched exactly when a finished search that isn't withdrawn read it, in a register
+  or a complete index that held it and had the question's type of record, both then and now. So an
+  incomplete index never rules a record out.
+- Nothing is ruled out where a search that isn't withdrawn found an entry, if its book had the
+  question's type of record then or has it now. The report lists those finds, and no others.
+- The gaps have every unsearched combination, and no other.
+
+**Recommendations**
 - A book is never recommended for ground that's searched, that it can't close, or that an earlier
   book in the plan closes.
-- A new search is credited with just the years that were named, in the villages that its book holds.
+- Each book closes the most of what's left, and `closes` says how much. The lower id wins a tie.
+- A plan that's shorter than its `limit` covers all of the open ground.
 
-It's also proved that no route alters or removes a search, files one in another's name, or withdraws
-one for anyone but its researcher or a librarian.
+**Effort**
+- Every search that counts and read part of the question is listed, and no withdrawn one is.
+- `read`, `closed` and `repeated` are exact, taking the searches in the order of their ids. Ground
+  that a search was the first to settle is never counted as repeated.
 
-These are only tested, mostly by comparing the running server's reports with a plain model:
-- gathering a question's books and searches, which leaves out withdrawn searches and other types of record
-- matching spellings, and which reason unsearched ground or ground without records is given
-- that the recommended books close the most, and that none is missed
-- duplicated effort and its hours
-- turning the results into replies: the stretches, the gaps and the breakdowns
-- who may use each route, and that an acknowledged search survives a crash
+These are proved of the functions that turn a request into a row:
+- A search is accepted exactly when its book holds some of its years, its finds agree with its result
+  and each find is inside it. It keeps just the spellings, finds, hours and result that were posted,
+  and is credited with just the years that were named, in the villages that its book holds.
+- A question keeps just the villages, years, spellings and type of record that were sent.
 
-That only a librarian changes the catalogue is checked on every change.
+These are proved for every route, and are checked on every change too:
+- No search is altered, removed or filed in another's name, and only its researcher or a librarian
+  withdraws one. A new search saves its book's kind and type of record as they are.
+- Only a librarian changes the catalogue, and nothing is removed from it. A book's first known type
+  of record is remembered.
+- No question is edited or removed.
 
-On four cores, each report on the largest question (300,000 combinations) took 1 to 2 seconds, with
-3,000 books and 20,000 searches that all bear on it.
+It's also proved that every route but `POST /login` and `GET /healthz` asks for a token.
+
+**Where the proofs stop.** They take the store's word for its rows and indexes, and say nothing of a
+request that panics or runs out of time. A search with no `book_records` is taken to be of its book's
+first known type (see NOTES.md). These are only tested, mostly by comparing the running server with a
+plain model:
+- which typed spellings count as the same one
+- which searches an effort row `repeats`, its hours, and that it's listed once
+- that ids sort in the order that books and searches were added
+- that a route saves the row that it made and reports on the question that was named, and the JSON
+  and the names in a reply
+- that a valid request gets through its route, signing in, and who may manage the staff
+- that an acknowledged search survives a crash
+
+On four cores, each report on the largest question (300,000 combinations) took about a second or less,
+with 3,000 books and 20,000 searches that all bear on it.
