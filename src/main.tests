@@ -405,6 +405,52 @@ test "a find still counts after its book's type of record is changed" with scena
   })
 }
 
+test "a search doesn't count again when its index is completed, or its missing pages turn up"
+    with scenarios {
+  with_server(() => {
+    admin = log_in("admin")
+    wola = add_village(admin, "Wola")
+    whole = births(:complete_index, [span(wola, 1800, 1899)])
+    book = add_book(admin, whole)
+    _ = add_search(admin, posting(book, 1850, 1859, ["Nowak"]))
+
+    // The librarian learns what the book was really like when it was searched.
+    (as_it_was, still_ruled_out) = each(
+      (Book { ..whole, kind: :incomplete_index }, 0),
+      (Book { ..whole, lost: [Years { from: 1853, to: 1870 }] }, 3),
+      (Book { ..whole, covers: [span(wola, 1800, 1855)] }, 6),
+    )
+    expect revise_book(admin, book, 1, as_it_was).status() == 200
+    expect revise_book(admin, book, 2, whole).status() == 200
+
+    path = ask(admin, draft([wola], 1850, 1859, ["Nowak"]))
+    expect admin.get("{path}/coverage").int_at("totals.ruled_out") == still_ruled_out
+    expect admin.get("{path}/recommendations").int_at("books.0.closes") == 10 - still_ruled_out
+
+    _ = add_search(admin, posting(book, 1850, 1859, ["Nowak"]))
+    expect admin.get("{path}/coverage").int_at("totals.ruled_out") == 10
+  })
+}
+
+test "a search that made up for a lost volume isn't a duplicate once the volume turns up"
+    with scenarios {
+  with_server(() => {
+    admin = log_in("admin")
+    (wola, book) = add_wola(admin)
+    register = births(:register, [span(wola, 1800, 1899)])
+    _ = add_search(admin, posting(book, 1850, 1859, ["Nowak"]))
+    without_volume = Book { ..register, lost: [Years { from: 1850, to: 1859 }] }
+    expect revise_book(admin, book, 1, without_volume).status() == 200
+
+    index = add_book(admin, Book { ..register, kind: :complete_index })
+    _ = add_search(admin, posting(index, 1850, 1859, ["Nowak"]))
+    expect revise_book(admin, book, 2, register).status() == 200
+
+    effort = admin.get("{ask(admin, draft([wola], 1850, 1859, ["Nowak"]))}/effort")
+    expect effort.int_at("searches.1.closed") == 10 and effort.int_at("searches.1.repeated") == 0
+  })
+}
+
 test "a book is recommended until its ground is covered" with scenarios {
   with_server(() => {
     admin = log_in("admin")
