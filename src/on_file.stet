@@ -1,11 +1,12 @@
 // The terms of meaning.stet again, but about all that's stored, and not what was gathered for a
 // question. So they also say which books and searches count.
 import ./archive { Evidence }
-import ./catalogue { BookId, RecordType }
+import ./catalogue { Book, BookId, RecordType }
 import ./coverage { Reason }
 import ./meaning
 import ./searches { Search, SearchId }
-import ./state { CatalogueEntry, State }
+import ./state { CatalogueEntry, Filing, State }
+import ./years { Year }
 
 pub spec fn searched_as(search: Search, entry: CatalogueEntry) -> RecordType {
   search.book_records else entry.earliest_records else entry.book.records
@@ -39,14 +40,40 @@ pub spec fn settles(
   spelling: Str,
 ) -> Bool {
   state.searches.row(id) is some(filing)
-    and filing.withdrawal is none
+    and state.books.row(filing.search.book) is some(entry)
+    and settles_in(filing, entry, records, village, year, spelling)
+}
+
+spec fn settles_in(
+  filing: Filing,
+  entry: CatalogueEntry,
+  records: RecordType,
+  village: Str,
+  year: Int,
+  spelling: Str,
+) -> Bool {
+  filing.withdrawal is none
     and filing.search.result is not :inconclusive
     and filing.search.book_kind is not :incomplete_index
     and meaning.read_for(filing.search, village, year, spelling)
-    and state.books.row(filing.search.book) is some(entry)
     and searched_as(filing.search, entry) == records
     and entry.book.records == records
     and meaning.can_close(entry.book, village, year)
+}
+
+// **Only reading rules anything out.** No edit to a book makes an earlier search of it settle more.
+pub proof fn an_edit_settles_nothing(
+  filing: Filing,
+  entry: CatalogueEntry,
+  book: Book,
+  records: RecordType,
+  village: Str,
+  year: Year,
+  spelling: Str,
+) {
+  claim if settles_in(filing, entry.revised(book), records, village, year, spelling) {
+    settles_in(filing, entry, records, village, year, spelling)
+  }
 }
 
 pub spec fn is_searched(

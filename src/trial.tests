@@ -42,11 +42,12 @@ pub fn run(librarian: TestClient, villages: List<Text>, seed: u64) {
 
   for _ in 0..3 { trial.add_book() }
   for _ in 0..20 {
-    match trial.rng.below(11) {
+    match trial.rng.below(12) {
       0 => trial.add_book()
       1 | 2 => trial.revise_book()
       3 => trial.change_record_type()
       4 => trial.withdraw()
+      5 => trial.revise_and_put_back()
       else => trial.search()
     }
 
@@ -115,6 +116,13 @@ fn Trial.revise_book(edit self) {
   @replace_book(id, book, plain)
 }
 
+fn Trial.revise_and_put_back(edit self) {
+  (id, (book, plain)) = (@some_book_id(), @some_book())
+  (original, original_plain) = (copy @sent_books[id], @model.book(id))
+  @replace_book(id, book, plain)
+  @replace_book(id, original, original_plain)
+}
+
 // This leaves the ground as it is, so the type alone decides what the book's searches count for.
 fn Trial.change_record_type(edit self) {
   id = @some_book_id()
@@ -128,7 +136,15 @@ fn Trial.change_record_type(edit self) {
 
 fn Trial.replace_book(edit self, id: Str, book: Book, plain: model.Book) {
   revision = @client.get("/books/{id}").int_at("revision")
+  (searched, efforts) = (@searched(), @report<effort.Effort>("effort").searches)
   expect @client.put("/books/{id}", samples.revised(revision, book)).status() == 200
+
+  // Whatever the model says, an edit reads nothing, and turns nobody's work into a duplicate.
+  expect @searched().all(at => searched.has(at))
+  for now in @report<effort.Effort>("effort").searches {
+    expect efforts.all(was => was.search != now.search or now.repeated <= was.repeated)
+  }
+
   @sent_books[id] = book
   @model.books[id] = plain
 }
@@ -191,6 +207,12 @@ fn verdicts(lines: [LineReport]) -> List<(Combination, Text)> {
     combinations([line.village], [line.spelling], stretch.years)
       .map(at => (at, "{stretch.status} {stretch.reason}"))
   }))
+}
+
+fn Trial.searched(self) -> List<Combination> {
+  verdicts(@report<Coverage>("coverage").lines)
+    .filter(each => each.1.starts_with("searched"))
+    .map(each => each.0)
 }
 
 fn Trial.tally(self, keep: fn(Combination) -> Bool) -> tally.Tally {
