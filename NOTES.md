@@ -26,6 +26,7 @@ The spec is silent on these. Each has an answer for now, which leans toward ruli
 2. Searching an incomplete index never rules a record out.
 3. Nothing is ruled out unless somebody finished reading that year for that spelling, in a book that
    held that village and that type of record then. Nothing is ruled out where somebody found an entry.
+   No edit to the catalogue makes anything searched.
 4. A book is never recommended for ground that has already been fully covered, or that it can't close.
 5. A search that closed new ground is never reported as duplicated effort for that ground.
 6. A posted search is never lost, altered or put in somebody else's name. It can only be withdrawn,
@@ -33,9 +34,9 @@ The spec is silent on these. Each has an answer for now, which leans toward ruli
 7. Only the firm's staff see anything, and only a librarian changes the catalogue.
 
 ## Other rules
-- A search counts only as far as its book allowed both when it was posted and now. A volume that
-  turns up, an index that's completed, a village that's added to a book or a change to its type of
-  record needs a new search.
+- A search counts only as far as its book has allowed ever since it was posted. A volume that turns
+  up, an index that's completed, a village that's added to a book or a change to its type of record
+  needs a new search, even if that puts the book back as it once was.
 - If a book's type of record has changed since a search, that search settles nothing. Its finds count
   for both types, and it's in the effort report for both.
 - A search covers all of its book's villages. Years that the book doesn't hold are left out of its

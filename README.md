@@ -94,8 +94,10 @@ with. src/reports.stet has the main claims, and src/meaning.stet and src/on_file
   table above. The totals add up to villages × years × spellings, and they and the breakdowns count
   those same combinations.
 - A combination is searched exactly when a finished search that isn't withdrawn read it, in a register
-  or a complete index that held it and had the question's type of record, both then and now. So an
+  or a complete index that held it and had the question's type of record, then and ever since. So an
   incomplete index never rules a record out.
+- No edit to a book makes an earlier search of it settle more, and an edit takes away only what the
+  edited book can't close.
 - Nothing is ruled out where a search that isn't withdrawn found an entry, if its book had the
   question's type of record then or has it now. The report lists those finds, and no others.
 - The gaps have every unsearched combination, and no other.
@@ -119,9 +121,9 @@ These are proved of the functions that turn a request into a row:
 
 These are proved for every route, and are checked on every change too:
 - No search is altered, removed or filed in another's name, and only its researcher or a librarian
-  withdraws one. A new search saves its book's kind and type of record as they are.
+  withdraws one. A new search saves its book's kind, type of record and revision as they are.
 - Only a librarian changes the catalogue, and nothing is removed from it. A book's first known type
-  of record is remembered.
+  of record is remembered, and so is the ground that each edit adds.
 - No question is edited or removed.
 
 It's also proved that every route but `POST /login` and `GET /healthz` asks for a token.

@@ -1,14 +1,20 @@
 // The books and searches that a question's reports are worked out from.
-import ./catalogue { Book, BookId, RecordType }
+import ./catalogue { Book, BookId, CatalogueEntry, RecordType }
 import ./meaning
 import ./searches { Search, SearchId }
 import ./years { Year, Years }
 
 pub data ListedBook { id: BookId, book: Frozen<Book> }
 
-// A search that still stands, with its book as it's catalogued today. `searched_as` is the type
-// of record that the book had when the search was posted.
-pub data Evidence { id: SearchId, search: Search, searched_as: RecordType, book: Frozen<Book> }
+// A search that still stands, with its book as it's catalogued today. `searched_as` and
+// `book_revision` are the book's type of record and revision when the search was posted.
+pub data Evidence {
+  id: SearchId,
+  search: Search,
+  searched_as: RecordType,
+  book_revision: Int,
+  entry: Frozen<CatalogueEntry>,
+}
 
 // The books have the question's type of record. So has each search's book, either today or when it
 // was searched. `searches` is in the order of posting.
@@ -17,8 +23,8 @@ pub data Archive { books: List<ListedBook>, searches: List<Evidence> }
 pub fn Evidence.is_conclusive(self) -> Bool {
   @search.result is not :inconclusive
     and @search.book_kind.is_complete()
-    and @book.kind.is_complete()
-    and @searched_as == @book.records
+    and @entry.book.kind.is_complete()
+    and @searched_as == @entry.book.records
 }
 
 // The years that this search read for a village and a spelling, whatever came of it.
@@ -28,7 +34,7 @@ pub fn Evidence.years_read(self, village: Str, spelling: Str) -> List<Years> {
   }
 
   if not @search.spellings.has(spelling) { return [] }
-  @search.ground.filter(span => span.village == village).map(span => span.years)
+  catalogue.years_listed(@search.ground, village)
 }
 
 // The years that nobody needs to search again. A correction to the catalogue can take years away
@@ -39,7 +45,8 @@ pub fn Evidence.years_settled(self, village: Str, spelling: Str) -> List<Years> 
   }
 
   if not @is_conclusive() { return [] }
-  @years_read(village, spelling).flat_map(stretch => @book.years_held(village, stretch))
+  @years_read(village, spelling)
+    .flat_map(stretch => @entry.years_kept(@book_revision, village, stretch))
 }
 
 pub fn Archive.years_settled(self, village: Str, spelling: Str) -> List<Years> {

@@ -5,9 +5,9 @@ import json { Json }
 import server/http { Created, Reply, Request, Response }
 import server/verbs { Verbs }
 import ./access { Librarian, Researcher }
-import ./catalogue { Book, BookId }
+import ./catalogue { Book, BookId, CatalogueEntry }
 import ./paging
-import ./state { CatalogueEntry, database, State }
+import ./state { database, State }
 
 pub fn add_routes(edit router: http.Router<Text>) {
   router.read("GET /books", list)

@@ -58,6 +58,14 @@ pub fn spans_include(spans: [Span], village: Str, year: Int) -> Bool {
   spans.any(span => span.years.has(year) and span.village == village)
 }
 
+pub fn years_listed(spans: [Span], village: Str) -> List<Years> {
+  claim every year: Year {
+    years.include(result, year) == meaning.lists(spans, village, year)
+  }
+
+  spans.filter(span => span.village == village).map(span => span.years)
+}
+
 // Whether someone who opens the book today can read this village's entries for this year.
 pub fn Book.holds(self, village: Str, year: Int) -> Bool {
   spans_include(@covers, village, year) and not years.include(@lost, year)
@@ -97,4 +105,72 @@ fn Book.surviving(self, covered: Years, wanted: Years) -> List<Years> {
   }
 
   years.stretches_of(covered.list_within(wanted).filter(year => not years.include(@lost, year)))
+}
+
+// What a search of this book can settle, and one of its earlier version couldn't.
+fn Book.ground_added_to(self, earlier: Book) -> List<Span> {
+  claim every village: VillageId {
+    every year: Year {
+      meaning.lists(result, village, year)
+        == (meaning.can_close(self, village, year)
+          and not (earlier.records == @records and meaning.can_close(earlier, village, year)))
+    }
+  }
+
+  if not @kind.is_complete() { return [] }
+  is_comparable = earlier.records == @records and earlier.kind.is_complete()
+  @covers.flat_map(span => {
+    had = if is_comparable { earlier.years_held(span.village, span.years) } else { [] }
+    added = span.years.list()
+      .filter(year => not years.include(@lost, year) and not years.include(had, year))
+    years.stretches_of(added).map(stretch => Span { village: span.village, years: stretch })
+  })
+}
+
+// Ground that a book gained at one revision, as when a volume turned up or an index was completed.
+// No search from before that revision can have read it, even if an older one listed it too.
+pub data Addition { revision: Int, ground: List<Span> }
+
+pub data CatalogueEntry {
+  book: Book,
+  revision: Int,                         // This goes up with each edit.
+  earliest_records: RecordType? = none,  // An edit sets this, before it replaces `book`.
+  additions: List<Addition> = [],
+}
+
+// The first type of record that the book is known to have had. The oldest searches didn't save
+// their book's type, so they're taken to have had this one.
+pub fn CatalogueEntry.first_records(self) -> RecordType { @earliest_records else @book.records }
+
+pub fn CatalogueEntry.revised(self, book: Book) -> CatalogueEntry {
+  revision = @revision + 1
+  ground = book.ground_added_to(@book)
+  var additions = copy @additions
+  if not ground.is_empty() { additions.push(Addition { revision, ground }) }
+  CatalogueEntry { book, revision, earliest_records: @first_records(), additions }
+}
+
+// Which of the wanted years the book has held for a village ever since that revision.
+pub fn CatalogueEntry.years_kept(self, since: Int, village: Str, wanted: Years) -> List<Years> {
+  claim every year: Year {
+    years.include(result, year)
+      == (wanted.has(year)
+        and meaning.holds(@book, village, year)
+        and not meaning.was_added(self, since, village, year))
+  }
+
+  held = @book.years_held(village, wanted)
+  added = @years_added(since, village)
+  if added.is_empty() { return held }
+  years.stretches_of(years.list_among(held, wanted).filter(year => not years.include(added, year)))
+}
+
+fn CatalogueEntry.years_added(self, since: Int, village: Str) -> List<Years> {
+  claim every year: Year {
+    years.include(result, year) == meaning.was_added(self, since, village, year)
+  }
+
+  @additions.flat_map(addition => {
+    if addition.revision > since { years_listed(addition.ground, village) } else { [] }
+  })
 }

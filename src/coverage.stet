@@ -72,7 +72,7 @@ pub fn survey(question: Question, archive: Archive) -> List<Line> {
       if cell.reason.status is :searched {
         any evidence in archive.searches {
           evidence.search.book_kind is not :incomplete_index
-            and evidence.book.kind is not :incomplete_index
+            and evidence.entry.book.kind is not :incomplete_index
             and meaning.read_for(evidence.search, line.village, cell.year, line.spelling)
         }
       }

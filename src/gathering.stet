@@ -1,12 +1,12 @@
 // Gathers the books and searches that may bear on a question, from every case.
 import ./archive { Archive, Evidence, ListedBook }
-import ./catalogue { Book, BookId, VillageId }
+import ./catalogue { BookId, CatalogueEntry, VillageId }
 import ./meaning
 import ./on_file
 import ./questions { Question }
 import ./searches { Search, SearchId }
 import ./spellings { Spelling }
-import ./state { CatalogueEntry, State }
+import ./state { State }
 import ./years { Year }
 
 pub fn archive_for(state: State, question: Question) -> Archive {
@@ -104,10 +104,10 @@ fn searches_for(state: State, question: Question) -> List<Evidence> {
   claim has_the_searches(result, state, question)
 
   ids = standing_search_ids(state, question.spellings)
-  var found = List<Evidence>(), loaded = Map<BookId, Frozen<Book>>()
+  var found = List<Evidence>(), loaded = Map<BookId, Frozen<CatalogueEntry>>()
   for done, id in ids {
-    invariant every book_id, book in loaded {
-      state.books.row(book_id) is some(listed) and listed.book == book
+    invariant every book_id, listed in loaded {
+      state.books.row(book_id) is some(stored) and stored == listed
     }
 
     invariant every evidence in found { ids[..done].has(evidence.id) }
@@ -118,13 +118,20 @@ fn searches_for(state: State, question: Question) -> List<Evidence> {
       }
     }
 
-    search = state.searches.get(id)?.search else panic("the index has just listed it")
+    filing = state.searches.get(id) else panic("the index has just listed it")
+    search = filing.search
     if not may_bear_on(search, question) { continue }
 
-    book = loaded.get_or_insert_by(search.book, () => Frozen.of(entry(state, search.book).book))
-    searched_as = search.book_records else entry(state, search.book).first_records()
-    if searched_as == question.records or book.records == question.records {
-      found.push(Evidence { id, search, searched_as, book })
+    listed = loaded.get_or_insert_by(search.book, () => Frozen.of(entry(state, search.book)))
+    searched_as = search.book_records else listed.first_records()
+    if searched_as == question.records or listed.book.records == question.records {
+      found.push(Evidence {
+        id,
+        search,
+        searched_as,
+        book_revision: filing.book_revision,
+        entry: listed,
+      })
     }
   }
 

@@ -1,7 +1,7 @@
 // What the words in the reports mean. The claims are written in these terms, which call none of the
 // code that they judge.
 import ./archive { Archive, Evidence }
-import ./catalogue { Book, Span }
+import ./catalogue { Book, CatalogueEntry, Span }
 import ./coverage { Reason }
 import ./questions { Question }
 import ./searches { Search }
@@ -28,6 +28,13 @@ pub spec fn can_close(book: Book, village: Str, year: Int) -> Bool {
   book.kind is not :incomplete_index and holds(book, village, year)
 }
 
+// Whether an edit after that revision gave the book this ground.
+pub spec fn was_added(entry: CatalogueEntry, since: Int, village: Str, year: Int) -> Bool {
+  any addition in entry.additions {
+    addition.revision > since and lists(addition.ground, village, year)
+  }
+}
+
 pub spec fn read_for(search: Search, village: Str, year: Int, spelling: Str) -> Bool {
   search.spellings.has(spelling) and lists(search.ground, village, year)
 }
@@ -42,8 +49,9 @@ pub spec fn settles(evidence: Evidence, village: Str, year: Int, spelling: Str) 
   read_for(evidence.search, village, year, spelling)
     and evidence.search.result is not :inconclusive
     and evidence.search.book_kind is not :incomplete_index
-    and evidence.searched_as == evidence.book.records
-    and can_close(evidence.book, village, year)
+    and evidence.searched_as == evidence.entry.book.records
+    and can_close(evidence.entry.book, village, year)
+    and not was_added(evidence.entry, evidence.book_revision, village, year)
 }
 
 pub spec fn is_searched(archive: Archive, village: Str, year: Int, spelling: Str) -> Bool {

@@ -13,6 +13,7 @@ pub data Search {
   id: Text,
   book: Text,
   read: List<Combination>,
+  doubted: List<Combination> = [],  // what an edit to its book has taken away
   finds: List<Combination>,
   is_finished: Bool,
   was_complete: Bool,
@@ -29,12 +30,17 @@ fn Book.can_close(self, at: Combination) -> Bool {
   @is_births and @is_complete and @holds(at.village, at.year)
 }
 
-fn Model.settles(self, search: Search, at: Combination) -> Bool {
-  search.read.has(at)
-    and search.is_finished
-    and search.was_complete
-    and search.was_births
-    and @book(search.book).can_close(at)
+fn Search.settles(self, at: Combination) -> Bool {
+  @read.has(at) and @is_finished and @was_complete and @was_births and not @doubted.has(at)
+}
+
+pub fn Model.revise(edit self, id: Str, book: Book) {
+  @books[id] = book
+  for edit search in @searches {
+    if search.book == id {
+      search.doubted += search.read.filter(at => not book.can_close(at))
+    }
+  }
 }
 
 fn Model.birth_searches(self) -> List<Search> {
@@ -43,7 +49,7 @@ fn Model.birth_searches(self) -> List<Search> {
 
 // Returns the status and the reason.
 pub fn Model.verdict(self, at: Combination) -> Str {
-  if @searches.any(search => @settles(search, at)) {
+  if @searches.any(search => search.settles(at)) {
     is_found = @birth_searches().any(search => search.finds.has(at))
     return if is_found { "searched found" } else { "searched ruled_out" }
   }
@@ -102,9 +108,8 @@ pub fn Model.effort(self, asked: [Combination]) -> List<Effort> {
     if read.is_empty() { continue }
 
     earlier = searches[..position]
-    closed =
-      read.count(at => @settles(search, at) and not earlier.any(other => @settles(other, at)))
-    originals = read.filter_map(at => @original(search, at, earlier))
+    closed = read.count(at => search.settles(at) and not earlier.any(other => other.settles(at)))
+    originals = read.filter_map(at => search.original(at, earlier))
     efforts.push(Effort {
       search: search.id,
       book: search.book,
@@ -121,13 +126,13 @@ pub fn Model.effort(self, asked: [Combination]) -> List<Effort> {
 }
 
 // The id of the earlier search that this one duplicates, if there is one.
-fn Model.original(self, search: Search, at: Combination, earlier: [Search]) -> Text? {
-  if earlier.first_where(other => @settles(other, at)) is some(other) { return other.id }
+fn Search.original(self, at: Combination, earlier: [Search]) -> Text? {
+  if earlier.first_where(other => other.settles(at)) is some(other) { return other.id }
   earlier.first_where(other => {
-    is_same_index = other.book == search.book
-      and other.was_births == search.was_births
+    is_same_index = other.book == @book
+      and other.was_births == @was_births
       and not other.was_complete
-      and not search.was_complete
+      and not @was_complete
     is_same_index and other.is_finished and other.read.has(at)
   })?.id
 }

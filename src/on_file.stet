@@ -1,11 +1,11 @@
 // The terms of meaning.stet again, but about all that's stored, and not what was gathered for a
 // question. So they also say which books and searches count.
 import ./archive { Evidence }
-import ./catalogue { Book, BookId, RecordType }
+import ./catalogue { Book, BookId, CatalogueEntry, RecordType }
 import ./coverage { Reason }
 import ./meaning
 import ./searches { Search, SearchId }
-import ./state { CatalogueEntry, Filing, State }
+import ./state { Filing, State }
 import ./years { Year }
 
 pub spec fn searched_as(search: Search, entry: CatalogueEntry) -> RecordType {
@@ -24,13 +24,14 @@ pub spec fn counts_for(state: State, id: SearchId, records: RecordType) -> Bool 
 pub spec fn has(state: State, evidence: Evidence) -> Bool {
   state.searches.row(evidence.id) is some(filing)
     and filing.search == evidence.search
+    and filing.book_revision == evidence.book_revision
     and state.books.row(filing.search.book) is some(entry)
-    and entry.book == evidence.book
+    and entry == evidence.entry
     and searched_as(filing.search, entry) == evidence.searched_as
 }
 
 // Whether somebody finished this search in a complete book that had the type of record and held the
-// ground, both then and now, and nobody has withdrawn it.
+// ground, then and ever since, and nobody has withdrawn it.
 pub spec fn settles(
   state: State,
   id: SearchId,
@@ -59,9 +60,11 @@ spec fn settles_in(
     and searched_as(filing.search, entry) == records
     and entry.book.records == records
     and meaning.can_close(entry.book, village, year)
+    and not meaning.was_added(entry, filing.book_revision, village, year)
 }
 
 // **Only reading rules anything out.** No edit to a book makes an earlier search of it settle more.
+// And it takes away only what the edited book can't close.
 pub proof fn an_edit_settles_nothing(
   filing: Filing,
   entry: CatalogueEntry,
@@ -71,9 +74,11 @@ pub proof fn an_edit_settles_nothing(
   year: Year,
   spelling: Str,
 ) {
-  claim if settles_in(filing, entry.revised(book), records, village, year, spelling) {
-    settles_in(filing, entry, records, village, year, spelling)
-  }
+  require filing.book_revision <= entry.revision  // The search was posted before the edit.
+  claim settles_in(filing, entry.revised(book), records, village, year, spelling)
+    == (settles_in(filing, entry, records, village, year, spelling)
+      and book.records == records
+      and meaning.can_close(book, village, year))
 }
 
 pub spec fn is_searched(

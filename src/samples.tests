@@ -1,7 +1,7 @@
 // Short ways for tests to write the domain's values.
 import json
 import ./archive { Archive, Evidence, ListedBook }
-import ./catalogue { Book, BookKind, Span }
+import ./catalogue { Book, BookKind, CatalogueEntry, Span }
 import ./questions { AskedVillages, Draft, Question }
 import ./searches { Posting }
 import ./spellings { TypedList }
@@ -64,7 +64,8 @@ pub fn post(edit archive: Archive, search: Posting) {
     id: "{archive.searches.size}",
     search: searches.from_posting(search, book),
     searched_as: book.records,
-    book,
+    book_revision: 1,
+    entry: Frozen.of(CatalogueEntry { book, revision: 1 }),
   })
 }
 
@@ -74,6 +75,6 @@ pub fn revise(edit archive: Archive, id: Str, book: Book) {
   }
 
   for edit evidence in archive.searches {
-    if evidence.search.book == id { evidence.book = Frozen.of(book) }
+    if evidence.search.book == id { evidence.entry = Frozen.of(evidence.entry.revised(book)) }
   }
 }

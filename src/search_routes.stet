@@ -29,7 +29,7 @@ data SearchView {
 SearchView is Json { writes_null = true }
 
 fn view(id: Str, filing: Filing) -> SearchView {
-  Filing { search, researcher, posted_at, withdrawal } = filing
+  Filing { search, researcher, posted_at, withdrawal, .. } = filing
   SearchView { id, search: Flat(search), researcher, posted_at, withdrawal }
 }
 
@@ -57,7 +57,13 @@ fn post(caller: Researcher, request: Request, posting: Posting) -> Response {
     search = searches.from_posting(posting, entry.book) catch refusal { fail explain(refusal) }
 
     id = tx.new_id()
-    filing = Filing { search, researcher: tx.user_id, posted_at: tx.now }
+    filing = Filing {
+      search,
+      researcher: tx.user_id,
+      posted_at: tx.now,
+      book_revision: entry.revision,
+    }
+
     state.searches.insert(id, filing)
     Created(view(id, filing)).respond()
   })

@@ -5,7 +5,7 @@ import unicode
 import server/saved_state { Tx }
 import server/store
 import ./access
-import ./catalogue { Book, BookId, Name, RecordType, Village, VillageId }
+import ./catalogue { Book, BookId, CatalogueEntry, Name, RecordType, Village, VillageId }
 import ./questions { Question }
 import ./searches { Search, SearchId }
 import ./spellings { Spelling }
@@ -17,20 +17,6 @@ pub VillageIndexes is store.Indexes<VillageId, Village> {
   fn add_keys(edit self, _id: VillageId, village: Village) {
     @name.add_unique(unicode.name_key(village.name))
   }
-}
-
-pub data CatalogueEntry {
-  book: Book,
-  revision: Int,                         // This goes up with each edit.
-  earliest_records: RecordType? = none,  // An edit sets this, before it replaces `book`.
-}
-
-// The first type of record that the book is known to have had. The oldest searches didn't save
-// their book's type, so they're taken to have had this one.
-pub fn CatalogueEntry.first_records(self) -> RecordType { @earliest_records else @book.records }
-
-pub fn CatalogueEntry.revised(self, book: Book) -> CatalogueEntry {
-  CatalogueEntry { book, revision: @revision + 1, earliest_records: @first_records() }
 }
 
 pub data BookIndexes { village: store.Index<VillageId> }
@@ -52,6 +38,7 @@ pub data Filing {
   search: Search,
   researcher: Text,
   posted_at: Moment,
+  book_revision: Int = 0,  // 0 if it was posted before this field was added
   withdrawal: Withdrawal? = none,
 }
 
@@ -133,15 +120,26 @@ pub State is saved_state.Stored {
     kept_first_type = tx.keeps_rule("a book's first type of record is remembered", keeps_first_type)
     proved require kept_first_type
 
+    only_revised = books.all_changes(before.books, (_, earlier, later) => {
+      was = earlier else return true
+      now = later else return false
+      now == was.revised(now.book)
+    })
+
+    kept_only_revised = tx.keeps_rule("an edit to a book records what it added", only_revised)
+    proved require kept_only_revised
+
     matches_book = filings.all_changes(before.searches, (_, earlier, later) => {
       if earlier is not none { return true }
-      search = later?.search else return true
-      book = before.books.get(search.book)?.book else return false
-      search.book_kind == book.kind and search.book_records == book.records
+      filing = later else return true
+      entry = before.books.get(filing.search.book) else return false
+      filing.search.book_kind == entry.book.kind
+        and filing.search.book_records == entry.book.records
+        and filing.book_revision == entry.revision
     })
 
     kept_matches_book =
-      tx.keeps_rule("a search saves its book's kind and type as they were", matches_book)
+      tx.keeps_rule("a search saves its book's kind, type and revision as they were", matches_book)
     proved require kept_matches_book
 
     is_signed = filings.all_changes(before.searches, (_, earlier, filing) => {

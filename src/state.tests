@@ -13,7 +13,7 @@ fn entry(title: Name) -> CatalogueEntry {
 fn filing(researcher: Str) -> Filing {
   book = births(:register, [span("wola", 1800, 1899)])
   search = searches.from_posting(posting("baptisms", 1800, 1850, ["Nowak"]), book)
-  Filing { search, researcher, posted_at: Moment.epoch() }
+  Filing { search, researcher, posted_at: Moment.epoch(), book_revision: 1 }
 }
 
 fn withdrawn(researcher: Str, by: Str) -> Filing {
@@ -44,7 +44,8 @@ fn is_allowed(user_id: Str, rank: Int, make_edit: fn(edit State)) -> Bool {
 test "only a librarian changes the catalogue" {
   rank = each(0, 1, 2)
   id = each("wola", "baptisms")
-  expect is_allowed("ann", rank, state => state.books.put(id, entry("Births"))) == (rank > 0)
+  renamed = entry("Baptisms").revised(entry("Births").book)
+  expect is_allowed("ann", rank, state => state.books.put(id, renamed)) == (rank > 0)
   expect is_allowed("ann", rank, state => state.villages.put(id, Village { name: "Lipa" }))
     == (rank > 0)
 }
@@ -60,6 +61,15 @@ test "a book's first type of record is remembered" {
   expect is_allowed("lee", 1, state => state.books.put("baptisms", revised))
 
   forgetful = CatalogueEntry { book: deaths, revision: 2 }
+  expect not is_allowed("lee", 1, state => state.books.put("baptisms", forgetful))
+}
+
+test "an edit to a book records what it added" {
+  revised = entry("Baptisms").revised(births(:register, [span("wola", 1800, 1899)]))
+  expect is_allowed("lee", 1, state => state.books.put("baptisms", revised))
+
+  forgetful =
+    each(CatalogueEntry { ..revised, additions: [] }, CatalogueEntry { ..revised, revision: 1 })
   expect not is_allowed("lee", 1, state => state.books.put("baptisms", forgetful))
 }
 
@@ -79,7 +89,7 @@ test "a search is filed under the name of whoever posts it" {
   expect not may_file("bo", 2, "new", filing("ann"))
 }
 
-test "a search saves its book's kind and type as they were" {
+test "a search saves its book's kind, type and revision as they were" {
   search = filing("ann").search
   untrue = each(
     Search { ..search, book: "no such book" },
@@ -88,6 +98,7 @@ test "a search saves its book's kind and type as they were" {
     Search { ..search, book_records: none },
   )
   expect not may_file("ann", 2, "new", Filing { ..filing("ann"), search: untrue })
+  expect not may_file("ann", 2, "new", Filing { ..filing("ann"), book_revision: each(0, 2) })
 }
 
 test "a search can only be withdrawn, once, by its researcher or a librarian" {
@@ -107,11 +118,12 @@ test "a search can only be withdrawn, once, by its researcher or a librarian" {
 test "a search that didn't save its book's type of record keeps the type that the book had" {
   var state = State {}, old_filing = filing("ann")
   old_filing.search.book_records = none
+  old_filing.book_revision = 0
   state.searches.put("old", old_filing)
 
   register = births(:register, [span("wola", 1800, 1899)])
   var listed = CatalogueEntry { book: register, revision: 3 }
-  for records in [RecordType.births, :deaths, :deaths, :births] {
+  for edits, records in [RecordType.births, :deaths, :deaths, :births] {
     listed = listed.revised(Book { ..register, records })
     state.books.put("baptisms", listed)
     archive = gathering.archive_for(state, Question {
@@ -119,6 +131,7 @@ test "a search that didn't save its book's type of record keeps the type that th
       records,
     })
 
-    expect archive.years_settled("wola", "nowak").is_empty() == (records is :deaths)
+    expect archive.searches[0].searched_as is :births
+    expect archive.years_settled("wola", "nowak").is_empty() == (edits > 0)
   }
 }

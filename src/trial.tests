@@ -146,7 +146,7 @@ fn Trial.replace_book(edit self, id: Str, book: Book, plain: model.Book) {
   }
 
   @sent_books[id] = book
-  @model.books[id] = plain
+  @model.revise(id, plain)
 }
 
 fn Trial.withdraw(edit self) {
