@@ -139,6 +139,18 @@ test "a village's name stays taken after a crash" with scenarios {
   })
 }
 
+test "a village can't be added again under a name that looks the same" with scenarios {
+  with_server(() => {
+    admin = log_in("admin")
+    (wola, lipa) = (add_village(admin, "Nowa Wola"), add_village(admin, "Lipa"))
+    name = each("Nowa  Wola", "Nowa\u{a0}Wola", "Nowa Wola\u{200b}")
+    form = json.object().put("name", name).finish()
+    expect admin.post("/villages", form).status() == 409
+    expect admin.put("/villages/{lipa}", form).status() == 409
+    expect admin.put("/villages/{wola}", form).status() == 200
+  })
+}
+
 test "a renamed village keeps its id, and the list is in order of name" with scenarios {
   with_server(() => {
     admin = log_in("admin")
@@ -346,6 +358,27 @@ test "coverage combines searches from every case, and lists the gaps" with scena
     expect withdraw(ann, found).status() == 200
     expect ann.get("{path}/coverage").int_at("totals.searched") == 4
     expect ann.get("/questions/nothing/coverage").status() == 404
+  })
+}
+
+test "a find counts though its spelling was pasted with a character that doesn't show"
+    with scenarios {
+  with_server(() => {
+    admin = log_in("admin")
+    (wola, book) = add_wola(admin)
+    pasted: Text = each("Nowak\u{200b}", "No\u{ad}wak", "\u{200e}Nowak", "\u{feff} Nowak")
+    _ = add_search(admin, posting(book, 1850, 1859, ["Nowak"]))
+    _ = add_search(admin, Posting {
+      ..posting(book, 1850, 1859, [pasted]),
+      result: :found,
+      finds: [Find { village: wola, year: 1855, spelling: pasted }],
+    })
+
+    report = admin.get("{ask(admin, draft([wola], 1850, 1859, ["Nowak"]))}/coverage")
+    expect report.int_at("totals.ruled_out") == 9 and report.int_at("finds.0.year") == 1855
+
+    both = ask(admin, draft([wola], 1850, 1859, ["Nowak", pasted]))
+    expect admin.get("{both}/coverage").int_at("totals.combinations") == 10
   })
 }
 
