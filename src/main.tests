@@ -1,6 +1,7 @@
 // These tests run the real server on a simulated network, disk and clock.
 import json
 import tasks
+import unicode
 import server/access_test { Customer }
 import server/request_search
 import server/scenarios { Reply, TestClient, anonymous, as_user, kill, start }
@@ -318,6 +319,41 @@ test "a question needs known villages, and at most 300 years" with scenarios {
     expect admin.post("/questions", question.replace(wola, "nowhere")).status() == 422
     expect admin.post("/questions", question.replace(":1899", ":1900")).status() == 400
     expect admin.post("/questions", question).status() == 201
+  })
+}
+
+// ## Typed names
+
+// Ways to type "Nowa Wola" that look the same, with each space and each invisible character in
+// Unicode's first plane.
+fn look_alikes() -> List<Text> {
+  var names = List<Text>()
+  for code in 0..0x1_0000 {
+    c = Char.of(u32(code)) else continue
+    if c.is_space() { names += ["Nowa{c}Wola", "{c}NOWA {c}WOLA{c}"] }
+    if unicode.is_default_ignorable(c) { names += ["No{c}wa Wola", "{c} NOWA {c} WOLA{c}"] }
+  }
+
+  names
+}
+
+test "wherever names are matched, those that look the same are the same" with scenarios {
+  with_server(() => {
+    admin = log_in("admin")
+    (wola, book) = add_wola(admin)
+    _ = add_village(admin, "Nowa Wola")
+    _ = add_search(admin, Posting { ..posting(book, 1800, 1809, ["Nowak"]), case: "Nowa Wola" })
+    _ = ask(admin, Draft { ..draft([wola], 1800, 1809, ["Nowak"]), case: "Nowa Wola" })
+
+    for name in look_alikes() {
+      expect admin.post("/villages", json.object().put("name", name).finish()).status() == 409
+      for list in ["searches", "questions"] {
+        expect admin.get("/{list}?case={name.percent_encode()}").int_at("items.size") == 1
+      }
+
+      asked = admin.post("/questions", json.encode(draft([wola], 1800, 1809, [name, "Nowa Wola"])))
+      expect asked.json_at("spellings") == `["nowa wola"]`
+    }
   })
 }
 
