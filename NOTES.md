@@ -43,8 +43,9 @@ The spec is silent on these. Each has an answer for now, which leans toward ruli
   `ground`, and a search with nothing left is refused.
 - A find has to be inside its search. It keeps its combination from being ruled out even if it came
   from an incomplete index or an inconclusive search, until that search is withdrawn.
-- Spellings are the same if they differ only in case, spacing or how an accent was typed, and are
-  shown in lower case. Müller isn't Muller, and Groß isn't Gross.
+- Spellings are the same if they differ only in case, extra spaces, invisible characters or how an
+  accent was typed, and are shown in lower case. Müller isn't Muller, Groß isn't Gross, and van Dyk
+  isn't Vandyk.
 - A search is a duplicate where one that was posted earlier settled the ground, or finished looking
   for it in the same incomplete index, under the same type of record.
 - A search's hours are spread evenly over all that it read, and a question is charged its share, to
@@ -52,7 +53,8 @@ The spec is silent on these. Each has an answer for now, which leans toward ruli
 - Of two books that close as much, the one that was catalogued first is recommended.
 - A volume with several types of record is catalogued once for each. A book lists a village only once
   for each year.
-- No two villages have the same name, whatever its case. A case is just a label, matched the same way.
+- A village can't take another's name, whatever its case, extra spaces or invisible characters. A
+  case is just a label, matched the same way.
 - Villages, books and questions are never removed, and a question is never edited. Staff who leave are
   disabled. An admin chooses each person's first password, and can't reset it.
 - Years are from 1000 to 2999. A question has at most 50 villages, 300 years and 20 spellings. A

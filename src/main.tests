@@ -152,6 +152,17 @@ test "a village can't be added again under a name that looks the same" with scen
   })
 }
 
+test "when two librarians add a village at once, just one of them does" with scenarios {
+  with_server(() => {
+    librarians = [log_in("admin"), hire("lee", "librarian")]
+    statuses = simulate(
+      only: [],
+      () => tasks.map_index(2, i => librarians[i].post("/villages", `{"name":"Wola"}`).status()),
+    )
+    expect statuses.sorted() == [201, 409]
+  })
+}
+
 test "a renamed village keeps its id, and the list is in order of name" with scenarios {
   with_server(() => {
     admin = log_in("admin")
@@ -249,6 +260,7 @@ test "a search that can't have happened is refused" with scenarios {
       (`"hours":2.00`, `"hours":0`, "bad_request"),
       (`["Nowak"]`, `[]`, "bad_request"),
       (`["Nowak"]`, `["\u00a0"]`, "bad_request"),
+      (`["Nowak"]`, `["\u200b"]`, "bad_request"),
     ]
     for (good, bad, code) in refusals {
       expect admin.post("/searches", search.replace(good, bad)).text_at("error") == code

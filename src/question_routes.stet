@@ -2,10 +2,10 @@
 import error
 import format { Flat }
 import json { Json }
-import unicode
 import server/http { Created, Reply, Request, Response }
 import server/verbs { Verbs }
 import ./access { Researcher }
+import ./names
 import ./paging
 import ./questions { Draft, Question }
 import ./state { database }
@@ -26,7 +26,7 @@ fn list(_: Researcher, request: Request, wanted: paging.WantedInCase) -> paging.
   database.read(request, state => {
     paging.reply(
       if wanted.case is some(case) {
-        in_case = state.questions.all_with_key(it => it.case, unicode.name_key(case))
+        in_case = state.questions.all_with_key(it => it.case, names.key(case))
         in_case.page(wanted.cursor, wanted.limit, view)
       } else {
         state.questions.all().page(wanted.cursor, wanted.limit, view)

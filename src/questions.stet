@@ -1,5 +1,6 @@
 // A question asks whether there's a record of a surname in some villages and years.
 import json { Json }
+import server/store
 import ./catalogue { Name, RecordType, Span, VillageId }
 import ./spellings { Spelling, normalize }
 import ./years { Years }
@@ -33,6 +34,34 @@ pub data Question {
 }
 
 pub Question is Json
+
+pub Question is store.Row {
+  version = 2
+  fn upgrade(take old: QuestionV1) -> Question { old.upgraded() }
+}
+
+// A question as it was saved when spellings kept their invisible characters.
+data QuestionV1 {
+  case: Name,
+  subject: Name,
+  records: RecordType,
+  villages: Distinct,
+  years: Years,
+  spellings: Distinct,
+}
+
+pub QuestionV1 is store.Row
+
+fn QuestionV1.upgraded(self) -> Question {
+  Question {
+    case: @case,
+    subject: @subject,
+    records: @records,
+    villages: @villages,
+    years: @years,
+    spellings: spellings.normalize_all(@spellings),
+  }
+}
 
 pub fn from_draft(draft: Draft) -> Question {
   // **Just what was asked.** No village, year or spelling is added or dropped.

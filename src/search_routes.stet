@@ -2,11 +2,11 @@
 import error
 import format { Flat }
 import json { Json }
-import unicode
 import server/http { Created, Reply, Request, Response }
 import server/verbs { Verbs }
 import ./access { Researcher }
 import ./catalogue { Name }
+import ./names
 import ./paging
 import ./searches { Posting, Refusal, Search, SearchId }
 import ./state { database, Filing, Withdrawal }
@@ -37,7 +37,7 @@ fn list(_: Researcher, request: Request, wanted: paging.WantedInCase) -> paging.
   database.read(request, state => {
     paging.reply(
       if wanted.case is some(case) {
-        in_case = state.searches.all_with_key(it => it.case, unicode.name_key(case))
+        in_case = state.searches.all_with_key(it => it.case, names.key(case))
         in_case.page(wanted.cursor, wanted.limit, view)
       } else {
         state.searches.all().page(wanted.cursor, wanted.limit, view)

@@ -1,5 +1,6 @@
 // A researcher's search of one book.
 import json { Json }
+import server/store
 import ./catalogue {
   Book, BookId, BookKind, Name, Notes, RecordType, Span, VillageId, spans_include,
 }
@@ -51,6 +52,44 @@ pub data Search {
 }
 
 pub Search is Json
+
+pub Search is store.Row {
+  version = 2
+  fn upgrade(take old: SearchV1) -> Search { old.upgraded() }
+}
+
+// A search as it was saved when spellings kept their invisible characters.
+data SearchV1 {
+  case: Name,
+  book: BookId,
+  book_kind: BookKind,
+  book_records: RecordType? = none,
+  years: Years,
+  ground: List<Span>,
+  spellings: List<Spelling>,
+  hours: HoursSpent,
+  result: Outcome,
+  finds: List<Find>,
+  notes: Notes,
+}
+
+pub SearchV1 is store.Row
+
+fn SearchV1.upgraded(self) -> Search {
+  Search {
+    case: @case,
+    book: @book,
+    book_kind: @book_kind,
+    book_records: @book_records,
+    years: @years,
+    ground: @ground,
+    spellings: spellings.normalize_all(@spellings),
+    hours: @hours,
+    result: @result,
+    finds: @finds.map(find => Find { ..find, spelling: normalize(find.spelling) }),
+    notes: @notes,
+  }
+}
 
 pub type Refusal = nothing_to_read | finds_contradict_result | find_outside_search
 

@@ -45,3 +45,22 @@ test "a find has to be inside the search" {
   )
   expect post(:found, [Find { village, year, spelling }]) fails :find_outside_search
 }
+
+test "a search that's on file loses its spellings' invisible characters, and nothing else" {
+  search = post(:found, [Find { village: "wola", year: 1840, spelling: "Nowak", entry: "Anna" }])
+  saved = SearchV1 {
+    case: search.case,
+    book: search.book,
+    book_kind: search.book_kind,
+    book_records: search.book_records,
+    years: search.years,
+    ground: search.ground,
+    spellings: ["no\u{ad}wak", "nowak\u{200b}"],
+    hours: search.hours,
+    result: search.result,
+    finds: [Find { ..search.finds[0], spelling: "no\u{ad}wak" }],
+    notes: search.notes,
+  }
+
+  expect saved.upgraded() == search
+}

@@ -1,22 +1,21 @@
 // When two spellings of a surname are the same one.
 import unicode
+import ./names
 
 // A spelling as someone typed it.
 pub type Typed = Text
-  where not unicode.trim(it).is_empty() and it.char_count() <= 100, "must have 1 to 100 characters"
+  where not names.visible(it).is_empty() and it.char_count() <= 100, "must have 1 to 100 characters"
 
 pub type TypedList = List<Typed> where 1 <= it.size <= 20, "must have 1 to 20 entries"
 
 // A spelling as `normalize` returns it.
 pub type Spelling = Text
 
-// Case, spacing and the way that an accent was typed make no difference. Any other does. This
-// doesn't use `unicode.name_key`, under which a search for Gross would rule out Groß.
-pub fn normalize(typed: Str) -> Spelling {
-  unicode.nfc(unicode.lower(unicode.words(typed).join(" ")))
-}
+// Case, what can't be seen and the way that an accent was typed make no difference. Any other does.
+// This doesn't use `names.key`, under which a search for Gross would rule out Groß.
+pub fn normalize(typed: Str) -> Spelling { unicode.nfc(unicode.lower(names.visible(typed))) }
 
-pub fn normalize_all(typed: [Typed]) -> List<Spelling> {
+pub fn normalize_all(typed: [Text]) -> List<Spelling> {
   claim every spelling in typed { result.has(normalize(spelling)) }
   claim every spelling in result {
     any original in typed { normalize(original) == spelling }

@@ -1,22 +1,20 @@
 // The stored data, and the rules that every change to it has to follow.
 import error
 import json { Json }
-import unicode
 import server/saved_state { Tx }
 import server/store
 import ./access
 import ./catalogue { Book, BookId, CatalogueEntry, Name, RecordType, Village, VillageId }
+import ./names
 import ./questions { Question }
 import ./searches { Search, SearchId }
 import ./spellings { Spelling }
 
 pub data VillageIndexes { name: store.Index<Text> }
 
-// Two entries for one village would split its coverage between them, so names are unique.
+// The index isn't unique, so that the server still starts if older rows have names that look alike.
 pub VillageIndexes is store.Indexes<VillageId, Village> {
-  fn add_keys(edit self, _id: VillageId, village: Village) {
-    @name.add_unique(unicode.name_key(village.name))
-  }
+  fn add_keys(edit self, _id: VillageId, village: Village) { @name.add(names.key(village.name)) }
 }
 
 pub data BookIndexes { village: store.Index<VillageId> }
@@ -57,7 +55,7 @@ pub SearchIndexes is store.Indexes<SearchId, Filing> {
               or any find in filing.search.finds { find.spelling == spelling })))
     }
 
-    @case.add(unicode.name_key(filing.search.case))
+    @case.add(names.key(filing.search.case))
     if filing.withdrawal is none {
       for spelling in filing.search.spellings { @spelling.add(spelling) }
       for find in filing.search.finds { @spelling.add(find.spelling) }
@@ -68,9 +66,7 @@ pub SearchIndexes is store.Indexes<SearchId, Filing> {
 pub data QuestionIndexes { case: store.Index<Text> }
 
 pub QuestionIndexes is store.Indexes<Text, Question> {
-  fn add_keys(edit self, _id: Text, question: Question) {
-    @case.add(unicode.name_key(question.case))
-  }
+  fn add_keys(edit self, _id: Text, question: Question) { @case.add(names.key(question.case)) }
 }
 
 pub type State {

@@ -5,6 +5,7 @@ import server/http { Created, Reply, Request, Response }
 import server/verbs { Verbs }
 import ./access { Librarian, Researcher }
 import ./catalogue { Name, Village, VillageId }
+import ./names
 import ./paging
 import ./state { database, State }
 
@@ -42,11 +43,12 @@ fn rename(librarian: Librarian, request: Request, id: Str, form: VillageForm) ->
 }
 
 fn save(edit state: State, id: Str, form: VillageForm) -> VillageView {
-  village = Village { name: form.name }
-  if state.villages.has_conflict(id, village) {
+  // Two entries for one village would split its coverage between them.
+  namesakes = state.villages.all_with_key(it => it.name, names.key(form.name)).keys()
+  if namesakes.any(other => other != id) {
     fail error.conflict("another village has that name", code: "name_taken")
   }
 
-  state.villages.put(id, village)
+  state.villages.put(id, Village { name: form.name })
   VillageView { id, name: form.name }
 }

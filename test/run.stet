@@ -7,14 +7,38 @@ import exec
 import json { Json }
 import settings
 import web
-import /src/catalogue { Book, BookKind, Span }
-import /src/questions { Draft }
-import /src/searches { Posting }
 import /src/years { Year, Years }
 
 data Login is Json { name: Text, password: Text }
 data Session is Json { token: Text }
 data Saved is Json { id: Text }
+
+data Span is Json { village: Text, years: Years }
+
+data Book is Json {
+  title: Text = "Births",
+  records: Text = "births",
+  kind: Text,
+  covers: List<Span>,
+}
+
+data Posting is Json {
+  case: Text = "Nowak",
+  book: Text,
+  years: Years,
+  spellings: List<Text>,
+  hours: Int = 1,
+  result: Text = "nothing_found",
+}
+
+data Draft is Json {
+  case: Text = "Nowak",
+  subject: Text = "Anyone",
+  records: Text = "births",
+  villages: List<Text>,
+  years: Years,
+  spellings: List<Text>,
+}
 
 const admin = Login { name: "admin", password: "a long password" }
 
@@ -38,21 +62,13 @@ fn start() -> exec.Child {
 
 const all_years = Years { from: 1600, to: 1899 }
 
-fn add_book(api: web.Client, kind: BookKind, covers: List<Span>) -> Text {
-  book = Book { title: "Births", records: :births, kind, covers }
+fn add_book(api: web.Client, kind: Str, covers: List<Span>) -> Text {
+  book = Book { kind, covers }
   api.post_json<Saved>("/books", json.encode(book)).id
 }
 
 fn search(api: web.Client, book: Str, spellings: [Text]) {
-  posting = Posting {
-    case: "Nowak",
-    book,
-    years: all_years,
-    spellings: spellings.map(each => each),
-    hours: 1,
-    result: :nothing_found,
-  }
-
+  posting = Posting { book, years: all_years, spellings: copy spellings }
   _ = api.post_json<Saved>("/searches", json.encode(posting))
 }
 
@@ -62,7 +78,7 @@ fn add_parishes(api: web.Client, villages: [Text], spellings: [Text]) {
   for parish in villages.chunks(5) {
     for from in 1600..1900 by 2 {
       covers = parish.map(village => Span { village, years: Years { from, to: from + 1 } })
-      book = add_book(api, :register, covers)
+      book = add_book(api, "register", covers)
       if from % 4 == 0 {
         for _ in 0..2 { search(api, book, spellings[..10]) }
       }
@@ -79,7 +95,7 @@ fn add_largest_index(api: web.Client, villages: [Text], spellings: [Text]) {
     })
   })
 
-  search(api, add_book(api, :incomplete_index, covers), spellings)
+  search(api, add_book(api, "incomplete_index", covers), spellings)
 }
 
 fn report(api: web.Client, question: Str, name: Str) -> json.Doc {
@@ -109,15 +125,7 @@ fn main() {
   spellings = List.filled_by(20, i => "Nowak {i}")
   add_parishes(api, villages, spellings)
   add_largest_index(api, villages, spellings)
-  draft = Draft {
-    case: "Nowak",
-    subject: "Anyone",
-    records: :births,
-    villages,
-    years: all_years,
-    spellings: spellings.map(each => each),
-  }
-
+  draft = Draft { villages, years: all_years, spellings }
   question = api.post_json<Saved>("/questions", json.encode(draft)).id
 
   // All of that is really on the disk.
