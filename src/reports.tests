@@ -1,0 +1,30 @@
+import tasks
+import ./catalogue { Book, CatalogueEntry, Village }
+import ./samples { births, posting, question, span }
+import ./searches { Posting }
+import ./state { Filing }
+
+// A request may use 256 MiB. These tests are smaller, and so is their limit.
+const limits = tasks.Limits { memory: 1 << 20 }
+
+fn county_index() -> Book {
+  births(:complete_index, List.filled_by(500, i => span("village {i}", 1800, 1899)))
+}
+
+// A store in which the same search was posted 200 times.
+fn searched_often(book: Book, sent: Posting) -> State {
+  var state = State {}
+  state.villages.put("village 0", Village { name: "Wola" })
+  state.books.put("book", CatalogueEntry { book, revision: 1 })
+  search = searches.from_posting(sent, book)
+  filing = Filing { search, researcher: "ann", posted_at: Moment.epoch(), book_revision: 1 }
+  for i in 0..200 { state.searches.put(i.zero_pad(3), filing) }
+
+  state
+}
+
+test "a small question is answered though a county's index has often been searched" {
+  state = searched_often(county_index(), posting("book", 1800, 1899, ["Nowak"]))
+  asked = question(["village 0"], 1800, 1809, ["Nowak"])
+  expect tasks.isolated(limits, () => coverage_of(state, asked).totals.ruled_out) == 10
+}
