@@ -1,8 +1,9 @@
 import tasks
 import ./catalogue { Book, CatalogueEntry, Village }
 import ./samples { births, posting, question, span }
-import ./searches { Posting }
+import ./searches { Find, Posting }
 import ./state { Filing }
+import ./years { Years }
 
 // A request may use 256 MiB. These tests are smaller, and so is their limit.
 const limits = tasks.Limits { memory: 1 << 20 }
@@ -27,4 +28,27 @@ test "a small question is answered though a county's index has often been search
   state = searched_often(county_index(), posting("book", 1800, 1899, ["Nowak"]))
   asked = question(["village 0"], 1800, 1809, ["Nowak"])
   expect tasks.isolated(limits, () => coverage_of(state, asked).totals.ruled_out) == 10
+}
+
+test "no report's memory grows with the part of a search that isn't asked about" {
+  var book = births(:register, [span("village 0", 1000, 2999)])
+  var sent = posting("book", 1000, 2999, ["Nowak"])
+  match each("villages", "lost volumes", "finds", "notes") {
+    "villages" => book = county_index()
+    "lost volumes" => {
+      book.covers += [span("village 1", 1000, 2999), span("village 2", 1000, 2999)]
+      book.lost = List.filled_by(50, i => Years { from: 1001 + 2 * i, to: 1001 + 2 * i })
+    }
+    "finds" => {
+      sent.result = :found
+      sent.finds = List.filled(500, Find { village: "village 0", year: 1700, spelling: "Nowak" })
+    }
+    else => sent.notes = "ż".repeat(4_000)
+  }
+
+  (state, asked) = (searched_often(book, sent), question(["village 0"], 1800, 1809, ["Nowak"]))
+  expect tasks.isolated(limits, () => coverage_of(state, asked).totals.ruled_out) == 10
+  expect tasks.isolated(limits, () => gaps_of(state, asked).unsearched) == 0
+  expect tasks.isolated(limits, () => effort_of(state, asked).searches.size) == 200
+  expect tasks.isolated(limits, () => recommendations_for(state, asked, 10).books.size) == 0
 }
