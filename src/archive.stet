@@ -10,7 +10,7 @@ pub data ListedBook { id: BookId, book: Frozen<Book> }
 // `book_revision` are the book's type of record and revision when the search was posted.
 pub data Evidence {
   id: SearchId,
-  search: Search,
+  search: Frozen<Search>,
   searched_as: RecordType,
   book_revision: Int,
   entry: Frozen<CatalogueEntry>,

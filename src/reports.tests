@@ -17,7 +17,7 @@ fn searched_often(book: Book, sent: Posting) -> State {
   var state = State {}
   state.villages.put("village 0", Village { name: "Wola" })
   state.books.put("book", CatalogueEntry { book, revision: 1 })
-  search = searches.from_posting(sent, book)
+  search = Frozen.of(searches.from_posting(sent, book))
   filing = Filing { search, researcher: "ann", posted_at: Moment.epoch(), book_revision: 1 }
   for i in 0..200 { state.searches.put(i.zero_pad(3), filing) }
 

@@ -62,7 +62,7 @@ pub fn post(edit archive: Archive, search: Posting) {
     archive.books.first_where(listed => listed.id == search.book)?.book else panic("no such book")
   archive.searches.push(Evidence {
     id: "{archive.searches.size}",
-    search: searches.from_posting(search, book),
+    search: Frozen.of(searches.from_posting(search, book)),
     searched_as: book.records,
     book_revision: 1,
     entry: Frozen.of(CatalogueEntry { book, revision: 1 }),

@@ -30,7 +30,7 @@ SearchView is Json { writes_null = true }
 
 fn view(id: Str, filing: Filing) -> SearchView {
   Filing { search, researcher, posted_at, withdrawal, .. } = filing
-  SearchView { id, search: Flat(search), researcher, posted_at, withdrawal }
+  SearchView { id, search: Flat(search.value), researcher, posted_at, withdrawal }
 }
 
 fn list(_: Researcher, request: Request, wanted: paging.WantedInCase) -> paging.Page<SearchView> {
@@ -58,7 +58,7 @@ fn post(caller: Researcher, request: Request, posting: Posting) -> Response {
 
     id = tx.new_id()
     filing = Filing {
-      search,
+      search: Frozen.of(search),
       researcher: tx.user_id,
       posted_at: tx.now,
       book_revision: entry.revision,

@@ -33,7 +33,7 @@ pub BookIndexes is store.Indexes<BookId, CatalogueEntry> {
 
 // A search on file. A mistaken one is withdrawn, and then no longer counts.
 pub data Filing {
-  search: Search,
+  search: Frozen<Search>,  // A report holds thousands of these, so it mustn't have to copy them.
   researcher: Text,
   posted_at: Moment,
   book_revision: Int = 0,  // 0 if it was posted before this field was added

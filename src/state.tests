@@ -12,7 +12,7 @@ fn entry(title: Name) -> CatalogueEntry {
 
 fn filing(researcher: Str) -> Filing {
   book = births(:register, [span("wola", 1800, 1899)])
-  search = searches.from_posting(posting("baptisms", 1800, 1850, ["Nowak"]), book)
+  search = Frozen.of(searches.from_posting(posting("baptisms", 1800, 1850, ["Nowak"]), book))
   Filing { search, researcher, posted_at: Moment.epoch(), book_revision: 1 }
 }
 
@@ -90,14 +90,14 @@ test "a search is filed under the name of whoever posts it" {
 }
 
 test "a search saves its book's kind, type and revision as they were" {
-  search = filing("ann").search
+  search = filing("ann").search.value
   untrue = each(
     Search { ..search, book: "no such book" },
     Search { ..search, book_kind: :complete_index },
     Search { ..search, book_records: :deaths },
     Search { ..search, book_records: none },
   )
-  expect not may_file("ann", 2, "new", Filing { ..filing("ann"), search: untrue })
+  expect not may_file("ann", 2, "new", Filing { ..filing("ann"), search: Frozen.of(untrue) })
   expect not may_file("ann", 2, "new", Filing { ..filing("ann"), book_revision: each(0, 2) })
 }
 
@@ -111,13 +111,13 @@ test "a search can only be withdrawn, once, by its researcher or a librarian" {
   expect not is_allowed("ann", 2, state => state.searches.remove("standing"))
 
   var padded = withdrawn("ann", by: "ann")
-  padded.search.hours = 9
+  padded.search.edit_value(search => search.hours = 9)
   expect not may_file("ann", 2, "standing", padded)
 }
 
 test "a search that didn't save its book's type of record keeps the type that the book had" {
   var state = State {}, old_filing = filing("ann")
-  old_filing.search.book_records = none
+  old_filing.search.edit_value(search => search.book_records = none)
   old_filing.book_revision = 0
   state.searches.put("old", old_filing)
 
