@@ -105,7 +105,9 @@ pub data Coverage {
 
 pub Coverage is Json
 
-pub fn full(question: Question, archive: Archive, village_name: fn(Str) -> Text) -> Coverage {
+pub fn full(question: Question, archive: Archive, village_names: [Text]) -> Coverage {
+  require village_names.size == question.villages.size
+
   // **Exactly once, and right.** There's one line for each village and spelling, and each of the
   // question's years is in one of its stretches.
   claim result.lines.size == question.villages.size * question.spellings.size
@@ -145,9 +147,10 @@ pub fn full(question: Question, archive: Archive, village_name: fn(Str) -> Text)
   claim are_the_finds(result.finds, question, archive)
 
   lines = coverage.survey(question, archive)
-  by_village = question.villages.map(village => {
+  by_village = List.filled_by(question.villages.size, at => {
+    village = question.villages[at]
     own_lines = lines.filter(line => line.village == village)
-    VillageTally { village, name: village_name(village), tally: Flat(tally.of_lines(own_lines)) }
+    VillageTally { village, name: village_names[at], tally: Flat(tally.of_lines(own_lines)) }
   })
 
   by_year = question.years.list().map(year => {

@@ -15,6 +15,13 @@ import ./state { State }
 import ./years { Year }
 
 pub fn coverage_of(state: State, question: Question) -> Coverage {
+  // **Nothing is dropped or changed on the way out,** so the claims of `full` hold of the reply.
+  claim result == coverage_report.full(
+    question,
+    gathering.archive_for(state, question),
+    village_names(state, question),
+  )
+
   // **Each stretch has the reason that the stored books and searches give it.**
   claim every line in result.lines { is_true(line, state, question) }
 
@@ -30,7 +37,7 @@ pub fn coverage_of(state: State, question: Question) -> Coverage {
   }
 
   archive = gathering.archive_for(state, question)
-  report = coverage_report.full(question, archive, village => state.village_name(village))
+  report = coverage_report.full(question, archive, village_names(state, question))
   prove every line in report.lines { is_true(line, state, question) } by {
     stays_true(line, state, question, archive)
   }
@@ -38,7 +45,13 @@ pub fn coverage_of(state: State, question: Question) -> Coverage {
   report
 }
 
+fn village_names(state: State, question: Question) -> List<Text> {
+  question.villages.map(village => state.village_name(village))
+}
+
 pub fn gaps_of(state: State, question: Question) -> Gaps {
+  claim result == coverage_report.gaps(question, gathering.archive_for(state, question))
+
   // **No gap is made up, and none is missed.**
   claim every line in result.lines {
     is_true(line, state, question)
@@ -70,6 +83,8 @@ pub fn gaps_of(state: State, question: Question) -> Gaps {
 }
 
 pub fn effort_of(state: State, question: Question) -> Effort {
+  claim result == effort.measure(question, gathering.archive_for(state, question))
+
   // **A withdrawn search is never charged.**
   claim every effort in result.searches {
     on_file.counts_for(state, effort.search, question.records)
@@ -79,6 +94,8 @@ pub fn effort_of(state: State, question: Question) -> Effort {
 }
 
 pub fn recommendations_for(state: State, question: Question, limit: Int) -> Recommendations {
+  claim result == advice_report.recommend(question, gathering.archive_for(state, question), limit)
+
   // **Never for ground that a stored search has covered,** or that the stored book can't close.
   claim every sent in result.books {
     every village: VillageId {
