@@ -1,17 +1,32 @@
 # Notes
 
 ## Open questions
-The spec is silent on these. Each has an answer for now, which leans toward ruling out too little.
+The spec is silent on these. Each has an answer for now. The first two can rule out too much.
 
 - **Does one book settle a village and year that several books cover?** For now, yes: one finished
-  search of a register or a complete index is enough. If a village kept separate registers for each
-  faith, that says too much.
+  search of a register or a complete index is enough. That says too much if a village kept a
+  register for each faith, or changed parish partway through a year that both books list. The other
+  book is then never recommended. The alternative is to ask for a search of every register, which
+  needs the catalogue to say which books are copies or indexes of which.
+- **Can a search rule out a year that isn't over?** For now, yes, if the catalogue says that the book
+  covers it. A search in January rules out that whole year for good, and one of a book that's listed
+  up to 2999 rules out the future. So a librarian should list only the years that a book has in
+  full. The alternative is to refuse any others.
+- **Should undoing a mistaken edit bring a book's searches back?** For now, no, since that looks just
+  like a volume turning up. They have to be posted again. The alternative is for the librarian to say
+  which it is.
+- **Is O’Brien the same spelling as O'Brien, or YILDIZ as Yıldız?** For now, no. So a find under one
+  doesn't keep the other from being ruled out, and a question should list both. The alternative is a
+  list of characters that the firm treats as the same.
+- **Is a second search wasted if it finds what the first one missed?** For now, it's reported as a
+  duplicate, though its find counts. The alternative is to excuse the combinations that it found.
 - **Does a burial register rule out a birth?** For now, no. Each book and each question names one
   type of record, and only a book of the question's type can settle it.
 - **What if only an incomplete index survives?** For now, that ground stays unsearched for good, with
   its own reason. Something survives, and it can't rule anything out.
 - **What if no book is catalogued at all?** For now, that counts as having no surviving records, with
-  a reason that tells it apart from a lost volume.
+  a reason that tells it apart from a lost volume. So it isn't among the gaps, and a question can have
+  none though nobody has searched. The alternative is to count it as unsearched.
 - **Does a search still count if its volume is lost afterward?** For now, no, and it can't be entered
   late either. The catalogue doesn't say when a volume was lost, so the pages may have been missing
   already. The search stays on file, and in the effort report.
@@ -19,6 +34,8 @@ The spec is silent on these. Each has an answer for now, which leans toward ruli
   `book_records` is taken to be of the type that its book had when the server was upgraded. Nothing
   on file says otherwise, and doubting them all would reopen every book that was ever revised. If a
   type was changed before then, a librarian should withdraw that book's earlier searches.
+- **Was any book corrected, and then put back, before edits were recorded?** Nothing on file says. If
+  so, its earlier searches still count in full, and a librarian should withdraw them.
 
 ## Rules that must always hold
 1. Every combination of village, year and spelling in a question is counted exactly once, as
@@ -46,8 +63,9 @@ The spec is silent on these. Each has an answer for now, which leans toward ruli
 - Spellings are the same if they differ only in case, extra spaces, invisible characters or how an
   accent was typed, and are shown in lower case. Müller isn't Muller, Groß isn't Gross, and van Dyk
   isn't Vandyk.
-- A search is a duplicate where one that was posted earlier settled the ground, or finished looking
-  for it in the same incomplete index, under the same type of record.
+- A search is a duplicate where one that was posted earlier settled the ground. It's also one where
+  that search finished looking in the same book, if the book was catalogued both times as an
+  incomplete index of the same type of record.
 - A search's hours are spread evenly over all that it read, and a question is charged its share, to
   the nearest hundredth. A half goes to the even one.
 - Of two books that close as much, the one that was catalogued first is recommended.

@@ -129,10 +129,11 @@ These are proved for every route, and are checked on every change too:
 It's also proved that every route but `POST /login` and `GET /healthz` asks for a token.
 
 **Where the proofs stop.** They take the store's word for its rows and indexes, and say nothing of a
-request that panics or runs out of time. A search with no `book_records` is taken to be of its book's
-first known type (see NOTES.md). These are only tested, mostly by comparing the running server with a
-plain model:
-- which typed spellings count as the same one
+request that panics or runs out of time or memory. Edits to a book from before the server recorded
+them are unknown, and a search with no `book_records` is taken to be of its book's first known type
+(see NOTES.md). These are only tested, mostly by comparing the running server with a plain model:
+- which typed spellings, villages and cases count as the same one, and that no village is added twice
+- that an upgrade changes nothing in a saved search or question but its spellings' invisible characters
 - which searches an effort row `repeats`, its hours, and that it's listed once
 - that ids sort in the order that books and searches were added
 - that a route saves the row that it made and reports on the question that was named, and the JSON
@@ -141,4 +142,5 @@ plain model:
 - that an acknowledged search survives a crash
 
 On four cores, each report on the largest question (300,000 combinations) took about a second or less,
-with 3,000 books and 20,000 searches that all bear on it.
+with 3,000 small books and 20,000 searches that all bear on it. If each book covers 500 villages, it
+takes about 15 s. Its recommendations fail with 507 if over 100 or so books each cover all of it.
