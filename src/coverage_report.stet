@@ -220,6 +220,18 @@ pub fn gaps(question: Question, archive: Archive) -> Gaps {
     }
   }
 
+  claim every village in question.villages {
+    every spelling in question.spellings {
+      every year in question.years.from..=question.years.to {
+        if meaning.reason(archive, village, year, spelling).status is :unsearched {
+          any line in result.lines {
+            line.village == village and line.spelling == spelling and has_year(line, year)
+          }
+        }
+      }
+    }
+  }
+
   claim result.unsearched == coverage.survey(question, archive)
     .sum(line => line.cells.count(cell => cell.reason.status is :unsearched))
 

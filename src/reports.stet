@@ -34,6 +34,8 @@ pub fn coverage_of(state: State, question: Question) -> Coverage {
         }
       }
     }
+  } by {
+    ruled_out_is_safe(state, question, line.village, year, line.spelling)
   }
 
   archive = gathering.archive_for(state, question)
@@ -163,6 +165,18 @@ spec fn is_safe_to_rule_out(
         not meaning.has_find(filing.search, village, year, spelling)
       }
     }
+}
+
+proof fn ruled_out_is_safe(
+  state: State,
+  question: Question,
+  village: Str,
+  year: Int,
+  spelling: Str,
+) {
+  claim if on_file.reason(state, question.records, village, year, spelling) is :ruled_out {
+    is_safe_to_rule_out(state, question, village, year, spelling)
+  }
 }
 
 proof fn stays_true(line: LineReport, state: State, question: Question, archive: Archive) {
