@@ -217,14 +217,4 @@ proof fn keeps_reason(
   require meaning.is_asked(question, village, year, spelling)
   claim meaning.reason(archive, village, year, spelling)
     == on_file.reason(state, question.records, village, year, spelling)
-
-  spec records = question.records
-  prove every id: SearchId {
-    if on_file.settles(state, id, records, village, year, spelling) {
-      is_needed(state, id, question)
-    }
-  }
-
-  prove meaning.was_found(archive, village, year, spelling)
-    == on_file.was_found(state, records, village, year, spelling)
 }

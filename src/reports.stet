@@ -77,9 +77,7 @@ pub fn gaps_of(state: State, question: Question) -> Gaps {
   archive = gathering.archive_for(state, question)
   proof gathering.keeps_reasons(state, question, archive)
   report = coverage_report.gaps(question, archive)
-  prove every line in report.lines { is_true(line, state, question) } by {
-    stays_true(line, state, question, archive)
-  }
+  prove every line in report.lines { is_true(line, state, question) }
 
   report
 }
