@@ -1,10 +1,11 @@
 // These tests run the real server on a simulated network, disk and clock.
 import json
 import tasks
+import time
 import unicode
 import server/access_test { Customer }
 import server/request_search
-import server/scenarios { Reply, TestClient, anonymous, as_user, kill, start }
+import server/scenarios { Reply, TestClient, anonymous, as_user, kill, move_clock, start }
 import ./catalogue { Book, BookKind, RecordType, Span }
 import ./samples { births, draft, posting, span }
 import ./questions { Draft }
@@ -14,6 +15,19 @@ import ./years { Year, Years }
 
 fn with_server(scene: fn()) {
   scenarios.run(main, settings: ["ADMIN_NAME=admin", "ADMIN_PASSWORD=admin password"], scene)
+}
+
+const old_data = embed "../test/old_data/"
+
+// Starts on the rows that an older release saved, which test/old_data.md lists. A test can't
+// check a password that was hashed outside it, so this adds an admin named kim.
+fn with_old_data(scene: fn()) {
+  scenarios.run(main, autostart: false, () => {
+    for (name, bytes) in old_data { scenarios.write_file("data/{name}", bytes) }
+
+    start(["ADMIN_NAME=kim", "ADMIN_PASSWORD=kim password"])
+    scene()
+  })
 }
 
 fn try_log_in(name: Str) -> Reply {
@@ -573,6 +587,108 @@ test "every report agrees with a plain model" (seed: u64) with scenarios {
   with_server(() => {
     admin = log_in("admin")
     trial.run(admin, ["Wola", "Lipa", "Gaj"].map(name => add_village(admin, name)), seed)
+  })
+}
+
+// ## Years that aren't over
+
+// Sets the server's clock first. A token from before that may have expired.
+fn log_in_at(moment: Str, name: Str = "admin") -> TestClient {
+  move_clock((time.parse(moment) else panic("that isn't a time")) - Clock.now())
+  log_in(name)
+}
+
+// The stretches of a report's first line, as in "2020-2026 ruled_out, 2027-2029 open".
+fn stretches(report: Reply) -> Text {
+  List
+    .filled_by(Size(report.int_at("lines.0.stretches.size")), i => {
+      at = "lines.0.stretches.{i}"
+      (from, to) = (report.int_at("{at}.years.from"), report.int_at("{at}.years.to"))
+      "{from}-{to} {report.text_at("{at}.reason")}"
+    })
+    .join(", ")
+}
+
+// What a row of the effort report read, closed and repeated.
+fn counts(effort: Reply, row: Int) -> List<Int> {
+  ["read", "closed", "repeated"].map(name => effort.int_at("searches.{row}.{name}"))
+}
+
+// The question and its one search are both about 2020 to 2029, and it's 2027.
+fn expect_seven_years_settled(client: TestClient, question: Str) {
+  (coverage, gaps) = (client.get("{question}/coverage"), client.get("{question}/gaps"))
+  expect stretches(coverage) == "2020-2026 ruled_out, 2027-2029 year_not_over"
+  expect coverage.int_at("totals.searched") == 7 and coverage.int_at("totals.unsearched") == 3
+  expect stretches(gaps) == "2027-2029 year_not_over" and gaps.int_at("unsearched") == 3
+  expect client.get("{question}/recommendations").json_at("books") == "[]"
+
+  effort = client.get("{question}/effort")
+  expect counts(effort, 0) == [10, 7, 0] and effort.json_at("searches.0.hours") == "2.00"
+}
+
+test "a year is settled only by a search that's posted once it has ended" with scenarios {
+  with_server(() => {
+    var admin = log_in_at("2027-01-09T12:00:00Z")
+    wola = add_village(admin, "Wola")
+    book = add_book(admin, births(:register, [span(wola, 2000, 2999)]))
+    path = ask(admin, draft([wola], 2020, 2029, ["Nowak"]))
+    first = add_search(admin, posting(book, 2020, 2029, ["Nowak"]))
+    expect admin.get("/searches/{first}").json_at("ground.0.years") == `{"from":2020,"to":2029}`
+    expect_seven_years_settled(admin, path)
+
+    _ = add_search(admin, Posting {
+      ..posting(book, 2026, 2027, ["Nowak"]),
+      result: :found,
+      finds: [Find { village: wola, year: 2027, spelling: "Nowak" }],
+    })
+
+    (coverage, effort) = (admin.get("{path}/coverage"), admin.get("{path}/effort"))
+    expect stretches(coverage) == "2020-2026 ruled_out, 2027-2029 year_not_over"
+    expect coverage.int_at("finds.0.year") == 2027
+    expect counts(effort, 1) == [2, 0, 1] and effort.json_at("searches.1.repeated_hours") == "1.00"
+
+    admin = log_in_at("2027-12-31T23:59:59Z")
+    last_minute = add_search(admin, posting(book, 2027, 2027, ["Nowak"]))
+    expect admin.get("/searches/{last_minute}").text_at("posted_at").contains("T23:59:59")
+    expect stretches(admin.get("{path}/gaps")) == "2027-2029 year_not_over"
+
+    move_clock(1s)
+    expect stretches(admin.get("{path}/gaps")) == "2027-2027 open, 2028-2029 year_not_over"
+    advice = admin.get("{path}/recommendations")
+    expect advice.text_at("books.0.book") == book and advice.int_at("books.0.closes") == 1
+    expect advice.json_at("books.0.ground.0.years") == `[{"from":2027,"to":2027}]`
+    expect counts(admin.get("{path}/effort"), 2) == [1, 0, 0]
+
+    _ = add_search(admin, posting(book, 2027, 2027, ["Nowak"]))
+    expect counts(admin.get("{path}/effort"), 3) == [1, 1, 0]
+    expect stretches(admin.get("{path}/coverage"))
+      == "2020-2026 ruled_out, 2027-2027 found, 2028-2029 year_not_over"
+  })
+}
+
+test "a search that was already on file settles only the years that had ended" with scenarios {
+  with_old_data(() => {
+    kim = log_in("kim")
+    path = "/questions/{kim.get("/questions?case=Nowak+estate").text_at("items.0.id")}"
+    expect_seven_years_settled(kim, path)
+
+    years_later = log_in_at("2040-01-01T00:00:00Z", "kim")
+    expect stretches(years_later.get("{path}/gaps")) == "2027-2029 open"
+  })
+}
+
+test "looking in an incomplete index again is no duplicate for a year that wasn't over"
+    with scenarios {
+  with_server(() => {
+    admin = log_in_at("2027-01-09T12:00:00Z")
+    wola = add_village(admin, "Wola")
+    index = add_book(admin, births(:incomplete_index, [span(wola, 2020, 2029)]))
+    for _ in 0..2 { _ = add_search(admin, posting(index, 2020, 2029, ["Nowak"])) }
+
+    path = ask(admin, draft([wola], 2020, 2029, ["Nowak"]))
+    expect stretches(admin.get("{path}/coverage")) == "2020-2029 incomplete_index_only"
+    effort = admin.get("{path}/effort")
+    expect counts(effort, 1) == [10, 0, 7] and effort.json_at("searches.1.repeated_hours") == "1.40"
   })
 }
 

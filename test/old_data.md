@@ -1,0 +1,11 @@
+# Data that an older release saved
+src/main.tests starts the server on the store in old_data/. It was written on 9 January 2027, by the
+release whose layout is saved/0004, so don't write it again with a newer one. All of its books are
+registers of births, and each search took two hours.
+
+- Wola has a register for 2000–2999. The case "Nowak estate" has a search of it for Nowak in 2020–2029,
+  which found nothing, and a question on the same.
+- Wola has a register for 1800–1899, with two searches of 1850–1859. One for O’Brien (U+2019), in the
+  case "O’Brien estate", found an entry in 1855. One for O'Brien, in "O'Brien estate", found nothing.
+- "O’Brien estate" has three questions on those years: one for each spelling, and one for both.
+- St John's and St John’s are two villages, and each has a register for 1800–1899.
