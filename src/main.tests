@@ -586,7 +586,8 @@ test "every report agrees with a plain model" (seed: u64) with scenarios {
   set_time_limit(5m)
   with_server(() => {
     admin = log_in("admin")
-    trial.run(admin, ["Wola", "Lipa", "Gaj"].map(name => add_village(admin, name)), seed)
+    villages = ["Wola", "Lipa", "Gaj"].map(name => add_village(admin, name))
+    trial.run(villages, seed, moment => log_in_at(moment))
   })
 }
 

@@ -1,5 +1,6 @@
 // What the words in the reports mean. The claims are written in these terms, which call none of the
 // code that they judge.
+import time
 import ./archive { Archive, Evidence }
 import ./catalogue { Book, CatalogueEntry, Span }
 import ./coverage { Reason }
@@ -11,6 +12,9 @@ pub spec fn is_asked(question: Question, village: Str, year: Int, spelling: Str)
     and question.years.from <= year <= question.years.to
     and question.spellings.has(spelling)
 }
+
+// Whether the year was over at that moment, in UTC.
+pub spec fn has_ended(year: Int, at: Moment) -> Bool { year < time.date_of(at).year }
 
 pub spec fn lists(spans: [Span], village: Str, year: Int) -> Bool {
   any span in spans {

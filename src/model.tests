@@ -19,10 +19,11 @@ pub data Search {
   was_complete: Bool,
   was_births: Bool,
   hundredths: Int,  // of an hour
+  posted_in: Int,
 }
 
 // A withdrawn search is just removed.
-pub data Model { books: Map<Text, Book> = Map(), searches: List<Search> = [] }
+pub data Model { this_year: Int, books: Map<Text, Book> = Map(), searches: List<Search> = [] }
 
 pub fn Model.book(self, id: Str) -> Book { @books.get(id) else panic("no such book") }
 
@@ -30,8 +31,12 @@ fn Book.can_close(self, at: Combination) -> Bool {
   @is_births and @is_complete and @holds(at.village, at.year)
 }
 
+fn Search.read_in_full(self, at: Combination) -> Bool {
+  @read.has(at) and @is_finished and at.year < @posted_in
+}
+
 fn Search.settles(self, at: Combination) -> Bool {
-  @read.has(at) and @is_finished and @was_complete and @was_births and not @doubted.has(at)
+  @read_in_full(at) and @was_complete and @was_births and not @doubted.has(at)
 }
 
 pub fn Model.revise(edit self, id: Str, book: Book) {
@@ -55,7 +60,10 @@ pub fn Model.verdict(self, at: Combination) -> Str {
   }
 
   books = @books.values().filter(book => book.is_births)
-  if books.any(book => book.can_close(at)) { return "unsearched open" }
+  if books.any(book => book.can_close(at)) {
+    return if at.year < @this_year { "unsearched open" } else { "unsearched year_not_over" }
+  }
+
   if books.any(book => book.holds(at.village, at.year)) {
     return "unsearched incomplete_index_only"
   }
@@ -133,7 +141,7 @@ fn Search.original(self, at: Combination, earlier: [Search]) -> Text? {
       and other.was_births == @was_births
       and not other.was_complete
       and not @was_complete
-    is_same_index and other.is_finished and other.read.has(at)
+    is_same_index and other.read_in_full(at)
   })?.id
 }
 

@@ -38,6 +38,17 @@ pub fn coverage_of(state: State, question: Question) -> Coverage {
     ruled_out_is_safe(state, question, line.village, year, line.spelling)
   }
 
+  // **Nobody reads the future.** Waiting doesn't turn an early search into a finished one.
+  claim every line in result.lines {
+    every stretch in line.stretches {
+      every year in stretch.years.from..=stretch.years.to {
+        if stretch.status is :searched {
+          was_read_afterward(state, line.village, year, line.spelling)
+        }
+      }
+    }
+  }
+
   archive = gathering.archive_for(state, question)
   report = coverage_report.full(question, archive, village_names(state, question))
   prove every line in report.lines { is_true(line, state, question) } by {
@@ -134,6 +145,15 @@ spec fn is_true(line: LineReport, state: State, question: Question) -> Bool {
       and every year in stretch.years.from..=stretch.years.to {
         stretch.reason == on_file.reason(state, question.records, line.village, year, line.spelling)
       }
+  }
+}
+
+// Whether somebody posted a search of this year once it had ended.
+spec fn was_read_afterward(state: State, village: Str, year: Int, spelling: Str) -> Bool {
+  any id: SearchId {
+    state.searches.row(id) is some(filing)
+      and meaning.read_for(filing.search, village, year, spelling)
+      and meaning.has_ended(year, filing.posted_at)
   }
 }
 

@@ -1,5 +1,6 @@
 // Takes random steps on both the server and the model, and compares their reports after each. The
-// world is small, so that books and searches often overlap.
+// world is small, so that books and searches often overlap. Its last years end as the trial goes
+// on.
 import json { Json }
 import random
 import server/scenarios { TestClient }
@@ -14,8 +15,8 @@ import ./tally
 import ./years { Years }
 
 const spellings: List<Text> = ["nowak", "novak", "kowal"]
-const first_year = 1800
-const last_year = 1807
+const first_year = 2022
+const last_year = 2029
 
 type Trial {
   client: TestClient,
@@ -23,12 +24,13 @@ type Trial {
   villages: List<Text>,
   question: Text,
   asked: List<Combination>,
-  model: Model = Model {},
+  model: Model,
   sent_books: Map<Text, Book> = Map(),
 }
 
 // The question leaves out a village, a spelling and a year at each end.
-pub fn run(librarian: TestClient, villages: List<Text>, seed: u64) {
+pub fn run(villages: List<Text>, seed: u64, log_in_at: fn(Str) -> TestClient) {
+  librarian = log_in_at("2027-06-01T12:00:00Z")
   asked_about = draft([villages[0], villages[1]], first_year + 1, last_year - 1, ["Nowak", "Novak"])
   id = librarian.post("/questions", json.encode(asked_about)).text_at("id")
   asked = combinations(villages[..2], spellings[..2], asked_about.years)
@@ -38,16 +40,21 @@ pub fn run(librarian: TestClient, villages: List<Text>, seed: u64) {
     villages,
     question: "/questions/{id}",
     asked,
+    model: Model { this_year: 2027 },
   }
 
   for _ in 0..3 { trial.add_book() }
-  for _ in 0..20 {
-    match trial.rng.below(12) {
+  for _ in 0..22 {
+    match trial.rng.below(13) {
       0 => trial.add_book()
       1 | 2 => trial.revise_book()
       3 => trial.change_record_type()
       4 => trial.withdraw()
       5 => trial.revise_and_put_back()
+      6 => {
+        trial.model.this_year += 1
+        trial.client = log_in_at("{trial.model.this_year}-01-01T00:00:00Z")
+      }
       else => trial.search()
     }
 
@@ -189,6 +196,7 @@ fn Trial.search(edit self) {
     was_complete: book.is_complete,
     was_births: book.is_births,
     hundredths,
+    posted_in: @model.this_year,
   })
 }
 
