@@ -1,17 +1,13 @@
 # Notes
 
 ## Open questions
-The spec is silent on these. Each has an answer for now. The first two can rule out too much.
+The spec is silent on these. Each has an answer for now. The first can rule out too much.
 
 - **Does one book settle a village and year that several books cover?** For now, yes: one finished
   search of a register or a complete index is enough. That says too much if a village kept a
   register for each faith, or changed parish partway through a year that both books list. The other
   book is then never recommended. The alternative is to ask for a search of every register, which
   needs the catalogue to say which books are copies or indexes of which.
-- **Can a search rule out a year that isn't over?** For now, yes, if the catalogue says that the book
-  covers it. A search in January rules out that whole year for good, and one of a book that's listed
-  up to 2999 rules out the future. So a librarian should list only the years that a book has in
-  full. The alternative is to refuse any others.
 - **Should undoing a mistaken edit bring a book's searches back?** For now, no, since that looks just
   like a volume turning up. They have to be posted again. The alternative is for the librarian to say
   which it is.
@@ -43,8 +39,10 @@ The spec is silent on these. Each has an answer for now. The first two can rule 
 2. Searching an incomplete index never rules a record out.
 3. Nothing is ruled out unless somebody finished reading that year for that spelling, in a book that
    held that village and that type of record then. Nothing is ruled out where somebody found an entry.
-   No edit to the catalogue makes anything searched.
-4. A book is never recommended for ground that has already been fully covered, or that it can't close.
+   No edit to the catalogue makes anything searched. No year is settled by a search that was posted
+   before it ended, in UTC, however much later we ask.
+4. A book is never recommended for ground that has already been fully covered, or that searching it
+   today couldn't close.
 5. A search that closed new ground is never reported as duplicated effort for that ground.
 6. A posted search is never lost, altered or put in somebody else's name. It can only be withdrawn,
    and then stays on file.
@@ -65,7 +63,10 @@ The spec is silent on these. Each has an answer for now. The first two can rule 
   isn't Vandyk.
 - A search is a duplicate where one that was posted earlier settled the ground. It's also one where
   that search finished looking in the same book, if the book was catalogued both times as an
-  incomplete index of the same type of record.
+  incomplete index of the same type of record. Reading a year before it ended never makes a later
+  search a duplicate for that year.
+- Books, searches and questions may name years that aren't over. A search's `ground`, its finds, its
+  `read` and the spreading of its hours include them.
 - A search's hours are spread evenly over all that it read, and a question is charged its share, to
   the nearest hundredth. A half goes to the even one.
 - Of two books that close as much, the one that was catalogued first is recommended.

@@ -72,9 +72,10 @@ for each village and spelling. **Gaps** has just the unsearched stretches.
 
 | Status | Reason | Meaning |
 |-|-|-|
-| `searched` | `ruled_out` | Somebody finished searching a register or a complete index, and nobody found an entry |
+| `searched` | `ruled_out` | Somebody finished searching a register or a complete index after the year had ended, and nobody found an entry |
 | `searched` | `found` | The same, but somebody found an entry |
 | `unsearched` | `open` | A surviving book could settle it |
+| `unsearched` | `year_not_over` | The same, but not until the year has ended, in UTC. No book is recommended for it yet |
 | `unsearched` | `incomplete_index_only` | Only an incomplete index survives |
 | `no_records` | `lost` | Every book that covered it is lost |
 | `no_records` | `not_catalogued` | No book is known to cover it |
@@ -93,9 +94,9 @@ with. src/reports.stet has the main claims, and src/meaning.stet and src/on_file
 - Each combination in a question is in exactly one stretch, with the status and the reason in the
   table above. The totals add up to villages × years × spellings, and they and the breakdowns count
   those same combinations.
-- A combination is searched exactly when a finished search that isn't withdrawn read it, in a register
-  or a complete index that held it and had the question's type of record, then and ever since. So an
-  incomplete index never rules a record out.
+- A combination is searched exactly when a finished search that isn't withdrawn read it, and was
+  posted after its year had ended, in a register or a complete index that held it and had the
+  question's type of record, then and ever since. So an incomplete index never rules a record out.
 - No edit to a book makes an earlier search of it settle more, and an edit takes away only what the
   edited book can't close.
 - Nothing is ruled out where a search that isn't withdrawn found an entry, if its book had the
@@ -103,8 +104,8 @@ with. src/reports.stet has the main claims, and src/meaning.stet and src/on_file
 - The gaps have every unsearched combination, and no other.
 
 **Recommendations**
-- A book is never recommended for ground that's searched, that it can't close, or that an earlier
-  book in the plan closes.
+- A book is never recommended for ground that's searched, that it can't close, whose year isn't over,
+  or that an earlier book in the plan closes.
 - Each book closes the most of what's left, and `closes` says how much. The lower id wins a tie.
 - A plan that's shorter than its `limit` covers all of the open ground.
 
@@ -135,6 +136,7 @@ them are unknown, and a search with no `book_records` is taken to be of its book
 - which typed spellings, villages and cases count as the same one, and that no village is added twice
 - that an upgrade changes nothing in a saved search or question but its spellings' invisible characters
 - which searches an effort row `repeats`, its hours, and that it's listed once
+- that a year ends at midnight in UTC, and that the routes take the time from the clock
 - that ids sort in the order that books and searches were added
 - that a route saves the row that it made and reports on the question that was named, and the JSON
   and the names in a reply

@@ -9,6 +9,7 @@ pub spec fn is_useful(choice: Choice, question: Question, archive: Archive) -> B
       meaning.is_asked(question, gap.village, year, gap.spelling)
         and not meaning.is_searched(archive, gap.village, year, gap.spelling)
         and meaning.can_close(choice.listed.book, gap.village, year)
+        and meaning.has_ended(year, archive.now)
     }
   }
 }

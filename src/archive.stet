@@ -11,14 +11,15 @@ pub data ListedBook { id: BookId, book: Frozen<Book> }
 pub data Evidence {
   id: SearchId,
   search: Frozen<Search>,
+  posted_at: Moment,
   searched_as: RecordType,
   book_revision: Int,
   entry: Frozen<CatalogueEntry>,
 }
 
 // The books have the question's type of record. So has each search's book, either today or when it
-// was searched. `searches` is in the order of posting.
-pub data Archive { books: List<ListedBook>, searches: List<Evidence> }
+// was searched. `searches` is in the order of posting. `now` is when the report was asked for.
+pub data Archive { books: List<ListedBook>, searches: List<Evidence>, now: Moment }
 
 pub fn Evidence.is_conclusive(self) -> Bool {
   @search.result is not :inconclusive
@@ -46,6 +47,7 @@ pub fn Evidence.years_settled(self, village: Str, spelling: Str) -> List<Years> 
 
   if not @is_conclusive() { return [] }
   @years_read(village, spelling)
+    .filter_map(stretch => stretch.ended_at(@posted_at))
     .flat_map(stretch => @entry.years_kept(@book_revision, village, stretch))
 }
 

@@ -13,6 +13,7 @@ pub table Reason        | status: Status {
   ruled_out             | :searched
   found                 | :searched
   open                  | :unsearched
+  year_not_over         | :unsearched
   incomplete_index_only | :unsearched
   lost                  | :no_records
   not_catalogued        | :no_records
@@ -126,24 +127,28 @@ fn survey_village(question: Question, archive: Archive, village: Str) -> List<Li
   }
 
   books = archive.books.filter(listed => listed.book.covers.any(span => span.village == village))
-  before_searching =
-    question.years.list().map(year => Cell { year, reason: what_survives(books, village, year) })
+  before_searching = question.years.list().map(year => {
+    Cell { year, reason: what_survives(books, village, year, archive.now) }
+  })
+
   question.spellings.map(spelling => {
     Line { village, spelling, cells: apply_searches(before_searching, archive, village, spelling) }
   })
 }
 
 // The reason to give if no search settles this village and year.
-fn what_survives(books: [ListedBook], village: Str, year: Year) -> Reason {
+fn what_survives(books: [ListedBook], village: Str, year: Year, now: Moment) -> Reason {
   claim result.status is not :searched
   claim (result.status is :unsearched)
     == any listed in books { meaning.holds(listed.book, village, year) }
-  claim (result is :open) == any listed in books { meaning.can_close(listed.book, village, year) }
+  claim (result is :open | :year_not_over)
+    == any listed in books { meaning.can_close(listed.book, village, year) }
+  claim if result is :open | :year_not_over { (result is :open) == meaning.has_ended(year, now) }
   claim (result is :not_catalogued)
     == every listed in books { not meaning.lists(listed.book.covers, village, year) }
 
   if books.any(listed => listed.book.kind.is_complete() and listed.book.holds(village, year)) {
-    :open
+    if year < years.current_at(now) { :open } else { :year_not_over }
   } else if books.any(listed => listed.book.holds(village, year)) {
     :incomplete_index_only
   } else if books.any(listed => spans_include(listed.book.covers, village, year)) {

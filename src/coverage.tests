@@ -8,6 +8,7 @@ table letter(reason: Reason) -> Str {
   :ruled_out             => "x"
   :found                 => "F"
   :open                  => "."
+  :year_not_over         => "?"
   :incomplete_index_only => "i"
   :lost                  => "L"
   :not_catalogued        => "-"

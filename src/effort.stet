@@ -200,7 +200,7 @@ fn read_and_settled(
 }
 
 // The first search to settle each year of one village and spelling, and the first to finish looking
-// for it in each incomplete index.
+// for it in each incomplete index. Nobody can finish a year before it ends.
 data Done {
   settled_by: Map<Year, Int> = Map(),
   looked_up_by: Map<(BookId, RecordType, Year), Int> = Map(),
@@ -226,15 +226,19 @@ fn Done.add(edit self, at: Int, evidence: Evidence, read: [Year], settled: [Year
           and evidence.search.result is not :inconclusive
           and key.0 == evidence.search.book
           and key.1 == evidence.searched_as
-          and read.has(key.2)))
+          and read.has(key.2)
+          and meaning.has_ended(key.2, evidence.posted_at)))
   }
 
   for year in settled { _ = @settled_by.get_or_insert(year, at) }
 
   search = evidence.search
   if search.book_kind.is_complete() or search.result is :inconclusive { return }
+  posted_in = years.current_at(evidence.posted_at)
   for year in read {
-    _ = @looked_up_by.get_or_insert((search.book, evidence.searched_as, year), at)
+    if year < posted_in {
+      _ = @looked_up_by.get_or_insert((search.book, evidence.searched_as, year), at)
+    }
   }
 }
 

@@ -58,6 +58,7 @@ spec fn looked_up(
     and evidence.search.book_kind is :incomplete_index
     and evidence.search.result is not :inconclusive
     and meaning.read_for(evidence.search, village, year, spelling)
+    and meaning.has_ended(year, evidence.posted_at)
 }
 
 type Measure = read | closed | repeated

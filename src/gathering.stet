@@ -9,11 +9,12 @@ import ./spellings { Spelling }
 import ./state { State }
 import ./years { Year }
 
-pub fn archive_for(state: State, question: Question) -> Archive {
+pub fn archive_for(state: State, question: Question, now: Moment) -> Archive {
   claim has_the_books(result.books, state, question)
   claim has_the_searches(result.searches, state, question)
+  claim result.now == now
 
-  Archive { books: books_for(state, question), searches: searches_for(state, question) }
+  Archive { books: books_for(state, question), searches: searches_for(state, question), now }
 }
 
 // Only books of the question's type, oldest first, and every one that lists one of its villages.
@@ -128,6 +129,7 @@ fn searches_for(state: State, question: Question) -> List<Evidence> {
       found.push(Evidence {
         id,
         search,
+        posted_at: filing.posted_at,
         searched_as,
         book_revision: filing.book_revision,
         entry: listed,
@@ -196,7 +198,7 @@ pub proof fn keeps_reasons(state: State, question: Question, archive: Archive) {
     every spelling in question.spellings {
       every year in question.years.from..=question.years.to {
         meaning.reason(archive, village, year, spelling)
-          == on_file.reason(state, question.records, village, year, spelling)
+          == on_file.reason(state, question.records, village, year, spelling, archive.now)
       }
     }
   } by {
@@ -216,5 +218,5 @@ proof fn keeps_reason(
   require has_the_searches(archive.searches, state, question)
   require meaning.is_asked(question, village, year, spelling)
   claim meaning.reason(archive, village, year, spelling)
-    == on_file.reason(state, question.records, village, year, spelling)
+    == on_file.reason(state, question.records, village, year, spelling, archive.now)
 }

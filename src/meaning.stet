@@ -51,6 +51,7 @@ pub spec fn has_find(search: Search, village: Str, year: Int, spelling: Str) -> 
 
 pub spec fn settles(evidence: Evidence, village: Str, year: Int, spelling: Str) -> Bool {
   read_for(evidence.search, village, year, spelling)
+    and has_ended(year, evidence.posted_at)
     and evidence.search.result is not :inconclusive
     and evidence.search.book_kind is not :incomplete_index
     and evidence.searched_as == evidence.entry.book.records
@@ -83,7 +84,8 @@ pub spec fn reason(archive: Archive, village: Str, year: Int, spelling: Str) -> 
   if is_searched(archive, village, year, spelling) {
     if was_found(archive, village, year, spelling) { :found } else { :ruled_out }
   } else if survives(archive, village, year) {
-    if can_be_closed(archive, village, year) { :open } else { :incomplete_index_only }
+    if not can_be_closed(archive, village, year) { return :incomplete_index_only }
+    if has_ended(year, archive.now) { :open } else { :year_not_over }
   } else {
     if is_catalogued(archive, village, year) { :lost } else { :not_catalogued }
   }

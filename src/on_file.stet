@@ -24,14 +24,15 @@ pub spec fn counts_for(state: State, id: SearchId, records: RecordType) -> Bool 
 pub spec fn has(state: State, evidence: Evidence) -> Bool {
   state.searches.row(evidence.id) is some(filing)
     and filing.search == evidence.search
+    and filing.posted_at == evidence.posted_at
     and filing.book_revision == evidence.book_revision
     and state.books.row(filing.search.book) is some(entry)
     and entry == evidence.entry
     and searched_as(filing.search, entry) == evidence.searched_as
 }
 
-// Whether somebody finished this search in a complete book that had the type of record and held the
-// ground, then and ever since, and nobody has withdrawn it.
+// Whether somebody finished this search once the year was over, in a complete book that had the
+// type of record and held the ground, then and ever since, and nobody has withdrawn it.
 pub spec fn settles(
   state: State,
   id: SearchId,
@@ -57,6 +58,7 @@ spec fn settles_in(
     and filing.search.result is not :inconclusive
     and filing.search.book_kind is not :incomplete_index
     and meaning.read_for(filing.search, village, year, spelling)
+    and meaning.has_ended(year, filing.posted_at)
     and searched_as(filing.search, entry) == records
     and entry.book.records == records
     and meaning.can_close(entry.book, village, year)
@@ -135,11 +137,13 @@ pub spec fn reason(
   village: Str,
   year: Int,
   spelling: Str,
+  now: Moment,
 ) -> Reason {
   if is_searched(state, records, village, year, spelling) {
     if was_found(state, records, village, year, spelling) { :found } else { :ruled_out }
   } else if survives(state, records, village, year) {
-    if can_be_closed(state, records, village, year) { :open } else { :incomplete_index_only }
+    if not can_be_closed(state, records, village, year) { return :incomplete_index_only }
+    if meaning.has_ended(year, now) { :open } else { :year_not_over }
   } else {
     if is_catalogued(state, records, village, year) { :lost } else { :not_catalogued }
   }

@@ -18,23 +18,26 @@ pub fn add_routes(edit router: http.Router<Text>) {
 }
 
 fn show_coverage(_: Researcher, request: Request, id: Str) -> Coverage {
+  now = Clock.now()
   database.read(request, state => {
     question = error.found(state.questions.get(id))
-    reports.coverage_of(state, question)
+    reports.coverage_of(state, question, now)
   })
 }
 
 fn show_gaps(_: Researcher, request: Request, id: Str) -> Gaps {
+  now = Clock.now()
   database.read(request, state => {
     question = error.found(state.questions.get(id))
-    reports.gaps_of(state, question)
+    reports.gaps_of(state, question, now)
   })
 }
 
 fn show_effort(_: Researcher, request: Request, id: Str) -> Effort {
+  now = Clock.now()
   database.read(request, state => {
     question = error.found(state.questions.get(id))
-    reports.effort_of(state, question)
+    reports.effort_of(state, question, now)
   })
 }
 
@@ -42,8 +45,9 @@ type BookCount = Int where 1 <= it <= 100
 data Wanted is http.Query { limit: BookCount = 10 }
 
 fn recommend(_: Researcher, request: Request, id: Str, wanted: Wanted) -> Recommendations {
+  now = Clock.now()
   database.read(request, state => {
     question = error.found(state.questions.get(id))
-    reports.recommendations_for(state, question, wanted.limit)
+    reports.recommendations_for(state, question, now, wanted.limit)
   })
 }

@@ -14,16 +14,16 @@ import ./spellings { Spelling }
 import ./state { State }
 import ./years { Year }
 
-pub fn coverage_of(state: State, question: Question) -> Coverage {
+pub fn coverage_of(state: State, question: Question, now: Moment) -> Coverage {
   // **Nothing is dropped or changed on the way out,** so the claims of `full` hold of the reply.
   claim result == coverage_report.full(
     question,
-    gathering.archive_for(state, question),
+    gathering.archive_for(state, question, now),
     village_names(state, question),
   )
 
   // **Each stretch has the reason that the stored books and searches give it.**
-  claim every line in result.lines { is_true(line, state, question) }
+  claim every line in result.lines { is_true(line, state, question, now) }
 
   // **No heir is missed by a wrong "ruled out".**
   claim every line in result.lines {
@@ -35,7 +35,7 @@ pub fn coverage_of(state: State, question: Question) -> Coverage {
       }
     }
   } by {
-    ruled_out_is_safe(state, question, line.village, year, line.spelling)
+    ruled_out_is_safe(state, question, line.village, year, line.spelling, now)
   }
 
   // **Nobody reads the future.** Waiting doesn't turn an early search into a finished one.
@@ -47,11 +47,13 @@ pub fn coverage_of(state: State, question: Question) -> Coverage {
         }
       }
     }
+  } by {
+    searched_was_read_afterward(state, question, line.village, year, line.spelling, now)
   }
 
-  archive = gathering.archive_for(state, question)
+  archive = gathering.archive_for(state, question, now)
   report = coverage_report.full(question, archive, village_names(state, question))
-  prove every line in report.lines { is_true(line, state, question) } by {
+  prove every line in report.lines { is_true(line, state, question, now) } by {
     stays_true(line, state, question, archive)
   }
 
@@ -62,19 +64,20 @@ fn village_names(state: State, question: Question) -> List<Text> {
   question.villages.map(village => state.village_name(village))
 }
 
-pub fn gaps_of(state: State, question: Question) -> Gaps {
-  claim result == coverage_report.gaps(question, gathering.archive_for(state, question))
+pub fn gaps_of(state: State, question: Question, now: Moment) -> Gaps {
+  claim result == coverage_report.gaps(question, gathering.archive_for(state, question, now))
 
   // **No gap is made up, and none is missed.**
   claim every line in result.lines {
-    is_true(line, state, question)
+    is_true(line, state, question, now)
       and every stretch in line.stretches { stretch.status is :unsearched }
   }
 
   claim every village in question.villages {
     every spelling in question.spellings {
       every year in question.years.from..=question.years.to {
-        if on_file.reason(state, question.records, village, year, spelling).status is :unsearched {
+        if on_file.reason(state, question.records, village, year, spelling, now).status
+            is :unsearched {
           any line in result.lines {
             line.village == village
               and line.spelling == spelling
@@ -85,29 +88,36 @@ pub fn gaps_of(state: State, question: Question) -> Gaps {
     }
   }
 
-  archive = gathering.archive_for(state, question)
+  archive = gathering.archive_for(state, question, now)
   proof gathering.keeps_reasons(state, question, archive)
   report = coverage_report.gaps(question, archive)
-  prove every line in report.lines { is_true(line, state, question) }
+  prove every line in report.lines { is_true(line, state, question, now) }
 
   report
 }
 
-pub fn effort_of(state: State, question: Question) -> Effort {
-  claim result == effort.measure(question, gathering.archive_for(state, question))
+pub fn effort_of(state: State, question: Question, now: Moment) -> Effort {
+  claim result == effort.measure(question, gathering.archive_for(state, question, now))
 
   // **A withdrawn search is never charged.**
   claim every effort in result.searches {
     on_file.counts_for(state, effort.search, question.records)
   }
 
-  effort.measure(question, gathering.archive_for(state, question))
+  effort.measure(question, gathering.archive_for(state, question, now))
 }
 
-pub fn recommendations_for(state: State, question: Question, limit: Int) -> Recommendations {
-  claim result == advice_report.recommend(question, gathering.archive_for(state, question), limit)
+pub fn recommendations_for(
+  state: State,
+  question: Question,
+  now: Moment,
+  limit: Int,
+) -> Recommendations {
+  claim result
+    == advice_report.recommend(question, gathering.archive_for(state, question, now), limit)
 
-  // **Never for ground that a stored search has covered,** or that the stored book can't close.
+  // **Never for ground that a stored search has covered,** or that the stored book can't close
+  // today.
   claim every sent in result.books {
     every village: VillageId {
       every spelling: Spelling {
@@ -117,6 +127,7 @@ pub fn recommendations_for(state: State, question: Question, limit: Int) -> Reco
               and state.books.row(sent.book) is some(entry)
               and entry.book.records == question.records
               and meaning.can_close(entry.book, village, year)
+              and meaning.has_ended(year, now)
           }
         }
       }
@@ -127,23 +138,24 @@ pub fn recommendations_for(state: State, question: Question, limit: Int) -> Reco
   claim result.books.size >= limit or every village in question.villages {
     every spelling in question.spellings {
       every year in question.years.from..=question.years.to {
-        if on_file.reason(state, question.records, village, year, spelling) is :open {
+        if on_file.reason(state, question.records, village, year, spelling, now) is :open {
           any sent in result.books { sends_to(sent, village, year, spelling) }
         }
       }
     }
   }
 
-  archive = gathering.archive_for(state, question)
+  archive = gathering.archive_for(state, question, now)
   proof gathering.keeps_reasons(state, question, archive)
   advice_report.recommend(question, archive, limit)
 }
 
-spec fn is_true(line: LineReport, state: State, question: Question) -> Bool {
+spec fn is_true(line: LineReport, state: State, question: Question, now: Moment) -> Bool {
   every stretch in line.stretches {
     stretch.status == stretch.reason.status
       and every year in stretch.years.from..=stretch.years.to {
-        stretch.reason == on_file.reason(state, question.records, line.village, year, line.spelling)
+        stretch.reason
+          == on_file.reason(state, question.records, line.village, year, line.spelling, now)
       }
   }
 }
@@ -191,9 +203,24 @@ proof fn ruled_out_is_safe(
   village: Str,
   year: Int,
   spelling: Str,
+  now: Moment,
 ) {
-  claim if on_file.reason(state, question.records, village, year, spelling) is :ruled_out {
+  claim if on_file.reason(state, question.records, village, year, spelling, now) is :ruled_out {
     is_safe_to_rule_out(state, question, village, year, spelling)
+  }
+}
+
+proof fn searched_was_read_afterward(
+  state: State,
+  question: Question,
+  village: Str,
+  year: Int,
+  spelling: Str,
+  now: Moment,
+) {
+  claim if on_file.reason(state, question.records, village, year, spelling, now).status
+      is :searched {
+    was_read_afterward(state, village, year, spelling)
   }
 }
 
@@ -201,7 +228,7 @@ proof fn stays_true(line: LineReport, state: State, question: Question, archive:
   require gathering.has_the_books(archive.books, state, question)
   require gathering.has_the_searches(archive.searches, state, question)
   require coverage_report.is_true(line, question, archive)
-  claim is_true(line, state, question)
+  claim is_true(line, state, question, archive.now)
 
   // The archive gives each of the line's years the reason that the whole store does.
   gathering.keeps_reasons(state, question, archive)

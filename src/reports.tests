@@ -1,6 +1,6 @@
 import tasks
 import ./catalogue { Book, CatalogueEntry, Village }
-import ./samples { births, posting, question, span }
+import ./samples { births, now, posting, question, span }
 import ./searches { Find, Posting }
 import ./state { Filing }
 import ./years { Years }
@@ -27,7 +27,7 @@ fn searched_often(book: Book, sent: Posting) -> State {
 test "a small question is answered though a county's index has often been searched" {
   state = searched_often(county_index(), posting("book", 1800, 1899, ["Nowak"]))
   asked = question(["village 0"], 1800, 1809, ["Nowak"])
-  expect tasks.isolated(limits, () => coverage_of(state, asked).totals.ruled_out) == 10
+  expect tasks.isolated(limits, () => coverage_of(state, asked, now).totals.ruled_out) == 10
 }
 
 test "no report's memory grows with the part of a search that isn't asked about" {
@@ -47,8 +47,8 @@ test "no report's memory grows with the part of a search that isn't asked about"
   }
 
   (state, asked) = (searched_often(book, sent), question(["village 0"], 1800, 1809, ["Nowak"]))
-  expect tasks.isolated(limits, () => coverage_of(state, asked).totals.ruled_out) == 10
-  expect tasks.isolated(limits, () => gaps_of(state, asked).unsearched) == 0
-  expect tasks.isolated(limits, () => effort_of(state, asked).searches.size) == 200
-  expect tasks.isolated(limits, () => recommendations_for(state, asked, 10).books.size) == 0
+  expect tasks.isolated(limits, () => coverage_of(state, asked, now).totals.ruled_out) == 10
+  expect tasks.isolated(limits, () => gaps_of(state, asked, now).unsearched) == 0
+  expect tasks.isolated(limits, () => effort_of(state, asked, now).searches.size) == 200
+  expect tasks.isolated(limits, () => recommendations_for(state, asked, now, 10).books.size) == 0
 }

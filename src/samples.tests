@@ -48,9 +48,12 @@ pub fn question(villages: AskedVillages, from: Year, to: Year, spellings: TypedL
   questions.from_draft(draft(villages, from, to, spellings))
 }
 
+// The start of 2027.
+pub const now = Moment.from_seconds(1_798_761_600)
+
 // Catalogues the books under their ids, and then posts the searches, whose ids count from "0".
 pub fn archive_of(books: [(Text, Book)], postings: [Posting]) -> Archive {
-  var archive = Archive { books: [], searches: [] }
+  var archive = Archive { books: [], searches: [], now }
   for (id, book) in books { archive.books.push(ListedBook { id, book: Frozen.of(book) }) }
   for search in postings { post(edit archive, search) }
 
@@ -63,6 +66,7 @@ pub fn post(edit archive: Archive, search: Posting) {
   archive.searches.push(Evidence {
     id: "{archive.searches.size}",
     search: Frozen.of(searches.from_posting(search, book)),
+    posted_at: archive.now,
     searched_as: book.records,
     book_revision: 1,
     entry: Frozen.of(CatalogueEntry { book, revision: 1 }),

@@ -126,10 +126,8 @@ test "a search that didn't save its book's type of record keeps the type that th
   for edits, records in [RecordType.births, :deaths, :deaths, :births] {
     listed = listed.revised(Book { ..register, records })
     state.books.put("baptisms", listed)
-    archive = gathering.archive_for(state, Question {
-      ..question(["wola"], 1800, 1809, ["Nowak"]),
-      records,
-    })
+    asked = Question { ..question(["wola"], 1800, 1809, ["Nowak"]), records }
+    archive = gathering.archive_for(state, asked, samples.now)
 
     expect archive.searches[0].searched_as is :births
     expect archive.years_settled("wola", "nowak").is_empty() == (edits > 0)

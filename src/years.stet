@@ -1,5 +1,6 @@
 // Years, and stretches of them.
 import json { Json }
+import time
 
 // The range is narrow enough to catch a missing or an extra digit.
 pub type Year = Int where 1_000 <= it <= 2_999
@@ -27,6 +28,15 @@ pub fn Years.list_within(self, other: Years) -> List<Year> {
 
   if not @overlaps(other) { return [] }
   Years { from: max(@from, other.from), to: min(@to, other.to) }.list()
+}
+
+// The year in UTC. Only those before it have ended.
+pub fn current_at(moment: Moment) -> Int { time.date(moment).year }
+
+// The years that had ended at that moment.
+pub fn Years.ended_at(self, moment: Moment) -> Years? {
+  to = min(@to, current_at(moment) - 1)
+  if to < @from { none } else { Years { from: @from, to } }
 }
 
 pub fn include(stretches: [Years], year: Int) -> Bool { stretches.any(years => years.has(year)) }
