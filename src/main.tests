@@ -75,6 +75,17 @@ fn add_wola(librarian: TestClient) -> (Text, Text) {
   (wola, add_book(librarian, births(:register, [span(wola, 1800, 1899)])))
 }
 
+// The stretches of a report's first line, as in "2020-2026 ruled_out, 2027-2029 open".
+fn stretches(report: Reply) -> Text {
+  List
+    .filled_by(Size(report.int_at("lines.0.stretches.size")), i => {
+      at = "lines.0.stretches.{i}"
+      (from, to) = (report.int_at("{at}.years.from"), report.int_at("{at}.years.to"))
+      "{from}-{to} {report.text_at("{at}.reason")}"
+    })
+    .join(", ")
+}
+
 // ## Staff
 
 test "only an admin adds staff, and can't add another admin" with scenarios {
@@ -383,6 +394,101 @@ test "wherever names are matched, those that look the same are the same" with sc
   })
 }
 
+// Wola's register was searched for 1850 to 1859 with each apostrophe, and the curly one was found.
+fn expect_o_brien_found(client: TestClient, question: Str) {
+  report = client.get("{question}/coverage")
+  expect stretches(report) == "1850-1854 ruled_out, 1855-1855 found, 1856-1859 ruled_out"
+  expect report.int_at("totals.combinations") == 10 and report.int_at("totals.ruled_out") == 9
+  expect report.text_at("lines.0.spelling") == "o'brien"
+  expect report.int_at("finds.0.year") == 1855 and report.text_at("finds.0.spelling") == "o'brien"
+}
+
+test "a find counts whichever apostrophe was typed, but not without one" with scenarios {
+  with_server(() => {
+    admin = log_in("admin")
+    (wola, book) = add_wola(admin)
+    _ = add_search(admin, Posting {
+      ..posting(book, 1850, 1859, ["O’Brien"]),
+      result: :found,
+      finds: [Find { village: wola, year: 1855, spelling: "O’Brien" }],
+    })
+
+    _ = add_search(admin, posting(book, 1850, 1859, ["O'Brien"]))
+    expect_o_brien_found(admin, ask(admin, draft([wola], 1850, 1859, ["O'Brien"])))
+    expect_o_brien_found(admin, ask(admin, draft([wola], 1850, 1859, ["O’Brien"])))
+    expect_o_brien_found(admin, ask(admin, draft([wola], 1850, 1859, ["O’Brien", "O'Brien"])))
+
+    another = ask(admin, draft([wola], 1850, 1859, [each("OBrien", "O Brien")]))
+    expect stretches(admin.get("{another}/coverage")) == "1850-1859 open"
+  })
+}
+
+test "searches and questions that were already on file match whichever apostrophe was typed"
+    with scenarios {
+  with_old_data(() => {
+    kim = log_in("kim")
+    in_case = "case={"O'Brien estate".percent_encode()}"
+    (posted, asked) = (kim.get("/searches?{in_case}"), kim.get("/questions?{in_case}"))
+    expect posted.int_at("items.size") == 2 and asked.int_at("items.size") == 3
+    expect posted.text_at("items.0.case") == "O’Brien estate"
+    expect posted.json_at("items.0.spellings") == `["o'brien"]`
+
+    for i in 0..3 {
+      expect asked.json_at("items.{i}.spellings") == `["o'brien"]`
+      expect_o_brien_found(kim, "/questions/{asked.text_at("items.{i}.id")}")
+    }
+  })
+}
+
+test "a village or a case is the same with another apostrophe or hyphen" with scenarios {
+  with_server(() => {
+    admin = log_in("admin")
+    (plain, typeset) = each(("St John's", "St John’s"), ("Bielsko-Biała", "Bielsko–Biała"))
+    book = add_book(admin, births(:register, [span(add_village(admin, plain), 1800, 1899)]))
+    twin = admin.post("/villages", json.object().put("name", typeset).finish())
+    expect twin.status() == 409 and twin.text_at("error") == "name_taken"
+
+    _ = add_search(admin, Posting {
+      ..posting(book, 1850, 1859, ["Nowak"]),
+      case: "O’Brien estate",
+    })
+
+    listed = admin.get("/searches?case={"O'Brien estate".percent_encode()}")
+    expect listed.text_at("items.0.case") == "O’Brien estate"
+  })
+}
+
+test "twin villages that were already on file stay apart, and still work" with scenarios {
+  with_old_data(() => {
+    kim = log_in("kim")
+    first_page = kim.get("/villages?limit=1")
+    pages = [first_page, kim.get("/villages?limit=1&cursor={first_page.text_at("next")}")]
+    expect pages.map(page => page.text_at("items.0.name")) == ["St John's", "St John’s"]
+
+    (own, other) = each((0, 1), (1, 0))
+    (id, name) = (pages[own].text_at("items.0.id"), pages[own].text_at("items.0.name"))
+    books = kim.get("/books?village={id}")
+    expect books.int_at("items.size") == 1
+    _ = add_search(kim, posting(books.text_at("items.0.id"), 1850, 1859, ["Nowak"]))
+    both = ask(kim, draft([id, pages[other].text_at("items.0.id")], 1850, 1859, ["Nowak"]))
+    report = kim.get("{both}/coverage")
+    expect report.int_at("by_village.0.ruled_out") == 10
+    expect report.int_at("by_village.1.unsearched") == 10
+
+    renames: List<(Text, Int)> = [
+      (name, 200),
+      (name.upper_ascii(), 200),
+      (pages[other].text_at("items.0.name"), 409),
+      ("St John the Baptist", 200),
+      (name, 409),
+    ]
+    for (new_name, status) in renames {
+      expect kim.put("/villages/{id}", json.object().put("name", new_name).finish()).status()
+        == status
+    }
+  })
+}
+
 // ## Reports
 
 test "coverage combines searches from every case, and lists the gaps" with scenarios {
@@ -597,17 +703,6 @@ test "every report agrees with a plain model" (seed: u64) with scenarios {
 fn log_in_at(moment: Str, name: Str = "admin") -> TestClient {
   move_clock((time.parse(moment) else panic("that isn't a time")) - Clock.now())
   log_in(name)
-}
-
-// The stretches of a report's first line, as in "2020-2026 ruled_out, 2027-2029 open".
-fn stretches(report: Reply) -> Text {
-  List
-    .filled_by(Size(report.int_at("lines.0.stretches.size")), i => {
-      at = "lines.0.stretches.{i}"
-      (from, to) = (report.int_at("{at}.years.from"), report.int_at("{at}.years.to"))
-      "{from}-{to} {report.text_at("{at}.reason")}"
-    })
-    .join(", ")
 }
 
 // What a row of the effort report read, closed and repeated.
