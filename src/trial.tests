@@ -14,7 +14,7 @@ import ./searches { Find, Hours, Posting }
 import ./tally
 import ./years { Years }
 
-const spellings: List<Text> = ["nowak", "novak", "kowal"]
+const spellings: List<Text> = ["o'brien", "nowak-kowal", "kowal"]
 const first_year = 2022
 const last_year = 2029
 
@@ -31,12 +31,14 @@ type Trial {
 // The question leaves out a village, a spelling and a year at each end.
 pub fn run(villages: List<Text>, seed: u64, log_in_at: fn(Str) -> TestClient) {
   librarian = log_in_at("2027-06-01T12:00:00Z")
-  asked_about = draft([villages[0], villages[1]], first_year + 1, last_year - 1, ["Nowak", "Novak"])
+  var rng = random.new(seed)
+  (one, another) = (typed(edit rng, "O'Brien"), typed(edit rng, "Nowak-Kowal"))
+  asked_about = draft([villages[0], villages[1]], first_year + 1, last_year - 1, [one, another])
   id = librarian.post("/questions", json.encode(asked_about)).text_at("id")
   asked = combinations(villages[..2], spellings[..2], asked_about.years)
   var trial = Trial {
     client: librarian,
-    rng: random.new(seed),
+    rng,
     villages,
     question: "/questions/{id}",
     asked,
@@ -73,6 +75,14 @@ fn combinations(villages: [Text], names: [Text], range: Years) -> List<Combinati
   }
 
   all
+}
+
+// The spelling, with any of the marks that a word processor might put in it.
+fn typed(edit rng: random.Rng, spelling: Str) -> Text {
+  (apostrophes, hyphens) = (samples.apostrophes.char_list(), samples.hyphens.char_list())
+  spelling
+    .replace("'", "{apostrophes[rng.below(apostrophes.size)]}")
+    .replace("-", "{hyphens[rng.below(hyphens.size)]}")
 }
 
 // ## Steps
@@ -171,8 +181,9 @@ fn Trial.search(edit self) {
   hundredths = 1 + @rng.below(800)
   finds = read.filter(_ => @rng.below(12) == 0)
   is_finished = @rng.below(5) > 0
+  as_typed = (typed(edit @rng, one.upper_ascii()), typed(edit @rng, another))
   sent = Posting {
-    ..posting(book_id, range.from, range.to, [one.upper_ascii(), another]),
+    ..posting(book_id, range.from, range.to, [as_typed.0, as_typed.1]),
     hours: hours_of(hundredths),
     result: if not is_finished {
       :inconclusive
@@ -181,7 +192,9 @@ fn Trial.search(edit self) {
     } else {
       :found
     },
-    finds: finds.map(at => Find { village: at.village, year: at.year, spelling: at.spelling }),
+    finds: finds.map(at => {
+      Find { village: at.village, year: at.year, spelling: typed(edit @rng, at.spelling) }
+    }),
   }
 
   reply = @client.post("/searches", json.encode(sent))
