@@ -11,9 +11,6 @@ The spec is silent on these. Each has an answer for now. The first can rule out 
 - **Should undoing a mistaken edit bring a book's searches back?** For now, no, since that looks just
   like a volume turning up. They have to be posted again. The alternative is for the librarian to say
   which it is.
-- **Is O’Brien the same spelling as O'Brien, or YILDIZ as Yıldız?** For now, no. So a find under one
-  doesn't keep the other from being ruled out, and a question should list both. The alternative is a
-  list of characters that the firm treats as the same.
 - **Is a second search wasted if it finds what the first one missed?** For now, it's reported as a
   duplicate, though its find counts. The alternative is to excuse the combinations that it found.
 - **Does a burial register rule out a birth?** For now, no. Each book and each question names one
@@ -38,9 +35,10 @@ The spec is silent on these. Each has an answer for now. The first can rule out 
    searched, unsearched or without surviving records.
 2. Searching an incomplete index never rules a record out.
 3. Nothing is ruled out unless somebody finished reading that year for that spelling, in a book that
-   held that village and that type of record then. Nothing is ruled out where somebody found an entry.
-   No edit to the catalogue makes anything searched. No year is settled by a search that was posted
-   before it ended, in UTC, however much later we ask.
+   held that village and that type of record then. Nothing is ruled out where somebody found an entry,
+   whichever of the apostrophes or hyphens below they typed. No edit to the catalogue makes anything
+   searched. No year is settled by a search that was posted before it ended, in UTC, however much
+   later we ask.
 4. A book is never recommended for ground that has already been fully covered, or that searching it
    today couldn't close.
 5. A search that closed new ground is never reported as duplicated effort for that ground.
@@ -59,8 +57,11 @@ The spec is silent on these. Each has an answer for now. The first can rule out 
 - A find has to be inside its search. It keeps its combination from being ruled out even if it came
   from an incomplete index or an inconclusive search, until that search is withdrawn.
 - Spellings are the same if they differ only in case, extra spaces, invisible characters or how an
-  accent was typed, and are shown in lower case. Müller isn't Muller, Groß isn't Gross, and van Dyk
-  isn't Vandyk.
+  accent was typed, and are shown in lower case. Müller isn't Muller, Groß isn't Gross, van Dyk
+  isn't Vandyk, and YILDIZ isn't Yıldız.
+- In spellings, village names and cases, U+2018, U+2019 and U+02BC are the same as `'`, and U+2010 to
+  U+2014 are the same as `-`. Spellings are shown with the plain mark, and villages and cases as they
+  were typed. OBrien and O Brien are other spellings than O'Brien.
 - A search is a duplicate where one that was posted earlier settled the ground. It's also one where
   that search finished looking in the same book, if the book was catalogued both times as an
   incomplete index of the same type of record. Reading a year before it ended never makes a later
@@ -73,7 +74,8 @@ The spec is silent on these. Each has an answer for now. The first can rule out 
 - A volume with several types of record is catalogued once for each. A book lists a village only once
   for each year.
 - A village can't take another's name, whatever its case, extra spaces or invisible characters. A
-  case is just a label, matched the same way.
+  case is just a label, matched the same way. Twin villages that are already on file stay apart. Each
+  can be saved under its own name, in any case, but can't take its twin's.
 - Villages, books and questions are never removed, and a question is never edited. Staff who leave are
   disabled. An admin chooses each person's first password, and can't reset it.
 - Years are from 1000 to 2999. A question has at most 50 villages, 300 years and 20 spellings. A

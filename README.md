@@ -134,7 +134,8 @@ request that panics or runs out of time or memory. Edits to a book from before t
 them are unknown, and a search with no `book_records` is taken to be of its book's first known type
 (see NOTES.md). These are only tested, mostly by comparing the running server with a plain model:
 - which typed spellings, villages and cases count as the same one, and that no village is added twice
-- that an upgrade changes nothing in a saved search or question but its spellings' invisible characters
+- that an upgrade changes nothing in a saved search or question but its spellings' invisible characters,
+  apostrophes and hyphens
 - which searches an effort row `repeats`, its hours, and that it's listed once
 - that a year ends at midnight in UTC, and that the routes take the time from the clock
 - that ids sort in the order that books and searches were added

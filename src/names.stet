@@ -12,8 +12,23 @@ pub fn visible(typed: Str) -> Text {
   unicode.words(shown).join(" ")
 }
 
-// Two villages, or two cases, are the same if their names have the same key.
-pub fn key(name: Str) -> Text { unicode.name_key(visible(name)) }
+// Word processors swap these marks for the plain ones unasked.
+table plain_mark(c: Char) -> Char {
+  '\u{2018}' or '\u{2019}' or '\u{2bc}' => '\''
+  '\u{2010}'..='\u{2014}'               => '-'
+  else                                  => c
+}
+
+pub fn with_plain_marks(name: Str) -> Text {
+  var plain = ""
+  for c in name.chars { plain.push_char(plain_mark(c)) }
+
+  plain
+}
+
+// Two villages, or two cases, are the same if their names have the same key. The marks come last,
+// since folding the case can add one.
+pub fn key(name: Str) -> Text { with_plain_marks(unicode.name_key(visible(name))) }
 
 expect visible("\u{feff} No\u{ad}wa \u{a0}Wola\u{200b}") == "Nowa Wola"
 expect key("Nowa Wola") != key("Nowawola") and key("Łąka") != key("Laka")

@@ -36,8 +36,34 @@ pub data Question {
 pub Question is Json
 
 pub Question is store.Row {
+  version = 3
+  fn upgrade(take old: QuestionV2) -> Question { old.upgraded() }
+}
+
+// A question as it was saved when spellings kept their own apostrophes and hyphens.
+data QuestionV2 {
+  case: Name,
+  subject: Name,
+  records: RecordType,
+  villages: Distinct,
+  years: Years,
+  spellings: Distinct,
+}
+
+pub QuestionV2 is store.Row {
   version = 2
-  fn upgrade(take old: QuestionV1) -> Question { old.upgraded() }
+  fn upgrade(take old: QuestionV1) -> QuestionV2 { old.upgraded() }
+}
+
+fn QuestionV2.upgraded(self) -> Question {
+  Question {
+    case: @case,
+    subject: @subject,
+    records: @records,
+    villages: @villages,
+    years: @years,
+    spellings: spellings.normalize_all(@spellings),
+  }
 }
 
 // A question as it was saved when spellings kept their invisible characters.
@@ -52,8 +78,8 @@ data QuestionV1 {
 
 pub QuestionV1 is store.Row
 
-fn QuestionV1.upgraded(self) -> Question {
-  Question {
+fn QuestionV1.upgraded(self) -> QuestionV2 {
+  QuestionV2 {
     case: @case,
     subject: @subject,
     records: @records,

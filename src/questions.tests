@@ -11,5 +11,23 @@ test "a question that's on file loses its spellings' invisible characters, and n
     spellings: ["no\u{ad}wak", "novak", "nowak"],
   }
 
+  expect saved.upgraded().upgraded() == asked
+}
+
+test "a question that's on file gets plain marks in its spellings, and nothing else" {
+  asked = Question {
+    ..question(["wola"], 1800, 1809, ["O'Brien", "Nowak-Kowal"]),
+    case: "O’Brien estate",
+  }
+
+  saved = QuestionV2 {
+    case: asked.case,
+    subject: asked.subject,
+    records: asked.records,
+    villages: asked.villages,
+    years: asked.years,
+    spellings: ["o’brien", "nowak–kowal", "o'brien"],
+  }
+
   expect saved.upgraded() == asked
 }

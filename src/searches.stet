@@ -54,8 +54,44 @@ pub data Search {
 pub Search is Json
 
 pub Search is store.Row {
+  version = 3
+  fn upgrade(take old: SearchV2) -> Search { old.upgraded() }
+}
+
+// A search as it was saved when spellings kept their own apostrophes and hyphens.
+data SearchV2 {
+  case: Name,
+  book: BookId,
+  book_kind: BookKind,
+  book_records: RecordType? = none,
+  years: Years,
+  ground: List<Span>,
+  spellings: List<Spelling>,
+  hours: HoursSpent,
+  result: Outcome,
+  finds: List<Find>,
+  notes: Notes,
+}
+
+pub SearchV2 is store.Row {
   version = 2
-  fn upgrade(take old: SearchV1) -> Search { old.upgraded() }
+  fn upgrade(take old: SearchV1) -> SearchV2 { old.upgraded() }
+}
+
+fn SearchV2.upgraded(self) -> Search {
+  Search {
+    case: @case,
+    book: @book,
+    book_kind: @book_kind,
+    book_records: @book_records,
+    years: @years,
+    ground: @ground,
+    spellings: spellings.normalize_all(@spellings),
+    hours: @hours,
+    result: @result,
+    finds: @finds.map(find => Find { ..find, spelling: normalize(find.spelling) }),
+    notes: @notes,
+  }
 }
 
 // A search as it was saved when spellings kept their invisible characters.
@@ -75,8 +111,8 @@ data SearchV1 {
 
 pub SearchV1 is store.Row
 
-fn SearchV1.upgraded(self) -> Search {
-  Search {
+fn SearchV1.upgraded(self) -> SearchV2 {
+  SearchV2 {
     case: @case,
     book: @book,
     book_kind: @book_kind,

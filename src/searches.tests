@@ -62,5 +62,33 @@ test "a search that's on file loses its spellings' invisible characters, and not
     notes: search.notes,
   }
 
+  expect saved.upgraded().upgraded() == search
+}
+
+test "a search that's on file gets plain marks in its spellings, and nothing else" {
+  find = Find { village: "wola", year: 1840, spelling: "O'Brien", entry: "Anna O’Brien" }
+  sent = Posting {
+    ..posting("b", 1840, 1950, ["O'Brien", "Nowak-Kowal"]),
+    case: "O’Brien estate",
+    result: :found,
+    finds: [find],
+    notes: "folios 3–9",
+  }
+
+  search = from_posting(sent, parish_book())
+  saved = SearchV2 {
+    case: search.case,
+    book: search.book,
+    book_kind: search.book_kind,
+    book_records: search.book_records,
+    years: search.years,
+    ground: search.ground,
+    spellings: ["o’brien", "nowak–kowal", "o'brien"],
+    hours: search.hours,
+    result: search.result,
+    finds: [Find { ..find, spelling: "o’brien" }],
+    notes: search.notes,
+  }
+
   expect saved.upgraded() == search
 }

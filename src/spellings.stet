@@ -11,9 +11,14 @@ pub type TypedList = List<Typed> where 1 <= it.size <= 20, "must have 1 to 20 en
 // A spelling as `normalize` returns it.
 pub type Spelling = Text
 
-// Case, what can't be seen and the way that an accent was typed make no difference. Any other does.
+// Case, what can't be seen and the way that an accent, an apostrophe or a hyphen was typed make no
+// difference. Any other does. Spellings are saved in this form, so a change here needs new versions
+// of Search and Question.
+//
 // This doesn't use `names.key`, under which a search for Gross would rule out Groß.
-pub fn normalize(typed: Str) -> Spelling { unicode.nfc(unicode.lower(names.visible(typed))) }
+pub fn normalize(typed: Str) -> Spelling {
+  unicode.nfc(unicode.lower(names.with_plain_marks(names.visible(typed))))
+}
 
 pub fn normalize_all(typed: [Text]) -> List<Spelling> {
   claim every spelling in typed { result.has(normalize(spelling)) }

@@ -21,6 +21,16 @@ test "a mark is the plain one wherever it stands in a name" (before: Text, after
   }
 }
 
+test "a spelling that was saved with its own marks still matches what was typed" (
+  before: Text,
+  after: Text,
+) {
+  for mark in "{apostrophes}{hyphens}".chars {
+    typed = "{before}{mark}{after}"
+    expect normalize(unicode.nfc(unicode.lower(names.visible(typed)))) == normalize(typed)
+  }
+}
+
 // The capital of ŉ is ʼN, with U+02BC.
 expect names.key("\u{149}") == names.key("\u{2bc}N")
 expect are_same("ΟΣ\u{2bc}Α", "ΟΣ'Α") == (true, true)

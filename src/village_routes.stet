@@ -1,6 +1,7 @@
 // The routes for the catalogue's villages.
 import error
 import json { Json }
+import unicode
 import server/http { Created, Reply, Request, Response }
 import server/verbs { Verbs }
 import ./access { Librarian, Researcher }
@@ -43,9 +44,12 @@ fn rename(librarian: Librarian, request: Request, id: Str, form: VillageForm) ->
 }
 
 fn save(edit state: State, id: Str, form: VillageForm) -> VillageView {
-  // Two entries for one village would split its coverage between them.
+  // Two entries for one village would split its coverage between them. But older releases let some
+  // twins in, and each of those can keep its own name.
+  keeps_name = state.villages.get(id) is some(village)
+    and unicode.name_key(village.name) == unicode.name_key(form.name)
   namesakes = state.villages.all_with_key(it => it.name, names.key(form.name)).keys()
-  if namesakes.any(other => other != id) {
+  if not keeps_name and namesakes.any(other => other != id) {
     fail error.conflict("another village has that name", code: "name_taken")
   }
 
