@@ -109,6 +109,26 @@ fn confirm(what: Literal, actual: Int, expected: Int) {
   if actual != expected { panic("{what} is {actual}, and should be {expected}") }
 }
 
+// Each register covers all of the question, so the first one is the whole plan. These are of
+// deaths, so that none of the searches bears on them.
+fn plan_among_many_registers(api: web.Client, villages: List<Text>, spellings: List<Text>) {
+  years = Years { from: 1650, to: 1949 }
+  draft = Draft { records: "deaths", villages, years, spellings }
+  question = api.post_json<Saved>("/questions", json.encode(draft)).id
+  covers = villages.map(village => Span { village, years })
+  register = json.encode(Book { records: "deaths", kind: "register", covers })
+
+  var ids = List<Text>()
+  for count in [150, 1_000] {
+    while ids.size < count { ids.push(api.post_json<Saved>("/books", register).id) }
+
+    advice = report(api, question, "recommendations")
+    confirm("the plan's length", advice.at("books").items().count(), 1)
+    confirm("what it closes", advice.at("books").item(0).at("closes").int(), 300_000)
+    if advice.at("books").item(0).at("book").text() != ids[0] { panic("it isn't the first book") }
+  }
+}
+
 fn main() {
   url = settings.url("URL") else panic("URL isn't set")
   var api = web.Client { site: web.site(url) }, server = start()
@@ -140,6 +160,8 @@ fn main() {
   confirm("the second search's repeats", effort.at("searches").item(1).at("repeated").int(), 100)
   advice = report(api, question, "recommendations")
   confirm("what the last book closes", advice.at("books").item(99).at("closes").int(), 200)
+
+  plan_among_many_registers(api, villages, spellings)
 
   if exec.stop(server, :term, 10s) is not :exited(0) { panic("the server didn't stop cleanly") }
 }
