@@ -1,5 +1,5 @@
 import tasks
-import ./catalogue { Book, CatalogueEntry, Village }
+import ./catalogue { Book, BookKind, CatalogueEntry, Village }
 import ./samples { births, now, posting, question, span }
 import ./searches { Find, Posting }
 import ./state { Filing }
@@ -51,4 +51,35 @@ test "no report's memory grows with the part of a search that isn't asked about"
   expect tasks.isolated(limits, () => gaps_of(state, asked, now).unsearched) == 0
   expect tasks.isolated(limits, () => effort_of(state, asked, now).searches.size) == 200
   expect tasks.isolated(limits, () => recommendations_for(state, asked, now, 10).books.size) == 0
+}
+
+test "no report's memory grows with how much of the question each of many books covers" {
+  villages = List.filled_by(5, i => "village {i}")
+  var state = State {}
+  for name in villages { state.villages.put(name, Village { name }) }
+
+  // Between them, the books cover all of the question.
+  kind = each(BookKind.all)
+  (shape, books_needed) = each(("whole", 1), ("one village", 5), ("half", 2), ("lost volume", 2))
+  for i in 0..200 {
+    var book = births(kind, villages.map(village => span(village, 1600, 1899)))
+    half = Years { from: 1600 + i % 2 * 150, to: 1749 + i % 2 * 150 }
+    match shape {
+      "one village" => book.covers = [span(villages[i % 5], 1600, 1899)]
+      "half" => book.covers = villages.map(village => span(village, half.from, half.to))
+      "lost volume" => book.lost = [half]
+      else => {}
+    }
+
+    state.books.put(i.zero_pad(3), CatalogueEntry { book, revision: 1 })
+  }
+
+  asked = question(villages, 1600, 1899, ["Nowak", "Novak", "Kowal", "Koval"])
+  expect tasks.isolated(limits, () => coverage_of(state, asked, now).totals.unsearched) == 6_000
+  expect tasks.isolated(limits, () => gaps_of(state, asked, now).unsearched) == 6_000
+  expect tasks.isolated(limits, () => effort_of(state, asked, now).searches.size) == 0
+
+  plan = tasks.isolated(limits, () => recommendations_for(state, asked, now, 100))
+  expect (plan.books.size, plan.books.sum(book => book.closes))
+    == if kind is :incomplete_index { (0, 0) } else { (books_needed, 6_000) }
 }
