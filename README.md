@@ -146,4 +146,6 @@ them are unknown, and a search with no `book_records` is taken to be of its book
 
 On four cores, each report on the largest question (300,000 combinations) took about a second or less,
 with 3,000 small books and 20,000 searches that all bear on it. If each book covers 500 villages, it
-takes about 15 s. Its recommendations fail with 507 if over 100 or so books each cover all of it.
+takes about 15 s. Its recommendations took half a second among 20,000 registers that each cover all
+of it. A plan of 100 books took 3 to 4 s among 1,000 that each have 500 entries in `covers` and 50 in
+`lost`, and that time grows with the number of such books.

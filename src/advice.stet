@@ -5,6 +5,7 @@ import ./archive { Archive, ListedBook }
 import ./catalogue { Book, VillageId }
 import ./coverage { Line }
 import ./meaning
+import ./open_counts { OpenCounts, closable }
 import ./questions { Question }
 import ./spellings { Spelling }
 import ./years { Year, Years }
@@ -49,33 +50,30 @@ pub fn choose(question: Question, archive: Archive, limit: Int) -> List<Choice> 
   }
 
   lines = coverage.survey(question, archive)
-  var candidates = archive.books.map(listed => consider(listed, lines, question))
+  var open = lines.map(open_years)
   var chosen = List<Choice>()
   while chosen.size < limit {
-    invariant every choice in candidates { is_useful(choice, question, archive) }
-    invariant every choice in candidates {
-      every earlier in chosen { avoids(choice, earlier.listed.book) }
+    invariant are_left(open, lines, chosen)
+    invariant every choice in chosen {
+      is_useful(choice, question, archive) and size_of(choice) > 0
     }
 
-    invariant candidates.size == archive.books.size
-      and every at, choice in candidates { choice.listed == archive.books[at] }
-    invariant every choice in candidates { is_up_to_date(choice, lines, chosen) }
+    invariant every at, choice in chosen {
+      every earlier in chosen[..at] { avoids(choice, earlier.listed.book) }
+    }
+
     invariant offers_what_it_holds(chosen, lines)
     invariant every at, choice in chosen { is_best(choice, archive.books, lines, chosen[..at]) }
 
-    prove every choice in candidates {
-      size_of(choice) == would_close(choice.listed.book, lines, chosen)
+    proof lists_what_is_left(open, lines, chosen)
+    prove are_open(open, question, archive)
+    prove every listed in archive.books {
+      closable(listed.book, open) == would_close(listed.book, lines, chosen)
     } by {
-      nothing_is_taken(choice, chosen)
+      closes_what_is_left(listed.book, open, lines, chosen)
     }
 
-    best = candidates.min_by(choice => -choice.size()) else break
-    prove every choice in candidates { size_of(choice) <= size_of(best) }
-    if best.size() == 0 {
-      prove every choice in candidates {
-        every gap in choice.gaps { gap.years.size == 0 }
-      }
-
+    best = closing_most(archive.books, open, question) else {
       prove every line in lines {
         every cell in line.cells {
           cell.reason is not :open or not is_left(chosen, line.village, cell.year)
@@ -85,116 +83,94 @@ pub fn choose(question: Question, archive: Archive, limit: Int) -> List<Choice> 
       break
     }
 
-    prove is_best(best, archive.books, lines, chosen)
-    prove best.listed.book.kind is not :incomplete_index
-    prove every line in lines {
-      every cell in line.cells {
-        if cell.reason is :open
-            and is_left(chosen, line.village, cell.year)
-            and meaning.holds(best.listed.book, line.village, cell.year) {
-          offers(best, line.village, cell.year, line.spelling)
-        }
+    (choice, rest) = take_ground(archive.books[best], open, question.years)
+    prove is_best(choice, archive.books, lines, chosen)
+    proof what_is_taken_is_useful(choice, open, question, archive)
+    prove every earlier in chosen { avoids(choice, earlier.listed.book) }
+    proof leaves_the_rest(choice, open, rest, lines, chosen)
+    proof offers_what_it_takes(choice, open, lines, chosen)
+    chosen.push(choice)
+    open = rest
+  }
+
+  prove chosen.size >= limit or every line in lines {
+    every cell in line.cells {
+      if cell.reason is :open {
+        any choice in chosen { offers(choice, line.village, cell.year, line.spelling) }
       }
     }
-
-    chosen.push(best)
-    candidates = candidates.map(choice => choice.after(best.listed.book))
   }
 
   chosen
 }
 
-// What this book would close if it were searched next.
-fn consider(listed: ListedBook, lines: [Line], question: Question) -> Choice {
-  claim result.listed == listed
-  claim every gap in result.gaps {
-    every year in gap.years {
-      meaning.can_close(listed.book, gap.village, year) and any line in lines {
-        line.village == gap.village
-          and line.spelling == gap.spelling
-          and any cell in line.cells { cell.year == year and cell.reason is :open }
+fn open_years(line: Line) -> Gap {
+  claim is_left_of(result, line, [])
+
+  Gap {
+    village: line.village,
+    spelling: line.spelling,
+    years: line.cells.filter(cell => cell.reason is :open).map(cell => cell.year),
+  }
+}
+
+// The position of the first book that closes the most, if any closes anything.
+fn closing_most(books: [ListedBook], open: [Gap], question: Question) -> Int? {
+  proved require open_counts.are_asked(open, question)
+  claim if result is some(best) {
+    0 <= best < books.size
+      and books[best].book.kind is not :incomplete_index
+      and closable(books[best].book, open) > 0
+      and every listed in books {
+        closable(listed.book, open) <= closable(books[best].book, open)
+      }
+      and every older in books[..best] {
+        closable(older.book, open) < closable(books[best].book, open)
+      }
+  }
+
+  claim if result is none {
+    every listed in books {
+      every gap in open {
+        every year in gap.years { not meaning.can_close(listed.book, gap.village, year) }
       }
     }
   }
 
-  spec is_within = every line in lines {
-    every cell in line.cells { question.years.from <= cell.year <= question.years.to }
-  }
-
-  claim if is_within { offers_all(result, lines, []) }
-  claim if is_within {
-    every plan: List<Choice> {
-      size_after(result.gaps, plan) == would_close(listed.book, lines, plan)
-    }
-  }
-
-  if not listed.book.kind.is_complete() { return Choice { listed, gaps: [] } }
-  var gaps = List<Gap>()
-  for done, line in lines {
-    invariant if is_within {
-      every plan: List<Choice> {
-        size_after(gaps, plan) == would_close(listed.book, lines[..done], plan)
-      }
-    }
-
-    closed = years_closed(listed.book, line, question.years)
-    if gap_of(line.village, line.spelling, closed) is some(gap) { gaps.push(gap) }
-  }
-
-  Choice { listed, gaps }
+  counts = OpenCounts(open, question)
+  closed = books.map(listed => counts.closed_by(listed.book))
+  best = try closed.find_max_by(count => count)
+  if closed[best] > 0 { best } else { none }
 }
 
-fn years_closed(book: Book, line: Line, asked: Years) -> List<Year> {
-  claim result
-    == line.cells
-      .filter(
-        cell => cell.reason is :open
-          and asked.from <= cell.year <= asked.to
-          and meaning.holds(book, line.village, cell.year)
-      )
-      .map(cell => cell.year)
-
-  held = book.years_held(line.village, asked)
-  if held.is_empty() { return [] }
-  line.cells
-    .filter(cell => cell.reason is :open and years.include(held, cell.year))
-    .map(cell => cell.year)
-}
-
-// What's left for this book to close once another has been searched.
-fn Choice.after(self, searched: Book) -> Choice {
-  claim result.listed == @listed and avoids(result, searched)
-  claim every gap in result.gaps {
-    any earlier in @gaps {
-      earlier.village == gap.village
-        and earlier.spelling == gap.spelling
-        and every year in gap.years { earlier.years.has(year) }
-    }
+// Splits the open ground into what this book holds, and the rest.
+fn take_ground(listed: ListedBook, open: [Gap], asked: Years) -> (Choice, List<Gap>) {
+  proved require every gap in open {
+    every year in gap.years { asked.from <= year <= asked.to }
   }
 
-  claim every gap in @gaps {
-    every year in gap.years {
-      meaning.holds(searched, gap.village, year) or offers(result, gap.village, year, gap.spelling)
-    }
+  claim result.0.listed == listed
+  claim if listed.book.kind is not :incomplete_index {
+    size_of(result.0) == closable(listed.book, open)
   }
 
-  claim every plan: List<Choice> {
-    if any choice in plan { choice.listed.book == searched } {
-      size_after(result.gaps, plan) == size_after(@gaps, plan)
+  claim is_taken_from(result.0, open)
+  claim are_without(result.1, open, listed.book)
+
+  var taken = List<Gap>(), rest = List<Gap>()
+  for done, gap in open {
+    invariant if listed.book.kind is not :incomplete_index {
+      taken.sum(each => each.years.size) == closable(listed.book, open[..done])
     }
+
+    invariant is_taken_from(Choice { listed, gaps: taken }, open[..done])
+    invariant are_without(rest, open[..done], listed.book)
+
+    held = listed.book.years_held(gap.village, asked)
+    closed = gap.years.filter(year => years.include(held, year))
+    if not closed.is_empty() { taken.push(Gap { ..gap, years: closed }) }
+    rest.push(Gap { ..gap, years: gap.years.filter(year => not years.include(held, year)) })
   }
 
-  gaps = @gaps.filter_map(gap => {
-    gap_of(
-      gap.village,
-      gap.spelling,
-      gap.years.filter(year => not searched.holds(gap.village, year)),
-    )
-  })
-
-  Choice { listed: @listed, gaps }
-}
-
-fn gap_of(village: Str, spelling: Str, take open_years: List<Year>) -> Gap? {
-  if open_years.is_empty() { none } else { Gap { village, spelling, years: open_years } }
+  (Choice { listed, gaps: taken }, rest)
 }

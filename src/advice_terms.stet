@@ -31,19 +31,6 @@ pub spec fn is_left(plan: [Choice], village: Str, year: Int) -> Bool {
   every choice in plan { not meaning.holds(choice.listed.book, village, year) }
 }
 
-// Whether the choice lists all the open ground that its book can close, once `earlier` is searched.
-spec fn offers_all(choice: Choice, lines: [Line], earlier: [Choice]) -> Bool {
-  every line in lines {
-    every cell in line.cells {
-      if cell.reason is :open
-          and meaning.can_close(choice.listed.book, line.village, cell.year)
-          and is_left(earlier, line.village, cell.year) {
-        offers(choice, line.village, cell.year, line.spelling)
-      }
-    }
-  }
-}
-
 // How many open combinations a search of this book would close, once `earlier` is searched.
 pub spec fn would_close(book: Book, lines: [Line], earlier: [Choice]) -> Int {
   lines.sum(line => line.cells.count(cell => {
@@ -65,14 +52,22 @@ pub spec fn is_best(choice: Choice, books: [ListedBook], lines: [Line], earlier:
 
 // ## For the proof of `choose`
 
-// Whether a candidate has just what's left for its book to close. That's said of every longer plan
-// too, so that it stays true as books are chosen.
-spec fn is_up_to_date(choice: Choice, lines: [Line], chosen: [Choice]) -> Bool {
-  offers_all(choice, lines, chosen) and every plan: List<Choice> {
-    if includes(plan, chosen) {
-      size_after(choice.gaps, plan) == would_close(choice.listed.book, lines, plan)
-    }
-  }
+// The line's open years that no book in the plan holds.
+spec fn years_left(line: Line, plan: [Choice]) -> [Year] {
+  line.cells
+    .filter(cell => cell.reason is :open)
+    .map(cell => cell.year)
+    .filter(year => is_left(plan, line.village, year))
+}
+
+spec fn is_left_of(gap: Gap, line: Line, plan: [Choice]) -> Bool {
+  gap.village == line.village
+    and gap.spelling == line.spelling
+    and gap.years == years_left(line, plan)
+}
+
+spec fn are_left(gaps: [Gap], lines: [Line], plan: [Choice]) -> Bool {
+  gaps.size == lines.size and every at, gap in gaps { is_left_of(gap, lines[at], plan) }
 }
 
 spec fn offers_what_it_holds(plan: [Choice], lines: [Line]) -> Bool {
@@ -85,17 +80,113 @@ spec fn offers_what_it_holds(plan: [Choice], lines: [Line]) -> Bool {
   }
 }
 
-spec fn size_after(gaps: [Gap], plan: [Choice]) -> Int {
-  gaps.sum(gap => gap.years.count(year => is_left(plan, gap.village, year)))
+proof fn closes_what_is_left(book: Book, gaps: [Gap], lines: [Line], plan: [Choice]) {
+  require are_left(gaps, lines, plan)
+  claim closable(book, gaps) == would_close(book, lines, plan)
 }
 
-spec fn includes(plan: [Choice], part: [Choice]) -> Bool {
-  every earlier in part {
-    any choice in plan { choice.listed.book == earlier.listed.book }
+// Whether the choice has just the years of these gaps that its book holds.
+spec fn is_taken_from(choice: Choice, gaps: [Gap]) -> Bool {
+  every taken in choice.gaps {
+    every year in taken.years {
+      meaning.holds(choice.listed.book, taken.village, year) and any gap in gaps {
+        gap.village == taken.village and gap.spelling == taken.spelling and gap.years.has(year)
+      }
+    }
+  }
+    and every gap in gaps {
+      every year in gap.years {
+        if meaning.holds(choice.listed.book, gap.village, year) {
+          offers(choice, gap.village, year, gap.spelling)
+        }
+      }
+    }
+}
+
+// Whether `rest` has just the other years.
+spec fn are_without(rest: [Gap], gaps: [Gap], book: Book) -> Bool {
+  rest.size == gaps.size and every at, gap in gaps {
+    rest[at].village == gap.village
+      and rest[at].spelling == gap.spelling
+      and rest[at].years == gap.years.filter(year => not meaning.holds(book, gap.village, year))
   }
 }
 
-proof fn nothing_is_taken(choice: Choice, plan: [Choice]) {
-  require every earlier in plan { avoids(choice, earlier.listed.book) }
-  claim size_after(choice.gaps, plan) == size_of(choice)
+proof fn lists_what_is_left(gaps: [Gap], lines: [Line], plan: [Choice]) {
+  require are_left(gaps, lines, plan)
+  claim every gap in gaps {
+    every year in gap.years {
+      is_left(plan, gap.village, year) and any line in lines {
+        line.village == gap.village
+          and line.spelling == gap.spelling
+          and any cell in line.cells { cell.year == year and cell.reason is :open }
+      }
+    }
+  }
+
+  claim every gap in gaps {
+    any line in lines { line.village == gap.village }
+  }
+
+  claim every line in lines {
+    every cell in line.cells {
+      if cell.reason is :open and is_left(plan, line.village, cell.year) {
+        any gap in gaps {
+          gap.village == line.village and gap.spelling == line.spelling and gap.years.has(cell.year)
+        }
+      }
+    }
+  }
+}
+
+proof fn leaves_the_rest(choice: Choice, gaps: [Gap], rest: [Gap], lines: [Line], plan: [Choice]) {
+  require are_left(gaps, lines, plan) and are_without(rest, gaps, choice.listed.book)
+  claim are_left(rest, lines, plan + [choice])
+
+  prove every at, gap in rest { is_left_of(gap, lines[at], plan + [choice]) } by {
+    filter_twice(
+      lines[at].cells.filter(cell => cell.reason is :open).map(cell => cell.year),
+      year => is_left(plan, gap.village, year),
+      year => not meaning.holds(choice.listed.book, gap.village, year),
+      year => is_left(plan + [choice], gap.village, year),
+    )
+  }
+}
+
+proof fn filter_twice(
+  all: [Year],
+  first: fn(Year) -> Bool,
+  second: fn(Year) -> Bool,
+  both: fn(Year) -> Bool,
+) {
+  require every year in all { both(year) == (first(year) and second(year)) }
+  claim all.filter(both) == all.filter(first).filter(second)
+}
+
+proof fn offers_what_it_takes(choice: Choice, gaps: [Gap], lines: [Line], plan: [Choice]) {
+  require are_left(gaps, lines, plan) and is_taken_from(choice, gaps)
+  require offers_what_it_holds(plan, lines)
+  claim offers_what_it_holds(plan + [choice], lines)
+
+  lists_what_is_left(gaps, lines, plan)
+}
+
+spec fn are_open(gaps: [Gap], question: Question, archive: Archive) -> Bool {
+  every gap in gaps {
+    every year in gap.years {
+      meaning.is_asked(question, gap.village, year, gap.spelling)
+        and meaning.reason(archive, gap.village, year, gap.spelling) is :open
+    }
+  }
+}
+
+proof fn what_is_taken_is_useful(
+  choice: Choice,
+  gaps: [Gap],
+  question: Question,
+  archive: Archive,
+) {
+  require are_open(gaps, question, archive) and is_taken_from(choice, gaps)
+  require choice.listed.book.kind is not :incomplete_index
+  claim is_useful(choice, question, archive)
 }
