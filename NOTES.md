@@ -1,34 +1,7 @@
 # Notes
 
 ## Open questions
-The spec is silent on these. Each has an answer for now. The first can rule out too much.
-
-- **Does one book settle a village and year that several books cover?** For now, yes: one finished
-  search of a register or a complete index is enough. That says too much if a village kept a
-  register for each faith, or changed parish partway through a year that both books list. The other
-  book is then never recommended. The alternative is to ask for a search of every register, which
-  needs the catalogue to say which books are copies or indexes of which.
-- **Should undoing a mistaken edit bring a book's searches back?** For now, no, since that looks just
-  like a volume turning up. They have to be posted again. The alternative is for the librarian to say
-  which it is.
-- **Is a second search wasted if it finds what the first one missed?** For now, it's reported as a
-  duplicate, though its find counts. The alternative is to excuse the combinations that it found.
-- **Does a burial register rule out a birth?** For now, no. Each book and each question names one
-  type of record, and only a book of the question's type can settle it.
-- **What if only an incomplete index survives?** For now, that ground stays unsearched for good, with
-  its own reason. Something survives, and it can't rule anything out.
-- **What if no book is catalogued at all?** For now, that counts as having no surviving records, with
-  a reason that tells it apart from a lost volume. So it isn't among the gaps, and a question can have
-  none though nobody has searched. The alternative is to count it as unsearched.
-- **Does a search still count if its volume is lost afterward?** For now, no, and it can't be entered
-  late either. The catalogue doesn't say when a volume was lost, so the pages may have been missing
-  already. The search stays on file, and in the effort report.
-- **Was any book's type of record changed before searches saved it?** For now, a search with no
-  `book_records` is taken to be of the type that its book had when the server was upgraded. Nothing
-  on file says otherwise, and doubting them all would reopen every book that was ever revised. If a
-  type was changed before then, a librarian should withdraw that book's earlier searches.
-- **Was any book corrected, and then put back, before edits were recorded?** Nothing on file says. If
-  so, its earlier searches still count in full, and a librarian should withdraw them.
+None. Separate registers for each faith will have a ticket of their own.
 
 ## Rules that must always hold
 1. Every combination of village, year and spelling in a question is counted exactly once, as
@@ -47,9 +20,23 @@ The spec is silent on these. Each has an answer for now. The first can rule out 
 7. Only the firm's staff see anything, and only a librarian changes the catalogue.
 
 ## Other rules
+- One finished search of a register or a complete index settles a village and year, however many
+  other books cover it. Those are then not recommended for it.
+- Types of record stay apart. Each book and each question names one, and only a book of the question's
+  type can settle it. So a burial register doesn't rule out a birth.
+- Ground where only an incomplete index survives stays unsearched, however often that's searched.
+- Ground that no book is catalogued for has no surviving records, so it isn't among the gaps. The gaps
+  report says how many of the question's combinations that is, in `not_catalogued`.
 - A search counts only as far as its book has allowed ever since it was posted. A volume that turns
   up, an index that's completed, a village that's added to a book or a change to its type of record
-  needs a new search, even if that puts the book back as it once was.
+  needs a new search, even if that puts the book back as it once was. So undoing an edit brings no
+  search back.
+- A search stops counting for years that are marked lost, and can't be entered late for them. It stays
+  on file, and in the effort report.
+- A search with no `book_records` is taken to be of its book's first known type. If the type was
+  changed before searches saved it, a librarian should withdraw that book's earlier searches.
+- An edit from before edits were recorded is unknown. If a book was corrected and put back then, its
+  earlier searches still count in full, and a librarian should withdraw them.
 - If a book's type of record has changed since a search, that search settles nothing. Its finds count
   for both types, and it's in the effort report for both.
 - A search covers all of its book's villages. Years that the book doesn't hold are left out of its
@@ -66,6 +53,7 @@ The spec is silent on these. Each has an answer for now. The first can rule out 
   that search finished looking in the same book, if the book was catalogued both times as an
   incomplete index of the same type of record. Reading a year before it ended never makes a later
   search a duplicate for that year.
+- A second search that finds what the first one missed is still a duplicate, though its find counts.
 - Books, searches and questions may name years that aren't over. A search's `ground`, its finds, its
   `read` and the spreading of its hours include them.
 - A search's hours are spread evenly over all that it read, and a question is charged its share, to

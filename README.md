@@ -72,13 +72,17 @@ for each village and spelling. **Gaps** has just the unsearched stretches.
 
 | Status | Reason | Meaning |
 |-|-|-|
-| `searched` | `ruled_out` | Somebody finished searching a register or a complete index after the year had ended, and nobody found an entry |
+| `searched` | `ruled_out` | Somebody finished searching a register or a complete index after the year had ended, and nobody found an entry. One book is enough, even if others cover it (see below) |
 | `searched` | `found` | The same, but somebody found an entry |
 | `unsearched` | `open` | A surviving book could settle it |
 | `unsearched` | `year_not_over` | The same, but not until the year has ended, in UTC. No book is recommended for it yet |
 | `unsearched` | `incomplete_index_only` | Only an incomplete index survives |
 | `no_records` | `lost` | Every book that covered it is lost |
 | `no_records` | `not_catalogued` | No book is known to cover it |
+
+**`ruled_out` can rest on one book.** One searched book settles ground that several cover. So if a
+village kept a register for each faith, or changed parish partway through a year, a search of one
+rules out an entry that may be in another, and the other isn't recommended.
 
 **Effort** lists each search that touches the question, with how many combinations it `read`, was
 the first to settle (`closed`) and `repeated`, which searches it `repeats`, and its share of hours.
