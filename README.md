@@ -68,7 +68,9 @@ researcher may, and an admin all that a librarian may.
 
 ### The reports
 **Coverage** has totals, the same by village, year and spelling, the finds, and stretches of years
-for each village and spelling. **Gaps** has just the unsearched stretches.
+for each village and spelling. **Gaps** has just the unsearched stretches, and counts their
+combinations in `unsearched`. Its `not_catalogued` counts the combinations that no book is known
+to cover, which aren't gaps, though nobody has searched them.
 
 | Status | Reason | Meaning |
 |-|-|-|
@@ -105,7 +107,8 @@ with. src/reports.stet has the main claims, and src/meaning.stet and src/on_file
   edited book can't close.
 - Nothing is ruled out where a search that isn't withdrawn found an entry, if its book had the
   question's type of record then or has it now. The report lists those finds, and no others.
-- The gaps have every unsearched combination, and no other.
+- The gaps have every unsearched combination, and no other. Their `unsearched` and `not_catalogued`
+  are exact.
 
 **Recommendations**
 - A book is never recommended for ground that's searched, that it can't close, whose year isn't over,

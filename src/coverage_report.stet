@@ -199,7 +199,8 @@ fn finds(question: Question, archive: Archive) -> List<FindReport> {
   })
 }
 
-pub data Gaps is Json { unsearched: Int, lines: List<LineReport> }
+// Without `not_catalogued`, a village that has no books would read like one that's fully searched.
+pub data Gaps is Json { unsearched: Int, not_catalogued: Int, lines: List<LineReport> }
 
 pub fn gaps(question: Question, archive: Archive) -> Gaps {
   // **The gaps are just the unsearched combinations.**
@@ -234,10 +235,13 @@ pub fn gaps(question: Question, archive: Archive) -> Gaps {
 
   claim result.unsearched == coverage.survey(question, archive)
     .sum(line => line.cells.count(cell => cell.reason.status is :unsearched))
+  claim result.not_catalogued == coverage.survey(question, archive)
+    .sum(line => line.cells.count(cell => cell.reason is :not_catalogued))
 
   lines = coverage.survey(question, archive)
   with_gaps = lines.filter_map(gaps_in)
-  Gaps { unsearched: tally.of_lines(lines).unsearched, lines: with_gaps }
+  not_catalogued = lines.sum(line => line.cells.count(cell => cell.reason is :not_catalogued))
+  Gaps { unsearched: tally.of_lines(lines).unsearched, not_catalogued, lines: with_gaps }
 }
 
 fn gaps_in(line: Line) -> LineReport? {

@@ -529,6 +529,23 @@ test "coverage combines searches from every case, and lists the gaps" with scena
   })
 }
 
+test "the gaps say how much of a question nobody has catalogued" with scenarios {
+  with_server(() => {
+    admin = log_in("admin")
+    wola = add_village(admin, "Wola")
+    path = "{ask(admin, draft([wola], 1850, 1859, ["Nowak", "Novak"]))}/gaps"
+    expect admin.get(path).body == `{"unsearched":0,"not_catalogued":20,"lines":[]}`
+
+    lost: List<Years> = [Years { from: 1859, to: 1859 }]
+    _ = add_book(admin, Book { ..births(:register, [span(wola, 1855, 1899)]), lost })
+    gaps = admin.get(path)
+    expect gaps.int_at("unsearched") == 8 and gaps.int_at("not_catalogued") == 10
+
+    _ = add_book(admin, births(:incomplete_index, [span(wola, 1850, 1854)]))
+    expect admin.get(path).int_at("not_catalogued") == 0
+  })
+}
+
 test "a find counts though its spelling was pasted with a character that doesn't show"
     with scenarios {
   with_server(() => {

@@ -252,6 +252,7 @@ fn Trial.compare_coverage(self) {
   expected = @asked.map(at => (at, "{@model.verdict(at)}"))
   expect verdicts(coverage.lines) == expected
   expect verdicts(gaps.lines) == expected.filter(each => each.1.starts_with("unsearched"))
+  expect gaps.not_catalogued == expected.count(each => each.1.ends_with("not_catalogued"))
 
   finds = coverage.finds.map(each => {
     Find { village, year, spelling, .. } = each.find.value
