@@ -167,8 +167,6 @@ proof fn offers_what_it_takes(choice: Choice, gaps: [Gap], lines: [Line], plan: 
   require are_left(gaps, lines, plan) and is_taken_from(choice, gaps)
   require offers_what_it_holds(plan, lines)
   claim offers_what_it_holds(plan + [choice], lines)
-
-  lists_what_is_left(gaps, lines, plan)
 }
 
 spec fn are_open(gaps: [Gap], question: Question, archive: Archive) -> Bool {
