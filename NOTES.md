@@ -1,32 +1,46 @@
 # Notes
 
 ## Open questions
-None. Separate registers for each faith will have a ticket of their own.
+None.
 
 ## Rules that must always hold
 1. Every combination of village, year and spelling in a question is counted exactly once, as
-   searched, unsearched or without surviving records.
+   searched, unsearched or without surviving records, however many series cover it.
 2. Searching an incomplete index never rules a record out.
 3. Nothing is ruled out unless somebody finished reading that year for that spelling, in a book that
    held that village and that type of record then. Nothing is ruled out where somebody found an entry,
-   whichever of the apostrophes or hyphens below they typed. No edit to the catalogue makes anything
-   searched. No year is settled by a search that was posted before it ended, in UTC, however much
-   later we ask.
-4. A book is never recommended for ground that has already been fully covered, or that searching it
-   today couldn't close.
-5. A search that closed new ground is never reported as duplicated effort for that ground.
+   in any series, whichever of the apostrophes or hyphens below they typed. Nothing is ruled out while
+   a series that counts is unread, lost, uncatalogued or only in an incomplete index. No year is
+   settled by a search that was posted before it ended, in UTC, however much later we ask.
+
+   No edit to the catalogue makes anything searched, with one exception: correcting a book's series,
+   covers or type of record can, by changing which series count or which one a search belongs to.
+   No edit lets a search settle more of its own book, and marking years lost never makes anything
+   searched.
+4. A book is never recommended for ground that's settled in its series, or that searching it today
+   couldn't close.
+5. A search that closed new ground in its series is never reported as duplicated effort for that
+   ground, and no search is a duplicate of one in another series.
 6. A posted search is never lost, altered or put in somebody else's name. It can only be withdrawn,
    and then stays on file.
 7. Only the firm's staff see anything, and only a librarian changes the catalogue.
 
 ## Other rules
-- One finished search of a register or a complete index settles a village and year, however many
-  other books cover it. Those are then not recommended for it.
+- One finished search of a register or a complete index settles a village and year for its series,
+  however many other books of that series cover it. Those are then not recommended for it.
+- A search is in the series that its book has now. So putting two books in one series can make the
+  later of their searches a duplicate, and parting them undoes that.
+- Series' names are matched and shown as spellings are. The catalogue may have 20, across all types of
+  record, besides the unnamed one. A question can't name the unnamed one.
+- A question may name a series that no book has. It keeps its names in the order that they were sent,
+  and the limit of 20 is on the list as it's sent, before repeats merge.
 - Types of record stay apart. Each book and each question names one, and only a book of the question's
   type can settle it. So a burial register doesn't rule out a birth.
-- Ground where only an incomplete index survives stays unsearched, however often that's searched.
-- Ground that no book is catalogued for has no surviving records, so it isn't among the gaps. The gaps
-  report says how many of the question's combinations that is, in `not_catalogued`.
+- Ground where only an incomplete index of a series survives stays unsearched, however often that's
+  searched.
+- Ground that no book is catalogued for has no surviving records, so it isn't among the gaps. Nor is
+  ground where a series that the question names has no book, once no other is left to search. The gaps
+  report says how many of the question's combinations those are, in `not_catalogued`.
 - A search counts only as far as its book has allowed ever since it was posted. A volume that turns
   up, an index that's completed, a village that's added to a book or a change to its type of record
   needs a new search, even if that puts the book back as it once was. So undoing an edit brings no
@@ -49,18 +63,18 @@ None. Separate registers for each faith will have a ticket of their own.
 - In spellings, village names and cases, U+2018, U+2019 and U+02BC are the same as `'`, and U+2010 to
   U+2014 are the same as `-`. Spellings are shown with the plain mark, and villages and cases as they
   were typed. OBrien and O Brien are other spellings than O'Brien.
-- A search is a duplicate where one that was posted earlier settled the ground. It's also one where
-  that search finished looking in the same book, if the book was catalogued both times as an
-  incomplete index of the same type of record. Reading a year before it ended never makes a later
-  search a duplicate for that year.
+- A search is a duplicate where one in its series that was posted earlier settled the ground. It's
+  also one where that search finished looking in the same book, if the book was catalogued both times
+  as an incomplete index of the same type of record. Reading a year before it ended never makes a
+  later search a duplicate for that year.
 - A second search that finds what the first one missed is still a duplicate, though its find counts.
 - Books, searches and questions may name years that aren't over. A search's `ground`, its finds, its
   `read` and the spreading of its hours include them.
 - A search's hours are spread evenly over all that it read, and a question is charged its share, to
   the nearest hundredth. A half goes to the even one.
 - Of two books that close as much, the one that was catalogued first is recommended.
-- A volume with several types of record is catalogued once for each. A book lists a village only once
-  for each year.
+- A volume with several types of record, or several series, is catalogued once for each. A book lists
+  a village only once for each year.
 - A village can't take another's name, whatever its case, extra spaces or invisible characters. A
   case is just a label, matched the same way. Twin villages that are already on file stay apart. Each
   can be saved under its own name, in any case, but can't take its twin's.
