@@ -5,7 +5,7 @@ import json { Json }
 import server/http { Created, Reply, Request, Response }
 import server/verbs { Verbs }
 import ./access { Librarian, Researcher }
-import ./catalogue { Book, BookId, CatalogueEntry }
+import ./catalogue { Book, BookDraft, BookId, CatalogueEntry }
 import ./paging
 import ./state { database, State }
 
@@ -40,19 +40,21 @@ fn show(_: Researcher, id: Str) -> BookView {
   view(id, error.found(database.state().books.get(id)))
 }
 
-fn add(librarian: Librarian, request: Request, book: Book) -> Response {
+fn add(librarian: Librarian, request: Request, draft: BookDraft) -> Response {
+  book = catalogue.from_draft(draft)
   database.write(request, librarian.caller, (state, tx) => {
     access.check_librarian(tx)
     state.check_villages(book.covers.map(span => span.village))
     id = tx.new_id()
     entry = CatalogueEntry { book, revision: 1 }
     state.books.insert(id, entry)
+    state.check_series()
     Created(view(id, entry)).respond()
   })
 }
 
 // `revision` is the one that the librarian read, so that two of them can't undo each other's work.
-data Revised is Json { revision: Int, book: Flat<Book> }
+data Revised is Json { revision: Int, book: Flat<BookDraft> }
 
 fn revise(librarian: Librarian, request: Request, id: Str, revised: Revised) -> Response {
   database.write(request, librarian.caller, (state, tx) => {
@@ -62,10 +64,11 @@ fn revise(librarian: Librarian, request: Request, id: Str, revised: Revised) -> 
       fail error.conflict("the book is now at revision {current.revision}", code: "stale_revision")
     }
 
-    book = revised.book.value
+    book = catalogue.from_draft(revised.book.value)
     state.check_villages(book.covers.map(span => span.village))
     entry = current.revised(book)
     state.books.put(id, entry)
+    state.check_series()
     http.json_of(200, view(id, entry))
   })
 }

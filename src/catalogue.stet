@@ -1,6 +1,8 @@
 // What the librarian knows: the villages, and the books that cover them.
 import json { Json }
 import ./meaning
+import ./series { Series }
+import ./spellings { normalize }
 import ./years { Year, Years }
 
 pub type Name = Text
@@ -43,6 +45,19 @@ fn are_apart(spans: [Span]) -> Bool {
 
 pub type LostYears = List<Years> where it.size <= 50, "must have at most 50 entries"
 
+// What a librarian sends.
+pub data BookDraft {
+  title: Name,
+  records: RecordType,
+  kind: BookKind,
+  covers: Spans,
+  lost: LostYears = [],
+  notes: Notes = "",
+  series: spellings.Typed? = none,
+}
+
+pub BookDraft is Json
+
 pub data Book {
   title: Name,
   records: RecordType,
@@ -50,9 +65,15 @@ pub data Book {
   covers: Spans,
   lost: LostYears = [],  // the years whose volumes or pages don't survive
   notes: Notes = "",
+  series: Series = none,
 }
 
-pub Book is Json
+pub Book is Json { writes_null = true }
+
+pub fn from_draft(draft: BookDraft) -> Book {
+  BookDraft { title, records, kind, covers, lost, notes, series: typed } = draft
+  Book { title, records, kind, covers, lost, notes, series: typed.map(name => normalize(name)) }
+}
 
 pub fn spans_include(spans: [Span], village: Str, year: Int) -> Bool {
   spans.any(span => span.years.has(year) and span.village == village)

@@ -805,6 +805,92 @@ test "looking in an incomplete index again is no duplicate for a year that wasn'
   })
 }
 
+// ## Series
+
+fn register_of(village: Str, series: Str) -> Book {
+  Book { ..births(:register, [span(village, 1800, 1899)]), series }
+}
+
+test "a book's series is shown as a spelling is, and can be given, changed or removed"
+    with scenarios {
+  with_server(() => {
+    admin = log_in("admin")
+    (wola, id) = add_wola(admin)
+    expect admin.get("/books/{id}").json_at("series") == "null"
+
+    named = revise_book(admin, id, 1, register_of(wola, " Greek\u{2013}CATHO\u{ad}LIC"))
+    expect named.text_at("series") == "greek-catholic"
+    expect admin.get("/books").json_at("items") == "[{named.body}]"
+
+    // In lower case, this name is twice as long.
+    long = revise_book(admin, id, 2, register_of(wola, "İ".repeat(100)))
+    expect long.text_at("series") == "i\u{307}".repeat(100)
+
+    unnamed = samples.revised(3, births(:register, []))
+    body = each(copy unnamed, unnamed.replace(`,"series":null`, ""))
+    expect admin.put("/books/{id}", body).json_at("series") == "null"
+  })
+}
+
+test "a book whose series is malformed is refused" with scenarios {
+  with_server(() => {
+    admin = log_in("admin")
+    (wola, id) = add_wola(admin)
+    book = register_of(wola, "Jewish")
+    for bad in [`""`, `" "`, `"\u200b"`, json.quote("ż".repeat(101)), "7", `["Jewish"]`] {
+      expect admin.post("/books", json.encode(book).replace(`"Jewish"`, bad)).status() == 400
+      expect admin.put("/books/{id}", samples.revised(1, book).replace(`"Jewish"`, bad)).status()
+        == 400
+    }
+
+    expect admin.post("/books", json.encode(register_of(wola, "ż".repeat(100)))).status() == 201
+  })
+}
+
+test "the catalogue has at most 20 series" with scenarios {
+  with_server(() => {
+    admin = log_in("admin")
+    wola = add_village(admin, "Wola")
+    var ids = List<Text>()
+    for i in 0..20 { ids.push(add_book(admin, register_of(wola, "Faith {i}"))) }
+
+    _ = add_book(admin, register_of(wola, "FAITH 1"))
+    unnamed = add_book(admin, births(:register, [span(wola, 1800, 1899)]))
+
+    kill()
+    start([])
+    another = Book { ..register_of(wola, "Faith 20"), records: each(RecordType.births, :wills) }
+    before = admin.get("/books")
+    for reply in [
+      admin.post("/books", json.encode(another)),
+      revise_book(admin, ids[1], 1, another),
+      revise_book(admin, unnamed, 1, another),
+    ] {
+      expect reply.status() == 422 and reply.text_at("error") == "too_many_series"
+    }
+
+    expect before.int_at("items.size") == 22 and admin.get("/books").body == before.body
+
+    // That's the only book of its series, so its name makes way.
+    expect revise_book(admin, ids[0], 1, another).status() == 200
+    expect admin.post("/books", json.encode(register_of(wola, "Faith 0"))).status() == 422
+  })
+}
+
+test "when two librarians each add a 20th series at once, just one of them does" with scenarios {
+  with_server(() => {
+    librarians = [log_in("admin"), hire("lee", "librarian")]
+    wola = add_village(librarians[0], "Wola")
+    for i in 0..19 { _ = add_book(librarians[0], register_of(wola, "Faith {i}")) }
+
+    statuses = simulate(only: [], () => tasks.map_index(2, i => {
+      librarians[i].post("/books", json.encode(register_of(wola, "Another {i}"))).status()
+    }))
+
+    expect statuses.sorted() == [201, 422]
+  })
+}
+
 // ## Every route
 
 // The next two tests find each route by themselves. This gives them something to work on.

@@ -8,6 +8,7 @@ import ./catalogue { Book, BookId, CatalogueEntry, Name, RecordType, Village, Vi
 import ./names
 import ./questions { Question }
 import ./searches { Search, SearchId }
+import ./series { SeriesName }
 import ./spellings { Spelling }
 
 pub data VillageIndexes { name: store.Index<Text> }
@@ -17,7 +18,7 @@ pub VillageIndexes is store.Indexes<VillageId, Village> {
   fn add_keys(edit self, _id: VillageId, village: Village) { @name.add(names.key(village.name)) }
 }
 
-pub data BookIndexes { village: store.Index<VillageId> }
+pub data BookIndexes { village: store.Index<VillageId>, series: store.Index<SeriesName> }
 
 pub BookIndexes is store.Indexes<BookId, CatalogueEntry> {
   fn add_keys(edit self, _id: BookId, entry: CatalogueEntry) {
@@ -28,6 +29,7 @@ pub BookIndexes is store.Indexes<BookId, CatalogueEntry> {
     }
 
     for span in entry.book.covers { @village.add(span.village) }
+    if entry.book.series is some(name) { @series.add(name) }
   }
 }
 
@@ -85,6 +87,18 @@ pub fn State.check_villages(self, ids: [VillageId]) {
   if not ids.all(id => @villages.has(id)) {
     fail error.new(422, "a village isn't in the catalogue", code: "unknown_village")
   }
+}
+
+// Refuses a change that has left the catalogue with too many series. This skips from each name to
+// the next, so it takes no longer as the catalogue grows.
+pub fn State.check_series(self) {
+  var last: SeriesName? = none
+  for _ in 0..=series.max_names {
+    next = @books.all_by(it => it.series).after(last).limit(1).values()
+    last = (next.first() else return).book.series
+  }
+
+  fail error.new(422, "the catalogue can't have more than 20 series", code: "too_many_series")
 }
 
 pub fn State.village_name(self, id: Str) -> Text {
