@@ -12,6 +12,7 @@ import ./questions { Draft }
 import ./searches { Find, Posting }
 import ./trial
 import ./years { Year, Years }
+import ./spellings
 
 fn with_server(scene: fn()) {
   scenarios.run(main, settings: ["ADMIN_NAME=admin", "ADMIN_PASSWORD=admin password"], scene)
@@ -888,6 +889,33 @@ test "when two librarians each add a 20th series at once, just one of them does"
     }))
 
     expect statuses.sorted() == [201, 422]
+  })
+}
+
+test "a question names 1 to 20 series, each once, or else none" with scenarios {
+  with_server(() => {
+    admin = log_in("admin")
+    unnamed = draft([add_village(admin, "Wola")], 1850, 1859, ["Nowak"])
+    expect admin.get(ask(admin, unnamed)).json_at("series") == "null"
+
+    named = Draft { ..unnamed, series: ["Jewish", "Civil", " jewish"] }
+    expect admin.get(ask(admin, named)).json_at("series") == `["jewish","civil"]`
+
+    body = json.encode(Draft { ..unnamed, series: ["Jewish"] })
+    expect admin.post("/questions", body.replace(`["Jewish"]`, "null")).json_at("series") == "null"
+
+    most: spellings.TypedList = List.filled_by(20, i => spellings.Typed("Faith {i}"))
+    expect admin.get(ask(admin, Draft { ..unnamed, series: most })).int_at("series.size") == 20
+    for bad in [
+      "[]",
+      json.encode(List.filled(21, "Jewish")),
+      json.encode(["ż".repeat(101)]),
+      `[" "]`,
+      "[null]",
+      `"Jewish"`,
+    ] {
+      expect admin.post("/questions", body.replace(`["Jewish"]`, bad)).status() == 400
+    }
   })
 }
 

@@ -17,11 +17,12 @@ pub data Draft {
   villages: AskedVillages,
   years: AskedYears,
   spellings: spellings.TypedList,
+  series: spellings.TypedList? = none,
 }
 
 pub Draft is Json
 
-// A village or a spelling that came twice would be counted twice.
+// A village, a spelling or a series that came twice would be counted twice.
 pub type Distinct = List<Text> where every at, item in it { not it[..at].has(item) }
 
 pub data Question {
@@ -31,9 +32,10 @@ pub data Question {
   villages: Distinct,
   years: Years,
   spellings: Distinct,
+  series: Distinct? = none,  // If it names none, every series counts where it has a book.
 }
 
-pub Question is Json
+pub Question is Json { writes_null = true }
 
 pub Question is store.Row {
   version = 3
@@ -90,12 +92,19 @@ fn QuestionV1.upgraded(self) -> QuestionV2 {
 }
 
 pub fn from_draft(draft: Draft) -> Question {
-  // **Just what was asked.** No village, year or spelling is added or dropped.
+  // **Just what was asked.** No village, year, spelling or series is added or dropped.
   claim result.records == draft.records and result.years == draft.years
   claim every village: VillageId { result.villages.has(village) == draft.villages.has(village) }
   claim every typed in draft.spellings { result.spellings.has(normalize(typed)) }
   claim every spelling in result.spellings {
     any typed in draft.spellings { normalize(typed) == spelling }
+  }
+
+  claim (result.series is none) == (draft.series is none)
+  claim if draft.series is some(sent) and result.series is some(kept) {
+    every typed in sent { kept.has(normalize(typed)) } and every name in kept {
+      any typed in sent { normalize(typed) == name }
+    }
   }
 
   Question {
@@ -105,6 +114,7 @@ pub fn from_draft(draft: Draft) -> Question {
     villages: Set.of(draft.villages).keys(),
     years: draft.years,
     spellings: spellings.normalize_all(draft.spellings),
+    series: if draft.series is some(names) { spellings.normalize_all(names) } else { none },
   }
 }
 
