@@ -2,6 +2,7 @@
 import ./catalogue { Book, BookId, CatalogueEntry, RecordType }
 import ./meaning
 import ./searches { Search, SearchId }
+import ./series { Series }
 import ./years { Year, Years }
 
 pub data ListedBook { id: BookId, book: Frozen<Book> }
@@ -20,6 +21,9 @@ pub data Evidence {
 // The books have the question's type of record. So has each search's book, either today or when it
 // was searched. `searches` is in the order of posting. `now` is when the report was asked for.
 pub data Archive { books: List<ListedBook>, searches: List<Evidence>, now: Moment }
+
+// A search is in the series that its book has now.
+pub fn Evidence.series(self) -> Series { @entry.book.series }
 
 pub fn Evidence.is_conclusive(self) -> Bool {
   @search.result is not :inconclusive

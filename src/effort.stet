@@ -1,4 +1,4 @@
-// What each search added to a question, and how much of it had been done before.
+// What each search added to a question, and how much of it had been done before in its series.
 part effort_terms
 
 import json { Json }
@@ -7,6 +7,7 @@ import ./catalogue { BookId, RecordType }
 import ./meaning
 import ./questions { Question }
 import ./searches { Hours, Outcome, Search, SearchId }
+import ./series { Series }
 import ./years { Year, Years }
 
 // The counts are of the question's combinations.
@@ -14,16 +15,20 @@ pub data SearchEffort {
   search: SearchId,
   case: Text,
   book: BookId,
+  series: Series,
   result: Outcome,
   read: Int,
-  closed: Int,  // those that it was the first to settle
+  closed: Int,  // those that it was the first in its series to settle
   repeated: Int,
   repeats: List<SearchId>,  // the searches that had already done those
   hours: Hours,
   repeated_hours: Hours,
 }
 
-pub data Effort is Json { hours: Hours, repeated_hours: Hours, searches: List<SearchEffort> }
+pub data Effort { hours: Hours, repeated_hours: Hours, searches: List<SearchEffort> }
+
+pub SearchEffort is Json { writes_null = true }
+pub Effort is Json
 
 // `repeats` has positions in the archive's searches.
 data Counts { read: Int = 0, closed: Int = 0, repeated: Int = 0, repeats: Set<Int> = Set() }
@@ -33,6 +38,7 @@ pub fn measure(question: Question, archive: Archive) -> Effort {
   claim every effort in result.searches {
     any at, evidence in archive.searches {
       effort.search == evidence.id
+        and effort.series == evidence.entry.book.series
         and effort.read == total(:read, question, archive.searches, at)
         and effort.closed == total(:closed, question, archive.searches, at)
         and effort.repeated == total(:repeated, question, archive.searches, at)
@@ -41,10 +47,14 @@ pub fn measure(question: Question, archive: Archive) -> Effort {
 
   // **No search is left out,** if it read anything that's asked about.
   claim every at, evidence in archive.searches {
-    if total(:read, question, archive.searches, at) > 0 {
+    if total(:read, question, archive.searches, at) > 0
+        and not meaning.is_left_out(question, evidence.entry.book.series) {
       any effort in result.searches { effort.search == evidence.id }
     }
   }
+
+  // **No question is charged for a series that it leaves out.**
+  claim every effort in result.searches { not meaning.is_left_out(question, effort.series) }
 
   // **New ground is never called duplicated effort.**
   claim every effort in result.searches { effort.repeated <= effort.read - effort.closed }
@@ -56,7 +66,10 @@ pub fn measure(question: Question, archive: Archive) -> Effort {
 
   var efforts = List<SearchEffort>()
   for at, own in counts {
-    if own.read > 0 { efforts.push(describe(archive.searches[at], own, archive)) }
+    evidence = archive.searches[at]
+    if own.read > 0 and question.allows(evidence.series()) {
+      efforts.push(describe(evidence, own, archive))
+    }
   }
 
   Effort {
@@ -137,15 +150,16 @@ fn count_line(
     }
   }
 
-  var done = Done {}
+  var by_series = Map<Series, Done>()
   for at, evidence in searches {
-    // A search is only judged against those that were posted before it.
-    invariant tells_of(done, searches[..at], asked, village, spelling)
+    // A search is only judged against those of its series that were posted before it.
+    invariant tell_of(by_series, searches[..at], asked, village, spelling)
 
     if has_village[at] and evidence.search.spellings.has(spelling) {
+      edit done = by_series.get_or_insert(evidence.series(), Done {})
       count_search(edit counts[at], edit done, searches, at, asked, village, spelling)
     } else {
-      proof unread_line_adds_nothing(done, searches, at, asked, village, spelling)
+      proof unread_line_adds_nothing(by_series, searches, at, asked, village, spelling)
     }
   }
 }
@@ -160,8 +174,8 @@ fn count_search(
   spelling: Str,
 ) {
   require at < searches.size
-  proved require tells_of(done, searches[..at], asked, village, spelling)
-  claim tells_of(done, searches[..at + 1], asked, village, spelling)
+  proved require tells_of(done, searches[..at], series_of(searches[at]), asked, village, spelling)
+  claim tells_of(done, searches[..at + 1], series_of(searches[at]), asked, village, spelling)
   claim every measure: Measure {
     own.of(measure)
       == (old own).of(measure) + in_line(measure, asked, searches, at, village, spelling)
@@ -199,8 +213,8 @@ fn read_and_settled(
   )
 }
 
-// The first search to settle each year of one village and spelling, and the first to finish looking
-// for it in each incomplete index. Nobody can finish a year before it ends.
+// The first search to settle each year of one series, village and spelling, and the first to finish
+// looking for it in each incomplete index. Nobody can finish a year before it ends.
 data Done {
   settled_by: Map<Year, Int> = Map(),
   looked_up_by: Map<(BookId, RecordType, Year), Int> = Map(),
@@ -248,6 +262,7 @@ fn describe(evidence: Evidence, counts: Counts, archive: Archive) -> SearchEffor
     search: evidence.id,
     case: search.case,
     book: search.book,
+    series: evidence.series(),
     result: search.result,
     read: counts.read,
     closed: counts.closed,

@@ -3,15 +3,20 @@ import ./samples { archive_of, births, posting, question, span }
 import ./searches { Posting }
 
 // Each search takes two hours. The question is about Nowak in Wola from 1800 to 1819.
-fn effort_of(postings: [Posting]) -> Effort {
+fn effort_of(postings: [Posting], series: questions.Distinct? = none) -> Effort {
   covers = span("wola", 1800, 1899)
   books: List<(Text, Book)> = [
     ("register", births(:register, [covers])),
     ("index", births(:complete_index, [covers])),
     ("cards", births(:incomplete_index, [covers])),
     ("website", births(:incomplete_index, [covers])),
+    ("catholic", Book { ..births(:register, [covers]), series: "catholic" }),
+    ("jewish", Book { ..births(:register, [covers]), series: "jewish" }),
   ]
-  measure(question(["wola"], 1800, 1819, ["Nowak"]), archive_of(books, postings))
+  measure(
+    Question { ..question(["wola"], 1800, 1819, ["Nowak"]), series },
+    archive_of(books, postings),
+  )
 }
 
 test "the later of two overlapping searches is charged for the overlap" {
@@ -45,4 +50,23 @@ test "a search outside the question isn't listed" {
     posting("register", 1800, 1809, ["Kowal"]),
   ])
   expect effort.searches == [] and effort.hours == 0
+}
+
+fn read_each(books: [Str]) -> List<Posting> {
+  books.map(book => posting(book, 1800, 1809, ["Nowak"]))
+}
+
+test "a search is only judged against those of its own series" {
+  effort = effort_of(read_each(["catholic", "jewish", "register", "jewish", "index"]))
+  expect effort.searches.map(row => row.series else "-")
+    == ["catholic", "jewish", "-", "jewish", "-"]
+  expect effort.searches.map(row => row.closed) == [10, 10, 10, 0, 0]
+  expect effort.searches.map(row => row.repeats.join(" ")) == ["", "", "", "1", "2"]
+  expect effort.repeated_hours == 4
+}
+
+test "a question that names series isn't charged for any other" {
+  effort = effort_of(read_each(["catholic", "register", "jewish", "catholic"]), ["jewish"])
+  expect effort.searches.map(row => row.search) == ["2"]
+  expect effort.hours == 2 and effort.repeated_hours == 0
 }

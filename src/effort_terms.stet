@@ -2,7 +2,9 @@
 // archive.
 part of effort
 
-// Whether the search settles this combination, and no search before it does.
+spec fn series_of(evidence: Evidence) -> Series { evidence.entry.book.series }
+
+// Whether the search settles this combination, and no search before it in its series does.
 pub spec fn is_first_to_settle(
   searches: [Evidence],
   at: Int,
@@ -12,10 +14,13 @@ pub spec fn is_first_to_settle(
 ) -> Bool {
   0 <= at < searches.size
     and meaning.settles(searches[at], village, year, spelling)
-    and every earlier in searches[..at] { not meaning.settles(earlier, village, year, spelling) }
+    and every earlier in searches[..at] {
+      series_of(earlier) != series_of(searches[at])
+        or not meaning.settles(earlier, village, year, spelling)
+    }
 }
 
-// Whether the search read this combination after another had made that needless.
+// Whether the search read this combination after another in its series had made that needless.
 pub spec fn is_repeat(
   searches: [Evidence],
   at: Int,
@@ -24,7 +29,8 @@ pub spec fn is_repeat(
   spelling: Str,
 ) -> Bool {
   is_read(searches, at, village, year, spelling) and any earlier in searches[..at] {
-    makes_needless(earlier, searches[at], village, year, spelling)
+    series_of(earlier) == series_of(searches[at])
+      and makes_needless(earlier, searches[at], village, year, spelling)
   }
 }
 
@@ -121,6 +127,23 @@ pub proof fn new_ground_is_no_repeat(
   }
 }
 
+// **Series stay apart.** The first search of its series to read a combination doesn't repeat it,
+// whatever has been read in the others.
+pub proof fn another_series_is_no_repeat(
+  searches: [Evidence],
+  at: Size,
+  village: Str,
+  year: Int,
+  spelling: Str,
+) {
+  claim if at < searches.size and every earlier in searches[..at] {
+    earlier.entry.book.series != searches[at].entry.book.series
+      or not meaning.read_for(earlier.search, village, year, spelling)
+  } {
+    not is_repeat(searches, at, village, year, spelling)
+  }
+}
+
 // ## For the proof of `measure`
 
 proof fn new_ground_is_not_counted(question: Question, searches: [Evidence], at: Int) {
@@ -148,24 +171,39 @@ spec fn Counts.of(self, measure: Measure) -> Int {
   }
 }
 
-// Whether `done` tells of just these searches, in the years that are asked about.
+spec fn tell_of(
+  by_series: Map<Series, Done>,
+  searches: [Evidence],
+  asked: Years,
+  village: Str,
+  spelling: Str,
+) -> Bool {
+  every series: Series {
+    tells_of(by_series.get(series) else Done {}, searches, series, asked, village, spelling)
+  }
+}
+
+// Whether `done` tells of just these searches of the series, in the years that are asked about.
 spec fn tells_of(
   done: Done,
   searches: [Evidence],
+  series: Series,
   asked: Years,
   village: Str,
   spelling: Str,
 ) -> Bool {
   every year: Year {
     if asked.from <= year <= asked.to {
-      done.settled_by.has(year)
-        == any evidence in searches { meaning.settles(evidence, village, year, spelling) }
+      done.settled_by.has(year) == any evidence in searches {
+        series_of(evidence) == series and meaning.settles(evidence, village, year, spelling)
+      }
     }
   }
     and every key: (BookId, RecordType, Year) {
       if asked.from <= key.2 <= asked.to {
         done.looked_up_by.has(key) == any evidence in searches {
-          looked_up(evidence, key.0, key.1, village, key.2, spelling)
+          series_of(evidence) == series
+            and looked_up(evidence, key.0, key.1, village, key.2, spelling)
         }
       }
     }
@@ -184,17 +222,17 @@ spec fn are_those(list: [Year], asked: Years, passes: fn(Int) -> Bool) -> Bool {
 }
 
 proof fn unread_line_adds_nothing(
-  done: Done,
+  by_series: Map<Series, Done>,
   searches: [Evidence],
   at: Size,
   asked: Years,
   village: Str,
   spelling: Str,
 ) {
-  require at < searches.size and tells_of(done, searches[..at], asked, village, spelling)
+  require at < searches.size and tell_of(by_series, searches[..at], asked, village, spelling)
   require not searches[at].search.spellings.has(spelling)
     or every span in searches[at].search.ground { span.village != village }
-  claim tells_of(done, searches[..at + 1], asked, village, spelling)
+  claim tell_of(by_series, searches[..at + 1], asked, village, spelling)
   claim every measure: Measure {
     in_line(measure, asked, searches, at, village, spelling) == 0
   }
@@ -210,7 +248,8 @@ proof fn counts_follow_from(
   read: [Year],
   settled: [Year],
 ) {
-  require at < searches.size and tells_of(done, searches[..at], asked, village, spelling)
+  require at < searches.size
+    and tells_of(done, searches[..at], series_of(searches[at]), asked, village, spelling)
   require are_those(
     read,
     asked,

@@ -6,11 +6,21 @@ import ./catalogue { Book, CatalogueEntry, Span }
 import ./coverage { Reason }
 import ./questions { Question }
 import ./searches { Search }
+import ./series { Series }
 
 pub spec fn is_asked(question: Question, village: Str, year: Int, spelling: Str) -> Bool {
   question.villages.has(village)
     and question.years.from <= year <= question.years.to
     and question.spellings.has(spelling)
+}
+
+pub spec fn is_named(question: Question, series: Series) -> Bool {
+  question.series is some(names) and series is some(name) and names.has(name)
+}
+
+// Whether the question names other series, and not this one.
+pub spec fn is_left_out(question: Question, series: Series) -> Bool {
+  question.series is not none and not is_named(question, series)
 }
 
 // Whether the year was over at that moment, in UTC.

@@ -2,6 +2,7 @@
 import json { Json }
 import server/store
 import ./catalogue { Name, RecordType, Span, VillageId }
+import ./series { Series }
 import ./spellings { Spelling, normalize }
 import ./years { Years }
 
@@ -120,6 +121,12 @@ pub fn from_draft(draft: Draft) -> Question {
 
 pub fn Question.asks_about(self, village: Str, year: Int, spelling: Str) -> Bool {
   @villages.has(village) and @years.has(year) and @spellings.has(spelling)
+}
+
+// Whether the question names this series, or else names none.
+pub fn Question.allows(self, series: Series) -> Bool {
+  names = @series else return true
+  series is some(name) and names.has(name)
 }
 
 pub fn Question.touches(self, span: Span) -> Bool {
