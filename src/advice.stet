@@ -37,7 +37,7 @@ pub fn choose(question: Question, archive: Archive, limit: Int) -> List<Choice> 
   claim result.size >= limit or every village in question.villages {
     every spelling in question.spellings {
       every year in question.years.from..=question.years.to {
-        if meaning.reason(archive, village, year, spelling) is :open {
+        if meaning.reason(question, archive, village, year, spelling) is :open {
           any choice in result { offers(choice, village, year, spelling) }
         }
       }

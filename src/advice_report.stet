@@ -24,7 +24,7 @@ pub fn recommend(question: Question, archive: Archive, limit: Int) -> Recommenda
   claim result.books.size >= limit or every village in question.villages {
     every spelling in question.spellings {
       every year in question.years.from..=question.years.to {
-        if meaning.reason(archive, village, year, spelling) is :open {
+        if meaning.reason(question, archive, village, year, spelling) is :open {
           any sent in result.books { sends_to(sent, village, year, spelling) }
         }
       }

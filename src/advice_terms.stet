@@ -7,7 +7,9 @@ pub spec fn is_useful(choice: Choice, question: Question, archive: Archive) -> B
   every gap in choice.gaps {
     every year in gap.years {
       meaning.is_asked(question, gap.village, year, gap.spelling)
-        and not meaning.is_searched(archive, gap.village, year, gap.spelling)
+        and not meaning.is_searched(
+          archive, choice.listed.book.series, gap.village, year, gap.spelling,
+        )
         and meaning.can_close(choice.listed.book, gap.village, year)
         and meaning.has_ended(year, archive.now)
     }
@@ -173,7 +175,7 @@ spec fn are_open(gaps: [Gap], question: Question, archive: Archive) -> Bool {
   every gap in gaps {
     every year in gap.years {
       meaning.is_asked(question, gap.village, year, gap.spelling)
-        and meaning.reason(archive, gap.village, year, gap.spelling) is :open
+        and meaning.reason(question, archive, gap.village, year, gap.spelling) is :open
     }
   }
 }

@@ -55,15 +55,34 @@ pub fn Evidence.years_settled(self, village: Str, spelling: Str) -> List<Years> 
     .flat_map(stretch => @entry.years_kept(@book_revision, village, stretch))
 }
 
-pub fn Archive.years_settled(self, village: Str, spelling: Str) -> List<Years> {
+// One series' own part of an archive.
+pub data Shelf { series: Series, books: List<ListedBook>, searches: List<Evidence> }
+
+pub spec fn Shelf.is_of(self, archive: Archive) -> Bool {
+  @books == archive.books.filter(listed => listed.book.series == @series)
+    and @searches == archive.searches.filter(evidence => evidence.entry.book.series == @series)
+}
+
+pub fn Archive.shelf(self, series: Series) -> Shelf {
+  claim result.series == series and result.is_of(self)
+
+  Shelf {
+    series,
+    books: @books.filter(listed => listed.book.series == series),
+    searches: @searches.filter(evidence => evidence.series() == series),
+  }
+}
+
+pub fn Shelf.years_settled(self, village: Str, spelling: Str) -> List<Years> {
   claim every year: Year {
-    years.include(result, year) == meaning.is_searched(self, village, year, spelling)
+    years.include(result, year)
+      == any evidence in @searches { meaning.settles(evidence, village, year, spelling) }
   }
 
   @searches.flat_map(evidence => evidence.years_settled(village, spelling))
 }
 
-// A find counts whichever book it's from, and even if its search was inconclusive.
+// A find counts whichever book or series it's from, and even if its search was inconclusive.
 pub fn Archive.years_found(self, village: Str, spelling: Str) -> List<Year> {
   claim every year: Year {
     result.has(year) == meaning.was_found(self, village, year, spelling)

@@ -1,9 +1,11 @@
 // Gives each combination of village, year and spelling in a question its one status.
-import ./archive { Archive, ListedBook }
-import ./catalogue { VillageId, spans_include }
+import ./archive { Archive, Shelf }
+import ./catalogue { VillageId }
 import ./meaning
 import ./questions { Question }
+import ./series { SeriesState }
 import ./spellings { Spelling }
+import ./strands { Strand }
 import ./years { Year }
 
 pub type Status = searched | unsearched | no_records
@@ -15,24 +17,22 @@ pub table Reason        | status: Status {
   open                  | :unsearched
   year_not_over         | :unsearched
   incomplete_index_only | :unsearched
+  partly_lost           | :no_records
   lost                  | :no_records
   not_catalogued        | :no_records
 }
 
 pub data Cell { year: Year, reason: Reason }
 
-// One village and one spelling, with a cell for each of the question's years.
-pub data Line { village: VillageId, spelling: Spelling, cells: List<Cell> }
+// One village and one spelling, with a cell for each of the question's years, and the strands
+// that their reasons come from.
+pub data Line { village: VillageId, spelling: Spelling, cells: List<Cell>, strands: List<Strand> }
 
-pub spec fn is_right(cell: Cell, archive: Archive, village: Str, spelling: Str) -> Bool {
-  is_searched = meaning.is_searched(archive, village, cell.year, spelling)
-  survives = meaning.survives(archive, village, cell.year)
-  was_found = meaning.was_found(archive, village, cell.year, spelling)
-  (cell.reason.status is :searched) == is_searched
-    and (cell.reason.status is :unsearched) == (not is_searched and survives)
-    and (cell.reason.status is :no_records) == (not is_searched and not survives)
-    and (cell.reason is :ruled_out) == (is_searched and not was_found)
-    and cell.reason == meaning.reason(archive, village, cell.year, spelling)
+pub spec fn is_right(line: Line, question: Question, archive: Archive) -> Bool {
+  strands.are_right(line.strands, question, archive, line.village, line.spelling)
+    and every cell in line.cells {
+      cell.reason == meaning.reason(question, archive, line.village, cell.year, line.spelling)
+    }
 }
 
 spec fn has_line(lines: [Line], village: Str, spelling: Str) -> Bool {
@@ -60,10 +60,8 @@ pub fn survey(question: Question, archive: Archive) -> List<Line> {
       and every at, cell in line.cells { cell.year == question.years.from + at }
   }
 
-  // **The right status,** and the right reason for it.
-  claim every line in result {
-    every cell in line.cells { is_right(cell, archive, line.village, line.spelling) }
-  }
+  // **The right reason,** and the right state for each series.
+  claim every line in result { is_right(line, question, archive) }
 
   claim has_all(result, question, archive)
 
@@ -80,11 +78,12 @@ pub fn survey(question: Question, archive: Archive) -> List<Line> {
     }
   }
 
+  shelves = strands.shelves_for(question, archive)
   var lines = List<Line>()
   for done, village in question.villages {
     invariant every line in lines { question.villages[..done].has(line.village) }
 
-    lines.append(survey_village(question, archive, village))
+    lines.append(survey_village(question, archive, shelves, village))
   }
 
   prove every line in lines {
@@ -103,7 +102,8 @@ pub spec fn has_all(lines: [Line], question: Question, archive: Archive) -> Bool
       every year in question.years.from..=question.years.to {
         any line in lines {
           line.village == village and line.spelling == spelling and any cell in line.cells {
-            cell.year == year and cell.reason == meaning.reason(archive, village, year, spelling)
+            cell.year == year
+              and cell.reason == meaning.reason(question, archive, village, year, spelling)
           }
         }
       }
@@ -111,7 +111,13 @@ pub spec fn has_all(lines: [Line], question: Question, archive: Archive) -> Bool
   }
 }
 
-fn survey_village(question: Question, archive: Archive, village: Str) -> List<Line> {
+fn survey_village(
+  question: Question,
+  archive: Archive,
+  shelves: [Shelf],
+  village: Str,
+) -> List<Line> {
+  proved require strands.are_the_shelves(shelves, question, archive)
   claim result.size == question.spellings.size
   claim every at, line in result {
     line.village == village and line.spelling == question.spellings[at]
@@ -122,60 +128,38 @@ fn survey_village(question: Question, archive: Archive, village: Str) -> List<Li
       and every at, cell in line.cells { cell.year == question.years.from + at }
   }
 
-  claim every line in result {
-    every cell in line.cells { is_right(cell, archive, village, line.spelling) }
+  claim every line in result { is_right(line, question, archive) }
+
+  var lines = List<Line>()
+  for at, own in take strands.of_village(question, archive, shelves, village) {
+    spelling = question.spellings[at]
+    found = archive.years_found(village, spelling)
+    cells = question.years.list().map(year => Cell { year, reason: reason_in(own, year, found) })
+    lines.push(Line { village, spelling, cells, strands: own })
   }
 
-  books = archive.books.filter(listed => listed.book.covers.any(span => span.village == village))
-  before_searching = question.years.list().map(year => {
-    Cell { year, reason: what_survives(books, village, year, archive.now) }
-  })
-
-  question.spellings.map(spelling => {
-    Line { village, spelling, cells: apply_searches(before_searching, archive, village, spelling) }
-  })
+  lines
 }
 
-// The reason to give if no search settles this village and year.
-fn what_survives(books: [ListedBook], village: Str, year: Year, now: Moment) -> Reason {
-  claim result.status is not :searched
-  claim (result.status is :unsearched)
-    == any listed in books { meaning.holds(listed.book, village, year) }
-  claim (result is :open | :year_not_over)
-    == any listed in books { meaning.can_close(listed.book, village, year) }
-  claim if result is :open | :year_not_over { (result is :open) == meaning.has_ended(year, now) }
-  claim (result is :not_catalogued)
-    == every listed in books { not meaning.lists(listed.book.covers, village, year) }
+// A combination is searched only if every series that counts is.
+fn reason_in(own: [Strand], year: Year, found: [Year]) -> Reason {
+  claim result == meaning.first_reason(
+    state => any strand in own { strand.state_in(year) == state },
+    found.has(year),
+  )
 
-  if books.any(listed => listed.book.kind.is_complete() and listed.book.holds(village, year)) {
-    if year < years.current_at(now) { :open } else { :year_not_over }
-  } else if books.any(listed => listed.book.holds(village, year)) {
-    :incomplete_index_only
-  } else if books.any(listed => spans_include(listed.book.covers, village, year)) {
-    :lost
-  } else {
-    :not_catalogued
+  if any_is(own, year, :open) { return :open }
+  if any_is(own, year, :year_not_over) { return :year_not_over }
+  if any_is(own, year, :incomplete_index_only) { return :incomplete_index_only }
+  if any_is(own, year, :not_catalogued) { return :not_catalogued }
+  match (any_is(own, year, :searched), any_is(own, year, :lost)) {
+    (true, false) => if found.has(year) { :found } else { :ruled_out }
+    (true, true) => :partly_lost
+    (false, true) => :lost
+    (false, false) => :not_catalogued
   }
 }
 
-fn apply_searches(cells: [Cell], archive: Archive, village: Str, spelling: Str) -> List<Cell> {
-  claim result.size == cells.size
-  claim every at, cell in result {
-    cell.year == cells[at].year
-      and cell.reason
-        == if not meaning.is_searched(archive, village, cell.year, spelling) {
-          cells[at].reason
-        } else if meaning.was_found(archive, village, cell.year, spelling) {
-          :found
-        } else {
-          :ruled_out
-        }
-  }
-
-  settled = archive.years_settled(village, spelling)
-  found = archive.years_found(village, spelling)
-  cells.map(cell => {
-    if not years.include(settled, cell.year) { return cell }
-    Cell { year: cell.year, reason: if found.has(cell.year) { :found } else { :ruled_out } }
-  })
+fn any_is(own: [Strand], year: Year, state: SeriesState) -> Bool {
+  own.any(strand => strand.state_in(year) == state)
 }

@@ -10,6 +10,7 @@ table letter(reason: Reason) -> Str {
   :open                  => "."
   :year_not_over         => "?"
   :incomplete_index_only => "i"
+  :partly_lost           => "P"
   :lost                  => "L"
   :not_catalogued        => "-"
 }
@@ -19,8 +20,9 @@ fn draw(
   archive: Archive,
   villages: List<Text> = ["wola"],
   spellings: TypedList = ["Nowak"],
+  series: questions.Distinct? = none,
 ) -> Text {
-  lines = survey(question(villages, 1800, 1809, spellings), archive)
+  lines = survey(Question { ..question(villages, 1800, 1809, spellings), series }, archive)
   lines.map(line => line.cells.map(cell => letter(cell.reason)).join("")).join(" ")
 }
 
@@ -100,4 +102,33 @@ test "an inconclusive search settles nothing, but its find keeps a year from bei
   expect draw(archive) == ".........."
   post(edit archive, posting("b", 1800, 1804, ["Nowak"]))
   expect draw(archive) == "xxFxx....."
+}
+
+fn two_faiths(jewish: Book) -> Archive {
+  archive_of(
+    [
+      ("catholic", Book { ..wola_book(:register, middle_years), series: "catholic" }),
+      ("jewish", Book { ..jewish, series: "jewish" }),
+    ],
+    [posting("catholic", 1800, 1807, ["Nowak"])],
+  )
+}
+
+test "nothing is ruled out until every series that covers it is searched" {
+  var archive = two_faiths(births(:register, [span("wola", 1802, 1808)]))
+  expect draw(archive) == "xx........"
+  post(edit archive, posting("jewish", 1800, 1809, ["Nowak"]))
+  expect draw(archive) == "xxxPPPxx.."
+}
+
+test "a series that's lost, or only in an incomplete index, keeps a year from being ruled out" {
+  expect draw(two_faiths(wola_book(:register, [Years { from: 1800, to: 1809 }]))) == "PPPLLLPP.."
+  expect draw(two_faiths(wola_book(:incomplete_index))) == "iiiiiiii.."
+}
+
+test "just the series that a question names count, even where they have no book" {
+  archive = two_faiths(births(:register, [span("wola", 1802, 1804)]))
+  expect draw(archive, series: ["catholic"]) == "xxxLLLxx.."
+  expect draw(archive, series: ["jewish"]) == "--...-----"
+  expect draw(archive, series: ["jewish", "catholic"]) == "--...---.."
 }

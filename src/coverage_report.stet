@@ -28,7 +28,8 @@ pub spec fn is_true(report: LineReport, question: Question, archive: Archive) ->
     stretch.status == stretch.reason.status
       and every year in stretch.years.from..=stretch.years.to {
         meaning.is_asked(question, report.village, year, report.spelling)
-          and stretch.reason == meaning.reason(archive, report.village, year, report.spelling)
+          and stretch.reason
+            == meaning.reason(question, archive, report.village, year, report.spelling)
       }
   }
 }
@@ -224,7 +225,7 @@ pub fn gaps(question: Question, archive: Archive) -> Gaps {
   claim every village in question.villages {
     every spelling in question.spellings {
       every year in question.years.from..=question.years.to {
-        if meaning.reason(archive, village, year, spelling).status is :unsearched {
+        if meaning.reason(question, archive, village, year, spelling).status is :unsearched {
           any line in result.lines {
             line.village == village and line.spelling == spelling and has_year(line, year)
           }

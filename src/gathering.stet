@@ -197,8 +197,8 @@ pub proof fn keeps_reasons(state: State, question: Question, archive: Archive) {
   claim every village in question.villages {
     every spelling in question.spellings {
       every year in question.years.from..=question.years.to {
-        meaning.reason(archive, village, year, spelling)
-          == on_file.reason(state, question.records, village, year, spelling, archive.now)
+        meaning.reason(question, archive, village, year, spelling)
+          == on_file.reason(state, question, village, year, spelling, archive.now)
       }
     }
   } by {
@@ -217,6 +217,6 @@ proof fn keeps_reason(
   require has_the_books(archive.books, state, question)
   require has_the_searches(archive.searches, state, question)
   require meaning.is_asked(question, village, year, spelling)
-  claim meaning.reason(archive, village, year, spelling)
-    == on_file.reason(state, question.records, village, year, spelling, archive.now)
+  claim meaning.reason(question, archive, village, year, spelling)
+    == on_file.reason(state, question, village, year, spelling, archive.now)
 }

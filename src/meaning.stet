@@ -6,7 +6,7 @@ import ./catalogue { Book, CatalogueEntry, Span }
 import ./coverage { Reason }
 import ./questions { Question }
 import ./searches { Search }
-import ./series { Series }
+import ./series { Series, SeriesState }
 
 pub spec fn is_asked(question: Question, village: Str, year: Int, spelling: Str) -> Bool {
   question.villages.has(village)
@@ -69,34 +69,132 @@ pub spec fn settles(evidence: Evidence, village: Str, year: Int, spelling: Str) 
     and not was_added(evidence.entry, evidence.book_revision, village, year)
 }
 
-pub spec fn is_searched(archive: Archive, village: Str, year: Int, spelling: Str) -> Bool {
-  any evidence in archive.searches { settles(evidence, village, year, spelling) }
+pub spec fn is_searched(
+  archive: Archive,
+  series: Series,
+  village: Str,
+  year: Int,
+  spelling: Str,
+) -> Bool {
+  any evidence in archive.searches {
+    evidence.entry.book.series == series and settles(evidence, village, year, spelling)
+  }
 }
 
 pub spec fn was_found(archive: Archive, village: Str, year: Int, spelling: Str) -> Bool {
   any evidence in archive.searches { has_find(evidence.search, village, year, spelling) }
 }
 
-pub spec fn survives(archive: Archive, village: Str, year: Int) -> Bool {
-  any listed in archive.books { holds(listed.book, village, year) }
+pub spec fn survives(archive: Archive, series: Series, village: Str, year: Int) -> Bool {
+  any listed in archive.books {
+    listed.book.series == series and holds(listed.book, village, year)
+  }
 }
 
-pub spec fn can_be_closed(archive: Archive, village: Str, year: Int) -> Bool {
-  any listed in archive.books { can_close(listed.book, village, year) }
+pub spec fn can_be_closed(archive: Archive, series: Series, village: Str, year: Int) -> Bool {
+  any listed in archive.books {
+    listed.book.series == series and can_close(listed.book, village, year)
+  }
 }
 
-pub spec fn is_catalogued(archive: Archive, village: Str, year: Int) -> Bool {
-  any listed in archive.books { lists(listed.book.covers, village, year) }
+pub spec fn is_catalogued(archive: Archive, series: Series, village: Str, year: Int) -> Bool {
+  any listed in archive.books {
+    listed.book.series == series and lists(listed.book.covers, village, year)
+  }
 }
 
-// The table of reasons in README.md.
-pub spec fn reason(archive: Archive, village: Str, year: Int, spelling: Str) -> Reason {
-  if is_searched(archive, village, year, spelling) {
-    if was_found(archive, village, year, spelling) { :found } else { :ruled_out }
-  } else if survives(archive, village, year) {
-    if not can_be_closed(archive, village, year) { return :incomplete_index_only }
+// Whether the series has a say in this village and year.
+pub spec fn counts(
+  question: Question,
+  archive: Archive,
+  series: Series,
+  village: Str,
+  year: Int,
+) -> Bool {
+  if question.series is none {
+    is_catalogued(archive, series, village, year)
+  } else {
+    is_named(question, series)
+  }
+}
+
+// The table of states in README.md.
+pub spec fn state_of(
+  archive: Archive,
+  series: Series,
+  village: Str,
+  year: Int,
+  spelling: Str,
+) -> SeriesState {
+  if is_searched(archive, series, village, year, spelling) { return :searched }
+  state_if_unsearched(archive, series, village, year)
+}
+
+pub spec fn state_if_unsearched(
+  archive: Archive,
+  series: Series,
+  village: Str,
+  year: Int,
+) -> SeriesState {
+  if survives(archive, series, village, year) {
+    if not can_be_closed(archive, series, village, year) { return :incomplete_index_only }
     if has_ended(year, archive.now) { :open } else { :year_not_over }
   } else {
-    if is_catalogued(archive, village, year) { :lost } else { :not_catalogued }
+    if is_catalogued(archive, series, village, year) { :lost } else { :not_catalogued }
   }
+}
+
+// Whether the series counts for this combination, and is in that state.
+pub spec fn counts_as(
+  question: Question,
+  archive: Archive,
+  series: Series,
+  village: Str,
+  year: Int,
+  spelling: Str,
+  state: SeriesState,
+) -> Bool {
+  counts(question, archive, series, village, year)
+    and state_of(archive, series, village, year, spelling) == state
+}
+
+pub spec fn reason(
+  question: Question,
+  archive: Archive,
+  village: Str,
+  year: Int,
+  spelling: Str,
+) -> Reason {
+  first_reason(
+    state => any series: Series {
+      counts_as(question, archive, series, village, year, spelling, state)
+    },
+    was_found(archive, village, year, spelling),
+  )
+}
+
+// The table of reasons in README.md. `some_are` says whether any series that counts is in a state.
+pub spec fn first_reason(some_are: fn(SeriesState) -> Bool, is_found: Bool) -> Reason {
+  some_are_unsettled = some_are(:open)
+    or some_are(:year_not_over)
+    or some_are(:incomplete_index_only)
+    or some_are(:not_catalogued)
+    or some_are(:lost)
+  if not some_are_unsettled and not some_are(:searched) { return :not_catalogued }
+  if not some_are_unsettled {
+    return if is_found { :found } else { :ruled_out }
+  }
+
+  if some_are(:open) { return :open }
+  if some_are(:year_not_over) { return :year_not_over }
+  if some_are(:incomplete_index_only) { return :incomplete_index_only }
+  if some_are(:not_catalogued) { return :not_catalogued }
+  if some_are(:searched) { :partly_lost } else { :lost }
+}
+
+// The unnamed series is listed first. UTF-8 puts the rest in the order of their code points.
+pub spec fn comes_before(one: Series, other: Series) -> Bool {
+  later = other else return false
+  earlier = one else return true
+  earlier < later
 }

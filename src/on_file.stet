@@ -4,7 +4,9 @@ import ./archive { Evidence }
 import ./catalogue { Book, BookId, CatalogueEntry, RecordType }
 import ./coverage { Reason }
 import ./meaning
+import ./questions { Question }
 import ./searches { Search, SearchId }
+import ./series { Series, SeriesState }
 import ./state { Filing, State }
 import ./years { Year }
 
@@ -32,17 +34,20 @@ pub spec fn has(state: State, evidence: Evidence) -> Bool {
 }
 
 // Whether somebody finished this search once the year was over, in a complete book that had the
-// type of record and held the ground, then and ever since, and nobody has withdrawn it.
+// type of record and held the ground, then and ever since, and nobody has withdrawn it. The book is
+// in that series today.
 pub spec fn settles(
   state: State,
   id: SearchId,
   records: RecordType,
+  series: Series,
   village: Str,
   year: Int,
   spelling: Str,
 ) -> Bool {
   state.searches.row(id) is some(filing)
     and state.books.row(filing.search.book) is some(entry)
+    and entry.book.series == series
     and settles_in(filing, entry, records, village, year, spelling)
 }
 
@@ -86,11 +91,12 @@ pub proof fn an_edit_settles_nothing(
 pub spec fn is_searched(
   state: State,
   records: RecordType,
+  series: Series,
   village: Str,
   year: Int,
   spelling: Str,
 ) -> Bool {
-  any id: SearchId { settles(state, id, records, village, year, spelling) }
+  any id: SearchId { settles(state, id, records, series, village, year, spelling) }
 }
 
 pub spec fn was_found(
@@ -107,44 +113,97 @@ pub spec fn was_found(
   }
 }
 
-pub spec fn survives(state: State, records: RecordType, village: Str, year: Int) -> Bool {
+pub spec fn survives(
+  state: State,
+  records: RecordType,
+  series: Series,
+  village: Str,
+  year: Int,
+) -> Bool {
   any id: BookId {
     state.books.row(id) is some(entry)
       and entry.book.records == records
+      and entry.book.series == series
       and meaning.holds(entry.book, village, year)
   }
 }
 
-pub spec fn can_be_closed(state: State, records: RecordType, village: Str, year: Int) -> Bool {
+pub spec fn can_be_closed(
+  state: State,
+  records: RecordType,
+  series: Series,
+  village: Str,
+  year: Int,
+) -> Bool {
   any id: BookId {
     state.books.row(id) is some(entry)
       and entry.book.records == records
+      and entry.book.series == series
       and meaning.can_close(entry.book, village, year)
   }
 }
 
-pub spec fn is_catalogued(state: State, records: RecordType, village: Str, year: Int) -> Bool {
+pub spec fn is_catalogued(
+  state: State,
+  records: RecordType,
+  series: Series,
+  village: Str,
+  year: Int,
+) -> Bool {
   any id: BookId {
     state.books.row(id) is some(entry)
       and entry.book.records == records
+      and entry.book.series == series
       and meaning.lists(entry.book.covers, village, year)
+  }
+}
+
+pub spec fn counts(
+  state: State,
+  question: Question,
+  series: Series,
+  village: Str,
+  year: Int,
+) -> Bool {
+  if question.series is none {
+    is_catalogued(state, question.records, series, village, year)
+  } else {
+    meaning.is_named(question, series)
+  }
+}
+
+pub spec fn state_of(
+  state: State,
+  records: RecordType,
+  series: Series,
+  village: Str,
+  year: Int,
+  spelling: Str,
+  now: Moment,
+) -> SeriesState {
+  if is_searched(state, records, series, village, year, spelling) {
+    :searched
+  } else if survives(state, records, series, village, year) {
+    if not can_be_closed(state, records, series, village, year) { return :incomplete_index_only }
+    if meaning.has_ended(year, now) { :open } else { :year_not_over }
+  } else {
+    if is_catalogued(state, records, series, village, year) { :lost } else { :not_catalogued }
   }
 }
 
 pub spec fn reason(
   state: State,
-  records: RecordType,
+  question: Question,
   village: Str,
   year: Int,
   spelling: Str,
   now: Moment,
 ) -> Reason {
-  if is_searched(state, records, village, year, spelling) {
-    if was_found(state, records, village, year, spelling) { :found } else { :ruled_out }
-  } else if survives(state, records, village, year) {
-    if not can_be_closed(state, records, village, year) { return :incomplete_index_only }
-    if meaning.has_ended(year, now) { :open } else { :year_not_over }
-  } else {
-    if is_catalogued(state, records, village, year) { :lost } else { :not_catalogued }
-  }
+  meaning.first_reason(
+    wanted => any series: Series {
+      counts(state, question, series, village, year)
+        and state_of(state, question.records, series, village, year, spelling, now) == wanted
+    },
+    was_found(state, question.records, village, year, spelling),
+  )
 }

@@ -76,8 +76,7 @@ pub fn gaps_of(state: State, question: Question, now: Moment) -> Gaps {
   claim every village in question.villages {
     every spelling in question.spellings {
       every year in question.years.from..=question.years.to {
-        if on_file.reason(state, question.records, village, year, spelling, now).status
-            is :unsearched {
+        if on_file.reason(state, question, village, year, spelling, now).status is :unsearched {
           any line in result.lines {
             line.village == village
               and line.spelling == spelling
@@ -123,8 +122,10 @@ pub fn recommendations_for(
       every spelling: Spelling {
         every year: Year {
           if sends_to(sent, village, year, spelling) {
-            not on_file.is_searched(state, question.records, village, year, spelling)
-              and state.books.row(sent.book) is some(entry)
+            state.books.row(sent.book) is some(entry)
+              and not on_file.is_searched(
+                state, question.records, entry.book.series, village, year, spelling,
+              )
               and entry.book.records == question.records
               and meaning.can_close(entry.book, village, year)
               and meaning.has_ended(year, now)
@@ -138,7 +139,7 @@ pub fn recommendations_for(
   claim result.books.size >= limit or every village in question.villages {
     every spelling in question.spellings {
       every year in question.years.from..=question.years.to {
-        if on_file.reason(state, question.records, village, year, spelling, now) is :open {
+        if on_file.reason(state, question, village, year, spelling, now) is :open {
           any sent in result.books { sends_to(sent, village, year, spelling) }
         }
       }
@@ -154,8 +155,7 @@ spec fn is_true(line: LineReport, state: State, question: Question, now: Moment)
   every stretch in line.stretches {
     stretch.status == stretch.reason.status
       and every year in stretch.years.from..=stretch.years.to {
-        stretch.reason
-          == on_file.reason(state, question.records, line.village, year, line.spelling, now)
+        stretch.reason == on_file.reason(state, question, line.village, year, line.spelling, now)
       }
   }
 }
@@ -205,7 +205,7 @@ proof fn ruled_out_is_safe(
   spelling: Str,
   now: Moment,
 ) {
-  claim if on_file.reason(state, question.records, village, year, spelling, now) is :ruled_out {
+  claim if on_file.reason(state, question, village, year, spelling, now) is :ruled_out {
     is_safe_to_rule_out(state, question, village, year, spelling)
   }
 }
@@ -218,8 +218,7 @@ proof fn searched_was_read_afterward(
   spelling: Str,
   now: Moment,
 ) {
-  claim if on_file.reason(state, question.records, village, year, spelling, now).status
-      is :searched {
+  claim if on_file.reason(state, question, village, year, spelling, now).status is :searched {
     was_read_afterward(state, village, year, spelling)
   }
 }

@@ -9,3 +9,12 @@ pub type Series = SeriesName?
 
 // How many names the catalogue may have.
 pub const max_names = 20
+
+// How far one series has got with one combination.
+pub type SeriesState =
+  | searched
+  | open
+  | year_not_over
+  | incomplete_index_only
+  | not_catalogued
+  | lost
