@@ -3,7 +3,7 @@ import ./archive { Archive, Shelf }
 import ./catalogue { VillageId }
 import ./meaning
 import ./questions { Question }
-import ./series { SeriesState }
+import ./series { CountedSeries, SeriesState }
 import ./spellings { Spelling }
 import ./strands { Strand }
 import ./years { Year }
@@ -27,6 +27,16 @@ pub data Cell { year: Year, reason: Reason }
 // One village and one spelling, with a cell for each of the question's years, and the strands
 // that their reasons come from.
 pub data Line { village: VillageId, spelling: Spelling, cells: List<Cell>, strands: List<Strand> }
+
+pub fn Line.series_in(self, year: Year) -> List<CountedSeries> {
+  @strands.filter_map(strand => {
+    strand.state_in(year).map(state => CountedSeries { name: strand.series, state })
+  })
+}
+
+pub fn Line.has_same_series(self, one: Year, other: Year) -> Bool {
+  @strands.all(strand => strand.state_in(one) == strand.state_in(other))
+}
 
 pub spec fn is_right(line: Line, question: Question, archive: Archive) -> Bool {
   strands.are_right(line.strands, question, archive, line.village, line.spelling)

@@ -7,11 +7,12 @@ import ./coverage { Cell, Line, Reason, Status }
 import ./meaning
 import ./questions { Question }
 import ./searches { Find, SearchId }
+import ./series { CountedSeries }
 import ./spellings { Spelling }
 import ./tally { Tally }
 import ./years { Year, Years }
 
-pub data Stretch { years: Years, status: Status, reason: Reason }
+pub data Stretch { years: Years, status: Status, reason: Reason, series: List<CountedSeries> }
 pub data LineReport { village: VillageId, spelling: Spelling, stretches: List<Stretch> }
 
 // Whether the stretches follow one another from `from` to `to`, so that each year is in just one.
@@ -22,7 +23,7 @@ pub spec fn are_end_to_end(stretches: [Stretch], from: Int, to: Int) -> Bool {
     and every at in 1..stretches.size { stretches[at].years.from == stretches[at - 1].years.to + 1 }
 }
 
-// Whether each year of each stretch is asked about, and is given its own status and reason.
+// Whether each year of each stretch is asked about, and is given its own status, reason and series.
 pub spec fn is_true(report: LineReport, question: Question, archive: Archive) -> Bool {
   every stretch in report.stretches {
     stretch.status == stretch.reason.status
@@ -30,6 +31,9 @@ pub spec fn is_true(report: LineReport, question: Question, archive: Archive) ->
         meaning.is_asked(question, report.village, year, report.spelling)
           and stretch.reason
             == meaning.reason(question, archive, report.village, year, report.spelling)
+          and meaning.are_the_series(
+            stretch.series, question, archive, report.village, year, report.spelling,
+          )
       }
   }
 }
@@ -44,14 +48,15 @@ spec fn spans(line: Line, asked: Years) -> Bool {
     and every at, cell in line.cells { cell.year == asked.from + at }
 }
 
-// Whether the stretch says just what the line's cells do.
+// Whether the stretch says just what the line's cells and strands do.
 spec fn is_from(stretch: Stretch, line: Line) -> Bool {
   stretch.status == stretch.reason.status and every year in stretch.years.from..=stretch.years.to {
-    any cell in line.cells { cell.year == year and cell.reason == stretch.reason }
+    stretch.series == line.series_in(year)
+      and any cell in line.cells { cell.year == year and cell.reason == stretch.reason }
   }
 }
 
-// Joins each run of years that have the same reason into one stretch.
+// Joins each run of years that have the same reason and series into one stretch.
 fn describe(line: Line) -> LineReport {
   claim result.village == line.village and result.spelling == line.spelling
   claim every asked: Years {
@@ -73,16 +78,17 @@ fn describe(line: Line) -> LineReport {
       }
     }
 
-    if stretches.last() is some(last) and last.reason == reason and last.years.to + 1 == year {
-      stretches[stretches.size - 1] = Stretch {
-        ..last,
-        years: Years { from: last.years.from, to: year },
-      }
+    if stretches.last() is some(last)
+        and last.reason == reason
+        and last.years.to + 1 == year
+        and line.has_same_series(last.years.to, year) {
+      stretches[stretches.size - 1].years = Years { from: last.years.from, to: year }
     } else {
       stretches.push(Stretch {
         years: Years { from: year, to: year },
         status: reason.status,
         reason,
+        series: line.series_in(year),
       })
     }
   }

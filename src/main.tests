@@ -1,5 +1,5 @@
 // These tests run the real server on a simulated network, disk and clock.
-import json
+import json { Json }
 import tasks
 import time
 import unicode
@@ -7,6 +7,7 @@ import server/access_test { Customer }
 import server/request_search
 import server/scenarios { Reply, TestClient, anonymous, as_user, kill, move_clock, start }
 import ./catalogue { Book, BookKind, RecordType, Span }
+import ./coverage_report { LineReport }
 import ./samples { births, draft, posting, span }
 import ./questions { Draft }
 import ./searches { Find, Posting }
@@ -515,14 +516,16 @@ test "coverage combines searches from every case, and lists the gaps" with scena
     expect report.int_at("by_year.5.searched") == 1 and report.int_at("by_year.5.ruled_out") == 0
     expect report.int_at("by_spelling.1.unsearched") == 10
     expect report.json_at("lines.0.stretches.1")
-      == `{"years":{"from":1895,"to":1895},"status":"searched","reason":"found"}`
+      == `{"years":{"from":1895,"to":1895},"status":"searched","reason":"found",`
+        + `"series":[{"name":null,"state":"searched"}]}`
     expect report.text_at("finds.0.search") == found
 
     gaps = ann.get("{path}/gaps")
     expect gaps.int_at("unsearched") == 10 and gaps.int_at("lines.size") == 1
     expect gaps.text_at("lines.0.spelling") == "novak"
     expect gaps.json_at("lines.0.stretches")
-      == `[{"years":{"from":1890,"to":1899},"status":"unsearched","reason":"open"}]`
+      == `[{"years":{"from":1890,"to":1899},"status":"unsearched","reason":"open",`
+        + `"series":[{"name":null,"state":"open"}]}]`
 
     expect withdraw(ann, found).status() == 200
     expect ann.get("{path}/coverage").int_at("totals.searched") == 4
@@ -916,6 +919,39 @@ test "a question names 1 to 20 series, each once, or else none" with scenarios {
     ] {
       expect admin.post("/questions", body.replace(`["Jewish"]`, bad)).status() == 400
     }
+  })
+}
+
+data WithLines is Json { lines: List<LineReport> }
+
+// The same as `stretches`, with each one's series, as in "1850-1859 open (null lost, civil open)".
+fn with_series(report: Reply) -> List<Text> {
+  json.decode<WithLines>(report.body).lines[0].stretches.map(stretch => {
+    listed = stretch.series.map(entry => "{entry.name else "null"} {entry.state}").join(", ")
+    "{stretch.years.from}-{stretch.years.to} {stretch.reason} ({listed})"
+  })
+}
+
+test "a stretch lists the unnamed series and then the rest by code point, and ends where they change"
+    with scenarios {
+  with_server(() => {
+    admin = log_in("admin")
+    wola = add_village(admin, "Wola")
+    for name in ["😀", "ｚ", "Łemko", "Uniate"] { _ = add_book(admin, register_of(wola, name)) }
+
+    unnamed = add_book(admin, births(:register, [span(wola, 1852, 1899)]))
+    _ = add_search(admin, posting(unnamed, 1857, 1859, ["Nowak"]))
+
+    report = "{ask(admin, draft([wola], 1850, 1859, ["Nowak"]))}/{each("coverage", "gaps")}"
+    named = "uniate open, łemko open, ｚ open, 😀 open"
+    expect with_series(admin.get(report)) == [
+      "1850-1851 open ({named})",
+      "1852-1856 open (null open, {named})",
+      "1857-1859 open (null searched, {named})",
+    ]
+
+    nowhere = ask(admin, draft([wola], 1700, 1709, ["Nowak"]))
+    expect with_series(admin.get("{nowhere}/coverage")) == ["1700-1709 not_catalogued ()"]
   })
 }
 

@@ -6,7 +6,7 @@ import ./catalogue { Book, CatalogueEntry, Span }
 import ./coverage { Reason }
 import ./questions { Question }
 import ./searches { Search }
-import ./series { Series, SeriesState }
+import ./series { CountedSeries, Series, SeriesState }
 
 pub spec fn is_asked(question: Question, village: Str, year: Int, spelling: Str) -> Bool {
   question.villages.has(village)
@@ -190,6 +190,32 @@ pub spec fn first_reason(some_are: fn(SeriesState) -> Bool, is_found: Bool) -> R
   if some_are(:incomplete_index_only) { return :incomplete_index_only }
   if some_are(:not_catalogued) { return :not_catalogued }
   if some_are(:searched) { :partly_lost } else { :lost }
+}
+
+// Whether the list has each series that counts, and no other, in order and with its state.
+pub spec fn are_the_series(
+  listed: [CountedSeries],
+  question: Question,
+  archive: Archive,
+  village: Str,
+  year: Int,
+  spelling: Str,
+) -> Bool {
+  every entry in listed {
+    counts_as(question, archive, entry.name, village, year, spelling, entry.state)
+  }
+    and every series: Series {
+      if counts(question, archive, series, village, year) {
+        any entry in listed { entry.name == series }
+      }
+    }
+    and are_in_order(listed)
+}
+
+pub spec fn are_in_order(listed: [CountedSeries]) -> Bool {
+  every later in 0..listed.size {
+    every earlier in 0..later { comes_before(listed[earlier].name, listed[later].name) }
+  }
 }
 
 // The unnamed series is listed first. UTF-8 puts the rest in the order of their code points.

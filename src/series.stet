@@ -1,4 +1,5 @@
 // A series is one of the runs of books that a village kept side by side, such as one faith's.
+import json { Json }
 import ./spellings { Spelling }
 
 // Names are typed, matched and shown as spellings are.
@@ -18,3 +19,7 @@ pub type SeriesState =
   | incomplete_index_only
   | not_catalogued
   | lost
+
+// A series that counts for a combination, as a report shows it.
+pub data CountedSeries { name: Series, state: SeriesState }
+pub CountedSeries is Json { writes_null = true }
