@@ -7,6 +7,7 @@ import ./coverage { Line }
 import ./meaning
 import ./open_counts { OpenCounts, closable }
 import ./questions { Question }
+import ./series { Series }
 import ./spellings { Spelling }
 import ./years { Year, Years }
 
@@ -22,9 +23,11 @@ pub fn Choice.size(self) -> Int {
 }
 
 // Takes the book that closes the most, then the one that closes the most of what's left, and so on.
-// Of two that close as much, it takes the one that was catalogued first.
+// Of two that close as much, it takes the one that was catalogued first. A book closes only
+// what's open in its own series.
 pub fn choose(question: Question, archive: Archive, limit: Int) -> List<Choice> {
-  // **Never for covered ground.** Nor for ground that the book can't close, or for nothing.
+  // **Never for ground that's settled in its series.** Nor for ground that the book can't close, or
+  // for nothing.
   claim every choice in result { is_useful(choice, question, archive) and size_of(choice) > 0 }
 
   // **Following the advice duplicates no effort.**
@@ -37,8 +40,12 @@ pub fn choose(question: Question, archive: Archive, limit: Int) -> List<Choice> 
   claim result.size >= limit or every village in question.villages {
     every spelling in question.spellings {
       every year in question.years.from..=question.years.to {
-        if meaning.reason(question, archive, village, year, spelling) is :open {
-          any choice in result { offers(choice, village, year, spelling) }
+        every series: Series {
+          if meaning.counts_as(question, archive, series, village, year, spelling, :open) {
+            any choice in result {
+              choice.listed.book.series == series and offers(choice, village, year, spelling)
+            }
+          }
         }
       }
     }
@@ -50,10 +57,15 @@ pub fn choose(question: Question, archive: Archive, limit: Int) -> List<Choice> 
   }
 
   lines = coverage.survey(question, archive)
-  var open = lines.map(open_years)
+  var open = open_ground(archive.books, lines)
+
+  // How much each book would close. A choice changes that only for the books of its own series.
+  var closed = List.filled(archive.books.size, 0), stale = open.keys()
   var chosen = List<Choice>()
   while chosen.size < limit {
-    invariant are_left(open, lines, chosen)
+    invariant is_what_is_left(open, archive.books, lines, chosen)
+    invariant every series in stale { open.has(series) }
+    invariant are_counted(closed, stale, archive.books, lines, chosen)
     invariant every choice in chosen {
       is_useful(choice, question, archive) and size_of(choice) > 0
     }
@@ -65,80 +77,99 @@ pub fn choose(question: Question, archive: Archive, limit: Int) -> List<Choice> 
     invariant offers_what_it_holds(chosen, lines)
     invariant every at, choice in chosen { is_best(choice, archive.books, lines, chosen[..at]) }
 
-    proof lists_what_is_left(open, lines, chosen)
-    prove are_open(open, question, archive)
-    prove every listed in archive.books {
-      closable(listed.book, open) == would_close(listed.book, lines, chosen)
-    } by {
-      closes_what_is_left(listed.book, open, lines, chosen)
-    }
+    for done, series in stale {
+      invariant are_counted(closed, stale[done..], archive.books, lines, chosen)
 
-    best = closing_most(archive.books, open, question) else {
-      prove every line in lines {
-        every cell in line.cells {
-          cell.reason is not :open or not is_left(chosen, line.village, cell.year)
+      proof lists_what_is_left(open[series], lines, series, chosen)
+      prove every listed in archive.books {
+        if listed.book.series == series {
+          closable(listed.book, open[series]) == would_close(listed.book, lines, chosen)
         }
+      } by {
+        closes_what_is_left(listed.book, open[series], lines, chosen)
       }
 
-      break
+      recount(edit closed, archive.books, series, open[series], question)
     }
 
-    (choice, rest) = take_ground(archive.books[best], open, question.years)
+    best = closing_most(closed) else break
+    listed = archive.books[best]
+    series = listed.book.series
+    proof lists_what_is_left(open[series], lines, series, chosen)
+    proof closes_what_is_left(listed.book, open[series], lines, chosen)
+    prove are_open(open[series], series, question, archive)
+
+    (choice, rest) = take_ground(listed, open[series], question.years)
     prove is_best(choice, archive.books, lines, chosen)
-    proof what_is_taken_is_useful(choice, open, question, archive)
+    proof what_is_taken_is_useful(choice, open[series], question, archive)
     prove every earlier in chosen { avoids(choice, earlier.listed.book) }
-    proof leaves_the_rest(choice, open, rest, lines, chosen)
-    proof offers_what_it_takes(choice, open, lines, chosen)
+    proof leaves_the_rest(choice, open[series], rest, lines, chosen)
+    proof offers_what_it_takes(choice, open[series], lines, chosen)
     chosen.push(choice)
-    open = rest
-  }
-
-  prove chosen.size >= limit or every line in lines {
-    every cell in line.cells {
-      if cell.reason is :open {
-        any choice in chosen { offers(choice, line.village, cell.year, line.spelling) }
-      }
-    }
+    open[series] = rest
+    stale = [series]
   }
 
   chosen
 }
 
-fn open_years(line: Line) -> Gap {
-  claim is_left_of(result, line, [])
+// What's open in each of the books' series.
+fn open_ground(books: [ListedBook], lines: [Line]) -> Map<Series, List<Gap>> {
+  claim is_what_is_left(result, books, lines, [])
 
+  Map.of(
+    Set.of(books.map(listed => listed.book.series)).keys(),
+    series => (series, lines.map(line => open_years(line, series))),
+  )
+}
+
+fn open_years(line: Line, series: Series) -> Gap {
+  claim is_left_of(result, line, series, [])
+
+  own = line.strands.filter(strand => strand.series == series)
   Gap {
     village: line.village,
     spelling: line.spelling,
-    years: line.cells.filter(cell => cell.reason is :open).map(cell => cell.year),
+    years: line.cells
+      .filter(cell => own.any(strand => strand.state_in(cell.year) == :open))
+      .map(cell => cell.year),
+  }
+}
+
+// Works out again how much of its open ground each book of this series would close.
+fn recount(
+  edit closed: List<Int>,
+  books: [ListedBook],
+  series: Series,
+  open: [Gap],
+  question: Question,
+) {
+  require closed.size == books.size
+  proved require open_counts.are_asked(open, question)
+  claim closed.size == books.size and every at, listed in books {
+    closed[at]
+      == if listed.book.series == series { closable(listed.book, open) } else { (old closed)[at] }
+  }
+
+  counts = OpenCounts(open, question)
+  for at, listed in books {
+    if listed.book.series == series { closed[at] = counts.closed_by(listed.book) }
   }
 }
 
 // The position of the first book that closes the most, if any closes anything.
-fn closing_most(books: [ListedBook], open: [Gap], question: Question) -> Int? {
-  proved require open_counts.are_asked(open, question)
+fn closing_most(closed: [Int]) -> Int? {
   claim if result is some(best) {
-    0 <= best < books.size
-      and books[best].book.kind is not :incomplete_index
-      and closable(books[best].book, open) > 0
-      and every listed in books {
-        closable(listed.book, open) <= closable(books[best].book, open)
-      }
-      and every older in books[..best] {
-        closable(older.book, open) < closable(books[best].book, open)
-      }
+    0 <= best < closed.size
+      and closed[best] > 0
+      and every count in closed { count <= closed[best] }
+      and every older in closed[..best] { older < closed[best] }
   }
 
   claim if result is none {
-    every listed in books {
-      every gap in open {
-        every year in gap.years { not meaning.can_close(listed.book, gap.village, year) }
-      }
-    }
+    every count in closed { count <= 0 }
   }
 
-  counts = OpenCounts(open, question)
-  closed = books.map(listed => counts.closed_by(listed.book))
   best = try closed.find_max_by(count => count)
   if closed[best] > 0 { best } else { none }
 }

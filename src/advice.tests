@@ -13,8 +13,9 @@ fn shelf() -> Archive {
   )
 }
 
-fn plan(archive: Archive, limit: Int = 10) -> Text {
-  choices = choose(question(["wola"], 1800, 1899, ["Nowak", "Novak"]), archive, limit)
+fn plan(archive: Archive, limit: Int = 10, series: questions.Distinct? = none) -> Text {
+  asked = Question { ..question(["wola"], 1800, 1899, ["Nowak", "Novak"]), series }
+  choices = choose(asked, archive, limit)
   choices.map(choice => "{choice.listed.id} {choice.size()}").join(", ")
 }
 
@@ -34,4 +35,22 @@ test "a book is recommended only for the spellings and years that are still open
   }
 
   expect plan(archive) == ""
+}
+
+test "a book closes what's open in its own series, whatever the others do" {
+  var archive = archive_of(
+    [
+      ("unnamed", births(:register, [span("wola", 1800, 1819)])),
+      ("church", Book { ..births(:register, [span("wola", 1800, 1839)]), series: "catholic" }),
+      ("copy", Book { ..births(:register, [span("wola", 1800, 1844)]), series: "catholic" }),
+      ("synagogue", Book { ..births(:register, [span("wola", 1800, 1819)]), series: "jewish" }),
+    ],
+    [],
+  )
+  expect plan(archive) == "copy 90, unnamed 40, synagogue 40"
+  expect plan(archive, limit: 2) == "copy 90, unnamed 40"
+  expect plan(archive, series: ["jewish", "civil"]) == "synagogue 40"
+
+  post(edit archive, posting("church", 1800, 1899, ["Nowak", "Novak"]))
+  expect plan(archive) == "unnamed 40, synagogue 40, copy 10"
 }

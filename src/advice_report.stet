@@ -5,13 +5,22 @@ import ./archive { Archive }
 import ./catalogue { BookId, VillageId }
 import ./meaning
 import ./questions { Question }
+import ./series { Series }
 import ./spellings { Spelling }
 import ./years { Year, Years }
 
 pub data Ground { village: VillageId, spelling: Spelling, years: List<Years> }
 
-// `closes` and `ground` leave out what the books before this one would close.
-pub data Recommendation { book: BookId, title: Text, closes: Int, ground: List<Ground> }
+// `closes` and `ground` leave out what the books of its series before this one would close.
+pub data Recommendation {
+  book: BookId,
+  title: Text,
+  series: Series,
+  closes: Int,
+  ground: List<Ground>,
+}
+
+pub Recommendation is Json { writes_null = true }
 
 pub data Recommendations is Json { books: List<Recommendation> }
 
@@ -24,8 +33,12 @@ pub fn recommend(question: Question, archive: Archive, limit: Int) -> Recommenda
   claim result.books.size >= limit or every village in question.villages {
     every spelling in question.spellings {
       every year in question.years.from..=question.years.to {
-        if meaning.reason(question, archive, village, year, spelling) is :open {
-          any sent in result.books { sends_to(sent, village, year, spelling) }
+        every series: Series {
+          if meaning.counts_as(question, archive, series, village, year, spelling, :open) {
+            any sent in result.books {
+              sent.series == series and sends_to(sent, village, year, spelling)
+            }
+          }
         }
       }
     }
@@ -44,6 +57,7 @@ pub spec fn sends_to(sent: Recommendation, village: Str, year: Int, spelling: St
 
 spec fn tells_of(sent: Recommendation, choice: Choice) -> Bool {
   sent.book == choice.listed.id
+    and sent.series == choice.listed.book.series
     and sent.closes == advice.size_of(choice)
     and every village: VillageId {
       every spelling: Spelling {
@@ -64,6 +78,7 @@ fn describe(choice: Choice) -> Recommendation {
   Recommendation {
     book: choice.listed.id,
     title: choice.listed.book.title,
+    series: choice.listed.book.series,
     closes: choice.size(),
     ground,
   }

@@ -10,6 +10,9 @@ pub spec fn is_useful(choice: Choice, question: Question, archive: Archive) -> B
         and not meaning.is_searched(
           archive, choice.listed.book.series, gap.village, year, gap.spelling,
         )
+        and meaning.counts_as(
+          question, archive, choice.listed.book.series, gap.village, year, gap.spelling, :open,
+        )
         and meaning.can_close(choice.listed.book, gap.village, year)
         and meaning.has_ended(year, archive.now)
     }
@@ -17,7 +20,7 @@ pub spec fn is_useful(choice: Choice, question: Question, archive: Archive) -> B
 }
 
 spec fn avoids(choice: Choice, book: Book) -> Bool {
-  every gap in choice.gaps {
+  book.series != choice.listed.book.series or every gap in choice.gaps {
     every year in gap.years { not meaning.holds(book, gap.village, year) }
   }
 }
@@ -28,17 +31,24 @@ pub spec fn offers(choice: Choice, village: Str, year: Int, spelling: Str) -> Bo
   }
 }
 
-// Whether none of these books holds the village and year.
-pub spec fn is_left(plan: [Choice], village: Str, year: Int) -> Bool {
-  every choice in plan { not meaning.holds(choice.listed.book, village, year) }
+// Whether none of the plan's books in this series holds the village and year.
+pub spec fn is_left(plan: [Choice], series: Series, village: Str, year: Int) -> Bool {
+  every choice in plan {
+    choice.listed.book.series != series or not meaning.holds(choice.listed.book, village, year)
+  }
 }
 
-// How many open combinations a search of this book would close, once `earlier` is searched.
+pub spec fn is_open(line: Line, series: Series, year: Year) -> Bool {
+  any strand in line.strands { strand.series == series and strand.state_in(year) == :open }
+}
+
+// How many combinations a search of this book would close in its series, once `earlier` is
+// searched.
 pub spec fn would_close(book: Book, lines: [Line], earlier: [Choice]) -> Int {
   lines.sum(line => line.cells.count(cell => {
-    cell.reason is :open
+    is_open(line, book.series, cell.year)
       and meaning.can_close(book, line.village, cell.year)
-      and is_left(earlier, line.village, cell.year)
+      and is_left(earlier, book.series, line.village, cell.year)
   }))
 }
 
@@ -54,36 +64,64 @@ pub spec fn is_best(choice: Choice, books: [ListedBook], lines: [Line], earlier:
 
 // ## For the proof of `choose`
 
-// The line's open years that no book in the plan holds.
-spec fn years_left(line: Line, plan: [Choice]) -> [Year] {
+// The line's years that are open in the series, and that none of its books in the plan holds.
+spec fn years_left(line: Line, series: Series, plan: [Choice]) -> [Year] {
   line.cells
-    .filter(cell => cell.reason is :open)
+    .filter(cell => is_open(line, series, cell.year))
     .map(cell => cell.year)
-    .filter(year => is_left(plan, line.village, year))
+    .filter(year => is_left(plan, series, line.village, year))
 }
 
-spec fn is_left_of(gap: Gap, line: Line, plan: [Choice]) -> Bool {
+spec fn is_left_of(gap: Gap, line: Line, series: Series, plan: [Choice]) -> Bool {
   gap.village == line.village
     and gap.spelling == line.spelling
-    and gap.years == years_left(line, plan)
+    and gap.years == years_left(line, series, plan)
 }
 
-spec fn are_left(gaps: [Gap], lines: [Line], plan: [Choice]) -> Bool {
-  gaps.size == lines.size and every at, gap in gaps { is_left_of(gap, lines[at], plan) }
+spec fn are_left(gaps: [Gap], lines: [Line], series: Series, plan: [Choice]) -> Bool {
+  gaps.size == lines.size and every at, gap in gaps { is_left_of(gap, lines[at], series, plan) }
+}
+
+spec fn is_what_is_left(
+  open: Map<Series, List<Gap>>,
+  books: [ListedBook],
+  lines: [Line],
+  plan: [Choice],
+) -> Bool {
+  every listed in books { open.has(listed.book.series) }
+    and every series, gaps in open { are_left(gaps, lines, series, plan) }
+}
+
+// Whether `closed` says how much each book would close, unless its series is stale.
+spec fn are_counted(
+  closed: [Int],
+  stale: [Series],
+  books: [ListedBook],
+  lines: [Line],
+  plan: [Choice],
+) -> Bool {
+  closed.size == books.size and every at, listed in books {
+    stale.has(listed.book.series) or closed[at] == would_close(listed.book, lines, plan)
+  }
 }
 
 spec fn offers_what_it_holds(plan: [Choice], lines: [Line]) -> Bool {
-  every line in lines {
-    every cell in line.cells {
-      if cell.reason is :open and not is_left(plan, line.village, cell.year) {
-        any choice in plan { offers(choice, line.village, cell.year, line.spelling) }
+  every series: Series {
+    every line in lines {
+      every cell in line.cells {
+        if is_open(line, series, cell.year) and not is_left(plan, series, line.village, cell.year) {
+          any choice in plan {
+            choice.listed.book.series == series
+              and offers(choice, line.village, cell.year, line.spelling)
+          }
+        }
       }
     }
   }
 }
 
 proof fn closes_what_is_left(book: Book, gaps: [Gap], lines: [Line], plan: [Choice]) {
-  require are_left(gaps, lines, plan)
+  require are_left(gaps, lines, book.series, plan)
   claim closable(book, gaps) == would_close(book, lines, plan)
 }
 
@@ -114,14 +152,14 @@ spec fn are_without(rest: [Gap], gaps: [Gap], book: Book) -> Bool {
   }
 }
 
-proof fn lists_what_is_left(gaps: [Gap], lines: [Line], plan: [Choice]) {
-  require are_left(gaps, lines, plan)
+proof fn lists_what_is_left(gaps: [Gap], lines: [Line], series: Series, plan: [Choice]) {
+  require are_left(gaps, lines, series, plan)
   claim every gap in gaps {
     every year in gap.years {
-      is_left(plan, gap.village, year) and any line in lines {
+      is_left(plan, series, gap.village, year) and any line in lines {
         line.village == gap.village
           and line.spelling == gap.spelling
-          and any cell in line.cells { cell.year == year and cell.reason is :open }
+          and any cell in line.cells { cell.year == year and is_open(line, series, cell.year) }
       }
     }
   }
@@ -132,7 +170,7 @@ proof fn lists_what_is_left(gaps: [Gap], lines: [Line], plan: [Choice]) {
 
   claim every line in lines {
     every cell in line.cells {
-      if cell.reason is :open and is_left(plan, line.village, cell.year) {
+      if is_open(line, series, cell.year) and is_left(plan, series, line.village, cell.year) {
         any gap in gaps {
           gap.village == line.village and gap.spelling == line.spelling and gap.years.has(cell.year)
         }
@@ -142,15 +180,18 @@ proof fn lists_what_is_left(gaps: [Gap], lines: [Line], plan: [Choice]) {
 }
 
 proof fn leaves_the_rest(choice: Choice, gaps: [Gap], rest: [Gap], lines: [Line], plan: [Choice]) {
-  require are_left(gaps, lines, plan) and are_without(rest, gaps, choice.listed.book)
-  claim are_left(rest, lines, plan + [choice])
+  spec series = choice.listed.book.series
 
-  prove every at, gap in rest { is_left_of(gap, lines[at], plan + [choice]) } by {
+  require are_left(gaps, lines, series, plan) and are_without(rest, gaps, choice.listed.book)
+
+  claim are_left(rest, lines, series, plan + [choice])
+
+  prove every at, gap in rest { is_left_of(gap, lines[at], series, plan + [choice]) } by {
     filter_twice(
-      lines[at].cells.filter(cell => cell.reason is :open).map(cell => cell.year),
-      year => is_left(plan, gap.village, year),
+      lines[at].cells.filter(cell => is_open(lines[at], series, cell.year)).map(cell => cell.year),
+      year => is_left(plan, series, gap.village, year),
       year => not meaning.holds(choice.listed.book, gap.village, year),
-      year => is_left(plan + [choice], gap.village, year),
+      year => is_left(plan + [choice], series, gap.village, year),
     )
   }
 }
@@ -166,16 +207,16 @@ proof fn filter_twice(
 }
 
 proof fn offers_what_it_takes(choice: Choice, gaps: [Gap], lines: [Line], plan: [Choice]) {
-  require are_left(gaps, lines, plan) and is_taken_from(choice, gaps)
+  require are_left(gaps, lines, choice.listed.book.series, plan) and is_taken_from(choice, gaps)
   require offers_what_it_holds(plan, lines)
   claim offers_what_it_holds(plan + [choice], lines)
 }
 
-spec fn are_open(gaps: [Gap], question: Question, archive: Archive) -> Bool {
+spec fn are_open(gaps: [Gap], series: Series, question: Question, archive: Archive) -> Bool {
   every gap in gaps {
     every year in gap.years {
       meaning.is_asked(question, gap.village, year, gap.spelling)
-        and meaning.reason(question, archive, gap.village, year, gap.spelling) is :open
+        and meaning.counts_as(question, archive, series, gap.village, year, gap.spelling, :open)
     }
   }
 }
@@ -186,7 +227,8 @@ proof fn what_is_taken_is_useful(
   question: Question,
   archive: Archive,
 ) {
-  require are_open(gaps, question, archive) and is_taken_from(choice, gaps)
+  require are_open(gaps, choice.listed.book.series, question, archive)
+    and is_taken_from(choice, gaps)
   require choice.listed.book.kind is not :incomplete_index
   claim is_useful(choice, question, archive)
 }
