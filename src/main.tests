@@ -20,12 +20,15 @@ fn with_server(scene: fn()) {
 }
 
 const old_data = embed "../test/old_data/"
+const before_series = embed "../test/before_series/"
 
 // Starts on the rows that an older release saved, which test/old_data.md lists. A test can't
 // check a password that was hashed outside it, so this adds an admin named kim.
-fn with_old_data(scene: fn()) {
+fn with_old_data(scene: fn()) { with_store(old_data, scene) }
+
+fn with_store(files: [(Str, [u8])], scene: fn()) {
   scenarios.run(main, autostart: false, () => {
-    for (name, bytes) in old_data { scenarios.write_file("data/{name}", bytes) }
+    for (name, bytes) in files { scenarios.write_file("data/{name}", bytes) }
 
     start(["ADMIN_NAME=kim", "ADMIN_PASSWORD=kim password"])
     scene()
@@ -682,6 +685,7 @@ test "a book is recommended until its ground is covered" with scenarios {
 
     advice = admin.get(path)
     expect advice.text_at("books.0.book") == book and advice.int_at("books.0.closes") == 4
+    expect advice.json_at("books.0.series") == "null"
     expect advice.json_at("books.0.ground.0.years")
       == `[{"from":1890,"to":1891},{"from":1898,"to":1899}]`
 
@@ -952,6 +956,220 @@ test "a stretch lists the unnamed series and then the rest by code point, and en
 
     nowhere = ask(admin, draft([wola], 1700, 1709, ["Nowak"]))
     expect with_series(admin.get("{nowhere}/coverage")) == ["1700-1709 not_catalogued ()"]
+  })
+}
+
+fn coverage_of(client: TestClient, question: Str) -> List<Text> {
+  with_series(client.get("{question}/coverage"))
+}
+
+// Each recommended book's id, series and `closes`.
+fn plan_of(client: TestClient, question: Str) -> List<Text> {
+  plan = client.get("{question}/recommendations")
+  List.filled_by(Size(plan.int_at("books.size")), i => {
+    at = "books.{i}"
+    "{plan.text_at("{at}.book")} {plan.json_at("{at}.series")} {plan.int_at("{at}.closes")}"
+  })
+}
+
+// Each effort row's series, `closed` and `repeated`.
+fn effort_of(client: TestClient, question: Str) -> List<Text> {
+  effort = client.get("{question}/effort")
+  List.filled_by(Size(effort.int_at("searches.size")), i => {
+    own = counts(effort, i)
+    "{effort.json_at("searches.{i}.series")} {own[1]} {own[2]}"
+  })
+}
+
+fn read_fifties(client: TestClient, book: Str) -> Text {
+  add_search(client, posting(book, 1850, 1859, ["Nowak"]))
+}
+
+fn ask_fifties(client: TestClient, village: Str, series: spellings.TypedList? = none) -> Text {
+  ask(client, Draft { ..draft([village], 1850, 1859, ["Nowak"]), series })
+}
+
+test "each faith's register has to be searched, and neither search is a duplicate" with scenarios {
+  with_server(() => {
+    admin = log_in_at("2027-01-09T12:00:00Z")
+    wola = add_village(admin, "Wola")
+    catholic = add_book(admin, register_of(wola, "Catholic"))
+    jewish = add_book(admin, register_of(wola, "Jewish"))
+    path = ask_fifties(admin, wola)
+    expect plan_of(admin, path) == ["{catholic} \"catholic\" 10", "{jewish} \"jewish\" 10"]
+
+    _ = read_fifties(admin, catholic)
+    expect admin.get("{path}/coverage").json_at("totals")
+      == `{"combinations":10,"searched":0,"unsearched":10,"no_records":0,"ruled_out":0}`
+    for name in ["coverage", "gaps"] {
+      report = admin.get("{path}/{name}")
+      expect stretches(report) == "1850-1859 open"
+      expect report.json_at("lines.0.stretches.0.series")
+        == `[{"name":"catholic","state":"searched"},{"name":"jewish","state":"open"}]`
+    }
+
+    expect plan_of(admin, path) == ["{jewish} \"jewish\" 10"]
+
+    _ = read_fifties(admin, jewish)
+    expect coverage_of(admin, path) == ["1850-1859 ruled_out (catholic searched, jewish searched)"]
+    expect effort_of(admin, path) == [`"catholic" 10 0`, `"jewish" 10 0`]
+  })
+}
+
+test "no series settles a year that isn't over" with scenarios {
+  with_server(() => {
+    admin = log_in_at("2027-01-09T12:00:00Z")
+    wola = add_village(admin, "Wola")
+    for name in ["Catholic", "Jewish"] {
+      book = add_book(admin, Book { ..register_of(wola, name), covers: [span(wola, 2000, 2099)] })
+      _ = add_search(admin, posting(book, 2026, 2027, ["Nowak"]))
+    }
+
+    expect coverage_of(admin, ask(admin, draft([wola], 2026, 2027, ["Nowak"]))) == [
+      "2026-2026 ruled_out (catholic searched, jewish searched)",
+      "2027-2027 year_not_over (catholic year_not_over, jewish year_not_over)",
+    ]
+  })
+}
+
+test "a year is partly lost where one series is searched and the other is lost" with scenarios {
+  with_server(() => {
+    admin = log_in("admin")
+    wola = add_village(admin, "Wola")
+    catholic = add_book(admin, Book {
+      ..register_of(wola, "Catholic"),
+      lost: [Years { from: 1850, to: 1851 }],
+    })
+
+    var register = Book { ..register_of(wola, "Jewish"), lost: [Years { from: 1850, to: 1853 }] }
+    jewish = add_book(admin, register)
+    _ = read_fifties(admin, catholic)
+
+    path = ask_fifties(admin, wola)
+    expect coverage_of(admin, path) == [
+      "1850-1851 lost (catholic lost, jewish lost)",
+      "1852-1853 partly_lost (catholic searched, jewish lost)",
+      "1854-1859 open (catholic searched, jewish open)",
+    ]
+    expect admin.get("{path}/coverage").json_at("totals")
+      == `{"combinations":10,"searched":0,"unsearched":6,"no_records":4,"ruled_out":0}`
+    expect plan_of(admin, path) == ["{jewish} \"jewish\" 6"]
+
+    register.lost += [Years { from: 1859, to: 1859 }]
+    expect revise_book(admin, jewish, 1, register).status() == 200
+    expect coverage_of(admin, path).last()
+      == "1859-1859 partly_lost (catholic searched, jewish lost)"
+    expect plan_of(admin, path) == ["{jewish} \"jewish\" 5"]
+  })
+}
+
+test "one book is enough within a series, unless it's an incomplete index" with scenarios {
+  with_server(() => {
+    admin = log_in("admin")
+    wola = add_village(admin, "Wola")
+    register = add_book(admin, register_of(wola, "Catholic"))
+    index = add_book(admin, Book { ..register_of(wola, " CATHOLIC"), kind: :complete_index })
+    cards = add_book(admin, Book { ..register_of(wola, "Jewish"), kind: :incomplete_index })
+    first = read_fifties(admin, index)
+    for book in [cards, register] { _ = read_fifties(admin, book) }
+
+    path = ask_fifties(admin, wola)
+    expect coverage_of(admin, path)
+      == ["1850-1859 incomplete_index_only (catholic searched, jewish incomplete_index_only)"]
+    expect plan_of(admin, path) == []
+    expect effort_of(admin, path) == [`"catholic" 10 0`, `"jewish" 0 0`, `"catholic" 0 10`]
+    expect admin.get("{path}/effort").json_at("searches.2.repeats") == json.encode([first])
+  })
+}
+
+// Returns the ids of Wola, and of its civil and Catholic registers. Its Jewish one is searched.
+fn add_three_series(admin: TestClient) -> (Text, Text, Text) {
+  wola = add_village(admin, "Wola")
+  civil = add_book(admin, Book { ..register_of(wola, "civil"), covers: [span(wola, 1855, 1899)] })
+  _ = read_fifties(admin, add_book(admin, register_of(wola, "Jewish")))
+  catholic = add_book(admin, register_of(wola, "Catholic"))
+  (wola, civil, catholic)
+}
+
+test "the series that count are those that a question names, or else those with a book"
+    with scenarios {
+  with_server(() => {
+    admin = log_in("admin")
+    (wola, civil, catholic) = add_three_series(admin)
+    any_series = ask_fifties(admin, wola)
+    expect coverage_of(admin, any_series) == [
+      "1850-1854 open (catholic open, jewish searched)",
+      "1855-1859 open (catholic open, civil open, jewish searched)",
+    ]
+    expect plan_of(admin, any_series) == ["{catholic} \"catholic\" 10", "{civil} \"civil\" 5"]
+
+    jewish = ask_fifties(admin, wola, ["Jewish", "jewish"])
+    expect admin.get(jewish).json_at("series") == `["jewish"]`
+    expect coverage_of(admin, jewish) == ["1850-1859 ruled_out (jewish searched)"]
+    expect plan_of(admin, jewish) == []
+
+    two = ask_fifties(admin, wola, ["Jewish", "civil"])
+    expect coverage_of(admin, two) == [
+      "1850-1854 not_catalogued (civil not_catalogued, jewish searched)",
+      "1855-1859 open (civil open, jewish searched)",
+    ]
+    gaps = admin.get("{two}/gaps")
+    expect gaps.int_at("unsearched") == 5 and gaps.int_at("not_catalogued") == 5
+    expect plan_of(admin, two) == ["{civil} \"civil\" 5"]
+
+    expect coverage_of(admin, ask_fifties(admin, wola, ["Jewsh"]))
+      == ["1850-1859 not_catalogued (jewsh not_catalogued)"]
+  })
+}
+
+test "a find counts in every series" with scenarios {
+  with_server(() => {
+    admin = log_in("admin")
+    (wola, _, catholic) = add_three_series(admin)
+    found = add_search(admin, Posting {
+      ..posting(catholic, 1850, 1859, ["Nowak"]),
+      result: :found,
+      finds: [Find { village: wola, year: 1855, spelling: "Nowak" }],
+    })
+
+    jewish = ask_fifties(admin, wola, ["Jewish"])
+    report = admin.get("{jewish}/coverage")
+    expect stretches(report) == "1850-1854 ruled_out, 1855-1855 found, 1856-1859 ruled_out"
+    expect report.text_at("finds.0.search") == found
+    expect effort_of(admin, jewish) == [`"jewish" 10 0`]
+
+    any_series = admin.get("{ask_fifties(admin, wola)}/coverage")
+    expect stretches(any_series) == "1850-1854 ruled_out, 1855-1859 open"
+    expect any_series.text_at("finds.0.search") == found
+  })
+}
+
+test "books that were already on file keep their searches as they're given series" with scenarios {
+  with_store(before_series, () => {
+    kim = log_in("kim")
+    (asked, books) = (kim.get("/questions"), kim.get("/books"))
+    expect asked.json_at("items.0.series") == "null" and books.json_at("items.0.series") == "null"
+
+    (path, wola) = ("/questions/{asked.text_at("items.0.id")}", asked.text_at("items.0.villages.0"))
+    expect coverage_of(kim, path) == ["1850-1859 ruled_out (null searched)"]
+    expect effort_of(kim, path) == ["null 10 0", "null 0 10"]
+
+    catholic = register_of(wola, "Catholic")
+    expect revise_book(kim, books.text_at("items.0.id"), 1, catholic).status() == 200
+    expect coverage_of(kim, path) == ["1850-1859 ruled_out (null searched, catholic searched)"]
+    expect effort_of(kim, path) == [`"catholic" 10 0`, "null 10 0"]
+
+    third = add_book(kim, register_of(wola, "Jewish"))
+    expect coverage_of(kim, path)
+      == ["1850-1859 open (null searched, catholic searched, jewish open)"]
+    expect revise_book(kim, third, 1, catholic).status() == 200
+    expect coverage_of(kim, path) == ["1850-1859 ruled_out (null searched, catholic searched)"]
+
+    reports = ["coverage", "gaps", "effort", "recommendations"]
+    answers = reports.map(name => kim.get("{path}/{name}").body)
+    kill()
+    start([])
+    expect reports.map(name => kim.get("{path}/{name}").body) == answers
   })
 }
 

@@ -9,3 +9,7 @@ registers of births, and each search took two hours.
   case "O’Brien estate", found an entry in 1855. One for O'Brien, in "O'Brien estate", found nothing.
 - "O’Brien estate" has three questions on those years: one for each spelling, and one for both.
 - St John's and St John’s are two villages, and each has a register for 1800–1899.
+
+The store in before_series/ was written on the same day, by the release whose layout is saved/0005.
+Wola has two registers of births for 1800–1899. Each was searched for Nowak in 1850–1859, in two hours
+and with nothing found, and there's one question on the same.
