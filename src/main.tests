@@ -713,13 +713,23 @@ test "when two researchers post the same search at once, just one of them is the
   })
 }
 
-test "every report agrees with a plain model" (seed: u64) with scenarios {
-  set_time_limit(5m)
+fn run_trial(seed: u64, has_series: Bool) {
   with_server(() => {
     admin = log_in("admin")
     villages = ["Wola", "Lipa", "Gaj"].map(name => add_village(admin, name))
-    trial.run(villages, seed, moment => log_in_at(moment))
+    trial.run(villages, seed, has_series, moment => log_in_at(moment))
   })
+}
+
+test "every report agrees with a plain model" (seed: u64) with scenarios {
+  set_time_limit(5m)
+  run_trial(seed, has_series: false)
+}
+
+test "every report agrees with a plain model, when the books are in several series" (seed: u64)
+    with scenarios {
+  set_time_limit(5m)
+  run_trial(seed, has_series: true)
 }
 
 // ## Years that aren't over

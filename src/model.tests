@@ -3,7 +3,14 @@
 
 pub data Combination { village: Text, year: Int, spelling: Text }
 
-pub data Book { is_births: Bool, is_complete: Bool, covered: List<(Text, Int)>, lost: List<Int> }
+// The unnamed series is "".
+pub data Book {
+  is_births: Bool,
+  is_complete: Bool,
+  series: Text,
+  covered: List<(Text, Int)>,
+  lost: List<Int>,
+}
 
 pub fn Book.holds(self, village: Str, year: Int) -> Bool {
   @covered.any(each => each.0 == village and each.1 == year) and not @lost.has(year)
@@ -22,8 +29,13 @@ pub data Search {
   posted_in: Int,
 }
 
-// A withdrawn search is just removed.
-pub data Model { this_year: Int, books: Map<Text, Book> = Map(), searches: List<Search> = [] }
+// A withdrawn search is just removed. `named` has the series that the question names, if any.
+pub data Model {
+  this_year: Int,
+  named: List<Text>,
+  books: Map<Text, Book> = Map(),
+  searches: List<Search> = [],
+}
 
 pub fn Model.book(self, id: Str) -> Book { @books.get(id) else panic("no such book") }
 
@@ -52,39 +64,67 @@ fn Model.birth_searches(self) -> List<Search> {
   @searches.filter(search => search.was_births or @book(search.book).is_births)
 }
 
+fn Model.series_of(self, search: Search) -> Text { @book(search.book).series }
+
+fn Model.state(self, series: Str, at: Combination) -> Str {
+  if @searches.any(search => @series_of(search) == series and search.settles(at)) {
+    return "searched"
+  }
+
+  books = @books.values().filter(book => book.is_births and book.series == series)
+  if books.any(book => book.can_close(at)) {
+    return if at.year < @this_year { "open" } else { "year_not_over" }
+  }
+
+  if books.any(book => book.holds(at.village, at.year)) { return "incomplete_index_only" }
+  if books.any(book => book.covered.has((at.village, at.year))) { return "lost" }
+  "not_catalogued"
+}
+
+// Returns each series that counts, with its state.
+pub fn Model.states(self, at: Combination) -> List<(Text, Text)> {
+  var counted = copy @named
+  for _, book in @books {
+    if @named.is_empty() and book.is_births and book.covered.has((at.village, at.year)) {
+      counted.push_unique(book.series)
+    }
+  }
+
+  counted.sorted().map(series => (copy series, "{@state(series, at)}"))
+}
+
 // Returns the status and the reason.
-pub fn Model.verdict(self, at: Combination) -> Str {
-  if @searches.any(search => search.settles(at)) {
+pub fn Model.verdict(self, at: Combination) -> Text {
+  states = @states(at).map(each => each.1)
+  if states.is_empty() { return "no_records not_catalogued" }
+  if states.all(state => state == "searched") {
     is_found = @birth_searches().any(search => search.finds.has(at))
     return if is_found { "searched found" } else { "searched ruled_out" }
   }
 
-  books = @books.values().filter(book => book.is_births)
-  if books.any(book => book.can_close(at)) {
-    return if at.year < @this_year { "unsearched open" } else { "unsearched year_not_over" }
+  for state in ["open", "year_not_over", "incomplete_index_only"] {
+    if states.has(state) { return "unsearched {state}" }
   }
 
-  if books.any(book => book.holds(at.village, at.year)) {
-    return "unsearched incomplete_index_only"
-  }
-
-  if books.any(book => book.covered.has((at.village, at.year))) { return "no_records lost" }
-  "no_records not_catalogued"
+  if states.has("not_catalogued") { return "no_records not_catalogued" }
+  if states.has("searched") { "no_records partly_lost" } else { "no_records lost" }
 }
 
 // Returns each book to search, with what it closes.
 pub fn Model.advice(self, asked: [Combination]) -> List<(Text, List<Combination>)> {
-  var open = asked.filter(at => @verdict(at) == "unsearched open")
+  var open = asked.flat_map(
+    at => @states(at).filter(each => each.1 == "open").map(each => (copy each.0, at))
+  )
   var advice = List<(Text, List<Combination>)>()
   while not open.is_empty() {
-    var best = "", most = List<Combination>()
+    var best = "", most = List<(Text, Combination)>()
     for id, book in @books {
-      closed = open.filter(at => book.can_close(at))
+      closed = open.filter(((series, at)) => series == book.series and book.can_close(at))
       if closed.size > most.size { (best, most) = (id, closed) }
     }
 
-    open.retain(at => not most.has(at))
-    advice.push((best, most))
+    open.retain(each => not most.has(each))
+    advice.push((best, most.map(each => each.1)))
   }
 
   advice
@@ -100,6 +140,7 @@ pub fn Model.finds(self, asked: [Combination]) -> List<(Text, Combination)> {
 pub data Effort {
   search: Text,
   book: Text,
+  series: Text,
   read: Int,
   closed: Int,
   repeated: Int,
@@ -113,14 +154,16 @@ pub fn Model.effort(self, asked: [Combination]) -> List<Effort> {
   var efforts = List<Effort>()
   for position, search in searches {
     read = asked.filter(at => search.read.has(at))
-    if read.is_empty() { continue }
+    series = @series_of(search)
+    if read.is_empty() or not (@named.is_empty() or @named.has(series)) { continue }
 
-    earlier = searches[..position]
+    earlier = searches[..position].filter(other => @series_of(other) == series)
     closed = read.count(at => search.settles(at) and not earlier.any(other => other.settles(at)))
     originals = read.filter_map(at => search.original(at, earlier))
     efforts.push(Effort {
       search: search.id,
       book: search.book,
+      series,
       read: read.size,
       closed,
       repeated: originals.size,

@@ -11,10 +11,14 @@ import ./effort
 import ./model { Combination, Model }
 import ./samples { births, draft, posting, span }
 import ./searches { Find, Hours, Posting }
+import ./spellings as spelling_types { Typed }
 import ./tally
 import ./years { Years }
 
 const spellings: List<Text> = ["o'brien", "nowak-kowal", "kowal"]
+
+// The unnamed series is "".
+const all_series: List<Text> = ["", "jewish", "greek-catholic"]
 const first_year = 2022
 const last_year = 2029
 
@@ -22,32 +26,41 @@ type Trial {
   client: TestClient,
   rng: random.Rng,
   villages: List<Text>,
+  series: List<Text>,  // those that its books may have
   question: Text,
   asked: List<Combination>,
   model: Model,
   sent_books: Map<Text, Book> = Map(),
 }
 
-// The question leaves out a village, a spelling and a year at each end.
-pub fn run(villages: List<Text>, seed: u64, log_in_at: fn(Str) -> TestClient) {
+// The question leaves out a village, a spelling and a year at each end. Without `has_series`,
+// neither it nor any book names a series.
+pub fn run(villages: List<Text>, seed: u64, has_series: Bool, log_in_at: fn(Str) -> TestClient) {
   librarian = log_in_at("2027-06-01T12:00:00Z")
   var rng = random.new(seed)
   (one, another) = (typed(edit rng, "O'Brien"), typed(edit rng, "Nowak-Kowal"))
-  asked_about = draft([villages[0], villages[1]], first_year + 1, last_year - 1, [one, another])
+  var asked_about = draft([villages[0], villages[1]], first_year + 1, last_year - 1, [one, another])
+  series = copy all_series[..if has_series { 2 + rng.below(2) } else { 1 }]
+  named = copy all_series[1..if has_series and rng.below(2) == 0 { 2 + rng.below(2) } else { 1 }]
+  if not named.is_empty() {
+    asked_about.series = named.map(name => Typed(typed(edit rng, name)))
+  }
+
   id = librarian.post("/questions", json.encode(asked_about)).text_at("id")
   asked = combinations(villages[..2], spellings[..2], asked_about.years)
   var trial = Trial {
     client: librarian,
     rng,
     villages,
+    series,
     question: "/questions/{id}",
     asked,
-    model: Model { this_year: 2027 },
+    model: Model { this_year: 2027, named },
   }
 
   for _ in 0..3 { trial.add_book() }
   for _ in 0..22 {
-    match trial.rng.below(13) {
+    match trial.rng.below(if has_series { 15 } else { 13 }) {
       0 => trial.add_book()
       1 | 2 => trial.revise_book()
       3 => trial.change_record_type()
@@ -57,6 +70,8 @@ pub fn run(villages: List<Text>, seed: u64, log_in_at: fn(Str) -> TestClient) {
         trial.model.this_year += 1
         trial.client = log_in_at("{trial.model.this_year}-01-01T00:00:00Z")
       }
+      13 => trial.change_series()
+      14 => trial.mark_lost()
       else => trial.search()
     }
 
@@ -92,15 +107,23 @@ fn Trial.some_years(edit self) -> Years {
   Years { from: first_year + min(a, b), to: first_year + max(a, b) }
 }
 
+// Returns it as it's typed, and as the model has it.
+fn Trial.some_series(edit self) -> (Text?, Text) {
+  name = copy @series[@rng.below(@series.size)]
+  (if name == "" { none } else { typed(edit @rng, name.upper_ascii()) }, name)
+}
+
 fn Trial.some_book(edit self) -> (Book, model.Book) {
   var book = births(BookKind.all[@rng.below(3)], [])
   var plain = model.Book {
     is_births: @rng.below(6) > 0,
     is_complete: book.kind is not :incomplete_index,
+    series: "",
     covered: [],
     lost: [],
   }
 
+  (book.series, plain.series) = @some_series()
   if not plain.is_births { book.records = :deaths }
   for _ in 0..5 {
     (at, Years { from, to }) = (@rng.below(@villages.size), @some_years())
@@ -151,15 +174,38 @@ fn Trial.change_record_type(edit self) {
   )
 }
 
+fn Trial.change_series(edit self) {
+  id = @some_book_id()
+  var book = copy @sent_books[id], plain = @model.book(id)
+  (book.series, plain.series) = @some_series()
+  @replace_book(id, book, plain)
+}
+
+fn Trial.mark_lost(edit self) {
+  (id, lost) = (@some_book_id(), @some_years())
+  var book = copy @sent_books[id], plain = @model.book(id)
+  book.lost += [lost]
+  for year in lost.from..=lost.to { plain.lost.push(year) }
+  @replace_book(id, book, plain)
+}
+
 fn Trial.replace_book(edit self, id: Str, book: Book, plain: model.Book) {
   revision = @client.get("/books/{id}").int_at("revision")
   (searched, efforts) = (@searched(), @report<effort.Effort>("effort").searches)
   expect @client.put("/books/{id}", samples.revised(revision, book)).status() == 200
 
-  // Whatever the model says, an edit reads nothing, and turns nobody's work into a duplicate.
-  expect @searched().all(at => searched.has(at))
+  // Whatever the model says, an edit reads nothing, and turns nobody's work into a duplicate. It
+  // can only change which series count, or which one a search is in.
+  earlier = @model.book(id)
+  keeps_series = plain.series == earlier.series
+  keeps_ground = plain.is_births == earlier.is_births and plain.covered == earlier.covered
+  if keeps_series and (keeps_ground or @series.size == 1 or not @model.named.is_empty()) {
+    expect @searched().all(at => searched.has(at))
+  }
+
   for now in @report<effort.Effort>("effort").searches {
-    expect efforts.all(was => was.search != now.search or now.repeated <= was.repeated)
+    expect not keeps_series
+      or efforts.all(was => was.search != now.search or now.repeated <= was.repeated)
   }
 
   @sent_books[id] = book
@@ -230,6 +276,21 @@ fn verdicts(lines: [LineReport]) -> List<(Combination, Text)> {
   }))
 }
 
+// Each stretch has the model's series in all of its years, and is as long as it can be.
+fn Trial.compare_series(self, line: LineReport) {
+  for position, stretch in line.stretches {
+    listed = stretch.series.map(entry => ("{entry.name else ""}", "{entry.state}"))
+    for at in combinations([line.village], [line.spelling], stretch.years) {
+      expect listed == @model.states(at)
+    }
+
+    next = line.stretches.get(position + 1) else continue
+    expect next.years.from > stretch.years.to + 1
+      or next.reason != stretch.reason
+      or next.series != stretch.series
+  }
+}
+
 fn Trial.searched(self) -> List<Combination> {
   verdicts(@report<Coverage>("coverage").lines)
     .filter(each => each.1.starts_with("searched"))
@@ -249,10 +310,11 @@ fn Trial.tally(self, keep: fn(Combination) -> Bool) -> tally.Tally {
 
 fn Trial.compare_coverage(self) {
   (coverage, gaps) = (@report<Coverage>("coverage"), @report<Gaps>("gaps"))
-  expected = @asked.map(at => (at, "{@model.verdict(at)}"))
+  expected = @asked.map(at => (at, @model.verdict(at)))
   expect verdicts(coverage.lines) == expected
   expect verdicts(gaps.lines) == expected.filter(each => each.1.starts_with("unsearched"))
   expect gaps.not_catalogued == expected.count(each => each.1.ends_with("not_catalogued"))
+  for line in coverage.lines + gaps.lines { @compare_series(line) }
 
   finds = coverage.finds.map(each => {
     Find { village, year, spelling, .. } = each.find.value
@@ -282,7 +344,7 @@ fn Trial.compare_advice(self) {
       ground.years.flat_map(range => combinations([ground.village], [ground.spelling], range))
     })
 
-    expect book.closes == closed.size
+    expect book.closes == closed.size and (book.series else "") == @model.book(book.book).series
     (book.book, closed)
   })
 
@@ -299,6 +361,7 @@ fn Trial.compare_effort(self) {
     own = report.searches[at]
     expect (own.read, own.closed, own.repeated) == (plain.read, plain.closed, plain.repeated)
     expect own.book == plain.book and own.repeats == plain.repeats
+    expect (own.series else "") == plain.series
     expect own.hours == hours_of(plain.hundredths)
     expect own.repeated_hours == hours_of(plain.repeated_hundredths)
   }
