@@ -20,6 +20,7 @@ data Book is Json {
   records: Text = "births",
   kind: Text,
   covers: List<Span>,
+  series: Text? = none,
 }
 
 data Posting is Json {
@@ -100,9 +101,9 @@ fn add_largest_index(api: web.Client, villages: [Text], spellings: [Text]) {
 
 fn report(api: web.Client, question: Str, name: Str) -> json.Doc {
   began = Clock.monotonic()
-  body = api.get_json<json.RawJson>("/questions/{question}/{name}?limit=100")
+  reply = api.request("/questions/{question}/{name}?limit=100", web.Request { max_body: 1 << 30 })
   Console.print("{name} took {Clock.monotonic() - began}")
-  json.parse(body.text())
+  json.parse(reply.body)
 }
 
 fn confirm(what: Literal, actual: Int, expected: Int) {
@@ -126,6 +127,49 @@ fn plan_among_many_registers(api: web.Client, villages: List<Text>, spellings: L
     confirm("the plan's length", advice.at("books").items().count(), 1)
     confirm("what it closes", advice.at("books").item(0).at("closes").int(), 300_000)
     if advice.at("books").item(0).at("book").text() != ids[0] { panic("it isn't the first book") }
+  }
+}
+
+// Fifty registers in each of 20 series each cover all of the question. These are of marriages.
+fn report_on_many_series(api: web.Client, villages: List<Text>, spellings: List<Text>) {
+  years = Years { from: 1650, to: 1949 }
+  draft = Draft { records: "marriages", villages, years, spellings }
+  question = api.post_json<Saved>("/questions", json.encode(draft)).id
+  covers = villages.map(village => Span { village, years })
+  register = Book { records: "marriages", kind: "register", covers }
+
+  var ids = List<Text>()
+  for i in 0..1_000 {
+    book = Book { ..register, series: "Faith {20 - i / 50}" }
+    ids.push(api.post_json<Saved>("/books", json.encode(book)).id)
+  }
+
+  coverage = report(api, question, "coverage")
+  confirm("combinations", coverage.at("totals").at("combinations").int(), 300_000)
+  for line in coverage.at("lines").items() {
+    confirm("a line's stretches", line.at("stretches").items().count(), 1)
+    if line.at("stretches").item(0).at("reason").text() != "open" { panic("it isn't open") }
+  }
+
+  plan = report(api, question, "recommendations")
+  confirm("the plan's length", plan.at("books").items().count(), 20)
+  for i in 0..20 {
+    sent = plan.at("books").item(i)
+    confirm("what a book closes", sent.at("closes").int(), 300_000)
+    if sent.at("book").text() != ids[50 * i] { panic("it isn't the first book of its series") }
+  }
+
+  // An unnamed series is searched in every other year, so each combination is a stretch of its own.
+  unnamed = api.post_json<Saved>("/books", json.encode(register)).id
+  for year in 1650..1950 by 2 {
+    posting = Posting { book: unnamed, years: Years { from: year, to: year }, spellings }
+    _ = api.post_json<Saved>("/searches", json.encode(posting))
+  }
+
+  for name in ["coverage", "gaps"] {
+    longest = report(api, question, name)
+    last = longest.at("lines").item(999).at("stretches").item(299)
+    confirm("the last stretch's series", last.at("series").items().count(), 21)
   }
 }
 
@@ -162,6 +206,7 @@ fn main() {
   confirm("what the last book closes", advice.at("books").item(99).at("closes").int(), 200)
 
   plan_among_many_registers(api, villages, spellings)
+  report_on_many_series(api, villages, spellings)
 
   if exec.stop(server, :term, 10s) is not :exited(0) { panic("the server didn't stop cleanly") }
 }
