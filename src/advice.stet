@@ -9,6 +9,7 @@ import ./open_counts { OpenCounts, closable }
 import ./questions { Question }
 import ./series { Series }
 import ./spellings { Spelling }
+import ./strands
 import ./years { Year, Years }
 
 pub data Gap { village: VillageId, spelling: Spelling, years: List<Year> }
@@ -37,19 +38,7 @@ pub fn choose(question: Question, archive: Archive, limit: Int) -> List<Choice> 
 
   // **No open ground is missed,** unless the plan has reached its limit.
   claim result.size <= max(limit, 0)
-  claim result.size >= limit or every village in question.villages {
-    every spelling in question.spellings {
-      every year in question.years.from..=question.years.to {
-        every series: Series {
-          if meaning.counts_as(question, archive, series, village, year, spelling, :open) {
-            any choice in result {
-              choice.listed.book.series == series and offers(choice, village, year, spelling)
-            }
-          }
-        }
-      }
-    }
-  }
+  claim result.size >= limit or misses_nothing(result, question, archive)
 
   // **The books that close the most.**
   claim every at, choice in result {
@@ -57,6 +46,7 @@ pub fn choose(question: Question, archive: Archive, limit: Int) -> List<Choice> 
   }
 
   lines = coverage.survey(question, archive)
+  prove is_survey(lines, question, archive)
   var open = open_ground(archive.books, lines)
 
   // How much each book would close. A choice changes that only for the books of its own series.
@@ -80,7 +70,7 @@ pub fn choose(question: Question, archive: Archive, limit: Int) -> List<Choice> 
     for done, series in stale {
       invariant are_counted(closed, stale[done..], archive.books, lines, chosen)
 
-      proof lists_what_is_left(open[series], lines, series, chosen)
+      proof what_is_left_is_open(open[series], lines, series, chosen, question, archive)
       prove every listed in archive.books {
         if listed.book.series == series {
           closable(listed.book, open[series]) == would_close(listed.book, lines, chosen)
@@ -92,18 +82,27 @@ pub fn choose(question: Question, archive: Archive, limit: Int) -> List<Choice> 
       recount(edit closed, archive.books, series, open[series], question)
     }
 
-    best = closing_most(closed) else break
+    prove every at, listed in archive.books {
+      closed[at] == would_close(listed.book, lines, chosen)
+    }
+
+    best = closing_most(closed) else {
+      proof nothing_is_missed(lines, chosen, question, archive)
+      break
+    }
+
     listed = archive.books[best]
     series = listed.book.series
-    proof lists_what_is_left(open[series], lines, series, chosen)
+    proof what_is_left_is_open(open[series], lines, series, chosen, question, archive)
     proof closes_what_is_left(listed.book, open[series], lines, chosen)
-    prove are_open(open[series], series, question, archive)
+    prove listed.book.kind is not :incomplete_index
 
     (choice, rest) = take_ground(listed, open[series], question.years)
     prove is_best(choice, archive.books, lines, chosen)
     proof what_is_taken_is_useful(choice, open[series], question, archive)
-    prove every earlier in chosen { avoids(choice, earlier.listed.book) }
+    proof what_is_taken_is_new(choice, open[series], lines, chosen)
     proof leaves_the_rest(choice, open[series], rest, lines, chosen)
+    proof leaves_other_series(choice, open, archive.books, lines, chosen)
     proof offers_what_it_takes(choice, open[series], lines, chosen)
     chosen.push(choice)
     open[series] = rest
@@ -117,10 +116,15 @@ pub fn choose(question: Question, archive: Archive, limit: Int) -> List<Choice> 
 fn open_ground(books: [ListedBook], lines: [Line]) -> Map<Series, List<Gap>> {
   claim is_what_is_left(result, books, lines, [])
 
-  Map.of(
-    Set.of(books.map(listed => listed.book.series)).keys(),
-    series => (series, lines.map(line => open_years(line, series))),
-  )
+  var open = Map<Series, List<Gap>>()
+  for done, listed in books {
+    invariant is_what_is_left(open, books[..done], lines, [])
+
+    series = listed.book.series
+    if not open.has(series) { open[series] = lines.map(line => open_years(line, series)) }
+  }
+
+  open
 }
 
 fn open_years(line: Line, series: Series) -> Gap {

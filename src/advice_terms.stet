@@ -31,6 +31,23 @@ pub spec fn offers(choice: Choice, village: Str, year: Int, spelling: Str) -> Bo
   }
 }
 
+// Whether each series that counts is offered wherever it's open.
+pub spec fn misses_nothing(plan: [Choice], question: Question, archive: Archive) -> Bool {
+  every village in question.villages {
+    every spelling in question.spellings {
+      every year in question.years.from..=question.years.to {
+        every series: Series {
+          if meaning.counts_as(question, archive, series, village, year, spelling, :open) {
+            any choice in plan {
+              choice.listed.book.series == series and offers(choice, village, year, spelling)
+            }
+          }
+        }
+      }
+    }
+  }
+}
+
 // Whether none of the plan's books in this series holds the village and year.
 pub spec fn is_left(plan: [Choice], series: Series, village: Str, year: Int) -> Bool {
   every choice in plan {
@@ -79,6 +96,7 @@ spec fn is_left_of(gap: Gap, line: Line, series: Series, plan: [Choice]) -> Bool
 }
 
 spec fn are_left(gaps: [Gap], lines: [Line], series: Series, plan: [Choice]) -> Bool {
+  opaque
   gaps.size == lines.size and every at, gap in gaps { is_left_of(gap, lines[at], series, plan) }
 }
 
@@ -123,6 +141,7 @@ spec fn offers_what_it_holds(plan: [Choice], lines: [Line]) -> Bool {
 proof fn closes_what_is_left(book: Book, gaps: [Gap], lines: [Line], plan: [Choice]) {
   require are_left(gaps, lines, book.series, plan)
   claim closable(book, gaps) == would_close(book, lines, plan)
+  claim book.kind is not :incomplete_index or closable(book, gaps) == 0
 }
 
 // Whether the choice has just the years of these gaps that its book holds.
@@ -196,6 +215,57 @@ proof fn leaves_the_rest(choice: Choice, gaps: [Gap], rest: [Gap], lines: [Line]
   }
 }
 
+proof fn leaves_other_series(
+  choice: Choice,
+  open: Map<Series, List<Gap>>,
+  books: [ListedBook],
+  lines: [Line],
+  plan: [Choice],
+) {
+  require is_what_is_left(open, books, lines, plan)
+
+  spec own = choice.listed.book.series
+  claim every series, gaps in open {
+    if series != own { are_left(gaps, lines, series, plan + [choice]) }
+  } by {
+    leaves_another_series(choice, gaps, lines, series, plan)
+  }
+
+  claim every listed in books {
+    if listed.book.series != own {
+      would_close(listed.book, lines, plan + [choice]) == would_close(listed.book, lines, plan)
+    }
+  } by {
+    leaves_another_series(choice, open[listed.book.series], lines, listed.book.series, plan)
+    closes_what_is_left(listed.book, open[listed.book.series], lines, plan)
+    closes_what_is_left(listed.book, open[listed.book.series], lines, plan + [choice])
+  }
+}
+
+proof fn leaves_another_series(
+  choice: Choice,
+  gaps: [Gap],
+  lines: [Line],
+  series: Series,
+  plan: [Choice],
+) {
+  require series != choice.listed.book.series and are_left(gaps, lines, series, plan)
+  claim are_left(gaps, lines, series, plan + [choice])
+
+  prove every at, gap in gaps { is_left_of(gap, lines[at], series, plan + [choice]) } by {
+    filter_alike(
+      lines[at].cells.filter(cell => is_open(lines[at], series, cell.year)).map(cell => cell.year),
+      year => is_left(plan, series, gap.village, year),
+      year => is_left(plan + [choice], series, gap.village, year),
+    )
+  }
+}
+
+proof fn filter_alike(all: [Year], one: fn(Year) -> Bool, other: fn(Year) -> Bool) {
+  require every year in all { one(year) == other(year) }
+  claim all.filter(one) == all.filter(other)
+}
+
 proof fn filter_twice(
   all: [Year],
   first: fn(Year) -> Bool,
@@ -219,6 +289,78 @@ spec fn are_open(gaps: [Gap], series: Series, question: Question, archive: Archi
         and meaning.counts_as(question, archive, series, gap.village, year, gap.spelling, :open)
     }
   }
+}
+
+spec fn is_survey(lines: [Line], question: Question, archive: Archive) -> Bool {
+  opaque
+  coverage.has_all(lines, question, archive) and every line in lines {
+    question.villages.has(line.village)
+      and question.spellings.has(line.spelling)
+      and every cell in line.cells { question.years.from <= cell.year <= question.years.to }
+      and strands.are_right(line.strands, question, archive, line.village, line.spelling)
+  }
+}
+
+proof fn open_is_open(lines: [Line], question: Question, archive: Archive) {
+  require is_survey(lines, question, archive)
+  claim every line in lines {
+    every cell in line.cells {
+      every series: Series {
+        is_open(line, series, cell.year) == meaning.counts_as(
+          question, archive, series, line.village, cell.year, line.spelling, :open,
+        )
+      }
+    }
+  } by {
+    strands.tell_the_states(line.strands, question, archive, line.village, cell.year, line.spelling)
+  }
+}
+
+proof fn what_is_left_is_open(
+  gaps: [Gap],
+  lines: [Line],
+  series: Series,
+  plan: [Choice],
+  question: Question,
+  archive: Archive,
+) {
+  require is_survey(lines, question, archive) and are_left(gaps, lines, series, plan)
+  claim open_counts.are_asked(gaps, question) and are_open(gaps, series, question, archive)
+
+  lists_what_is_left(gaps, lines, series, plan)
+  open_is_open(lines, question, archive)
+}
+
+proof fn nothing_is_missed(lines: [Line], plan: [Choice], question: Question, archive: Archive) {
+  require is_survey(lines, question, archive) and offers_what_it_holds(plan, lines)
+  require every listed in archive.books { would_close(listed.book, lines, plan) <= 0 }
+  claim misses_nothing(plan, question, archive)
+
+  open_is_open(lines, question, archive)
+  prove every listed in archive.books {
+    every line in lines {
+      every cell in line.cells {
+        not (is_open(line, listed.book.series, cell.year)
+          and meaning.can_close(listed.book, line.village, cell.year)
+          and is_left(plan, listed.book.series, line.village, cell.year))
+      }
+    }
+  }
+
+  prove every line in lines {
+    every cell in line.cells {
+      every series: Series {
+        if is_open(line, series, cell.year) { not is_left(plan, series, line.village, cell.year) }
+      }
+    }
+  }
+}
+
+proof fn what_is_taken_is_new(choice: Choice, gaps: [Gap], lines: [Line], plan: [Choice]) {
+  require are_left(gaps, lines, choice.listed.book.series, plan) and is_taken_from(choice, gaps)
+  claim every earlier in plan { avoids(choice, earlier.listed.book) }
+
+  lists_what_is_left(gaps, lines, choice.listed.book.series, plan)
 }
 
 proof fn what_is_taken_is_useful(

@@ -29,9 +29,24 @@ pub data Cell { year: Year, reason: Reason }
 pub data Line { village: VillageId, spelling: Spelling, cells: List<Cell>, strands: List<Strand> }
 
 pub fn Line.series_in(self, year: Year) -> List<CountedSeries> {
+  claim @has_series(result, year)
+
   @strands.filter_map(strand => {
     strand.state_in(year).map(state => CountedSeries { name: strand.series, state })
   })
+}
+
+// Whether the list has just the strands that have a state in that year, in their order.
+pub spec fn Line.has_series(self, listed: [CountedSeries], year: Year) -> Bool {
+  every entry in listed {
+    any strand in @strands {
+      strand.series == entry.name and strand.state_in(year) == entry.state
+    }
+  }
+    and every strand in @strands {
+      strand.state_in(year) is none or any entry in listed { entry.name == strand.series }
+    }
+    and (not strands.are_in_order(@strands) or meaning.are_in_order(listed))
 }
 
 pub fn Line.has_same_series(self, one: Year, other: Year) -> Bool {
@@ -143,12 +158,31 @@ fn survey_village(
   var lines = List<Line>()
   for at, own in take strands.of_village(question, archive, shelves, village) {
     spelling = question.spellings[at]
-    found = archive.years_found(village, spelling)
-    cells = question.years.list().map(year => Cell { year, reason: reason_in(own, year, found) })
+    cells = cells_from(own, question, archive, village, spelling)
     lines.push(Line { village, spelling, cells, strands: own })
   }
 
   lines
+}
+
+fn cells_from(
+  own: [Strand],
+  question: Question,
+  archive: Archive,
+  village: Str,
+  spelling: Str,
+) -> List<Cell> {
+  proved require strands.are_right(own, question, archive, village, spelling)
+  claim result.size == question.years.to - question.years.from + 1
+    and every at, cell in result { cell.year == question.years.from + at }
+  claim every cell in result {
+    cell.reason == meaning.reason(question, archive, village, cell.year, spelling)
+  } by {
+    strands.tell_the_states(own, question, archive, village, cell.year, spelling)
+  }
+
+  found = archive.years_found(village, spelling)
+  question.years.list().map(year => Cell { year, reason: reason_in(own, year, found) })
 }
 
 // A combination is searched only if every series that counts is.

@@ -9,6 +9,7 @@ import ./questions { Question }
 import ./searches { Find, SearchId }
 import ./series { CountedSeries }
 import ./spellings { Spelling }
+import ./strands
 import ./tally { Tally }
 import ./years { Year, Years }
 
@@ -51,8 +52,29 @@ spec fn spans(line: Line, asked: Years) -> Bool {
 // Whether the stretch says just what the line's cells and strands do.
 spec fn is_from(stretch: Stretch, line: Line) -> Bool {
   stretch.status == stretch.reason.status and every year in stretch.years.from..=stretch.years.to {
-    stretch.series == line.series_in(year)
+    line.has_series(stretch.series, year)
       and any cell in line.cells { cell.year == year and cell.reason == stretch.reason }
+  }
+}
+
+spec fn is_report_of(report: LineReport, line: Line) -> Bool {
+  report.village == line.village
+    and report.spelling == line.spelling
+    and every stretch in report.stretches { is_from(stretch, line) }
+}
+
+proof fn is_true_if_from(report: LineReport, line: Line, question: Question, archive: Archive) {
+  require question.villages.has(line.village) and question.spellings.has(line.spelling)
+  require spans(line, question.years) and coverage.is_right(line, question, archive)
+  require is_report_of(report, line)
+  claim is_true(report, question, archive)
+
+  prove every stretch in report.stretches {
+    every year in stretch.years.from..=stretch.years.to {
+      meaning.are_the_series(stretch.series, question, archive, line.village, year, line.spelling)
+    }
+  } by {
+    strands.tell_the_states(line.strands, question, archive, line.village, year, line.spelling)
   }
 }
 
@@ -169,12 +191,17 @@ pub fn full(question: Question, archive: Archive, village_names: [Text]) -> Cove
     SpellingTally { spelling, tally: Flat(tally.of_lines(own_lines)) }
   })
 
+  described = lines.map(describe)
+  prove every at, report in described { is_true(report, question, archive) } by {
+    is_true_if_from(report, lines[at], question, archive)
+  }
+
   Coverage {
     totals: tally.of_lines(lines),
     by_village,
     by_year,
     by_spelling,
-    lines: lines.map(describe),
+    lines: described,
     finds: finds(question, archive),
   }
 }
@@ -247,6 +274,14 @@ pub fn gaps(question: Question, archive: Archive) -> Gaps {
 
   lines = coverage.survey(question, archive)
   with_gaps = lines.filter_map(gaps_in)
+  prove every report in with_gaps {
+    every line in lines {
+      if is_report_of(report, line) { is_true(report, question, archive) }
+    }
+  } by {
+    is_true_if_from(report, line, question, archive)
+  }
+
   not_catalogued = lines.sum(line => line.cells.count(cell => cell.reason is :not_catalogued))
   Gaps { unsearched: tally.of_lines(lines).unsearched, not_catalogued, lines: with_gaps }
 }

@@ -5,6 +5,7 @@ import ./meaning
 import ./on_file
 import ./questions { Question }
 import ./searches { Search, SearchId }
+import ./series { Series }
 import ./spellings { Spelling }
 import ./state { State }
 import ./years { Year }
@@ -189,21 +190,50 @@ spec fn are_ascending(ids: [Text]) -> Bool {
   }
 }
 
-// **Gathering changes nothing.** Each combination has the reason that all of the stored books and
-// searches give it.
+// **Gathering changes nothing.** Each combination has the reason and the series that all of the
+// stored books and searches give it.
 pub proof fn keeps_reasons(state: State, question: Question, archive: Archive) {
   require has_the_books(archive.books, state, question)
   require has_the_searches(archive.searches, state, question)
   claim every village in question.villages {
     every spelling in question.spellings {
       every year in question.years.from..=question.years.to {
-        meaning.reason(question, archive, village, year, spelling)
-          == on_file.reason(state, question, village, year, spelling, archive.now)
+        is_kept(state, question, archive, village, year, spelling)
       }
     }
   } by {
     keeps_reason(state, question, archive, village, year, spelling)
   }
+}
+
+pub spec fn is_kept(
+  state: State,
+  question: Question,
+  archive: Archive,
+  village: Str,
+  year: Int,
+  spelling: Str,
+) -> Bool {
+  meaning.reason(question, archive, village, year, spelling)
+      == on_file.reason(state, question, village, year, spelling, archive.now)
+    and every series: Series {
+      is_series_kept(state, question, archive, series, village, year, spelling)
+    }
+}
+
+spec fn is_series_kept(
+  state: State,
+  question: Question,
+  archive: Archive,
+  series: Series,
+  village: Str,
+  year: Int,
+  spelling: Str,
+) -> Bool {
+  meaning.counts(question, archive, series, village, year)
+      == on_file.counts(state, question, series, village, year)
+    and meaning.state_of(archive, series, village, year, spelling)
+      == on_file.state_of(state, question.records, series, village, year, spelling, archive.now)
 }
 
 proof fn keeps_reason(
@@ -217,6 +247,29 @@ proof fn keeps_reason(
   require has_the_books(archive.books, state, question)
   require has_the_searches(archive.searches, state, question)
   require meaning.is_asked(question, village, year, spelling)
-  claim meaning.reason(question, archive, village, year, spelling)
-    == on_file.reason(state, question, village, year, spelling, archive.now)
+  claim is_kept(state, question, archive, village, year, spelling)
+
+  prove every series: Series {
+    is_series_kept(state, question, archive, series, village, year, spelling)
+  } by {
+    keeps_series(state, question, archive, series, village, year, spelling)
+  }
+
+  prove meaning.was_found(archive, village, year, spelling)
+    == on_file.was_found(state, question.records, village, year, spelling)
+}
+
+proof fn keeps_series(
+  state: State,
+  question: Question,
+  archive: Archive,
+  series: Series,
+  village: VillageId,
+  year: Year,
+  spelling: Spelling,
+) {
+  require has_the_books(archive.books, state, question)
+  require has_the_searches(archive.searches, state, question)
+  require meaning.is_asked(question, village, year, spelling)
+  claim is_series_kept(state, question, archive, series, village, year, spelling)
 }

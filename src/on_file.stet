@@ -6,7 +6,7 @@ import ./coverage { Reason }
 import ./meaning
 import ./questions { Question }
 import ./searches { Search, SearchId }
-import ./series { Series, SeriesState }
+import ./series { CountedSeries, Series, SeriesState }
 import ./state { Filing, State }
 import ./years { Year }
 
@@ -191,6 +191,40 @@ pub spec fn state_of(
   }
 }
 
+pub spec fn counts_as(
+  state: State,
+  question: Question,
+  series: Series,
+  village: Str,
+  year: Int,
+  spelling: Str,
+  now: Moment,
+  wanted: SeriesState,
+) -> Bool {
+  counts(state, question, series, village, year)
+    and state_of(state, question.records, series, village, year, spelling, now) == wanted
+}
+
+pub spec fn are_the_series(
+  listed: [CountedSeries],
+  state: State,
+  question: Question,
+  village: Str,
+  year: Int,
+  spelling: Str,
+  now: Moment,
+) -> Bool {
+  every entry in listed {
+    counts_as(state, question, entry.name, village, year, spelling, now, entry.state)
+  }
+    and every series: Series {
+      if counts(state, question, series, village, year) {
+        any entry in listed { entry.name == series }
+      }
+    }
+    and meaning.are_in_order(listed)
+}
+
 pub spec fn reason(
   state: State,
   question: Question,
@@ -201,8 +235,7 @@ pub spec fn reason(
 ) -> Reason {
   meaning.first_reason(
     wanted => any series: Series {
-      counts(state, question, series, village, year)
-        and state_of(state, question.records, series, village, year, spelling, now) == wanted
+      counts_as(state, question, series, village, year, spelling, now, wanted)
     },
     was_found(state, question.records, village, year, spelling),
   )

@@ -10,6 +10,7 @@ import ./meaning
 import ./on_file
 import ./questions { Question }
 import ./searches { SearchId }
+import ./series { Series }
 import ./spellings { Spelling }
 import ./state { State }
 import ./years { Year }
@@ -22,7 +23,7 @@ pub fn coverage_of(state: State, question: Question, now: Moment) -> Coverage {
     village_names(state, question),
   )
 
-  // **Each stretch has the reason that the stored books and searches give it.**
+  // **Each stretch has the reason and the series that the stored books and searches give it.**
   claim every line in result.lines { is_true(line, state, question, now) }
 
   // **No heir is missed by a wrong "ruled out".**
@@ -90,7 +91,9 @@ pub fn gaps_of(state: State, question: Question, now: Moment) -> Gaps {
   archive = gathering.archive_for(state, question, now)
   proof gathering.keeps_reasons(state, question, archive)
   report = coverage_report.gaps(question, archive)
-  prove every line in report.lines { is_true(line, state, question, now) }
+  prove every line in report.lines { is_true(line, state, question, now) } by {
+    stays_true(line, state, question, archive)
+  }
 
   report
 }
@@ -101,6 +104,13 @@ pub fn effort_of(state: State, question: Question, now: Moment) -> Effort {
   // **A withdrawn search is never charged.**
   claim every effort in result.searches {
     on_file.counts_for(state, effort.search, question.records)
+  }
+
+  // **A search is in the series that its book has now.**
+  claim every effort in result.searches {
+    state.searches.row(effort.search) is some(filing)
+      and state.books.row(filing.search.book) is some(entry)
+      and effort.series == entry.book.series
   }
 
   effort.measure(question, gathering.archive_for(state, question, now))
@@ -115,8 +125,8 @@ pub fn recommendations_for(
   claim result
     == advice_report.recommend(question, gathering.archive_for(state, question, now), limit)
 
-  // **Never for ground that a stored search has covered,** or that the stored book can't close
-  // today.
+  // **Never for ground that a stored search has settled in the book's series,** or that the
+  // stored book can't close today, or in a series that the question leaves out.
   claim every sent in result.books {
     every village: VillageId {
       every spelling: Spelling {
@@ -126,6 +136,8 @@ pub fn recommendations_for(
               and not on_file.is_searched(
                 state, question.records, entry.book.series, village, year, spelling,
               )
+              and entry.book.series == sent.series
+              and not meaning.is_left_out(question, sent.series)
               and entry.book.records == question.records
               and meaning.can_close(entry.book, village, year)
               and meaning.has_ended(year, now)
@@ -135,12 +147,16 @@ pub fn recommendations_for(
     }
   }
 
-  // **No open ground is missed,** unless the plan has reached its limit.
+  // **No open ground is missed in any series,** unless the plan has reached its limit.
   claim result.books.size >= limit or every village in question.villages {
     every spelling in question.spellings {
       every year in question.years.from..=question.years.to {
-        if on_file.reason(state, question, village, year, spelling, now) is :open {
-          any sent in result.books { sends_to(sent, village, year, spelling) }
+        every series: Series {
+          if on_file.counts_as(state, question, series, village, year, spelling, now, :open) {
+            any sent in result.books {
+              sent.series == series and sends_to(sent, village, year, spelling)
+            }
+          }
         }
       }
     }
@@ -156,6 +172,9 @@ spec fn is_true(line: LineReport, state: State, question: Question, now: Moment)
     stretch.status == stretch.reason.status
       and every year in stretch.years.from..=stretch.years.to {
         stretch.reason == on_file.reason(state, question, line.village, year, line.spelling, now)
+          and on_file.are_the_series(
+            stretch.series, state, question, line.village, year, line.spelling, now,
+          )
       }
   }
 }

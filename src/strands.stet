@@ -3,7 +3,7 @@ import ./archive { Archive, ListedBook, Shelf }
 import ./catalogue { spans_include }
 import ./meaning
 import ./questions { Question }
-import ./series { Series, SeriesState }
+import ./series { Series, SeriesName, SeriesState }
 import ./years { Year }
 
 // One series, for one village and one spelling. It has no state in a year where it doesn't count.
@@ -26,11 +26,15 @@ pub spec fn are_right(
         any strand in strands { strand.series == series }
       }
     }
-    and every later in 0..strands.size {
-      every earlier in 0..later {
-        meaning.comes_before(strands[earlier].series, strands[later].series)
-      }
+    and are_in_order(strands)
+}
+
+pub spec fn are_in_order(strands: [Strand]) -> Bool {
+  every later in 0..strands.size {
+    every earlier in 0..later {
+      meaning.comes_before(strands[earlier].series, strands[later].series)
     }
+  }
 }
 
 spec fn is_right(
@@ -62,15 +66,37 @@ spec fn may_count(question: Question, archive: Archive, series: Series) -> Bool 
 // The series that may count somewhere in the question, with the unnamed one first.
 fn series_for(question: Question, archive: Archive) -> List<Series> {
   claim every series: Series { result.has(series) == may_count(question, archive, series) }
-  claim every later in 0..result.size {
-    every earlier in 0..later { meaning.comes_before(result[earlier], result[later]) }
+  claim are_ascending(result)
+
+  if question.series is some(names) { return in_order(names, has_unnamed: false) }
+  in_order(
+    archive.books.filter_map(listed => listed.book.series),
+    has_unnamed: archive.books.any(listed => listed.book.series is none),
+  )
+}
+
+fn in_order(names: [SeriesName], has_unnamed: Bool) -> List<Series> {
+  claim every series: Series {
+    result.has(series) == if series is some(name) { names.has(name) } else { has_unnamed }
   }
 
-  if question.series is some(names) { return names.sorted().map(name => some(name)) }
+  claim are_ascending(result)
 
-  names = Set.of(archive.books.filter_map(listed => listed.book.series)).keys()
-  named: List<Series> = names.sorted().map(name => some(name))
-  if archive.books.any(listed => listed.book.series is none) { [none] + named } else { named }
+  sorted = Set.of(names).keys().sorted()
+  prove every later in 0..sorted.size {
+    every earlier in 0..later { sorted[earlier] < sorted[later] }
+  }
+
+  named: List<Series> = sorted.map(name => some(name))
+  prove are_ascending(named)
+  prove every name: SeriesName { named.has(name) == names.has(name) }
+  if has_unnamed { [none] + named } else { named }
+}
+
+spec fn are_ascending(all: [Series]) -> Bool {
+  every later in 0..all.size {
+    every earlier in 0..later { meaning.comes_before(all[earlier], all[later]) }
+  }
 }
 
 pub spec fn are_the_shelves(shelves: [Shelf], question: Question, archive: Archive) -> Bool {
@@ -173,4 +199,37 @@ fn apply_searches(strand: Strand, shelf: Shelf, village: Str, spelling: Str) -> 
   })
 
   Strand { series: strand.series, from: strand.from, states }
+}
+
+// The right strands have a state for just the series that count.
+pub proof fn tell_the_states(
+  strands: [Strand],
+  question: Question,
+  archive: Archive,
+  village: Str,
+  year: Year,
+  spelling: Str,
+) {
+  require are_right(strands, question, archive, village, spelling)
+  require question.years.from <= year <= question.years.to
+  claim every strand in strands {
+    if strand.state_in(year) is some(state) {
+      meaning.counts_as(question, archive, strand.series, village, year, spelling, state)
+    }
+  }
+
+  claim every series: Series {
+    if meaning.counts(question, archive, series, village, year) {
+      any strand in strands {
+        strand.series == series
+          and strand.state_in(year) == meaning.state_of(archive, series, village, year, spelling)
+      }
+    }
+  }
+
+  claim every state: SeriesState {
+    (any strand in strands { strand.state_in(year) == state }) == any series: Series {
+      meaning.counts_as(question, archive, series, village, year, spelling, state)
+    }
+  }
 }

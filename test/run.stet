@@ -136,12 +136,12 @@ fn report_on_many_series(api: web.Client, villages: List<Text>, spellings: List<
   draft = Draft { records: "marriages", villages, years, spellings }
   question = api.post_json<Saved>("/questions", json.encode(draft)).id
   covers = villages.map(village => Span { village, years })
-  register = Book { records: "marriages", kind: "register", covers }
+  var register = Book { records: "marriages", kind: "register", covers }
 
   var ids = List<Text>()
   for i in 0..1_000 {
-    book = Book { ..register, series: "Faith {20 - i / 50}" }
-    ids.push(api.post_json<Saved>("/books", json.encode(book)).id)
+    register.series = "Faith {20 - i / 50}"
+    ids.push(api.post_json<Saved>("/books", json.encode(register)).id)
   }
 
   coverage = report(api, question, "coverage")
@@ -160,9 +160,15 @@ fn report_on_many_series(api: web.Client, villages: List<Text>, spellings: List<
   }
 
   // An unnamed series is searched in every other year, so each combination is a stretch of its own.
+  register.series = none
   unnamed = api.post_json<Saved>("/books", json.encode(register)).id
   for year in 1650..1950 by 2 {
-    posting = Posting { book: unnamed, years: Years { from: year, to: year }, spellings }
+    posting = Posting {
+      book: unnamed,
+      years: Years { from: year, to: year },
+      spellings: copy spellings,
+    }
+
     _ = api.post_json<Saved>("/searches", json.encode(posting))
   }
 
