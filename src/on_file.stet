@@ -240,3 +240,97 @@ pub spec fn reason(
     was_found(state, question.records, village, year, spelling),
   )
 }
+
+// A combination is searched exactly when some series counts, and each one that does is searched.
+pub proof fn searched_means_every_series(
+  state: State,
+  question: Question,
+  village: Str,
+  year: Int,
+  spelling: Str,
+  now: Moment,
+) {
+  claim (reason(state, question, village, year, spelling, now).status is :searched)
+    == (any series: Series { counts(state, question, series, village, year) }
+      and every series: Series {
+        if counts(state, question, series, village, year) {
+          is_searched(state, question.records, series, village, year, spelling)
+        }
+      })
+}
+
+// **Losing a volume rules nothing out.** Nor does any other edit that leaves a book's series,
+// covers and type of record as they were.
+pub proof fn a_loss_makes_nothing_searched(
+  before: State,
+  after: State,
+  edited: BookId,
+  entry: CatalogueEntry,
+  book: Book,
+  question: Question,
+  village: Str,
+  year: Year,
+  spelling: Str,
+  now: Moment,
+) {
+  require before.books.row(edited) == entry and after.books.row(edited) == entry.revised(book)
+  require every id: BookId { id == edited or after.books.row(id) == before.books.row(id) }
+  require every id: SearchId { after.searches.row(id) == before.searches.row(id) }
+  require book.series == entry.book.series
+    and book.covers == entry.book.covers
+    and book.records == entry.book.records
+
+  // The book's searches were posted before the edit.
+  require every id: SearchId {
+    if before.searches.row(id) is some(filing) and filing.search.book == edited {
+      filing.book_revision <= entry.revision
+    }
+  }
+
+  claim if reason(after, question, village, year, spelling, now).status is :searched {
+    reason(before, question, village, year, spelling, now).status is :searched
+  }
+
+  searched_means_every_series(before, question, village, year, spelling, now)
+  searched_means_every_series(after, question, village, year, spelling, now)
+  prove every series: Series {
+    counts(after, question, series, village, year)
+      == counts(before, question, series, village, year)
+  }
+
+  prove every series: Series {
+    if is_searched(after, question.records, series, village, year, spelling) {
+      is_searched(before, question.records, series, village, year, spelling)
+    }
+  }
+}
+
+// **Series are optional.** If neither the question nor any book names one, a combination's reason
+// is just the state of the unnamed series.
+pub proof fn without_names_one_book_is_enough(
+  state: State,
+  question: Question,
+  village: Str,
+  year: Int,
+  spelling: Str,
+  now: Moment,
+) {
+  require question.series is none
+  require every id: BookId {
+    if state.books.row(id) is some(entry) { entry.book.series is none }
+  }
+
+  claim reason(state, question, village, year, spelling, now)
+    == match state_of(state, question.records, none, village, year, spelling, now) {
+      :searched => if was_found(state, question.records, village, year, spelling) {
+        Reason.found
+      } else {
+        Reason.ruled_out
+      }
+      :open => Reason.open
+      :year_not_over => Reason.year_not_over
+      :incomplete_index_only => Reason.incomplete_index_only
+      :not_catalogued => Reason.not_catalogued
+      :lost => Reason.lost
+    }
+}

@@ -2,7 +2,7 @@
 // steps between, so they say what a reader of a reply can rely on.
 import ./advice_report { Recommendations, sends_to }
 import ./archive { Archive }
-import ./catalogue { VillageId }
+import ./catalogue { BookId, VillageId }
 import ./coverage_report { Coverage, Gaps, LineReport }
 import ./effort { Effort }
 import ./gathering
@@ -37,6 +37,19 @@ pub fn coverage_of(state: State, question: Question, now: Moment) -> Coverage {
     }
   } by {
     ruled_out_is_safe(state, question, line.village, year, line.spelling, now)
+  }
+
+  // **No heir is missed in another faith's register.**
+  claim every line in result.lines {
+    every stretch in line.stretches {
+      every year in stretch.years.from..=stretch.years.to {
+        if stretch.status is :searched {
+          was_read_in_every_series(state, question, line.village, year, line.spelling)
+        }
+      }
+    }
+  } by {
+    searched_was_read_in_every_series(state, question, line.village, year, line.spelling, now)
   }
 
   // **Nobody reads the future.** Waiting doesn't turn an early search into a finished one.
@@ -214,6 +227,68 @@ spec fn is_safe_to_rule_out(
         not meaning.has_find(filing.search, village, year, spelling)
       }
     }
+}
+
+// Each series that the question names has been read. So has that of each book that covers the
+// ground, even a lost one or an incomplete index, unless the question leaves it out.
+spec fn was_read_in_every_series(
+  state: State,
+  question: Question,
+  village: Str,
+  year: Int,
+  spelling: Str,
+) -> Bool {
+  every series: Series {
+    if meaning.is_named(question, series) {
+      was_read_in(series, state, question, village, year, spelling)
+    }
+  }
+    and every id: BookId {
+      if state.books.row(id) is some(entry)
+          and entry.book.records == question.records
+          and meaning.lists(entry.book.covers, village, year)
+          and not meaning.is_left_out(question, entry.book.series) {
+        was_read_in(entry.book.series, state, question, village, year, spelling)
+      }
+    }
+}
+
+// Somebody who stands by their search finished reading it, in a complete book of that series whose
+// pages survive.
+spec fn was_read_in(
+  series: Series,
+  state: State,
+  question: Question,
+  village: Str,
+  year: Int,
+  spelling: Str,
+) -> Bool {
+  any id: SearchId {
+    state.searches.row(id) is some(filing)
+      and filing.withdrawal is none
+      and filing.search.result is :nothing_found | :found
+      and filing.search.book_kind is :register | :complete_index
+      and meaning.read_for(filing.search, village, year, spelling)
+      and state.books.row(filing.search.book) is some(entry)
+      and entry.book.series == series
+      and entry.book.records == question.records
+      and meaning.can_close(entry.book, village, year)
+  }
+}
+
+proof fn searched_was_read_in_every_series(
+  state: State,
+  question: Question,
+  village: Str,
+  year: Int,
+  spelling: Str,
+  now: Moment,
+) {
+  claim if on_file.reason(state, question, village, year, spelling, now).status is :searched {
+    was_read_in_every_series(state, question, village, year, spelling)
+  }
+
+  on_file.searched_means_every_series(state, question, village, year, spelling, now)
 }
 
 proof fn ruled_out_is_safe(
