@@ -30,8 +30,9 @@ None.
   however many other books of that series cover it. Those are then not recommended for it.
 - A search is in the series that its book has now. So putting two books in one series can make the
   later of their searches a duplicate, and parting them undoes that.
-- Series' names are matched and shown as spellings are. The catalogue may have 20, across all types of
-  record, besides the unnamed one. A question can't name the unnamed one.
+- Series' names are matched and shown as spellings are, and their 100 characters are counted as they're
+  sent. The catalogue may have 20, across all types of record, besides the unnamed one. A question
+  can't name the unnamed one.
 - A question may name a series that no book has. It keeps its names in the order that they were sent,
   and the limit of 20 is on the list as it's sent, before repeats merge.
 - Types of record stay apart. Each book and each question names one, and only a book of the question's

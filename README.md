@@ -34,6 +34,25 @@ api /questions/$question/coverage         # 40 combinations: 10 searched, 20 uns
 api /questions/$question/recommendations  # the register closes 20
 ```
 
+A village that kept a register for each faith has each in its own `series`:
+
+```sh
+lipa=$(add /villages '{"name":"Lipa"}')
+register() { add /books '{"title":"Lipa, births","series":"'$1'","records":"births","kind":"register",
+  "covers":[{"village":"'$lipa'","years":{"from":1800,"to":1899}}]}'; }
+catholic=$(register Catholic)
+jewish=$(register Jewish)
+add /searches '{"case":"Nowak estate","book":"'$catholic'","years":{"from":1850,"to":1859},
+  "spellings":["Nowak"],"hours":2,"result":"nothing_found"}'
+question=$(add /questions '{"case":"Nowak estate","subject":"Cousins of Jan","records":"births",
+  "villages":["'$lipa'"],"years":{"from":1850,"to":1859},"spellings":["Nowak"]}')
+
+api /questions/$question/coverage         # all 10 are open: catholic is searched, and jewish is open
+api /questions/$question/recommendations  # the Jewish register closes 10
+```
+
+With `"series":["Catholic"]` in the question, all 10 would be ruled out.
+
 ## The API
 Everything but `POST /login` and `GET /healthz` needs a token. A librarian may do all that a
 researcher may, and an admin all that a librarian may.
@@ -45,11 +64,11 @@ researcher may, and an admin all that a librarian may.
 | `POST /staff` | admin | `name`, `password`, `role` (`researcher` or `librarian`) |
 | `PUT /staff/:id` | admin | `role`, `disabled` |
 | `POST /villages`, `PUT /villages/:id` | librarian | `name` |
-| `POST /books` | librarian | `title`, `records`, `kind`, `covers`, and optionally `lost` and `notes` |
+| `POST /books` | librarian | `title`, `records`, `kind`, `covers`, and optionally `series`, `lost` and `notes` |
 | `PUT /books/:id` | librarian | the whole book again, with the `revision` that was read |
 | `POST /searches` | researcher | `case`, `book`, `years`, `spellings`, `hours`, `result`, and optionally `finds` and `notes` |
 | `POST /searches/:id/withdrawal` | its researcher, or a librarian | `reason` |
-| `POST /questions` | researcher | `case`, `subject`, `records`, `villages`, `years`, `spellings` |
+| `POST /questions` | researcher | `case`, `subject`, `records`, `villages`, `years`, `spellings`, and optionally `series` |
 | `GET /staff`, `/villages`, `/books`, `/searches`, `/questions` | researcher | `cursor` and `limit`. Books also take `village`, and the last two take `case` |
 | `GET /books/:id`, `/searches/:id`, `/questions/:id` | researcher | |
 | `GET /questions/:id/coverage`, `/gaps`, `/effort`, `/recommendations` | researcher | `limit` for recommendations: 10, or up to 100 |
@@ -58,6 +77,10 @@ researcher may, and an admin all that a librarian may.
 - `kind` is `register`, `complete_index` or `incomplete_index`.
 - `years` include both ends. For a boundary change, end the village's years in one book's `covers`
   and begin them in another's. For a lost volume, or lost pages, list the years in `lost`.
+- A book's `series` is a name of 1 to 100 characters. Books with none form one unnamed series, shown
+  as `null`, so a `PUT` that leaves it out removes it. A book keeps its searches when its series
+  changes. A save that would leave the catalogue with more than 20 names gets 422 `too_many_series`.
+- A question's `series` is a list of 1 to 20 names, or `null`.
 - `result` is `nothing_found`, `found` or `inconclusive`. The first two say that every year was read
   for every spelling. `found` needs `finds`, each with a `village`, a `year`, a `spelling` and
   optionally the `entry`.
@@ -69,28 +92,50 @@ researcher may, and an admin all that a librarian may.
 ### The reports
 **Coverage** has totals, the same by village, year and spelling, the finds, and stretches of years
 for each village and spelling. **Gaps** has just the unsearched stretches, and counts their
-combinations in `unsearched`. Its `not_catalogued` counts the combinations that no book is known
-to cover, which aren't gaps, though nobody has searched them.
+combinations in `unsearched`. Its `not_catalogued` counts the combinations with that reason, which
+aren't gaps, though they may never have been searched.
 
-| Status | Reason | Meaning |
+If a question names series, exactly those count, even where they have no book. Otherwise a series
+counts for a village and year if one of its books of the question's type covers them, lost or not.
+Each stretch lists those that count in `series`, as `{"name":…,"state":…}`, with the unnamed one first
+and the rest by code point. A series' state comes from its own books and their searches alone:
+
+| State | Meaning |
+|-|-|
+| `searched` | Somebody finished searching a register or a complete index after the year had ended. One book is enough, even if others in the series cover it (see below) |
+| `open` | A surviving book could settle it |
+| `year_not_over` | The same, but not until the year has ended, in UTC. No book is recommended for it yet |
+| `incomplete_index_only` | Only an incomplete index survives |
+| `not_catalogued` | No book is known to cover it |
+| `lost` | Every book that covered it is lost |
+
+A combination has the first of these reasons that applies:
+
+| Status | Reason | The series that count |
 |-|-|-|
-| `searched` | `ruled_out` | Somebody finished searching a register or a complete index after the year had ended, and nobody found an entry. One book is enough, even if others cover it (see below) |
-| `searched` | `found` | The same, but somebody found an entry |
-| `unsearched` | `open` | A surviving book could settle it |
-| `unsearched` | `year_not_over` | The same, but not until the year has ended, in UTC. No book is recommended for it yet |
-| `unsearched` | `incomplete_index_only` | Only an incomplete index survives |
-| `no_records` | `lost` | Every book that covered it is lost |
-| `no_records` | `not_catalogued` | No book is known to cover it |
+| `no_records` | `not_catalogued` | There are none |
+| `searched` | `found` | All are `searched`, and somebody found an entry, in any series at all |
+| `searched` | `ruled_out` | All are `searched` |
+| `unsearched` | `open` | One is `open` |
+| `unsearched` | `year_not_over` | One is `year_not_over` |
+| `unsearched` | `incomplete_index_only` | One is `incomplete_index_only` |
+| `no_records` | `not_catalogued` | One is `not_catalogued` |
+| `no_records` | `partly_lost` | One is `searched`, and the rest are `lost` |
+| `no_records` | `lost` | All are `lost` |
 
-**`ruled_out` can rest on one book.** One searched book settles ground that several cover. So if a
-village kept a register for each faith, or changed parish partway through a year, a search of one
-rules out an entry that may be in another, and the other isn't recommended.
+**`ruled_out` can rest on one book of each series.** One searched book settles ground that several in
+its series cover. So if a village changed parish partway through a year, or its faiths' registers
+haven't been given their series, a search of one rules out an entry that may be in another, and the
+other isn't recommended.
 
-**Effort** lists each search that touches the question, with how many combinations it `read`, was
-the first to settle (`closed`) and `repeated`, which searches it `repeats`, and its share of hours.
+**Effort** lists each search that touches the question, with its book's `series`, how many
+combinations it `read`, was the first to settle (`closed`) and `repeated`, which searches it `repeats`,
+and its share of hours. A search is judged only against those of its own series. If the question names
+series, searches of any other are left out.
 
 **Recommendations** is a plan: the book that closes the most, then the one that closes the most of
-what's left, and so on, each with the villages, spellings and years to read.
+what's left, and so on, each with its `series` and the villages, spellings and years to read. A book
+closes what's `open` in its own series, even where another series is lost or still to be read.
 
 ## What's proved, and what's tested
 These are proved for any stored books and searches, from the rows to the record that a route replies
@@ -98,34 +143,41 @@ with. src/reports.stet has the main claims, and src/meaning.stet and src/on_file
 
 **Coverage and gaps**
 - Each combination in a question is in exactly one stretch, with the status and the reason in the
-  table above. The totals add up to villages × years × spellings, and they and the breakdowns count
-  those same combinations.
-- A combination is searched exactly when a finished search that isn't withdrawn read it, and was
+  table above. That stretch lists just the series that count, in order, each with its state. The totals
+  add up to villages × years × spellings, and they and the breakdowns count those same combinations.
+- A series is searched exactly when a finished search that isn't withdrawn read the combination, and was
   posted after its year had ended, in a register or a complete index that held it and had the
-  question's type of record, then and ever since. So an incomplete index never rules a record out.
-- No edit to a book makes an earlier search of it settle more, and an edit takes away only what the
-  edited book can't close.
+  question's type of record, then and ever since, and that's in the series now. So an incomplete index
+  never rules a record out.
+- A combination is searched exactly when some series counts, and all that count are searched. So nothing
+  is ruled out while one of them is unread, lost, uncatalogued or only in an incomplete index.
+- If neither the question nor any book names a series, the reason follows from the unnamed one alone.
+- No edit to a book makes an earlier search of it settle more of that book, and an edit takes away only
+  what the edited book can't close. An edit that keeps the book's series, covers and type of record,
+  such as marking years lost, makes nothing searched.
 - Nothing is ruled out where a search that isn't withdrawn found an entry, if its book had the
-  question's type of record then or has it now. The report lists those finds, and no others.
+  question's type of record then or has it now, in any series. The report lists those finds, and no others.
 - The gaps have every unsearched combination, and no other. Their `unsearched` and `not_catalogued`
   are exact.
 
 **Recommendations**
-- A book is never recommended for ground that's searched, that it can't close, whose year isn't over,
-  or that an earlier book in the plan closes.
+- A book is never recommended for ground that's searched in its series, that it can't close, whose year
+  isn't over, or that an earlier book of its series in the plan closes. Nor is one whose series the
+  question leaves out.
 - Each book closes the most of what's left, and `closes` says how much. The lower id wins a tie.
-- A plan that's shorter than its `limit` covers all of the open ground.
+- A plan that's shorter than its `limit` covers all that's open in each series that counts.
 
 **Effort**
-- Every search that counts and read part of the question is listed, and no withdrawn one is.
-- `read`, `closed` and `repeated` are exact, taking the searches in the order of their ids. Ground
-  that a search was the first to settle is never counted as repeated.
+- Every search that counts and read part of the question is listed, with its book's series, unless the
+  question leaves that series out. No withdrawn one is listed, nor one of such a series.
+- `read`, `closed` and `repeated` are exact, taking each series' searches in the order of their ids.
+  Ground that a search was the first in its series to settle, or to read, is never counted as repeated.
 
 These are proved of the functions that turn a request into a row:
 - A search is accepted exactly when its book holds some of its years, its finds agree with its result
   and each find is inside it. It keeps just the spellings, finds, hours and result that were posted,
   and is credited with just the years that were named, in the villages that its book holds.
-- A question keeps just the villages, years, spellings and type of record that were sent.
+- A question keeps just the villages, years, spellings, series and type of record that were sent.
 
 These are proved for every route, and are checked on every change too:
 - No search is altered, removed or filed in another's name, and only its researcher or a librarian
@@ -140,7 +192,10 @@ It's also proved that every route but `POST /login` and `GET /healthz` asks for 
 request that panics or runs out of time or memory. Edits to a book from before the server recorded
 them are unknown, and a search with no `book_records` is taken to be of its book's first known type
 (see NOTES.md). These are only tested, mostly by comparing the running server with a plain model:
-- which typed spellings, villages and cases count as the same one, and that no village is added twice
+- which typed spellings, series, villages and cases count as the same one, and that no village is
+  added twice
+- that a book keeps the series that was sent, and that the catalogue has at most 20
+- that a stretch is as long as it can be
 - that an upgrade changes nothing in a saved search or question but its spellings' invisible characters,
   apostrophes and hyphens
 - which searches an effort row `repeats`, its hours, and that it's listed once
@@ -156,3 +211,9 @@ with 3,000 small books and 20,000 searches that all bear on it. If each book cov
 takes about 15 s. Its recommendations took half a second among 20,000 registers that each cover all
 of it. A plan of 100 books took 3 to 4 s among 1,000 that each have 500 entries in `covers` and 50 in
 `lost`, and that time grows with the number of such books.
+
+Among 1,000 registers in 20 series that each cover all of that question, each report took 0.3 s or
+less. Coverage and gaps list every series in every stretch, so they can be large. With 300,000
+stretches and 21 series, one was 240 MB, and took 1 to 3 s and 700 MB of memory. With names of 100
+letters it was 800 MB, and took 2.6 GB. These two reports and the plan get 507 if working them out
+takes more than 2 GiB.
