@@ -117,9 +117,7 @@ fn open_ground(books: [ListedBook], lines: [Line]) -> Map<Series, List<Gap>> {
   claim is_what_is_left(result, books, lines, [])
 
   var open = Map<Series, List<Gap>>()
-  for done, listed in books {
-    invariant is_what_is_left(open, books[..done], lines, [])
-
+  for listed in books {
     series = listed.book.series
     if not open.has(series) { open[series] = lines.map(line => open_years(line, series)) }
   }

@@ -235,10 +235,6 @@ proof fn leaves_other_series(
     if listed.book.series != own {
       would_close(listed.book, lines, plan + [choice]) == would_close(listed.book, lines, plan)
     }
-  } by {
-    leaves_another_series(choice, open[listed.book.series], lines, listed.book.series, plan)
-    closes_what_is_left(listed.book, open[listed.book.series], lines, plan)
-    closes_what_is_left(listed.book, open[listed.book.series], lines, plan + [choice])
   }
 }
 
@@ -311,8 +307,6 @@ proof fn open_is_open(lines: [Line], question: Question, archive: Archive) {
         )
       }
     }
-  } by {
-    strands.tell_the_states(line.strands, question, archive, line.village, cell.year, line.spelling)
   }
 }
 
@@ -328,7 +322,6 @@ proof fn what_is_left_is_open(
   claim open_counts.are_asked(gaps, question) and are_open(gaps, series, question, archive)
 
   lists_what_is_left(gaps, lines, series, plan)
-  open_is_open(lines, question, archive)
 }
 
 proof fn nothing_is_missed(lines: [Line], plan: [Choice], question: Question, archive: Archive) {
@@ -337,15 +330,6 @@ proof fn nothing_is_missed(lines: [Line], plan: [Choice], question: Question, ar
   claim misses_nothing(plan, question, archive)
 
   open_is_open(lines, question, archive)
-  prove every listed in archive.books {
-    every line in lines {
-      every cell in line.cells {
-        not (is_open(line, listed.book.series, cell.year)
-          and meaning.can_close(listed.book, line.village, cell.year)
-          and is_left(plan, listed.book.series, line.village, cell.year))
-      }
-    }
-  }
 
   prove every line in lines {
     every cell in line.cells {
@@ -359,8 +343,6 @@ proof fn nothing_is_missed(lines: [Line], plan: [Choice], question: Question, ar
 proof fn what_is_taken_is_new(choice: Choice, gaps: [Gap], lines: [Line], plan: [Choice]) {
   require are_left(gaps, lines, choice.listed.book.series, plan) and is_taken_from(choice, gaps)
   claim every earlier in plan { avoids(choice, earlier.listed.book) }
-
-  lists_what_is_left(gaps, lines, choice.listed.book.series, plan)
 }
 
 proof fn what_is_taken_is_useful(

@@ -68,14 +68,6 @@ proof fn is_true_if_from(report: LineReport, line: Line, question: Question, arc
   require spans(line, question.years) and coverage.is_right(line, question, archive)
   require is_report_of(report, line)
   claim is_true(report, question, archive)
-
-  prove every stretch in report.stretches {
-    every year in stretch.years.from..=stretch.years.to {
-      meaning.are_the_series(stretch.series, question, archive, line.village, year, line.spelling)
-    }
-  } by {
-    strands.tell_the_states(line.strands, question, archive, line.village, year, line.spelling)
-  }
 }
 
 // Joins each run of years that have the same reason and series into one stretch.

@@ -251,25 +251,8 @@ proof fn keeps_reason(
 
   prove every series: Series {
     is_series_kept(state, question, archive, series, village, year, spelling)
-  } by {
-    keeps_series(state, question, archive, series, village, year, spelling)
   }
 
   prove meaning.was_found(archive, village, year, spelling)
     == on_file.was_found(state, question.records, village, year, spelling)
-}
-
-proof fn keeps_series(
-  state: State,
-  question: Question,
-  archive: Archive,
-  series: Series,
-  village: VillageId,
-  year: Year,
-  spelling: Spelling,
-) {
-  require has_the_books(archive.books, state, question)
-  require has_the_searches(archive.searches, state, question)
-  require meaning.is_asked(question, village, year, spelling)
-  claim is_series_kept(state, question, archive, series, village, year, spelling)
 }

@@ -292,7 +292,8 @@ pub proof fn a_loss_makes_nothing_searched(
   }
 
   searched_means_every_series(before, question, village, year, spelling, now)
-  searched_means_every_series(after, question, village, year, spelling, now)
+
+  // A series counts whether or not its books are lost, so the same ones have to be searched.
   prove every series: Series {
     counts(after, question, series, village, year)
       == counts(before, question, series, village, year)

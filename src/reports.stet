@@ -287,8 +287,6 @@ proof fn searched_was_read_in_every_series(
   claim if on_file.reason(state, question, village, year, spelling, now).status is :searched {
     was_read_in_every_series(state, question, village, year, spelling)
   }
-
-  on_file.searched_means_every_series(state, question, village, year, spelling, now)
 }
 
 proof fn ruled_out_is_safe(

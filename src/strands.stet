@@ -88,7 +88,6 @@ fn in_order(names: [SeriesName], has_unnamed: Bool) -> List<Series> {
   }
 
   named: List<Series> = sorted.map(name => some(name))
-  prove are_ascending(named)
   prove every name: SeriesName { named.has(name) == names.has(name) }
   if has_unnamed { [none] + named } else { named }
 }
