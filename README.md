@@ -214,6 +214,7 @@ of it. A plan of 100 books took 3 to 4 s among 1,000 that each have 500 entries 
 
 Among 1,000 registers in 20 series that each cover all of that question, each report took 0.3 s or
 less. Coverage and gaps list every series in every stretch, so they can be large. With 300,000
-stretches and 21 series, one was 240 MB, and took 1 to 3 s and 700 MB of memory. With names of 100
-letters it was 800 MB, and took 2.6 GB. These two reports and the plan get 507 if working them out
-takes more than 2 GiB.
+stretches and 21 series, one was 240 MB and took 1 to 3 s, and the server grew to 700 MB. With names of
+100 letters it was 800 MB, and the server grew to 2.6 GB. These two reports and the plan may each hold
+2 GiB at once, and get 507 past that, which names of more than about 100 bytes could reach. With the
+1,000 fragmented books above in 20 series, each of the three took about 8 s.
