@@ -6,7 +6,8 @@ None.
 ## Rules that must always hold
 1. Every combination of village, year and spelling in a question is counted exactly once, as
    searched, unsearched or without surviving records, however many series cover it.
-2. Searching an incomplete index never rules a record out.
+2. Searching an incomplete index never rules a record out. For a question with `registers_only`,
+   nothing is ruled out on the strength of any index.
 3. Nothing is ruled out unless somebody finished reading that year for that spelling, in a book that
    held that village and that type of record then. Nothing is ruled out where somebody found an entry,
    in any series, whichever of the apostrophes or hyphens below they typed. Nothing is ruled out while
@@ -18,16 +19,23 @@ None.
    No edit lets a search settle more of its own book, and marking years lost never makes anything
    searched.
 4. A book is never recommended for ground that's settled in its series, or that searching it today
-   couldn't close.
+   couldn't close. For a question with `registers_only`, only a register settles or closes ground.
 5. A search that closed new ground in its series is never reported as duplicated effort for that
-   ground, and no search is a duplicate of one in another series.
+   ground, and no search is a duplicate of one in another series. For a question with
+   `registers_only`, none is a duplicate of a search of an index.
 6. A posted search is never lost, altered or put in somebody else's name. It can only be withdrawn,
    and then stays on file.
 7. Only the firm's staff see anything, and only a librarian changes the catalogue.
 
 ## Other rules
 - One finished search of a register or a complete index settles a village and year for its series,
-  however many other books of that series cover it. Those are then not recommended for it.
+  however many other books of that series cover it. Those are then not recommended for it. With
+  `registers_only`, it has to be a search of a register.
+- With `registers_only`, a search is of a register if its book was one when it was posted, and is one
+  now. Any other is left out of the effort report. If the book was an index in between, the search is
+  listed there, but settles nothing. So making an index a register always needs a new search.
+- With `registers_only`, a find in an index is still listed, and still keeps its combination from being
+  ruled out (rule 3). That's `found` once the registers have been searched, even if they showed nothing.
 - A search is in the series that its book has now. So putting two books in one series can make the
   later of their searches a duplicate, and parting them undoes that.
 - Series' names are matched and shown as spellings are, and their 100 characters are counted as they're
@@ -51,7 +59,9 @@ None.
 - A search with no `book_records` is taken to be of its book's first known type. If the type was
   changed before searches saved it, a librarian should withdraw that book's earlier searches.
 - An edit from before edits were recorded is unknown. If a book was corrected and put back then, its
-  earlier searches still count in full, and a librarian should withdraw them.
+  earlier searches still count in full, and a librarian should withdraw them. For a question with
+  `registers_only`, the same goes for a register that was made a complete index and put back before
+  there were such questions.
 - If a book's type of record has changed since a search, that search settles nothing. Its finds count
   for both types, and it's in the effort report for both.
 - A search covers all of its book's villages. Years that the book doesn't hold are left out of its
