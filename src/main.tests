@@ -21,6 +21,7 @@ fn with_server(scene: fn()) {
 
 const old_data = embed "../test/old_data/"
 const before_series = embed "../test/before_series/"
+const before_registers_only = embed "../test/before_registers_only/"
 
 // Starts on the rows that an older release saved, which test/old_data.md lists. A test can't
 // check a password that was hashed outside it, so this adds an admin named kim.
@@ -1180,6 +1181,41 @@ test "books that were already on file keep their searches as they're given serie
     kill()
     start([])
     expect reports.map(name => kim.get("{path}/{name}").body) == answers
+  })
+}
+
+// ## Registers only
+
+fn strict_fifties(village: Str) -> Draft {
+  Draft { ..draft([village], 1850, 1859, ["Nowak"]), registers_only: true }
+}
+
+test "a question's registers_only is true or false, and false if it's left out or null"
+    with scenarios {
+  with_server(() => {
+    admin = log_in("admin")
+    body = json.encode(strict_fifties(add_village(admin, "Wola")))
+    expect admin.post("/questions", body.replace(`,"registers_only":true`, ""))
+        .json_at("registers_only")
+      == "false"
+
+    for (sent, shown) in [("true", "true"), ("false", "false"), ("null", "false")] {
+      asked = admin.post("/questions", body.replace("true", sent))
+      expect asked.json_at("registers_only") == shown
+      expect admin.get("/questions/{asked.text_at("id")}").body == asked.body
+    }
+
+    for bad in [`"yes"`, `"true"`, `""`, "1", "0", "[true]"] {
+      expect admin.post("/questions", body.replace("true", bad)).status() == 400
+    }
+
+    expect admin.get("/questions").int_at("items.size") == 4
+  })
+}
+
+test "a question that was already on file doesn't insist on the registers" with scenarios {
+  with_store(before_registers_only, () => {
+    expect log_in("kim").get("/questions").json_at("items.0.registers_only") == "false"
   })
 }
 

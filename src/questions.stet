@@ -19,6 +19,7 @@ pub data Draft {
   years: AskedYears,
   spellings: spellings.TypedList,
   series: spellings.TypedList? = none,
+  registers_only: Bool? = none,
 }
 
 pub Draft is Json
@@ -33,7 +34,8 @@ pub data Question {
   villages: Distinct,
   years: Years,
   spellings: Distinct,
-  series: Distinct? = none,  // If it names none, every series counts where it has a book.
+  series: Distinct? = none,      // If it names none, every series counts where it has a book.
+  registers_only: Bool = false,  // Whether it refuses even a complete index as proof.
 }
 
 pub Question is Json { writes_null = true }
@@ -101,6 +103,7 @@ pub fn from_draft(draft: Draft) -> Question {
     any typed in draft.spellings { normalize(typed) == spelling }
   }
 
+  claim result.registers_only == (draft.registers_only is some(true))
   claim (result.series is none) == (draft.series is none)
   claim if draft.series is some(sent) and result.series is some(kept) {
     every typed in sent { kept.has(normalize(typed)) } and every name in kept {
@@ -116,6 +119,7 @@ pub fn from_draft(draft: Draft) -> Question {
     years: draft.years,
     spellings: spellings.normalize_all(draft.spellings),
     series: if draft.series is some(names) { spellings.normalize_all(names) } else { none },
+    registers_only: draft.registers_only else false,
   }
 }
 

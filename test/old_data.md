@@ -13,3 +13,9 @@ registers of births, and each search took two hours.
 The store in before_series/ was written on the same day, by the release whose layout is saved/0005.
 Wola has two registers of births for 1800–1899. Each was searched for Nowak in 1850–1859, in two hours
 and with nothing found, and there's one question on the same.
+
+The store in before_registers_only/ was written on the same day, by the release whose layout is
+saved/0007. Its log is cut at the end of its last change, which drops the room that was set aside. Wola
+has two registers of births for 1800–1899. The first was searched for Nowak in 1850–1859, and there's
+one question on the same. The second was searched for Kowal in those years, and then made a complete
+index. Neither search found anything.
