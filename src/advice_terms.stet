@@ -8,7 +8,7 @@ pub spec fn is_useful(choice: Choice, question: Question, archive: Archive) -> B
     every year in gap.years {
       meaning.is_asked(question, gap.village, year, gap.spelling)
         and not meaning.is_searched(
-          archive, choice.listed.book.series, gap.village, year, gap.spelling,
+          question, archive, choice.listed.book.series, gap.village, year, gap.spelling,
         )
         and meaning.counts_as(
           question, archive, choice.listed.book.series, gap.village, year, gap.spelling, :open,

@@ -1,6 +1,7 @@
 // The books and searches that a question's reports are worked out from.
 import ./catalogue { Book, BookId, CatalogueEntry, RecordType }
 import ./meaning
+import ./questions { Question }
 import ./searches { Search, SearchId }
 import ./series { Series }
 import ./years { Year, Years }
@@ -25,8 +26,14 @@ pub data Archive { books: List<ListedBook>, searches: List<Evidence>, now: Momen
 // A search is in the series that its book has now.
 pub fn Evidence.series(self) -> Series { @entry.book.series }
 
-pub fn Evidence.is_conclusive(self) -> Bool {
+// A search is of a register only if its book was one when it was posted, and still is.
+pub fn Evidence.is_accepted_by(self, question: Question) -> Bool {
+  question.accepts(@search.book_kind) and question.accepts(@entry.book.kind)
+}
+
+pub fn Evidence.is_conclusive(self, question: Question) -> Bool {
   @search.result is not :inconclusive
+    and @is_accepted_by(question)
     and @search.book_kind.is_complete()
     and @entry.book.kind.is_complete()
     and @searched_as == @entry.book.records
@@ -42,14 +49,19 @@ pub fn Evidence.years_read(self, village: Str, spelling: Str) -> List<Years> {
   catalogue.years_listed(@search.ground, village)
 }
 
-// The years that nobody needs to search again. A correction to the catalogue can take years away
-// from a search, but can't add any.
-pub fn Evidence.years_settled(self, village: Str, spelling: Str) -> List<Years> {
+// The years that nobody needs to search again for this question. A correction to the catalogue can
+// take years away from a search, but can't add any.
+pub fn Evidence.years_settled(
+  self,
+  question: Question,
+  village: Str,
+  spelling: Str,
+) -> List<Years> {
   claim every year: Year {
-    years.include(result, year) == meaning.settles(self, village, year, spelling)
+    years.include(result, year) == meaning.settles(question, self, village, year, spelling)
   }
 
-  if not @is_conclusive() { return [] }
+  if not @is_conclusive(question) { return [] }
   @years_read(village, spelling)
     .filter_map(stretch => stretch.ended_at(@posted_at))
     .flat_map(stretch => @entry.years_kept(@book_revision, village, stretch))
@@ -73,16 +85,17 @@ pub fn Archive.shelf(self, series: Series) -> Shelf {
   }
 }
 
-pub fn Shelf.years_settled(self, village: Str, spelling: Str) -> List<Years> {
+pub fn Shelf.years_settled(self, question: Question, village: Str, spelling: Str) -> List<Years> {
   claim every year: Year {
     years.include(result, year)
-      == any evidence in @searches { meaning.settles(evidence, village, year, spelling) }
+      == any evidence in @searches { meaning.settles(question, evidence, village, year, spelling) }
   }
 
-  @searches.flat_map(evidence => evidence.years_settled(village, spelling))
+  @searches.flat_map(evidence => evidence.years_settled(question, village, spelling))
 }
 
-// A find counts whichever book or series it's from, and even if its search was inconclusive.
+// A find counts whichever book or series it's from, even one that the question doesn't accept, and
+// even if its search was inconclusive.
 pub fn Archive.years_found(self, village: Str, spelling: Str) -> List<Year> {
   claim every year: Year {
     result.has(year) == meaning.was_found(self, village, year, spelling)

@@ -21,8 +21,10 @@ fn draw(
   villages: List<Text> = ["wola"],
   spellings: TypedList = ["Nowak"],
   series: questions.Distinct? = none,
+  registers_only: Bool = false,
 ) -> Text {
-  lines = survey(Question { ..question(villages, 1800, 1809, spellings), series }, archive)
+  asked = Question { ..question(villages, 1800, 1809, spellings), series, registers_only }
+  lines = survey(asked, archive)
   lines.map(line => line.cells.map(cell => letter(cell.reason)).join("")).join(" ")
 }
 
@@ -131,4 +133,37 @@ test "just the series that a question names count, even where they have no book"
   expect draw(archive, series: ["catholic"]) == "xxxLLLxx.."
   expect draw(archive, series: ["jewish"]) == "--...-----"
   expect draw(archive, series: ["jewish", "catholic"]) == "--...---.."
+}
+
+test "with registers_only, ground stays open until its register is searched" {
+  var archive = archive_of(
+    [("index", wola_book(:complete_index)), ("register", wola_book(:register))],
+    [posting("index", 1800, 1809, ["Nowak"]), posting("index", 1800, 1809, ["Nowak"])],
+  )
+  expect draw(archive, registers_only: true) == ".........."
+  post(edit archive, posting("register", 1802, 1804, ["Nowak"]))
+  expect draw(archive, registers_only: true) == "..xxx....."
+  expect draw(archive) == "xxxxxxxxxx"
+}
+
+test "with registers_only, a book has to be a register both when it's searched and now" {
+  (was, now) = (each(BookKind.all), each(BookKind.all))
+  var archive = read_whole(wola_book(was))
+  revise(edit archive, "b", wola_book(now))
+  expect draw(archive, registers_only: true).contains("x")
+    == (was is :register and now is :register)
+}
+
+test "with registers_only, a find in an index still keeps a year from being ruled out" {
+  in_index = Posting {
+    ..posting("index", 1800, 1809, ["Nowak"]),
+    result: :found,
+    finds: [Find { village: "wola", year: 1802, spelling: "Nowak" }],
+  }
+
+  index = wola_book(each(BookKind.complete_index, :incomplete_index))
+  var archive = archive_of([("index", index), ("register", wola_book(:register))], [in_index])
+  expect draw(archive, registers_only: true) == ".........."
+  post(edit archive, posting("register", 1800, 1809, ["Nowak"]))
+  expect draw(archive, registers_only: true) == "xxFxxxxxxx"
 }

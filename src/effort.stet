@@ -120,19 +120,19 @@ fn count_village(edit counts: List<Counts>, question: Question, archive: Archive
       every measure: Measure {
         own.of(measure)
           == (old counts)[at].of(measure) + question.spellings[..done].sum(
-            each => in_line(measure, question.years, archive.searches, at, village, each)
+            each => in_line(measure, question, archive.searches, at, village, each)
           )
       }
     }
 
-    count_line(edit counts, question.years, archive.searches, has_village, village, spelling)
+    count_line(edit counts, question, archive.searches, has_village, village, spelling)
   }
 }
 
 // `has_village` says which searches read the village at all, so that the rest are quick to skip.
 fn count_line(
   edit counts: List<Counts>,
-  asked: Years,
+  question: Question,
   searches: [Evidence],
   has_village: [Bool],
   village: Str,
@@ -146,20 +146,21 @@ fn count_line(
   claim counts.size == old counts.size and every at, own in counts {
     every measure: Measure {
       own.of(measure)
-        == (old counts)[at].of(measure) + in_line(measure, asked, searches, at, village, spelling)
+        == (old counts)[at].of(measure)
+          + in_line(measure, question, searches, at, village, spelling)
     }
   }
 
   var by_series = Map<Series, Done>()
   for at, evidence in searches {
     // A search is only judged against those of its series that were posted before it.
-    invariant tell_of(by_series, searches[..at], asked, village, spelling)
+    invariant tell_of(by_series, searches[..at], question, village, spelling)
 
     if has_village[at] and evidence.search.spellings.has(spelling) {
       edit done = by_series.get_or_insert(evidence.series(), Done {})
-      count_search(edit counts[at], edit done, searches, at, asked, village, spelling)
+      count_search(edit counts[at], edit done, searches, at, question, village, spelling)
     } else {
-      proof unread_line_adds_nothing(by_series, searches, at, asked, village, spelling)
+      proof unread_line_adds_nothing(by_series, searches, at, question, village, spelling)
     }
   }
 }
@@ -169,22 +170,29 @@ fn count_search(
   edit done: Done,
   searches: [Evidence],
   at: Size,
-  asked: Years,
+  question: Question,
   village: Str,
   spelling: Str,
 ) {
   require at < searches.size
-  proved require tells_of(done, searches[..at], series_of(searches[at]), asked, village, spelling)
-  claim tells_of(done, searches[..at + 1], series_of(searches[at]), asked, village, spelling)
+  proved require tells_of(
+    done,
+    searches[..at],
+    series_of(searches[at]),
+    question,
+    village,
+    spelling,
+  )
+  claim tells_of(done, searches[..at + 1], series_of(searches[at]), question, village, spelling)
   claim every measure: Measure {
     own.of(measure)
-      == (old own).of(measure) + in_line(measure, asked, searches, at, village, spelling)
+      == (old own).of(measure) + in_line(measure, question, searches, at, village, spelling)
   }
 
   evidence = searches[at]
-  (read, settled) = read_and_settled(evidence, asked, village, spelling)
+  (read, settled) = read_and_settled(evidence, question, village, spelling)
   originals = read.filter_map(year => done.original(evidence, year))
-  proof counts_follow_from(done, searches, at, asked, village, spelling, read, settled)
+  proof counts_follow_from(done, searches, at, question, village, spelling, read, settled)
   prove originals.size == read.count(year => done.original(evidence, year) is not none)
 
   own.read += read.size
@@ -196,20 +204,24 @@ fn count_search(
 
 fn read_and_settled(
   evidence: Evidence,
-  asked: Years,
+  question: Question,
   village: Str,
   spelling: Str,
 ) -> (List<Year>, List<Year>) {
   claim are_those(
     result.0,
-    asked,
+    question.years,
     year => meaning.read_for(evidence.search, village, year, spelling),
   )
-  claim are_those(result.1, asked, year => meaning.settles(evidence, village, year, spelling))
+  claim are_those(
+    result.1,
+    question.years,
+    year => meaning.settles(question, evidence, village, year, spelling),
+  )
 
   (
-    years.list_among(evidence.years_read(village, spelling), asked),
-    years.list_among(evidence.years_settled(village, spelling), asked),
+    years.list_among(evidence.years_read(village, spelling), question.years),
+    years.list_among(evidence.years_settled(question, village, spelling), question.years),
   )
 }
 

@@ -6,6 +6,7 @@ spec fn series_of(evidence: Evidence) -> Series { evidence.entry.book.series }
 
 // Whether the search settles this combination, and no search before it in its series does.
 pub spec fn is_first_to_settle(
+  question: Question,
   searches: [Evidence],
   at: Int,
   village: Str,
@@ -13,15 +14,16 @@ pub spec fn is_first_to_settle(
   spelling: Str,
 ) -> Bool {
   0 <= at < searches.size
-    and meaning.settles(searches[at], village, year, spelling)
+    and meaning.settles(question, searches[at], village, year, spelling)
     and every earlier in searches[..at] {
       series_of(earlier) != series_of(searches[at])
-        or not meaning.settles(earlier, village, year, spelling)
+        or not meaning.settles(question, earlier, village, year, spelling)
     }
 }
 
 // Whether the search read this combination after another in its series had made that needless.
 pub spec fn is_repeat(
+  question: Question,
   searches: [Evidence],
   at: Int,
   village: Str,
@@ -30,7 +32,7 @@ pub spec fn is_repeat(
 ) -> Bool {
   is_read(searches, at, village, year, spelling) and any earlier in searches[..at] {
     series_of(earlier) == series_of(searches[at])
-      and makes_needless(earlier, searches[at], village, year, spelling)
+      and makes_needless(question, earlier, searches[at], village, year, spelling)
   }
 }
 
@@ -39,13 +41,14 @@ pub spec fn is_read(searches: [Evidence], at: Int, village: Str, year: Int, spel
 }
 
 spec fn makes_needless(
+  question: Question,
   earlier: Evidence,
   later: Evidence,
   village: Str,
   year: Int,
   spelling: Str,
 ) -> Bool {
-  meaning.settles(earlier, village, year, spelling)
+  meaning.settles(question, earlier, village, year, spelling)
     or (later.search.book_kind is :incomplete_index
       and looked_up(earlier, later.search.book, later.searched_as, village, year, spelling))
 }
@@ -71,6 +74,7 @@ type Measure = read | closed | repeated
 
 spec fn is_counted(
   measure: Measure,
+  question: Question,
   searches: [Evidence],
   at: Int,
   village: Str,
@@ -79,8 +83,8 @@ spec fn is_counted(
 ) -> Bool {
   match measure {
     :read => is_read(searches, at, village, year, spelling)
-    :closed => is_first_to_settle(searches, at, village, year, spelling)
-    :repeated => is_repeat(searches, at, village, year, spelling)
+    :closed => is_first_to_settle(question, searches, at, village, year, spelling)
+    :repeated => is_repeat(question, searches, at, village, year, spelling)
   }
 }
 
@@ -96,40 +100,40 @@ spec fn in_village(
   at: Int,
   village: Str,
 ) -> Int {
-  question.spellings.sum(
-    spelling => in_line(measure, question.years, searches, at, village, spelling)
-  )
+  question.spellings.sum(spelling => in_line(measure, question, searches, at, village, spelling))
 }
 
 spec fn in_line(
   measure: Measure,
-  asked: Years,
+  question: Question,
   searches: [Evidence],
   at: Int,
   village: Str,
   spelling: Str,
 ) -> Int {
-  range_list(asked.from, asked.to + 1)
-    .count(year => is_counted(measure, searches, at, village, year, spelling))
+  range_list(question.years.from, question.years.to + 1)
+    .count(year => is_counted(measure, question, searches, at, village, year, spelling))
 }
 
 // **Rule 5.** A combination that a search is the first to settle isn't one that it repeats.
 pub proof fn new_ground_is_no_repeat(
+  question: Question,
   searches: [Evidence],
   at: Int,
   village: Str,
   year: Int,
   spelling: Str,
 ) {
-  claim if is_first_to_settle(searches, at, village, year, spelling) {
+  claim if is_first_to_settle(question, searches, at, village, year, spelling) {
     is_read(searches, at, village, year, spelling)
-      and not is_repeat(searches, at, village, year, spelling)
+      and not is_repeat(question, searches, at, village, year, spelling)
   }
 }
 
 // **Series stay apart.** The first search of its series to read a combination doesn't repeat it,
 // whatever has been read in the others.
 pub proof fn another_series_is_no_repeat(
+  question: Question,
   searches: [Evidence],
   at: Size,
   village: Str,
@@ -140,7 +144,7 @@ pub proof fn another_series_is_no_repeat(
     earlier.entry.book.series != searches[at].entry.book.series
       or not meaning.read_for(earlier.search, village, year, spelling)
   } {
-    not is_repeat(searches, at, village, year, spelling)
+    not is_repeat(question, searches, at, village, year, spelling)
   }
 }
 
@@ -156,9 +160,9 @@ proof fn new_ground_is_not_counted(question: Question, searches: [Evidence], at:
       <= in_village(:read, question, searches, at, village)
   } by {
     prove every spelling in question.spellings {
-      in_line(:closed, question.years, searches, at, village, spelling)
-          + in_line(:repeated, question.years, searches, at, village, spelling)
-        <= in_line(:read, question.years, searches, at, village, spelling)
+      in_line(:closed, question, searches, at, village, spelling)
+          + in_line(:repeated, question, searches, at, village, spelling)
+        <= in_line(:read, question, searches, at, village, spelling)
     }
   }
 }
@@ -174,12 +178,12 @@ spec fn Counts.of(self, measure: Measure) -> Int {
 spec fn tell_of(
   by_series: Map<Series, Done>,
   searches: [Evidence],
-  asked: Years,
+  question: Question,
   village: Str,
   spelling: Str,
 ) -> Bool {
   every series: Series {
-    tells_of(by_series.get(series) else Done {}, searches, series, asked, village, spelling)
+    tells_of(by_series.get(series) else Done {}, searches, series, question, village, spelling)
   }
 }
 
@@ -188,19 +192,20 @@ spec fn tells_of(
   done: Done,
   searches: [Evidence],
   series: Series,
-  asked: Years,
+  question: Question,
   village: Str,
   spelling: Str,
 ) -> Bool {
   every year: Year {
-    if asked.from <= year <= asked.to {
+    if question.years.from <= year <= question.years.to {
       done.settled_by.has(year) == any evidence in searches {
-        series_of(evidence) == series and meaning.settles(evidence, village, year, spelling)
+        series_of(evidence) == series
+          and meaning.settles(question, evidence, village, year, spelling)
       }
     }
   }
     and every key: (BookId, RecordType, Year) {
-      if asked.from <= key.2 <= asked.to {
+      if question.years.from <= key.2 <= question.years.to {
         done.looked_up_by.has(key) == any evidence in searches {
           series_of(evidence) == series
             and looked_up(evidence, key.0, key.1, village, key.2, spelling)
@@ -225,16 +230,16 @@ proof fn unread_line_adds_nothing(
   by_series: Map<Series, Done>,
   searches: [Evidence],
   at: Size,
-  asked: Years,
+  question: Question,
   village: Str,
   spelling: Str,
 ) {
-  require at < searches.size and tell_of(by_series, searches[..at], asked, village, spelling)
+  require at < searches.size and tell_of(by_series, searches[..at], question, village, spelling)
   require not searches[at].search.spellings.has(spelling)
     or every span in searches[at].search.ground { span.village != village }
-  claim tell_of(by_series, searches[..at + 1], asked, village, spelling)
+  claim tell_of(by_series, searches[..at + 1], question, village, spelling)
   claim every measure: Measure {
-    in_line(measure, asked, searches, at, village, spelling) == 0
+    in_line(measure, question, searches, at, village, spelling) == 0
   }
 }
 
@@ -242,49 +247,54 @@ proof fn counts_follow_from(
   done: Done,
   searches: [Evidence],
   at: Size,
-  asked: Years,
+  question: Question,
   village: Str,
   spelling: Str,
   read: [Year],
   settled: [Year],
 ) {
   require at < searches.size
-    and tells_of(done, searches[..at], series_of(searches[at]), asked, village, spelling)
+    and tells_of(done, searches[..at], series_of(searches[at]), question, village, spelling)
   require are_those(
     read,
-    asked,
+    question.years,
     year => meaning.read_for(searches[at].search, village, year, spelling),
   )
-  require are_those(settled, asked, year => meaning.settles(searches[at], village, year, spelling))
-  claim in_line(:read, asked, searches, at, village, spelling) == read.size
-  claim in_line(:closed, asked, searches, at, village, spelling)
+  require are_those(
+    settled,
+    question.years,
+    year => meaning.settles(question, searches[at], village, year, spelling),
+  )
+  claim in_line(:read, question, searches, at, village, spelling) == read.size
+  claim in_line(:closed, question, searches, at, village, spelling)
     == settled.count(year => not done.settled_by.has(year))
-  claim in_line(:repeated, asked, searches, at, village, spelling)
+  claim in_line(:repeated, question, searches, at, village, spelling)
     == read.count(year => done.original(searches[at], year) is not none)
 
   spec evidence = searches[at]
-  spec all = range_list(asked.from, asked.to + 1)
+  spec all = range_list(question.years.from, question.years.to + 1)
   prove every year in settled {
-    done.settled_by.has(year) != is_first_to_settle(searches, at, village, year, spelling)
+    done.settled_by.has(year) != is_first_to_settle(question, searches, at, village, year, spelling)
   }
 
   prove settled.count(year => not done.settled_by.has(year))
-    == settled.count(year => is_first_to_settle(searches, at, village, year, spelling))
+    == settled.count(year => is_first_to_settle(question, searches, at, village, year, spelling))
   count_of_filter(
     all,
-    year => meaning.settles(evidence, village, year, spelling),
-    year => is_first_to_settle(searches, at, village, year, spelling),
+    year => meaning.settles(question, evidence, village, year, spelling),
+    year => is_first_to_settle(question, searches, at, village, year, spelling),
   )
 
   prove every year in read {
-    (done.original(evidence, year) is not none) == is_repeat(searches, at, village, year, spelling)
+    (done.original(evidence, year) is not none)
+      == is_repeat(question, searches, at, village, year, spelling)
   }
 
   prove read.count(year => done.original(evidence, year) is not none)
-    == read.count(year => is_repeat(searches, at, village, year, spelling))
+    == read.count(year => is_repeat(question, searches, at, village, year, spelling))
   count_of_filter(
     all,
     year => meaning.read_for(evidence.search, village, year, spelling),
-    year => is_repeat(searches, at, village, year, spelling),
+    year => is_repeat(question, searches, at, village, year, spelling),
   )
 }

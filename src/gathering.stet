@@ -232,8 +232,8 @@ spec fn is_series_kept(
 ) -> Bool {
   meaning.counts(question, archive, series, village, year)
       == on_file.counts(state, question, series, village, year)
-    and meaning.state_of(archive, series, village, year, spelling)
-      == on_file.state_of(state, question.records, series, village, year, spelling, archive.now)
+    and meaning.state_of(question, archive, series, village, year, spelling)
+      == on_file.state_of(state, question, series, village, year, spelling, archive.now)
 }
 
 proof fn keeps_reason(

@@ -2,7 +2,7 @@
 // code that they judge.
 import time
 import ./archive { Archive, Evidence }
-import ./catalogue { Book, CatalogueEntry, Span }
+import ./catalogue { Book, BookKind, CatalogueEntry, Span }
 import ./coverage { Reason }
 import ./questions { Question }
 import ./searches { Search }
@@ -21,6 +21,16 @@ pub spec fn is_named(question: Question, series: Series) -> Bool {
 // Whether the question names other series, and not this one.
 pub spec fn is_left_out(question: Question, series: Series) -> Bool {
   question.series is not none and not is_named(question, series)
+}
+
+// Whether the question lets a book of this kind count at all.
+pub spec fn accepts(question: Question, kind: BookKind) -> Bool {
+  kind is :register or not question.registers_only
+}
+
+// Whether it accepts the search's book, both as it was when it was searched and as it is now.
+pub spec fn accepts_search(question: Question, search: Search, entry: CatalogueEntry) -> Bool {
+  accepts(question, search.book_kind) and accepts(question, entry.book.kind)
 }
 
 // Whether the year was over at that moment, in UTC.
@@ -59,17 +69,25 @@ pub spec fn has_find(search: Search, village: Str, year: Int, spelling: Str) -> 
   }
 }
 
-pub spec fn settles(evidence: Evidence, village: Str, year: Int, spelling: Str) -> Bool {
+pub spec fn settles(
+  question: Question,
+  evidence: Evidence,
+  village: Str,
+  year: Int,
+  spelling: Str,
+) -> Bool {
   read_for(evidence.search, village, year, spelling)
     and has_ended(year, evidence.posted_at)
     and evidence.search.result is not :inconclusive
     and evidence.search.book_kind is not :incomplete_index
+    and accepts_search(question, evidence.search, evidence.entry)
     and evidence.searched_as == evidence.entry.book.records
     and can_close(evidence.entry.book, village, year)
     and not was_added(evidence.entry, evidence.book_revision, village, year)
 }
 
 pub spec fn is_searched(
+  question: Question,
   archive: Archive,
   series: Series,
   village: Str,
@@ -77,7 +95,7 @@ pub spec fn is_searched(
   spelling: Str,
 ) -> Bool {
   any evidence in archive.searches {
-    evidence.entry.book.series == series and settles(evidence, village, year, spelling)
+    evidence.entry.book.series == series and settles(question, evidence, village, year, spelling)
   }
 }
 
@@ -120,13 +138,14 @@ pub spec fn counts(
 
 // The table of states in README.md.
 pub spec fn state_of(
+  question: Question,
   archive: Archive,
   series: Series,
   village: Str,
   year: Int,
   spelling: Str,
 ) -> SeriesState {
-  if is_searched(archive, series, village, year, spelling) { return :searched }
+  if is_searched(question, archive, series, village, year, spelling) { return :searched }
   state_if_unsearched(archive, series, village, year)
 }
 
@@ -155,7 +174,7 @@ pub spec fn counts_as(
   state: SeriesState,
 ) -> Bool {
   counts(question, archive, series, village, year)
-    and state_of(archive, series, village, year, spelling) == state
+    and state_of(question, archive, series, village, year, spelling) == state
 }
 
 pub spec fn reason(

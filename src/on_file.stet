@@ -35,11 +35,11 @@ pub spec fn has(state: State, evidence: Evidence) -> Bool {
 
 // Whether somebody finished this search once the year was over, in a complete book that had the
 // type of record and held the ground, then and ever since, and nobody has withdrawn it. The book is
-// in that series today.
+// in that series today, and the question accepts its kind.
 pub spec fn settles(
   state: State,
   id: SearchId,
-  records: RecordType,
+  question: Question,
   series: Series,
   village: Str,
   year: Int,
@@ -48,13 +48,13 @@ pub spec fn settles(
   state.searches.row(id) is some(filing)
     and state.books.row(filing.search.book) is some(entry)
     and entry.book.series == series
-    and settles_in(filing, entry, records, village, year, spelling)
+    and settles_in(filing, entry, question, village, year, spelling)
 }
 
 spec fn settles_in(
   filing: Filing,
   entry: CatalogueEntry,
-  records: RecordType,
+  question: Question,
   village: Str,
   year: Int,
   spelling: Str,
@@ -64,39 +64,43 @@ spec fn settles_in(
     and filing.search.book_kind is not :incomplete_index
     and meaning.read_for(filing.search, village, year, spelling)
     and meaning.has_ended(year, filing.posted_at)
-    and searched_as(filing.search, entry) == records
-    and entry.book.records == records
+    and meaning.accepts_search(question, filing.search, entry)
+    and searched_as(filing.search, entry) == question.records
+    and entry.book.records == question.records
     and meaning.can_close(entry.book, village, year)
     and not meaning.was_added(entry, filing.book_revision, village, year)
 }
 
 // **Only reading rules anything out.** No edit to a book makes an earlier search of it settle more.
-// And it takes away only what the edited book can't close.
+// And it takes away only what the edited book can't close for the question.
 pub proof fn an_edit_settles_nothing(
   filing: Filing,
   entry: CatalogueEntry,
   book: Book,
-  records: RecordType,
+  question: Question,
   village: Str,
   year: Year,
   spelling: Str,
 ) {
   require filing.book_revision <= entry.revision  // The search was posted before the edit.
-  claim settles_in(filing, entry.revised(book), records, village, year, spelling)
-    == (settles_in(filing, entry, records, village, year, spelling)
-      and book.records == records
+  claim settles_in(filing, entry.revised(book), question, village, year, spelling)
+    == (settles_in(filing, entry, question, village, year, spelling)
+      and book.records == question.records
+      and meaning.accepts(question, book.kind)
       and meaning.can_close(book, village, year))
 }
 
 pub spec fn is_searched(
   state: State,
-  records: RecordType,
+  question: Question,
   series: Series,
   village: Str,
   year: Int,
   spelling: Str,
 ) -> Bool {
-  any id: SearchId { settles(state, id, records, series, village, year, spelling) }
+  any id: SearchId {
+    settles(state, id, question, series, village, year, spelling)
+  }
 }
 
 pub spec fn was_found(
@@ -174,20 +178,27 @@ pub spec fn counts(
 
 pub spec fn state_of(
   state: State,
-  records: RecordType,
+  question: Question,
   series: Series,
   village: Str,
   year: Int,
   spelling: Str,
   now: Moment,
 ) -> SeriesState {
-  if is_searched(state, records, series, village, year, spelling) {
+  if is_searched(state, question, series, village, year, spelling) {
     :searched
-  } else if survives(state, records, series, village, year) {
-    if not can_be_closed(state, records, series, village, year) { return :incomplete_index_only }
+  } else if survives(state, question.records, series, village, year) {
+    if not can_be_closed(state, question.records, series, village, year) {
+      return :incomplete_index_only
+    }
+
     if meaning.has_ended(year, now) { :open } else { :year_not_over }
   } else {
-    if is_catalogued(state, records, series, village, year) { :lost } else { :not_catalogued }
+    if is_catalogued(state, question.records, series, village, year) {
+      :lost
+    } else {
+      :not_catalogued
+    }
   }
 }
 
@@ -202,7 +213,7 @@ pub spec fn counts_as(
   wanted: SeriesState,
 ) -> Bool {
   counts(state, question, series, village, year)
-    and state_of(state, question.records, series, village, year, spelling, now) == wanted
+    and state_of(state, question, series, village, year, spelling, now) == wanted
 }
 
 pub spec fn are_the_series(
@@ -254,7 +265,7 @@ pub proof fn searched_means_every_series(
     == (any series: Series { counts(state, question, series, village, year) }
       and every series: Series {
         if counts(state, question, series, village, year) {
-          is_searched(state, question.records, series, village, year, spelling)
+          is_searched(state, question, series, village, year, spelling)
         }
       })
 }
@@ -300,8 +311,8 @@ pub proof fn a_loss_makes_nothing_searched(
   }
 
   prove every series: Series {
-    if is_searched(after, question.records, series, village, year, spelling) {
-      is_searched(before, question.records, series, village, year, spelling)
+    if is_searched(after, question, series, village, year, spelling) {
+      is_searched(before, question, series, village, year, spelling)
     }
   }
 }
@@ -322,7 +333,7 @@ pub proof fn without_names_one_book_is_enough(
   }
 
   claim reason(state, question, village, year, spelling, now)
-    == match state_of(state, question.records, none, village, year, spelling, now) {
+    == match state_of(state, question, none, village, year, spelling, now) {
       :searched => if was_found(state, question.records, village, year, spelling) {
         Reason.found
       } else {

@@ -1,7 +1,7 @@
 // A question asks whether there's a record of a surname in some villages and years.
 import json { Json }
 import server/store
-import ./catalogue { Name, RecordType, Span, VillageId }
+import ./catalogue { BookKind, Name, RecordType, Span, VillageId }
 import ./series { Series }
 import ./spellings { Spelling, normalize }
 import ./years { Years }
@@ -132,6 +132,8 @@ pub fn Question.allows(self, series: Series) -> Bool {
   names = @series else return true
   series is some(name) and names.has(name)
 }
+
+pub fn Question.accepts(self, kind: BookKind) -> Bool { not @registers_only or kind is :register }
 
 pub fn Question.touches(self, span: Span) -> Bool {
   @years.overlaps(span.years) and @villages.has(span.village)

@@ -147,7 +147,7 @@ pub fn recommendations_for(
           if sends_to(sent, village, year, spelling) {
             state.books.row(sent.book) is some(entry)
               and not on_file.is_searched(
-                state, question.records, entry.book.series, village, year, spelling,
+                state, question, entry.book.series, village, year, spelling,
               )
               and entry.book.series == sent.series
               and not meaning.is_left_out(question, sent.series)

@@ -130,6 +130,6 @@ test "a search that didn't save its book's type of record keeps the type that th
     archive = gathering.archive_for(state, asked, samples.now)
 
     expect archive.searches[0].searched_as is :births
-    expect archive.shelf(none).years_settled("wola", "nowak").is_empty() == (edits > 0)
+    expect archive.shelf(none).years_settled(asked, "wola", "nowak").is_empty() == (edits > 0)
   }
 }

@@ -47,7 +47,8 @@ spec fn is_right(
   every year: Year {
     if question.years.from <= year <= question.years.to {
       if meaning.counts(question, archive, strand.series, village, year) {
-        strand.state_in(year) == meaning.state_of(archive, strand.series, village, year, spelling)
+        strand.state_in(year)
+          == meaning.state_of(question, archive, strand.series, village, year, spelling)
       } else {
         strand.state_in(year) is none
       }
@@ -134,7 +135,7 @@ pub fn of_village(
 
   unsearched = shelves.map(shelf => before_searching(shelf, question, archive, village))
   question.spellings.map(spelling => List.filled_by(shelves.size, at => {
-    apply_searches(unsearched[at], shelves[at], village, spelling)
+    apply_searches(unsearched[at], shelves[at], question, village, spelling)
   }))
 }
 
@@ -181,17 +182,24 @@ fn what_survives(books: [ListedBook], village: Str, year: Year, now: Moment) -> 
   }
 }
 
-fn apply_searches(strand: Strand, shelf: Shelf, village: Str, spelling: Str) -> Strand {
+fn apply_searches(
+  strand: Strand,
+  shelf: Shelf,
+  question: Question,
+  village: Str,
+  spelling: Str,
+) -> Strand {
   claim result.series == strand.series and every year: Year {
-    if strand.state_in(year) is not none
-        and any evidence in shelf.searches { meaning.settles(evidence, village, year, spelling) } {
+    if strand.state_in(year) is not none and any evidence in shelf.searches {
+      meaning.settles(question, evidence, village, year, spelling)
+    } {
       result.state_in(year) == :searched
     } else {
       result.state_in(year) == strand.state_in(year)
     }
   }
 
-  settled = shelf.years_settled(village, spelling)
+  settled = shelf.years_settled(question, village, spelling)
   states = List.filled_by(strand.states.size, at => {
     state = strand.states[at] else return none
     if years.include(settled, strand.from + at) { SeriesState.searched } else { state }
@@ -221,7 +229,8 @@ pub proof fn tell_the_states(
     if meaning.counts(question, archive, series, village, year) {
       any strand in strands {
         strand.series == series
-          and strand.state_in(year) == meaning.state_of(archive, series, village, year, spelling)
+          and strand.state_in(year)
+            == meaning.state_of(question, archive, series, village, year, spelling)
       }
     }
   }
