@@ -34,6 +34,7 @@ pub fn Evidence.is_accepted_by(self, question: Question) -> Bool {
 pub fn Evidence.is_conclusive(self, question: Question) -> Bool {
   @search.result is not :inconclusive
     and @is_accepted_by(question)
+    and not (question.registers_only and @entry.register_since > @book_revision)
     and @search.book_kind.is_complete()
     and @entry.book.kind.is_complete()
     and @searched_as == @entry.book.records

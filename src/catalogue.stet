@@ -157,6 +157,7 @@ pub data CatalogueEntry {
   revision: Int,                         // This goes up with each edit.
   earliest_records: RecordType? = none,  // An edit sets this, before it replaces `book`.
   additions: List<Addition> = [],
+  register_since: Int = 0,  // the last revision that turned an index into a register, if any did
 }
 
 // The first type of record that the book is known to have had. The oldest searches didn't save
@@ -168,7 +169,9 @@ pub fn CatalogueEntry.revised(self, book: Book) -> CatalogueEntry {
   ground = book.ground_added_to(@book)
   var additions = copy @additions
   if not ground.is_empty() { additions.push(Addition { revision, ground }) }
-  CatalogueEntry { book, revision, earliest_records: @first_records(), additions }
+  becomes_register = book.kind is :register and @book.kind is not :register
+  register_since = if becomes_register { revision } else { @register_since }
+  CatalogueEntry { book, revision, earliest_records: @first_records(), additions, register_since }
 }
 
 // Which of the wanted years the book has held for a village ever since that revision.

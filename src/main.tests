@@ -1219,6 +1219,47 @@ test "a question that was already on file doesn't insist on the registers" with 
   })
 }
 
+test "a register that's made an index and put back has to be searched again, for registers_only"
+    with scenarios {
+  with_server(() => {
+    admin = log_in("admin")
+    (wola, id) = add_wola(admin)
+    (strict, ordinary) = (ask(admin, strict_fifties(wola)), ask_fifties(admin, wola))
+    register = births(:register, [span(wola, 1800, 1899)])
+    _ = read_fifties(admin, id)
+    expect revise_book(admin, id, 1, Book { ..register, title: "Baptisms" }).status() == 200
+    expect coverage_of(admin, strict) == ["1850-1859 ruled_out (null searched)"]
+
+    expect revise_book(admin, id, 2, Book { ..register, kind: :complete_index }).status() == 200
+    for revision in [3, 4] {
+      expect revise_book(admin, id, revision, register).status() == 200
+      expect coverage_of(admin, strict) == ["1850-1859 open (null open)"]
+      expect coverage_of(admin, ordinary) == ["1850-1859 ruled_out (null searched)"]
+    }
+
+    _ = read_fifties(admin, id)
+    kill()
+    start([])
+    expect coverage_of(admin, strict) == ["1850-1859 ruled_out (null searched)"]
+    expect effort_of(admin, strict) == ["null 0 0", "null 10 0"]
+    expect effort_of(admin, ordinary) == ["null 10 0", "null 0 10"]
+  })
+}
+
+test "a search that was already on file counts for registers_only, unless its book became an index"
+    with scenarios {
+  with_store(before_registers_only, () => {
+    kim = log_in("kim")
+    wola = kim.get("/villages").text_at("items.0.id")
+    index = kim.get("/books").text_at("items.1.id")
+    expect revise_book(kim, index, 2, births(:register, [span(wola, 1800, 1899)])).status() == 200
+
+    (spelling, reason) = each(("Nowak", "ruled_out"), ("Kowal", "open"))
+    strict = ask(kim, Draft { ..strict_fifties(wola), spellings: [spellings.Typed(spelling)] })
+    expect stretches(kim.get("{strict}/coverage")) == "1850-1859 {reason}"
+  })
+}
+
 // ## Every route
 
 // The next two tests find each route by themselves. This gives them something to work on.

@@ -28,9 +28,9 @@ pub spec fn accepts(question: Question, kind: BookKind) -> Bool {
   kind is :register or not question.registers_only
 }
 
-// Whether it accepts the search's book, both as it was when it was searched and as it is now.
-pub spec fn accepts_search(question: Question, search: Search, entry: CatalogueEntry) -> Bool {
-  accepts(question, search.book_kind) and accepts(question, entry.book.kind)
+// Whether the book has been of a kind that the question accepts, from that revision until now.
+pub spec fn accepts_ever_since(question: Question, entry: CatalogueEntry, since: Int) -> Bool {
+  not question.registers_only or (entry.book.kind is :register and entry.register_since <= since)
 }
 
 // Whether the year was over at that moment, in UTC.
@@ -80,7 +80,8 @@ pub spec fn settles(
     and has_ended(year, evidence.posted_at)
     and evidence.search.result is not :inconclusive
     and evidence.search.book_kind is not :incomplete_index
-    and accepts_search(question, evidence.search, evidence.entry)
+    and accepts(question, evidence.search.book_kind)
+    and accepts_ever_since(question, evidence.entry, evidence.book_revision)
     and evidence.searched_as == evidence.entry.book.records
     and can_close(evidence.entry.book, village, year)
     and not was_added(evidence.entry, evidence.book_revision, village, year)

@@ -33,9 +33,9 @@ pub spec fn has(state: State, evidence: Evidence) -> Bool {
     and searched_as(filing.search, entry) == evidence.searched_as
 }
 
-// Whether somebody finished this search once the year was over, in a complete book that had the
-// type of record and held the ground, then and ever since, and nobody has withdrawn it. The book is
-// in that series today, and the question accepts its kind.
+// Whether somebody finished this search once the year was over, in a complete book that the
+// question accepts, and that had the type of record and held the ground, then and ever since, and
+// nobody has withdrawn it. The book is in that series today.
 pub spec fn settles(
   state: State,
   id: SearchId,
@@ -64,7 +64,8 @@ spec fn settles_in(
     and filing.search.book_kind is not :incomplete_index
     and meaning.read_for(filing.search, village, year, spelling)
     and meaning.has_ended(year, filing.posted_at)
-    and meaning.accepts_search(question, filing.search, entry)
+    and meaning.accepts(question, filing.search.book_kind)
+    and meaning.accepts_ever_since(question, entry, filing.book_revision)
     and searched_as(filing.search, entry) == question.records
     and entry.book.records == question.records
     and meaning.can_close(entry.book, village, year)
