@@ -17,6 +17,7 @@ pub table Reason        | status: Status {
   open                  | :unsearched
   year_not_over         | :unsearched
   incomplete_index_only | :unsearched
+  index_only            | :unsearched
   partly_lost           | :no_records
   lost                  | :no_records
   not_catalogued        | :no_records
@@ -195,6 +196,7 @@ fn reason_in(own: [Strand], year: Year, found: [Year]) -> Reason {
   if any_is(own, year, :open) { return :open }
   if any_is(own, year, :year_not_over) { return :year_not_over }
   if any_is(own, year, :incomplete_index_only) { return :incomplete_index_only }
+  if any_is(own, year, :index_only) { return :index_only }
   if any_is(own, year, :not_catalogued) { return :not_catalogued }
   match (any_is(own, year, :searched), any_is(own, year, :lost)) {
     (true, false) => if found.has(year) { :found } else { :ruled_out }

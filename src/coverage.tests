@@ -10,6 +10,7 @@ table letter(reason: Reason) -> Str {
   :open                  => "."
   :year_not_over         => "?"
   :incomplete_index_only => "i"
+  :index_only            => "I"
   :partly_lost           => "P"
   :lost                  => "L"
   :not_catalogued        => "-"
@@ -166,4 +167,12 @@ test "with registers_only, a find in an index still keeps a year from being rule
   expect draw(archive, registers_only: true) == ".........."
   post(edit archive, posting("register", 1800, 1809, ["Nowak"]))
   expect draw(archive, registers_only: true) == "xxFxxxxxxx"
+}
+
+test "with registers_only, a series that's only in an index comes after an open one" {
+  var archive = two_faiths(wola_book(each(BookKind.complete_index, :incomplete_index)))
+  post(edit archive, posting("jewish", 1800, 1809, ["Nowak"]))
+  expect draw(archive, registers_only: true) == "IIIIIIII.."
+  expect draw(archive, series: ["jewish", "civil"], registers_only: true) == "IIIIIIIIII"
+  expect draw(archive, series: ["catholic"], registers_only: true) == "xxxLLLxx.."
 }

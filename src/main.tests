@@ -1260,6 +1260,39 @@ test "a search that was already on file counts for registers_only, unless its bo
   })
 }
 
+test "with registers_only, the years that survive only in an index are a gap" with scenarios {
+  with_server(() => {
+    admin = log_in_at("2027-01-09T12:00:00Z")
+    wola = add_village(admin, "Wola")
+    kind = each(BookKind.complete_index, :incomplete_index)
+    register = Book {
+      ..births(:register, [span(wola, 1800, 1899)]),
+      lost: [Years { from: 1850, to: 1852 }],
+    }
+
+    for book in [register, births(kind, [span(wola, 1851, 1899)])] {
+      _ = read_fifties(admin, add_book(admin, book))
+    }
+
+    strict = ask(admin, strict_fifties(wola))
+    (coverage, gaps) = (admin.get("{strict}/coverage"), admin.get("{strict}/gaps"))
+    expect stretches(coverage) == "1850-1850 lost, 1851-1852 index_only, 1853-1859 ruled_out"
+    expect coverage.json_at("totals")
+      == `{"combinations":10,"searched":7,"unsearched":2,"no_records":1,"ruled_out":7}`
+    expect gaps.json_at("lines.0.stretches")
+      == `[{"years":{"from":1851,"to":1852},"status":"unsearched","reason":"index_only",`
+        + `"series":[{"name":null,"state":"index_only"}]}]`
+    expect plan_of(admin, strict) == []
+
+    expect stretches(admin.get("{ask_fifties(admin, wola)}/coverage"))
+      == if kind is :complete_index {
+        "1850-1850 lost, 1851-1859 ruled_out"
+      } else {
+        "1850-1850 lost, 1851-1852 incomplete_index_only, 1853-1859 ruled_out"
+      }
+  })
+}
+
 // ## Every route
 
 // The next two tests find each route by themselves. This gives them something to work on.

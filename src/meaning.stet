@@ -110,9 +110,17 @@ pub spec fn survives(archive: Archive, series: Series, village: Str, year: Int) 
   }
 }
 
-pub spec fn can_be_closed(archive: Archive, series: Series, village: Str, year: Int) -> Bool {
+pub spec fn can_be_closed(
+  question: Question,
+  archive: Archive,
+  series: Series,
+  village: Str,
+  year: Int,
+) -> Bool {
   any listed in archive.books {
-    listed.book.series == series and can_close(listed.book, village, year)
+    listed.book.series == series
+      and accepts(question, listed.book.kind)
+      and can_close(listed.book, village, year)
   }
 }
 
@@ -147,17 +155,21 @@ pub spec fn state_of(
   spelling: Str,
 ) -> SeriesState {
   if is_searched(question, archive, series, village, year, spelling) { return :searched }
-  state_if_unsearched(archive, series, village, year)
+  state_if_unsearched(question, archive, series, village, year)
 }
 
 pub spec fn state_if_unsearched(
+  question: Question,
   archive: Archive,
   series: Series,
   village: Str,
   year: Int,
 ) -> SeriesState {
   if survives(archive, series, village, year) {
-    if not can_be_closed(archive, series, village, year) { return :incomplete_index_only }
+    if not can_be_closed(question, archive, series, village, year) {
+      return if question.registers_only { :index_only } else { :incomplete_index_only }
+    }
+
     if has_ended(year, archive.now) { :open } else { :year_not_over }
   } else {
     if is_catalogued(archive, series, village, year) { :lost } else { :not_catalogued }
@@ -198,6 +210,7 @@ pub spec fn first_reason(some_are: fn(SeriesState) -> Bool, is_found: Bool) -> R
   some_are_unsettled = some_are(:open)
     or some_are(:year_not_over)
     or some_are(:incomplete_index_only)
+    or some_are(:index_only)
     or some_are(:not_catalogued)
     or some_are(:lost)
   if not some_are_unsettled and not some_are(:searched) { return :not_catalogued }
@@ -208,6 +221,7 @@ pub spec fn first_reason(some_are: fn(SeriesState) -> Bool, is_found: Bool) -> R
   if some_are(:open) { return :open }
   if some_are(:year_not_over) { return :year_not_over }
   if some_are(:incomplete_index_only) { return :incomplete_index_only }
+  if some_are(:index_only) { return :index_only }
   if some_are(:not_catalogued) { return :not_catalogued }
   if some_are(:searched) { :partly_lost } else { :lost }
 }

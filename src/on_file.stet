@@ -135,15 +135,16 @@ pub spec fn survives(
 
 pub spec fn can_be_closed(
   state: State,
-  records: RecordType,
+  question: Question,
   series: Series,
   village: Str,
   year: Int,
 ) -> Bool {
   any id: BookId {
     state.books.row(id) is some(entry)
-      and entry.book.records == records
+      and entry.book.records == question.records
       and entry.book.series == series
+      and meaning.accepts(question, entry.book.kind)
       and meaning.can_close(entry.book, village, year)
   }
 }
@@ -189,8 +190,8 @@ pub spec fn state_of(
   if is_searched(state, question, series, village, year, spelling) {
     :searched
   } else if survives(state, question.records, series, village, year) {
-    if not can_be_closed(state, question.records, series, village, year) {
-      return :incomplete_index_only
+    if not can_be_closed(state, question, series, village, year) {
+      return if question.registers_only { :index_only } else { :incomplete_index_only }
     }
 
     if meaning.has_ended(year, now) { :open } else { :year_not_over }
@@ -343,6 +344,7 @@ pub proof fn without_names_one_book_is_enough(
       :open => Reason.open
       :year_not_over => Reason.year_not_over
       :incomplete_index_only => Reason.incomplete_index_only
+      :index_only => Reason.index_only
       :not_catalogued => Reason.not_catalogued
       :lost => Reason.lost
     }

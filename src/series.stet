@@ -17,6 +17,7 @@ pub type SeriesState =
   | open
   | year_not_over
   | incomplete_index_only
+  | index_only  // in its place, where the question has `registers_only`
   | not_catalogued
   | lost
 

@@ -144,7 +144,8 @@ fn before_searching(shelf: Shelf, question: Question, archive: Archive, village:
   claim result.series == shelf.series and every year: Year {
     if question.years.from <= year <= question.years.to {
       if meaning.counts(question, archive, shelf.series, village, year) {
-        result.state_in(year) == meaning.state_if_unsearched(archive, shelf.series, village, year)
+        result.state_in(year)
+          == meaning.state_if_unsearched(question, archive, shelf.series, village, year)
       } else {
         result.state_in(year) is none
       }
@@ -153,7 +154,7 @@ fn before_searching(shelf: Shelf, question: Question, archive: Archive, village:
 
   books = shelf.books.filter(listed => listed.book.covers.any(span => span.village == village))
   states = question.years.list().map(year => {
-    state = what_survives(books, village, year, archive.now)
+    state = what_survives(books, question, village, year, archive.now)
     if state is :not_catalogued and question.series is none { none } else { some(state) }
   })
 
@@ -161,20 +162,37 @@ fn before_searching(shelf: Shelf, question: Question, archive: Archive, village:
 }
 
 // The state to give if no search settles this village and year.
-fn what_survives(books: [ListedBook], village: Str, year: Year, now: Moment) -> SeriesState {
+fn what_survives(
+  books: [ListedBook],
+  question: Question,
+  village: Str,
+  year: Year,
+  now: Moment,
+) -> SeriesState {
   claim result is not :searched
-  claim (result is :open | :year_not_over | :incomplete_index_only)
+  claim (result is :open | :year_not_over | :incomplete_index_only | :index_only)
     == any listed in books { meaning.holds(listed.book, village, year) }
-  claim (result is :open | :year_not_over)
-    == any listed in books { meaning.can_close(listed.book, village, year) }
+  claim (result is :open | :year_not_over) == any listed in books {
+    meaning.accepts(question, listed.book.kind) and meaning.can_close(listed.book, village, year)
+  }
+
+  claim if result is :incomplete_index_only | :index_only {
+    (result is :index_only) == question.registers_only
+  }
+
   claim if result is :open | :year_not_over { (result is :open) == meaning.has_ended(year, now) }
   claim (result is :not_catalogued)
     == every listed in books { not meaning.lists(listed.book.covers, village, year) }
 
-  if books.any(listed => listed.book.kind.is_complete() and listed.book.holds(village, year)) {
+  can_be_closed = books.any(listed => {
+    kind = listed.book.kind
+    kind.is_complete() and question.accepts(kind) and listed.book.holds(village, year)
+  })
+
+  if can_be_closed {
     if year < years.current_at(now) { :open } else { :year_not_over }
   } else if books.any(listed => listed.book.holds(village, year)) {
-    :incomplete_index_only
+    if question.registers_only { :index_only } else { :incomplete_index_only }
   } else if books.any(listed => spans_include(listed.book.covers, village, year)) {
     :lost
   } else {
