@@ -25,7 +25,7 @@ pub fn Choice.size(self) -> Int {
 
 // Takes the book that closes the most, then the one that closes the most of what's left, and so on.
 // Of two that close as much, it takes the one that was catalogued first. A book closes only
-// what's open in its own series.
+// what's open in its own series, and only if the question accepts its kind.
 pub fn choose(question: Question, archive: Archive, limit: Int) -> List<Choice> {
   // **Never for ground that's settled in its series.** Nor for ground that the book can't close, or
   // for nothing.
@@ -42,20 +42,26 @@ pub fn choose(question: Question, archive: Archive, limit: Int) -> List<Choice> 
 
   // **The books that close the most.**
   claim every at, choice in result {
-    is_best(choice, archive.books, coverage.survey(question, archive), result[..at])
+    is_best(
+      choice,
+      accepted_books(question, archive),
+      coverage.survey(question, archive),
+      result[..at],
+    )
   }
 
   lines = coverage.survey(question, archive)
   prove is_survey(lines, question, archive)
-  var open = open_ground(archive.books, lines)
+  books = archive.books.filter(listed => question.accepts(listed.book.kind))
+  var open = open_ground(books, lines)
 
   // How much each book would close. A choice changes that only for the books of its own series.
-  var closed = List.filled(archive.books.size, 0), stale = open.keys()
+  var closed = List.filled(books.size, 0), stale = open.keys()
   var chosen = List<Choice>()
   while chosen.size < limit {
-    invariant is_what_is_left(open, archive.books, lines, chosen)
+    invariant is_what_is_left(open, books, lines, chosen)
     invariant every series in stale { open.has(series) }
-    invariant are_counted(closed, stale, archive.books, lines, chosen)
+    invariant are_counted(closed, stale, books, lines, chosen)
     invariant every choice in chosen {
       is_useful(choice, question, archive) and size_of(choice) > 0
     }
@@ -65,13 +71,13 @@ pub fn choose(question: Question, archive: Archive, limit: Int) -> List<Choice> 
     }
 
     invariant offers_what_it_holds(chosen, lines)
-    invariant every at, choice in chosen { is_best(choice, archive.books, lines, chosen[..at]) }
+    invariant every at, choice in chosen { is_best(choice, books, lines, chosen[..at]) }
 
     for done, series in stale {
-      invariant are_counted(closed, stale[done..], archive.books, lines, chosen)
+      invariant are_counted(closed, stale[done..], books, lines, chosen)
 
       proof what_is_left_is_open(open[series], lines, series, chosen, question, archive)
-      prove every listed in archive.books {
+      prove every listed in books {
         if listed.book.series == series {
           closable(listed.book, open[series]) == would_close(listed.book, lines, chosen)
         }
@@ -79,30 +85,28 @@ pub fn choose(question: Question, archive: Archive, limit: Int) -> List<Choice> 
         closes_what_is_left(listed.book, open[series], lines, chosen)
       }
 
-      recount(edit closed, archive.books, series, open[series], question)
+      recount(edit closed, books, series, open[series], question)
     }
 
-    prove every at, listed in archive.books {
-      closed[at] == would_close(listed.book, lines, chosen)
-    }
+    prove every at, listed in books { closed[at] == would_close(listed.book, lines, chosen) }
 
     best = closing_most(closed) else {
       proof nothing_is_missed(lines, chosen, question, archive)
       break
     }
 
-    listed = archive.books[best]
+    listed = books[best]
     series = listed.book.series
     proof what_is_left_is_open(open[series], lines, series, chosen, question, archive)
     proof closes_what_is_left(listed.book, open[series], lines, chosen)
     prove listed.book.kind is not :incomplete_index
 
     (choice, rest) = take_ground(listed, open[series], question.years)
-    prove is_best(choice, archive.books, lines, chosen)
+    prove is_best(choice, books, lines, chosen)
     proof what_is_taken_is_useful(choice, open[series], question, archive)
     proof what_is_taken_is_new(choice, open[series], lines, chosen)
     proof leaves_the_rest(choice, open[series], rest, lines, chosen)
-    proof leaves_other_series(choice, open, archive.books, lines, chosen)
+    proof leaves_other_series(choice, open, books, lines, chosen)
     proof offers_what_it_takes(choice, open[series], lines, chosen)
     chosen.push(choice)
     open[series] = rest

@@ -13,8 +13,13 @@ fn shelf() -> Archive {
   )
 }
 
-fn plan(archive: Archive, limit: Int = 10, series: questions.Distinct? = none) -> Text {
-  asked = Question { ..question(["wola"], 1800, 1899, ["Nowak", "Novak"]), series }
+fn plan(
+  archive: Archive,
+  limit: Int = 10,
+  series: questions.Distinct? = none,
+  registers_only: Bool = false,
+) -> Text {
+  asked = Question { ..question(["wola"], 1800, 1899, ["Nowak", "Novak"]), series, registers_only }
   choices = choose(asked, archive, limit)
   choices.map(choice => "{choice.listed.id} {choice.size()}").join(", ")
 }
@@ -53,4 +58,21 @@ test "a book closes what's open in its own series, whatever the others do" {
 
   post(edit archive, posting("church", 1800, 1899, ["Nowak", "Novak"]))
   expect plan(archive) == "unnamed 40, synagogue 40, copy 10"
+}
+
+test "with registers_only, the plan has only registers, even where an index has been searched" {
+  var archive = archive_of(
+    [
+      ("index", births(:complete_index, [span("wola", 1800, 1899)])),
+      ("early", births(:register, [span("wola", 1800, 1809)])),
+      ("late", births(:register, [span("wola", 1805, 1839)])),
+    ],
+    [],
+  )
+  expect plan(archive) == "index 200"
+  expect plan(archive, registers_only: true) == "late 70, early 10"
+
+  post(edit archive, posting("index", 1800, 1899, ["Nowak", "Novak"]))
+  expect plan(archive) == ""
+  expect plan(archive, registers_only: true) == "late 70, early 10"
 }

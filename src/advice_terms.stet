@@ -3,6 +3,10 @@ part of advice
 
 pub spec fn size_of(choice: Choice) -> Int { choice.gaps.sum(gap => gap.years.size) }
 
+pub spec fn accepted_books(question: Question, archive: Archive) -> [ListedBook] {
+  archive.books.filter(listed => meaning.accepts(question, listed.book.kind))
+}
+
 pub spec fn is_useful(choice: Choice, question: Question, archive: Archive) -> Bool {
   every gap in choice.gaps {
     every year in gap.years {
@@ -13,6 +17,7 @@ pub spec fn is_useful(choice: Choice, question: Question, archive: Archive) -> B
         and meaning.counts_as(
           question, archive, choice.listed.book.series, gap.village, year, gap.spelling, :open,
         )
+        and meaning.accepts(question, choice.listed.book.kind)
         and meaning.can_close(choice.listed.book, gap.village, year)
         and meaning.has_ended(year, archive.now)
     }
@@ -326,7 +331,10 @@ proof fn what_is_left_is_open(
 
 proof fn nothing_is_missed(lines: [Line], plan: [Choice], question: Question, archive: Archive) {
   require is_survey(lines, question, archive) and offers_what_it_holds(plan, lines)
-  require every listed in archive.books { would_close(listed.book, lines, plan) <= 0 }
+  require every listed in accepted_books(question, archive) {
+    would_close(listed.book, lines, plan) <= 0
+  }
+
   claim misses_nothing(plan, question, archive)
 
   open_is_open(lines, question, archive)
@@ -354,5 +362,6 @@ proof fn what_is_taken_is_useful(
   require are_open(gaps, choice.listed.book.series, question, archive)
     and is_taken_from(choice, gaps)
   require choice.listed.book.kind is not :incomplete_index
+    and meaning.accepts(question, choice.listed.book.kind)
   claim is_useful(choice, question, archive)
 }

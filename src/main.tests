@@ -1293,6 +1293,43 @@ test "with registers_only, the years that survive only in an index are a gap" wi
   })
 }
 
+test "with registers_only, each series needs its own register, unless the question leaves it out"
+    with scenarios {
+  with_server(() => {
+    admin = log_in_at("2027-01-09T12:00:00Z")
+    wola = add_village(admin, "Wola")
+    catholic = add_book(admin, register_of(wola, "Catholic"))
+    index = add_book(admin, Book { ..register_of(wola, "Catholic"), kind: :complete_index })
+    for book in [index, add_book(admin, register_of(wola, "Jewish"))] {
+      _ = read_fifties(admin, book)
+    }
+
+    expect coverage_of(admin, ask_fifties(admin, wola))
+      == ["1850-1859 ruled_out (catholic searched, jewish searched)"]
+
+    strict = ask(admin, strict_fifties(wola))
+    expect coverage_of(admin, strict) == ["1850-1859 open (catholic open, jewish searched)"]
+    expect plan_of(admin, strict) == ["{catholic} \"catholic\" 10"]
+
+    jewish = ask(admin, Draft { ..strict_fifties(wola), series: ["Jewish"] })
+    expect coverage_of(admin, jewish) == ["1850-1859 ruled_out (jewish searched)"]
+  })
+}
+
+test "with registers_only, a register isn't recommended for a year that isn't over" with scenarios {
+  with_server(() => {
+    admin = log_in_at("2027-01-09T12:00:00Z")
+    wola = add_village(admin, "Wola")
+    register = add_book(admin, births(:register, [span(wola, 2000, 2099)]))
+    index = add_book(admin, births(:complete_index, [span(wola, 2000, 2099)]))
+    _ = add_search(admin, posting(index, 2026, 2027, ["Nowak"]))
+
+    strict = ask(admin, Draft { ..draft([wola], 2026, 2027, ["Nowak"]), registers_only: true })
+    expect stretches(admin.get("{strict}/coverage")) == "2026-2026 open, 2027-2027 year_not_over"
+    expect plan_of(admin, strict) == ["{register} null 1"]
+  })
+}
+
 // ## Every route
 
 // The next two tests find each route by themselves. This gives them something to work on.
