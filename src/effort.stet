@@ -34,10 +34,11 @@ pub Effort is Json
 data Counts { read: Int = 0, closed: Int = 0, repeated: Int = 0, repeats: Set<Int> = Set() }
 
 pub fn measure(question: Question, archive: Archive) -> Effort {
-  // **The right counts.**
+  // **The right counts,** of searches that the question accepts.
   claim every effort in result.searches {
     any at, evidence in archive.searches {
       effort.search == evidence.id
+        and meaning.accepts_search(question, evidence)
         and effort.series == evidence.entry.book.series
         and effort.read == total(:read, question, archive.searches, at)
         and effort.closed == total(:closed, question, archive.searches, at)
@@ -48,6 +49,7 @@ pub fn measure(question: Question, archive: Archive) -> Effort {
   // **No search is left out,** if it read anything that's asked about.
   claim every at, evidence in archive.searches {
     if total(:read, question, archive.searches, at) > 0
+        and meaning.accepts_search(question, evidence)
         and not meaning.is_left_out(question, evidence.entry.book.series) {
       any effort in result.searches { effort.search == evidence.id }
     }
@@ -67,7 +69,7 @@ pub fn measure(question: Question, archive: Archive) -> Effort {
   var efforts = List<SearchEffort>()
   for at, own in counts {
     evidence = archive.searches[at]
-    if own.read > 0 and question.allows(evidence.series()) {
+    if own.read > 0 and question.allows(evidence.series()) and evidence.is_accepted_by(question) {
       efforts.push(describe(evidence, own, archive))
     }
   }

@@ -1,9 +1,13 @@
-import ./catalogue { Book }
-import ./samples { archive_of, births, posting, question, span }
+import ./catalogue { Book, BookKind }
+import ./samples { archive_of, births, posting, question, revise, span }
 import ./searches { Posting }
 
 // Each search takes two hours. The question is about Nowak in Wola from 1800 to 1819.
-fn effort_of(postings: [Posting], series: questions.Distinct? = none) -> Effort {
+fn effort_of(
+  postings: [Posting],
+  series: questions.Distinct? = none,
+  registers_only: Bool = false,
+) -> Effort {
   covers = span("wola", 1800, 1899)
   books: List<(Text, Book)> = [
     ("register", births(:register, [covers])),
@@ -14,7 +18,7 @@ fn effort_of(postings: [Posting], series: questions.Distinct? = none) -> Effort 
     ("jewish", Book { ..births(:register, [covers]), series: "jewish" }),
   ]
   measure(
-    Question { ..question(["wola"], 1800, 1819, ["Nowak"]), series },
+    Question { ..question(["wola"], 1800, 1819, ["Nowak"]), series, registers_only },
     archive_of(books, postings),
   )
 }
@@ -69,4 +73,21 @@ test "a question that names series isn't charged for any other" {
   effort = effort_of(read_each(["catholic", "register", "jewish", "catholic"]), ["jewish"])
   expect effort.searches.map(row => row.search) == ["2"]
   expect effort.hours == 2 and effort.repeated_hours == 0
+}
+
+test "with registers_only, a search is only judged against those of registers" {
+  postings = read_each(["index", "cards", "register", "cards", "index", "register", "jewish"])
+  effort = effort_of(postings, registers_only: true)
+  expect effort.searches.map(row => "{row.search} {row.closed} {row.repeats.join(" ")}")
+    == ["2 10 ", "5 0 2", "6 10 "]
+  expect effort.hours == 6 and effort.repeated_hours == 2
+}
+
+test "with registers_only, a search is listed if its book was a register then and is one now" {
+  (was, now) = (each(BookKind.all), each(BookKind.all))
+  var archive = archive_of([("b", births(was, [span("wola", 1800, 1899)]))], read_each(["b"]))
+  revise(edit archive, "b", births(now, [span("wola", 1800, 1899)]))
+  asked = Question { ..question(["wola"], 1800, 1819, ["Nowak"]), registers_only: true }
+  expect measure(asked, archive).searches.size
+    == if was is :register and now is :register { 1 } else { 0 }
 }

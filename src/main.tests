@@ -1330,6 +1330,46 @@ test "with registers_only, a register isn't recommended for a year that isn't ov
   })
 }
 
+test "with registers_only, the register is still to be read after its index, and is no duplicate"
+    with scenarios {
+  with_server(() => {
+    admin = log_in_at("2027-01-09T12:00:00Z")
+    wola = add_village(admin, "Wola")
+    index = add_book(admin, births(:complete_index, [span(wola, 1800, 1899)]))
+    register = add_book(admin, births(:register, [span(wola, 1800, 1899)]))
+    (strict, ordinary) = (ask(admin, strict_fifties(wola)), ask_fifties(admin, wola))
+    expect plan_of(admin, ordinary) == ["{index} null 10"]
+    expect plan_of(admin, strict) == ["{register} null 10"]
+
+    _ = read_fifties(admin, index)
+    expect coverage_of(admin, ordinary) == ["1850-1859 ruled_out (null searched)"]
+    expect plan_of(admin, ordinary) == []
+    expect coverage_of(admin, strict) == ["1850-1859 open (null open)"]
+    expect admin.get("{strict}/gaps").int_at("unsearched") == 10
+    expect plan_of(admin, strict) == ["{register} null 10"]
+    expect admin.get("{strict}/effort").body == `{"hours":0.00,"repeated_hours":0.00,"searches":[]}`
+
+    first = read_fifties(admin, register)
+    expect coverage_of(admin, strict) == ["1850-1859 ruled_out (null searched)"]
+    expect plan_of(admin, strict) == []
+    expect effort_of(admin, strict) == ["null 10 0"]
+    expect effort_of(admin, ordinary) == ["null 10 0", "null 0 10"]
+
+    _ = read_fifties(admin, register)
+    effort = admin.get("{strict}/effort")
+    expect effort.json_at("hours") == "4.00" and effort.json_at("repeated_hours") == "2.00"
+    expect effort_of(admin, strict) == ["null 10 0", "null 0 10"]
+    expect effort.json_at("searches.1.repeats") == json.encode([first])
+
+    pages = ["", "/coverage", "/gaps", "/effort", "/recommendations"]
+    answers = pages.map(page => admin.get("{strict}{page}").body)
+    kill()
+    start([])
+    expect admin.get(strict).json_at("registers_only") == "true"
+    expect pages.map(page => admin.get("{strict}{page}").body) == answers
+  })
+}
+
 // ## Every route
 
 // The next two tests find each route by themselves. This gives them something to work on.

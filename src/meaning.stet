@@ -28,6 +28,11 @@ pub spec fn accepts(question: Question, kind: BookKind) -> Bool {
   kind is :register or not question.registers_only
 }
 
+// Whether it accepts the search's book, both as it was when it was searched and as it is now.
+pub spec fn accepts_search(question: Question, evidence: Evidence) -> Bool {
+  accepts(question, evidence.search.book_kind) and accepts(question, evidence.entry.book.kind)
+}
+
 // Whether the book has been of a kind that the question accepts, from that revision until now.
 pub spec fn accepts_ever_since(question: Question, entry: CatalogueEntry, since: Int) -> Bool {
   not question.registers_only or (entry.book.kind is :register and entry.register_since <= since)
