@@ -714,11 +714,11 @@ test "when two researchers post the same search at once, just one of them is the
   })
 }
 
-fn run_trial(seed: u64, has_series: Bool) {
+fn run_trial(seed: u64, has_series: Bool, registers_only: Bool = false) {
   with_server(() => {
     admin = log_in("admin")
     villages = ["Wola", "Lipa", "Gaj"].map(name => add_village(admin, name))
-    trial.run(villages, seed, has_series, moment => log_in_at(moment))
+    trial.run(villages, seed, has_series, registers_only, moment => log_in_at(moment))
   })
 }
 
@@ -731,6 +731,12 @@ test "every report agrees with a plain model, when the books are in several seri
     with scenarios {
   set_time_limit(5m)
   run_trial(seed, has_series: true)
+}
+
+test "every report agrees with a plain model, with registers_only" (seed: u64, has_series: Bool)
+    with scenarios {
+  set_time_limit(5m)
+  run_trial(seed, has_series, registers_only: true)
 }
 
 // ## Years that aren't over

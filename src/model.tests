@@ -7,6 +7,7 @@ pub data Combination { village: Text, year: Int, spelling: Text }
 pub data Book {
   is_births: Bool,
   is_complete: Bool,
+  is_register: Bool,
   series: Text,
   covered: List<(Text, Int)>,
   lost: List<Int>,
@@ -24,6 +25,7 @@ pub data Search {
   finds: List<Combination>,
   is_finished: Bool,
   was_complete: Bool,
+  was_register: Bool,
   was_births: Bool,
   hundredths: Int,  // of an hour
   posted_in: Int,
@@ -33,29 +35,33 @@ pub data Search {
 pub data Model {
   this_year: Int,
   named: List<Text>,
+  registers_only: Bool,
   books: Map<Text, Book> = Map(),
   searches: List<Search> = [],
 }
 
 pub fn Model.book(self, id: Str) -> Book { @books.get(id) else panic("no such book") }
 
-fn Book.can_close(self, at: Combination) -> Bool {
-  @is_births and @is_complete and @holds(at.village, at.year)
+fn Model.can_close(self, book: Book, at: Combination) -> Bool {
+  is_proof = if @registers_only { book.is_register } else { book.is_complete }
+  book.is_births and is_proof and book.holds(at.village, at.year)
 }
 
 fn Search.read_in_full(self, at: Combination) -> Bool {
   @read.has(at) and @is_finished and at.year < @posted_in
 }
 
-fn Search.settles(self, at: Combination) -> Bool {
-  @read_in_full(at) and @was_complete and @was_births and not @doubted.has(at)
+fn Model.settles(self, search: Search, at: Combination) -> Bool {
+  was_proof = if @registers_only { search.was_register } else { search.was_complete }
+  search.read_in_full(at) and was_proof and search.was_births and not search.doubted.has(at)
 }
 
 pub fn Model.revise(edit self, id: Str, book: Book) {
   @books[id] = book
-  for edit search in @searches {
-    if search.book == id {
-      search.doubted += search.read.filter(at => not book.can_close(at))
+  for i in 0..@searches.size {
+    if @searches[i].book == id {
+      taken_away = @searches[i].read.filter(at => not @can_close(book, at))
+      @searches[i].doubted += taken_away
     }
   }
 }
@@ -67,16 +73,19 @@ fn Model.birth_searches(self) -> List<Search> {
 fn Model.series_of(self, search: Search) -> Text { @book(search.book).series }
 
 fn Model.state(self, series: Str, at: Combination) -> Str {
-  if @searches.any(search => @series_of(search) == series and search.settles(at)) {
+  if @searches.any(search => @series_of(search) == series and @settles(search, at)) {
     return "searched"
   }
 
   books = @books.values().filter(book => book.is_births and book.series == series)
-  if books.any(book => book.can_close(at)) {
+  if books.any(book => @can_close(book, at)) {
     return if at.year < @this_year { "open" } else { "year_not_over" }
   }
 
-  if books.any(book => book.holds(at.village, at.year)) { return "incomplete_index_only" }
+  if books.any(book => book.holds(at.village, at.year)) {
+    return if @registers_only { "index_only" } else { "incomplete_index_only" }
+  }
+
   if books.any(book => book.covered.has((at.village, at.year))) { return "lost" }
   "not_catalogued"
 }
@@ -102,7 +111,7 @@ pub fn Model.verdict(self, at: Combination) -> Text {
     return if is_found { "searched found" } else { "searched ruled_out" }
   }
 
-  for state in ["open", "year_not_over", "incomplete_index_only"] {
+  for state in ["open", "year_not_over", "incomplete_index_only", "index_only"] {
     if states.has(state) { return "unsearched {state}" }
   }
 
@@ -119,7 +128,7 @@ pub fn Model.advice(self, asked: [Combination]) -> List<(Text, List<Combination>
   while not open.is_empty() {
     var best = "", most = List<(Text, Combination)>()
     for id, book in @books {
-      closed = open.filter(((series, at)) => series == book.series and book.can_close(at))
+      closed = open.filter(((series, at)) => series == book.series and @can_close(book, at))
       if closed.size > most.size { (best, most) = (id, closed) }
     }
 
@@ -150,7 +159,10 @@ pub data Effort {
 }
 
 pub fn Model.effort(self, asked: [Combination]) -> List<Effort> {
-  searches = @birth_searches()
+  searches = @birth_searches().filter(search => {
+    not @registers_only or (search.was_register and @book(search.book).is_register)
+  })
+
   var efforts = List<Effort>()
   for position, search in searches {
     read = asked.filter(at => search.read.has(at))
@@ -158,8 +170,9 @@ pub fn Model.effort(self, asked: [Combination]) -> List<Effort> {
     if read.is_empty() or not (@named.is_empty() or @named.has(series)) { continue }
 
     earlier = searches[..position].filter(other => @series_of(other) == series)
-    closed = read.count(at => search.settles(at) and not earlier.any(other => other.settles(at)))
-    originals = read.filter_map(at => search.original(at, earlier))
+    closed =
+      read.count(at => @settles(search, at) and not earlier.any(other => @settles(other, at)))
+    originals = read.filter_map(at => @original(search, at, earlier))
     efforts.push(Effort {
       search: search.id,
       book: search.book,
@@ -177,13 +190,13 @@ pub fn Model.effort(self, asked: [Combination]) -> List<Effort> {
 }
 
 // The id of the earlier search that this one duplicates, if there is one.
-fn Search.original(self, at: Combination, earlier: [Search]) -> Text? {
-  if earlier.first_where(other => other.settles(at)) is some(other) { return other.id }
+fn Model.original(self, search: Search, at: Combination, earlier: [Search]) -> Text? {
+  if earlier.first_where(other => @settles(other, at)) is some(other) { return other.id }
   earlier.first_where(other => {
-    is_same_index = other.book == @book
-      and other.was_births == @was_births
+    is_same_index = other.book == search.book
+      and other.was_births == search.was_births
       and not other.was_complete
-      and not @was_complete
+      and not search.was_complete
     is_same_index and other.read_in_full(at)
   })?.id
 }

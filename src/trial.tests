@@ -35,11 +35,18 @@ type Trial {
 
 // The question leaves out a village, a spelling and a year at each end. Without `has_series`,
 // neither it nor any book names a series.
-pub fn run(villages: List<Text>, seed: u64, has_series: Bool, log_in_at: fn(Str) -> TestClient) {
+pub fn run(
+  villages: List<Text>,
+  seed: u64,
+  has_series: Bool,
+  registers_only: Bool,
+  log_in_at: fn(Str) -> TestClient,
+) {
   librarian = log_in_at("2027-06-01T12:00:00Z")
   var rng = random.new(seed)
   (one, another) = (typed(edit rng, "O'Brien"), typed(edit rng, "Nowak-Kowal"))
   var asked_about = draft([villages[0], villages[1]], first_year + 1, last_year - 1, [one, another])
+  asked_about.registers_only = registers_only
   series = copy all_series[..if has_series { 2 + rng.below(2) } else { 1 }]
   named = copy all_series[1..if has_series and rng.below(2) == 0 { 2 + rng.below(2) } else { 1 }]
   if not named.is_empty() {
@@ -55,7 +62,7 @@ pub fn run(villages: List<Text>, seed: u64, has_series: Bool, log_in_at: fn(Str)
     series,
     question: "/questions/{id}",
     asked,
-    model: Model { this_year: 2027, named },
+    model: Model { this_year: 2027, named, registers_only },
   }
 
   for _ in 0..3 { trial.add_book() }
@@ -74,6 +81,8 @@ pub fn run(villages: List<Text>, seed: u64, has_series: Bool, log_in_at: fn(Str)
       14 => trial.mark_lost()
       else => trial.search()
     }
+
+    if registers_only and trial.rng.below(4) == 0 { trial.change_kind() }
 
     trial.compare_coverage()
     trial.compare_advice()
@@ -118,6 +127,7 @@ fn Trial.some_book(edit self) -> (Book, model.Book) {
   var plain = model.Book {
     is_births: @rng.below(6) > 0,
     is_complete: book.kind is not :incomplete_index,
+    is_register: book.kind is :register,
     series: "",
     covered: [],
     lost: [],
@@ -172,6 +182,19 @@ fn Trial.change_record_type(edit self) {
     Book { ..book, records: if plain.is_births { :deaths } else { :births } },
     model.Book { ..plain, is_births: not plain.is_births },
   )
+}
+
+// This turns an index into a register, or a register into a complete index, and may turn it back.
+fn Trial.change_kind(edit self) {
+  id = @some_book_id()
+  for _ in 0..1 + @rng.below(2) {
+    (book, plain) = (copy @sent_books[id], @model.book(id))
+    @replace_book(
+      id,
+      Book { ..book, kind: if plain.is_register { :complete_index } else { :register } },
+      model.Book { ..plain, is_complete: true, is_register: not plain.is_register },
+    )
+  }
 }
 
 fn Trial.change_series(edit self) {
@@ -253,6 +276,7 @@ fn Trial.search(edit self) {
     finds,
     is_finished,
     was_complete: book.is_complete,
+    was_register: book.is_register,
     was_births: book.is_births,
     hundredths,
     posted_in: @model.this_year,
