@@ -272,29 +272,36 @@ proof fn counts_follow_from(
     == read.count(year => done.original(searches[at], year) is not none)
 
   spec evidence = searches[at]
-  spec all = range_list(question.years.from, question.years.to + 1)
-  prove every year in settled {
-    done.settled_by.has(year) != is_first_to_settle(question, searches, at, village, year, spelling)
-  }
-
-  prove settled.count(year => not done.settled_by.has(year))
-    == settled.count(year => is_first_to_settle(question, searches, at, village, year, spelling))
-  count_of_filter(
-    all,
+  count_among(
+    settled,
+    question.years,
     year => meaning.settles(question, evidence, village, year, spelling),
-    year => is_first_to_settle(question, searches, at, village, year, spelling),
+    year => not done.settled_by.has(year),
+    year => is_counted(:closed, question, searches, at, village, year, spelling),
   )
 
-  prove every year in read {
-    (done.original(evidence, year) is not none)
-      == is_repeat(question, searches, at, village, year, spelling)
-  }
-
-  prove read.count(year => done.original(evidence, year) is not none)
-    == read.count(year => is_repeat(question, searches, at, village, year, spelling))
-  count_of_filter(
-    all,
+  count_among(
+    read,
+    question.years,
     year => meaning.read_for(evidence.search, village, year, spelling),
-    year => is_repeat(question, searches, at, village, year, spelling),
+    year => done.original(evidence, year) is not none,
+    year => is_counted(:repeated, question, searches, at, village, year, spelling),
   )
+}
+
+// Counting among the years that pass one test is counting the asked years that pass both.
+proof fn count_among(
+  list: [Year],
+  asked: Years,
+  first: fn(Int) -> Bool,
+  second: fn(Year) -> Bool,
+  both: fn(Int) -> Bool,
+) {
+  require are_those(list, asked, first)
+  require every year in asked.from..=asked.to { both(year) == (first(year) and second(year)) }
+  claim list.count(second) == range_list(asked.from, asked.to + 1).count(both)
+
+  prove list.count(second) == list.count(year => both(year))
+
+  count_of_filter(range_list(asked.from, asked.to + 1), first, both)
 }

@@ -177,6 +177,17 @@ pub fn recommendations_for(
 
   archive = gathering.archive_for(state, question, now)
   proof gathering.keeps_reasons(state, question, archive)
+  prove every village in question.villages {
+    every spelling in question.spellings {
+      every year in question.years.from..=question.years.to {
+        every series: Series {
+          meaning.is_searched(question, archive, series, village, year, spelling)
+            == on_file.is_searched(state, question, series, village, year, spelling)
+        }
+      }
+    }
+  }
+
   advice_report.recommend(question, archive, limit)
 }
 
