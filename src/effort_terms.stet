@@ -148,6 +148,26 @@ pub proof fn another_series_is_no_repeat(
   }
 }
 
+// **Reading the register after its index is no duplicate,** if the question insists on the
+// registers.
+pub proof fn an_index_is_not_repeated(
+  question: Question,
+  searches: [Evidence],
+  at: Size,
+  village: Str,
+  year: Int,
+  spelling: Str,
+) {
+  require question.registers_only and at < searches.size
+  claim if searches[at].search.book_kind is :register and every earlier in searches[..at] {
+    earlier.search.book_kind is not :register
+      or earlier.entry.book.kind is not :register
+      or not meaning.read_for(earlier.search, village, year, spelling)
+  } {
+    not is_repeat(question, searches, at, village, year, spelling)
+  }
+}
+
 // ## For the proof of `measure`
 
 proof fn new_ground_is_not_counted(question: Question, searches: [Evidence], at: Int) {

@@ -3,7 +3,7 @@
 import ./advice_report { Recommendations, sends_to }
 import ./archive { Archive }
 import ./catalogue { BookId, VillageId }
-import ./coverage_report { Coverage, Gaps, LineReport }
+import ./coverage_report { Coverage, Gaps, LineReport, Stretch }
 import ./effort { Effort }
 import ./gathering
 import ./meaning
@@ -50,6 +50,19 @@ pub fn coverage_of(state: State, question: Question, now: Moment) -> Coverage {
     }
   } by {
     searched_was_read_in_every_series(state, question, line.village, year, line.spelling, now)
+  }
+
+  // **No court that insists on the registers is shown an index.**
+  claim every line in result.lines {
+    every stretch in line.stretches {
+      every year in stretch.years.from..=stretch.years.to {
+        if question.registers_only {
+          rests_on_registers(stretch, state, line.village, year, line.spelling)
+        }
+      }
+    }
+  } by {
+    searched_was_read_in_registers(stretch, state, question, line.village, year, line.spelling, now)
   }
 
   // **Nobody reads the future.** Waiting doesn't turn an early search into a finished one.
@@ -119,6 +132,10 @@ pub fn effort_of(state: State, question: Question, now: Moment) -> Effort {
     on_file.counts_for(state, effort.search, question.records)
   }
 
+  // **A question that insists on the registers is never charged for an index.**
+  claim not question.registers_only
+    or every effort in result.searches { is_of_a_register(state, effort.search) }
+
   // **A search is in the series that its book has now.**
   claim every effort in result.searches {
     state.searches.row(effort.search) is some(filing)
@@ -158,6 +175,11 @@ pub fn recommendations_for(
         }
       }
     }
+  }
+
+  // **A question that insists on the registers sends nobody to an index.**
+  claim not question.registers_only or every sent in result.books {
+    state.books.row(sent.book) is some(entry) and entry.book.kind is :register
   }
 
   // **No open ground is missed in any series,** unless the plan has reached its limit.
@@ -287,6 +309,49 @@ spec fn was_read_in(
   }
 }
 
+// The search's book was a register when it was posted, and still is.
+spec fn is_of_a_register(state: State, id: SearchId) -> Bool {
+  state.searches.row(id) is some(filing)
+    and filing.search.book_kind is :register
+    and state.books.row(filing.search.book) is some(entry)
+    and entry.book.kind is :register
+}
+
+// Whatever the stretch calls searched was read in a register. If it's searched itself, that's each
+// of its series, and it has at least one.
+spec fn rests_on_registers(
+  stretch: Stretch,
+  state: State,
+  village: Str,
+  year: Int,
+  spelling: Str,
+) -> Bool {
+  (stretch.status is not :searched or stretch.series.size > 0) and every listed in stretch.series {
+    if stretch.status is :searched or listed.state is :searched {
+      was_read_in_a_register(listed.name, state, village, year, spelling)
+    }
+  }
+}
+
+// Somebody who stands by their search finished reading it, in a register of that series.
+spec fn was_read_in_a_register(
+  series: Series,
+  state: State,
+  village: Str,
+  year: Int,
+  spelling: Str,
+) -> Bool {
+  any id: SearchId {
+    is_of_a_register(state, id)
+      and state.searches.row(id) is some(filing)
+      and filing.withdrawal is none
+      and filing.search.result is :nothing_found | :found
+      and meaning.read_for(filing.search, village, year, spelling)
+      and state.books.row(filing.search.book) is some(entry)
+      and entry.book.series == series
+  }
+}
+
 proof fn searched_was_read_in_every_series(
   state: State,
   question: Question,
@@ -297,6 +362,28 @@ proof fn searched_was_read_in_every_series(
 ) {
   claim if on_file.reason(state, question, village, year, spelling, now).status is :searched {
     was_read_in_every_series(state, question, village, year, spelling)
+  }
+}
+
+proof fn searched_was_read_in_registers(
+  stretch: Stretch,
+  state: State,
+  question: Question,
+  village: Str,
+  year: Int,
+  spelling: Str,
+  now: Moment,
+) {
+  require question.registers_only
+  require stretch.status == on_file.reason(state, question, village, year, spelling, now).status
+  require on_file.are_the_series(stretch.series, state, question, village, year, spelling, now)
+  claim rests_on_registers(stretch, state, village, year, spelling)
+
+  on_file.searched_means_every_series(state, question, village, year, spelling, now)
+  prove every series: Series {
+    if on_file.is_searched(state, question, series, village, year, spelling) {
+      was_read_in_a_register(series, state, village, year, spelling)
+    }
   }
 }
 
