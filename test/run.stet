@@ -39,6 +39,7 @@ data Draft is Json {
   villages: List<Text>,
   years: Years,
   spellings: List<Text>,
+  registers_only: Bool = false,
 }
 
 const admin = Login { name: "admin", password: "a long password" }
@@ -108,6 +109,25 @@ fn report(api: web.Client, question: Str, name: Str) -> json.Doc {
 
 fn confirm(what: Literal, actual: Int, expected: Int) {
   if actual != expected { panic("{what} is {actual}, and should be {expected}") }
+}
+
+// A complete index of the whole question is searched. With `registers_only`, that changes nothing.
+fn insist_on_the_registers(api: web.Client, draft: Draft) {
+  covers = draft.villages.map(village => Span { village, years: all_years })
+  search(api, add_book(api, "complete_index", covers), draft.spellings)
+  strict = json.encode(Draft { ..draft, registers_only: true })
+  question = api.post_json<Saved>("/questions", strict).id
+
+  coverage = report(api, question, "coverage")
+  confirm("ruled_out", coverage.at("totals").at("ruled_out").int(), 75_000)
+  confirm("unsearched", report(api, question, "gaps").at("unsearched").int(), 225_000)
+  confirm(
+    "the effort's rows",
+    report(api, question, "effort").at("searches").items().count(),
+    1_500,
+  )
+  advice = report(api, question, "recommendations")
+  confirm("what the last book closes", advice.at("books").item(99).at("closes").int(), 200)
 }
 
 // Each register covers all of the question, so the first one is the whole plan. These are of
@@ -211,6 +231,7 @@ fn main() {
   advice = report(api, question, "recommendations")
   confirm("what the last book closes", advice.at("books").item(99).at("closes").int(), 200)
 
+  insist_on_the_registers(api, draft)
   plan_among_many_registers(api, villages, spellings)
   report_on_many_series(api, villages, spellings)
 
