@@ -68,7 +68,7 @@ researcher may, and an admin all that a librarian may.
 | `PUT /books/:id` | librarian | the whole book again, with the `revision` that was read |
 | `POST /searches` | researcher | `case`, `book`, `years`, `spellings`, `hours`, `result`, and optionally `finds` and `notes` |
 | `POST /searches/:id/withdrawal` | its researcher, or a librarian | `reason` |
-| `POST /questions` | researcher | `case`, `subject`, `records`, `villages`, `years`, `spellings`, and optionally `series` |
+| `POST /questions` | researcher | `case`, `subject`, `records`, `villages`, `years`, `spellings`, and optionally `series` and `registers_only` |
 | `GET /staff`, `/villages`, `/books`, `/searches`, `/questions` | researcher | `cursor` and `limit`. Books also take `village`, and the last two take `case` |
 | `GET /books/:id`, `/searches/:id`, `/questions/:id` | researcher | |
 | `GET /questions/:id/coverage`, `/gaps`, `/effort`, `/recommendations` | researcher | `limit` for recommendations: 10, or up to 100 |
@@ -81,6 +81,7 @@ researcher may, and an admin all that a librarian may.
   as `null`, so a `PUT` that leaves it out removes it. A book keeps its searches when its series
   changes. A save that would leave the catalogue with more than 20 names gets 422 `too_many_series`.
 - A question's `series` is a list of 1 to 20 names, or `null`.
+- A question's `registers_only` is `true` or `false`. Left out or `null`, it's `false`.
 - `result` is `nothing_found`, `found` or `inconclusive`. The first two say that every year was read
   for every spelling. `found` needs `finds`, each with a `village`, a `year`, a `spelling` and
   optionally the `entry`.
@@ -106,6 +107,7 @@ and the rest by code point. A series' state comes from its own books and their s
 | `open` | A surviving book could settle it |
 | `year_not_over` | The same, but not until the year has ended, in UTC. No book is recommended for it yet |
 | `incomplete_index_only` | Only an incomplete index survives |
+| `index_only` | In its place with `registers_only`: only an index survives, complete or not |
 | `not_catalogued` | No book is known to cover it |
 | `lost` | Every book that covered it is lost |
 
@@ -119,6 +121,7 @@ A combination has the first of these reasons that applies:
 | `unsearched` | `open` | One is `open` |
 | `unsearched` | `year_not_over` | One is `year_not_over` |
 | `unsearched` | `incomplete_index_only` | One is `incomplete_index_only` |
+| `unsearched` | `index_only` | One is `index_only` |
 | `no_records` | `not_catalogued` | One is `not_catalogued` |
 | `no_records` | `partly_lost` | One is `searched`, and the rest are `lost` |
 | `no_records` | `lost` | All are `lost` |
@@ -137,6 +140,22 @@ series, searches of any other are left out.
 what's left, and so on, each with its `series` and the villages, spellings and years to read. A book
 closes what's `open` in its own series, even where another series is lost or still to be read.
 
+### Insisting on the registers
+Even a complete index can misspell a name or skip a line, so some courts accept only the register. For
+a question with `"registers_only":true`, with or without `series`, only a search of a register settles
+anything:
+- **Coverage and gaps.** Ground that a surviving register holds stays `open`, or `year_not_over`, until
+  a register of that series is searched, however often its indexes were. Where only an index survives,
+  it's `index_only`.
+- **Recommendations.** The plan has only registers, even where their indexes have been searched.
+- **Effort.** Searches of indexes are left out, with their hours. A search of a register is judged only
+  against other searches of registers in its series.
+- **A find in an index still counts.** It's listed, and its combination is never `ruled_out`.
+- **The book has to have been a register ever since it was searched.** If a librarian makes it an index,
+  even for a moment, it has to be searched again.
+
+The same searches go on counting for every other question as they always did.
+
 ## What's proved, and what's tested
 These are proved for any stored books and searches, from the rows to the record that a route replies
 with. src/reports.stet has the main claims, and src/meaning.stet and src/on_file.stet define the terms.
@@ -148,42 +167,49 @@ with. src/reports.stet has the main claims, and src/meaning.stet and src/on_file
 - A series is searched exactly when a finished search that isn't withdrawn read the combination, and was
   posted after its year had ended, in a register or a complete index that held it and had the
   question's type of record, then and ever since, and that's in the series now. So an incomplete index
-  never rules a record out.
+  never rules a record out. With `registers_only`, the book has to be a register, then and ever since,
+  so no index does.
 - A combination is searched exactly when some series counts, and all that count are searched. So nothing
   is ruled out while one of them is unread, lost, uncatalogued or only in an incomplete index.
 - If neither the question nor any book names a series, the reason follows from the unnamed one alone.
 - No edit to a book makes an earlier search of it settle more of that book, and an edit takes away only
-  what the edited book can't close. An edit that keeps the book's series, covers and type of record,
-  such as marking years lost, makes nothing searched.
+  what the edited book can't close for that question. An edit that keeps the book's series, covers and
+  type of record, such as marking years lost or making an index a register, makes nothing searched.
 - Nothing is ruled out where a search that isn't withdrawn found an entry, if its book had the
-  question's type of record then or has it now, in any series. The report lists those finds, and no others.
+  question's type of record then or has it now, in any series and any kind of book. The report lists
+  those finds, and no others.
 - The gaps have every unsearched combination, and no other. Their `unsearched` and `not_catalogued`
   are exact.
 
 **Recommendations**
 - A book is never recommended for ground that's searched in its series, that it can't close, whose year
   isn't over, or that an earlier book of its series in the plan closes. Nor is one whose series the
-  question leaves out.
-- Each book closes the most of what's left, and `closes` says how much. The lower id wins a tie.
+  question leaves out, or an index if the question has `registers_only`.
+- Each book closes the most of what's left, among those that the question accepts, and `closes` says how
+  much. The lower id wins a tie.
 - A plan that's shorter than its `limit` covers all that's open in each series that counts.
 
 **Effort**
 - Every search that counts and read part of the question is listed, with its book's series, unless the
-  question leaves that series out. No withdrawn one is listed, nor one of such a series.
+  question leaves that series out. No withdrawn one is listed, nor one of such a series. With
+  `registers_only`, just those are listed whose book was a register when they were posted and is one now.
 - `read`, `closed` and `repeated` are exact, taking each series' searches in the order of their ids.
   Ground that a search was the first in its series to settle, or to read, is never counted as repeated.
+  With `registers_only`, nor is ground that had only been read in indexes.
 
 These are proved of the functions that turn a request into a row:
 - A search is accepted exactly when its book holds some of its years, its finds agree with its result
   and each find is inside it. It keeps just the spellings, finds, hours and result that were posted,
   and is credited with just the years that were named, in the villages that its book holds.
-- A question keeps just the villages, years, spellings, series and type of record that were sent.
+- A question keeps just the villages, years, spellings, series, type of record and `registers_only` that
+  were sent.
 
 These are proved for every route, and are checked on every change too:
 - No search is altered, removed or filed in another's name, and only its researcher or a librarian
   withdraws one. A new search saves its book's kind, type of record and revision as they are.
 - Only a librarian changes the catalogue, and nothing is removed from it. A book's first known type
-  of record is remembered, and so is the ground that each edit adds.
+  of record is remembered, and so are the ground that each edit adds and the last edit that turned an
+  index into a register.
 - No question is edited or removed.
 
 It's also proved that every route but `POST /login` and `GET /healthz` asks for a token.
@@ -195,6 +221,7 @@ them are unknown, and a search with no `book_records` is taken to be of its book
 - which typed spellings, series, villages and cases count as the same one, and that no village is
   added twice
 - that a book keeps the series that was sent, and that the catalogue has at most 20
+- that a question that was already on file doesn't have `registers_only`
 - that a stretch is as long as it can be
 - that an upgrade changes nothing in a saved search or question but its spellings' invisible characters,
   apostrophes and hyphens
