@@ -378,13 +378,6 @@ proof fn searched_was_read_in_registers(
   require stretch.status == on_file.reason(state, question, village, year, spelling, now).status
   require on_file.are_the_series(stretch.series, state, question, village, year, spelling, now)
   claim rests_on_registers(stretch, state, village, year, spelling)
-
-  on_file.searched_means_every_series(state, question, village, year, spelling, now)
-  prove every series: Series {
-    if on_file.is_searched(state, question, series, village, year, spelling) {
-      was_read_in_a_register(series, state, village, year, spelling)
-    }
-  }
 }
 
 proof fn ruled_out_is_safe(
