@@ -160,24 +160,31 @@ The same searches go on counting for every other question as they always did.
 These are proved for any stored books and searches, from the rows to the record that a route replies
 with. src/reports.stet has the main claims, and src/meaning.stet and src/on_file.stet define the terms.
 
+**They're about what was posted, not what was read in the archive.** A search is taken to have read
+every village in its book, as the book was catalogued when the search was posted. So reading just the
+village that a plan names rules out the book's other villages too. And an incomplete index counts as a
+complete one if it's marked complete between the reading and the posting.
+
 **Coverage and gaps**
 - Each combination in a question is in exactly one stretch, with the status and the reason in the
   table above. That stretch lists just the series that count, in order, each with its state. The totals
   add up to villages × years × spellings, and they and the breakdowns count those same combinations.
-- A series is searched exactly when a finished search that isn't withdrawn read the combination, and was
-  posted after its year had ended, in a register or a complete index that held it and had the
-  question's type of record, then and ever since, and that's in the series now. So an incomplete index
-  never rules a record out. With `registers_only`, the book has to be a register, then and ever since,
-  so no index does.
+- A series is searched for a combination exactly when some search read it, and all of these hold:
+  - The search was finished, isn't withdrawn, and was posted after the year had ended.
+  - Its book is in that series now.
+  - Ever since the search was posted, the book has held that village and year, had the question's type
+    of record, and been a register or a complete index. With `registers_only`, it has been a register.
+- So an incomplete index never rules a record out, and with `registers_only` no index does.
 - A combination is searched exactly when some series counts, and all that count are searched. So nothing
   is ruled out while one of them is unread, lost, uncatalogued or only in an incomplete index.
 - If neither the question nor any book names a series, the reason follows from the unnamed one alone.
-- No edit to a book makes an earlier search of it settle more of that book, and an edit takes away only
-  what the edited book can't close for that question. An edit that keeps the book's series, covers and
-  type of record, such as marking years lost or making an index a register, makes nothing searched.
-- Nothing is ruled out where a search that isn't withdrawn found an entry, if its book had the
-  question's type of record then or has it now, in any series and any kind of book. The report lists
-  those finds, and no others.
+- No edit to a book makes an earlier search settle more of that book. The search loses only the ground
+  that a new search of the edited book couldn't settle.
+- An edit that keeps a book's series, covers and type of record, such as marking years lost or making
+  an index a register, makes nothing searched. An edit to one of those three can rule ground out.
+- Nothing is ruled out where a search that isn't withdrawn found an entry under the same spelling. That
+  goes for any series and any kind of book, if the book had the question's type of record then or has
+  it now. The report lists those finds, and no others.
 - The gaps have every unsearched combination, and no other. Their `unsearched` and `not_catalogued`
   are exact.
 
@@ -190,9 +197,10 @@ with. src/reports.stet has the main claims, and src/meaning.stet and src/on_file
 - A plan that's shorter than its `limit` covers all that's open in each series that counts.
 
 **Effort**
-- Every search that counts and read part of the question is listed, with its book's series, unless the
-  question leaves that series out. No withdrawn one is listed, nor one of such a series. With
-  `registers_only`, just those are listed whose book was a register when they were posted and is one now.
+- Every search that read part of the question is listed, with its book's series, if the book had the
+  question's type of record then or has it now. The exceptions are never listed: a withdrawn search,
+  one in a series that the question leaves out, and, with `registers_only`, one whose book was an index
+  when it was posted or is one now.
 - `read`, `closed` and `repeated` are exact, taking each series' searches in the order of their ids.
   Ground that a search was the first in its series to settle, or to read, is never counted as repeated.
   With `registers_only`, nor is ground that had only been read in indexes.
@@ -215,11 +223,15 @@ These are proved for every route, and are checked on every change too:
 It's also proved that every route but `POST /login` and `GET /healthz` asks for a token.
 
 **Where the proofs stop.** They take the store's word for its rows and indexes, and say nothing of a
-request that panics or runs out of time or memory. Edits to a book from before the server recorded
-them are unknown, and a search with no `book_records` is taken to be of its book's first known type
-(see NOTES.md). These are only tested, mostly by comparing the running server with a plain model:
+request that panics or runs out of time or memory. "Ever since" covers only the edits that the server
+recorded, and older releases recorded fewer. So a register that was made a complete index and put back,
+before there was `registers_only`, is taken to have been a register throughout. A search with no
+`book_records` is taken to be of its book's first known type. NOTES.md says what to do about both.
+
+These are only tested, mostly by comparing the running server with a plain model:
 - which typed spellings, series, villages and cases count as the same one, and that no village is
-  added twice
+  added twice. Some that a reader would call the same are kept apart, such as ÇELİK and Çelik (see
+  REVIEWS.md), and a find under one doesn't keep the other from being ruled out
 - that a book keeps the series that was sent, and that the catalogue has at most 20
 - that a question that was already on file doesn't have `registers_only`
 - that a stretch is as long as it can be
