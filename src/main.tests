@@ -1376,6 +1376,84 @@ test "with registers_only, the register is still to be read after its index, and
   })
 }
 
+// ## Searching some of a book's villages
+
+// Returns the ids of Wola and Lipa, and of a register that covers both.
+fn add_wola_and_lipa(librarian: TestClient) -> (Text, Text, Text) {
+  (wola, lipa) = (add_village(librarian, "Wola"), add_village(librarian, "Lipa"))
+  book = add_book(librarian, births(:register, [span(wola, 1800, 1899), span(lipa, 1800, 1899)]))
+  (wola, lipa, book)
+}
+
+// `villages` is JSON, so that it can be malformed.
+fn post_with_villages(researcher: TestClient, search: Posting, villages: Str) -> Reply {
+  researcher.post("/searches", "\{\"villages\":{villages},{json.encode(search)[1..]}")
+}
+
+test "a search that names its villages is credited with only those" with scenarios {
+  with_server(() => {
+    admin = log_in("admin")
+    (wola, lipa, book) = add_wola_and_lipa(admin)
+    search = posting(book, 1850, 1859, ["Nowak"])
+    filed = post_with_villages(admin, search, json.encode([wola]))
+    expect filed.json_at("ground") == json.encode([span(wola, 1850, 1859)])
+
+    (on_wola, on_lipa) = (ask_fifties(admin, wola), ask_fifties(admin, lipa))
+    expect stretches(admin.get("{on_wola}/coverage")) == "1850-1859 ruled_out"
+    expect admin.get("{on_wola}/effort").json_at("hours") == "2.00"
+    expect stretches(admin.get("{on_lipa}/coverage")) == "1850-1859 open"
+    expect plan_of(admin, on_lipa) == ["{book} null 10"]
+    expect effort_of(admin, on_lipa) == []
+
+    if each(true, false) {
+      _ = add_search(admin, search)
+    } else {
+      expect post_with_villages(admin, search, "null").status() == 201
+    }
+
+    on_both = ask(admin, draft([wola, lipa], 1850, 1859, ["Nowak"]))
+    expect admin.get("{on_both}/coverage").int_at("totals.ruled_out") == 20
+    effort = admin.get("{on_both}/effort")
+    expect counts(effort, 1) == [20, 10, 10]
+    expect effort.json_at("searches.1.repeated_hours") == "1.00"
+  })
+}
+
+test "a search names 1 to 500 known villages, and those that its book doesn't hold are left out"
+    with scenarios {
+  with_server(() => {
+    admin = log_in("admin")
+    (wola, lipa, book) = add_wola_and_lipa(admin)
+    dabrowa = add_village(admin, "Dąbrowa")
+    search = posting(book, 1850, 1859, ["Nowak"])
+    for bad in ["[]", "[null]", json.quote(wola), json.encode(List.filled(501, wola))] {
+      expect post_with_villages(admin, search, bad).status() == 400
+    }
+
+    found_in_lipa = Posting {
+      ..search,
+      result: :found,
+      finds: [Find { village: lipa, year: 1855, spelling: "Nowak" }],
+    }
+
+    refusals: List<(Posting, List<Text>, Text)> = [
+      (search, [wola, "nowhere"], "unknown_village"),
+      (search, [dabrowa], "nothing_to_read"),
+      (found_in_lipa, [wola], "find_outside_search"),
+    ]
+    for (sent, villages, code) in refusals {
+      reply = post_with_villages(admin, sent, json.encode(villages))
+      expect reply.status() == 422 and reply.text_at("error") == code
+    }
+
+    expect admin.get("/searches").int_at("items.size") == 0
+    for villages in [json.encode([wola, dabrowa, wola]), json.encode(List.filled(500, wola))] {
+      expect post_with_villages(admin, search, villages).json_at("ground")
+        == json.encode([span(wola, 1850, 1859)])
+    }
+  })
+}
+
 // ## Every route
 
 // The next two tests find each route by themselves. This gives them something to work on.
