@@ -21,10 +21,13 @@ pub type Outcome = nothing_found | found | inconclusive
 pub data Find is Json { village: VillageId, year: Year, spelling: Spelling, entry: Notes = "" }
 pub type Finds = List<Find> where it.size <= 500, "must have at most 500 entries"
 
+pub type ReadVillages = List<VillageId> where 1 <= it.size <= 500, "must have 1 to 500 entries"
+
 // What a researcher sends.
 pub data Posting {
   case: Name,
   book: BookId,
+  villages: ReadVillages? = none,  // If it names none, all of the book's were read.
   years: Years,
   spellings: spellings.TypedList,
   hours: HoursSpent,
@@ -129,24 +132,33 @@ fn SearchV1.upgraded(self) -> SearchV2 {
 
 pub type Refusal = nothing_to_read | finds_contradict_result | find_outside_search
 
+// Whether the researcher says that they read this village and year, and the book holds it.
+spec fn was_read(posting: Posting, book: Book, village: Str, year: Int) -> Bool {
+  (posting.villages is none or (posting.villages is some(named) and named.has(village)))
+    and posting.years.from <= year <= posting.years.to
+    and meaning.holds(book, village, year)
+}
+
 spec fn has_pages_to_read(posting: Posting, book: Book) -> Bool {
   any village: VillageId {
-    any year: Year {
-      posting.years.from <= year <= posting.years.to and meaning.holds(book, village, year)
-    }
+    any year: Year { was_read(posting, book, village, year) }
   }
 }
 
 pub fn from_posting(posting: Posting, book: Book) -> Search {
-  // **Only what was there to read.** A search is credited with just the years that the researcher
-  // named, in the villages that the book then held.
+  // **Only what was there to read.** A search is credited with just the villages and years that the
+  // researcher named, as far as the book then held them.
   claim if succeeds {
     every village: VillageId {
       every year: Year {
-        meaning.lists(result.ground, village, year)
-          == (posting.years.from <= year <= posting.years.to and meaning.holds(book, village, year))
+        meaning.lists(result.ground, village, year) == was_read(posting, book, village, year)
       }
     }
+  }
+
+  // **A village that's left out is never ruled out,** since a search only settles its ground.
+  claim if succeeds and posting.villages is some(named) {
+    every span in result.ground { named.has(span.village) }
   }
 
   claim if succeeds {
@@ -187,8 +199,7 @@ pub fn from_posting(posting: Posting, book: Book) -> Search {
       and (posting.result is not :nothing_found or posting.finds.size == 0)
       and (posting.result is not :found or posting.finds.size > 0)
       and every find in posting.finds {
-        posting.years.from <= find.year <= posting.years.to
-          and meaning.holds(book, find.village, find.year)
+        was_read(posting, book, find.village, find.year)
           and any typed in posting.spellings { normalize(typed) == normalize(find.spelling) }
       })
 

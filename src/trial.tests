@@ -10,7 +10,7 @@ import ./coverage_report { Coverage, Gaps, LineReport }
 import ./effort
 import ./model { Combination, Model }
 import ./samples { births, draft, posting, span }
-import ./searches { Find, Hours, Posting }
+import ./searches { Find, Hours, Posting, ReadVillages }
 import ./spellings as spelling_types { Typed }
 import ./tally
 import ./years { Years }
@@ -241,18 +241,31 @@ fn Trial.withdraw(edit self) {
   expect @client.post("/searches/{search.id}/withdrawal", `{"reason":"oops"}`).status() == 200
 }
 
+// Half of the searches name no villages. The rest may name one twice, or one that isn't in the
+// book.
+fn Trial.some_villages(edit self) -> List<Text> {
+  var named = List<Text>()
+  if @rng.below(2) == 0 { return named }
+  for _ in 0..1 + @rng.below(3) { named.push(@villages[@rng.below(@villages.size)]) }
+
+  named
+}
+
 fn Trial.search(edit self) {
   (book_id, range) = (@some_book_id(), @some_years())
   book = @model.book(book_id)
   (one, another) = (spellings[@rng.below(3)], spellings[@rng.below(3)])
   names: List<Text> = if one == another { [one] } else { [one, another] }
-  read = combinations(@villages, names, range).filter(at => book.holds(at.village, at.year))
+  named = @some_villages()
+  read = combinations(@villages, names, range)
+    .filter(at => book.holds(at.village, at.year) and (named.is_empty() or named.has(at.village)))
   hundredths = 1 + @rng.below(800)
   finds = read.filter(_ => @rng.below(12) == 0)
   is_finished = @rng.below(5) > 0
   as_typed = (typed(edit @rng, one.upper_ascii()), typed(edit @rng, another))
   sent = Posting {
     ..posting(book_id, range.from, range.to, [as_typed.0, as_typed.1]),
+    villages: ReadVillages.of(named),
     hours: hours_of(hundredths),
     result: if not is_finished {
       :inconclusive
