@@ -12,7 +12,8 @@ None.
    held that village and that type of record then. Nothing is ruled out where somebody found an entry,
    in any series, whichever of the apostrophes or hyphens below they typed. Nothing is ruled out while
    a series that counts is unread, lost, uncatalogued or only in an incomplete index. No year is
-   settled by a search that was posted before it ended, in UTC, however much later we ask.
+   settled by a search that was posted before it ended, in UTC, however much later we ask. A search
+   never rules out a village that it leaves out.
 
    No edit to the catalogue makes anything searched, with one exception: correcting a book's series,
    covers or type of record can, by changing which series count or which one a search belongs to.
@@ -64,8 +65,9 @@ None.
   there were such questions.
 - If a book's type of record has changed since a search, that search settles nothing. Its finds count
   for both types, and it's in the effort report for both.
-- A search covers all of its book's villages. Years that the book doesn't hold are left out of its
-  `ground`, and a search with nothing left is refused.
+- A search covers the villages that it names, or else all of its book's. Villages and years that the
+  book doesn't hold are left out of its `ground`, and a search with nothing left is refused. The limit
+  of 500 villages is on the list as it's sent, before repeats merge.
 - A find has to be inside its search. It keeps its combination from being ruled out even if it came
   from an incomplete index or an inconclusive search, until that search is withdrawn.
 - Spellings are the same if they differ only in case, extra spaces, invisible characters or how an

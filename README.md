@@ -66,7 +66,7 @@ researcher may, and an admin all that a librarian may.
 | `POST /villages`, `PUT /villages/:id` | librarian | `name` |
 | `POST /books` | librarian | `title`, `records`, `kind`, `covers`, and optionally `series`, `lost` and `notes` |
 | `PUT /books/:id` | librarian | the whole book again, with the `revision` that was read |
-| `POST /searches` | researcher | `case`, `book`, `years`, `spellings`, `hours`, `result`, and optionally `finds` and `notes` |
+| `POST /searches` | researcher | `case`, `book`, `years`, `spellings`, `hours`, `result`, and optionally `villages`, `finds` and `notes` |
 | `POST /searches/:id/withdrawal` | its researcher, or a librarian | `reason` |
 | `POST /questions` | researcher | `case`, `subject`, `records`, `villages`, `years`, `spellings`, and optionally `series` and `registers_only` |
 | `GET /staff`, `/villages`, `/books`, `/searches`, `/questions` | researcher | `cursor` and `limit`. Books also take `village`, and the last two take `case` |
@@ -82,6 +82,11 @@ researcher may, and an admin all that a librarian may.
   changes. A save that would leave the catalogue with more than 20 names gets 422 `too_many_series`.
 - A question's `series` is a list of 1 to 20 names, or `null`.
 - A question's `registers_only` is `true` or `false`. Left out or `null`, it's `false`.
+- **Name a search's `villages` whenever you didn't read all of the book's,** as when a plan sends you to
+  just one of them. It's a list of 1 to 500 ids. The search is credited with only those, its finds have
+  to be in them, and its hours are spread over just that ground. Left out or `null`, it says that every
+  village in the book was read, and can rule them all out, for every case. An id that isn't in the
+  catalogue gets 422 `unknown_village`.
 - `result` is `nothing_found`, `found` or `inconclusive`. The first two say that every year was read
   for every spelling. `found` needs `finds`, each with a `village`, a `year`, a `spelling` and
   optionally the `entry`.
@@ -160,10 +165,9 @@ The same searches go on counting for every other question as they always did.
 These are proved for any stored books and searches, from the rows to the record that a route replies
 with. src/reports.stet has the main claims, and src/meaning.stet and src/on_file.stet define the terms.
 
-**They're about what was posted, not what was read in the archive.** A search is taken to have read
-every village in its book, as the book was catalogued when the search was posted. So reading just the
-village that a plan names rules out the book's other villages too. And an incomplete index counts as a
-complete one if it's marked complete between the reading and the posting.
+**They're about what was posted, not what was read in the archive.** A search that names no `villages` is
+taken to have read every village in its book, as the book was catalogued when the search was posted. And
+an incomplete index counts as a complete one if it's marked complete between the reading and the posting.
 
 **Coverage and gaps**
 - Each combination in a question is in exactly one stretch, with the status and the reason in the
@@ -206,9 +210,10 @@ complete one if it's marked complete between the reading and the posting.
   With `registers_only`, nor is ground that had only been read in indexes.
 
 These are proved of the functions that turn a request into a row:
-- A search is accepted exactly when its book holds some of its years, its finds agree with its result
-  and each find is inside it. It keeps just the spellings, finds, hours and result that were posted,
-  and is credited with just the years that were named, in the villages that its book holds.
+- A search is accepted exactly when its book holds some of its villages and years, its finds agree with
+  its result and each find is inside it. It keeps just the spellings, finds, hours and result that were
+  posted, and is credited with just the villages and years that were named, as far as its book holds
+  them. So it never rules out a village that it leaves out. Refusing an unknown village is only tested.
 - A question keeps just the villages, years, spellings, series, type of record and `registers_only` that
   were sent.
 

@@ -54,6 +54,7 @@ fn post(caller: Researcher, request: Request, posting: Posting) -> Response {
   database.write(request, caller, (state, tx) => {
     entry = state.books.get(posting.book)
       else fail error.new(422, "that book isn't in the catalogue", code: "unknown_book")
+    if posting.villages is some(named) { state.check_villages(named) }
     search = searches.from_posting(posting, entry.book) catch refusal { fail explain(refusal) }
 
     id = tx.new_id()
@@ -71,7 +72,7 @@ fn post(caller: Researcher, request: Request, posting: Posting) -> Response {
 
 fn explain(refusal: Refusal) -> error.Error {
   reason: error.Sentence = match refusal {
-    :nothing_to_read => "the book has no surviving pages for those years"
+    :nothing_to_read => "the book has no surviving pages for those villages and years"
     :finds_contradict_result => "a result of found needs finds, and nothing_found can't have any"
     :find_outside_search => "a find's village, year or spelling isn't one that was searched"
   }

@@ -209,7 +209,7 @@ pub fn from_posting(posting: Posting, book: Book) -> Search {
     book_kind: book.kind,
     book_records: book.records,
     years: posting.years,
-    ground: book.ground_in(posting.years),
+    ground: posting.ground_in(book),
     spellings: spellings.normalize_all(posting.spellings),
     hours: posting.hours,
     result: posting.result,
@@ -224,6 +224,12 @@ pub fn from_posting(posting: Posting, book: Book) -> Search {
 
   if search.refusal() is some(reason) { fail reason }
   search
+}
+
+fn Posting.ground_in(self, book: Book) -> List<Span> {
+  ground = book.ground_in(@years)
+  named = Set.of(@villages else return ground)
+  ground.filter(span => named.has(span.village))
 }
 
 fn Search.refusal(self) -> Refusal? {
