@@ -1454,6 +1454,49 @@ test "a search names 1 to 500 known villages, and those that its book doesn't ho
   })
 }
 
+// ## What an edit leaves out
+
+test "an edit keeps the series, lost years and notes that it leaves out" with scenarios {
+  with_server(() => {
+    admin = log_in("admin")
+    (wola, unnamed) = add_wola(admin)
+    _ = read_fifties(admin, unnamed)
+    jewish = add_book(admin, Book {
+      ..register_of(wola, "Jewish"),
+      lost: [Years { from: 1850, to: 1854 }],
+      notes: "Water damage",
+    })
+
+    (path, question) = ("/books/{jewish}", ask_fifties(admin, wola))
+    expect stretches(admin.get("{question}/coverage")) == "1850-1854 partly_lost, 1855-1859 open"
+
+    // Each has what's sent besides the required fields, what the book then has, and the coverage.
+    edits: List<(Text, Text, Text)> = [
+      (
+        "",
+        `"jewish" [{"from":1850,"to":1854}] "Water damage"`,
+        "1850-1854 partly_lost, 1855-1859 open",
+      ),
+      (`,"lost":[]`, `"jewish" [] "Water damage"`, "1850-1859 open"),
+      (`,"series":null`, `null [] "Water damage"`, "1850-1859 ruled_out"),
+      (`,"notes":""`, `null [] ""`, "1850-1859 ruled_out"),
+    ]
+    required = `"title":"Jewish births","records":"births","kind":"register","covers":`
+      + json.encode([span(wola, 1800, 1899)])
+    for done, (sent, kept, coverage) in edits {
+      expect admin.put(path, "\{\"revision\":{done + 1},{required}{sent}}").status() == 200
+      book = admin.get(path)
+      expect book.text_at("title") == "Jewish births"
+      expect ["series", "lost", "notes"].map(name => book.json_at(name)).join(" ") == kept
+      expect stretches(admin.get("{question}/coverage")) == coverage
+    }
+
+    for bad in [`"lost":null`, `"notes":null`] {
+      expect admin.put(path, "\{\"revision\":5,{required},{bad}}").status() == 400
+    }
+  })
+}
+
 // ## Every route
 
 // The next two tests find each route by themselves. This gives them something to work on.
