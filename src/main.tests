@@ -1497,6 +1497,44 @@ test "an edit keeps the series, lost years and notes that it leaves out" with sc
   })
 }
 
+// The fields are read from the reply, so one that's added later is tried too.
+test "whichever fields an edit leaves out, it's refused or it keeps them" with scenarios {
+  with_server(() => {
+    admin = log_in("admin")
+    wola = add_village(admin, "Wola")
+    lost: List<Years> = [Years { from: 1850, to: 1854 }]
+    book = add_book(admin, Book { ..register_of(wola, "Jewish"), lost, notes: "Water damage" })
+    _ = hire("lee", "librarian")
+    lee = try_log_in("lee").text_at("id")
+
+    edits: List<(Text, Text, List<Text>)> = [
+      ("/books/{book}", admin.get("/books/{book}").body, ["series", "lost", "notes"]),
+      ("/villages/{wola}", admin.get("/villages").json_at("items.0"), []),
+      ("/staff/{lee}", `{"role":"librarian","disabled":true}`, []),
+    ]
+    for (path, shown, optional) in edits {
+      var fields = json.decode<Map<Text, json.Tree>>(shown)
+      fields.retain((name, _) => name != "id")
+      for choice in 0..1 << fields.size {
+        var sent = copy fields, is_allowed = true
+        for at, name in fields.keys() {
+          if (choice >> at) % 2 == 0 { continue }
+          _ = sent.swap_remove(name)
+          is_allowed = is_allowed and optional.has(name)
+        }
+
+        reply = admin.put(path, json.encode(sent))
+        expect reply.status() == if is_allowed { 200 } else { 400 }
+        if not is_allowed { continue }
+        for name, edit value in fields {
+          if name == "revision" { value = json.decode<json.Tree>(reply.json_at(name)) }
+          expect reply.json_at(name) == value.json()
+        }
+      }
+    }
+  })
+}
+
 // ## Every route
 
 // The next two tests find each route by themselves. This gives them something to work on.
