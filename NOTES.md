@@ -27,6 +27,7 @@ None.
 6. A posted search is never lost, altered or put in somebody else's name. It can only be withdrawn,
    and then stays on file.
 7. Only the firm's staff see anything, and only a librarian changes the catalogue.
+8. An edit never removes what it doesn't mention.
 
 ## Other rules
 - One finished search of a register or a complete index settles a village and year for its series,

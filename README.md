@@ -65,7 +65,7 @@ researcher may, and an admin all that a librarian may.
 | `PUT /staff/:id` | admin | `role`, `disabled` |
 | `POST /villages`, `PUT /villages/:id` | librarian | `name` |
 | `POST /books` | librarian | `title`, `records`, `kind`, `covers`, and optionally `series`, `lost` and `notes` |
-| `PUT /books/:id` | librarian | the whole book again, with the `revision` that was read |
+| `PUT /books/:id` | librarian | the same, with the `revision` that was read |
 | `POST /searches` | researcher | `case`, `book`, `years`, `spellings`, `hours`, `result`, and optionally `villages`, `finds` and `notes` |
 | `POST /searches/:id/withdrawal` | its researcher, or a librarian | `reason` |
 | `POST /questions` | researcher | `case`, `subject`, `records`, `villages`, `years`, `spellings`, and optionally `series` and `registers_only` |
@@ -78,8 +78,10 @@ researcher may, and an admin all that a librarian may.
 - `years` include both ends. For a boundary change, end the village's years in one book's `covers`
   and begin them in another's. For a lost volume, or lost pages, list the years in `lost`.
 - A book's `series` is a name of 1 to 100 characters. Books with none form one unnamed series, shown
-  as `null`, so a `PUT` that leaves it out removes it. A book keeps its searches when its series
-  changes. A save that would leave the catalogue with more than 20 names gets 422 `too_many_series`.
+  as `null`. A book keeps its searches when its series changes. A save that would leave the catalogue
+  with more than 20 names gets 422 `too_many_series`.
+- A `PUT` that leaves out `series`, `lost` or `notes` keeps what the book has. To remove them, send
+  `null` for `series`, `[]` for `lost` or `""` for `notes`.
 - A question's `series` is a list of 1 to 20 names, or `null`.
 - A question's `registers_only` is `true` or `false`. Left out or `null`, it's `false`.
 - **Name a search's `villages` whenever you didn't read all of the book's,** as when a plan sends you to
@@ -238,6 +240,7 @@ These are only tested, mostly by comparing the running server with a plain model
   added twice. Some that a reader would call the same are kept apart, such as ÇELİK and Çelik (see
   REVIEWS.md), and a find under one doesn't keep the other from being ruled out
 - that a book keeps the series that was sent, and that the catalogue has at most 20
+- that an edit keeps whatever it leaves out
 - that a question that was already on file doesn't have `registers_only`
 - that a stretch is as long as it can be
 - that an upgrade changes nothing in a saved search or question but its spellings' invisible characters,

@@ -5,7 +5,7 @@ import json { Json }
 import server/http { Created, Reply, Request, Response }
 import server/verbs { Verbs }
 import ./access { Librarian, Researcher }
-import ./catalogue { Book, BookDraft, BookId, CatalogueEntry }
+import ./catalogue { Book, BookDraft, BookEdit, BookId, CatalogueEntry }
 import ./paging
 import ./state { database, State }
 
@@ -54,7 +54,7 @@ fn add(librarian: Librarian, request: Request, draft: BookDraft) -> Response {
 }
 
 // `revision` is the one that the librarian read, so that two of them can't undo each other's work.
-data Revised is Json { revision: Int, book: Flat<BookDraft> }
+data Revised is Json { revision: Int, book: Flat<BookEdit> }
 
 fn revise(librarian: Librarian, request: Request, id: Str, revised: Revised) -> Response {
   database.write(request, librarian.caller, (state, tx) => {
@@ -64,7 +64,7 @@ fn revise(librarian: Librarian, request: Request, id: Str, revised: Revised) -> 
       fail error.conflict("the book is now at revision {current.revision}", code: "stale_revision")
     }
 
-    book = catalogue.from_draft(revised.book.value)
+    book = current.book.edited(revised.book.value)
     state.check_villages(book.covers.map(span => span.village))
     entry = current.revised(book)
     state.books.put(id, entry)

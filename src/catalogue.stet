@@ -45,7 +45,7 @@ fn are_apart(spans: [Span]) -> Bool {
 
 pub type LostYears = List<Years> where it.size <= 50, "must have at most 50 entries"
 
-// What a librarian sends.
+// What a librarian sends to add a book.
 pub data BookDraft {
   title: Name,
   records: RecordType,
@@ -57,6 +57,20 @@ pub data BookDraft {
 }
 
 pub BookDraft is Json
+
+// What a librarian sends to edit one. A field that's none was left out, and a `series` of
+// `some(none)` is the null that removes it.
+pub data BookEdit {
+  title: Name,
+  records: RecordType,
+  kind: BookKind,
+  covers: Spans,
+  lost: LostYears?,
+  notes: Notes?,
+  series: spellings.Typed??,
+}
+
+pub BookEdit is Json { null_is_none = false }
 
 pub data Book {
   title: Name,
@@ -73,6 +87,16 @@ pub Book is Json { writes_null = true }
 pub fn from_draft(draft: BookDraft) -> Book {
   BookDraft { title, records, kind, covers, lost, notes, series: typed } = draft
   Book { title, records, kind, covers, lost, notes, series: typed.map(name => normalize(name)) }
+}
+
+// The book keeps whatever the edit leaves out.
+pub fn Book.edited(self, sent: BookEdit) -> Book {
+  BookEdit { title, records, kind, covers, lost, notes, series: typed } = sent
+  var book = Book { ..self, title, records, kind, covers }
+  if lost is some(stretches) { book.lost = stretches }
+  if notes is some(text) { book.notes = text }
+  if typed is some(given) { book.series = given.map(name => normalize(name)) }
+  book
 }
 
 pub fn spans_include(spans: [Span], village: Str, year: Int) -> Bool {

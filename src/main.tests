@@ -852,8 +852,7 @@ test "a book's series is shown as a spelling is, and can be given, changed or re
     expect long.text_at("series") == "i\u{307}".repeat(100)
 
     unnamed = samples.revised(3, births(:register, []))
-    body = each(copy unnamed, unnamed.replace(`,"series":null`, ""))
-    expect admin.put("/books/{id}", body).json_at("series") == "null"
+    expect admin.put("/books/{id}", unnamed).json_at("series") == "null"
   })
 }
 
