@@ -156,6 +156,54 @@ test "a new password shuts out whoever knew the old one" with scenarios {
   })
 }
 
+// Restarts the server with a second admin, and with that name in DISABLE_ADMIN.
+fn start_without(name: Str) {
+  start(["ADMIN_NAME=second", "ADMIN_PASSWORD=second password", "DISABLE_ADMIN={name}"])
+}
+
+test "the operator shuts out an admin who leaves, and their searches still count" with scenarios {
+  with_server(() => {
+    (admin, id) = (log_in("admin"), try_log_in("admin").text_at("id"))
+    (wola, book) = add_wola(admin)
+    search = read_fifties(admin, book)
+
+    start_without("admin")
+    second = log_in("second")
+    staff = second.get("/staff")
+    expect staff.text_at("items.0.id") == id and staff.json_at("items.0.disabled") == "true"
+    expect second.get("/searches/{search}").text_at("researcher") == id
+    expect coverage_of(second, ask_fifties(second, wola)) == ["1850-1859 ruled_out (null searched)"]
+    expect second.put("/staff/{id}", `{"role":"librarian","disabled":false}`).status() == 403
+
+    restarts: List<List<Text>> = [
+      ["ADMIN_NAME=second", "ADMIN_PASSWORD=second password", "DISABLE_ADMIN=admin"],
+      ["ADMIN_NAME=admin", "ADMIN_PASSWORD=admin password", "DISABLE_ADMIN="],
+    ]
+    for settings in restarts {
+      expect admin.get("/searches").status() == 401 and try_log_in("admin").status() == 403
+      scenarios.power_loss()
+      start(settings)
+      expect second.get("/staff").body == staff.body
+    }
+
+    expect admin.get("/searches").status() == 401 and try_log_in("admin").status() == 403
+  })
+}
+
+test "the server doesn't start if DISABLE_ADMIN isn't an admin's name" with scenarios {
+  with_server(() => {
+    (admin, lee) = (log_in("admin"), hire("lee", "librarian"))
+    staff = admin.get("/staff")
+    kill()
+    since = scenarios.checkpoint()
+    start_without(each("nobody", "lee"))
+    expect since.exit_codes() == [2] and since.was_logged("DISABLE_ADMIN: isn't an admin's name")
+
+    start(["ADMIN_NAME=admin", "DISABLE_ADMIN="])
+    expect lee.get("/staff").body == staff.body
+  })
+}
+
 // ## Villages
 
 test "a village's name stays taken after a crash" with scenarios {
