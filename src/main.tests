@@ -6,6 +6,7 @@ import unicode
 import server/access_test { Customer }
 import server/request_search
 import server/scenarios { Reply, TestClient, anonymous, as_user, kill, move_clock, start }
+import ./access { Role }
 import ./catalogue { Book, BookKind, RecordType, Span }
 import ./coverage_report { LineReport }
 import ./samples { births, draft, posting, span }
@@ -201,6 +202,31 @@ test "the server doesn't start if DISABLE_ADMIN isn't an admin's name" with scen
 
     start(["ADMIN_NAME=admin", "DISABLE_ADMIN="])
     expect lee.get("/staff").body == staff.body
+  })
+}
+
+// A new role won't compile until this says how its people are shut out.
+test "whoever leaves can be shut out of every route, whatever their role" with scenarios {
+  with_server(() => {
+    role = each(Role.all)
+    name = if role is :admin { "admin" } else { "lee" }
+    leaver = if role is :admin { log_in(name) } else { hire(name, role.name) }
+    id = try_log_in(name).text_at("id")
+    match role {
+      :researcher | :librarian => {
+        leaving = json.object().put("role", role.name).put("disabled", true).finish()
+        expect log_in("admin").put("/staff/{id}", leaving).status() == 200
+      }
+      :admin => start_without(name)
+    }
+
+    expect try_log_in(name).status() == 403
+    routes =
+      scenarios.served_routes().filter(route => route.1 != "/login" and route.1 != "/healthz")
+    expect not routes.is_empty()
+    for (method, pattern) in routes {
+      expect leaver.call(method, pattern.replace(":id", id), "").status() == 401
+    }
   })
 }
 
