@@ -28,6 +28,7 @@ None.
    and then stays on file.
 7. Only the firm's staff see anything, and only a librarian changes the catalogue.
 8. An edit never removes what it doesn't mention.
+9. Anybody who leaves can be shut out.
 
 ## Other rules
 - One finished search of a register or a complete index settles a village and year for its series,
@@ -94,6 +95,9 @@ None.
   can be saved under its own name, in any case, but can't take its twin's.
 - Villages, books and questions are never removed, and a question is never edited. Staff who leave are
   disabled. An admin chooses each person's first password, and can't reset it.
+- `DISABLE_ADMIN` names one admin, in any case, who was added before that start. It may be the only one.
+  Nothing enables them again, so an admin who comes back needs a new name. An empty value is the same as
+  none, and a start that it refuses adds no admin.
 - Years are from 1000 to 2999. A question has at most 50 villages, 300 years and 20 spellings. A
   search has at most 20 spellings, 500 finds and 10,000 hours. A book has at most 500 entries in
   `covers` and 50 in `lost`. A request's body is at most 256 KiB.

@@ -14,7 +14,7 @@ to one firm.
     ADMIN_NAME=admin ADMIN_PASSWORD='a long password' tmp/main
 
 It listens on `HOST` and `PORT` (127.0.0.1:8080), and keeps its data in the folder `DATA` (data/).
-The two `ADMIN_` settings add an admin on the first start. In another shell:
+The two `ADMIN_` settings add an admin, on the first start with that name. In another shell:
 
 ```sh
 token=$(curl -s 127.0.0.1:8080/login --json '{"name":"admin","password":"a long password"}' |
@@ -52,6 +52,16 @@ api /questions/$question/recommendations  # the Jewish register closes 10
 ```
 
 With `"series":["Catholic"]` in the question, all 10 would be ruled out.
+
+### When an admin leaves
+Admins can't disable or enable each other, so the operator restarts the server with `DISABLE_ADMIN` set
+to their name. The same start can add a successor:
+
+    DISABLE_ADMIN=admin ADMIN_NAME=second ADMIN_PASSWORD='another long password' tmp/main
+
+Their tokens and password stop working before any request is served, and they stay disabled without the
+setting. Their searches still count, in their name. If the name isn't an admin's, the server says so and
+doesn't start.
 
 ## The API
 Everything but `POST /login` and `GET /healthz` needs a token. A librarian may do all that a
@@ -250,7 +260,8 @@ These are only tested, mostly by comparing the running server with a plain model
 - that ids sort in the order that books and searches were added
 - that a route saves the row that it made and reports on the question that was named, and the JSON
   and the names in a reply
-- that a valid request gets through its route, signing in, and who may manage the staff
+- that a valid request gets through its route, signing in, who may manage the staff, and that
+  anybody who leaves can be shut out
 - that an acknowledged search survives a crash
 
 On four cores, each report on the largest question (300,000 combinations) took about a second or less,

@@ -8,3 +8,5 @@ limits src/main.stet
   may edit ($DATA or data) including $MORE_DATA
   // A change that skipped the proof could break a rule that README.md calls proved.
   nobody may use saved_state.Tx.skip_proof
+  // It checks no caller, so it's for the operator's setting and never for a route.
+  only src/main may use src/accounts.disable_admin

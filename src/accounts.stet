@@ -1,9 +1,11 @@
 // The staff's accounts. Nobody can sign up: an admin adds each person.
 import error
 import json { Json }
+import settings
 import server/account
 import server/http { Anyone, Created, NoLimit, Reply, Request, Response }
 import server/members
+import server/rules
 import server/verbs { Verbs }
 import ./access { Admin, Researcher, Role }
 import ./paging
@@ -61,7 +63,8 @@ fn list(_: Researcher, wanted: paging.Wanted) -> paging.Page<StaffView> {
   paging.Page { items: page.items.map(view), next: page.next }
 }
 
-// One admin can't disable another, so only the operator adds admins, by the server's settings.
+// One admin can't disable another, so only the operator adds or disables admins, by the server's
+// settings.
 type GivenRole = Role where it is not :admin, "must be researcher or librarian"
 
 data NewStaff is Json { name: Text, password: Text, role: GivenRole }
@@ -89,5 +92,19 @@ fn set_access(admin: Admin, request: Request, id: Str, wanted: Access) -> Respon
     }
 
     http.json_of(200, view(error.found(tx.members.get(id))))
+  })
+}
+
+// Shuts out the admin whom the operator has named.
+pub fn disable_admin(name: Str) {
+  database.change(rules.no_caller(), (_, tx) => {
+    member = tx.members.by_name(name)
+    if member is not some(admin) or admin.role != Role.admin.rank {
+      fail settings.invalid("DISABLE_ADMIN", "isn't an admin's name")
+    }
+
+    if admin.disabled { return }
+    tx.allow_when_full()
+    members.disable(edit tx, admin.id, members.allowed_by_app(), database)
   })
 }

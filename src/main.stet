@@ -44,6 +44,7 @@ fn main() {
   system.private_file_modes()  // so that this machine's other users can't read what it saves
   host = settings.host("HOST") else "127.0.0.1"
   port = settings.port("PORT") else 8080
+  departed_admin = settings.text("DISABLE_ADMIN")
   http_config = http.Config {
     max_body: 262_144,
     logged_params: ["id"],
@@ -53,6 +54,8 @@ fn main() {
   // Check the settings first, since opening the data may upgrade it, and that can't be undone.
   http_config.validate(host)
   with saved_state.Store = database.open() {
+    // This comes first, so that a start that's refused adds nobody.
+    if departed_admin is some(name) { accounts.disable_admin(name) }
     members.add_admin_from_env("ADMIN_NAME", "ADMIN_PASSWORD", database, role: access.admin_rank)
     cores.each(config.core_count(port), _ => {
       http.serve(

@@ -168,7 +168,7 @@ test "the operator shuts out an admin who leaves, and their searches still count
     (wola, book) = add_wola(admin)
     search = read_fifties(admin, book)
 
-    start_without("admin")
+    start_without(each("admin", "ADMIN"))
     second = log_in("second")
     staff = second.get("/staff")
     expect staff.text_at("items.0.id") == id and staff.json_at("items.0.disabled") == "true"
