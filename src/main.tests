@@ -23,6 +23,7 @@ fn with_server(scene: fn()) {
 const old_data = embed "../test/old_data/"
 const before_series = embed "../test/before_series/"
 const before_registers_only = embed "../test/before_registers_only/"
+const before_dotted_i = embed "../test/before_dotted_i/"
 
 // Starts on the rows that an older release saved, which test/old_data.md lists. A test can't
 // check a password that was hashed outside it, so this adds an admin named kim.
@@ -474,13 +475,14 @@ test "wherever names are matched, those that look the same are the same" with sc
   })
 }
 
-// Wola's register was searched for 1850 to 1859 with each apostrophe, and the curly one was found.
-fn expect_o_brien_found(client: TestClient, question: Str) {
+// Wola's register was searched for 1850 to 1859 with the spelling typed in two ways, and one of
+// those was found.
+fn expect_found(client: TestClient, question: Str, spelling: Str) {
   report = client.get("{question}/coverage")
   expect stretches(report) == "1850-1854 ruled_out, 1855-1855 found, 1856-1859 ruled_out"
   expect report.int_at("totals.combinations") == 10 and report.int_at("totals.ruled_out") == 9
-  expect report.text_at("lines.0.spelling") == "o'brien"
-  expect report.int_at("finds.0.year") == 1855 and report.text_at("finds.0.spelling") == "o'brien"
+  expect report.text_at("lines.0.spelling") == spelling
+  expect report.int_at("finds.0.year") == 1855 and report.text_at("finds.0.spelling") == spelling
 }
 
 test "a find counts whichever apostrophe was typed, but not without one" with scenarios {
@@ -494,9 +496,9 @@ test "a find counts whichever apostrophe was typed, but not without one" with sc
     })
 
     _ = add_search(admin, posting(book, 1850, 1859, ["O'Brien"]))
-    expect_o_brien_found(admin, ask(admin, draft([wola], 1850, 1859, ["O'Brien"])))
-    expect_o_brien_found(admin, ask(admin, draft([wola], 1850, 1859, ["O’Brien"])))
-    expect_o_brien_found(admin, ask(admin, draft([wola], 1850, 1859, ["O’Brien", "O'Brien"])))
+    expect_found(admin, ask(admin, draft([wola], 1850, 1859, ["O'Brien"])), "o'brien")
+    expect_found(admin, ask(admin, draft([wola], 1850, 1859, ["O’Brien"])), "o'brien")
+    expect_found(admin, ask(admin, draft([wola], 1850, 1859, ["O’Brien", "O'Brien"])), "o'brien")
 
     another = ask(admin, draft([wola], 1850, 1859, [each("OBrien", "O Brien")]))
     expect stretches(admin.get("{another}/coverage")) == "1850-1859 open"
@@ -515,7 +517,7 @@ test "searches and questions that were already on file match whichever apostroph
 
     for i in 0..3 {
       expect asked.json_at("items.{i}.spellings") == `["o'brien"]`
-      expect_o_brien_found(kim, "/questions/{asked.text_at("items.{i}.id")}")
+      expect_found(kim, "/questions/{asked.text_at("items.{i}.id")}", "o'brien")
     }
   })
 }
@@ -565,6 +567,117 @@ test "twin villages that were already on file stay apart, and still work" with s
     for (new_name, status) in renames {
       expect kim.put("/villages/{id}", json.object().put("name", new_name).finish()).status()
         == status
+    }
+  })
+}
+
+test "a find counts however its İ was typed, and whatever control characters came with it"
+    with scenarios {
+  with_server(() => {
+    admin = log_in("admin")
+    (wola, book) = add_wola(admin)
+    (odd, plain): (Text, Text) = each(
+      ("ÇELİK", "Çelik"),
+      ("I\u{307}nan", "inan"),
+      ("No\u{1f}wak", "Nowak"),
+      ("No\u{0}wak", "Nowak"),
+      ("Nowak\u{1e}Kos", "Nowak-Kos"),
+      ("van\tDyk", "van Dyk"),
+    )
+    _ = add_search(admin, Posting {
+      ..posting(book, 1850, 1859, [odd]),
+      result: :found,
+      finds: [Find { village: wola, year: 1855, spelling: odd }],
+    })
+
+    _ = add_search(admin, posting(book, 1850, 1859, [plain]))
+    expect_found(admin, ask(admin, draft([wola], 1850, 1859, [plain])), unicode.lower(plain))
+    expect_found(admin, ask(admin, draft([wola], 1850, 1859, [odd, plain])), unicode.lower(plain))
+  })
+}
+
+test "YILDIZ isn't Yıldız, and a control character alone is no spelling" with scenarios {
+  with_server(() => {
+    admin = log_in("admin")
+    question = draft([add_village(admin, "Wola")], 1850, 1859, ["YILDIZ", "Yıldız"])
+    expect admin.get(ask(admin, question)).json_at("spellings") == `["yildiz","yıldız"]`
+    expect admin.post("/questions", json.encode(question).replace("YILDIZ", `\u001f`)).status()
+      == 400
+  })
+}
+
+test "a village can't be added again with an İ or a control character" with scenarios {
+  with_server(() => {
+    admin = log_in("admin")
+    (name, twin) = each(("İzmit", "İZMİT"), ("Wola", "Wo\u{1f}la"))
+    _ = add_village(admin, name)
+    expect admin.post("/villages", json.object().put("name", twin).finish()).status() == 409
+  })
+}
+
+test "a series of many İ can be sent back as it's shown" with scenarios {
+  with_server(() => {
+    admin = log_in("admin")
+    wola = add_village(admin, "Wola")
+    id = add_book(admin, register_of(wola, "İ".repeat(51)))
+    shown = admin.get("/books/{id}").text_at("series")
+    expect revise_book(admin, id, 1, register_of(wola, shown)).status() == 200
+    expect shown == "i".repeat(51)
+  })
+}
+
+test "a find that was already on file counts, though it has an İ or a control character"
+    with scenarios {
+  with_store(before_dotted_i, () => {
+    kim = log_in("kim")
+    spelling = each("çelik", "nowak")
+    in_case = "case={spelling.percent_encode()}+estate"
+    expect kim.get("/searches?{in_case}").int_at("items.size") == 2
+
+    asked = kim.get("/questions?{in_case}")
+    expect asked.json_at("items.0.spellings") == json.encode([spelling])
+    expect_found(kim, "/questions/{asked.text_at("items.0.id")}", spelling)
+  })
+}
+
+test "series that were already on file merge, and one with nothing left of its name stays apart"
+    with scenarios {
+  with_store(before_dotted_i, () => {
+    kim = log_in("kim")
+    (books, asked) = (kim.get("/books"), kim.get("/questions?case=Kowal+estate"))
+    expect [0, 1, 2, 3].map(i => books.json_at("items.{i}.series"))
+      == ["null", `"civil"`, `"civil"`, `""`]
+    expect asked.json_at("items.0.series") == `["civil"]`
+    expect asked.json_at("items.0.registers_only") == "true"
+    expect asked.json_at("items.1.spellings") == `["kowal",""]`
+
+    expect [0, 1].flat_map(i => coverage_of(kim, "/questions/{asked.text_at("items.{i}.id")}"))
+      == ["1850-1859 ruled_out (civil searched)", "1850-1859 open ( open, civil searched)"]
+  })
+}
+
+test "villages on file that become twins stay apart, and each keeps its own name" with scenarios {
+  with_store(before_dotted_i, () => {
+    kim = log_in("kim")
+    villages = kim.get("/villages")
+    expect [0, 1, 2, 3].map(i => villages.text_at("items.{i}.name"))
+      == ["İzmit", "İZMİT", "Wola", "Wo\u{1f}la"]
+
+    renames: List<(Int, Text, Int)> = [
+      (0, "İzmit", 200),
+      (1, "İZMİT", 200),
+      (0, "İZMİT", 409),
+      (1, "İzmit", 409),
+      (0, "izmit", 200),
+      (1, "Izmit", 409),
+      (3, "WO\u{1f}LA", 200),
+      (3, "Wola", 409),
+      (2, "Wo\u{1f}la", 409),
+      (2, "Wo\u{0}la", 409),
+    ]
+    for (at, name, status) in renames {
+      path = "/villages/{villages.text_at("items.{at}.id")}"
+      expect kim.put(path, json.object().put("name", name).finish()).status() == status
     }
   })
 }

@@ -19,3 +19,15 @@ saved/0007. Its log is cut at the end of its last change, which drops the room t
 has two registers of births for 1800–1899. The first was searched for Nowak in 1850–1859, and there's
 one question on the same. The second was searched for Kowal in those years, and then made a complete
 index. Neither search found anything.
+
+The store in before_dotted_i/ was written on the same day, by the release whose layout is saved/0009, and
+its log is cut in the same way. Below, `^` stands for U+001F. Each book is a register of births for
+1800–1899, and each search and question is on 1850–1859.
+
+- The villages are Wola, İzmit, İZMİT and Wo^la.
+- Wola has one register. A search for ÇELİK, in the case "ÇELİK estate", found an entry in 1855. One for
+  Çelik, in "Çelik estate", found nothing. "ÇELİK estate" has a question that lists both, which had 20
+  combinations. Then there's the same for No^wak and Nowak.
+- İzmit has three registers, whose series are CİVİL, Ci^vil and just ^. The first was searched for Kowal.
+- "Kowal estate" has two questions on İzmit. One is about Kowal, with `registers_only` and the series CİVİL
+  and Civil. The other is about Kowal and just ^.

@@ -1,0 +1,2 @@
+
+1887150363 9333 24 2 4818
