@@ -449,7 +449,9 @@ fn look_alikes() -> List<Text> {
   for code in 0..0x1_0000 {
     c = Char.of(u32(code)) else continue
     if c.is_space() { names += ["Nowa{c}Wola", "{c}NOWA {c}WOLA{c}"] }
-    if unicode.is_default_ignorable(c) { names += ["No{c}wa Wola", "{c} NOWA {c} WOLA{c}"] }
+    is_unseen = unicode.is_default_ignorable(c)
+      or (unicode.category(c) is :control and not c.is_space() and c != '\u{1e}')
+    if is_unseen { names += ["No{c}wa Wola", "{c} NOWA {c} WOLA{c}"] }
   }
 
   names

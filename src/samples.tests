@@ -9,7 +9,7 @@ import ./years { Year, Years }
 
 // The marks that the firm treats as one, with the plain one first.
 pub const apostrophes = "'\u{2018}\u{2019}\u{2bc}"
-pub const hyphens = "-\u{2010}\u{2011}\u{2012}\u{2013}\u{2014}"
+pub const hyphens = "-\u{1e}\u{2010}\u{2011}\u{2012}\u{2013}\u{2014}"
 
 pub fn span(village: Str, from: Year, to: Year) -> Span {
   Span { village, years: Years { from, to } }

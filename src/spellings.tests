@@ -31,7 +31,48 @@ test "a spelling that was saved with its own marks still matches what was typed"
   }
 }
 
+fn first_plane() -> List<Char> {
+  List.filled_by(0x1_0000, code => u32(code)).filter_map(Char.of)
+}
+
+fn is_control(c: Char) -> Bool { Int(c) < 0x20 or 0x7f <= Int(c) <= 0x9f }
+
+test "of all the characters in Unicode's first plane, just those that can't be seen are left out" {
+  for c in first_plane() {
+    is_unseen =
+      unicode.is_default_ignorable(c) or (is_control(c) and not c.is_space() and c != '\u{1e}')
+    expect are_same("No{c}wak", "Nowak") == (is_unseen, is_unseen)
+    expect are_same("van{c}Dyk", "van Dyk") == (c.is_space(), c.is_space())
+    expect (Typed.of("{c}") is none) == (is_unseen or c.is_space())
+  }
+}
+
+test "every capital in Unicode's first plane is its small letter, however its accents were typed" {
+  for c in first_plane() {
+    for typed in ["{c}", unicode.nfd("{c}")] {
+      expect are_same("A{typed}a", "a{unicode.lower_char(c)}a") == (true, true)
+    }
+  }
+}
+
+test "İ is i, whatever other accent it has" {
+  for c in first_plane() {
+    for typed in [unicode.nfc("İ{c}"), unicode.nfd("İ{c}")] {
+      expect are_same(typed, "i{c}") == (true, true)
+    }
+  }
+}
+
 // The capital of ŉ is ʼN, with U+02BC.
 expect names.key("\u{149}") == names.key("\u{2bc}N")
 expect are_same("ΟΣ\u{2bc}Α", "ΟΣ'Α") == (true, true)
 expect are_same("YILDIZ", "Yıldız") == (false, false)
+
+// Only the dot of an İ goes.
+expect [
+  ("ż", "z"),
+  ("ı\u{307}", "i"),
+  ("í\u{307}", "í"),
+  ("ia\u{307}", "ia"),
+  ("j\u{307}", "j"),
+].all(((dotted, plain)) => are_same(dotted, plain) == (false, false))

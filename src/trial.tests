@@ -101,10 +101,11 @@ fn combinations(villages: [Text], names: [Text], range: Years) -> List<Combinati
   all
 }
 
-// The spelling, with any of the marks that a word processor might put in it.
+// The spelling, with any of the marks that a word processor might put in it, and any capital I.
 fn typed(edit rng: random.Rng, spelling: Str) -> Text {
   (apostrophes, hyphens) = (samples.apostrophes.char_list(), samples.hyphens.char_list())
   spelling
+    .replace("I", ["I", "İ", "I\u{307}", "\u{1f}I"][rng.below(4)])
     .replace("'", "{apostrophes[rng.below(apostrophes.size)]}")
     .replace("-", "{hyphens[rng.below(hyphens.size)]}")
 }
