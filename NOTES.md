@@ -10,7 +10,7 @@ None.
    nothing is ruled out on the strength of any index.
 3. Nothing is ruled out unless somebody finished reading that year for that spelling, in a book that
    held that village and that type of record then. Nothing is ruled out where somebody found an entry,
-   in any series, whichever of the apostrophes or hyphens below they typed. Nothing is ruled out while
+   in any series, in whichever of the ways below they typed the spelling. Nothing is ruled out while
    a series that counts is unread, lost, uncatalogued or only in an incomplete index. No year is
    settled by a search that was posted before it ended, in UTC, however much later we ask. A search
    never rules out a village that it leaves out.
@@ -75,9 +75,14 @@ None.
 - Spellings are the same if they differ only in case, extra spaces, invisible characters or how an
   accent was typed, and are shown in lower case. Müller isn't Muller, Groß isn't Gross, van Dyk
   isn't Vandyk, and YILDIZ isn't Yıldız.
-- In spellings, village names and cases, U+2018, U+2019 and U+02BC are the same as `'`, and U+2010 to
-  U+2014 are the same as `-`. Spellings are shown with the plain mark, and villages and cases as they
-  were typed. OBrien and O Brien are other spellings than O'Brien.
+- In spellings, series, village names and cases:
+  - U+2018, U+2019 and U+02BC are the same as `'`, and U+001E and U+2010 to U+2014 are the same as `-`.
+    OBrien and O Brien are other spellings than O'Brien.
+  - İ is a capital of plain `i`, however its dot was typed. So `i` with a second dot, U+0307, is `i` too.
+  - Other control characters are invisible, except that U+0009 to U+000D and U+0085 are spaces.
+  - Spellings and series are shown in the plain form, and villages and cases as they were typed.
+- A spelling or a series on file that was only control characters is shown as `""`, which can't be sent.
+  Such a series stays apart from the unnamed one, and an edit keeps it by leaving `series` out.
 - A search is a duplicate where one in its series that was posted earlier settled the ground. It's
   also one where that search finished looking in the same book, if the book was catalogued both times
   as an incomplete index of the same type of record. Reading a year before it ended never makes a
@@ -92,7 +97,8 @@ None.
   a village only once for each year.
 - A village can't take another's name, whatever its case, extra spaces or invisible characters. A
   case is just a label, matched the same way. Twin villages that are already on file stay apart. Each
-  can be saved under its own name, in any case, but can't take its twin's.
+  can be saved under its own name, in any case, but can't take its twin's. Of twins that differ only
+  in case, such as İzmit and İZMİT, the name with the dots where the twin has them is the twin's.
 - Villages, books and questions are never removed, and a question is never edited. Staff who leave are
   disabled. An admin chooses each person's first password, and can't reset it.
 - `DISABLE_ADMIN` names one admin, in any case, who was added before that start. It may be the only one.

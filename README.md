@@ -247,14 +247,14 @@ before there was `registers_only`, is taken to have been a register throughout. 
 
 These are only tested, mostly by comparing the running server with a plain model:
 - which typed spellings, series, villages and cases count as the same one, and that no village is
-  added twice. Some that a reader would call the same are kept apart, such as ÇELİK and Çelik (see
+  added twice. Some that a reader would call the same are kept apart, such as GROSS and Groß (see
   REVIEWS.md), and a find under one doesn't keep the other from being ruled out
 - that a book keeps the series that was sent, and that the catalogue has at most 20
 - that an edit keeps whatever it leaves out
 - that a question that was already on file doesn't have `registers_only`
 - that a stretch is as long as it can be
-- that an upgrade changes nothing in a saved search or question but its spellings' invisible characters,
-  apostrophes and hyphens
+- that an upgrade changes nothing in a saved book, search or question, but to show its spellings and
+  series as they would be if they were typed today
 - which searches an effort row `repeats`, its hours, and that it's listed once
 - that a year ends at midnight in UTC, and that the routes take the time from the clock
 - that ids sort in the order that books and searches were added

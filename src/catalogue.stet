@@ -1,5 +1,6 @@
 // What the librarian knows: the villages, and the books that cover them.
 import json { Json }
+import server/store
 import ./meaning
 import ./series { Series }
 import ./spellings { normalize }
@@ -83,6 +84,35 @@ pub data Book {
 }
 
 pub Book is Json { writes_null = true }
+
+pub Book is store.Row {
+  version = 2
+  fn upgrade(take old: BookV1) -> Book {
+    BookV1 { title, records, kind, covers, lost, notes, series: saved } = take old
+    Book {
+      title,
+      records,
+      kind,
+      covers,
+      lost,
+      notes,
+      series: saved.map(name => spellings.upgrade(name)),
+    }
+  }
+}
+
+// A book as it was saved when its series kept its control characters, and the dot of an İ.
+data BookV1 {
+  title: Name,
+  records: RecordType,
+  kind: BookKind,
+  covers: Spans,
+  lost: LostYears = [],
+  notes: Notes = "",
+  series: Series = none,
+}
+
+pub BookV1 is store.Row
 
 pub fn from_draft(draft: BookDraft) -> Book {
   BookDraft { title, records, kind, covers, lost, notes, series: typed } = draft

@@ -1036,9 +1036,9 @@ test "a book's series is shown as a spelling is, and can be given, changed or re
     expect named.text_at("series") == "greek-catholic"
     expect admin.get("/books").json_at("items") == "[{named.body}]"
 
-    // In lower case, this name is twice as long.
-    long = revise_book(admin, id, 2, register_of(wola, "İ".repeat(100)))
-    expect long.text_at("series") == "i\u{307}".repeat(100)
+    // As it's shown, this name is twice as long.
+    long = revise_book(admin, id, 2, register_of(wola, "\u{958}".repeat(100)))
+    expect long.text_at("series") == "\u{915}\u{93c}".repeat(100)
 
     unnamed = samples.revised(3, births(:register, []))
     expect admin.put("/books/{id}", unnamed).json_at("series") == "null"

@@ -41,8 +41,40 @@ pub data Question {
 pub Question is Json { writes_null = true }
 
 pub Question is store.Row {
+  version = 4
+  fn upgrade(take old: QuestionV3) -> Question { old.upgraded() }
+}
+
+// A question as it was saved when spellings and series kept their control characters, and the dot
+// of an İ.
+data QuestionV3 {
+  case: Name,
+  subject: Name,
+  records: RecordType,
+  villages: Distinct,
+  years: Years,
+  spellings: Distinct,
+  series: Distinct? = none,
+  registers_only: Bool = false,
+}
+
+pub QuestionV3 is store.Row {
   version = 3
-  fn upgrade(take old: QuestionV2) -> Question { old.upgraded() }
+  fn upgrade(take old: QuestionV2) -> QuestionV3 { old.upgraded() }
+}
+
+// This last step does all that's changed in spellings, so the earlier ones only carry them over.
+fn QuestionV3.upgraded(self) -> Question {
+  Question {
+    case: @case,
+    subject: @subject,
+    records: @records,
+    villages: @villages,
+    years: @years,
+    spellings: spellings.upgrade_all(@spellings),
+    series: if @series is some(names) { spellings.upgrade_all(names) } else { none },
+    registers_only: @registers_only,
+  }
 }
 
 // A question as it was saved when spellings kept their own apostrophes and hyphens.
@@ -60,14 +92,14 @@ pub QuestionV2 is store.Row {
   fn upgrade(take old: QuestionV1) -> QuestionV2 { old.upgraded() }
 }
 
-fn QuestionV2.upgraded(self) -> Question {
-  Question {
+fn QuestionV2.upgraded(self) -> QuestionV3 {
+  QuestionV3 {
     case: @case,
     subject: @subject,
     records: @records,
     villages: @villages,
     years: @years,
-    spellings: spellings.normalize_all(@spellings),
+    spellings: @spellings,
   }
 }
 
@@ -90,7 +122,7 @@ fn QuestionV1.upgraded(self) -> QuestionV2 {
     records: @records,
     villages: @villages,
     years: @years,
-    spellings: spellings.normalize_all(@spellings),
+    spellings: @spellings,
   }
 }
 

@@ -11,7 +11,7 @@ test "a question that's on file loses its spellings' invisible characters, and n
     spellings: ["no\u{ad}wak", "novak", "nowak"],
   }
 
-  expect saved.upgraded().upgraded() == asked
+  expect saved.upgraded().upgraded().upgraded() == asked
 }
 
 test "a question that's on file gets plain marks in its spellings, and nothing else" {
@@ -29,5 +29,5 @@ test "a question that's on file gets plain marks in its spellings, and nothing e
     spellings: ["o’brien", "nowak–kowal", "o'brien"],
   }
 
-  expect saved.upgraded() == asked
+  expect saved.upgraded().upgraded() == asked
 }

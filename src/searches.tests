@@ -62,7 +62,7 @@ test "a search that's on file loses its spellings' invisible characters, and not
     notes: search.notes,
   }
 
-  expect saved.upgraded().upgraded() == search
+  expect saved.upgraded().upgraded().upgraded() == search
 }
 
 test "a search that's on file gets plain marks in its spellings, and nothing else" {
@@ -90,5 +90,5 @@ test "a search that's on file gets plain marks in its spellings, and nothing els
     notes: search.notes,
   }
 
-  expect saved.upgraded() == search
+  expect saved.upgraded().upgraded() == search
 }

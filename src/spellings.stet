@@ -13,11 +13,11 @@ pub type Spelling = Text
 
 // Case, what can't be seen and the way that an accent, an apostrophe or a hyphen was typed make no
 // difference. Any other does. Spellings are saved in this form, so a change here needs new versions
-// of Search and Question.
+// of Book, Search and Question.
 //
 // This doesn't use `names.key`, under which a search for Gross would rule out Groß.
 pub fn normalize(typed: Str) -> Spelling {
-  unicode.nfc(unicode.lower(names.with_plain_marks(names.visible(typed))))
+  names.with_plain_i(unicode.lower(names.with_plain_marks(names.visible(typed))))
 }
 
 pub fn normalize_all(typed: [Text]) -> List<Spelling> {
@@ -31,6 +31,16 @@ pub fn normalize_all(typed: [Text]) -> List<Spelling> {
 
   spellings
 }
+
+// Brings a spelling that an older release saved up to date. That release took a control character
+// for the end of a word when it turned Σ into σ or ς, so sigmas that it may have chosen are chosen
+// again.
+pub fn upgrade(saved: Str) -> Spelling {
+  with_capitals = saved.replace("ς", "Σ").replace("σ", "Σ")
+  normalize(if unicode.lower(with_capitals) == saved { with_capitals } else { saved })
+}
+
+pub fn upgrade_all(saved: [Text]) -> List<Spelling> { normalize_all(saved.map(upgrade)) }
 
 expect normalize_all(["Müller", " MÜLLER ", "Mu\u{308}ller", "Muller"]) == ["müller", "muller"]
 expect normalize_all(["Groß", "Gross", "GROSS"]) == ["groß", "gross"]
