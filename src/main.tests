@@ -1723,6 +1723,58 @@ test "whichever fields an edit leaves out, it's refused or it keeps them" with s
   })
 }
 
+// ## Duplicated effort, after an edit
+
+test "a search of the same pages is still a duplicate after its book is edited" with scenarios {
+  with_server(() => {
+    admin = log_in("admin")
+    (wola, book) = add_wola(admin)
+    search = posting(book, 1850, 1859, ["Nowak"])
+    fate = each("stands", "inconclusive", "withdrawn")
+    first = add_search(admin, Posting {
+      ..search,
+      result: if fate == "inconclusive" { :inconclusive } else { :nothing_found },
+    })
+
+    _ = add_search(admin, search)
+    register = births(:register, [span(wola, 1800, 1899)])
+    (edited, reason) = each(
+      (Book { ..register, kind: :incomplete_index }, "incomplete_index_only"),
+      (Book { ..register, lost: [Years { from: 1850, to: 1859 }] }, "lost"),
+    )
+    expect revise_book(admin, book, 1, edited).status() == 200
+    if fate == "withdrawn" { expect withdraw(admin, first).status() == 200 }
+
+    path = ask_fifties(admin, wola)
+    expect stretches(admin.get("{path}/coverage")) == "1850-1859 {reason}"
+    effort = admin.get("{path}/effort")
+    expect effort.json_at("repeated_hours") == if fate == "stands" { "2.00" } else { "0.00" }
+    if fate == "stands" {
+      expect effort.json_at("hours") == "4.00"
+      expect effort_of(admin, path) == ["null 0 0", "null 0 10"]
+      expect effort.json_at("searches.1.repeats") == json.encode([first])
+    }
+  })
+}
+
+test "a search that an edit called for doesn't become a duplicate after another" with scenarios {
+  with_server(() => {
+    admin = log_in("admin")
+    (wola, book) = add_wola(admin)
+    register = births(:register, [span(wola, 1800, 1899)])
+    index = Book { ..register, kind: :incomplete_index }
+    _ = read_fifties(admin, book)
+    expect revise_book(admin, book, 1, index).status() == 200
+    expect revise_book(admin, book, 2, register).status() == 200
+    _ = read_fifties(admin, book)
+
+    path = ask_fifties(admin, wola)
+    expect effort_of(admin, path) == ["null 0 0", "null 10 0"]
+    expect revise_book(admin, book, 3, index).status() == 200
+    expect effort_of(admin, path) == ["null 0 0", "null 0 0"]
+  })
+}
+
 // ## Every route
 
 // The next two tests find each route by themselves. This gives them something to work on.
