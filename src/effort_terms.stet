@@ -51,6 +51,24 @@ spec fn makes_needless(
   meaning.settles(question, earlier, village, year, spelling)
     or (later.search.book_kind is :incomplete_index
       and looked_up(earlier, later.search.book, later.searched_as, village, year, spelling))
+    or (is_unedited_between(earlier, later) and finished(earlier, village, year, spelling))
+}
+
+// Whether both searches are known to be of one book, as it was at one revision. None of this can
+// change once they're posted.
+spec fn is_unedited_between(earlier: Evidence, later: Evidence) -> Bool {
+  earlier.search.book == later.search.book
+    and earlier.book_revision == later.book_revision
+    and earlier.book_revision != 0
+    and earlier.search.book_kind == later.search.book_kind
+    and earlier.searched_as == later.searched_as
+}
+
+// Whether the search finished reading this combination, once its year had ended.
+spec fn finished(evidence: Evidence, village: Str, year: Int, spelling: Str) -> Bool {
+  evidence.search.result is not :inconclusive
+    and meaning.read_for(evidence.search, village, year, spelling)
+    and meaning.has_ended(year, evidence.posted_at)
 }
 
 // Whether the search finished looking for this combination in that incomplete index.
@@ -65,9 +83,7 @@ spec fn looked_up(
   evidence.search.book == index
     and evidence.searched_as == records
     and evidence.search.book_kind is :incomplete_index
-    and evidence.search.result is not :inconclusive
-    and meaning.read_for(evidence.search, village, year, spelling)
-    and meaning.has_ended(year, evidence.posted_at)
+    and finished(evidence, village, year, spelling)
 }
 
 type Measure = read | closed | repeated

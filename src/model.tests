@@ -29,6 +29,7 @@ pub data Search {
   was_births: Bool,
   hundredths: Int,  // of an hour
   posted_in: Int,
+  edits_before: Int,  // how often its book had been edited
 }
 
 // A withdrawn search is just removed. `named` has the series that the question names, if any.
@@ -38,6 +39,7 @@ pub data Model {
   registers_only: Bool,
   books: Map<Text, Book> = Map(),
   searches: List<Search> = [],
+  edited: List<Text> = [],  // the book of each edit
 }
 
 pub fn Model.book(self, id: Str) -> Book { @books.get(id) else panic("no such book") }
@@ -58,6 +60,7 @@ fn Model.settles(self, search: Search, at: Combination) -> Bool {
 
 pub fn Model.revise(edit self, id: Str, book: Book) {
   @books[id] = book
+  @edited.push(id)
   for i in 0..@searches.size {
     if @searches[i].book == id {
       taken_away = @searches[i].read.filter(at => not @can_close(book, at))
@@ -197,7 +200,8 @@ fn Model.original(self, search: Search, at: Combination, earlier: [Search]) -> T
       and other.was_births == search.was_births
       and not other.was_complete
       and not search.was_complete
-    is_same_index and other.read_in_full(at)
+    is_unedited = other.book == search.book and other.edits_before == search.edits_before
+    (is_same_index or is_unedited) and other.read_in_full(at)
   })?.id
 }
 

@@ -252,8 +252,14 @@ fn Trial.some_villages(edit self) -> List<Text> {
   named
 }
 
+// A book is often searched more than once before anybody edits it.
 fn Trial.search(edit self) {
-  (book_id, range) = (@some_book_id(), @some_years())
+  book_id = @some_book_id()
+  for _ in 0..1 + @rng.below(3) { @search_in(book_id) }
+}
+
+fn Trial.search_in(edit self, book_id: Str) {
+  range = @some_years()
   book = @model.book(book_id)
   (one, another) = (spellings[@rng.below(3)], spellings[@rng.below(3)])
   names: List<Text> = if one == another { [one] } else { [one, another] }
@@ -294,6 +300,7 @@ fn Trial.search(edit self) {
     was_births: book.is_births,
     hundredths,
     posted_in: @model.this_year,
+    edits_before: @model.edited.count(id => id == book_id),
   })
 }
 
