@@ -85,8 +85,10 @@ None.
   Such a series stays apart from the unnamed one, and an edit keeps it by leaving `series` out.
 - A search is a duplicate where one in its series that was posted earlier settled the ground. It's
   also one where that search finished looking in the same book, if the book was catalogued both times
-  as an incomplete index of the same type of record. Reading a year before it ended never makes a
-  later search a duplicate for that year.
+  as an incomplete index of the same type of record, or if there was no edit to the book between the
+  two. Later edits don't undo that. Any `PUT` counts as an edit, and a search from before books'
+  revisions were saved with them is too old to tell. Neither a withdrawn search, nor reading a year
+  before it ended, makes a later search a duplicate.
 - A second search that finds what the first one missed is still a duplicate, though its find counts.
 - Books, searches and questions may name years that aren't over. A search's `ground`, its finds, its
   `read` and the spreading of its hours include them.

@@ -151,7 +151,8 @@ other isn't recommended.
 **Effort** lists each search that touches the question, with its book's `series`, how many
 combinations it `read`, was the first to settle (`closed`) and `repeated`, which searches it `repeats`,
 and its share of hours. A search is judged only against those of its own series. If the question names
-series, searches of any other are left out.
+series, searches of any other are left out. Reading ground again in the same book, with no edit to it in
+between, stays a repeat even if the book is later made an incomplete index or those years are lost.
 
 **Recommendations** is a plan: the book that closes the most, then the one that closes the most of
 what's left, and so on, each with its `series` and the villages, spellings and years to read. A book

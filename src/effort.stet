@@ -3,7 +3,7 @@ part effort_terms
 
 import json { Json }
 import ./archive { Archive, Evidence }
-import ./catalogue { BookId, RecordType }
+import ./catalogue { BookId, BookKind, RecordType }
 import ./meaning
 import ./questions { Question }
 import ./searches { Hours, Outcome, Search, SearchId }
@@ -34,6 +34,8 @@ pub Effort is Json
 data Counts { read: Int = 0, closed: Int = 0, repeated: Int = 0, repeats: Set<Int> = Set() }
 
 pub fn measure(question: Question, archive: Archive) -> Effort {
+  proved require agree_on_books(archive.searches)
+
   // **The right counts,** of searches that the question accepts.
   claim every effort in result.searches {
     any at, evidence in archive.searches {
@@ -227,19 +229,28 @@ fn read_and_settled(
   )
 }
 
-// The first search to settle each year of one series, village and spelling, and the first to finish
-// looking for it in each incomplete index. Nobody can finish a year before it ends.
-data Done {
-  settled_by: Map<Year, Int> = Map(),
-  looked_up_by: Map<(BookId, RecordType, Year), Int> = Map(),
+// A book as a search found it. Two searches of one edition had the same pages before them.
+data Edition { book: BookId, records: RecordType, kind: BookKind, revision: Int? }
+
+// An incomplete index is one edition, however it's edited. Any other book is a new one after each
+// edit, so there's no telling for the oldest searches, which didn't save its revision.
+fn edition_of(evidence: Evidence) -> Edition? {
+  (book, kind) = (evidence.search.book, evidence.search.book_kind)
+  if kind.is_complete() and evidence.book_revision == 0 { return none }
+  revision: Int? = if kind.is_complete() { evidence.book_revision } else { none }
+  Edition { book, records: evidence.searched_as, kind, revision }
 }
 
-// A search repeats a combination if an earlier one settled it, or finished looking for it in the
-// same incomplete index. Going on from such an index to the register repeats nothing.
+// The first search to settle each year of one series, village and spelling, and until one does, the
+// first to finish reading it in each edition. Nobody can finish a year before it ends.
+data Done { settled_by: Map<Year, Int> = Map(), finished_by: Map<(Edition, Year), Int> = Map() }
+
+// A search repeats a combination if an earlier one settled it, or finished reading it in the same
+// edition. Going on from an incomplete index to the register repeats nothing.
 fn Done.original(self, evidence: Evidence, year: Year) -> Int? {
   if @settled_by.get(year) is some(at) { return at }
-  if evidence.search.book_kind.is_complete() { return none }
-  @looked_up_by.get((evidence.search.book, evidence.searched_as, year))
+  if @finished_by.is_empty() { return none }
+  @finished_by.get((try edition_of(evidence), year))
 }
 
 fn Done.add(edit self, at: Int, evidence: Evidence, read: [Year], settled: [Year]) {
@@ -247,25 +258,24 @@ fn Done.add(edit self, at: Int, evidence: Evidence, read: [Year], settled: [Year
     @settled_by.has(year) == ((old @settled_by).has(year) or settled.has(year))
   }
 
-  claim every key: (BookId, RecordType, Year) {
-    @looked_up_by.has(key)
-      == ((old @looked_up_by).has(key)
-        or (evidence.search.book_kind is :incomplete_index
+  claim every key: (Edition, Year) {
+    @finished_by.has(key)
+      == ((old @finished_by).has(key)
+        or (edition_of(evidence) == key.0
           and evidence.search.result is not :inconclusive
-          and key.0 == evidence.search.book
-          and key.1 == evidence.searched_as
-          and read.has(key.2)
-          and meaning.has_ended(key.2, evidence.posted_at)))
+          and read.has(key.1)
+          and meaning.has_ended(key.1, evidence.posted_at)
+          and not @settled_by.has(key.1)))
   }
 
   for year in settled { _ = @settled_by.get_or_insert(year, at) }
 
-  search = evidence.search
-  if search.book_kind.is_complete() or search.result is :inconclusive { return }
+  if evidence.search.result is :inconclusive { return }
+  edition = edition_of(evidence) else return
   posted_in = years.current_at(evidence.posted_at)
   for year in read {
-    if year < posted_in {
-      _ = @looked_up_by.get_or_insert((search.book, evidence.searched_as, year), at)
+    if year < posted_in and not @settled_by.has(year) {
+      _ = @finished_by.get_or_insert((edition, year), at)
     }
   }
 }

@@ -91,3 +91,16 @@ test "with registers_only, a search is listed if its book was a register then an
   expect measure(asked, archive).searches.size
     == if was is :register and now is :register { 1 } else { 0 }
 }
+
+test "searches that didn't save their book's revision are only duplicates while one settles" {
+  register = births(:register, [span("wola", 1800, 1899)])
+  var archive = archive_of([("b", register)], read_each(["b", "b"]))
+  revision = each(0, 1)
+  for edit evidence in archive.searches { evidence.book_revision = revision }
+
+  asked = question(["wola"], 1800, 1819, ["Nowak"])
+  expect measure(asked, archive).repeated_hours == 2
+
+  revise(edit archive, "b", Book { ..register, kind: :incomplete_index })
+  expect measure(asked, archive).repeated_hours == if revision == 0 { 0 } else { 2 }
+}

@@ -4,6 +4,15 @@ part of effort
 
 spec fn series_of(evidence: Evidence) -> Series { evidence.entry.book.series }
 
+// Whether searches of the same book have the same copy of it, as those that are gathered do.
+pub spec fn agree_on_books(searches: [Evidence]) -> Bool {
+  every one in searches {
+    every other in searches {
+      one.search.book != other.search.book or one.entry == other.entry
+    }
+  }
+}
+
 // Whether the search settles this combination, and no search before it in its series does.
 pub spec fn is_first_to_settle(
   question: Question,
@@ -140,6 +149,7 @@ pub proof fn new_ground_is_no_repeat(
   year: Int,
   spelling: Str,
 ) {
+  require agree_on_books(searches)
   claim if is_first_to_settle(question, searches, at, village, year, spelling) {
     is_read(searches, at, village, year, spelling)
       and not is_repeat(question, searches, at, village, year, spelling)
@@ -174,8 +184,8 @@ pub proof fn an_index_is_not_repeated(
   year: Int,
   spelling: Str,
 ) {
-  require question.registers_only and at < searches.size
-  claim if searches[at].search.book_kind is :register and every earlier in searches[..at] {
+  require question.registers_only and at < searches.size and agree_on_books(searches)
+  claim if meaning.accepts_search(question, searches[at]) and every earlier in searches[..at] {
     earlier.search.book_kind is not :register
       or earlier.entry.book.kind is not :register
       or not meaning.read_for(earlier.search, village, year, spelling)
@@ -187,6 +197,7 @@ pub proof fn an_index_is_not_repeated(
 // ## For the proof of `measure`
 
 proof fn new_ground_is_not_counted(question: Question, searches: [Evidence], at: Int) {
+  require agree_on_books(searches)
   claim total(:closed, question, searches, at) + total(:repeated, question, searches, at)
     <= total(:read, question, searches, at)
 
@@ -240,11 +251,12 @@ spec fn tells_of(
       }
     }
   }
-    and every key: (BookId, RecordType, Year) {
-      if question.years.from <= key.2 <= question.years.to {
-        done.looked_up_by.has(key) == any evidence in searches {
+    and every key: (Edition, Year) {
+      if question.years.from <= key.1 <= question.years.to and not done.settled_by.has(key.1) {
+        done.finished_by.has(key) == any evidence in searches {
           series_of(evidence) == series
-            and looked_up(evidence, key.0, key.1, village, key.2, spelling)
+            and edition_of(evidence) == key.0
+            and finished(evidence, village, key.1, spelling)
         }
       }
     }
