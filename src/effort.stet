@@ -195,9 +195,10 @@ fn count_search(
 
   evidence = searches[at]
   (read, settled) = read_and_settled(evidence, question, village, spelling)
-  originals = read.filter_map(year => done.original(evidence, year))
+  edition = edition_of(evidence)
+  originals = read.filter_map(year => done.original(edition, year))
   proof counts_follow_from(done, searches, at, question, village, spelling, read, settled)
-  prove originals.size == read.count(year => done.original(evidence, year) is not none)
+  prove originals.size == read.count(year => done.original(edition, year) is not none)
 
   own.read += read.size
   own.closed += settled.count(year => not done.settled_by.has(year))
@@ -243,14 +244,14 @@ fn edition_of(evidence: Evidence) -> Edition? {
 
 // The first search to settle each year of one series, village and spelling, and until one does, the
 // first to finish reading it in each edition. Nobody can finish a year before it ends.
-data Done { settled_by: Map<Year, Int> = Map(), finished_by: Map<(Edition, Year), Int> = Map() }
+data Done { settled_by: Map<Year, Int> = Map(), finished_by: Map<Edition, Map<Year, Int>> = Map() }
 
 // A search repeats a combination if an earlier one settled it, or finished reading it in the same
 // edition. Going on from an incomplete index to the register repeats nothing.
-fn Done.original(self, evidence: Evidence, year: Year) -> Int? {
+fn Done.original(self, edition: Edition?, year: Year) -> Int? {
   if @settled_by.get(year) is some(at) { return at }
-  if @finished_by.is_empty() { return none }
-  @finished_by.get((try edition_of(evidence), year))
+  by_year = try @finished_by.get(try edition)
+  by_year.get(year)
 }
 
 fn Done.add(edit self, at: Int, evidence: Evidence, read: [Year], settled: [Year]) {
@@ -258,25 +259,26 @@ fn Done.add(edit self, at: Int, evidence: Evidence, read: [Year], settled: [Year
     @settled_by.has(year) == ((old @settled_by).has(year) or settled.has(year))
   }
 
-  claim every key: (Edition, Year) {
-    @finished_by.has(key)
-      == ((old @finished_by).has(key)
-        or (edition_of(evidence) == key.0
-          and evidence.search.result is not :inconclusive
-          and read.has(key.1)
-          and meaning.has_ended(key.1, evidence.posted_at)
-          and not @settled_by.has(key.1)))
+  claim every edition: Edition {
+    every year: Year {
+      @has_finished(edition, year)
+        == ((old self).has_finished(edition, year)
+          or (edition_of(evidence) == edition
+            and evidence.search.result is not :inconclusive
+            and read.has(year)
+            and meaning.has_ended(year, evidence.posted_at)
+            and not @settled_by.has(year)))
+    }
   }
 
   for year in settled { _ = @settled_by.get_or_insert(year, at) }
 
-  if evidence.search.result is :inconclusive { return }
+  if evidence.search.result is :inconclusive or settled == read { return }
   edition = edition_of(evidence) else return
   posted_in = years.current_at(evidence.posted_at)
+  edit by_year = @finished_by.get_or_insert(edition, Map())
   for year in read {
-    if year < posted_in and not @settled_by.has(year) {
-      _ = @finished_by.get_or_insert((edition, year), at)
-    }
+    if year < posted_in and not @settled_by.has(year) { _ = by_year.get_or_insert(year, at) }
   }
 }
 

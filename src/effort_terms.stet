@@ -251,15 +251,21 @@ spec fn tells_of(
       }
     }
   }
-    and every key: (Edition, Year) {
-      if question.years.from <= key.1 <= question.years.to and not done.settled_by.has(key.1) {
-        done.finished_by.has(key) == any evidence in searches {
-          series_of(evidence) == series
-            and edition_of(evidence) == key.0
-            and finished(evidence, village, key.1, spelling)
+    and every edition: Edition {
+      every year: Year {
+        if question.years.from <= year <= question.years.to and not done.settled_by.has(year) {
+          done.has_finished(edition, year) == any evidence in searches {
+            series_of(evidence) == series
+              and edition_of(evidence) == edition
+              and finished(evidence, village, year, spelling)
+          }
         }
       }
     }
+}
+
+spec fn Done.has_finished(self, edition: Edition, year: Year) -> Bool {
+  @finished_by.get(edition) is some(by_year) and by_year.has(year)
 }
 
 proof fn count_of_filter(all: [Int], keep: fn(Int) -> Bool, is_wanted: fn(Int) -> Bool) {
@@ -317,7 +323,7 @@ proof fn counts_follow_from(
   claim in_line(:closed, question, searches, at, village, spelling)
     == settled.count(year => not done.settled_by.has(year))
   claim in_line(:repeated, question, searches, at, village, spelling)
-    == read.count(year => done.original(searches[at], year) is not none)
+    == read.count(year => done.original(edition_of(searches[at]), year) is not none)
 
   spec evidence = searches[at]
   count_among(
@@ -332,7 +338,7 @@ proof fn counts_follow_from(
     read,
     question.years,
     year => meaning.read_for(evidence.search, village, year, spelling),
-    year => done.original(evidence, year) is not none,
+    year => done.original(edition_of(evidence), year) is not none,
     year => is_counted(:repeated, question, searches, at, village, year, spelling),
   )
 }
