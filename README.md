@@ -221,6 +221,8 @@ an incomplete index counts as a complete one if it's marked complete between the
 - `read`, `closed` and `repeated` are exact, taking each series' searches in the order of their ids.
   Ground that a search was the first in its series to settle, or to read, is never counted as repeated.
   With `registers_only`, nor is ground that had only been read in indexes.
+- Ground is always counted as repeated if an earlier search that isn't withdrawn finished reading it after
+  the year had ended, and both saved the same revision of the same book, whatever the book is now.
 
 These are proved of the functions that turn a request into a row:
 - A search is accepted exactly when its book holds some of its villages and years, its finds agree with
