@@ -4,6 +4,7 @@
 // This starts in an empty folder, with the program's path in PROGRAM, a free port in PORT, and its
 // address in URL.
 import exec
+import format { Flat }
 import json { Json }
 import settings
 import web
@@ -23,9 +24,12 @@ data Book is Json {
   series: Text? = none,
 }
 
+data Revised is Json { revision: Int, book: Flat<Book> }
+
 data Posting is Json {
   case: Text = "Nowak",
   book: Text,
+  villages: List<Text>? = none,
   years: Years,
   spellings: List<Text>,
   hours: Int = 1,
@@ -199,6 +203,37 @@ fn report_on_many_series(api: web.Client, villages: List<Text>, spellings: List<
   }
 }
 
+fn add_village(api: web.Client, i: Int) -> Text {
+  api.post_json<Saved>("/villages", json.object().put("name", "Village {i}").finish()).id
+}
+
+// A register of 500 villages is searched in all of them, then in those that are asked about, and is
+// then made an incomplete index. It's of wills.
+fn repeat_the_largest_search(api: web.Client, asked: List<Text>, spellings: List<Text>) {
+  var county = copy asked
+  while county.size < 500 { county.push(add_village(api, county.size)) }
+
+  covers = county.map(village => Span { village, years: all_years })
+  register = Book { records: "wills", kind: "register", covers }
+  book = api.post_json<Saved>("/books", json.encode(register)).id
+  for villages in [county, copy asked] {
+    posting = Posting { book, villages, years: all_years, spellings: copy spellings }
+    _ = api.post_json<Saved>("/searches", json.encode(posting))
+  }
+
+  index = Revised { revision: 1, book: Flat(Book { ..register, kind: "incomplete_index" }) }
+  body = json.encode(index).into_bytes()
+  _ = api.request("/books/{book}", web.Request {
+    method: "PUT",
+    body: :bytes("application/json", body),
+  })
+
+  draft = Draft { records: "wills", villages: asked, years: all_years, spellings }
+  effort = report(api, api.post_json<Saved>("/questions", json.encode(draft)).id, "effort")
+  confirm("what's repeated", effort.at("searches").item(1).at("repeated").int(), 300_000)
+  confirm("the repeated hours", effort.at("repeated_hours").decimal(0, 100, 2), 100)
+}
+
 fn main() {
   url = settings.url("URL") else panic("URL isn't set")
   var api = web.Client { site: web.site(url) }, server = start()
@@ -206,11 +241,7 @@ fn main() {
   api.auth = web.bearer_from_secret(copy token, url)
 
   var villages = List<Text>()
-  for i in 0..50 {
-    villages.push(
-      api.post_json<Saved>("/villages", json.object().put("name", "Village {i}").finish()).id
-    )
-  }
+  for i in 0..50 { villages.push(add_village(api, i)) }
 
   spellings = List.filled_by(20, i => "Nowak {i}")
   add_parishes(api, villages, spellings)
@@ -234,6 +265,7 @@ fn main() {
   insist_on_the_registers(api, draft)
   plan_among_many_registers(api, villages, spellings)
   report_on_many_series(api, villages, spellings)
+  repeat_the_largest_search(api, villages, spellings)
 
   if exec.stop(server, :term, 10s) is not :exited(0) { panic("the server didn't stop cleanly") }
 }
