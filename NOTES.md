@@ -82,7 +82,8 @@ None.
   - Other control characters are invisible, except that U+0009 to U+000D and U+0085 are spaces.
   - Spellings and series are shown in the plain form, and villages and cases as they were typed.
 - A spelling or a series on file that was only control characters is shown as `""`, which can't be sent.
-  Such a series stays apart from the unnamed one, and an edit keeps it by leaving `series` out.
+  Such a series stays apart from the unnamed one, and an edit keeps it by leaving `series` out. So does an
+  edit whose series has grown past 100 characters, since a few letters, such as U+0958, are shown as two.
 - A search is a duplicate where one in its series that was posted earlier settled the ground. It's
   also one where that search finished looking in the same book, if the book was catalogued both times
   as an incomplete index of the same type of record, or if there was no edit to the book between the
