@@ -1,24 +1,24 @@
 // These tests run the real server on a simulated network, disk and clock.
 import json { Json }
 import tasks
-import time
 import unicode
 import server/access_test { Customer }
 import server/request_search
 import server/scenarios { Reply, TestClient, anonymous, as_user, kill, move_clock, start }
 import ./access { Role }
 import ./catalogue { Book, BookKind, RecordType, Span }
-import ./coverage_report { LineReport }
 import ./samples { births, draft, posting, span }
 import ./questions { Draft }
 import ./searches { Find, Posting }
+import ./scenes/helpers {
+  add_book, add_search, add_village, add_wola, ask, ask_fifties, counts, coverage_of, effort_of,
+  expect_found, expect_seven_years_settled, hire, log_in, log_in_at, plan_of, read_fifties,
+  register_of, revise_book, stretches, strict_fifties, try_log_in, with_series, with_server,
+  withdraw,
+}
 import ./trial
 import ./years { Year, Years }
 import ./spellings
-
-fn with_server(scene: fn()) {
-  scenarios.run(main, settings: ["ADMIN_NAME=admin", "ADMIN_PASSWORD=admin password"], scene)
-}
 
 const old_data = embed "../test/old_data/"
 const before_series = embed "../test/before_series/"
@@ -36,62 +36,6 @@ fn with_store(files: [(Str, [u8])], scene: fn()) {
     start(["ADMIN_NAME=kim", "ADMIN_PASSWORD=kim password"])
     scene()
   })
-}
-
-fn try_log_in(name: Str) -> Reply {
-  login = json.object().put("name", name).put("password", "{name} password")
-  anonymous().post("/login", login.finish())
-}
-
-fn log_in(name: Str) -> TestClient { as_user(name).with_login(try_log_in(name)) }
-
-// Has the admin add someone, and logs them in.
-fn hire(name: Str, role: Str) -> TestClient {
-  person = json.object().put("name", name).put("password", "{name} password").put("role", role)
-  expect log_in("admin").post("/staff", person.finish()).status() == 201
-  log_in(name)
-}
-
-fn add_village(librarian: TestClient, name: Str) -> Text {
-  librarian.post("/villages", json.object().put("name", name).finish()).text_at("id")
-}
-
-fn add_book(librarian: TestClient, book: Book) -> Text {
-  librarian.post("/books", json.encode(book)).text_at("id")
-}
-
-fn revise_book(librarian: TestClient, id: Str, revision: Int, book: Book) -> Reply {
-  librarian.put("/books/{id}", samples.revised(revision, book))
-}
-
-fn add_search(researcher: TestClient, search: Posting) -> Text {
-  researcher.post("/searches", json.encode(search)).text_at("id")
-}
-
-fn withdraw(client: TestClient, id: Str) -> Reply {
-  client.post("/searches/{id}/withdrawal", `{"reason":"I read the wrong book"}`)
-}
-
-// Returns the question's path.
-fn ask(researcher: TestClient, question: Draft) -> Text {
-  "/questions/{researcher.post("/questions", json.encode(question)).text_at("id")}"
-}
-
-// Returns the ids of Wola and of its register of births for 1800 to 1899.
-fn add_wola(librarian: TestClient) -> (Text, Text) {
-  wola = add_village(librarian, "Wola")
-  (wola, add_book(librarian, births(:register, [span(wola, 1800, 1899)])))
-}
-
-// The stretches of a report's first line, as in "2020-2026 ruled_out, 2027-2029 open".
-fn stretches(report: Reply) -> Text {
-  List
-    .filled_by(Size(report.int_at("lines.0.stretches.size")), i => {
-      at = "lines.0.stretches.{i}"
-      (from, to) = (report.int_at("{at}.years.from"), report.int_at("{at}.years.to"))
-      "{from}-{to} {report.text_at("{at}.reason")}"
-    })
-    .join(", ")
 }
 
 // ## Staff
@@ -475,16 +419,6 @@ test "wherever names are matched, those that look the same are the same" with sc
       expect asked.json_at("spellings") == `["nowa wola"]`
     }
   })
-}
-
-// Wola's register was searched for 1850 to 1859 with the spelling typed in two ways, and one of
-// those was found.
-fn expect_found(client: TestClient, question: Str, spelling: Str) {
-  report = client.get("{question}/coverage")
-  expect stretches(report) == "1850-1854 ruled_out, 1855-1855 found, 1856-1859 ruled_out"
-  expect report.int_at("totals.combinations") == 10 and report.int_at("totals.ruled_out") == 9
-  expect report.text_at("lines.0.spelling") == spelling
-  expect report.int_at("finds.0.year") == 1855 and report.text_at("finds.0.spelling") == spelling
 }
 
 test "a find counts whichever apostrophe was typed, but not without one" with scenarios {
@@ -930,29 +864,6 @@ test "every report agrees with a plain model, with registers_only" (seed: u64, h
 
 // ## Years that aren't over
 
-// Sets the server's clock first. A token from before that may have expired.
-fn log_in_at(moment: Str, name: Str = "admin") -> TestClient {
-  move_clock((time.parse(moment) else panic("that isn't a time")) - Clock.now())
-  log_in(name)
-}
-
-// What a row of the effort report read, closed and repeated.
-fn counts(effort: Reply, row: Int) -> List<Int> {
-  ["read", "closed", "repeated"].map(name => effort.int_at("searches.{row}.{name}"))
-}
-
-// The question and its one search are both about 2020 to 2029, and it's 2027.
-fn expect_seven_years_settled(client: TestClient, question: Str) {
-  (coverage, gaps) = (client.get("{question}/coverage"), client.get("{question}/gaps"))
-  expect stretches(coverage) == "2020-2026 ruled_out, 2027-2029 year_not_over"
-  expect coverage.int_at("totals.searched") == 7 and coverage.int_at("totals.unsearched") == 3
-  expect stretches(gaps) == "2027-2029 year_not_over" and gaps.int_at("unsearched") == 3
-  expect client.get("{question}/recommendations").json_at("books") == "[]"
-
-  effort = client.get("{question}/effort")
-  expect counts(effort, 0) == [10, 7, 0] and effort.json_at("searches.0.hours") == "2.00"
-}
-
 test "a year is settled only by a search that's posted once it has ended" with scenarios {
   with_server(() => {
     var admin = log_in_at("2027-01-09T12:00:00Z")
@@ -1020,10 +931,6 @@ test "looking in an incomplete index again is no duplicate for a year that wasn'
 }
 
 // ## Series
-
-fn register_of(village: Str, series: Str) -> Book {
-  Book { ..births(:register, [span(village, 1800, 1899)]), series }
-}
 
 test "a book's series is shown as a spelling is, and can be given, changed or removed"
     with scenarios {
@@ -1131,16 +1038,6 @@ test "a question names 1 to 20 series, each once, or else none" with scenarios {
   })
 }
 
-data WithLines is Json { lines: List<LineReport> }
-
-// The same as `stretches`, with each one's series, as in "1850-1859 open (null lost, civil open)".
-fn with_series(report: Reply) -> List<Text> {
-  json.decode<WithLines>(report.body).lines[0].stretches.map(stretch => {
-    listed = stretch.series.map(entry => "{entry.name else "null"} {entry.state}").join(", ")
-    "{stretch.years.from}-{stretch.years.to} {stretch.reason} ({listed})"
-  })
-}
-
 test "a stretch lists the unnamed series and then the rest by code point, and ends where they change"
     with scenarios {
   with_server(() => {
@@ -1162,36 +1059,6 @@ test "a stretch lists the unnamed series and then the rest by code point, and en
     nowhere = ask(admin, draft([wola], 1700, 1709, ["Nowak"]))
     expect with_series(admin.get("{nowhere}/coverage")) == ["1700-1709 not_catalogued ()"]
   })
-}
-
-fn coverage_of(client: TestClient, question: Str) -> List<Text> {
-  with_series(client.get("{question}/coverage"))
-}
-
-// Each recommended book's id, series and `closes`.
-fn plan_of(client: TestClient, question: Str) -> List<Text> {
-  plan = client.get("{question}/recommendations")
-  List.filled_by(Size(plan.int_at("books.size")), i => {
-    at = "books.{i}"
-    "{plan.text_at("{at}.book")} {plan.json_at("{at}.series")} {plan.int_at("{at}.closes")}"
-  })
-}
-
-// Each effort row's series, `closed` and `repeated`.
-fn effort_of(client: TestClient, question: Str) -> List<Text> {
-  effort = client.get("{question}/effort")
-  List.filled_by(Size(effort.int_at("searches.size")), i => {
-    own = counts(effort, i)
-    "{effort.json_at("searches.{i}.series")} {own[1]} {own[2]}"
-  })
-}
-
-fn read_fifties(client: TestClient, book: Str) -> Text {
-  add_search(client, posting(book, 1850, 1859, ["Nowak"]))
-}
-
-fn ask_fifties(client: TestClient, village: Str, series: spellings.TypedList? = none) -> Text {
-  ask(client, Draft { ..draft([village], 1850, 1859, ["Nowak"]), series })
 }
 
 test "each faith's register has to be searched, and neither search is a duplicate" with scenarios {
@@ -1379,10 +1246,6 @@ test "books that were already on file keep their searches as they're given serie
 }
 
 // ## Registers only
-
-fn strict_fifties(village: Str) -> Draft {
-  Draft { ..draft([village], 1850, 1859, ["Nowak"]), registers_only: true }
-}
 
 test "a question's registers_only is true or false, and false if it's left out or null"
     with scenarios {

@@ -1,0 +1,160 @@
+// The steps that scenes share. A scene runs the real server on a simulated network, disk and clock.
+import json { Json }
+import time
+import server/scenarios { Reply, TestClient, anonymous, as_user, move_clock }
+import ../catalogue { Book }
+import ../coverage_report { LineReport }
+import ../main
+import ../questions { Draft }
+import ../samples { births, draft, posting, span }
+import ../searches { Posting }
+import ../spellings
+
+// ## Starting and logging in
+
+pub fn with_server(scene: fn()) {
+  scenarios.run(main.main, settings: ["ADMIN_NAME=admin", "ADMIN_PASSWORD=admin password"], scene)
+}
+
+pub fn try_log_in(name: Str) -> Reply {
+  login = json.object().put("name", name).put("password", "{name} password")
+  anonymous().post("/login", login.finish())
+}
+
+pub fn log_in(name: Str) -> TestClient { as_user(name).with_login(try_log_in(name)) }
+
+// Sets the server's clock first. A token from before that may have expired.
+pub fn log_in_at(moment: Str, name: Str = "admin") -> TestClient {
+  move_clock((time.parse(moment) else panic("that isn't a time")) - Clock.now())
+  log_in(name)
+}
+
+// Has the admin add someone, and logs them in.
+pub fn hire(name: Str, role: Str) -> TestClient {
+  person = json.object().put("name", name).put("password", "{name} password").put("role", role)
+  expect log_in("admin").post("/staff", person.finish()).status() == 201
+  log_in(name)
+}
+
+// ## The catalogue
+
+pub fn add_village(librarian: TestClient, name: Str) -> Text {
+  librarian.post("/villages", json.object().put("name", name).finish()).text_at("id")
+}
+
+pub fn register_of(village: Str, series: Str) -> Book {
+  Book { ..births(:register, [span(village, 1800, 1899)]), series }
+}
+
+pub fn add_book(librarian: TestClient, book: Book) -> Text {
+  librarian.post("/books", json.encode(book)).text_at("id")
+}
+
+pub fn revise_book(librarian: TestClient, id: Str, revision: Int, book: Book) -> Reply {
+  librarian.put("/books/{id}", samples.revised(revision, book))
+}
+
+// Returns the ids of Wola and of its register of births for 1800 to 1899.
+pub fn add_wola(librarian: TestClient) -> (Text, Text) {
+  wola = add_village(librarian, "Wola")
+  (wola, add_book(librarian, births(:register, [span(wola, 1800, 1899)])))
+}
+
+// ## Searches and questions
+
+pub fn add_search(researcher: TestClient, search: Posting) -> Text {
+  researcher.post("/searches", json.encode(search)).text_at("id")
+}
+
+pub fn read_fifties(client: TestClient, book: Str) -> Text {
+  add_search(client, posting(book, 1850, 1859, ["Nowak"]))
+}
+
+pub fn withdraw(client: TestClient, id: Str) -> Reply {
+  client.post("/searches/{id}/withdrawal", `{"reason":"I read the wrong book"}`)
+}
+
+// Returns the question's path.
+pub fn ask(researcher: TestClient, question: Draft) -> Text {
+  "/questions/{researcher.post("/questions", json.encode(question)).text_at("id")}"
+}
+
+pub fn ask_fifties(client: TestClient, village: Str, series: spellings.TypedList? = none) -> Text {
+  ask(client, Draft { ..draft([village], 1850, 1859, ["Nowak"]), series })
+}
+
+pub fn strict_fifties(village: Str) -> Draft {
+  Draft { ..draft([village], 1850, 1859, ["Nowak"]), registers_only: true }
+}
+
+// ## Reading the reports
+
+// The stretches of a report's first line, as in "2020-2026 ruled_out, 2027-2029 open".
+pub fn stretches(report: Reply) -> Text {
+  List
+    .filled_by(Size(report.int_at("lines.0.stretches.size")), i => {
+      at = "lines.0.stretches.{i}"
+      (from, to) = (report.int_at("{at}.years.from"), report.int_at("{at}.years.to"))
+      "{from}-{to} {report.text_at("{at}.reason")}"
+    })
+    .join(", ")
+}
+
+data WithLines is Json { lines: List<LineReport> }
+
+// The same as `stretches`, with each one's series, as in "1850-1859 open (null lost, civil open)".
+pub fn with_series(report: Reply) -> List<Text> {
+  json.decode<WithLines>(report.body).lines[0].stretches.map(stretch => {
+    listed = stretch.series.map(entry => "{entry.name else "null"} {entry.state}").join(", ")
+    "{stretch.years.from}-{stretch.years.to} {stretch.reason} ({listed})"
+  })
+}
+
+pub fn coverage_of(client: TestClient, question: Str) -> List<Text> {
+  with_series(client.get("{question}/coverage"))
+}
+
+// Each recommended book's id, series and `closes`.
+pub fn plan_of(client: TestClient, question: Str) -> List<Text> {
+  plan = client.get("{question}/recommendations")
+  List.filled_by(Size(plan.int_at("books.size")), i => {
+    at = "books.{i}"
+    "{plan.text_at("{at}.book")} {plan.json_at("{at}.series")} {plan.int_at("{at}.closes")}"
+  })
+}
+
+// What a row of the effort report read, closed and repeated.
+pub fn counts(effort: Reply, row: Int) -> List<Int> {
+  ["read", "closed", "repeated"].map(name => effort.int_at("searches.{row}.{name}"))
+}
+
+// Each effort row's series, `closed` and `repeated`.
+pub fn effort_of(client: TestClient, question: Str) -> List<Text> {
+  effort = client.get("{question}/effort")
+  List.filled_by(Size(effort.int_at("searches.size")), i => {
+    own = counts(effort, i)
+    "{effort.json_at("searches.{i}.series")} {own[1]} {own[2]}"
+  })
+}
+
+// Wola's register was searched for 1850 to 1859 with the spelling typed in two ways, and one of
+// those was found.
+pub fn expect_found(client: TestClient, question: Str, spelling: Str) {
+  report = client.get("{question}/coverage")
+  expect stretches(report) == "1850-1854 ruled_out, 1855-1855 found, 1856-1859 ruled_out"
+  expect report.int_at("totals.combinations") == 10 and report.int_at("totals.ruled_out") == 9
+  expect report.text_at("lines.0.spelling") == spelling
+  expect report.int_at("finds.0.year") == 1855 and report.text_at("finds.0.spelling") == spelling
+}
+
+// The question and its one search are both about 2020 to 2029, and it's 2027.
+pub fn expect_seven_years_settled(client: TestClient, question: Str) {
+  (coverage, gaps) = (client.get("{question}/coverage"), client.get("{question}/gaps"))
+  expect stretches(coverage) == "2020-2026 ruled_out, 2027-2029 year_not_over"
+  expect coverage.int_at("totals.searched") == 7 and coverage.int_at("totals.unsearched") == 3
+  expect stretches(gaps) == "2027-2029 year_not_over" and gaps.int_at("unsearched") == 3
+  expect client.get("{question}/recommendations").json_at("books") == "[]"
+
+  effort = client.get("{question}/effort")
+  expect counts(effort, 0) == [10, 7, 0] and effort.json_at("searches.0.hours") == "2.00"
+}
