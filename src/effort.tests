@@ -3,7 +3,7 @@ import ./samples { archive_of, births, posting, question, revise, span }
 import ./searches { Posting }
 
 // Each search takes two hours. The question is about Nowak in Wola from 1800 to 1819.
-fn effort_of(
+fn measured(
   postings: [Posting],
   series: questions.Distinct? = none,
   registers_only: Bool = false,
@@ -24,7 +24,7 @@ fn effort_of(
 }
 
 test "the later of two overlapping searches is charged for the overlap" {
-  effort = effort_of([
+  effort = measured([
     posting("index", 1800, 1809, ["Nowak"]),
     posting("register", 1805, 1824, ["Nowak", "Kowal"]),
   ])
@@ -37,19 +37,18 @@ test "the later of two overlapping searches is charged for the overlap" {
 
 test "an incomplete index is only duplicated by searching it again" {
   book = each("cards", "website", "register")
-  effort =
-    effort_of([posting("cards", 1800, 1809, ["Nowak"]), posting(book, 1800, 1809, ["Nowak"])])
+  effort = measured([posting("cards", 1800, 1809, ["Nowak"]), posting(book, 1800, 1809, ["Nowak"])])
   expect effort.searches[0].closed == 0
   expect effort.searches[1].repeated == if book == "cards" { 10 } else { 0 }
 }
 
 test "finishing an inconclusive search duplicates nothing" {
   search = posting(each("cards", "register"), 1800, 1809, ["Nowak"])
-  expect effort_of([Posting { ..search, result: :inconclusive }, search]).repeated_hours == 0
+  expect measured([Posting { ..search, result: :inconclusive }, search]).repeated_hours == 0
 }
 
 test "a search outside the question isn't listed" {
-  effort = effort_of([
+  effort = measured([
     posting("register", 1820, 1829, ["Nowak"]),
     posting("register", 1800, 1809, ["Kowal"]),
   ])
@@ -61,7 +60,7 @@ fn read_each(books: [Str]) -> List<Posting> {
 }
 
 test "a search is only judged against those of its own series" {
-  effort = effort_of(read_each(["catholic", "jewish", "register", "jewish", "index"]))
+  effort = measured(read_each(["catholic", "jewish", "register", "jewish", "index"]))
   expect effort.searches.map(row => row.series else "-")
     == ["catholic", "jewish", "-", "jewish", "-"]
   expect effort.searches.map(row => row.closed) == [10, 10, 10, 0, 0]
@@ -70,14 +69,14 @@ test "a search is only judged against those of its own series" {
 }
 
 test "a question that names series isn't charged for any other" {
-  effort = effort_of(read_each(["catholic", "register", "jewish", "catholic"]), ["jewish"])
+  effort = measured(read_each(["catholic", "register", "jewish", "catholic"]), ["jewish"])
   expect effort.searches.map(row => row.search) == ["2"]
   expect effort.hours == 2 and effort.repeated_hours == 0
 }
 
 test "with registers_only, a search is only judged against those of registers" {
   postings = read_each(["index", "cards", "register", "cards", "index", "register", "jewish"])
-  effort = effort_of(postings, registers_only: true)
+  effort = measured(postings, registers_only: true)
   expect effort.searches.map(row => "{row.search} {row.closed} {row.repeats.join(" ")}")
     == ["2 10 ", "5 0 2", "6 10 "]
   expect effort.hours == 6 and effort.repeated_hours == 2

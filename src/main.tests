@@ -11,10 +11,9 @@ import ./samples { births, draft, posting, span }
 import ./questions { Draft }
 import ./searches { Find, Posting }
 import ./scenes/helpers {
-  add_book, add_search, add_village, add_wola, ask, ask_fifties, counts, coverage_of, effort_of,
-  expect_found, expect_seven_years_settled, hire, log_in, log_in_at, plan_of, read_fifties,
-  register_of, revise_book, stretches, strict_fifties, try_log_in, with_series, with_server,
-  withdraw,
+  add_book, add_search, add_village, add_wola, ask, ask_fifties, effort_rows, expect_found,
+  expect_seven_years_settled, hire, log_in, log_in_at, plan_rows, read_fifties, register_of,
+  revise_book, stretches, strict_fifties, try_log_in, with_server, withdraw,
 }
 import ./trial
 import ./years { Year, Years }
@@ -118,7 +117,7 @@ test "the operator shuts out an admin who leaves, and their searches still count
     staff = second.get("/staff")
     expect staff.text_at("items.0.id") == id and staff.json_at("items.0.disabled") == "true"
     expect second.get("/searches/{search}").text_at("researcher") == id
-    expect coverage_of(second, ask_fifties(second, wola)) == ["1850-1859 ruled_out (null searched)"]
+    expect stretches(second, ask_fifties(second, wola)) == ["1850-1859 ruled_out (null searched)"]
     expect second.put("/staff/{id}", `{"role":"librarian","disabled":false}`).status() == 403
 
     restarts: List<List<Text>> = [
@@ -437,7 +436,7 @@ test "a find counts whichever apostrophe was typed, but not without one" with sc
     expect_found(admin, ask(admin, draft([wola], 1850, 1859, ["O’Brien", "O'Brien"])), "o'brien")
 
     another = ask(admin, draft([wola], 1850, 1859, [each("OBrien", "O Brien")]))
-    expect stretches(admin.get("{another}/coverage")) == "1850-1859 open"
+    expect stretches(admin, another) == ["1850-1859 open (null open)"]
   })
 }
 
@@ -587,7 +586,7 @@ test "series that were already on file merge, and one with nothing left of its n
     expect asked.json_at("items.0.registers_only") == "true"
     expect asked.json_at("items.1.spellings") == `["kowal",""]`
 
-    expect [0, 1].flat_map(i => coverage_of(kim, "/questions/{asked.text_at("items.{i}.id")}"))
+    expect [0, 1].flat_map(i => stretches(kim, "/questions/{asked.text_at("items.{i}.id")}"))
       == ["1850-1859 ruled_out (civil searched)", "1850-1859 open ( open, civil searched)"]
   })
 }
@@ -880,27 +879,32 @@ test "a year is settled only by a search that's posted once it has ended" with s
       finds: [Find { village: wola, year: 2027, spelling: "Nowak" }],
     })
 
-    (coverage, effort) = (admin.get("{path}/coverage"), admin.get("{path}/effort"))
-    expect stretches(coverage) == "2020-2026 ruled_out, 2027-2029 year_not_over"
-    expect coverage.int_at("finds.0.year") == 2027
-    expect counts(effort, 1) == [2, 0, 1] and effort.json_at("searches.1.repeated_hours") == "1.00"
+    expect stretches(admin, path)
+      == ["2020-2026 ruled_out (null searched)", "2027-2029 year_not_over (null year_not_over)"]
+    expect admin.get("{path}/coverage").int_at("finds.0.year") == 2027
+    expect effort_rows(admin, path)[1] == "null: 2 read, 0 closed, 1 repeated"
+    expect admin.get("{path}/effort").json_at("searches.1.repeated_hours") == "1.00"
 
     admin = log_in_at("2027-12-31T23:59:59Z")
     last_minute = add_search(admin, posting(book, 2027, 2027, ["Nowak"]))
     expect admin.get("/searches/{last_minute}").text_at("posted_at").contains("T23:59:59")
-    expect stretches(admin.get("{path}/gaps")) == "2027-2029 year_not_over"
+    expect stretches(admin, path, "gaps") == ["2027-2029 year_not_over (null year_not_over)"]
 
     move_clock(1s)
-    expect stretches(admin.get("{path}/gaps")) == "2027-2027 open, 2028-2029 year_not_over"
+    expect stretches(admin, path, "gaps")
+      == ["2027-2027 open (null open)", "2028-2029 year_not_over (null year_not_over)"]
     advice = admin.get("{path}/recommendations")
     expect advice.text_at("books.0.book") == book and advice.int_at("books.0.closes") == 1
     expect advice.json_at("books.0.ground.0.years") == `[{"from":2027,"to":2027}]`
-    expect counts(admin.get("{path}/effort"), 2) == [1, 0, 0]
+    expect effort_rows(admin, path)[2] == "null: 1 read, 0 closed, 0 repeated"
 
     _ = add_search(admin, posting(book, 2027, 2027, ["Nowak"]))
-    expect counts(admin.get("{path}/effort"), 3) == [1, 1, 0]
-    expect stretches(admin.get("{path}/coverage"))
-      == "2020-2026 ruled_out, 2027-2027 found, 2028-2029 year_not_over"
+    expect effort_rows(admin, path)[3] == "null: 1 read, 1 closed, 0 repeated"
+    expect stretches(admin, path) == [
+      "2020-2026 ruled_out (null searched)",
+      "2027-2027 found (null searched)",
+      "2028-2029 year_not_over (null year_not_over)",
+    ]
   })
 }
 
@@ -911,7 +915,7 @@ test "a search that was already on file settles only the years that had ended" w
     expect_seven_years_settled(kim, path)
 
     years_later = log_in_at("2040-01-01T00:00:00Z", "kim")
-    expect stretches(years_later.get("{path}/gaps")) == "2027-2029 open"
+    expect stretches(years_later, path, "gaps") == ["2027-2029 open (null open)"]
   })
 }
 
@@ -924,9 +928,10 @@ test "looking in an incomplete index again is no duplicate for a year that wasn'
     for _ in 0..2 { _ = add_search(admin, posting(index, 2020, 2029, ["Nowak"])) }
 
     path = ask(admin, draft([wola], 2020, 2029, ["Nowak"]))
-    expect stretches(admin.get("{path}/coverage")) == "2020-2029 incomplete_index_only"
-    effort = admin.get("{path}/effort")
-    expect counts(effort, 1) == [10, 0, 7] and effort.json_at("searches.1.repeated_hours") == "1.40"
+    expect stretches(admin, path)
+      == ["2020-2029 incomplete_index_only (null incomplete_index_only)"]
+    expect effort_rows(admin, path)[1] == "null: 10 read, 0 closed, 7 repeated"
+    expect admin.get("{path}/effort").json_at("searches.1.repeated_hours") == "1.40"
   })
 }
 
@@ -1048,16 +1053,15 @@ test "a stretch lists the unnamed series and then the rest by code point, and en
     unnamed = add_book(admin, births(:register, [span(wola, 1852, 1899)]))
     _ = add_search(admin, posting(unnamed, 1857, 1859, ["Nowak"]))
 
-    report = "{ask(admin, draft([wola], 1850, 1859, ["Nowak"]))}/{each("coverage", "gaps")}"
     named = "uniate open, łemko open, ｚ open, 😀 open"
-    expect with_series(admin.get(report)) == [
+    expect stretches(admin, ask_fifties(admin, wola), each("coverage", "gaps")) == [
       "1850-1851 open ({named})",
       "1852-1856 open (null open, {named})",
       "1857-1859 open (null searched, {named})",
     ]
 
     nowhere = ask(admin, draft([wola], 1700, 1709, ["Nowak"]))
-    expect with_series(admin.get("{nowhere}/coverage")) == ["1700-1709 not_catalogued ()"]
+    expect stretches(admin, nowhere) == ["1700-1709 not_catalogued ()"]
   })
 }
 
@@ -1068,23 +1072,24 @@ test "each faith's register has to be searched, and neither search is a duplicat
     catholic = add_book(admin, register_of(wola, "Catholic"))
     jewish = add_book(admin, register_of(wola, "Jewish"))
     path = ask_fifties(admin, wola)
-    expect plan_of(admin, path) == ["{catholic} \"catholic\" 10", "{jewish} \"jewish\" 10"]
+    expect plan_rows(admin, path)
+      == ["{catholic} (catholic) closes 10", "{jewish} (jewish) closes 10"]
 
     _ = read_fifties(admin, catholic)
     expect admin.get("{path}/coverage").json_at("totals")
       == `{"combinations":10,"searched":0,"unsearched":10,"no_records":0,"ruled_out":0}`
     for name in ["coverage", "gaps"] {
-      report = admin.get("{path}/{name}")
-      expect stretches(report) == "1850-1859 open"
-      expect report.json_at("lines.0.stretches.0.series")
+      expect stretches(admin, path, name) == ["1850-1859 open (catholic searched, jewish open)"]
+      expect admin.get("{path}/{name}").json_at("lines.0.stretches.0.series")
         == `[{"name":"catholic","state":"searched"},{"name":"jewish","state":"open"}]`
     }
 
-    expect plan_of(admin, path) == ["{jewish} \"jewish\" 10"]
+    expect plan_rows(admin, path) == ["{jewish} (jewish) closes 10"]
 
     _ = read_fifties(admin, jewish)
-    expect coverage_of(admin, path) == ["1850-1859 ruled_out (catholic searched, jewish searched)"]
-    expect effort_of(admin, path) == [`"catholic" 10 0`, `"jewish" 10 0`]
+    expect stretches(admin, path) == ["1850-1859 ruled_out (catholic searched, jewish searched)"]
+    expect effort_rows(admin, path)
+      == ["catholic: 10 read, 10 closed, 0 repeated", "jewish: 10 read, 10 closed, 0 repeated"]
   })
 }
 
@@ -1097,7 +1102,7 @@ test "no series settles a year that isn't over" with scenarios {
       _ = add_search(admin, posting(book, 2026, 2027, ["Nowak"]))
     }
 
-    expect coverage_of(admin, ask(admin, draft([wola], 2026, 2027, ["Nowak"]))) == [
+    expect stretches(admin, ask(admin, draft([wola], 2026, 2027, ["Nowak"]))) == [
       "2026-2026 ruled_out (catholic searched, jewish searched)",
       "2027-2027 year_not_over (catholic year_not_over, jewish year_not_over)",
     ]
@@ -1118,20 +1123,19 @@ test "a year is partly lost where one series is searched and the other is lost" 
     _ = read_fifties(admin, catholic)
 
     path = ask_fifties(admin, wola)
-    expect coverage_of(admin, path) == [
+    expect stretches(admin, path) == [
       "1850-1851 lost (catholic lost, jewish lost)",
       "1852-1853 partly_lost (catholic searched, jewish lost)",
       "1854-1859 open (catholic searched, jewish open)",
     ]
     expect admin.get("{path}/coverage").json_at("totals")
       == `{"combinations":10,"searched":0,"unsearched":6,"no_records":4,"ruled_out":0}`
-    expect plan_of(admin, path) == ["{jewish} \"jewish\" 6"]
+    expect plan_rows(admin, path) == ["{jewish} (jewish) closes 6"]
 
     register.lost += [Years { from: 1859, to: 1859 }]
     expect revise_book(admin, jewish, 1, register).status() == 200
-    expect coverage_of(admin, path).last()
-      == "1859-1859 partly_lost (catholic searched, jewish lost)"
-    expect plan_of(admin, path) == ["{jewish} \"jewish\" 5"]
+    expect stretches(admin, path).last() == "1859-1859 partly_lost (catholic searched, jewish lost)"
+    expect plan_rows(admin, path) == ["{jewish} (jewish) closes 5"]
   })
 }
 
@@ -1146,10 +1150,14 @@ test "one book is enough within a series, unless it's an incomplete index" with 
     for book in [cards, register] { _ = read_fifties(admin, book) }
 
     path = ask_fifties(admin, wola)
-    expect coverage_of(admin, path)
+    expect stretches(admin, path)
       == ["1850-1859 incomplete_index_only (catholic searched, jewish incomplete_index_only)"]
-    expect plan_of(admin, path) == []
-    expect effort_of(admin, path) == [`"catholic" 10 0`, `"jewish" 0 0`, `"catholic" 0 10`]
+    expect plan_rows(admin, path) == []
+    expect effort_rows(admin, path) == [
+      "catholic: 10 read, 10 closed, 0 repeated",
+      "jewish: 10 read, 0 closed, 0 repeated",
+      "catholic: 10 read, 0 closed, 10 repeated",
+    ]
     expect admin.get("{path}/effort").json_at("searches.2.repeats") == json.encode([first])
   })
 }
@@ -1169,27 +1177,28 @@ test "the series that count are those that a question names, or else those with 
     admin = log_in("admin")
     (wola, civil, catholic) = add_three_series(admin)
     any_series = ask_fifties(admin, wola)
-    expect coverage_of(admin, any_series) == [
+    expect stretches(admin, any_series) == [
       "1850-1854 open (catholic open, jewish searched)",
       "1855-1859 open (catholic open, civil open, jewish searched)",
     ]
-    expect plan_of(admin, any_series) == ["{catholic} \"catholic\" 10", "{civil} \"civil\" 5"]
+    expect plan_rows(admin, any_series)
+      == ["{catholic} (catholic) closes 10", "{civil} (civil) closes 5"]
 
     jewish = ask_fifties(admin, wola, ["Jewish", "jewish"])
     expect admin.get(jewish).json_at("series") == `["jewish"]`
-    expect coverage_of(admin, jewish) == ["1850-1859 ruled_out (jewish searched)"]
-    expect plan_of(admin, jewish) == []
+    expect stretches(admin, jewish) == ["1850-1859 ruled_out (jewish searched)"]
+    expect plan_rows(admin, jewish) == []
 
     two = ask_fifties(admin, wola, ["Jewish", "civil"])
-    expect coverage_of(admin, two) == [
+    expect stretches(admin, two) == [
       "1850-1854 not_catalogued (civil not_catalogued, jewish searched)",
       "1855-1859 open (civil open, jewish searched)",
     ]
     gaps = admin.get("{two}/gaps")
     expect gaps.int_at("unsearched") == 5 and gaps.int_at("not_catalogued") == 5
-    expect plan_of(admin, two) == ["{civil} \"civil\" 5"]
+    expect plan_rows(admin, two) == ["{civil} (civil) closes 5"]
 
-    expect coverage_of(admin, ask_fifties(admin, wola, ["Jewsh"]))
+    expect stretches(admin, ask_fifties(admin, wola, ["Jewsh"]))
       == ["1850-1859 not_catalogued (jewsh not_catalogued)"]
   })
 }
@@ -1205,14 +1214,20 @@ test "a find counts in every series" with scenarios {
     })
 
     jewish = ask_fifties(admin, wola, ["Jewish"])
-    report = admin.get("{jewish}/coverage")
-    expect stretches(report) == "1850-1854 ruled_out, 1855-1855 found, 1856-1859 ruled_out"
-    expect report.text_at("finds.0.search") == found
-    expect effort_of(admin, jewish) == [`"jewish" 10 0`]
+    expect stretches(admin, jewish) == [
+      "1850-1854 ruled_out (jewish searched)",
+      "1855-1855 found (jewish searched)",
+      "1856-1859 ruled_out (jewish searched)",
+    ]
+    expect admin.get("{jewish}/coverage").text_at("finds.0.search") == found
+    expect effort_rows(admin, jewish) == ["jewish: 10 read, 10 closed, 0 repeated"]
 
-    any_series = admin.get("{ask_fifties(admin, wola)}/coverage")
-    expect stretches(any_series) == "1850-1854 ruled_out, 1855-1859 open"
-    expect any_series.text_at("finds.0.search") == found
+    any_series = ask_fifties(admin, wola)
+    expect stretches(admin, any_series) == [
+      "1850-1854 ruled_out (catholic searched, jewish searched)",
+      "1855-1859 open (catholic searched, civil open, jewish searched)",
+    ]
+    expect admin.get("{any_series}/coverage").text_at("finds.0.search") == found
   })
 }
 
@@ -1223,19 +1238,21 @@ test "books that were already on file keep their searches as they're given serie
     expect asked.json_at("items.0.series") == "null" and books.json_at("items.0.series") == "null"
 
     (path, wola) = ("/questions/{asked.text_at("items.0.id")}", asked.text_at("items.0.villages.0"))
-    expect coverage_of(kim, path) == ["1850-1859 ruled_out (null searched)"]
-    expect effort_of(kim, path) == ["null 10 0", "null 0 10"]
+    expect stretches(kim, path) == ["1850-1859 ruled_out (null searched)"]
+    expect effort_rows(kim, path)
+      == ["null: 10 read, 10 closed, 0 repeated", "null: 10 read, 0 closed, 10 repeated"]
 
     catholic = register_of(wola, "Catholic")
     expect revise_book(kim, books.text_at("items.0.id"), 1, catholic).status() == 200
-    expect coverage_of(kim, path) == ["1850-1859 ruled_out (null searched, catholic searched)"]
-    expect effort_of(kim, path) == [`"catholic" 10 0`, "null 10 0"]
+    expect stretches(kim, path) == ["1850-1859 ruled_out (null searched, catholic searched)"]
+    expect effort_rows(kim, path)
+      == ["catholic: 10 read, 10 closed, 0 repeated", "null: 10 read, 10 closed, 0 repeated"]
 
     third = add_book(kim, register_of(wola, "Jewish"))
-    expect coverage_of(kim, path)
+    expect stretches(kim, path)
       == ["1850-1859 open (null searched, catholic searched, jewish open)"]
     expect revise_book(kim, third, 1, catholic).status() == 200
-    expect coverage_of(kim, path) == ["1850-1859 ruled_out (null searched, catholic searched)"]
+    expect stretches(kim, path) == ["1850-1859 ruled_out (null searched, catholic searched)"]
 
     reports = ["coverage", "gaps", "effort", "recommendations"]
     answers = reports.map(name => kim.get("{path}/{name}").body)
@@ -1285,21 +1302,23 @@ test "a register that's made an index and put back has to be searched again, for
     register = births(:register, [span(wola, 1800, 1899)])
     _ = read_fifties(admin, id)
     expect revise_book(admin, id, 1, Book { ..register, title: "Baptisms" }).status() == 200
-    expect coverage_of(admin, strict) == ["1850-1859 ruled_out (null searched)"]
+    expect stretches(admin, strict) == ["1850-1859 ruled_out (null searched)"]
 
     expect revise_book(admin, id, 2, Book { ..register, kind: :complete_index }).status() == 200
     for revision in [3, 4] {
       expect revise_book(admin, id, revision, register).status() == 200
-      expect coverage_of(admin, strict) == ["1850-1859 open (null open)"]
-      expect coverage_of(admin, ordinary) == ["1850-1859 ruled_out (null searched)"]
+      expect stretches(admin, strict) == ["1850-1859 open (null open)"]
+      expect stretches(admin, ordinary) == ["1850-1859 ruled_out (null searched)"]
     }
 
     _ = read_fifties(admin, id)
     kill()
     start([])
-    expect coverage_of(admin, strict) == ["1850-1859 ruled_out (null searched)"]
-    expect effort_of(admin, strict) == ["null 0 0", "null 10 0"]
-    expect effort_of(admin, ordinary) == ["null 10 0", "null 0 10"]
+    expect stretches(admin, strict) == ["1850-1859 ruled_out (null searched)"]
+    expect effort_rows(admin, strict)
+      == ["null: 10 read, 0 closed, 0 repeated", "null: 10 read, 10 closed, 0 repeated"]
+    expect effort_rows(admin, ordinary)
+      == ["null: 10 read, 10 closed, 0 repeated", "null: 10 read, 0 closed, 10 repeated"]
   })
 }
 
@@ -1311,9 +1330,10 @@ test "a search that was already on file counts for registers_only, unless its bo
     index = kim.get("/books").text_at("items.1.id")
     expect revise_book(kim, index, 2, births(:register, [span(wola, 1800, 1899)])).status() == 200
 
-    (spelling, reason) = each(("Nowak", "ruled_out"), ("Kowal", "open"))
+    (spelling, verdict) =
+      each(("Nowak", "ruled_out (null searched)"), ("Kowal", "open (null open)"))
     strict = ask(kim, Draft { ..strict_fifties(wola), spellings: [spellings.Typed(spelling)] })
-    expect stretches(kim.get("{strict}/coverage")) == "1850-1859 {reason}"
+    expect stretches(kim, strict) == ["1850-1859 {verdict}"]
   })
 }
 
@@ -1333,19 +1353,27 @@ test "with registers_only, the years that survive only in an index are a gap" wi
 
     strict = ask(admin, strict_fifties(wola))
     (coverage, gaps) = (admin.get("{strict}/coverage"), admin.get("{strict}/gaps"))
-    expect stretches(coverage) == "1850-1850 lost, 1851-1852 index_only, 1853-1859 ruled_out"
+    expect stretches(admin, strict) == [
+      "1850-1850 lost (null lost)",
+      "1851-1852 index_only (null index_only)",
+      "1853-1859 ruled_out (null searched)",
+    ]
     expect coverage.json_at("totals")
       == `{"combinations":10,"searched":7,"unsearched":2,"no_records":1,"ruled_out":7}`
     expect gaps.json_at("lines.0.stretches")
       == `[{"years":{"from":1851,"to":1852},"status":"unsearched","reason":"index_only",`
         + `"series":[{"name":null,"state":"index_only"}]}]`
-    expect plan_of(admin, strict) == []
+    expect plan_rows(admin, strict) == []
 
-    expect stretches(admin.get("{ask_fifties(admin, wola)}/coverage"))
+    expect stretches(admin, ask_fifties(admin, wola))
       == if kind is :complete_index {
-        "1850-1850 lost, 1851-1859 ruled_out"
+        ["1850-1850 lost (null lost)", "1851-1859 ruled_out (null searched)"]
       } else {
-        "1850-1850 lost, 1851-1852 incomplete_index_only, 1853-1859 ruled_out"
+        [
+          "1850-1850 lost (null lost)",
+          "1851-1852 incomplete_index_only (null incomplete_index_only)",
+          "1853-1859 ruled_out (null searched)",
+        ]
       }
   })
 }
@@ -1361,15 +1389,15 @@ test "with registers_only, each series needs its own register, unless the questi
       _ = read_fifties(admin, book)
     }
 
-    expect coverage_of(admin, ask_fifties(admin, wola))
+    expect stretches(admin, ask_fifties(admin, wola))
       == ["1850-1859 ruled_out (catholic searched, jewish searched)"]
 
     strict = ask(admin, strict_fifties(wola))
-    expect coverage_of(admin, strict) == ["1850-1859 open (catholic open, jewish searched)"]
-    expect plan_of(admin, strict) == ["{catholic} \"catholic\" 10"]
+    expect stretches(admin, strict) == ["1850-1859 open (catholic open, jewish searched)"]
+    expect plan_rows(admin, strict) == ["{catholic} (catholic) closes 10"]
 
     jewish = ask(admin, Draft { ..strict_fifties(wola), series: ["Jewish"] })
-    expect coverage_of(admin, jewish) == ["1850-1859 ruled_out (jewish searched)"]
+    expect stretches(admin, jewish) == ["1850-1859 ruled_out (jewish searched)"]
   })
 }
 
@@ -1382,8 +1410,9 @@ test "with registers_only, a register isn't recommended for a year that isn't ov
     _ = add_search(admin, posting(index, 2026, 2027, ["Nowak"]))
 
     strict = ask(admin, Draft { ..draft([wola], 2026, 2027, ["Nowak"]), registers_only: true })
-    expect stretches(admin.get("{strict}/coverage")) == "2026-2026 open, 2027-2027 year_not_over"
-    expect plan_of(admin, strict) == ["{register} null 1"]
+    expect stretches(admin, strict)
+      == ["2026-2026 open (null open)", "2027-2027 year_not_over (null year_not_over)"]
+    expect plan_rows(admin, strict) == ["{register} (null) closes 1"]
   })
 }
 
@@ -1395,27 +1424,29 @@ test "with registers_only, the register is still to be read after its index, and
     index = add_book(admin, births(:complete_index, [span(wola, 1800, 1899)]))
     register = add_book(admin, births(:register, [span(wola, 1800, 1899)]))
     (strict, ordinary) = (ask(admin, strict_fifties(wola)), ask_fifties(admin, wola))
-    expect plan_of(admin, ordinary) == ["{index} null 10"]
-    expect plan_of(admin, strict) == ["{register} null 10"]
+    expect plan_rows(admin, ordinary) == ["{index} (null) closes 10"]
+    expect plan_rows(admin, strict) == ["{register} (null) closes 10"]
 
     _ = read_fifties(admin, index)
-    expect coverage_of(admin, ordinary) == ["1850-1859 ruled_out (null searched)"]
-    expect plan_of(admin, ordinary) == []
-    expect coverage_of(admin, strict) == ["1850-1859 open (null open)"]
+    expect stretches(admin, ordinary) == ["1850-1859 ruled_out (null searched)"]
+    expect plan_rows(admin, ordinary) == []
+    expect stretches(admin, strict) == ["1850-1859 open (null open)"]
     expect admin.get("{strict}/gaps").int_at("unsearched") == 10
-    expect plan_of(admin, strict) == ["{register} null 10"]
+    expect plan_rows(admin, strict) == ["{register} (null) closes 10"]
     expect admin.get("{strict}/effort").body == `{"hours":0.00,"repeated_hours":0.00,"searches":[]}`
 
     first = read_fifties(admin, register)
-    expect coverage_of(admin, strict) == ["1850-1859 ruled_out (null searched)"]
-    expect plan_of(admin, strict) == []
-    expect effort_of(admin, strict) == ["null 10 0"]
-    expect effort_of(admin, ordinary) == ["null 10 0", "null 0 10"]
+    expect stretches(admin, strict) == ["1850-1859 ruled_out (null searched)"]
+    expect plan_rows(admin, strict) == []
+    expect effort_rows(admin, strict) == ["null: 10 read, 10 closed, 0 repeated"]
+    expect effort_rows(admin, ordinary)
+      == ["null: 10 read, 10 closed, 0 repeated", "null: 10 read, 0 closed, 10 repeated"]
 
     _ = read_fifties(admin, register)
     effort = admin.get("{strict}/effort")
     expect effort.json_at("hours") == "4.00" and effort.json_at("repeated_hours") == "2.00"
-    expect effort_of(admin, strict) == ["null 10 0", "null 0 10"]
+    expect effort_rows(admin, strict)
+      == ["null: 10 read, 10 closed, 0 repeated", "null: 10 read, 0 closed, 10 repeated"]
     expect effort.json_at("searches.1.repeats") == json.encode([first])
 
     pages = ["", "/coverage", "/gaps", "/effort", "/recommendations"]
@@ -1450,11 +1481,11 @@ test "a search that names its villages is credited with only those" with scenari
     expect filed.json_at("ground") == json.encode([span(wola, 1850, 1859)])
 
     (on_wola, on_lipa) = (ask_fifties(admin, wola), ask_fifties(admin, lipa))
-    expect stretches(admin.get("{on_wola}/coverage")) == "1850-1859 ruled_out"
+    expect stretches(admin, on_wola) == ["1850-1859 ruled_out (null searched)"]
     expect admin.get("{on_wola}/effort").json_at("hours") == "2.00"
-    expect stretches(admin.get("{on_lipa}/coverage")) == "1850-1859 open"
-    expect plan_of(admin, on_lipa) == ["{book} null 10"]
-    expect effort_of(admin, on_lipa) == []
+    expect stretches(admin, on_lipa) == ["1850-1859 open (null open)"]
+    expect plan_rows(admin, on_lipa) == ["{book} (null) closes 10"]
+    expect effort_rows(admin, on_lipa) == []
 
     if each(true, false) {
       _ = add_search(admin, search)
@@ -1464,9 +1495,8 @@ test "a search that names its villages is credited with only those" with scenari
 
     on_both = ask(admin, draft([wola, lipa], 1850, 1859, ["Nowak"]))
     expect admin.get("{on_both}/coverage").int_at("totals.ruled_out") == 20
-    effort = admin.get("{on_both}/effort")
-    expect counts(effort, 1) == [20, 10, 10]
-    expect effort.json_at("searches.1.repeated_hours") == "1.00"
+    expect effort_rows(admin, on_both)[1] == "null: 20 read, 10 closed, 10 repeated"
+    expect admin.get("{on_both}/effort").json_at("searches.1.repeated_hours") == "1.00"
   })
 }
 
@@ -1519,18 +1549,18 @@ test "an edit keeps the series, lost years and notes that it leaves out" with sc
     })
 
     (path, question) = ("/books/{jewish}", ask_fifties(admin, wola))
-    expect stretches(admin.get("{question}/coverage")) == "1850-1854 partly_lost, 1855-1859 open"
+    at_first: List<Text> = [
+      "1850-1854 partly_lost (null searched, jewish lost)",
+      "1855-1859 open (null searched, jewish open)",
+    ]
+    expect stretches(admin, question) == at_first
 
     // Each has what's sent besides the required fields, what the book then has, and the coverage.
-    edits: List<(Text, Text, Text)> = [
-      (
-        "",
-        `"jewish" [{"from":1850,"to":1854}] "Water damage"`,
-        "1850-1854 partly_lost, 1855-1859 open",
-      ),
-      (`,"lost":[]`, `"jewish" [] "Water damage"`, "1850-1859 open"),
-      (`,"series":null`, `null [] "Water damage"`, "1850-1859 ruled_out"),
-      (`,"notes":""`, `null [] ""`, "1850-1859 ruled_out"),
+    edits: List<(Text, Text, List<Text>)> = [
+      ("", `"jewish" [{"from":1850,"to":1854}] "Water damage"`, at_first),
+      (`,"lost":[]`, `"jewish" [] "Water damage"`, ["1850-1859 open (null searched, jewish open)"]),
+      (`,"series":null`, `null [] "Water damage"`, ["1850-1859 ruled_out (null searched)"]),
+      (`,"notes":""`, `null [] ""`, ["1850-1859 ruled_out (null searched)"]),
     ]
     required = `"title":"Jewish births","records":"births","kind":"register","covers":`
       + json.encode([span(wola, 1800, 1899)])
@@ -1539,7 +1569,7 @@ test "an edit keeps the series, lost years and notes that it leaves out" with sc
       book = admin.get(path)
       expect book.text_at("title") == "Jewish births"
       expect ["series", "lost", "notes"].map(name => book.json_at(name)).join(" ") == kept
-      expect stretches(admin.get("{question}/coverage")) == coverage
+      expect stretches(admin, question) == coverage
     }
 
     for bad in [`"lost":null`, `"notes":null`] {
@@ -1609,12 +1639,13 @@ test "a search of the same pages is still a duplicate after its book is edited" 
     if fate == "withdrawn" { expect withdraw(admin, first).status() == 200 }
 
     path = ask_fifties(admin, wola)
-    expect stretches(admin.get("{path}/coverage")) == "1850-1859 {reason}"
+    expect stretches(admin, path) == ["1850-1859 {reason} (null {reason})"]
     effort = admin.get("{path}/effort")
     expect effort.json_at("repeated_hours") == if fate == "stands" { "2.00" } else { "0.00" }
     if fate == "stands" {
       expect effort.json_at("hours") == "4.00"
-      expect effort_of(admin, path) == ["null 0 0", "null 0 10"]
+      expect effort_rows(admin, path)
+        == ["null: 10 read, 0 closed, 0 repeated", "null: 10 read, 0 closed, 10 repeated"]
       expect effort.json_at("searches.1.repeats") == json.encode([first])
     }
   })
@@ -1632,9 +1663,11 @@ test "a search that an edit called for doesn't become a duplicate after another"
     _ = read_fifties(admin, book)
 
     path = ask_fifties(admin, wola)
-    expect effort_of(admin, path) == ["null 0 0", "null 10 0"]
+    expect effort_rows(admin, path)
+      == ["null: 10 read, 0 closed, 0 repeated", "null: 10 read, 10 closed, 0 repeated"]
     expect revise_book(admin, book, 3, index).status() == 200
-    expect effort_of(admin, path) == ["null 0 0", "null 0 0"]
+    expect effort_rows(admin, path)
+      == ["null: 10 read, 0 closed, 0 repeated", "null: 10 read, 0 closed, 0 repeated"]
   })
 }
 

@@ -3,7 +3,6 @@ import json { Json }
 import time
 import server/scenarios { Reply, TestClient, anonymous, as_user, move_clock }
 import ../catalogue { Book }
-import ../coverage_report { LineReport }
 import ../main
 import ../questions { Draft }
 import ../samples { births, draft, posting, span }
@@ -89,51 +88,43 @@ pub fn strict_fifties(village: Str) -> Draft {
 
 // ## Reading the reports
 
-// The stretches of a report's first line, as in "2020-2026 ruled_out, 2027-2029 open".
-pub fn stretches(report: Reply) -> Text {
-  List
-    .filled_by(Size(report.int_at("lines.0.stretches.size")), i => {
-      at = "lines.0.stretches.{i}"
-      (from, to) = (report.int_at("{at}.years.from"), report.int_at("{at}.years.to"))
-      "{from}-{to} {report.text_at("{at}.reason")}"
+// Describes each item of a list in a reply. `describe` is given the item's path.
+fn describe_each(reply: Reply, list: Str, describe: fn(Str) -> Text) -> List<Text> {
+  List.filled_by(Size(reply.int_at("{list}.size")), i => describe("{list}.{i}"))
+}
+
+fn series_at(reply: Reply, path: Str) -> Text {
+  if reply.json_at(path) == "null" { "null" } else { reply.text_at(path) }
+}
+
+// The first line of the coverage or the gaps, as in "1850-1859 open (null lost, civil open)".
+pub fn stretches(client: TestClient, question: Str, report: Str = "coverage") -> List<Text> {
+  reply = client.get("{question}/{report}")
+  describe_each(reply, "lines.0.stretches", at => {
+    (from, to) = (reply.int_at("{at}.years.from"), reply.int_at("{at}.years.to"))
+    states = describe_each(reply, "{at}.series", entry => {
+      "{series_at(reply, "{entry}.name")} {reply.text_at("{entry}.state")}"
     })
-    .join(", ")
-}
 
-data WithLines is Json { lines: List<LineReport> }
-
-// The same as `stretches`, with each one's series, as in "1850-1859 open (null lost, civil open)".
-pub fn with_series(report: Reply) -> List<Text> {
-  json.decode<WithLines>(report.body).lines[0].stretches.map(stretch => {
-    listed = stretch.series.map(entry => "{entry.name else "null"} {entry.state}").join(", ")
-    "{stretch.years.from}-{stretch.years.to} {stretch.reason} ({listed})"
+    "{from}-{to} {reply.text_at("{at}.reason")} ({states.join(", ")})"
   })
 }
 
-pub fn coverage_of(client: TestClient, question: Str) -> List<Text> {
-  with_series(client.get("{question}/coverage"))
-}
-
-// Each recommended book's id, series and `closes`.
-pub fn plan_of(client: TestClient, question: Str) -> List<Text> {
-  plan = client.get("{question}/recommendations")
-  List.filled_by(Size(plan.int_at("books.size")), i => {
-    at = "books.{i}"
-    "{plan.text_at("{at}.book")} {plan.json_at("{at}.series")} {plan.int_at("{at}.closes")}"
+// The recommended books, as in "ID (civil) closes 10".
+pub fn plan_rows(client: TestClient, question: Str) -> List<Text> {
+  reply = client.get("{question}/recommendations")
+  describe_each(reply, "books", at => {
+    (book, series) = (reply.text_at("{at}.book"), series_at(reply, "{at}.series"))
+    "{book} ({series}) closes {reply.int_at("{at}.closes")}"
   })
 }
 
-// What a row of the effort report read, closed and repeated.
-pub fn counts(effort: Reply, row: Int) -> List<Int> {
-  ["read", "closed", "repeated"].map(name => effort.int_at("searches.{row}.{name}"))
-}
-
-// Each effort row's series, `closed` and `repeated`.
-pub fn effort_of(client: TestClient, question: Str) -> List<Text> {
-  effort = client.get("{question}/effort")
-  List.filled_by(Size(effort.int_at("searches.size")), i => {
-    own = counts(effort, i)
-    "{effort.json_at("searches.{i}.series")} {own[1]} {own[2]}"
+// The rows of the effort report, as in "civil: 10 read, 7 closed, 3 repeated".
+pub fn effort_rows(client: TestClient, question: Str) -> List<Text> {
+  reply = client.get("{question}/effort")
+  describe_each(reply, "searches", at => {
+    counts = ["read", "closed", "repeated"].map(name => "{reply.int_at("{at}.{name}")} {name}")
+    "{series_at(reply, "{at}.series")}: {counts.join(", ")}"
   })
 }
 
@@ -141,7 +132,11 @@ pub fn effort_of(client: TestClient, question: Str) -> List<Text> {
 // those was found.
 pub fn expect_found(client: TestClient, question: Str, spelling: Str) {
   report = client.get("{question}/coverage")
-  expect stretches(report) == "1850-1854 ruled_out, 1855-1855 found, 1856-1859 ruled_out"
+  expect stretches(client, question) == [
+    "1850-1854 ruled_out (null searched)",
+    "1855-1855 found (null searched)",
+    "1856-1859 ruled_out (null searched)",
+  ]
   expect report.int_at("totals.combinations") == 10 and report.int_at("totals.ruled_out") == 9
   expect report.text_at("lines.0.spelling") == spelling
   expect report.int_at("finds.0.year") == 1855 and report.text_at("finds.0.spelling") == spelling
@@ -150,11 +145,13 @@ pub fn expect_found(client: TestClient, question: Str, spelling: Str) {
 // The question and its one search are both about 2020 to 2029, and it's 2027.
 pub fn expect_seven_years_settled(client: TestClient, question: Str) {
   (coverage, gaps) = (client.get("{question}/coverage"), client.get("{question}/gaps"))
-  expect stretches(coverage) == "2020-2026 ruled_out, 2027-2029 year_not_over"
+  expect stretches(client, question)
+    == ["2020-2026 ruled_out (null searched)", "2027-2029 year_not_over (null year_not_over)"]
   expect coverage.int_at("totals.searched") == 7 and coverage.int_at("totals.unsearched") == 3
-  expect stretches(gaps) == "2027-2029 year_not_over" and gaps.int_at("unsearched") == 3
+  expect stretches(client, question, "gaps") == ["2027-2029 year_not_over (null year_not_over)"]
+  expect gaps.int_at("unsearched") == 3
   expect client.get("{question}/recommendations").json_at("books") == "[]"
 
-  effort = client.get("{question}/effort")
-  expect counts(effort, 0) == [10, 7, 0] and effort.json_at("searches.0.hours") == "2.00"
+  expect effort_rows(client, question) == ["null: 10 read, 7 closed, 0 repeated"]
+  expect client.get("{question}/effort").json_at("searches.0.hours") == "2.00"
 }
