@@ -11,9 +11,10 @@ import ./samples { births, draft, posting, span }
 import ./questions { Draft }
 import ./searches { Find, Posting }
 import ./scenes/helpers {
-  add_book, add_search, add_village, add_wola, ask, ask_fifties, effort_rows, expect_found,
-  expect_seven_years_settled, hire, log_in, log_in_at, plan_rows, read_fifties, register_of,
-  revise_book, stretches, strict_fifties, try_log_in, with_server, withdraw,
+  add_book, add_search, add_village, add_wola, ask, ask_fifties, effort_rows, fifties,
+  found_in_1855, expect_found, expect_seven_years_settled, hire, log_in, log_in_at, plan_rows,
+  read_fifties, register_of, revise_book, stretches, strict_fifties, try_log_in, with_server,
+  withdraw,
 }
 import ./trial
 import ./years { Year, Years }
@@ -232,7 +233,7 @@ test "a librarian records a boundary change and a lost volume" with scenarios {
   with_server(() => {
     (lee, ann) = (hire("lee", "librarian"), hire("ann", "researcher"))
     (wola, lipa) = (add_village(lee, "Wola"), add_village(lee, "Lipa"))
-    var book = births(:register, [span(wola, 1800, 1899)])
+    var book = register_of(wola)
     id = add_book(lee, book)
     expect ann.post("/books", json.encode(book)).status() == 403
     expect ann.get("/books?village={lipa}").int_at("items.size") == 0
@@ -269,7 +270,7 @@ test "a book that makes no sense is refused" with scenarios {
 test "when two librarians revise a book at once, one is told to look again" with scenarios {
   with_server(() => {
     librarians = [log_in("admin"), hire("lee", "librarian")]
-    book = births(:register, [span(add_village(librarians[0], "Wola"), 1800, 1899)])
+    book = register_of(add_village(librarians[0], "Wola"))
     id = add_book(librarians[0], book)
     statuses = simulate(
       only: [],
@@ -424,13 +425,9 @@ test "a find counts whichever apostrophe was typed, but not without one" with sc
   with_server(() => {
     admin = log_in("admin")
     (wola, book) = add_wola(admin)
-    _ = add_search(admin, Posting {
-      ..posting(book, 1850, 1859, ["O’Brien"]),
-      result: :found,
-      finds: [Find { village: wola, year: 1855, spelling: "O’Brien" }],
-    })
+    _ = add_search(admin, found_in_1855(book, wola, "O’Brien"))
 
-    _ = add_search(admin, posting(book, 1850, 1859, ["O'Brien"]))
+    _ = read_fifties(admin, book, "O'Brien")
     expect_found(admin, ask(admin, draft([wola], 1850, 1859, ["O'Brien"])), "o'brien")
     expect_found(admin, ask(admin, draft([wola], 1850, 1859, ["O’Brien"])), "o'brien")
     expect_found(admin, ask(admin, draft([wola], 1850, 1859, ["O’Brien", "O'Brien"])), "o'brien")
@@ -461,7 +458,7 @@ test "a village or a case is the same with another apostrophe or hyphen" with sc
   with_server(() => {
     admin = log_in("admin")
     (plain, typeset) = each(("St John's", "St John’s"), ("Bielsko-Biała", "Bielsko–Biała"))
-    book = add_book(admin, births(:register, [span(add_village(admin, plain), 1800, 1899)]))
+    book = add_book(admin, register_of(add_village(admin, plain)))
     twin = admin.post("/villages", json.object().put("name", typeset).finish())
     expect twin.status() == 409 and twin.text_at("error") == "name_taken"
 
@@ -486,7 +483,7 @@ test "twin villages that were already on file stay apart, and still work" with s
     (id, name) = (pages[own].text_at("items.0.id"), pages[own].text_at("items.0.name"))
     books = kim.get("/books?village={id}")
     expect books.int_at("items.size") == 1
-    _ = add_search(kim, posting(books.text_at("items.0.id"), 1850, 1859, ["Nowak"]))
+    _ = read_fifties(kim, books.text_at("items.0.id"))
     both = ask(kim, draft([id, pages[other].text_at("items.0.id")], 1850, 1859, ["Nowak"]))
     report = kim.get("{both}/coverage")
     expect report.int_at("by_village.0.ruled_out") == 10
@@ -519,13 +516,9 @@ test "a find counts however its İ was typed, and whatever control characters ca
       ("Nowak\u{1e}Kos", "Nowak-Kos"),
       ("van\tDyk", "van Dyk"),
     )
-    _ = add_search(admin, Posting {
-      ..posting(book, 1850, 1859, [odd]),
-      result: :found,
-      finds: [Find { village: wola, year: 1855, spelling: odd }],
-    })
+    _ = add_search(admin, found_in_1855(book, wola, odd))
 
-    _ = add_search(admin, posting(book, 1850, 1859, [plain]))
+    _ = read_fifties(admin, book, plain)
     expect_found(admin, ask(admin, draft([wola], 1850, 1859, [plain])), unicode.lower(plain))
     expect_found(admin, ask(admin, draft([wola], 1850, 1859, [odd, plain])), unicode.lower(plain))
   })
@@ -682,14 +675,10 @@ test "a find counts though its spelling was pasted with a character that doesn't
     admin = log_in("admin")
     (wola, book) = add_wola(admin)
     pasted: Text = each("Nowak\u{200b}", "No\u{ad}wak", "\u{200e}Nowak", "\u{feff} Nowak")
-    _ = add_search(admin, posting(book, 1850, 1859, ["Nowak"]))
-    _ = add_search(admin, Posting {
-      ..posting(book, 1850, 1859, [pasted]),
-      result: :found,
-      finds: [Find { village: wola, year: 1855, spelling: pasted }],
-    })
+    _ = read_fifties(admin, book)
+    _ = add_search(admin, found_in_1855(book, wola, pasted))
 
-    report = admin.get("{ask(admin, draft([wola], 1850, 1859, ["Nowak"]))}/coverage")
+    report = admin.get("{ask_fifties(admin, wola)}/coverage")
     expect report.int_at("totals.ruled_out") == 9 and report.int_at("finds.0.year") == 1855
 
     both = ask(admin, draft([wola], 1850, 1859, ["Nowak", pasted]))
@@ -701,8 +690,7 @@ test "a register of deaths says nothing about a birth" with scenarios {
   with_server(() => {
     admin = log_in("admin")
     wola = add_village(admin, "Wola")
-    deaths =
-      add_book(admin, Book { ..births(:register, [span(wola, 1800, 1899)]), records: :deaths })
+    deaths = add_book(admin, Book { ..register_of(wola), records: :deaths })
     _ = add_search(admin, posting(deaths, 1800, 1899, ["Nowak"]))
 
     about_birth = draft([wola], 1800, 1809, ["Nowak"])
@@ -716,13 +704,13 @@ test "a search doesn't follow its book to another type of record" with scenarios
   with_server(() => {
     admin = log_in("admin")
     wola = add_village(admin, "Wola")
-    register = births(:register, [span(wola, 1800, 1899)])
+    register = register_of(wola)
     book = add_book(admin, Book { ..register, records: :deaths })
     search = posting(book, 1850, 1859, ["Nowak"])
     _ = add_search(admin, search)
     expect revise_book(admin, book, 1, register).status() == 200
 
-    path = ask(admin, draft([wola], 1850, 1859, ["Nowak"]))
+    path = ask_fifties(admin, wola)
     expect admin.get("{path}/coverage").int_at("totals.unsearched") == 10
     expect admin.get("{path}/recommendations").int_at("books.0.closes") == 10
 
@@ -737,18 +725,14 @@ test "a find still counts after its book's type of record is changed" with scena
     admin = log_in("admin")
     (wola, other_register) = add_wola(admin)
     (was, now) = each((RecordType.births, RecordType.deaths), (:deaths, :births))
-    register = births(:register, [span(wola, 1800, 1899)])
+    register = register_of(wola)
     book = add_book(admin, Book { ..register, records: was })
-    _ = add_search(admin, Posting {
-      ..posting(book, 1850, 1859, ["Nowak"]),
-      result: :found,
-      finds: [Find { village: wola, year: 1855, spelling: "Nowak" }],
-    })
+    _ = add_search(admin, found_in_1855(book, wola))
 
     expect revise_book(admin, book, 1, Book { ..register, records: now }).status() == 200
-    _ = add_search(admin, posting(other_register, 1850, 1859, ["Nowak"]))
+    _ = read_fifties(admin, other_register)
 
-    report = admin.get("{ask(admin, draft([wola], 1850, 1859, ["Nowak"]))}/coverage")
+    report = admin.get("{ask_fifties(admin, wola)}/coverage")
     expect report.int_at("totals.ruled_out") == 9 and report.int_at("finds.0.year") == 1855
   })
 }
@@ -760,7 +744,7 @@ test "a search doesn't count again when its index is completed, or its missing p
     wola = add_village(admin, "Wola")
     whole = births(:complete_index, [span(wola, 1800, 1899)])
     book = add_book(admin, whole)
-    _ = add_search(admin, posting(book, 1850, 1859, ["Nowak"]))
+    _ = read_fifties(admin, book)
 
     // The librarian learns what the book was really like when it was searched.
     (as_it_was, still_ruled_out) = each(
@@ -771,11 +755,11 @@ test "a search doesn't count again when its index is completed, or its missing p
     expect revise_book(admin, book, 1, as_it_was).status() == 200
     expect revise_book(admin, book, 2, whole).status() == 200
 
-    path = ask(admin, draft([wola], 1850, 1859, ["Nowak"]))
+    path = ask_fifties(admin, wola)
     expect admin.get("{path}/coverage").int_at("totals.ruled_out") == still_ruled_out
     expect admin.get("{path}/recommendations").int_at("books.0.closes") == 10 - still_ruled_out
 
-    _ = add_search(admin, posting(book, 1850, 1859, ["Nowak"]))
+    _ = read_fifties(admin, book)
     expect admin.get("{path}/coverage").int_at("totals.ruled_out") == 10
   })
 }
@@ -785,16 +769,16 @@ test "a search that made up for a lost volume isn't a duplicate once the volume 
   with_server(() => {
     admin = log_in("admin")
     (wola, book) = add_wola(admin)
-    register = births(:register, [span(wola, 1800, 1899)])
-    _ = add_search(admin, posting(book, 1850, 1859, ["Nowak"]))
+    register = register_of(wola)
+    _ = read_fifties(admin, book)
     without_volume = Book { ..register, lost: [Years { from: 1850, to: 1859 }] }
     expect revise_book(admin, book, 1, without_volume).status() == 200
 
     index = add_book(admin, Book { ..register, kind: :complete_index })
-    _ = add_search(admin, posting(index, 1850, 1859, ["Nowak"]))
+    _ = read_fifties(admin, index)
     expect revise_book(admin, book, 2, register).status() == 200
 
-    effort = admin.get("{ask(admin, draft([wola], 1850, 1859, ["Nowak"]))}/effort")
+    effort = admin.get("{ask_fifties(admin, wola)}/effort")
     expect effort.int_at("searches.1.closed") == 10 and effort.int_at("searches.1.repeated") == 0
   })
 }
@@ -980,7 +964,7 @@ test "the catalogue has at most 20 series" with scenarios {
     for i in 0..20 { ids.push(add_book(admin, register_of(wola, "Faith {i}"))) }
 
     _ = add_book(admin, register_of(wola, "FAITH 1"))
-    unnamed = add_book(admin, births(:register, [span(wola, 1800, 1899)]))
+    unnamed = add_book(admin, register_of(wola))
 
     kill()
     start([])
@@ -1019,7 +1003,7 @@ test "when two librarians each add a 20th series at once, just one of them does"
 test "a question names 1 to 20 series, each once, or else none" with scenarios {
   with_server(() => {
     admin = log_in("admin")
-    unnamed = draft([add_village(admin, "Wola")], 1850, 1859, ["Nowak"])
+    unnamed = fifties(add_village(admin, "Wola"))
     expect admin.get(ask(admin, unnamed)).json_at("series") == "null"
 
     named = Draft { ..unnamed, series: ["Jewish", "Civil", " jewish"] }
@@ -1207,11 +1191,7 @@ test "a find counts in every series" with scenarios {
   with_server(() => {
     admin = log_in("admin")
     (wola, _, catholic) = add_three_series(admin)
-    found = add_search(admin, Posting {
-      ..posting(catholic, 1850, 1859, ["Nowak"]),
-      result: :found,
-      finds: [Find { village: wola, year: 1855, spelling: "Nowak" }],
-    })
+    found = add_search(admin, found_in_1855(catholic, wola))
 
     jewish = ask_fifties(admin, wola, ["Jewish"])
     expect stretches(admin, jewish) == [
@@ -1299,7 +1279,7 @@ test "a register that's made an index and put back has to be searched again, for
     admin = log_in("admin")
     (wola, id) = add_wola(admin)
     (strict, ordinary) = (ask(admin, strict_fifties(wola)), ask_fifties(admin, wola))
-    register = births(:register, [span(wola, 1800, 1899)])
+    register = register_of(wola)
     _ = read_fifties(admin, id)
     expect revise_book(admin, id, 1, Book { ..register, title: "Baptisms" }).status() == 200
     expect stretches(admin, strict) == ["1850-1859 ruled_out (null searched)"]
@@ -1328,7 +1308,7 @@ test "a search that was already on file counts for registers_only, unless its bo
     kim = log_in("kim")
     wola = kim.get("/villages").text_at("items.0.id")
     index = kim.get("/books").text_at("items.1.id")
-    expect revise_book(kim, index, 2, births(:register, [span(wola, 1800, 1899)])).status() == 200
+    expect revise_book(kim, index, 2, register_of(wola)).status() == 200
 
     (spelling, verdict) =
       each(("Nowak", "ruled_out (null searched)"), ("Kowal", "open (null open)"))
@@ -1342,10 +1322,7 @@ test "with registers_only, the years that survive only in an index are a gap" wi
     admin = log_in_at("2027-01-09T12:00:00Z")
     wola = add_village(admin, "Wola")
     kind = each(BookKind.complete_index, :incomplete_index)
-    register = Book {
-      ..births(:register, [span(wola, 1800, 1899)]),
-      lost: [Years { from: 1850, to: 1852 }],
-    }
+    register = Book { ..register_of(wola), lost: [Years { from: 1850, to: 1852 }] }
 
     for book in [register, births(kind, [span(wola, 1851, 1899)])] {
       _ = read_fifties(admin, add_book(admin, book))
@@ -1422,7 +1399,7 @@ test "with registers_only, the register is still to be read after its index, and
     admin = log_in_at("2027-01-09T12:00:00Z")
     wola = add_village(admin, "Wola")
     index = add_book(admin, births(:complete_index, [span(wola, 1800, 1899)]))
-    register = add_book(admin, births(:register, [span(wola, 1800, 1899)]))
+    register = add_book(admin, register_of(wola))
     (strict, ordinary) = (ask(admin, strict_fifties(wola)), ask_fifties(admin, wola))
     expect plan_rows(admin, ordinary) == ["{index} (null) closes 10"]
     expect plan_rows(admin, strict) == ["{register} (null) closes 10"]
@@ -1511,16 +1488,10 @@ test "a search names 1 to 500 known villages, and those that its book doesn't ho
       expect post_with_villages(admin, search, bad).status() == 400
     }
 
-    found_in_lipa = Posting {
-      ..search,
-      result: :found,
-      finds: [Find { village: lipa, year: 1855, spelling: "Nowak" }],
-    }
-
     refusals: List<(Posting, List<Text>, Text)> = [
       (search, [wola, "nowhere"], "unknown_village"),
       (search, [dabrowa], "nothing_to_read"),
-      (found_in_lipa, [wola], "find_outside_search"),
+      (found_in_1855(book, lipa), [wola], "find_outside_search"),
     ]
     for (sent, villages, code) in refusals {
       reply = post_with_villages(admin, sent, json.encode(villages))
@@ -1630,7 +1601,7 @@ test "a search of the same pages is still a duplicate after its book is edited" 
     })
 
     _ = add_search(admin, search)
-    register = births(:register, [span(wola, 1800, 1899)])
+    register = register_of(wola)
     (edited, reason) = each(
       (Book { ..register, kind: :incomplete_index }, "incomplete_index_only"),
       (Book { ..register, lost: [Years { from: 1850, to: 1859 }] }, "lost"),
@@ -1655,7 +1626,7 @@ test "a search that an edit called for doesn't become a duplicate after another"
   with_server(() => {
     admin = log_in("admin")
     (wola, book) = add_wola(admin)
-    register = births(:register, [span(wola, 1800, 1899)])
+    register = register_of(wola)
     index = Book { ..register, kind: :incomplete_index }
     _ = read_fifties(admin, book)
     expect revise_book(admin, book, 1, index).status() == 200

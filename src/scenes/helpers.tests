@@ -6,7 +6,7 @@ import ../catalogue { Book }
 import ../main
 import ../questions { Draft }
 import ../samples { births, draft, posting, span }
-import ../searches { Posting }
+import ../searches { Find, Posting }
 import ../spellings
 
 // ## Starting and logging in
@@ -41,7 +41,8 @@ pub fn add_village(librarian: TestClient, name: Str) -> Text {
   librarian.post("/villages", json.object().put("name", name).finish()).text_at("id")
 }
 
-pub fn register_of(village: Str, series: Str) -> Book {
+// A register of births for 1800 to 1899.
+pub fn register_of(village: Str, series: Text? = none) -> Book {
   Book { ..births(:register, [span(village, 1800, 1899)]), series }
 }
 
@@ -53,20 +54,16 @@ pub fn revise_book(librarian: TestClient, id: Str, revision: Int, book: Book) ->
   librarian.put("/books/{id}", samples.revised(revision, book))
 }
 
-// Returns the ids of Wola and of its register of births for 1800 to 1899.
+// Returns the ids of Wola and of its register.
 pub fn add_wola(librarian: TestClient) -> (Text, Text) {
   wola = add_village(librarian, "Wola")
-  (wola, add_book(librarian, births(:register, [span(wola, 1800, 1899)])))
+  (wola, add_book(librarian, register_of(wola)))
 }
 
 // ## Searches and questions
 
 pub fn add_search(researcher: TestClient, search: Posting) -> Text {
   researcher.post("/searches", json.encode(search)).text_at("id")
-}
-
-pub fn read_fifties(client: TestClient, book: Str) -> Text {
-  add_search(client, posting(book, 1850, 1859, ["Nowak"]))
 }
 
 pub fn withdraw(client: TestClient, id: Str) -> Reply {
@@ -78,12 +75,36 @@ pub fn ask(researcher: TestClient, question: Draft) -> Text {
   "/questions/{researcher.post("/questions", json.encode(question)).text_at("id")}"
 }
 
-pub fn ask_fifties(client: TestClient, village: Str, series: spellings.TypedList? = none) -> Text {
-  ask(client, Draft { ..draft([village], 1850, 1859, ["Nowak"]), series })
+// ## The fifties
+// Most scenes are about Nowak, from 1850 to 1859.
+
+pub fn read_fifties(
+  researcher: TestClient,
+  book: Str,
+  spelling: spellings.Typed = "Nowak",
+) -> Text {
+  add_search(researcher, posting(book, 1850, 1859, [spelling]))
 }
 
-pub fn strict_fifties(village: Str) -> Draft {
-  Draft { ..draft([village], 1850, 1859, ["Nowak"]), registers_only: true }
+// A search of the fifties that finds an entry.
+pub fn found_in_1855(book: Str, village: Str, spelling: spellings.Typed = "Nowak") -> Posting {
+  Posting {
+    ..posting(book, 1850, 1859, [spelling]),
+    result: :found,
+    finds: [Find { village, year: 1855, spelling }],
+  }
+}
+
+pub fn fifties(village: Str) -> Draft { draft([village], 1850, 1859, ["Nowak"]) }
+
+pub fn strict_fifties(village: Str) -> Draft { Draft { ..fifties(village), registers_only: true } }
+
+pub fn ask_fifties(
+  researcher: TestClient,
+  village: Str,
+  series: spellings.TypedList? = none,
+) -> Text {
+  ask(researcher, Draft { ..fifties(village), series })
 }
 
 // ## Reading the reports
