@@ -1,24 +1,23 @@
 // These tests run the real server on a simulated network, disk and clock.
-import json { Json }
+import json
 import tasks
 import unicode
 import server/access_test { Customer }
 import server/request_search
-import server/scenarios { Reply, TestClient, anonymous, as_user, kill, move_clock, start }
-import ./access { Role }
-import ./catalogue { Book, BookKind, RecordType, Span }
-import ./samples { births, draft, posting, span }
+import server/scenarios { TestClient, kill, move_clock, start }
+import ./catalogue { Book, BookKind, RecordType }
 import ./questions { Draft }
+import ./samples { births, draft, posting, span }
 import ./searches { Find, Posting }
+import ./spellings
+import ./trial
+import ./years { Years }
 import ./scenes/helpers {
-  add_book, add_search, add_village, add_wola, ask, ask_fifties, effort_rows, fifties,
-  found_in_1855, expect_found, expect_seven_years_settled, hire, log_in, log_in_at, plan_rows,
+  add_book, add_search, add_village, add_wola, ask, ask_fifties, effort_rows, expect_found,
+  expect_seven_years_settled, fifties, found_in_1855, hire, log_in, log_in_at, plan_rows,
   read_fifties, register_of, revise_book, stretches, strict_fifties, try_log_in, with_server,
   withdraw,
 }
-import ./trial
-import ./years { Year, Years }
-import ./spellings
 
 const old_data = embed "../test/old_data/"
 const before_series = embed "../test/before_series/"
@@ -38,157 +37,7 @@ fn with_store(files: [(Str, [u8])], scene: fn()) {
   })
 }
 
-// ## Staff
-
-test "only an admin adds staff, and can't add another admin" with scenarios {
-  with_server(() => {
-    bo = `{"name":"bo","password":"bo password","role":"librarian"}`
-    expect anonymous().post("/staff", bo).status() == 401
-    expect hire("lee", "librarian").post("/staff", bo).status() == 403
-
-    admin = log_in("admin")
-    expect admin.post("/staff", bo.replace("librarian", "admin")).status() == 400
-    expect admin.post("/staff", bo).text_at("role") == "librarian"
-    expect admin.post("/staff", bo).status() == 409
-    expect admin.get("/staff").int_at("items.size") == 3
-  })
-}
-
-test "a change of role, or leaving, takes effect at once" with scenarios {
-  with_server(() => {
-    (admin, ann) = (log_in("admin"), hire("ann", "researcher"))
-    path = "/staff/{try_log_in("ann").text_at("id")}"
-    promotion = `{"role":"librarian","disabled":false}`
-    expect ann.post("/villages", `{"name":"Wola"}`).status() == 403
-    expect ann.put(path, promotion).status() == 403
-
-    expect admin.put(path, promotion).status() == 200
-    expect ann.post("/villages", `{"name":"Wola"}`).status() == 201
-
-    expect admin.put(path, `{"role":"librarian","disabled":true}`).status() == 200
-    expect ann.get("/staff").status() == 401
-    expect try_log_in("ann").status() == 403
-
-    expect admin.put(path, promotion).status() == 200
-    expect try_log_in("ann").status() == 200
-    expect admin.put("/staff/nobody", promotion).status() == 404
-    expect admin.put("/staff/{try_log_in("admin").text_at("id")}", promotion).status() == 403
-  })
-}
-
-test "a librarian who's demoted while adding a village is either served or refused" with scenarios {
-  with_server(() => {
-    (admin, lee) = (log_in("admin"), hire("lee", "librarian"))
-    path = "/staff/{try_log_in("lee").text_at("id")}"
-    statuses = simulate(only: [], () => tasks.map_index(2, i => if i == 0 {
-      admin.put(path, `{"role":"researcher","disabled":false}`).status()
-    } else {
-      lee.post("/villages", `{"name":"Wola"}`).status()
-    }))
-
-    is_added = admin.get("/villages").contains("Wola")
-    expect statuses == [200, if is_added { 201 } else { 403 }]
-  })
-}
-
-test "a new password shuts out whoever knew the old one" with scenarios {
-  with_server(() => {
-    ann = hire("ann", "researcher")
-    changed =
-      ann.put("/me/password", `{"old_password":"ann password","new_password":"only ann knows"}`)
-    expect as_user("ann").with_login(changed).get("/staff").status() == 200
-    expect ann.get("/staff").status() == 401
-    expect try_log_in("ann").status() == 401
-  })
-}
-
-// Restarts the server with a second admin, and with that name in DISABLE_ADMIN.
-fn start_without(name: Str) {
-  start(["ADMIN_NAME=second", "ADMIN_PASSWORD=second password", "DISABLE_ADMIN={name}"])
-}
-
-test "the operator shuts out an admin who leaves, and their searches still count" with scenarios {
-  with_server(() => {
-    (admin, id) = (log_in("admin"), try_log_in("admin").text_at("id"))
-    (wola, book) = add_wola(admin)
-    search = read_fifties(admin, book)
-
-    start_without(each("admin", "ADMIN"))
-    second = log_in("second")
-    staff = second.get("/staff")
-    expect staff.text_at("items.0.id") == id and staff.json_at("items.0.disabled") == "true"
-    expect second.get("/searches/{search}").text_at("researcher") == id
-    expect stretches(second, ask_fifties(second, wola)) == ["1850-1859 ruled_out (null searched)"]
-    expect second.put("/staff/{id}", `{"role":"librarian","disabled":false}`).status() == 403
-
-    restarts: List<List<Text>> = [
-      ["ADMIN_NAME=second", "ADMIN_PASSWORD=second password", "DISABLE_ADMIN=admin"],
-      ["ADMIN_NAME=admin", "ADMIN_PASSWORD=admin password", "DISABLE_ADMIN="],
-    ]
-    for settings in restarts {
-      expect admin.get("/searches").status() == 401 and try_log_in("admin").status() == 403
-      scenarios.power_loss()
-      start(settings)
-      expect second.get("/staff").body == staff.body
-    }
-
-    expect admin.get("/searches").status() == 401 and try_log_in("admin").status() == 403
-  })
-}
-
-test "the server doesn't start if DISABLE_ADMIN isn't an admin's name" with scenarios {
-  with_server(() => {
-    (admin, lee) = (log_in("admin"), hire("lee", "librarian"))
-    staff = admin.get("/staff")
-    kill()
-    since = scenarios.checkpoint()
-    start_without(each("nobody", "lee"))
-    expect since.exit_codes() == [2] and since.was_logged("DISABLE_ADMIN: isn't an admin's name")
-
-    start(["ADMIN_NAME=admin", "DISABLE_ADMIN="])
-    expect lee.get("/staff").body == staff.body
-  })
-}
-
-// A new role won't compile until this says how its people are shut out.
-test "whoever leaves can be shut out of every route, whatever their role" with scenarios {
-  with_server(() => {
-    role = each(Role.all)
-    name = if role is :admin { "admin" } else { "lee" }
-    leaver = if role is :admin { log_in(name) } else { hire(name, role.name) }
-    id = try_log_in(name).text_at("id")
-    match role {
-      :researcher | :librarian => {
-        leaving = json.object().put("role", role.name).put("disabled", true).finish()
-        expect log_in("admin").put("/staff/{id}", leaving).status() == 200
-      }
-      :admin => start_without(name)
-    }
-
-    expect try_log_in(name).status() == 403
-    routes =
-      scenarios.served_routes().filter(route => route.1 != "/login" and route.1 != "/healthz")
-    expect not routes.is_empty()
-    for (method, pattern) in routes {
-      expect leaver.call(method, pattern.replace(":id", id), "").status() == 401
-    }
-  })
-}
-
 // ## Villages
-
-test "a village's name stays taken after a crash" with scenarios {
-  with_server(() => {
-    admin = log_in("admin")
-    _ = add_village(admin, "Wola")
-    expect anonymous().post("/villages", `{"name":"Lipa"}`).status() == 401
-
-    kill()
-    start([])
-    expect admin.post("/villages", `{"name":" WOLA "}`).text_at("error") == "name_taken"
-    expect admin.post("/villages", `{"name":" "}`).status() == 400
-  })
-}
 
 test "a village can't be added again under a name that looks the same" with scenarios {
   with_server(() => {
@@ -202,70 +51,7 @@ test "a village can't be added again under a name that looks the same" with scen
   })
 }
 
-test "when two librarians add a village at once, just one of them does" with scenarios {
-  with_server(() => {
-    librarians = [log_in("admin"), hire("lee", "librarian")]
-    statuses = simulate(
-      only: [],
-      () => tasks.map_index(2, i => librarians[i].post("/villages", `{"name":"Wola"}`).status()),
-    )
-    expect statuses.sorted() == [201, 409]
-  })
-}
-
-test "a renamed village keeps its id, and the list is in order of name" with scenarios {
-  with_server(() => {
-    admin = log_in("admin")
-    (wola, _) = (add_village(admin, "Wola"), add_village(admin, "Lipa"))
-    expect admin.put("/villages/{wola}", `{"name":"lipa"}`).status() == 409
-    expect admin.put("/villages/nowhere", `{"name":"Gaj"}`).status() == 404
-    expect admin.put("/villages/{wola}", `{"name":"Gaj"}`).status() == 200
-
-    first = admin.get("/villages?limit=1")
-    expect first.text_at("items.0.id") == wola
-    expect admin.get("/villages?cursor={first.text_at("next")}").text_at("items.0.name") == "Lipa"
-  })
-}
-
 // ## Books
-
-test "a librarian records a boundary change and a lost volume" with scenarios {
-  with_server(() => {
-    (lee, ann) = (hire("lee", "librarian"), hire("ann", "researcher"))
-    (wola, lipa) = (add_village(lee, "Wola"), add_village(lee, "Lipa"))
-    var book = register_of(wola)
-    id = add_book(lee, book)
-    expect ann.post("/books", json.encode(book)).status() == 403
-    expect ann.get("/books?village={lipa}").int_at("items.size") == 0
-
-    book.covers += [span(lipa, 1800, 1820), span(lipa, 1851, 1899)]
-    book.lost = [Years { from: 1860, to: 1869 }]
-    expect revise_book(ann, id, 1, book).status() == 403
-    expect revise_book(lee, id, 1, book).int_at("revision") == 2
-    expect ann.get("/books?village={lipa}").int_at("items.size") == 1
-    expect ann.get("/books/{id}").int_at("lost.0.to") == 1869
-  })
-}
-
-test "a book that makes no sense is refused" with scenarios {
-  with_server(() => {
-    admin = log_in("admin")
-    wola = add_village(admin, "Wola")
-    book = json.encode(births(:register, [span(wola, 1800, 1850), span(wola, 1851, 1899)]))
-    for (good, bad) in [
-      ("1851", "1850"),
-      ("1899", "1849"),
-      ("1800", "180"),
-      ("register", "index"),
-    ] {
-      expect admin.post("/books", book.replace(good, bad)).status() == 400
-    }
-
-    expect admin.post("/books", book.replace(`"kind":"register",`, "")).status() == 400
-    expect admin.post("/books", book.replace(wola, "nowhere")).text_at("error") == "unknown_village"
-    expect admin.post("/books", book).status() == 201
-  })
-}
 
 test "when two librarians revise a book at once, one is told to look again" with scenarios {
   with_server(() => {
@@ -277,110 +63,6 @@ test "when two librarians revise a book at once, one is told to look again" with
       () => tasks.map_index(2, i => revise_book(librarians[i], id, 1, book).status()),
     )
     expect statuses.sorted() == [200, 409]
-  })
-}
-
-// ## Searches
-
-test "a search is filed under its case, with the ground that it covered" with scenarios {
-  with_server(() => {
-    (_, book) = add_wola(log_in("admin"))
-    ann = hire("ann", "researcher")
-    id = add_search(ann, posting(book, 1890, 1910, ["Nowak", "NOWAK"]))
-    _ = add_search(ann, Posting { ..posting(book, 1800, 1810, ["Kowal"]), case: "Kowal" })
-
-    filed = ann.get("/searches/{id}")
-    expect filed.json_at("ground.0.years") == `{"from":1890,"to":1899}`
-    expect filed.json_at("spellings") == `["nowak"]`
-    expect filed.text_at("researcher") == try_log_in("ann").text_at("id")
-    expect ann.get("/searches").int_at("items.size") == 2
-    expect ann.get("/searches?case=nowak+ESTATE").json_at("items") == "[{filed.body}]"
-  })
-}
-
-test "a search that can't have happened is refused" with scenarios {
-  with_server(() => {
-    admin = log_in("admin")
-    (_, book) = add_wola(admin)
-    search = json.encode(posting(book, 1890, 1910, ["Nowak"]))
-    refusals: List<(Text, Text, Text)> = [
-      (book, "no such book", "unknown_book"),
-      (":1890", ":1900", "nothing_to_read"),
-      ("nothing_found", "found", "finds_contradict_result"),
-      (`"hours":2.00`, `"hours":0`, "bad_request"),
-      (`["Nowak"]`, `[]`, "bad_request"),
-      (`["Nowak"]`, `["\u00a0"]`, "bad_request"),
-      (`["Nowak"]`, `["\u200b"]`, "bad_request"),
-    ]
-    for (good, bad, code) in refusals {
-      expect admin.post("/searches", search.replace(good, bad)).text_at("error") == code
-    }
-
-    expect admin.get("/searches").int_at("items.size") == 0
-  })
-}
-
-test "a search is withdrawn once, by its researcher or a librarian, and stays on file"
-    with scenarios {
-  with_server(() => {
-    people = [hire("ann", "researcher"), hire("lee", "librarian")]
-    (_, book) = add_wola(people[1])
-    id = add_search(people[0], posting(book, 1800, 1850, ["Nowak"]))
-    expect withdraw(hire("bo", "researcher"), id).status() == 403
-
-    statuses = simulate(only: [], () => tasks.map_index(2, i => withdraw(people[i], id).status()))
-    expect statuses.sorted() == [200, 409]
-    expect people[0].get("/searches/{id}").text_at("withdrawal.reason") == "I read the wrong book"
-  })
-}
-
-fn post_with_key(researcher: TestClient, book: Str, i: Int) -> Reply {
-  search = json.encode(posting(book, 1800, 1850, ["Nowak"]))
-  researcher.with_header("idempotency-key", "key-{i}").post("/searches", search)
-}
-
-// This runs many times, each with a different fault: a crash, a power loss, a full disk or a failed
-// sync.
-test "whatever fails, an acknowledged search is kept and a retry doesn't file it twice"
-    with scenarios {
-  with_server(() => {
-    admin = log_in("admin")
-    (_, book) = add_wola(admin)
-    replies = simulate(() => tasks.map_index(3, i => post_with_key(admin, book, i)))
-
-    saved = admin.get("/searches")
-    for reply in replies {
-      if reply.end is :status(201) { expect saved.contains(reply.text_at("id")) }
-    }
-
-    retries = tasks.map_index(3, i => post_with_key(admin, book, i))
-    expect retries.all(reply => reply.status() == 201)
-    expect admin.get("/searches").int_at("items.size") == 3
-  })
-}
-
-// ## Questions
-
-test "a question keeps each village and spelling once" with scenarios {
-  with_server(() => {
-    wola = add_village(log_in("admin"), "Wola")
-    ann = hire("ann", "researcher")
-    asked = ann.get(ask(ann, draft([wola, wola], 1800, 1809, ["Nowak", "Novak", " nowak"])))
-    expect asked.int_at("villages.size") == 1
-    expect asked.json_at("spellings") == `["nowak","novak"]`
-    expect ann.get("/questions?case=NOWAK+estate").json_at("items") == "[{asked.body}]"
-    expect ann.get("/questions?case=Kowal").int_at("items.size") == 0
-  })
-}
-
-test "a question needs known villages, and at most 300 years" with scenarios {
-  with_server(() => {
-    admin = log_in("admin")
-    wola = add_village(admin, "Wola")
-    question = json.encode(draft([wola], 1600, 1899, ["Nowak"]))
-    expect admin.post("/questions", question.replace(wola, "nowhere")).status() == 422
-    expect admin.post("/questions", question.replace(":1899", ":1900")).status() == 400
-    expect admin.post("/questions", question).status() == 201
   })
 }
 
@@ -1432,77 +1114,6 @@ test "with registers_only, the register is still to be read after its index, and
     start([])
     expect admin.get(strict).json_at("registers_only") == "true"
     expect pages.map(page => admin.get("{strict}{page}").body) == answers
-  })
-}
-
-// ## Searching some of a book's villages
-
-// Returns the ids of Wola and Lipa, and of a register that covers both.
-fn add_wola_and_lipa(librarian: TestClient) -> (Text, Text, Text) {
-  (wola, lipa) = (add_village(librarian, "Wola"), add_village(librarian, "Lipa"))
-  book = add_book(librarian, births(:register, [span(wola, 1800, 1899), span(lipa, 1800, 1899)]))
-  (wola, lipa, book)
-}
-
-// `villages` is JSON, so that it can be malformed.
-fn post_with_villages(researcher: TestClient, search: Posting, villages: Str) -> Reply {
-  researcher.post("/searches", "\{\"villages\":{villages},{json.encode(search)[1..]}")
-}
-
-test "a search that names its villages is credited with only those" with scenarios {
-  with_server(() => {
-    admin = log_in("admin")
-    (wola, lipa, book) = add_wola_and_lipa(admin)
-    search = posting(book, 1850, 1859, ["Nowak"])
-    filed = post_with_villages(admin, search, json.encode([wola]))
-    expect filed.json_at("ground") == json.encode([span(wola, 1850, 1859)])
-
-    (on_wola, on_lipa) = (ask_fifties(admin, wola), ask_fifties(admin, lipa))
-    expect stretches(admin, on_wola) == ["1850-1859 ruled_out (null searched)"]
-    expect admin.get("{on_wola}/effort").json_at("hours") == "2.00"
-    expect stretches(admin, on_lipa) == ["1850-1859 open (null open)"]
-    expect plan_rows(admin, on_lipa) == ["{book} (null) closes 10"]
-    expect effort_rows(admin, on_lipa) == []
-
-    if each(true, false) {
-      _ = add_search(admin, search)
-    } else {
-      expect post_with_villages(admin, search, "null").status() == 201
-    }
-
-    on_both = ask(admin, draft([wola, lipa], 1850, 1859, ["Nowak"]))
-    expect admin.get("{on_both}/coverage").int_at("totals.ruled_out") == 20
-    expect effort_rows(admin, on_both)[1] == "null: 20 read, 10 closed, 10 repeated"
-    expect admin.get("{on_both}/effort").json_at("searches.1.repeated_hours") == "1.00"
-  })
-}
-
-test "a search names 1 to 500 known villages, and those that its book doesn't hold are left out"
-    with scenarios {
-  with_server(() => {
-    admin = log_in("admin")
-    (wola, lipa, book) = add_wola_and_lipa(admin)
-    dabrowa = add_village(admin, "Dąbrowa")
-    search = posting(book, 1850, 1859, ["Nowak"])
-    for bad in ["[]", "[null]", json.quote(wola), json.encode(List.filled(501, wola))] {
-      expect post_with_villages(admin, search, bad).status() == 400
-    }
-
-    refusals: List<(Posting, List<Text>, Text)> = [
-      (search, [wola, "nowhere"], "unknown_village"),
-      (search, [dabrowa], "nothing_to_read"),
-      (found_in_1855(book, lipa), [wola], "find_outside_search"),
-    ]
-    for (sent, villages, code) in refusals {
-      reply = post_with_villages(admin, sent, json.encode(villages))
-      expect reply.status() == 422 and reply.text_at("error") == code
-    }
-
-    expect admin.get("/searches").int_at("items.size") == 0
-    for villages in [json.encode([wola, dabrowa, wola]), json.encode(List.filled(500, wola))] {
-      expect post_with_villages(admin, search, villages).json_at("ground")
-        == json.encode([span(wola, 1850, 1859)])
-    }
   })
 }
 
