@@ -1,7 +1,6 @@
 // These tests run the real server on a simulated network, disk and clock.
 import json
 import tasks
-import unicode
 import server/access_test { Customer }
 import server/request_search
 import server/scenarios { TestClient, kill, move_clock, start }
@@ -13,42 +12,10 @@ import ./spellings
 import ./trial
 import ./years { Years }
 import ./scenes/helpers {
-  add_book, add_search, add_village, add_wola, ask, ask_fifties, effort_rows, expect_found,
+  add_book, add_search, add_village, add_wola, ask, ask_fifties, effort_rows,
   expect_seven_years_settled, fifties, found_in_1855, hire, log_in, log_in_at, plan_rows,
   read_fifties, register_of, revise_book, stretches, strict_fifties, try_log_in, with_server,
   withdraw,
-}
-
-const old_data = embed "../test/old_data/"
-const before_series = embed "../test/before_series/"
-const before_registers_only = embed "../test/before_registers_only/"
-const before_dotted_i = embed "../test/before_dotted_i/"
-
-// Starts on the rows that an older release saved, which test/old_data.md lists. A test can't
-// check a password that was hashed outside it, so this adds an admin named kim.
-fn with_old_data(scene: fn()) { with_store(old_data, scene) }
-
-fn with_store(files: [(Str, [u8])], scene: fn()) {
-  scenarios.run(main, autostart: false, () => {
-    for (name, bytes) in files { scenarios.write_file("data/{name}", bytes) }
-
-    start(["ADMIN_NAME=kim", "ADMIN_PASSWORD=kim password"])
-    scene()
-  })
-}
-
-// ## Villages
-
-test "a village can't be added again under a name that looks the same" with scenarios {
-  with_server(() => {
-    admin = log_in("admin")
-    (wola, lipa) = (add_village(admin, "Nowa Wola"), add_village(admin, "Lipa"))
-    name = each("Nowa  Wola", "Nowa\u{a0}Wola", "Nowa Wola\u{200b}")
-    form = json.object().put("name", name).finish()
-    expect admin.post("/villages", form).status() == 409
-    expect admin.put("/villages/{lipa}", form).status() == 409
-    expect admin.put("/villages/{wola}", form).status() == 200
-  })
 }
 
 // ## Books
@@ -63,232 +30,6 @@ test "when two librarians revise a book at once, one is told to look again" with
       () => tasks.map_index(2, i => revise_book(librarians[i], id, 1, book).status()),
     )
     expect statuses.sorted() == [200, 409]
-  })
-}
-
-// ## Typed names
-
-// Ways to type "Nowa Wola" that look the same, with each space and each invisible character in
-// Unicode's first plane.
-fn look_alikes() -> List<Text> {
-  var names = List<Text>()
-  for code in 0..0x1_0000 {
-    c = Char.of(u32(code)) else continue
-    if c.is_space() { names += ["Nowa{c}Wola", "{c}NOWA {c}WOLA{c}"] }
-    is_unseen = unicode.is_default_ignorable(c)
-      or (unicode.category(c) is :control and not c.is_space() and c != '\u{1e}')
-    if is_unseen { names += ["No{c}wa Wola", "{c} NOWA {c} WOLA{c}"] }
-  }
-
-  names
-}
-
-test "wherever names are matched, those that look the same are the same" with scenarios {
-  with_server(() => {
-    admin = log_in("admin")
-    (wola, book) = add_wola(admin)
-    _ = add_village(admin, "Nowa Wola")
-    _ = add_search(admin, Posting { ..posting(book, 1800, 1809, ["Nowak"]), case: "Nowa Wola" })
-    _ = ask(admin, Draft { ..draft([wola], 1800, 1809, ["Nowak"]), case: "Nowa Wola" })
-
-    for name in look_alikes() {
-      expect admin.post("/villages", json.object().put("name", name).finish()).status() == 409
-      for list in ["searches", "questions"] {
-        expect admin.get("/{list}?case={name.percent_encode()}").int_at("items.size") == 1
-      }
-
-      asked = admin.post("/questions", json.encode(draft([wola], 1800, 1809, [name, "Nowa Wola"])))
-      expect asked.json_at("spellings") == `["nowa wola"]`
-    }
-  })
-}
-
-test "a find counts whichever apostrophe was typed, but not without one" with scenarios {
-  with_server(() => {
-    admin = log_in("admin")
-    (wola, book) = add_wola(admin)
-    _ = add_search(admin, found_in_1855(book, wola, "O’Brien"))
-
-    _ = read_fifties(admin, book, "O'Brien")
-    expect_found(admin, ask(admin, draft([wola], 1850, 1859, ["O'Brien"])), "o'brien")
-    expect_found(admin, ask(admin, draft([wola], 1850, 1859, ["O’Brien"])), "o'brien")
-    expect_found(admin, ask(admin, draft([wola], 1850, 1859, ["O’Brien", "O'Brien"])), "o'brien")
-
-    another = ask(admin, draft([wola], 1850, 1859, [each("OBrien", "O Brien")]))
-    expect stretches(admin, another) == ["1850-1859 open (null open)"]
-  })
-}
-
-test "searches and questions that were already on file match whichever apostrophe was typed"
-    with scenarios {
-  with_old_data(() => {
-    kim = log_in("kim")
-    in_case = "case={"O'Brien estate".percent_encode()}"
-    (posted, asked) = (kim.get("/searches?{in_case}"), kim.get("/questions?{in_case}"))
-    expect posted.int_at("items.size") == 2 and asked.int_at("items.size") == 3
-    expect posted.text_at("items.0.case") == "O’Brien estate"
-    expect posted.json_at("items.0.spellings") == `["o'brien"]`
-
-    for i in 0..3 {
-      expect asked.json_at("items.{i}.spellings") == `["o'brien"]`
-      expect_found(kim, "/questions/{asked.text_at("items.{i}.id")}", "o'brien")
-    }
-  })
-}
-
-test "a village or a case is the same with another apostrophe or hyphen" with scenarios {
-  with_server(() => {
-    admin = log_in("admin")
-    (plain, typeset) = each(("St John's", "St John’s"), ("Bielsko-Biała", "Bielsko–Biała"))
-    book = add_book(admin, register_of(add_village(admin, plain)))
-    twin = admin.post("/villages", json.object().put("name", typeset).finish())
-    expect twin.status() == 409 and twin.text_at("error") == "name_taken"
-
-    _ = add_search(admin, Posting {
-      ..posting(book, 1850, 1859, ["Nowak"]),
-      case: "O’Brien estate",
-    })
-
-    listed = admin.get("/searches?case={"O'Brien estate".percent_encode()}")
-    expect listed.text_at("items.0.case") == "O’Brien estate"
-  })
-}
-
-test "twin villages that were already on file stay apart, and still work" with scenarios {
-  with_old_data(() => {
-    kim = log_in("kim")
-    first_page = kim.get("/villages?limit=1")
-    pages = [first_page, kim.get("/villages?limit=1&cursor={first_page.text_at("next")}")]
-    expect pages.map(page => page.text_at("items.0.name")) == ["St John's", "St John’s"]
-
-    (own, other) = each((0, 1), (1, 0))
-    (id, name) = (pages[own].text_at("items.0.id"), pages[own].text_at("items.0.name"))
-    books = kim.get("/books?village={id}")
-    expect books.int_at("items.size") == 1
-    _ = read_fifties(kim, books.text_at("items.0.id"))
-    both = ask(kim, draft([id, pages[other].text_at("items.0.id")], 1850, 1859, ["Nowak"]))
-    report = kim.get("{both}/coverage")
-    expect report.int_at("by_village.0.ruled_out") == 10
-    expect report.int_at("by_village.1.unsearched") == 10
-
-    renames: List<(Text, Int)> = [
-      (name, 200),
-      (name.upper_ascii(), 200),
-      (pages[other].text_at("items.0.name"), 409),
-      ("St John the Baptist", 200),
-      (name, 409),
-    ]
-    for (new_name, status) in renames {
-      expect kim.put("/villages/{id}", json.object().put("name", new_name).finish()).status()
-        == status
-    }
-  })
-}
-
-test "a find counts however its İ was typed, and whatever control characters came with it"
-    with scenarios {
-  with_server(() => {
-    admin = log_in("admin")
-    (wola, book) = add_wola(admin)
-    (odd, plain): (Text, Text) = each(
-      ("ÇELİK", "Çelik"),
-      ("I\u{307}nan", "inan"),
-      ("No\u{1f}wak", "Nowak"),
-      ("No\u{0}wak", "Nowak"),
-      ("Nowak\u{1e}Kos", "Nowak-Kos"),
-      ("van\tDyk", "van Dyk"),
-    )
-    _ = add_search(admin, found_in_1855(book, wola, odd))
-
-    _ = read_fifties(admin, book, plain)
-    expect_found(admin, ask(admin, draft([wola], 1850, 1859, [plain])), unicode.lower(plain))
-    expect_found(admin, ask(admin, draft([wola], 1850, 1859, [odd, plain])), unicode.lower(plain))
-  })
-}
-
-test "YILDIZ isn't Yıldız, and a control character alone is no spelling" with scenarios {
-  with_server(() => {
-    admin = log_in("admin")
-    question = draft([add_village(admin, "Wola")], 1850, 1859, ["YILDIZ", "Yıldız"])
-    expect admin.get(ask(admin, question)).json_at("spellings") == `["yildiz","yıldız"]`
-    expect admin.post("/questions", json.encode(question).replace("YILDIZ", `\u001f`)).status()
-      == 400
-  })
-}
-
-test "a village can't be added again with an İ or a control character" with scenarios {
-  with_server(() => {
-    admin = log_in("admin")
-    (name, twin) = each(("İzmit", "İZMİT"), ("Wola", "Wo\u{1f}la"))
-    _ = add_village(admin, name)
-    expect admin.post("/villages", json.object().put("name", twin).finish()).status() == 409
-  })
-}
-
-test "a series of many İ can be sent back as it's shown" with scenarios {
-  with_server(() => {
-    admin = log_in("admin")
-    wola = add_village(admin, "Wola")
-    id = add_book(admin, register_of(wola, "İ".repeat(51)))
-    shown = admin.get("/books/{id}").text_at("series")
-    expect revise_book(admin, id, 1, register_of(wola, shown)).status() == 200
-    expect shown == "i".repeat(51)
-  })
-}
-
-test "a find that was already on file counts, though it has an İ or a control character"
-    with scenarios {
-  with_store(before_dotted_i, () => {
-    kim = log_in("kim")
-    spelling = each("çelik", "nowak")
-    in_case = "case={spelling.percent_encode()}+estate"
-    expect kim.get("/searches?{in_case}").int_at("items.size") == 2
-
-    asked = kim.get("/questions?{in_case}")
-    expect asked.json_at("items.0.spellings") == json.encode([spelling])
-    expect_found(kim, "/questions/{asked.text_at("items.0.id")}", spelling)
-  })
-}
-
-test "series that were already on file merge, and one with nothing left of its name stays apart"
-    with scenarios {
-  with_store(before_dotted_i, () => {
-    kim = log_in("kim")
-    (books, asked) = (kim.get("/books"), kim.get("/questions?case=Kowal+estate"))
-    expect [0, 1, 2, 3].map(i => books.json_at("items.{i}.series"))
-      == ["null", `"civil"`, `"civil"`, `""`]
-    expect asked.json_at("items.0.series") == `["civil"]`
-    expect asked.json_at("items.0.registers_only") == "true"
-    expect asked.json_at("items.1.spellings") == `["kowal",""]`
-
-    expect [0, 1].flat_map(i => stretches(kim, "/questions/{asked.text_at("items.{i}.id")}"))
-      == ["1850-1859 ruled_out (civil searched)", "1850-1859 open ( open, civil searched)"]
-  })
-}
-
-test "villages on file that become twins stay apart, and each keeps its own name" with scenarios {
-  with_store(before_dotted_i, () => {
-    kim = log_in("kim")
-    villages = kim.get("/villages")
-    expect [0, 1, 2, 3].map(i => villages.text_at("items.{i}.name"))
-      == ["İzmit", "İZMİT", "Wola", "Wo\u{1f}la"]
-
-    renames: List<(Int, Text, Int)> = [
-      (0, "İzmit", 200),
-      (1, "İZMİT", 200),
-      (0, "İZMİT", 409),
-      (1, "İzmit", 409),
-      (0, "izmit", 200),
-      (1, "Izmit", 409),
-      (3, "WO\u{1f}LA", 200),
-      (3, "Wola", 409),
-      (2, "Wo\u{1f}la", 409),
-      (2, "Wo\u{0}la", 409),
-    ]
-    for (at, name, status) in renames {
-      path = "/villages/{villages.text_at("items.{at}.id")}"
-      expect kim.put(path, json.object().put("name", name).finish()).status() == status
-    }
   })
 }
 
@@ -348,23 +89,6 @@ test "the gaps say how much of a question nobody has catalogued" with scenarios 
 
     _ = add_book(admin, births(:incomplete_index, [span(wola, 1850, 1854)]))
     expect admin.get(path).int_at("not_catalogued") == 0
-  })
-}
-
-test "a find counts though its spelling was pasted with a character that doesn't show"
-    with scenarios {
-  with_server(() => {
-    admin = log_in("admin")
-    (wola, book) = add_wola(admin)
-    pasted: Text = each("Nowak\u{200b}", "No\u{ad}wak", "\u{200e}Nowak", "\u{feff} Nowak")
-    _ = read_fifties(admin, book)
-    _ = add_search(admin, found_in_1855(book, wola, pasted))
-
-    report = admin.get("{ask_fifties(admin, wola)}/coverage")
-    expect report.int_at("totals.ruled_out") == 9 and report.int_at("finds.0.year") == 1855
-
-    both = ask(admin, draft([wola], 1850, 1859, ["Nowak", pasted]))
-    expect admin.get("{both}/coverage").int_at("totals.combinations") == 10
   })
 }
 
@@ -571,17 +295,6 @@ test "a year is settled only by a search that's posted once it has ended" with s
       "2027-2027 found (null searched)",
       "2028-2029 year_not_over (null year_not_over)",
     ]
-  })
-}
-
-test "a search that was already on file settles only the years that had ended" with scenarios {
-  with_old_data(() => {
-    kim = log_in("kim")
-    path = "/questions/{kim.get("/questions?case=Nowak+estate").text_at("items.0.id")}"
-    expect_seven_years_settled(kim, path)
-
-    years_later = log_in_at("2040-01-01T00:00:00Z", "kim")
-    expect stretches(years_later, path, "gaps") == ["2027-2029 open (null open)"]
   })
 }
 
@@ -893,37 +606,6 @@ test "a find counts in every series" with scenarios {
   })
 }
 
-test "books that were already on file keep their searches as they're given series" with scenarios {
-  with_store(before_series, () => {
-    kim = log_in("kim")
-    (asked, books) = (kim.get("/questions"), kim.get("/books"))
-    expect asked.json_at("items.0.series") == "null" and books.json_at("items.0.series") == "null"
-
-    (path, wola) = ("/questions/{asked.text_at("items.0.id")}", asked.text_at("items.0.villages.0"))
-    expect stretches(kim, path) == ["1850-1859 ruled_out (null searched)"]
-    expect effort_rows(kim, path)
-      == ["null: 10 read, 10 closed, 0 repeated", "null: 10 read, 0 closed, 10 repeated"]
-
-    catholic = register_of(wola, "Catholic")
-    expect revise_book(kim, books.text_at("items.0.id"), 1, catholic).status() == 200
-    expect stretches(kim, path) == ["1850-1859 ruled_out (null searched, catholic searched)"]
-    expect effort_rows(kim, path)
-      == ["catholic: 10 read, 10 closed, 0 repeated", "null: 10 read, 10 closed, 0 repeated"]
-
-    third = add_book(kim, register_of(wola, "Jewish"))
-    expect stretches(kim, path)
-      == ["1850-1859 open (null searched, catholic searched, jewish open)"]
-    expect revise_book(kim, third, 1, catholic).status() == 200
-    expect stretches(kim, path) == ["1850-1859 ruled_out (null searched, catholic searched)"]
-
-    reports = ["coverage", "gaps", "effort", "recommendations"]
-    answers = reports.map(name => kim.get("{path}/{name}").body)
-    kill()
-    start([])
-    expect reports.map(name => kim.get("{path}/{name}").body) == answers
-  })
-}
-
 // ## Registers only
 
 test "a question's registers_only is true or false, and false if it's left out or null"
@@ -946,12 +628,6 @@ test "a question's registers_only is true or false, and false if it's left out o
     }
 
     expect admin.get("/questions").int_at("items.size") == 4
-  })
-}
-
-test "a question that was already on file doesn't insist on the registers" with scenarios {
-  with_store(before_registers_only, () => {
-    expect log_in("kim").get("/questions").json_at("items.0.registers_only") == "false"
   })
 }
 
@@ -981,21 +657,6 @@ test "a register that's made an index and put back has to be searched again, for
       == ["null: 10 read, 0 closed, 0 repeated", "null: 10 read, 10 closed, 0 repeated"]
     expect effort_rows(admin, ordinary)
       == ["null: 10 read, 10 closed, 0 repeated", "null: 10 read, 0 closed, 10 repeated"]
-  })
-}
-
-test "a search that was already on file counts for registers_only, unless its book became an index"
-    with scenarios {
-  with_store(before_registers_only, () => {
-    kim = log_in("kim")
-    wola = kim.get("/villages").text_at("items.0.id")
-    index = kim.get("/books").text_at("items.1.id")
-    expect revise_book(kim, index, 2, register_of(wola)).status() == 200
-
-    (spelling, verdict) =
-      each(("Nowak", "ruled_out (null searched)"), ("Kowal", "open (null open)"))
-    strict = ask(kim, Draft { ..strict_fifties(wola), spellings: [spellings.Typed(spelling)] })
-    expect stretches(kim, strict) == ["1850-1859 {verdict}"]
   })
 }
 

@@ -1,5 +1,5 @@
 # Data that an older release saved
-src/main.tests starts the server on the store in old_data/. It was written on 9 January 2027, by the
+src/scenes/old_stores.tests starts the server on the store in old_data/. It was written on 9 January 2027, by the
 release whose layout is saved/0004, so don't write it again with a newer one. All of its books are
 registers of births, and each search took two hours.
 
