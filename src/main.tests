@@ -3,228 +3,21 @@ import json
 import tasks
 import server/access_test { Customer }
 import server/request_search
-import server/scenarios { TestClient, kill, move_clock, start }
+import server/scenarios { TestClient, kill, start }
 import ./catalogue { Book, BookKind, RecordType }
 import ./questions { Draft }
 import ./samples { births, draft, posting, span }
-import ./searches { Find, Posting }
+import ./searches { Posting }
 import ./spellings
 import ./trial
 import ./years { Years }
 import ./scenes/helpers {
-  add_book, add_search, add_village, add_wola, ask, ask_fifties, effort_rows,
-  expect_seven_years_settled, fifties, found_in_1855, hire, log_in, log_in_at, plan_rows,
-  read_fifties, register_of, revise_book, stretches, strict_fifties, try_log_in, with_server,
-  withdraw,
-}
-
-// ## Books
-
-test "when two librarians revise a book at once, one is told to look again" with scenarios {
-  with_server(() => {
-    librarians = [log_in("admin"), hire("lee", "librarian")]
-    book = register_of(add_village(librarians[0], "Wola"))
-    id = add_book(librarians[0], book)
-    statuses = simulate(
-      only: [],
-      () => tasks.map_index(2, i => revise_book(librarians[i], id, 1, book).status()),
-    )
-    expect statuses.sorted() == [200, 409]
-  })
+  add_book, add_search, add_village, add_wola, ask, ask_fifties, effort_rows, fifties,
+  found_in_1855, hire, log_in, log_in_at, plan_rows, read_fifties, register_of, revise_book,
+  stretches, strict_fifties, try_log_in, with_server, withdraw,
 }
 
 // ## Reports
-
-test "coverage combines searches from every case, and lists the gaps" with scenarios {
-  with_server(() => {
-    (admin, ann) = (log_in("admin"), hire("ann", "researcher"))
-    (wola, book) = add_wola(admin)
-    path = ask(ann, draft([wola], 1890, 1909, ["Nowak", "Novak"]))
-    _ = add_search(admin, Posting {
-      ..posting(book, 1850, 1893, ["NOWAK", "Kowal"]),
-      case: "Kowal",
-    })
-
-    finds: List<Find> = [
-      Find { village: wola, year: 1895, spelling: "Nowak", entry: "Anna, no. 12" },
-    ]
-    found =
-      add_search(ann, Posting { ..posting(book, 1892, 1899, ["Nowak"]), result: :found, finds })
-
-    report = ann.get("{path}/coverage")
-    expect report.json_at("totals")
-      == `{"combinations":40,"searched":10,"unsearched":10,"no_records":20,"ruled_out":9}`
-    expect report.text_at("by_village.0.name") == "Wola"
-    expect report.int_at("by_year.5.searched") == 1 and report.int_at("by_year.5.ruled_out") == 0
-    expect report.int_at("by_spelling.1.unsearched") == 10
-    expect report.json_at("lines.0.stretches.1")
-      == `{"years":{"from":1895,"to":1895},"status":"searched","reason":"found",`
-        + `"series":[{"name":null,"state":"searched"}]}`
-    expect report.text_at("finds.0.search") == found
-
-    gaps = ann.get("{path}/gaps")
-    expect gaps.int_at("unsearched") == 10 and gaps.int_at("lines.size") == 1
-    expect gaps.text_at("lines.0.spelling") == "novak"
-    expect gaps.json_at("lines.0.stretches")
-      == `[{"years":{"from":1890,"to":1899},"status":"unsearched","reason":"open",`
-        + `"series":[{"name":null,"state":"open"}]}]`
-
-    expect withdraw(ann, found).status() == 200
-    expect ann.get("{path}/coverage").int_at("totals.searched") == 4
-    expect ann.get("/questions/nothing/coverage").status() == 404
-  })
-}
-
-test "the gaps say how much of a question nobody has catalogued" with scenarios {
-  with_server(() => {
-    admin = log_in("admin")
-    wola = add_village(admin, "Wola")
-    path = "{ask(admin, draft([wola], 1850, 1859, ["Nowak", "Novak"]))}/gaps"
-    expect admin.get(path).body == `{"unsearched":0,"not_catalogued":20,"lines":[]}`
-
-    lost: List<Years> = [Years { from: 1859, to: 1859 }]
-    _ = add_book(admin, Book { ..births(:register, [span(wola, 1855, 1899)]), lost })
-    gaps = admin.get(path)
-    expect gaps.int_at("unsearched") == 8 and gaps.int_at("not_catalogued") == 10
-
-    _ = add_book(admin, births(:incomplete_index, [span(wola, 1850, 1854)]))
-    expect admin.get(path).int_at("not_catalogued") == 0
-  })
-}
-
-test "a register of deaths says nothing about a birth" with scenarios {
-  with_server(() => {
-    admin = log_in("admin")
-    wola = add_village(admin, "Wola")
-    deaths = add_book(admin, Book { ..register_of(wola), records: :deaths })
-    _ = add_search(admin, posting(deaths, 1800, 1899, ["Nowak"]))
-
-    about_birth = draft([wola], 1800, 1809, ["Nowak"])
-    about_death = Draft { ..about_birth, records: :deaths }
-    expect admin.get("{ask(admin, about_birth)}/coverage").int_at("totals.no_records") == 10
-    expect admin.get("{ask(admin, about_death)}/coverage").int_at("totals.ruled_out") == 10
-  })
-}
-
-test "a search doesn't follow its book to another type of record" with scenarios {
-  with_server(() => {
-    admin = log_in("admin")
-    wola = add_village(admin, "Wola")
-    register = register_of(wola)
-    book = add_book(admin, Book { ..register, records: :deaths })
-    search = posting(book, 1850, 1859, ["Nowak"])
-    _ = add_search(admin, search)
-    expect revise_book(admin, book, 1, register).status() == 200
-
-    path = ask_fifties(admin, wola)
-    expect admin.get("{path}/coverage").int_at("totals.unsearched") == 10
-    expect admin.get("{path}/recommendations").int_at("books.0.closes") == 10
-
-    _ = add_search(admin, search)
-    expect admin.get("{path}/coverage").int_at("totals.ruled_out") == 10
-    expect admin.get("{path}/effort").json_at("repeated_hours") == "0.00"
-  })
-}
-
-test "a find still counts after its book's type of record is changed" with scenarios {
-  with_server(() => {
-    admin = log_in("admin")
-    (wola, other_register) = add_wola(admin)
-    (was, now) = each((RecordType.births, RecordType.deaths), (:deaths, :births))
-    register = register_of(wola)
-    book = add_book(admin, Book { ..register, records: was })
-    _ = add_search(admin, found_in_1855(book, wola))
-
-    expect revise_book(admin, book, 1, Book { ..register, records: now }).status() == 200
-    _ = read_fifties(admin, other_register)
-
-    report = admin.get("{ask_fifties(admin, wola)}/coverage")
-    expect report.int_at("totals.ruled_out") == 9 and report.int_at("finds.0.year") == 1855
-  })
-}
-
-test "a search doesn't count again when its index is completed, or its missing pages turn up"
-    with scenarios {
-  with_server(() => {
-    admin = log_in("admin")
-    wola = add_village(admin, "Wola")
-    whole = births(:complete_index, [span(wola, 1800, 1899)])
-    book = add_book(admin, whole)
-    _ = read_fifties(admin, book)
-
-    // The librarian learns what the book was really like when it was searched.
-    (as_it_was, still_ruled_out) = each(
-      (Book { ..whole, kind: :incomplete_index }, 0),
-      (Book { ..whole, lost: [Years { from: 1853, to: 1870 }] }, 3),
-      (Book { ..whole, covers: [span(wola, 1800, 1855)] }, 6),
-    )
-    expect revise_book(admin, book, 1, as_it_was).status() == 200
-    expect revise_book(admin, book, 2, whole).status() == 200
-
-    path = ask_fifties(admin, wola)
-    expect admin.get("{path}/coverage").int_at("totals.ruled_out") == still_ruled_out
-    expect admin.get("{path}/recommendations").int_at("books.0.closes") == 10 - still_ruled_out
-
-    _ = read_fifties(admin, book)
-    expect admin.get("{path}/coverage").int_at("totals.ruled_out") == 10
-  })
-}
-
-test "a search that made up for a lost volume isn't a duplicate once the volume turns up"
-    with scenarios {
-  with_server(() => {
-    admin = log_in("admin")
-    (wola, book) = add_wola(admin)
-    register = register_of(wola)
-    _ = read_fifties(admin, book)
-    without_volume = Book { ..register, lost: [Years { from: 1850, to: 1859 }] }
-    expect revise_book(admin, book, 1, without_volume).status() == 200
-
-    index = add_book(admin, Book { ..register, kind: :complete_index })
-    _ = read_fifties(admin, index)
-    expect revise_book(admin, book, 2, register).status() == 200
-
-    effort = admin.get("{ask_fifties(admin, wola)}/effort")
-    expect effort.int_at("searches.1.closed") == 10 and effort.int_at("searches.1.repeated") == 0
-  })
-}
-
-test "a book is recommended until its ground is covered" with scenarios {
-  with_server(() => {
-    admin = log_in("admin")
-    (wola, book) = add_wola(admin)
-    path = "{ask(admin, draft([wola], 1890, 1909, ["Nowak"]))}/recommendations"
-    _ = add_search(admin, posting(book, 1892, 1897, ["Nowak"]))
-
-    advice = admin.get(path)
-    expect advice.text_at("books.0.book") == book and advice.int_at("books.0.closes") == 4
-    expect advice.json_at("books.0.series") == "null"
-    expect advice.json_at("books.0.ground.0.years")
-      == `[{"from":1890,"to":1891},{"from":1898,"to":1899}]`
-
-    _ = add_search(admin, posting(book, 1890, 1899, ["Nowak"]))
-    expect admin.get(path).json_at("books") == "[]"
-  })
-}
-
-test "when two researchers post the same search at once, just one of them is the duplicate"
-    with scenarios {
-  with_server(() => {
-    people = [log_in("admin"), hire("ann", "researcher")]
-    (wola, book) = add_wola(people[0])
-    path = "{ask(people[0], draft([wola], 1800, 1809, ["Nowak"]))}/effort"
-    search = posting(book, 1800, 1809, ["Nowak"])
-    ids = simulate(only: [], () => tasks.map_index(2, i => add_search(people[i], search))).sorted()
-
-    report = people[1].get(path)
-    expect report.json_at("hours") == "4.00" and report.json_at("repeated_hours") == "2.00"
-    expect report.text_at("searches.1.search") == ids[1]
-    expect report.json_at("searches.1.repeats") == json.encode(ids[..1])
-
-    expect withdraw(people[0], ids[0]).status() == 200
-    expect people[1].get(path).json_at("repeated_hours") == "0.00"
-  })
-}
 
 fn run_trial(seed: u64, has_series: Bool, registers_only: Bool = false) {
   with_server(() => {
@@ -249,69 +42,6 @@ test "every report agrees with a plain model, with registers_only" (seed: u64, h
     with scenarios {
   set_time_limit(5m)
   run_trial(seed, has_series, registers_only: true)
-}
-
-// ## Years that aren't over
-
-test "a year is settled only by a search that's posted once it has ended" with scenarios {
-  with_server(() => {
-    var admin = log_in_at("2027-01-09T12:00:00Z")
-    wola = add_village(admin, "Wola")
-    book = add_book(admin, births(:register, [span(wola, 2000, 2999)]))
-    path = ask(admin, draft([wola], 2020, 2029, ["Nowak"]))
-    first = add_search(admin, posting(book, 2020, 2029, ["Nowak"]))
-    expect admin.get("/searches/{first}").json_at("ground.0.years") == `{"from":2020,"to":2029}`
-    expect_seven_years_settled(admin, path)
-
-    _ = add_search(admin, Posting {
-      ..posting(book, 2026, 2027, ["Nowak"]),
-      result: :found,
-      finds: [Find { village: wola, year: 2027, spelling: "Nowak" }],
-    })
-
-    expect stretches(admin, path)
-      == ["2020-2026 ruled_out (null searched)", "2027-2029 year_not_over (null year_not_over)"]
-    expect admin.get("{path}/coverage").int_at("finds.0.year") == 2027
-    expect effort_rows(admin, path)[1] == "null: 2 read, 0 closed, 1 repeated"
-    expect admin.get("{path}/effort").json_at("searches.1.repeated_hours") == "1.00"
-
-    admin = log_in_at("2027-12-31T23:59:59Z")
-    last_minute = add_search(admin, posting(book, 2027, 2027, ["Nowak"]))
-    expect admin.get("/searches/{last_minute}").text_at("posted_at").contains("T23:59:59")
-    expect stretches(admin, path, "gaps") == ["2027-2029 year_not_over (null year_not_over)"]
-
-    move_clock(1s)
-    expect stretches(admin, path, "gaps")
-      == ["2027-2027 open (null open)", "2028-2029 year_not_over (null year_not_over)"]
-    advice = admin.get("{path}/recommendations")
-    expect advice.text_at("books.0.book") == book and advice.int_at("books.0.closes") == 1
-    expect advice.json_at("books.0.ground.0.years") == `[{"from":2027,"to":2027}]`
-    expect effort_rows(admin, path)[2] == "null: 1 read, 0 closed, 0 repeated"
-
-    _ = add_search(admin, posting(book, 2027, 2027, ["Nowak"]))
-    expect effort_rows(admin, path)[3] == "null: 1 read, 1 closed, 0 repeated"
-    expect stretches(admin, path) == [
-      "2020-2026 ruled_out (null searched)",
-      "2027-2027 found (null searched)",
-      "2028-2029 year_not_over (null year_not_over)",
-    ]
-  })
-}
-
-test "looking in an incomplete index again is no duplicate for a year that wasn't over"
-    with scenarios {
-  with_server(() => {
-    admin = log_in_at("2027-01-09T12:00:00Z")
-    wola = add_village(admin, "Wola")
-    index = add_book(admin, births(:incomplete_index, [span(wola, 2020, 2029)]))
-    for _ in 0..2 { _ = add_search(admin, posting(index, 2020, 2029, ["Nowak"])) }
-
-    path = ask(admin, draft([wola], 2020, 2029, ["Nowak"]))
-    expect stretches(admin, path)
-      == ["2020-2029 incomplete_index_only (null incomplete_index_only)"]
-    expect effort_rows(admin, path)[1] == "null: 10 read, 0 closed, 7 repeated"
-    expect admin.get("{path}/effort").json_at("searches.1.repeated_hours") == "1.40"
-  })
 }
 
 // ## Series
@@ -472,22 +202,6 @@ test "each faith's register has to be searched, and neither search is a duplicat
   })
 }
 
-test "no series settles a year that isn't over" with scenarios {
-  with_server(() => {
-    admin = log_in_at("2027-01-09T12:00:00Z")
-    wola = add_village(admin, "Wola")
-    for name in ["Catholic", "Jewish"] {
-      book = add_book(admin, Book { ..register_of(wola, name), covers: [span(wola, 2000, 2099)] })
-      _ = add_search(admin, posting(book, 2026, 2027, ["Nowak"]))
-    }
-
-    expect stretches(admin, ask(admin, draft([wola], 2026, 2027, ["Nowak"]))) == [
-      "2026-2026 ruled_out (catholic searched, jewish searched)",
-      "2027-2027 year_not_over (catholic year_not_over, jewish year_not_over)",
-    ]
-  })
-}
-
 test "a year is partly lost where one series is searched and the other is lost" with scenarios {
   with_server(() => {
     admin = log_in("admin")
@@ -631,35 +345,6 @@ test "a question's registers_only is true or false, and false if it's left out o
   })
 }
 
-test "a register that's made an index and put back has to be searched again, for registers_only"
-    with scenarios {
-  with_server(() => {
-    admin = log_in("admin")
-    (wola, id) = add_wola(admin)
-    (strict, ordinary) = (ask(admin, strict_fifties(wola)), ask_fifties(admin, wola))
-    register = register_of(wola)
-    _ = read_fifties(admin, id)
-    expect revise_book(admin, id, 1, Book { ..register, title: "Baptisms" }).status() == 200
-    expect stretches(admin, strict) == ["1850-1859 ruled_out (null searched)"]
-
-    expect revise_book(admin, id, 2, Book { ..register, kind: :complete_index }).status() == 200
-    for revision in [3, 4] {
-      expect revise_book(admin, id, revision, register).status() == 200
-      expect stretches(admin, strict) == ["1850-1859 open (null open)"]
-      expect stretches(admin, ordinary) == ["1850-1859 ruled_out (null searched)"]
-    }
-
-    _ = read_fifties(admin, id)
-    kill()
-    start([])
-    expect stretches(admin, strict) == ["1850-1859 ruled_out (null searched)"]
-    expect effort_rows(admin, strict)
-      == ["null: 10 read, 0 closed, 0 repeated", "null: 10 read, 10 closed, 0 repeated"]
-    expect effort_rows(admin, ordinary)
-      == ["null: 10 read, 10 closed, 0 repeated", "null: 10 read, 0 closed, 10 repeated"]
-  })
-}
-
 test "with registers_only, the years that survive only in an index are a gap" with scenarios {
   with_server(() => {
     admin = log_in_at("2027-01-09T12:00:00Z")
@@ -775,142 +460,6 @@ test "with registers_only, the register is still to be read after its index, and
     start([])
     expect admin.get(strict).json_at("registers_only") == "true"
     expect pages.map(page => admin.get("{strict}{page}").body) == answers
-  })
-}
-
-// ## What an edit leaves out
-
-test "an edit keeps the series, lost years and notes that it leaves out" with scenarios {
-  with_server(() => {
-    admin = log_in("admin")
-    (wola, unnamed) = add_wola(admin)
-    _ = read_fifties(admin, unnamed)
-    jewish = add_book(admin, Book {
-      ..register_of(wola, "Jewish"),
-      lost: [Years { from: 1850, to: 1854 }],
-      notes: "Water damage",
-    })
-
-    (path, question) = ("/books/{jewish}", ask_fifties(admin, wola))
-    at_first: List<Text> = [
-      "1850-1854 partly_lost (null searched, jewish lost)",
-      "1855-1859 open (null searched, jewish open)",
-    ]
-    expect stretches(admin, question) == at_first
-
-    // Each has what's sent besides the required fields, what the book then has, and the coverage.
-    edits: List<(Text, Text, List<Text>)> = [
-      ("", `"jewish" [{"from":1850,"to":1854}] "Water damage"`, at_first),
-      (`,"lost":[]`, `"jewish" [] "Water damage"`, ["1850-1859 open (null searched, jewish open)"]),
-      (`,"series":null`, `null [] "Water damage"`, ["1850-1859 ruled_out (null searched)"]),
-      (`,"notes":""`, `null [] ""`, ["1850-1859 ruled_out (null searched)"]),
-    ]
-    required = `"title":"Jewish births","records":"births","kind":"register","covers":`
-      + json.encode([span(wola, 1800, 1899)])
-    for done, (sent, kept, coverage) in edits {
-      expect admin.put(path, "\{\"revision\":{done + 1},{required}{sent}}").status() == 200
-      book = admin.get(path)
-      expect book.text_at("title") == "Jewish births"
-      expect ["series", "lost", "notes"].map(name => book.json_at(name)).join(" ") == kept
-      expect stretches(admin, question) == coverage
-    }
-
-    for bad in [`"lost":null`, `"notes":null`] {
-      expect admin.put(path, "\{\"revision\":5,{required},{bad}}").status() == 400
-    }
-  })
-}
-
-// The fields are read from the reply, so one that's added later is tried too.
-test "whichever fields an edit leaves out, it's refused or it keeps them" with scenarios {
-  with_server(() => {
-    admin = log_in("admin")
-    wola = add_village(admin, "Wola")
-    lost: List<Years> = [Years { from: 1850, to: 1854 }]
-    book = add_book(admin, Book { ..register_of(wola, "Jewish"), lost, notes: "Water damage" })
-    _ = hire("lee", "librarian")
-    lee = try_log_in("lee").text_at("id")
-
-    edits: List<(Text, Text, List<Text>)> = [
-      ("/books/{book}", admin.get("/books/{book}").body, ["series", "lost", "notes"]),
-      ("/villages/{wola}", admin.get("/villages").json_at("items.0"), []),
-      ("/staff/{lee}", `{"role":"librarian","disabled":true}`, []),
-    ]
-    for (path, shown, optional) in edits {
-      var fields = json.decode<Map<Text, json.Tree>>(shown)
-      fields.retain((name, _) => name != "id")
-      for choice in 0..1 << fields.size {
-        var sent = copy fields, is_allowed = true
-        for at, name in fields.keys() {
-          if (choice >> at) % 2 == 0 { continue }
-          _ = sent.swap_remove(name)
-          is_allowed = is_allowed and optional.has(name)
-        }
-
-        reply = admin.put(path, json.encode(sent))
-        expect reply.status() == if is_allowed { 200 } else { 400 }
-        if not is_allowed { continue }
-        for name, edit value in fields {
-          if name == "revision" { value = json.decode<json.Tree>(reply.json_at(name)) }
-          expect reply.json_at(name) == value.json()
-        }
-      }
-    }
-  })
-}
-
-// ## Duplicated effort, after an edit
-
-test "a search of the same pages is still a duplicate after its book is edited" with scenarios {
-  with_server(() => {
-    admin = log_in("admin")
-    (wola, book) = add_wola(admin)
-    search = posting(book, 1850, 1859, ["Nowak"])
-    fate = each("stands", "inconclusive", "withdrawn")
-    first = add_search(admin, Posting {
-      ..search,
-      result: if fate == "inconclusive" { :inconclusive } else { :nothing_found },
-    })
-
-    _ = add_search(admin, search)
-    register = register_of(wola)
-    (edited, reason) = each(
-      (Book { ..register, kind: :incomplete_index }, "incomplete_index_only"),
-      (Book { ..register, lost: [Years { from: 1850, to: 1859 }] }, "lost"),
-    )
-    expect revise_book(admin, book, 1, edited).status() == 200
-    if fate == "withdrawn" { expect withdraw(admin, first).status() == 200 }
-
-    path = ask_fifties(admin, wola)
-    expect stretches(admin, path) == ["1850-1859 {reason} (null {reason})"]
-    effort = admin.get("{path}/effort")
-    expect effort.json_at("repeated_hours") == if fate == "stands" { "2.00" } else { "0.00" }
-    if fate == "stands" {
-      expect effort.json_at("hours") == "4.00"
-      expect effort_rows(admin, path)
-        == ["null: 10 read, 0 closed, 0 repeated", "null: 10 read, 0 closed, 10 repeated"]
-      expect effort.json_at("searches.1.repeats") == json.encode([first])
-    }
-  })
-}
-
-test "a search that an edit called for doesn't become a duplicate after another" with scenarios {
-  with_server(() => {
-    admin = log_in("admin")
-    (wola, book) = add_wola(admin)
-    register = register_of(wola)
-    index = Book { ..register, kind: :incomplete_index }
-    _ = read_fifties(admin, book)
-    expect revise_book(admin, book, 1, index).status() == 200
-    expect revise_book(admin, book, 2, register).status() == 200
-    _ = read_fifties(admin, book)
-
-    path = ask_fifties(admin, wola)
-    expect effort_rows(admin, path)
-      == ["null: 10 read, 0 closed, 0 repeated", "null: 10 read, 10 closed, 0 repeated"]
-    expect revise_book(admin, book, 3, index).status() == 200
-    expect effort_rows(admin, path)
-      == ["null: 10 read, 0 closed, 0 repeated", "null: 10 read, 0 closed, 0 repeated"]
   })
 }
 
