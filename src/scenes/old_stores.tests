@@ -1,4 +1,5 @@
-// Starts today's server on the stores that older releases saved.
+// Starts today's server on the stores that older releases saved. test/old_stores/README.md lists
+// what each has.
 import json
 import server/scenarios { kill, start }
 import ../main
@@ -12,15 +13,12 @@ import ./helpers {
 
 with scenarios
 
-const old_data = embed "../../test/old_data/"
-const before_series = embed "../../test/before_series/"
-const before_registers_only = embed "../../test/before_registers_only/"
-const before_dotted_i = embed "../../test/before_dotted_i/"
+const before_plain_marks = embed "../../test/old_stores/before_plain_marks/"
+const before_series = embed "../../test/old_stores/before_series/"
+const before_registers_only = embed "../../test/old_stores/before_registers_only/"
+const before_dotted_i = embed "../../test/old_stores/before_dotted_i/"
 
-// Starts on the rows that an older release saved, which test/old_data.md lists. A test can't
-// check a password that was hashed outside it, so this adds an admin named kim.
-fn with_old_data(scene: fn()) { with_store(old_data, scene) }
-
+// A test can't check a password that was hashed outside it, so this adds an admin named kim.
 fn with_store(files: [(Str, [u8])], scene: fn()) {
   scenarios.run(main.main, autostart: false, () => {
     for (name, bytes) in files { scenarios.write_file("data/{name}", bytes) }
@@ -33,7 +31,7 @@ fn with_store(files: [(Str, [u8])], scene: fn()) {
 // ## Before plain apostrophes and hyphens
 
 test "searches and questions that were already on file match whichever apostrophe was typed" {
-  with_old_data(() => {
+  with_store(before_plain_marks, () => {
     kim = log_in("kim")
     in_case = "case={"O'Brien estate".percent_encode()}"
     (posted, asked) = (kim.get("/searches?{in_case}"), kim.get("/questions?{in_case}"))
@@ -49,7 +47,7 @@ test "searches and questions that were already on file match whichever apostroph
 }
 
 test "twin villages that were already on file stay apart, and still work" {
-  with_old_data(() => {
+  with_store(before_plain_marks, () => {
     kim = log_in("kim")
     first_page = kim.get("/villages?limit=1")
     pages = [first_page, kim.get("/villages?limit=1&cursor={first_page.text_at("next")}")]
@@ -80,7 +78,7 @@ test "twin villages that were already on file stay apart, and still work" {
 }
 
 test "a search that was already on file settles only the years that had ended" {
-  with_old_data(() => {
+  with_store(before_plain_marks, () => {
     kim = log_in("kim")
     path = "/questions/{kim.get("/questions?case=Nowak+estate").text_at("items.0.id")}"
     expect_seven_years_settled(kim, path)
