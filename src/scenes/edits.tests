@@ -26,6 +26,20 @@ test "when two librarians revise a book at once, one is told to look again" {
   })
 }
 
+test "a stale edit is refused before its villages are looked at, and a refused one changes nothing" {
+  with_server(() => {
+    admin = log_in("admin")
+    (_, id) = add_wola(admin)
+    before = admin.get("/books/{id}")
+    for (revision, status, code) in [(1, 422, "unknown_village"), (2, 409, "stale_revision")] {
+      reply = revise_book(admin, id, revision, register_of("nowhere"))
+      expect reply.status() == status and reply.text_at("error") == code
+    }
+
+    expect before.int_at("revision") == 1 and admin.get("/books/{id}").body == before.body
+  })
+}
+
 // ## What an edit leaves out
 
 test "an edit keeps the series, lost years and notes that it leaves out" {
@@ -143,6 +157,21 @@ test "a find still counts after its book's type of record is changed" {
 
     report = admin.get("{ask_fifties(admin, wola)}/coverage")
     expect report.int_at("totals.ruled_out") == 9 and report.int_at("finds.0.year") == 1855
+  })
+}
+
+test "a search and its find stay with their village when the book is corrected to another" {
+  with_server(() => {
+    admin = log_in("admin")
+    ((wola, book), lipa) = (add_wola(admin), add_village(admin, "Lipa"))
+    found = add_search(admin, found_in_1855(book, wola))
+    expect revise_book(admin, book, 1, register_of(lipa)).status() == 200
+
+    (on_wola, on_lipa) = (ask_fifties(admin, wola), ask_fifties(admin, lipa))
+    expect stretches(admin, on_wola) == ["1850-1859 not_catalogued ()"]
+    expect admin.get("{on_wola}/coverage").text_at("finds.0.search") == found
+    expect stretches(admin, on_lipa) == ["1850-1859 open (null open)"]
+    expect admin.get("{on_lipa}/coverage").json_at("finds") == "[]"
   })
 }
 

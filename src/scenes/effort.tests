@@ -2,7 +2,7 @@
 import json
 import tasks
 import server/scenarios
-import ../catalogue { Book }
+import ../catalogue { Book, BookKind }
 import ../samples { births, draft, posting, span }
 import ../searches { Posting }
 import ../years { Years }
@@ -28,6 +28,20 @@ test "when two researchers post the same search at once, just one of them is the
 
     expect withdraw(people[0], ids[0]).status() == 200
     expect people[1].get(path).json_at("repeated_hours") == "0.00"
+  })
+}
+
+test "a question's share of the hours is rounded to a hundredth, and a half to the even one" {
+  with_server(() => {
+    admin = log_in("admin")
+    (wola, book) = add_wola(admin)
+    search = posting(book, 1840, 1859, ["Nowak"])
+    _ = add_search(admin, Posting { ..search, hours: 0.25 })
+    _ = add_search(admin, Posting { ..search, hours: 0.75 })
+
+    effort = admin.get("{ask_fifties(admin, wola)}/effort")
+    expect [0, 1].map(row => effort.json_at("searches.{row}.hours")) == ["0.12", "0.38"]
+    expect effort.json_at("hours") == "0.50" and effort.json_at("repeated_hours") == "0.38"
   })
 }
 
@@ -78,6 +92,27 @@ test "a search of the same pages is still a duplicate after its book is edited" 
         == ["null: 10 read, 0 closed, 0 repeated", "null: 10 read, 0 closed, 10 repeated"]
       expect effort.json_at("searches.1.repeats") == json.encode([first])
     }
+  })
+}
+
+test "a repeat across an edit lasts in an incomplete index, and in a register while it's settled" {
+  with_server(() => {
+    admin = log_in("admin")
+    wola = add_village(admin, "Wola")
+    (kind, repeated_at_last) = each((BookKind.register, 0), (:incomplete_index, 10))
+    book = Book { ..register_of(wola), kind }
+    id = add_book(admin, book)
+    first = read_fifties(admin, id)
+    expect revise_book(admin, id, 1, Book { ..book, title: "Baptisms" }).status() == 200
+    _ = read_fifties(admin, id)
+
+    path = ask_fifties(admin, wola)
+    expect effort_rows(admin, path)[1] == "null: 10 read, 0 closed, 10 repeated"
+    expect admin.get("{path}/effort").json_at("searches.1.repeats") == json.encode([first])
+
+    index = Book { ..book, title: "Baptisms", kind: :incomplete_index }
+    expect revise_book(admin, id, 2, index).status() == 200
+    expect effort_rows(admin, path)[1] == "null: 10 read, 0 closed, {repeated_at_last} repeated"
   })
 }
 

@@ -132,8 +132,8 @@ pub fn stretches(client: TestClient, question: Str, report: Str = "coverage") ->
 }
 
 // The recommended books, as in "ID (civil) closes 10".
-pub fn plan_rows(client: TestClient, question: Str) -> List<Text> {
-  reply = client.get("{question}/recommendations")
+pub fn plan_rows(client: TestClient, question: Str, query: Str = "") -> List<Text> {
+  reply = client.get("{question}/recommendations{query}")
   describe_each(reply, "books", at => {
     (book, series) = (reply.text_at("{at}.book"), series_at(reply, "{at}.series"))
     "{book} ({series}) closes {reply.int_at("{at}.closes")}"

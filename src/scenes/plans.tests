@@ -1,7 +1,9 @@
 // The books to search next.
 import server/scenarios
-import ../samples { draft, posting }
-import ./helpers { add_search, add_wola, ask, log_in, with_server }
+import ../samples { births, draft, posting, span }
+import ./helpers {
+  add_book, add_search, add_village, add_wola, ask, log_in, plan_rows, with_server,
+}
 
 with scenarios
 
@@ -20,5 +22,23 @@ test "a book is recommended until its ground is covered" {
 
     _ = add_search(admin, posting(book, 1890, 1899, ["Nowak"]))
     expect admin.get(path).json_at("books") == "[]"
+  })
+}
+
+test "a plan has ten books unless it's given a limit, and the older book wins a tie" {
+  with_server(() => {
+    admin = log_in("admin")
+    wola = add_village(admin, "Wola")
+    var rows = List<Text>()
+    for year in reverse 1850..1862 {
+      rows.push("{add_book(admin, births(:register, [span(wola, year, year)]))} (null) closes 1")
+    }
+
+    path = ask(admin, draft([wola], 1850, 1861, ["Nowak"]))
+    expect plan_rows(admin, path) == rows[..10]
+    expect plan_rows(admin, path, "?limit=100") == rows
+    for limit in [0, 101] {
+      expect admin.get("{path}/recommendations?limit={limit}").status() == 400
+    }
   })
 }

@@ -27,6 +27,28 @@ test "a search is filed under its case, with the ground that it covered" {
   })
 }
 
+test "a case's searches are listed a page at a time, with those that are withdrawn" {
+  with_server(() => {
+    admin = log_in("admin")
+    (_, book) = add_wola(admin)
+    ids = ["Nowak estate", "Kowal estate", "NOWAK ESTATE", "Nowak estate"].map(
+      case => add_search(admin, Posting { ..posting(book, 1850, 1859, ["Nowak"]), case })
+    )
+    expect withdraw(admin, ids[2]).status() == 200
+
+    first = admin.get("/searches?case=nowak+estate&limit=2")
+    expect first.int_at("items.size") == 2
+    expect first.text_at("items.0.id") == ids[0] and first.text_at("items.1.id") == ids[2]
+
+    last = admin.get("/searches?case=nowak+estate&limit=2&cursor={first.text_at("next")}")
+    expect last.int_at("items.size") == 1 and last.text_at("items.0.id") == ids[3]
+    expect last.json_at("next") == "null"
+    for limit in [0, 201] {
+      expect admin.get("/searches?case=nowak+estate&limit={limit}").status() == 400
+    }
+  })
+}
+
 test "a search that can't have happened is refused" {
   with_server(() => {
     admin = log_in("admin")
@@ -153,5 +175,13 @@ test "a search names 1 to 500 known villages, and those that its book doesn't ho
       expect post_with_villages(admin, search, villages).json_at("ground")
         == json.encode([span(wola, 1850, 1859)])
     }
+  })
+}
+
+test "an unknown book is refused before an unknown village" {
+  with_server(() => {
+    search = posting("no such book", 1850, 1859, ["Nowak"])
+    reply = post_with_villages(log_in("admin"), search, `["nowhere"]`)
+    expect reply.status() == 422 and reply.text_at("error") == "unknown_book"
   })
 }

@@ -71,6 +71,18 @@ test "a new password shuts out whoever knew the old one" {
   })
 }
 
+test "logging out ends just that session, even after a crash" {
+  with_server(() => {
+    (first, second) = (log_in("admin"), log_in("admin"))
+    expect first.post("/logout", "").status() == 204
+    expect first.get("/staff").status() == 401 and second.get("/staff").status() == 200
+
+    kill()
+    start([])
+    expect first.get("/staff").status() == 401 and second.get("/staff").status() == 200
+  })
+}
+
 // Restarts the server with a second admin, and with that name in DISABLE_ADMIN.
 fn start_without(name: Str) {
   start(["ADMIN_NAME=second", "ADMIN_PASSWORD=second password", "DISABLE_ADMIN={name}"])

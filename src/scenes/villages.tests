@@ -1,7 +1,7 @@
 // Adding and renaming villages. names.tests has the names that look alike.
 import tasks
 import server/scenarios { anonymous, kill, start }
-import ./helpers { add_village, hire, log_in, with_server }
+import ./helpers { add_village, add_wola, ask_fifties, hire, log_in, read_fifties, with_server }
 
 with scenarios
 
@@ -40,5 +40,20 @@ test "a renamed village keeps its id, and the list is in order of name" {
     first = admin.get("/villages?limit=1")
     expect first.text_at("items.0.id") == wola
     expect admin.get("/villages?cursor={first.text_at("next")}").text_at("items.0.name") == "Lipa"
+  })
+}
+
+test "a renamed village keeps its coverage, and frees its old name" {
+  with_server(() => {
+    admin = log_in("admin")
+    (wola, book) = add_wola(admin)
+    _ = read_fifties(admin, book)
+    path = ask_fifties(admin, wola)
+    expect admin.put("/villages/{wola}", `{"name":"Nowa Wola"}`).status() == 200
+
+    report = admin.get("{path}/coverage")
+    expect report.text_at("by_village.0.name") == "Nowa Wola"
+    expect report.int_at("by_village.0.ruled_out") == 10
+    expect admin.post("/villages", `{"name":"Wola"}`).status() == 201
   })
 }
