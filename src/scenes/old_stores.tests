@@ -13,6 +13,7 @@ import ./helpers {
 
 with scenarios
 
+const first_release = embed "../../test/old_stores/first_release/"
 const before_plain_marks = embed "../../test/old_stores/before_plain_marks/"
 const before_series = embed "../../test/old_stores/before_series/"
 const before_registers_only = embed "../../test/old_stores/before_registers_only/"
@@ -25,6 +26,23 @@ fn with_store(files: [(Str, [u8])], scene: fn()) {
 
     start(["ADMIN_NAME=kim", "ADMIN_PASSWORD=kim password"])
     scene()
+  })
+}
+
+// ## The first release
+
+test "the first release's rows are read through every later version, and lose only a soft hyphen" {
+  with_store(first_release, () => {
+    kim = log_in("kim")
+    (posted, asked) = (kim.get("/searches"), kim.get("/questions"))
+    expect posted.json_at("items.0.spellings") == `["nowak"]`
+    expect posted.text_at("items.0.notes") == "folio 3" and not posted.contains("book_records")
+    expect asked.json_at("items.0.spellings") == `["nowak"]`
+
+    path = "/questions/{asked.text_at("items.0.id")}"
+    expect_found(kim, path, "nowak")
+    expect effort_rows(kim, path)
+      == ["null: 10 read, 10 closed, 0 repeated", "null: 10 read, 0 closed, 10 repeated"]
   })
 }
 

@@ -1,10 +1,14 @@
 # Stores that older releases saved
 src/scenes/old_stores.tests starts the server on each of these. Each was written on 9 January 2027, by the
-release whose layout its heading names, so don't write one again with a newer release. The later logs are
-cut at the end of their last change, which drops the room that was set aside.
+release whose layout its heading names, so don't write one again with a newer release. Each log ends with
+its last change, without the room that was set aside after it.
 
 Unless it says otherwise, a book is a register of births for 1800–1899, a search or a question is on Nowak
 in 1850–1859, and a search took two hours and found nothing.
+
+## first_release (saved/0001)
+Wola has one register, with two searches. The first has a soft hyphen (U+00AD) in Nowak, found an entry in
+1855, and has the notes "folio 3". There's one question, which lists the spelling both ways.
 
 ## before_plain_marks (saved/0004)
 - Wola has a register for 2000–2999. The case "Nowak estate" has a search of it in 2020–2029, and a
