@@ -5,6 +5,7 @@ import ./meaning
 import ./series { Series }
 import ./spellings { normalize }
 import ./years { Year, Years }
+import ./old_layouts
 
 pub type Name = Text
   where not it.is_blank() and it.char_count() <= 200, "must have 1 to 200 characters"
@@ -87,32 +88,8 @@ pub Book is Json { writes_null = true }
 
 pub Book is store.Row {
   version = 2
-  fn upgrade(take old: BookV1) -> Book {
-    BookV1 { title, records, kind, covers, lost, notes, series: saved } = take old
-    Book {
-      title,
-      records,
-      kind,
-      covers,
-      lost,
-      notes,
-      series: saved.map(name => spellings.upgrade(name)),
-    }
-  }
+  fn upgrade(take old: old_layouts.BookV1) -> Book { old.upgraded() }
 }
-
-// A book as it was saved when its series kept its control characters, and the dot of an İ.
-data BookV1 {
-  title: Name,
-  records: RecordType,
-  kind: BookKind,
-  covers: Spans,
-  lost: LostYears = [],
-  notes: Notes = "",
-  series: Series = none,
-}
-
-pub BookV1 is store.Row
 
 pub fn from_draft(draft: BookDraft) -> Book {
   BookDraft { title, records, kind, covers, lost, notes, series: typed } = draft

@@ -5,6 +5,7 @@ import ./catalogue { BookKind, Name, RecordType, Span, VillageId }
 import ./series { Series }
 import ./spellings { Spelling, normalize }
 import ./years { Years }
+import ./old_layouts
 
 // With 20 spellings, these allow 300,000 combinations.
 pub type AskedVillages = List<VillageId> where 1 <= it.size <= 50, "must have 1 to 50 entries"
@@ -42,88 +43,7 @@ pub Question is Json { writes_null = true }
 
 pub Question is store.Row {
   version = 4
-  fn upgrade(take old: QuestionV3) -> Question { old.upgraded() }
-}
-
-// A question as it was saved when spellings and series kept their control characters, and the dot
-// of an İ.
-data QuestionV3 {
-  case: Name,
-  subject: Name,
-  records: RecordType,
-  villages: Distinct,
-  years: Years,
-  spellings: Distinct,
-  series: Distinct? = none,
-  registers_only: Bool = false,
-}
-
-pub QuestionV3 is store.Row {
-  version = 3
-  fn upgrade(take old: QuestionV2) -> QuestionV3 { old.upgraded() }
-}
-
-// This last step does all that's changed in spellings, so the earlier ones only carry them over.
-fn QuestionV3.upgraded(self) -> Question {
-  Question {
-    case: @case,
-    subject: @subject,
-    records: @records,
-    villages: @villages,
-    years: @years,
-    spellings: spellings.upgrade_all(@spellings),
-    series: if @series is some(names) { spellings.upgrade_all(names) } else { none },
-    registers_only: @registers_only,
-  }
-}
-
-// A question as it was saved when spellings kept their own apostrophes and hyphens.
-data QuestionV2 {
-  case: Name,
-  subject: Name,
-  records: RecordType,
-  villages: Distinct,
-  years: Years,
-  spellings: Distinct,
-}
-
-pub QuestionV2 is store.Row {
-  version = 2
-  fn upgrade(take old: QuestionV1) -> QuestionV2 { old.upgraded() }
-}
-
-fn QuestionV2.upgraded(self) -> QuestionV3 {
-  QuestionV3 {
-    case: @case,
-    subject: @subject,
-    records: @records,
-    villages: @villages,
-    years: @years,
-    spellings: @spellings,
-  }
-}
-
-// A question as it was saved when spellings kept their invisible characters.
-data QuestionV1 {
-  case: Name,
-  subject: Name,
-  records: RecordType,
-  villages: Distinct,
-  years: Years,
-  spellings: Distinct,
-}
-
-pub QuestionV1 is store.Row
-
-fn QuestionV1.upgraded(self) -> QuestionV2 {
-  QuestionV2 {
-    case: @case,
-    subject: @subject,
-    records: @records,
-    villages: @villages,
-    years: @years,
-    spellings: @spellings,
-  }
+  fn upgrade(take old: old_layouts.QuestionV3) -> Question { old.upgraded() }
 }
 
 pub fn from_draft(draft: Draft) -> Question {

@@ -19,6 +19,14 @@ pub fn births(kind: BookKind, covers: List<Span>) -> Book {
   Book { title: "Births", records: :births, kind, covers }
 }
 
+// Lipa joined the parish in 1851, and the volume for the 1860s is lost.
+pub fn parish_book() -> Book {
+  Book {
+    ..births(:register, [span("wola", 1800, 1899), span("lipa", 1851, 1899)]),
+    lost: [Years { from: 1860, to: 1869 }],
+  }
+}
+
 // The body of a request that revises a book.
 pub fn revised(revision: Int, book: Book) -> Text {
   "\{\"revision\":{revision},{json.encode(book)[1..]}"

@@ -7,6 +7,7 @@ import ./catalogue {
 import ./meaning
 import ./spellings { Spelling, normalize }
 import ./years { Year, Years }
+import ./old_layouts
 
 pub type SearchId = Text
 
@@ -58,113 +59,7 @@ pub Search is Json
 
 pub Search is store.Row {
   version = 4
-  fn upgrade(take old: SearchV3) -> Search { old.upgraded() }
-}
-
-// A search as it was saved when spellings kept their control characters, and the dot of an İ.
-data SearchV3 {
-  case: Name,
-  book: BookId,
-  book_kind: BookKind,
-  book_records: RecordType? = none,
-  years: Years,
-  ground: List<Span>,
-  spellings: List<Spelling>,
-  hours: HoursSpent,
-  result: Outcome,
-  finds: List<Find>,
-  notes: Notes,
-}
-
-pub SearchV3 is store.Row {
-  version = 3
-  fn upgrade(take old: SearchV2) -> SearchV3 { old.upgraded() }
-}
-
-// This last step does all that's changed in spellings, so the earlier ones only carry them over.
-fn SearchV3.upgraded(self) -> Search {
-  Search {
-    case: @case,
-    book: @book,
-    book_kind: @book_kind,
-    book_records: @book_records,
-    years: @years,
-    ground: @ground,
-    spellings: spellings.upgrade_all(@spellings),
-    hours: @hours,
-    result: @result,
-    finds: @finds.map(find => Find { ..find, spelling: spellings.upgrade(find.spelling) }),
-    notes: @notes,
-  }
-}
-
-// A search as it was saved when spellings kept their own apostrophes and hyphens.
-data SearchV2 {
-  case: Name,
-  book: BookId,
-  book_kind: BookKind,
-  book_records: RecordType? = none,
-  years: Years,
-  ground: List<Span>,
-  spellings: List<Spelling>,
-  hours: HoursSpent,
-  result: Outcome,
-  finds: List<Find>,
-  notes: Notes,
-}
-
-pub SearchV2 is store.Row {
-  version = 2
-  fn upgrade(take old: SearchV1) -> SearchV2 { old.upgraded() }
-}
-
-fn SearchV2.upgraded(self) -> SearchV3 {
-  SearchV3 {
-    case: @case,
-    book: @book,
-    book_kind: @book_kind,
-    book_records: @book_records,
-    years: @years,
-    ground: @ground,
-    spellings: @spellings,
-    hours: @hours,
-    result: @result,
-    finds: @finds,
-    notes: @notes,
-  }
-}
-
-// A search as it was saved when spellings kept their invisible characters.
-data SearchV1 {
-  case: Name,
-  book: BookId,
-  book_kind: BookKind,
-  book_records: RecordType? = none,
-  years: Years,
-  ground: List<Span>,
-  spellings: List<Spelling>,
-  hours: HoursSpent,
-  result: Outcome,
-  finds: List<Find>,
-  notes: Notes,
-}
-
-pub SearchV1 is store.Row
-
-fn SearchV1.upgraded(self) -> SearchV2 {
-  SearchV2 {
-    case: @case,
-    book: @book,
-    book_kind: @book_kind,
-    book_records: @book_records,
-    years: @years,
-    ground: @ground,
-    spellings: @spellings,
-    hours: @hours,
-    result: @result,
-    finds: @finds,
-    notes: @notes,
-  }
+  fn upgrade(take old: old_layouts.SearchV3) -> Search { old.upgraded() }
 }
 
 pub type Refusal = nothing_to_read | finds_contradict_result | find_outside_search

@@ -1,12 +1,4 @@
-import ./samples { births, posting, span }
-
-// Lipa joined the parish in 1851, and the volume for the 1860s is lost.
-fn parish_book() -> Book {
-  Book {
-    ..births(:register, [span("wola", 1800, 1899), span("lipa", 1851, 1899)]),
-    lost: [Years { from: 1860, to: 1869 }],
-  }
-}
+import ./samples { parish_book, posting, span }
 
 fn post(outcome: Outcome, finds: Finds) -> Search {
   from_posting(
@@ -44,51 +36,4 @@ test "a find has to be inside the search" {
     ("wola", 1840, "Novak"),
   )
   expect post(:found, [Find { village, year, spelling }]) fails :find_outside_search
-}
-
-test "a search that's on file loses its spellings' invisible characters, and nothing else" {
-  search = post(:found, [Find { village: "wola", year: 1840, spelling: "Nowak", entry: "Anna" }])
-  saved = SearchV1 {
-    case: search.case,
-    book: search.book,
-    book_kind: search.book_kind,
-    book_records: search.book_records,
-    years: search.years,
-    ground: search.ground,
-    spellings: ["no\u{ad}wak", "nowak\u{200b}"],
-    hours: search.hours,
-    result: search.result,
-    finds: [Find { ..search.finds[0], spelling: "no\u{ad}wak" }],
-    notes: search.notes,
-  }
-
-  expect saved.upgraded().upgraded().upgraded() == search
-}
-
-test "a search that's on file gets plain marks in its spellings, and nothing else" {
-  find = Find { village: "wola", year: 1840, spelling: "O'Brien", entry: "Anna O’Brien" }
-  sent = Posting {
-    ..posting("b", 1840, 1950, ["O'Brien", "Nowak-Kowal"]),
-    case: "O’Brien estate",
-    result: :found,
-    finds: [find],
-    notes: "folios 3–9",
-  }
-
-  search = from_posting(sent, parish_book())
-  saved = SearchV2 {
-    case: search.case,
-    book: search.book,
-    book_kind: search.book_kind,
-    book_records: search.book_records,
-    years: search.years,
-    ground: search.ground,
-    spellings: ["o’brien", "nowak–kowal", "o'brien"],
-    hours: search.hours,
-    result: search.result,
-    finds: [Find { ..find, spelling: "o’brien" }],
-    notes: search.notes,
-  }
-
-  expect saved.upgraded().upgraded() == search
 }

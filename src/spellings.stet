@@ -32,16 +32,6 @@ pub fn normalize_all(typed: [Text]) -> List<Spelling> {
   spellings
 }
 
-// Brings a spelling that an older release saved up to date. That release took a control character
-// for the end of a word when it turned Σ into σ or ς, so sigmas that it may have chosen are chosen
-// again.
-pub fn upgrade(saved: Str) -> Spelling {
-  with_capitals = saved.replace("ς", "Σ").replace("σ", "Σ")
-  normalize(if unicode.lower(with_capitals) == saved { with_capitals } else { saved })
-}
-
-pub fn upgrade_all(saved: [Text]) -> List<Spelling> { normalize_all(saved.map(upgrade)) }
-
 expect normalize_all(["Müller", " MÜLLER ", "Mu\u{308}ller", "Muller"]) == ["müller", "muller"]
 expect normalize_all(["Groß", "Gross", "GROSS"]) == ["groß", "gross"]
 expect normalize_all(["van Dyk", "Van \u{a0}Dyk", "Vandyk"]) == ["van dyk", "vandyk"]

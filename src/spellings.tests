@@ -21,16 +21,6 @@ test "a mark is the plain one wherever it stands in a name" (before: Text, after
   }
 }
 
-test "a spelling that was saved with its own marks still matches what was typed" (
-  before: Text,
-  after: Text,
-) {
-  for mark in "{apostrophes}{hyphens}".chars {
-    typed = "{before}{mark}{after}"
-    expect normalize(unicode.nfc(unicode.lower(names.visible(typed)))) == normalize(typed)
-  }
-}
-
 fn first_plane() -> List<Char> {
   List.filled_by(0x1_0000, code => u32(code)).filter_map(Char.of)
 }
@@ -63,20 +53,6 @@ test "İ is i, whatever other accent it has" {
   }
 }
 
-test "a spelling that was saved with its İ and its control characters still matches what was typed" {
-  pieces = ["", "İ", "I", "\u{307}", "\u{323}", "\u{1f}", "\u{0}", "\u{1e}", " ", "Α", "Σ"]
-  for a in pieces {
-    for b in pieces {
-      for c in pieces {
-        typed = "Α{a}{b}{c}"
-        saved = unicode.nfc(unicode.lower(unicode.words(typed).join(" ")))
-        expect upgrade(saved) == normalize(typed)
-          and normalize(normalize(typed)) == normalize(typed)
-      }
-    }
-  }
-}
-
 // The capital of ŉ is ʼN, with U+02BC.
 expect names.key("\u{149}") == names.key("\u{2bc}N")
 expect are_same("ΟΣ\u{2bc}Α", "ΟΣ'Α") == (true, true)
@@ -90,6 +66,3 @@ expect [
   ("ia\u{307}", "ia"),
   ("j\u{307}", "j"),
 ].all(((dotted, plain)) => are_same(dotted, plain) == (false, false))
-
-// Sigmas that were typed as small letters are kept.
-expect upgrade_all(["βασ\u{1f}σος", "νικοσ\u{0}"]) == ["βασσος", "νικοσ"]
