@@ -5,10 +5,10 @@ import ./archive { Archive, ListedBook }
 import ./catalogue { Book, VillageId }
 import ./coverage { Line }
 import ./meaning
+import ./names { Spelling }
 import ./open_counts { OpenCounts, closable }
 import ./questions { Question }
 import ./series { Series }
-import ./spellings { Spelling }
 import ./strands
 import ./years { Year, Years }
 

@@ -4,9 +4,9 @@ import ./advice { Choice }
 import ./archive { Archive }
 import ./catalogue { BookId, VillageId }
 import ./meaning
+import ./names { Spelling }
 import ./questions { Question }
 import ./series { Series }
-import ./spellings { Spelling }
 import ./years { Year, Years }
 
 pub data Ground { village: VillageId, spelling: Spelling, years: List<Years> }

@@ -2,8 +2,8 @@
 import json { Json }
 import server/store
 import ./meaning
+import ./names { normalize }
 import ./series { Series }
-import ./spellings { normalize }
 import ./years { Year, Years }
 import ./old_layouts
 
@@ -55,7 +55,7 @@ pub data BookDraft {
   covers: Spans,
   lost: LostYears = [],
   notes: Notes = "",
-  series: spellings.Typed? = none,
+  series: names.Typed? = none,
 }
 
 pub BookDraft is Json
@@ -69,7 +69,7 @@ pub data BookEdit {
   covers: Spans,
   lost: LostYears?,
   notes: Notes?,
-  series: spellings.Typed??,
+  series: names.Typed??,
 }
 
 pub BookEdit is Json { null_is_none = false }

@@ -2,9 +2,9 @@
 import ./archive { Archive, Shelf }
 import ./catalogue { VillageId }
 import ./meaning
+import ./names { Spelling }
 import ./questions { Question }
 import ./series { CountedSeries, SeriesState }
-import ./spellings { Spelling }
 import ./strands { Strand }
 import ./years { Year }
 

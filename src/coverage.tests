@@ -1,7 +1,7 @@
 import ./catalogue { Book, BookKind }
+import ./names { TypedList }
 import ./samples { archive_of, births, post, posting, question, revise, span }
 import ./searches { Find, Posting }
-import ./spellings { TypedList }
 import ./years { Years }
 
 table letter(reason: Reason) -> Str {

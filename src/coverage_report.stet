@@ -5,10 +5,10 @@ import ./archive { Archive }
 import ./catalogue { VillageId }
 import ./coverage { Cell, Line, Reason, Status }
 import ./meaning
+import ./names { Spelling }
 import ./questions { Question }
 import ./searches { Find, SearchId }
 import ./series { CountedSeries }
-import ./spellings { Spelling }
 import ./strands
 import ./tally { Tally }
 import ./years { Year, Years }

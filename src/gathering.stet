@@ -2,11 +2,11 @@
 import ./archive { Archive, Evidence, ListedBook }
 import ./catalogue { BookId, CatalogueEntry, VillageId }
 import ./meaning
+import ./names { Spelling }
 import ./on_file
 import ./questions { Question }
 import ./searches { Search, SearchId }
 import ./series { Series }
-import ./spellings { Spelling }
 import ./state { State }
 import ./years { Year }
 

@@ -15,10 +15,10 @@
 import unicode
 import server/store
 import ./catalogue { Book, BookId, BookKind, LostYears, Name, Notes, RecordType, Span, Spans }
+import ./names { Spelling, normalize, normalize_all }
 import ./questions { Distinct, Question }
 import ./searches { Find, HoursSpent, Outcome, Search }
 import ./series { Series }
-import ./spellings { Spelling, normalize, normalize_all }
 import ./years { Years }
 
 // ## Spellings and series

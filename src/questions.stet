@@ -2,8 +2,8 @@
 import json { Json }
 import server/store
 import ./catalogue { BookKind, Name, RecordType, Span, VillageId }
+import ./names { TypedList, normalize, normalize_all }
 import ./series { Series }
-import ./spellings { Spelling, normalize }
 import ./years { Years }
 import ./old_layouts
 
@@ -18,8 +18,8 @@ pub data Draft {
   records: RecordType,
   villages: AskedVillages,
   years: AskedYears,
-  spellings: spellings.TypedList,
-  series: spellings.TypedList? = none,
+  spellings: TypedList,
+  series: TypedList? = none,
   registers_only: Bool? = none,
 }
 
@@ -69,8 +69,8 @@ pub fn from_draft(draft: Draft) -> Question {
     records: draft.records,
     villages: Set.of(draft.villages).keys(),
     years: draft.years,
-    spellings: spellings.normalize_all(draft.spellings),
-    series: if draft.series is some(names) { spellings.normalize_all(names) } else { none },
+    spellings: normalize_all(draft.spellings),
+    series: if draft.series is some(names) { normalize_all(names) } else { none },
     registers_only: draft.registers_only else false,
   }
 }

@@ -7,11 +7,11 @@ import ./coverage_report { Coverage, Gaps, LineReport, Stretch }
 import ./effort { Effort }
 import ./gathering
 import ./meaning
+import ./names { Spelling }
 import ./on_file
 import ./questions { Question }
 import ./searches { SearchId }
 import ./series { Series }
-import ./spellings { Spelling }
 import ./state { State }
 import ./years { Year }
 

@@ -1,15 +1,27 @@
 // Short ways for tests to write the domain's values.
 import json
+import unicode
 import ./archive { Archive, Evidence, ListedBook }
 import ./catalogue { Book, BookKind, CatalogueEntry, Span }
+import ./names { TypedList }
 import ./questions { AskedVillages, Draft, Question }
 import ./searches { Posting }
-import ./spellings { TypedList }
 import ./years { Year, Years }
 
 // The marks that the firm treats as one, with the plain one first.
 pub const apostrophes = "'\u{2018}\u{2019}\u{2bc}"
 pub const hyphens = "-\u{1e}\u{2010}\u{2011}\u{2012}\u{2013}\u{2014}"
+
+// Every character in Unicode's first plane.
+pub fn first_plane() -> List<Char> {
+  List.filled_by(0x1_0000, code => u32(code)).filter_map(Char.of)
+}
+
+// Whether a name should be the same without this character.
+pub fn is_unseen(c: Char) -> Bool {
+  is_control = Int(c) < 0x20 or 0x7f <= Int(c) <= 0x9f
+  unicode.is_default_ignorable(c) or (is_control and not c.is_space() and c != '\u{1e}')
+}
 
 pub fn span(village: Str, from: Year, to: Year) -> Span {
   Span { village, years: Years { from, to } }

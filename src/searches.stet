@@ -5,7 +5,7 @@ import ./catalogue {
   Book, BookId, BookKind, Name, Notes, RecordType, Span, VillageId, spans_include,
 }
 import ./meaning
-import ./spellings { Spelling, normalize }
+import ./names { Spelling, normalize }
 import ./years { Year, Years }
 import ./old_layouts
 
@@ -30,7 +30,7 @@ pub data Posting {
   book: BookId,
   villages: ReadVillages? = none,  // If it names none, all of the book's were read.
   years: Years,
-  spellings: spellings.TypedList,
+  spellings: names.TypedList,
   hours: HoursSpent,
   result: Outcome,
   finds: Finds = [],
@@ -142,7 +142,7 @@ pub fn from_posting(posting: Posting, book: Book) -> Search {
     book_records: book.records,
     years: posting.years,
     ground: posting.ground_in(book),
-    spellings: spellings.normalize_all(posting.spellings),
+    spellings: names.normalize_all(posting.spellings),
     hours: posting.hours,
     result: posting.result,
     finds: posting.finds.map(find => Find { ..find, spelling: normalize(find.spelling) }),

@@ -1,9 +1,8 @@
 // A series is one of the runs of books that a village kept side by side, such as one faith's.
 import json { Json }
-import ./spellings { Spelling }
 
-// Names are typed, matched and shown as spellings are.
-pub type SeriesName = Spelling
+// A name as `names.normalize` returns it.
+pub type SeriesName = Text
 
 // Books with no name form one series of their own.
 pub type Series = SeriesName?

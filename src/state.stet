@@ -5,11 +5,10 @@ import server/saved_state { Tx }
 import server/store
 import ./access
 import ./catalogue { Book, BookId, CatalogueEntry, Name, RecordType, Village, VillageId }
-import ./names
+import ./names { Spelling }
 import ./questions { Question }
 import ./searches { Search, SearchId }
 import ./series { SeriesName }
-import ./spellings { Spelling }
 
 pub data VillageIndexes { name: store.Index<Text> }
 

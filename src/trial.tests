@@ -9,9 +9,9 @@ import ./catalogue { Book, BookKind, Span }
 import ./coverage_report { Coverage, Gaps, LineReport }
 import ./effort
 import ./model { Combination, Model }
+import ./names { Typed }
 import ./samples { births, draft, posting, span }
 import ./searches { Find, Hours, Posting, ReadVillages }
-import ./spellings as spelling_types { Typed }
 import ./tally
 import ./years { Years }
 

@@ -4,10 +4,10 @@ import time
 import server/scenarios { Reply, TestClient, anonymous, as_user, move_clock }
 import ../catalogue { Book }
 import ../main
+import ../names
 import ../questions { Draft }
 import ../samples { births, draft, posting, span }
 import ../searches { Find, Posting }
-import ../spellings
 
 // ## Starting and logging in
 
@@ -78,16 +78,12 @@ pub fn ask(researcher: TestClient, question: Draft) -> Text {
 // ## The fifties
 // Most scenes are about Nowak, from 1850 to 1859.
 
-pub fn read_fifties(
-  researcher: TestClient,
-  book: Str,
-  spelling: spellings.Typed = "Nowak",
-) -> Text {
+pub fn read_fifties(researcher: TestClient, book: Str, spelling: names.Typed = "Nowak") -> Text {
   add_search(researcher, posting(book, 1850, 1859, [spelling]))
 }
 
 // A search of the fifties that finds an entry.
-pub fn found_in_1855(book: Str, village: Str, spelling: spellings.Typed = "Nowak") -> Posting {
+pub fn found_in_1855(book: Str, village: Str, spelling: names.Typed = "Nowak") -> Posting {
   Posting {
     ..posting(book, 1850, 1859, [spelling]),
     result: :found,
@@ -99,11 +95,7 @@ pub fn fifties(village: Str) -> Draft { draft([village], 1850, 1859, ["Nowak"]) 
 
 pub fn strict_fifties(village: Str) -> Draft { Draft { ..fifties(village), registers_only: true } }
 
-pub fn ask_fifties(
-  researcher: TestClient,
-  village: Str,
-  series: spellings.TypedList? = none,
-) -> Text {
+pub fn ask_fifties(researcher: TestClient, village: Str, series: names.TypedList? = none) -> Text {
   ask(researcher, Draft { ..fifties(village), series })
 }
 

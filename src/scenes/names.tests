@@ -3,7 +3,7 @@ import json
 import unicode
 import server/scenarios
 import ../questions { Draft }
-import ../samples { draft, posting }
+import ../samples { draft, first_plane, is_unseen, posting }
 import ../searches { Posting }
 import ./helpers {
   add_book, add_search, add_village, add_wola, ask, ask_fifties, expect_found, found_in_1855,
@@ -16,12 +16,9 @@ with scenarios
 // Unicode's first plane.
 fn look_alikes() -> List<Text> {
   var names = List<Text>()
-  for code in 0..0x1_0000 {
-    c = Char.of(u32(code)) else continue
+  for c in first_plane() {
     if c.is_space() { names += ["Nowa{c}Wola", "{c}NOWA {c}WOLA{c}"] }
-    is_unseen = unicode.is_default_ignorable(c)
-      or (unicode.category(c) is :control and not c.is_space() and c != '\u{1e}')
-    if is_unseen { names += ["No{c}wa Wola", "{c} NOWA {c} WOLA{c}"] }
+    if is_unseen(c) { names += ["No{c}wa Wola", "{c} NOWA {c} WOLA{c}"] }
   }
 
   names

@@ -3,9 +3,9 @@
 import json
 import server/scenarios { kill, start }
 import ../main
+import ../names
 import ../questions { Draft }
 import ../samples { draft }
-import ../spellings
 import ./helpers {
   add_book, ask, effort_rows, expect_found, expect_seven_years_settled, log_in, log_in_at,
   read_fifties, register_of, revise_book, stretches, strict_fifties,
@@ -156,7 +156,7 @@ test "a search that was already on file counts for registers_only, unless its bo
 
     (spelling, verdict) =
       each(("Nowak", "ruled_out (null searched)"), ("Kowal", "open (null open)"))
-    strict = ask(kim, Draft { ..strict_fifties(wola), spellings: [spellings.Typed(spelling)] })
+    strict = ask(kim, Draft { ..strict_fifties(wola), spellings: [names.Typed(spelling)] })
     expect stretches(kim, strict) == ["1850-1859 {verdict}"]
   })
 }

@@ -3,9 +3,9 @@ import json
 import tasks
 import server/scenarios { TestClient, kill, start }
 import ../catalogue { Book, RecordType }
+import ../names
 import ../questions { Draft }
 import ../samples { births, draft, posting, span }
-import ../spellings
 import ../years { Years }
 import ./helpers {
   add_book, add_search, add_village, add_wola, ask, ask_fifties, effort_rows, fifties,
@@ -107,7 +107,7 @@ test "a question names 1 to 20 series, each once, or else none" {
     body = json.encode(Draft { ..unnamed, series: ["Jewish"] })
     expect admin.post("/questions", body.replace(`["Jewish"]`, "null")).json_at("series") == "null"
 
-    most: spellings.TypedList = List.filled_by(20, i => spellings.Typed("Faith {i}"))
+    most: names.TypedList = List.filled_by(20, i => names.Typed("Faith {i}"))
     expect admin.get(ask(admin, Draft { ..unnamed, series: most })).int_at("series.size") == 20
     for bad in [
       "[]",

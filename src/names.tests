@@ -1,14 +1,32 @@
-import ./samples { apostrophes, hyphens }
+import ./samples { apostrophes, first_plane, hyphens, is_unseen }
 
 // Whether the two are one spelling, and whether they're one village or case.
-fn are_same(a: Str, b: Str) -> (Bool, Bool) {
-  (normalize(a) == normalize(b), names.key(a) == names.key(b))
+fn are_same(a: Str, b: Str) -> (Bool, Bool) { (normalize(a) == normalize(b), key(a) == key(b)) }
+
+fn comparisons(a: Str, b: Str) -> List<Bool> {
+  [
+    normalize(a) == normalize(b),
+    key(a) == key(b),
+    without_case(a) == without_case(b),
+    twin_key(a) == twin_key(b),
+  ]
 }
+
+test "the four comparisons differ as the table in names.stet says" {
+  expect comparisons("Groß", "GROSS") == [false, true, true, true]
+  expect comparisons("O’Hara", "O'Hara") == [true, true, false, false]
+  expect comparisons("İzmit", "İZMİT") == [true, true, true, false]
+}
+
+expect normalize_all(["Müller", " MÜLLER ", "Mu\u{308}ller", "Muller"]) == ["müller", "muller"]
+expect normalize_all(["Groß", "Gross", "GROSS"]) == ["groß", "gross"]
+expect normalize_all(["van Dyk", "Van \u{a0}Dyk", "Vandyk"]) == ["van dyk", "vandyk"]
+expect visible("\u{feff} No\u{ad}wa \u{a0}Wola\u{200b}") == "Nowa Wola"
+expect key("Nowa Wola") != key("Nowawola") and key("Łąka") != key("Laka")
 
 test "of all the characters in Unicode's first plane, just the firm's marks stand for one another" {
   marks = each(apostrophes, hyphens).char_list()
-  for code in 0..0x1_0000 {
-    c = Char.of(u32(code)) else continue
+  for c in first_plane() {
     expect are_same("O{c}Brien", "O{marks[0]}Brien") == (marks.has(c), marks.has(c))
   }
 }
@@ -21,19 +39,11 @@ test "a mark is the plain one wherever it stands in a name" (before: Text, after
   }
 }
 
-fn first_plane() -> List<Char> {
-  List.filled_by(0x1_0000, code => u32(code)).filter_map(Char.of)
-}
-
-fn is_control(c: Char) -> Bool { Int(c) < 0x20 or 0x7f <= Int(c) <= 0x9f }
-
 test "of all the characters in Unicode's first plane, just those that can't be seen are left out" {
   for c in first_plane() {
-    is_unseen =
-      unicode.is_default_ignorable(c) or (is_control(c) and not c.is_space() and c != '\u{1e}')
-    expect are_same("No{c}wak", "Nowak") == (is_unseen, is_unseen)
+    expect are_same("No{c}wak", "Nowak") == (is_unseen(c), is_unseen(c))
     expect are_same("van{c}Dyk", "van Dyk") == (c.is_space(), c.is_space())
-    expect (Typed.of("{c}") is none) == (is_unseen or c.is_space())
+    expect (Typed.of("{c}") is none) == (is_unseen(c) or c.is_space())
   }
 }
 
@@ -54,7 +64,7 @@ test "İ is i, whatever other accent it has" {
 }
 
 // The capital of ŉ is ʼN, with U+02BC.
-expect names.key("\u{149}") == names.key("\u{2bc}N")
+expect key("\u{149}") == key("\u{2bc}N")
 expect are_same("ΟΣ\u{2bc}Α", "ΟΣ'Α") == (true, true)
 expect are_same("YILDIZ", "Yıldız") == (false, false)
 
