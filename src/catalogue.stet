@@ -17,6 +17,18 @@ pub type BookId = Text
 
 pub data Village { name: Name }
 
+// Two entries for one village would split its coverage between them, so a village can't take
+// another's name. `own` is the village as it's on file, if it is, and `namesakes` are the others
+// whose names have the same key as `wanted`.
+pub fn may_have_name(own: Village?, wanted: Str, namesakes: [Village]) -> Bool {
+  if namesakes.is_empty() { return true }
+
+  // Older releases let some twins in. Each may keep its own name, but not take its twin's.
+  twin = own else return false
+  names.without_case(twin.name) == names.without_case(wanted)
+    and namesakes.all(other => names.twin_key(other.name) != names.twin_key(wanted))
+}
+
 pub type RecordType = births | marriages | deaths | wills | censuses
 pub type BookKind = register | complete_index | incomplete_index
 

@@ -10,8 +10,8 @@
 // The first two ignore what can't be seen, and how an apostrophe or a hyphen was typed. They differ
 // because a search for Gross mustn't rule out Groß, while one village mustn't be added twice.
 //
-// The last two are only for twins, which are villages with one `key` that an older release let in.
-// They have to see the differences that `key` ignores.
+// The last two are only for twins, which are villages with one `key` that an older release let in
+// (`catalogue.may_have_name`). They have to see the differences that `key` ignores.
 import unicode
 
 // A spelling or a series, as someone typed it.

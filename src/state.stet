@@ -88,6 +88,17 @@ pub fn State.check_villages(self, ids: [VillageId]) {
   }
 }
 
+// Refuses to give a village, which may be new, a name that's taken.
+pub fn State.check_village_name(self, id: Str, wanted: Str) {
+  namesakes = @villages
+    .all_with_key(it => it.name, names.key(wanted))
+    .to_list()
+    .filter_map(((other, village)) => if other == id { none } else { village })
+  if not catalogue.may_have_name(@villages.get(id), wanted, namesakes) {
+    fail error.conflict("another village has that name", code: "name_taken")
+  }
+}
+
 // Refuses a change that has left the catalogue with too many series. This skips from each name to
 // the next, so it takes no longer as the catalogue grows.
 pub fn State.check_series(self) {

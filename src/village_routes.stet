@@ -5,7 +5,6 @@ import server/http { Created, Reply, Request, Response }
 import server/verbs { Verbs }
 import ./access { Librarian, Researcher }
 import ./catalogue { Name, Village, VillageId }
-import ./names
 import ./paging
 import ./state { database, State }
 
@@ -43,20 +42,7 @@ fn rename(librarian: Librarian, request: Request, id: Str, form: VillageForm) ->
 }
 
 fn save(edit state: State, id: Str, form: VillageForm) -> VillageView {
-  // Two entries for one village would split its coverage between them. But older releases let some
-  // twins in, and each of those can keep its own name, in any case. Twins may differ only in case,
-  // as İzmit and İZMİT do, so `twin_key` tells theirs apart, as it did when they were added.
-  keeps_name = state.villages.get(id) is some(village)
-    and names.without_case(village.name) == names.without_case(form.name)
-  namesakes = state.villages.all_with_key(it => it.name, names.key(form.name)).to_list()
-  is_taken = namesakes.any(((other, twin)) => {
-    other != id and (not keeps_name or names.twin_key(twin.name) == names.twin_key(form.name))
-  })
-
-  if is_taken {
-    fail error.conflict("another village has that name", code: "name_taken")
-  }
-
+  state.check_village_name(id, form.name)
   state.villages.put(id, Village { name: form.name })
   VillageView { id, name: form.name }
 }
