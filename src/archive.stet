@@ -8,6 +8,10 @@ import ./years { Year, Years }
 
 pub data ListedBook { id: BookId, book: Frozen<Book> }
 
+// The `book_revision` of a search from before revisions were saved with them. A book's first is 1,
+// so every edit that was recorded counts as later than such a search.
+pub const unknown_revision = 0
+
 // A search that still stands, with its book as it's catalogued today. `searched_as` and
 // `book_revision` are the book's type of record and revision when the search was posted.
 pub data Evidence {
@@ -15,7 +19,7 @@ pub data Evidence {
   search: Frozen<Search>,
   posted_at: Moment,
   searched_as: RecordType,
-  book_revision: Int,
+  book_revision: Int,  // or `unknown_revision`
   entry: Frozen<CatalogueEntry>,
 }
 

@@ -2,7 +2,7 @@
 part effort_terms
 
 import json { Json }
-import ./archive { Archive, Evidence }
+import ./archive { Archive, Evidence, unknown_revision }
 import ./catalogue { BookId, BookKind, RecordType }
 import ./meaning
 import ./questions { Question }
@@ -158,7 +158,7 @@ fn count_line(
   var by_series = Map<Series, Done>()
   for at, evidence in searches {
     // A search is only judged against those of its series that were posted before it.
-    invariant tell_of(by_series, searches[..at], question, village, spelling)
+    invariant reflects_each_series(by_series, searches[..at], question, village, spelling)
 
     if has_village[at] and evidence.search.spellings.has(spelling) {
       edit done = by_series.get_or_insert(evidence.series(), Done {})
@@ -179,7 +179,7 @@ fn count_search(
   spelling: Str,
 ) {
   require at < searches.size
-  proved require tells_of(
+  proved require reflects_series(
     done,
     searches[..at],
     series_of(searches[at]),
@@ -187,7 +187,14 @@ fn count_search(
     village,
     spelling,
   )
-  claim tells_of(done, searches[..at + 1], series_of(searches[at]), question, village, spelling)
+  claim reflects_series(
+    done,
+    searches[..at + 1],
+    series_of(searches[at]),
+    question,
+    village,
+    spelling,
+  )
   claim every measure: Measure {
     own.of(measure)
       == (old own).of(measure) + in_line(measure, question, searches, at, village, spelling)
@@ -230,16 +237,20 @@ fn read_and_settled(
   )
 }
 
-// A book as a search found it. Two searches of one edition had the same pages before them.
-data Edition { book: BookId, records: RecordType, kind: BookKind, revision: Int? }
+// A book as a search found it. Two searches of one edition had the same pages before them, so the
+// later one is a repeat even where the earlier one settles nothing.
+type Edition =
+  // An incomplete index stays one edition, however it's edited, while it has one type of record.
+  | incomplete_index(book: BookId, records: RecordType)
+  // Any other book is one only from each edit to the next.
+  | unedited(book: BookId, records: RecordType, kind: BookKind, revision: Int)
 
-// An incomplete index is one edition, however it's edited. Any other book is a new one after each
-// edit, so there's no telling for the oldest searches, which didn't save its revision.
+// Returns none if that depends on a revision which the search didn't save.
 fn edition_of(evidence: Evidence) -> Edition? {
-  (book, kind) = (evidence.search.book, evidence.search.book_kind)
-  if kind.is_complete() and evidence.book_revision == 0 { return none }
-  revision: Int? = if kind.is_complete() { evidence.book_revision } else { none }
-  Edition { book, records: evidence.searched_as, kind, revision }
+  (book, records, kind) = (evidence.search.book, evidence.searched_as, evidence.search.book_kind)
+  if kind is :incomplete_index { return Edition.incomplete_index(book, records) }
+  if evidence.book_revision == unknown_revision { return none }
+  Edition.unedited(book, records, kind, evidence.book_revision)
 }
 
 // The first search to settle each year of one series, village and spelling, and until one does, the
@@ -273,7 +284,11 @@ fn Done.add(edit self, at: Int, evidence: Evidence, read: [Year], settled: [Year
 
   for year in settled { _ = @settled_by.get_or_insert(year, at) }
 
-  if evidence.search.result is :inconclusive or settled == read { return }
+  // `finished_by` is only for years that aren't settled. Most searches leave none, and skipping
+  // those saves making a map for each one's edition.
+  if settled == read { return }
+
+  if evidence.search.result is :inconclusive { return }
   edition = edition_of(evidence) else return
   posted_in = years.current_at(evidence.posted_at)
   edit by_year = @finished_by.get_or_insert(edition, Map())

@@ -63,8 +63,8 @@ spec fn makes_needless(
     or (is_unedited_between(earlier, later) and finished(earlier, village, year, spelling))
 }
 
-// Whether both searches are known to be of one book, as it was at one revision. None of this can
-// change once they're posted.
+// Whether both searches are known to be of one book, as it was at one revision. A revision of 0 is
+// unknown. None of this can change once they're posted.
 spec fn is_unedited_between(earlier: Evidence, later: Evidence) -> Bool {
   earlier.search.book == later.search.book
     and earlier.book_revision == later.book_revision
@@ -222,7 +222,7 @@ spec fn Counts.of(self, measure: Measure) -> Int {
   }
 }
 
-spec fn tell_of(
+spec fn reflects_each_series(
   by_series: Map<Series, Done>,
   searches: [Evidence],
   question: Question,
@@ -230,12 +230,19 @@ spec fn tell_of(
   spelling: Str,
 ) -> Bool {
   every series: Series {
-    tells_of(by_series.get(series) else Done {}, searches, series, question, village, spelling)
+    reflects_series(
+      by_series.get(series) else Done {},
+      searches,
+      series,
+      question,
+      village,
+      spelling,
+    )
   }
 }
 
-// Whether `done` tells of just these searches of the series, in the years that are asked about.
-spec fn tells_of(
+// Whether `done` has just what these searches of the series did, in the years that are asked about.
+spec fn reflects_series(
   done: Done,
   searches: [Evidence],
   series: Series,
@@ -288,10 +295,11 @@ proof fn unread_line_adds_nothing(
   village: Str,
   spelling: Str,
 ) {
-  require at < searches.size and tell_of(by_series, searches[..at], question, village, spelling)
+  require at < searches.size
+    and reflects_each_series(by_series, searches[..at], question, village, spelling)
   require not searches[at].search.spellings.has(spelling)
     or every span in searches[at].search.ground { span.village != village }
-  claim tell_of(by_series, searches[..at + 1], question, village, spelling)
+  claim reflects_each_series(by_series, searches[..at + 1], question, village, spelling)
   claim every measure: Measure {
     in_line(measure, question, searches, at, village, spelling) == 0
   }
@@ -308,7 +316,7 @@ proof fn counts_follow_from(
   settled: [Year],
 ) {
   require at < searches.size
-    and tells_of(done, searches[..at], series_of(searches[at]), question, village, spelling)
+    and reflects_series(done, searches[..at], series_of(searches[at]), question, village, spelling)
   require are_those(
     read,
     question.years,

@@ -37,7 +37,7 @@ pub data Filing {
   search: Frozen<Search>,  // A report holds thousands of these, so it mustn't have to copy them.
   researcher: Text,
   posted_at: Moment,
-  book_revision: Int = 0,  // 0 if it was posted before this field was added
+  book_revision: Int = 0,  // The oldest searches have `archive.unknown_revision`.
   withdrawal: Withdrawal? = none,
 }
 
