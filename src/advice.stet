@@ -4,6 +4,7 @@ part advice_terms
 import ./archive { Archive, ListedBook }
 import ./catalogue { Book, VillageId }
 import ./coverage { Line }
+import ./lists
 import ./meaning
 import ./names { Spelling }
 import ./open_counts { OpenCounts, closable }

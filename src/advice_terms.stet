@@ -211,7 +211,7 @@ proof fn leaves_the_rest(choice: Choice, gaps: [Gap], rest: [Gap], lines: [Line]
   claim are_left(rest, lines, series, plan + [choice])
 
   prove every at, gap in rest { is_left_of(gap, lines[at], series, plan + [choice]) } by {
-    filter_twice(
+    lists.filter_twice(
       lines[at].cells.filter(cell => is_open(lines[at], series, cell.year)).map(cell => cell.year),
       year => is_left(plan, series, gap.village, year),
       year => not meaning.holds(choice.listed.book, gap.village, year),
@@ -254,27 +254,12 @@ proof fn leaves_another_series(
   claim are_left(gaps, lines, series, plan + [choice])
 
   prove every at, gap in gaps { is_left_of(gap, lines[at], series, plan + [choice]) } by {
-    filter_alike(
+    filter_same(
       lines[at].cells.filter(cell => is_open(lines[at], series, cell.year)).map(cell => cell.year),
       year => is_left(plan, series, gap.village, year),
       year => is_left(plan + [choice], series, gap.village, year),
     )
   }
-}
-
-proof fn filter_alike(all: [Year], one: fn(Year) -> Bool, other: fn(Year) -> Bool) {
-  require every year in all { one(year) == other(year) }
-  claim all.filter(one) == all.filter(other)
-}
-
-proof fn filter_twice(
-  all: [Year],
-  first: fn(Year) -> Bool,
-  second: fn(Year) -> Bool,
-  both: fn(Year) -> Bool,
-) {
-  require every year in all { both(year) == (first(year) and second(year)) }
-  claim all.filter(both) == all.filter(first).filter(second)
 }
 
 proof fn offers_what_it_takes(choice: Choice, gaps: [Gap], lines: [Line], plan: [Choice]) {

@@ -6,7 +6,7 @@ import ./names { Spelling }
 import ./questions { Question }
 import ./series { CountedSeries, SeriesState }
 import ./strands { Strand }
-import ./years { Year }
+import ./years { Year, Years }
 
 pub type Status = searched | unsearched | no_records
 
@@ -24,6 +24,12 @@ pub table Reason        | status: Status {
 }
 
 pub data Cell { year: Year, reason: Reason }
+
+// Whether there's a cell for each of these years, in order.
+pub spec fn has_each_year(cells: [Cell], asked: Years) -> Bool {
+  cells.size == asked.to - asked.from + 1
+    and every at, cell in cells { cell.year == asked.from + at }
+}
 
 // One village and one spelling, with a cell for each of the question's years, and the strands
 // that their reasons come from.
@@ -81,10 +87,7 @@ pub fn survey(question: Question, archive: Archive) -> List<Line> {
     question.villages.has(line.village) and question.spellings.has(line.spelling)
   }
 
-  claim every line in result {
-    line.cells.size == question.years.to - question.years.from + 1
-      and every at, cell in line.cells { cell.year == question.years.from + at }
-  }
+  claim every line in result { has_each_year(line.cells, question.years) }
 
   // **The right reason,** and the right state for each series.
   claim every line in result { is_right(line, question, archive) }
@@ -149,10 +152,7 @@ fn survey_village(
     line.village == village and line.spelling == question.spellings[at]
   }
 
-  claim every line in result {
-    line.cells.size == question.years.to - question.years.from + 1
-      and every at, cell in line.cells { cell.year == question.years.from + at }
-  }
+  claim every line in result { has_each_year(line.cells, question.years) }
 
   claim every line in result { is_right(line, question, archive) }
 
@@ -174,8 +174,7 @@ fn cells_from(
   spelling: Str,
 ) -> List<Cell> {
   proved require strands.are_right(own, question, archive, village, spelling)
-  claim result.size == question.years.to - question.years.from + 1
-    and every at, cell in result { cell.year == question.years.from + at }
+  claim has_each_year(result, question.years)
   claim every cell in result {
     cell.reason == meaning.reason(question, archive, village, cell.year, spelling)
   } by {

@@ -3,7 +3,7 @@ import format { Flat }
 import json { Json }
 import ./archive { Archive }
 import ./catalogue { VillageId }
-import ./coverage { Cell, Line, Reason, Status }
+import ./coverage { Cell, Line, Reason, Status, has_each_year }
 import ./meaning
 import ./names { Spelling }
 import ./questions { Question }
@@ -43,12 +43,6 @@ pub spec fn has_year(report: LineReport, year: Int) -> Bool {
   any stretch in report.stretches { stretch.years.from <= year <= stretch.years.to }
 }
 
-// Whether there's a cell for each of these years, in order.
-spec fn spans(line: Line, asked: Years) -> Bool {
-  line.cells.size == asked.to - asked.from + 1
-    and every at, cell in line.cells { cell.year == asked.from + at }
-}
-
 // Whether the stretch says just what the line's cells and strands do.
 spec fn is_from(stretch: Stretch, line: Line) -> Bool {
   stretch.status == stretch.reason.status and every year in stretch.years.from..=stretch.years.to {
@@ -65,7 +59,7 @@ spec fn is_report_of(report: LineReport, line: Line) -> Bool {
 
 proof fn is_true_if_from(report: LineReport, line: Line, question: Question, archive: Archive) {
   require question.villages.has(line.village) and question.spellings.has(line.spelling)
-  require spans(line, question.years) and coverage.is_right(line, question, archive)
+  require has_each_year(line.cells, question.years) and coverage.is_right(line, question, archive)
   require is_report_of(report, line)
   claim is_true(report, question, archive)
 }
@@ -74,7 +68,7 @@ proof fn is_true_if_from(report: LineReport, line: Line, question: Question, arc
 fn describe(line: Line) -> LineReport {
   claim result.village == line.village and result.spelling == line.spelling
   claim every asked: Years {
-    if spans(line, asked) { are_end_to_end(result.stretches, asked.from, asked.to) }
+    if has_each_year(line.cells, asked) { are_end_to_end(result.stretches, asked.from, asked.to) }
   }
 
   claim every stretch in result.stretches { is_from(stretch, line) }
@@ -87,7 +81,7 @@ fn describe(line: Line) -> LineReport {
   var stretches = List<Stretch>()
   for done, Cell { year, reason } in line.cells {
     invariant every asked: Years {
-      if done > 0 and spans(line, asked) {
+      if done > 0 and has_each_year(line.cells, asked) {
         are_end_to_end(stretches, asked.from, asked.from + done - 1)
       }
     }

@@ -4,6 +4,7 @@ part effort_terms
 import json { Json }
 import ./archive { Archive, Evidence, unknown_revision }
 import ./catalogue { BookId, BookKind, RecordType }
+import ./lists
 import ./meaning
 import ./questions { Question }
 import ./searches { Hours, Outcome, Search, SearchId }

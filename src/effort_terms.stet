@@ -275,11 +275,6 @@ spec fn Done.has_finished(self, edition: Edition, year: Year) -> Bool {
   @finished_by.get(edition) is some(by_year) and by_year.has(year)
 }
 
-proof fn count_of_filter(all: [Int], keep: fn(Int) -> Bool, is_wanted: fn(Int) -> Bool) {
-  require every year in all { keep(year) or not is_wanted(year) }
-  claim all.filter(keep).count(is_wanted) == all.count(is_wanted)
-}
-
 // Whether the list has each of the asked years that passes the test, once and in order.
 spec fn are_those(list: [Year], asked: Years, passes: fn(Int) -> Bool) -> Bool {
   list == range_list(asked.from, asked.to + 1).filter(passes) and every year: Year {
@@ -365,5 +360,5 @@ proof fn count_among(
 
   prove list.count(second) == list.count(year => both(year))
 
-  count_of_filter(range_list(asked.from, asked.to + 1), first, both)
+  lists.count_of_filter(range_list(asked.from, asked.to + 1), first, both)
 }

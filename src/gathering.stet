@@ -1,6 +1,7 @@
 // Gathers the books and searches that may bear on a question, from every case.
 import ./archive { Archive, Evidence, ListedBook }
 import ./catalogue { BookId, CatalogueEntry, VillageId }
+import ./lists { is_ascending }
 import ./meaning
 import ./names { Spelling }
 import ./on_file
@@ -32,9 +33,7 @@ pub spec fn has_the_books(books: [ListedBook], state: State, question: Question)
         any listed in books { listed.id == id }
       }
     }
-    and every later in 0..books.size {
-      every earlier in 0..later { books[earlier].id < books[later].id }
-    }
+    and is_ascending(books, (one, other) => one.id < other.id)
 }
 
 // Only searches that count, oldest first, and every one that read or found something that's asked.
@@ -47,9 +46,7 @@ pub spec fn has_the_searches(found: [Evidence], state: State, question: Question
         any evidence in found { evidence.id == id }
       }
     }
-    and every later in 0..found.size {
-      every earlier in 0..later { found[earlier].id < found[later].id }
-    }
+    and is_ascending(found, (one, other) => one.id < other.id)
 }
 
 spec fn is_needed(state: State, id: SearchId, question: Question) -> Bool {
@@ -91,7 +88,7 @@ fn books_for(state: State, question: Question) -> List<ListedBook> {
 }
 
 fn book_ids(state: State, villages: [VillageId]) -> List<BookId> {
-  claim are_ascending(result)
+  claim is_ascending(result, (one, other) => one < other)
   claim every id: BookId {
     if state.books.row(id) is some(entry)
         and any span in entry.book.covers { villages.has(span.village) } {
@@ -144,7 +141,7 @@ fn searches_for(state: State, question: Question) -> List<Evidence> {
 // Searches are found by spelling and not by book, so that a find still counts after its book's
 // villages are corrected.
 fn standing_search_ids(state: State, spellings: [Spelling]) -> List<SearchId> {
-  claim are_ascending(result)
+  claim is_ascending(result, (one, other) => one < other)
   claim every id in result {
     state.searches.row(id) is some(filing) and filing.withdrawal is none
   }
@@ -179,15 +176,9 @@ fn entry(state: State, id: Str) -> CatalogueEntry {
 // Ids sort in the order that they were made. This drops any that come twice.
 fn oldest_first(ids: [Text]) -> List<Text> {
   claim every id: Text { result.has(id) == ids.has(id) }
-  claim are_ascending(result)
+  claim is_ascending(result, (one, other) => one < other)
 
   Set.of(ids).keys().sorted()
-}
-
-spec fn are_ascending(ids: [Text]) -> Bool {
-  every later in 0..ids.size {
-    every earlier in 0..later { ids[earlier] < ids[later] }
-  }
 }
 
 // **Gathering changes nothing.** Each combination has the reason and the series that all of the

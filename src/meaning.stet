@@ -4,6 +4,7 @@ import time
 import ./archive { Archive, Evidence }
 import ./catalogue { Book, BookKind, CatalogueEntry, Span }
 import ./coverage { Reason }
+import ./lists { is_ascending }
 import ./questions { Question }
 import ./searches { Search }
 import ./series { CountedSeries, Series, SeriesState }
@@ -252,9 +253,7 @@ pub spec fn are_the_series(
 }
 
 pub spec fn are_in_order(listed: [CountedSeries]) -> Bool {
-  every later in 0..listed.size {
-    every earlier in 0..later { comes_before(listed[earlier].name, listed[later].name) }
-  }
+  is_ascending(listed, (one, other) => comes_before(one.name, other.name))
 }
 
 // The unnamed series is listed first. UTF-8 puts the rest in the order of their code points.

@@ -1,6 +1,7 @@
 // Gives each series its own state, year by year, from its own books and searches alone.
 import ./archive { Archive, ListedBook, Shelf }
 import ./catalogue { spans_include }
+import ./lists { is_ascending }
 import ./meaning
 import ./questions { Question }
 import ./series { Series, SeriesName, SeriesState }
@@ -30,11 +31,7 @@ pub spec fn are_right(
 }
 
 pub spec fn are_in_order(strands: [Strand]) -> Bool {
-  every later in 0..strands.size {
-    every earlier in 0..later {
-      meaning.comes_before(strands[earlier].series, strands[later].series)
-    }
-  }
+  is_ascending(strands, (one, other) => meaning.comes_before(one.series, other.series))
 }
 
 spec fn is_right(
@@ -67,7 +64,7 @@ spec fn may_count(question: Question, archive: Archive, series: Series) -> Bool 
 // The series that may count somewhere in the question, with the unnamed one first.
 fn series_for(question: Question, archive: Archive) -> List<Series> {
   claim every series: Series { result.has(series) == may_count(question, archive, series) }
-  claim are_ascending(result)
+  claim is_ascending(result, meaning.comes_before)
 
   if question.series is some(names) { return in_order(names, has_unnamed: false) }
   in_order(
@@ -81,22 +78,14 @@ fn in_order(names: [SeriesName], has_unnamed: Bool) -> List<Series> {
     result.has(series) == if series is some(name) { names.has(name) } else { has_unnamed }
   }
 
-  claim are_ascending(result)
+  claim is_ascending(result, meaning.comes_before)
 
   sorted = Set.of(names).keys().sorted()
-  prove every later in 0..sorted.size {
-    every earlier in 0..later { sorted[earlier] < sorted[later] }
-  }
+  prove is_ascending(sorted, (one, other) => one < other)
 
   named: List<Series> = sorted.map(name => some(name))
   prove every name: SeriesName { named.has(name) == names.has(name) }
   if has_unnamed { [none] + named } else { named }
-}
-
-spec fn are_ascending(all: [Series]) -> Bool {
-  every later in 0..all.size {
-    every earlier in 0..later { meaning.comes_before(all[earlier], all[later]) }
-  }
 }
 
 pub spec fn are_the_shelves(shelves: [Shelf], question: Question, archive: Archive) -> Bool {
@@ -108,11 +97,7 @@ pub spec fn are_the_shelves(shelves: [Shelf], question: Question, archive: Archi
         any shelf in shelves { shelf.series == series }
       }
     }
-    and every later in 0..shelves.size {
-      every earlier in 0..later {
-        meaning.comes_before(shelves[earlier].series, shelves[later].series)
-      }
-    }
+    and is_ascending(shelves, (one, other) => meaning.comes_before(one.series, other.series))
 }
 
 pub fn shelves_for(question: Question, archive: Archive) -> List<Shelf> {

@@ -78,4 +78,6 @@ pub proof fn totals_add_up(question: Question, archive: Archive) {
   spec year_count = question.years.to - question.years.from + 1
   claim totals.combinations == question.villages.size * question.spellings.size * year_count
   claim totals.searched + totals.unsearched + totals.no_records == totals.combinations
+
+  sum_bounds(survey(question, archive), line => line.cells.size, year_count, year_count)
 }
