@@ -28,7 +28,7 @@ pub fn recommend(question: Question, archive: Archive, limit: Int) -> Recommenda
   // **The reply is the plan,** book for book.
   spec plan = advice.choose(question, archive, limit)
   claim result.books.size == plan.size
-    and every at, sent in result.books { tells_of(sent, plan[at]) }
+    and every at, sent in result.books { matches_choice(sent, plan[at]) }
 
   claim result.books.size >= limit or every village in question.villages {
     every spelling in question.spellings {
@@ -55,7 +55,7 @@ pub spec fn sends_to(sent: Recommendation, village: Str, year: Int, spelling: St
   }
 }
 
-spec fn tells_of(sent: Recommendation, choice: Choice) -> Bool {
+spec fn matches_choice(sent: Recommendation, choice: Choice) -> Bool {
   sent.book == choice.listed.id
     and sent.series == choice.listed.book.series
     and sent.closes == advice.size_of(choice)
@@ -69,7 +69,7 @@ spec fn tells_of(sent: Recommendation, choice: Choice) -> Bool {
 }
 
 fn describe(choice: Choice) -> Recommendation {
-  claim tells_of(result, choice)
+  claim matches_choice(result, choice)
 
   ground = choice.gaps.map(gap => {
     Ground { village: gap.village, spelling: gap.spelling, years: years.stretches_of(gap.years) }

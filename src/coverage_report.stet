@@ -141,21 +141,25 @@ pub fn full(question: Question, archive: Archive, village_names: [Text]) -> Cove
 
   // **The totals and the breakdowns count those same combinations.**
   spec surveyed = coverage.survey(question, archive)
-  claim tally.counts(result.totals, surveyed)
+  claim tally.is_tally_of(result.totals, surveyed)
   claim result.by_village.size == question.villages.size and every at, part in result.by_village {
     part.village == question.villages[at]
-      and tally.counts(part.tally.value, surveyed.filter(line => line.village == part.village))
+      and tally.is_tally_of(part.tally.value, surveyed.filter(line => line.village == part.village))
   }
 
   claim result.by_spelling.size == question.spellings.size
     and every at, part in result.by_spelling {
       part.spelling == question.spellings[at]
-        and tally.counts(part.tally.value, surveyed.filter(line => line.spelling == part.spelling))
+        and tally.is_tally_of(
+          part.tally.value,
+          surveyed.filter(line => line.spelling == part.spelling),
+        )
     }
 
   claim result.by_year.size == question.years.to - question.years.from + 1
     and every at, part in result.by_year {
-      part.year == question.years.from + at and tally.counts_column(part.tally.value, surveyed, at)
+      part.year == question.years.from + at
+        and tally.is_tally_of_column(part.tally.value, surveyed, at)
     }
 
   // **Every find is shown,** and none is made up.

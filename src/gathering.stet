@@ -36,10 +36,11 @@ pub spec fn has_the_books(books: [ListedBook], state: State, question: Question)
     and is_ascending(books, (one, other) => one.id < other.id)
 }
 
-// Only searches that count, oldest first, and every one that read or found something that's asked.
+// Only searches that are evidence for the question's type, oldest first, and every one that read or
+// found something that's asked.
 pub spec fn has_the_searches(found: [Evidence], state: State, question: Question) -> Bool {
   every evidence in found {
-    on_file.has(state, evidence) and on_file.counts_for(state, evidence.id, question.records)
+    on_file.has(state, evidence) and on_file.is_evidence_for(state, evidence.id, question.records)
   }
     and every id: SearchId {
       if is_needed(state, id, question) {
@@ -50,7 +51,7 @@ pub spec fn has_the_searches(found: [Evidence], state: State, question: Question
 }
 
 spec fn is_needed(state: State, id: SearchId, question: Question) -> Bool {
-  on_file.counts_for(state, id, question.records)
+  on_file.is_evidence_for(state, id, question.records)
     and state.searches.row(id) is some(filing)
     and bears_on(filing.search, question)
 }

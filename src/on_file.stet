@@ -15,7 +15,7 @@ pub spec fn searched_as(search: Search, entry: CatalogueEntry) -> RecordType {
 }
 
 // Whether this search stands, and its book has this type of record or had it when it was searched.
-pub spec fn counts_for(state: State, id: SearchId, records: RecordType) -> Bool {
+pub spec fn is_evidence_for(state: State, id: SearchId, records: RecordType) -> Bool {
   state.searches.row(id) is some(filing)
     and filing.withdrawal is none
     and state.books.row(filing.search.book) is some(entry)
@@ -112,7 +112,7 @@ pub spec fn was_found(
   spelling: Str,
 ) -> Bool {
   any id: SearchId {
-    counts_for(state, id, records)
+    is_evidence_for(state, id, records)
       and state.searches.row(id) is some(filing)
       and meaning.has_find(filing.search, village, year, spelling)
   }

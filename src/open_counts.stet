@@ -1,5 +1,6 @@
 // Says how much of some open ground a book would close, without listing it. A plan asks that of
-// every book at each step, and any number of books may cover all of a question.
+// every book at first, and after each choice, of every book in that choice's series. Any number of
+// them may cover all of a question.
 import ./advice { Gap }
 import ./catalogue { Book, Span, VillageId }
 import ./meaning
@@ -79,7 +80,7 @@ pub fn OpenCounts.closed_by(self, book: Book) -> Int {
 
 fn OpenCounts.open_in_span(self, span: Span, is_lost: [Bool], book: ProofOnly<Book>) -> Int {
   proved require is_lost.size == @asked.size()
-    and every at, lost in is_lost { lost != survives(book, @asked.from + at) }
+    and every at, lost in is_lost { lost != is_not_lost(book, @asked.from + at) }
   claim result == surviving_between(span.village, span.years.from, span.years.to + 1, book, @gaps)
 
   counts = @by_village.get(span.village) else return 0
@@ -105,21 +106,23 @@ spec fn are_the_counts(counts: [Int], gaps: [Gap], village: Str, asked: Years) -
     and every at, count in counts { count == open_in(gaps, village, asked.from + at) }
 }
 
-spec fn survives(book: Book, year: Int) -> Bool {
+spec fn is_not_lost(book: Book, year: Int) -> Bool {
   every lost in book.lost { year < lost.from or year > lost.to }
 }
 
 spec fn surviving_between(village: Str, from: Int, until: Int, book: Book, gaps: [Gap]) -> Int {
   gaps.sum(
     gap => gap.years.count(
-      year => gap.village == village and from <= year < until and survives(book, year)
+      year => gap.village == village and from <= year < until and is_not_lost(book, year)
     )
   )
 }
 
 spec fn surviving_in(spans: [Span], book: Book, gaps: [Gap]) -> Int {
   gaps.sum(
-    gap => gap.years.count(year => meaning.lists(spans, gap.village, year) and survives(book, year))
+    gap => gap.years.count(
+      year => meaning.lists(spans, gap.village, year) and is_not_lost(book, year)
+    )
   )
 }
 
@@ -127,7 +130,7 @@ proof fn one_more_year(village: Str, from: Int, year: Int, book: Book, gaps: [Ga
   require from <= year
   claim surviving_between(village, from, year + 1, book, gaps)
     == surviving_between(village, from, year, book, gaps)
-      + if survives(book, year) { open_in(gaps, village, year) } else { 0 }
+      + if is_not_lost(book, year) { open_in(gaps, village, year) } else { 0 }
 }
 
 proof fn one_more_span(book: Book, at: Size, gaps: [Gap]) {

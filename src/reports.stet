@@ -129,7 +129,7 @@ pub fn effort_of(state: State, question: Question, now: Moment) -> Effort {
 
   // **A withdrawn search is never charged.**
   claim every effort in result.searches {
-    on_file.counts_for(state, effort.search, question.records)
+    on_file.is_evidence_for(state, effort.search, question.records)
   }
 
   // **A question that insists on the registers is never charged for an index.**

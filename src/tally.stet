@@ -29,7 +29,7 @@ pub fn of_cells(cells: [Cell]) -> Tally {
 }
 
 // Whether the tally is that of all the cells in these lines.
-pub spec fn counts(tally: Tally, lines: [Line]) -> Bool {
+pub spec fn is_tally_of(tally: Tally, lines: [Line]) -> Bool {
   tally.combinations == lines.sum(line => line.cells.size)
     and tally.searched
       == lines.sum(line => line.cells.count(cell => cell.reason.status is :searched))
@@ -54,7 +54,7 @@ pub fn of_lines(lines: [Line]) -> Tally {
 }
 
 // Whether the tally is that of the cell at this position in each line.
-pub spec fn counts_column(tally: Tally, lines: [Line], at: Int) -> Bool {
+pub spec fn is_tally_of_column(tally: Tally, lines: [Line], at: Int) -> Bool {
   tally.combinations == lines.size
     and tally.searched
       == lines.count(line => line.cells.get(at) is some(cell) and cell.reason.status is :searched)
@@ -67,7 +67,7 @@ pub spec fn counts_column(tally: Tally, lines: [Line], at: Int) -> Bool {
 }
 
 pub fn of_column(lines: [Line], at: Int) -> Tally {
-  claim counts_column(result, lines, at)
+  claim is_tally_of_column(result, lines, at)
 
   of_cells(lines.map(line => line.cells[at]))
 }
