@@ -84,9 +84,8 @@ None.
 
 ### Data from older releases
 - Older releases recorded less. A search with no `book_records` is taken to be of its book's first known type.
-  One that didn't save its book's revision can't show that the book went unedited, so that's never what makes
-  a duplicate of it. Some edits left no trace, so a librarian should withdraw a book's
-  earlier searches in each of these cases:
+  One that didn't save its book's revision is too old to tell that the book wasn't edited before the next
+  search. Some edits left no trace, so a librarian should withdraw a book's earlier searches in these cases:
   - Its type of record was changed before searches saved that.
   - It was corrected and put back before edits were recorded.
   - It was made a complete index and put back before there was `registers_only`, if a question needs that.

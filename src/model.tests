@@ -1,5 +1,5 @@
-// A slow, plain version of the reports, written from SPEC.md and NOTES.md. It works on one
-// combination at a time, and calls none of the server's code.
+// A slow, plain version of the reports, written from SPEC.md, README.md and NOTES.md. It works on
+// one combination at a time, and calls none of the server's code.
 
 pub data Combination { village: Text, year: Int, spelling: Text }
 
